@@ -1,0 +1,46 @@
+// The hours when a dock receives goods, as a clock on the wall shows them.
+import time { TimeOfDay }
+
+const minutes_a_day = 24 * 60
+
+// Hours that close before they open run past midnight, and equal times mean around the clock.
+pub data Hours { opens: TimeOfDay, closes: TimeOfDay }
+
+fn minute_of_day(clock: TimeOfDay) -> Int { clock.hour * 60 + clock.minute }
+
+// How long it is from one time until the clock next shows the other.
+fn minutes_between(earlier: TimeOfDay, later: TimeOfDay) -> Int {
+  (minute_of_day(later) - minute_of_day(earlier)).floor_mod(minutes_a_day)
+}
+
+fn Hours.is_all_day(self) -> Bool { minute_of_day(@opens) == minute_of_day(@closes) }
+
+pub fn Hours.ends_next_day(self) -> Bool { minute_of_day(@closes) <= minute_of_day(@opens) }
+
+fn Hours.length(self) -> Int {
+  if @is_all_day() { minutes_a_day } else { minutes_between(@opens, @closes) }
+}
+
+spec fn Hours.is_open_at(self, minute: Int) -> Bool {
+  (from, to) = (@opens.hour * 60 + @opens.minute, @closes.hour * 60 + @closes.minute)
+  if from < to { from <= minute < to } else { minute >= from or minute < to }
+}
+
+// Whether `other` is all or part of these hours. If it isn't, it extends them.
+pub fn Hours.covers(self, other: Hours) -> Bool {
+  claim if result {
+    every minute in 0..minutes_a_day {
+      if other.is_open_at(minute) { @is_open_at(minute) }
+    }
+  }
+
+  @is_all_day() or minutes_between(@opens, other.opens) + other.length() <= @length()
+}
+
+pub fn clock_text(clock: TimeOfDay) -> Text {
+  "{clock.hour.zero_pad(2)}:{clock.minute.zero_pad(2)}"
+}
+
+pub fn Hours.text(self) -> Text {
+  if @is_all_day() { "24 hours" } else { "{clock_text(@opens)}–{clock_text(@closes)}" }
+}

@@ -1,0 +1,49 @@
+// The forms for a store's details.
+import editing { Draft }
+import widgets/dialog
+import ../../share/hours { Hours }
+import ../../share/supermarket { Store }
+import ../../src/stores
+import ./layout { Field }
+
+pub view NewStoreDialog(on.close) {
+  var draft = Draft<Store>.blank()
+
+  <dialog.Dialog aria-label="New store" on.close={on.close()}>
+    <form
+      edits={edit @draft}
+      key="new"
+      on.submit={
+        _ = await Server.stores.add(form)
+        on.close()
+      }
+    >
+      <h2>"New store"</h2>
+      <StoreFields store={edit @draft}/>
+      <footer>
+        <button type="button" on.click={on.close()}>"Cancel"</button>
+        <button class="primary">"Add"</button>
+      </footer>
+    </form>
+  </dialog.Dialog>
+}
+
+view StoreFields(edit store: Draft<Store>) {
+  <Field label="Name" value={edit @store.name} required autofocus/>
+  <HoursFields hours={edit @store.hours}/>
+  <small class="muted">
+    "Once they're saved, only the store's own receiver can extend these hours. For a dock that never closes, enter the same time twice."
+  </small>
+  <div class="pair">
+    <Field label="Minutes to unload" type="number" value={edit @store.unloading} required/>
+    <Field label="Dock phone" type="tel" value={edit @store.phone}/>
+  </div>
+  <Field label="Directions for drivers" value={edit @store.directions}/>
+}
+
+pub view HoursFields(edit hours: Draft<Hours>) {
+  <div class="pair">
+    <Field label="Dock opens" type="time" value={edit @hours.opens} required/>
+    <Field label="Dock closes" type="time" value={edit @hours.closes} required/>
+  </div>
+}

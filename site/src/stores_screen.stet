@@ -1,0 +1,70 @@
+// The dispatchers' list of stores.
+import fields
+import icons { Icon }
+import extra/data_table { DataTable }
+import ../../src/stores { ListedStore }
+import ./layout { Shell }
+import ./store_forms { NewStoreDialog }
+
+view StoresScreen() at "/stores" in Shell {
+  live listed = await Server.stores.list()
+  var is_adding = false
+
+  <title>"Stores"</title>
+  <header>
+    <hgroup>
+      <h1>"Stores"</h1><p>"Where the trucks go, and when each dock can take them."</p>
+    </hgroup>
+    <button class="primary" on.click={@is_adding = true}>
+      <Icon name={icons.plus}/>"Add a store"
+    </button>
+  </header>
+  if @listed.is_empty() {
+    <div class="empty">
+      <Icon name={icons.store}/>
+      <h2>"No stores yet"</h2>
+      <p>"Add each store once, and then use it in any run."</p>
+    </div>
+  } else {
+    <StoreTable listed={@listed}/>
+  }
+  if @is_adding { <NewStoreDialog on.close={@is_adding = false}/> }
+}
+
+data Row { id: Text, name: Text, directions: Text, hours: Text, unloading: Int, phone: Text }
+
+Row is fields.Fields
+
+fn Row.new(listed: ListedStore) -> Row {
+  store = listed.store
+  Row {
+    id: listed.id,
+    name: store.name,
+    directions: store.directions,
+    hours: store.hours.text(),
+    unloading: store.unloading,
+    phone: store.phone,
+  }
+}
+
+view StoreTable(listed: List<ListedStore>) {
+  live columns = [
+    data_table.column("name", "Store", cell_class: "wrap", also_shows: ["directions"]),
+    data_table.column("hours", "Receives"),
+    data_table.column("unloading", "Unloading"),
+    data_table.column("phone", "Phone", sortable: false),
+  ]
+  live table = data_table.table(listed.map(it => Row(it)), row => row.id, @columns)
+
+  <DataTable table={@table} label="Stores">
+    view cell(row, field) {
+      match field {
+        "name" => <div class="titled">
+          <strong>{row.name}</strong><small>{row.directions}</small>
+        </div>
+        "unloading" => "{row.unloading} min"
+        else => "{@table.cell_text(row, field)}"
+      }
+    }
+  </DataTable>
+}
