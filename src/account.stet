@@ -11,9 +11,12 @@ pub type UserName = state.UserName
 
 pub fn name_of(db: State, user_id: Str) -> Text { db.names.get(user_id) else "" }
 
-export query my_name(user: User, db: State) -> Text { name_of(db, user.id) }
+pub data Me { name: Text, position: access.Position }
 
-export query is_dispatcher(user: User) -> Bool { access.may_dispatch(user.role) }
+export query me(user: User, db: State) -> Me {
+  Me { name: name_of(db, user.id), position: access.position(db, user) }
+}
+
 export query is_admin(user: User) -> Bool { user.role >= Role.admin.rank() }
 
 // The page calls this twice: the first call mails a code, and the second brings it. Without that, a

@@ -1,20 +1,33 @@
-// What the server saves, and the rules that it follows. Rows are held in memory, and each change is
-// synced to a log on disk before the reply is sent.
+// What the server saves. Rows are held in memory, and each change is synced to a log on disk before
+// the reply is sent.
 import unicode
 import server/members
 import server/saved_state
 import server/store
 import ../share/supermarket { Store }
 import ./roles { Role }
+import ./rules
 
 // A form shows the message that follows each `where`.
 pub type UserName = Text
   where not it.is_blank() and it.char_count() <= 100, "Enter a name of up to 100 characters."
 
+// What a member does. Dispatchers have a role instead, which is saved with their account.
+pub type Job = driver | receiver(store_id: Text)
+
 pub type State {
   // By user id. Show these to others, and not email addresses.
   pub names: store.Table<Text, UserName> = store.Table(),
+  pub jobs: store.Table<Text, Job, store.InMemory, JobIndexes> = store.Table(),        // by user id
   pub stores: store.Table<Text, Store, store.InMemory, StoreIndexes> = store.Table(),  // by id
+}
+
+pub data JobIndexes { store_id: store.Index<Text> }
+
+pub JobIndexes is store.Indexes<Text, Job> {
+  fn add_keys(edit self, _id: Text, job: Job) {
+    if job is :receiver(store_id) { @store_id.add(store_id) }
+  }
 }
 
 pub data StoreIndexes { name: store.Index<Text> }
@@ -44,22 +57,42 @@ pub State is saved_state.Stored {
   staff_role = Role.dispatcher.rank()  // The lowest rank for an export that takes `Staff`.
 
   // This runs after every change, whichever mutation, job or sign-up made it. If a rule is broken,
-  // nothing is saved. state.tests breaks each on purpose.
+  // nothing is saved. Each `proved require` shows that no mutation ever breaks its rule.
   fn rules(before: State, after: State, edit tx: saved_state.Tx) {
-    // A new table won't compile until it's listed here. Give it a rule, or write `name: _`.
-    State { names, stores } = after
+    // A new table won't compile until it's listed here, as a reminder to give it rules.
+    State { names: _, jobs: _, stores: _ } = after
 
-    only_own_name = names.all_changes(before.names, (member_id, _, _) => member_id == tx.user_id)
-    tx.guard_rule(
-      "only staff can set someone else's name",
-      only_own_name or tx.role >= Role.dispatcher.rank(),
+    kept_names = tx.keeps_rule(
+      "only a dispatcher can set someone else's name",
+      rules.names_are_own(before, after, tx),
     )
+    proved require kept_names
 
-    is_dispatcher = tx.role >= Role.dispatcher.rank()
-    same_stores =
-      stores.all_changes(before.stores, (_, was, now) => was is not none and now is not none)
-    kept_stores =
-      tx.keeps_rule("only a dispatcher can add or remove a store", is_dispatcher or same_stores)
+    kept_jobs = tx.keeps_rule(
+      "only a dispatcher gives out jobs, and not to themselves",
+      rules.jobs_come_from_dispatchers(before, after, tx),
+    )
+    proved require kept_jobs
+
+    kept_stores = tx.keeps_rule(
+      "only a dispatcher can add or remove a store",
+      rules.stores_come_from_dispatchers(before, after, tx),
+    )
     proved require kept_stores
   }
+}
+
+// The id of the store that this person receives for, if they're a receiver.
+pub fn State.store_of(self, person_id: Str) -> Text? {
+  // The rules and the mutations both call this, so only this claim would notice a mistake in it.
+  claim match @jobs.row(person_id) {
+    some(:receiver(own_id)) => result == own_id
+    else => result is none
+  }
+
+  if @jobs.get(person_id) is some(:receiver(store_id)) { store_id } else { none }
+}
+
+pub fn State.store_name(self, store_id: Str) -> Text {
+  @stores.get(store_id)?.name else panic("a store that's in use is never removed")
 }

@@ -31,19 +31,18 @@ pub view Entrance(children: view()) in Layout {
 
 // Goes around the screens of someone who is signed in, and keeps them up to date.
 pub view Shell(children: view()) in Layout {
-  live name = await Server.account.my_name()
-  live is_dispatcher = await Server.account.is_dispatcher()
+  live me = await Server.account.me()
 
   task live { await Server.follow_changes() }
 
   <div class="shell">
     <header>
       <a class="brand" href="/"><Icon name={icons.truck}/>"Loading Dock"</a>
-      if @is_dispatcher { <DispatcherLinks/> }
+      if @me.position is :dispatcher { <DispatcherLinks/> }
       <div class="row end">
         <a class="account-link" href="/account" aria-label="Your account">
-          <Avatar name={@name}/>
-          <span class="wide-only">{@name}</span>
+          <Avatar name={@me.name}/>
+          <span class="wide-only">{@me.name}</span>
         </a>
         <button class="ghost small" on.click={Server.sign_out("/")}>"Sign out"</button>
       </div>
@@ -68,3 +67,10 @@ view DispatcherLinks() {
 // An input and its label. If what's typed is refused, Stet puts the reason after the label, inside
 // the div.
 pub view Field(label: Str, ...input) {<div><label>{label} <input .../></label></div>}
+
+pub view FormButtons(submit: Str, on.cancel) {
+  <footer>
+    <button type="button" on.click={on.cancel()}>"Cancel"</button>
+    <button class="primary">{submit}</button>
+  </footer>
+}

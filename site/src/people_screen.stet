@@ -1,76 +1,116 @@
-// The staff's list of accounts. For anyone else the query is refused, and they get the error page.
+// The dispatchers' list of accounts, with each person's role or job.
+import avatar { Avatar }
+import fields
+import icons { Icon }
+import extra/data_table { DataTable }
+import widgets/menus { Menu, MenuItem }
 import ../../src/account
 import ../../src/people { Person }
 import ../../src/roles { Role }
-import ./layout { Field, Shell }
+import ./layout { Shell }
+import ./people_forms { InviteDialog, JobDialog }
 
 view PeopleScreen() at "/people" in Shell {
   live everyone = await Server.people.list()
   live is_admin = await Server.account.is_admin()
+  var is_inviting = false
 
   <title>"People"</title>
-  <h1>"People"</h1>
-  <ul class="list">
-    for person in @everyone { <PersonRow person={person} is_admin={@is_admin}/> }
-  </ul>
-  <h2>"Invite someone"</h2>
-  <form
-    class="card"
-    on.submit={
-      await Server.people.invite(form)
-      form.reset()
-    }
-  >
-    <Field label="Their name" name="name" required autocomplete="off"/>
-    <Field label="Their email" name="email" type="email" required autocomplete="off"/>
-    <label>
-      "Their role"
-      <select name="role">
-        for role in Role.all.filter(it => @is_admin or it is :member) key role {
-          <option value={role}>{role.name}</option>
-        }
-      </select>
-    </label>
-    if @is_admin {
-      <p class="muted">"An admin can demote or disable any other admin, including you."</p>
-    }
-    <button class="primary">"Invite"</button>
-  </form>
+  <header>
+    <hgroup><h1>"People"</h1><p>"Nobody sees a run until they're given a job here."</p></hgroup>
+    <button class="primary" on.click={@is_inviting = true}>
+      <Icon name={icons.plus}/>"Invite someone"
+    </button>
+  </header>
+  <PeopleTable everyone={@everyone} is_admin={@is_admin}/>
+  if @is_inviting {
+    <InviteDialog is_admin={@is_admin} on.close={@is_inviting = false}/>
+  }
 }
 
-view PersonRow(person: Person, is_admin: Bool) {
-  <li tabindex="-1">
-    <div>
-      "{person.name} ({person.email})"
-      <small>
-        {person.role.name}
-        if person.is_invited { ", invited" }
-      </small>
-    </div>
-    if person.may_change {
-      for role in Role.all.filter(it => is_admin and it != person.role) key role {
-        <button
-          aria-label="Make {person.email} {role.name}"
-          on.click={await Server.people.set_role(person.id, role)}
-        >
-          "Make {role.name}"
-        </button>
-      }
-      verb = if person.is_disabled { "Enable" } else { "Disable" }
-      <button
-        aria-label="{verb} {person.email}"
-        on.click={await Server.people.set_disabled(person.id, not person.is_disabled)}
-      >
-        {verb}
-      </button>
-      if person.is_invited {
-        <button
-          aria-label="Delete {person.email}"
-          on.click={await Server.people.withdraw(person.id)}
-        >
-          "Delete"
-        </button>
+data Row { id: Text, name: Text, email: Text, job: Text }
+
+Row is fields.Fields
+
+fn job_title(person: Person) -> Text {
+  match (person.role, person.store_name) {
+    (:admin, _) => "Admin"
+    (:dispatcher, _) => "Dispatcher"
+    (:member, some(store_name)) => "Receiver at {store_name}"
+    (:member, none) => person.job.kind.label
+  }
+}
+
+view PeopleTable(everyone: List<Person>, is_admin: Bool) {
+  live rows =
+    everyone.map(it => Row { id: it.id, name: it.name, email: it.email, job: job_title(it) })
+  live columns = [
+    data_table.column("name", "Name"),
+    data_table.column("email", "Email"),
+    data_table.column("job", "Job"),
+    data_table.actions_column("Account"),
+  ]
+  live table = data_table.table(@rows, row => row.id, @columns, default_sort: "name")
+
+  <DataTable table={@table} label="People">
+    view cell(row, field) {
+      if everyone.first_where(it => it.id == row.id) is some(person) {
+        match field {
+          "name" => <NameCell person={person}/>
+          "job" => <JobCell person={person}/>
+          "actions" => if person.may_change { <AccountMenu person={person} is_admin={is_admin}/> }
+          else => "{person.email}"
+        }
       }
     }
-  </li>
+  </DataTable>
+}
+
+view NameCell(person: Person) {
+  <div class="row">
+    <Avatar name={person.name}/>
+    <strong>{person.name}</strong>
+    if person.is_invited { <span class="badge">"Invited"</span> }
+    if person.is_disabled { <span class="badge">"Disabled"</span> }
+  </div>
+}
+
+view JobCell(person: Person) {
+  var is_editing = false
+
+  if person.role is :member and not person.is_disabled {
+    <button
+      class="link"
+      class.warning={person.job.kind is :unassigned}
+      aria-label="Change the job of {person.email}"
+      on.click={@is_editing = true}
+    >
+      {job_title(person)}
+      <Icon name={icons.pencil}/>
+    </button>
+  } else {
+    "{job_title(person)}"
+  }
+  if @is_editing {
+    <JobDialog person={person} on.close={@is_editing = false}/>
+  }
+}
+
+view AccountMenu(person: Person, is_admin: Bool) {
+  <Menu class="ghost icon small" aria-label="Account of {person.email}">
+    view label() { <Icon name={icons.ellipsis}/> }
+    for role in Role.all.filter(it => is_admin and it != person.role) key role {
+      <MenuItem on.click={await Server.people.set_role(person.id, role)}>
+        "Make {role.name}"
+      </MenuItem>
+    }
+    <MenuItem on.click={await Server.people.set_disabled(person.id, not person.is_disabled)}>
+      if person.is_disabled { "Enable" } else { "Disable" }
+    </MenuItem>
+    if person.is_invited {
+      <MenuItem on.click={await Server.people.withdraw(person.id)}>
+        "Withdraw the invitation"
+      </MenuItem>
+    }
+  </Menu>
 }

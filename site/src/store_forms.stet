@@ -4,7 +4,7 @@ import widgets/dialog
 import ../../share/hours { Hours }
 import ../../share/supermarket { Store }
 import ../../src/stores
-import ./layout { Field }
+import ./layout { Field, FormButtons }
 
 pub view NewStoreDialog(on.close) {
   var draft = Draft<Store>.blank()
@@ -20,10 +20,7 @@ pub view NewStoreDialog(on.close) {
     >
       <h2>"New store"</h2>
       <StoreFields store={edit @draft}/>
-      <footer>
-        <button type="button" on.click={on.close()}>"Cancel"</button>
-        <button class="primary">"Add"</button>
-      </footer>
+      <FormButtons submit="Add" on.cancel={on.close()}/>
     </form>
   </dialog.Dialog>
 }

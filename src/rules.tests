@@ -1,12 +1,17 @@
-// These tests break each rule in `State.rules` on purpose. The mutations never do, so nothing else
+// These tests break each rule on purpose. The mutations never do, so nothing else
 // would notice if a rule were weakened or removed.
+import server/saved_state
 import ../share/hours { between }
+import ../share/supermarket { Store }
 
 fn store_until(name: Str, closes: Str) -> Store { Store { name, hours: between("06:00", closes) } }
 
 fn sample_state() -> State {
   var sample = State {}
   for id in ["mill", "quay", "spare"] { sample.stores.insert(id, store_until(id, "10:00")) }
+  sample.jobs.insert("dan", :driver)
+  sample.jobs.insert("mia", :receiver("mill"))
+  sample.jobs.insert("quinn", :receiver("quay"))
   sample
 }
 
@@ -19,10 +24,10 @@ fn broken_by(user_id: Str, before: State = sample_state(), make_edit: fn(edit St
   tx.broken_rule.map(rule => "{rule.text()}")
 }
 
-test "only staff can set someone else's name" {
+test "only a dispatcher can set someone else's name" {
   expect broken_by(each("ann", "dee"), db => db.names.put("ann", "Ann")) is none
   expect broken_by("bo", db => db.names.put("ann", "Ann"))
-    == "only staff can set someone else's name"
+    == "only a dispatcher can set someone else's name"
 }
 
 test "only a dispatcher can add or remove a store" {
@@ -30,4 +35,12 @@ test "only a dispatcher can add or remove a store" {
   expect broken_by("dee", db => db.stores.put("new", store_until("new", "10:00"))) is none
   expect broken_by("mia", db => db.stores.put("new", store_until("new", "10:00"))) == rule
   expect broken_by("mia", db => db.stores.remove("spare")) == rule
+}
+
+test "only a dispatcher gives out jobs, and not to themselves" {
+  rule = "only a dispatcher gives out jobs, and not to themselves"
+  expect broken_by("dee", db => db.jobs.put("bo", :receiver("mill"))) is none
+  expect broken_by("mia", db => db.jobs.put("bo", :driver)) == rule
+  expect broken_by("dan", db => db.jobs.remove("mia")) == rule
+  expect broken_by("dee", db => db.jobs.put("dee", :receiver("mill"))) == rule
 }

@@ -1,0 +1,71 @@
+import test_tabs { css }
+import server/scenarios { TestClient, becomes_true }
+import ./account { joined, signed_in }
+import ./main { play }
+import ./people { id_of, invited }
+import ./stores { add_store }
+
+with scenarios
+
+pub fn give_job(dispatcher: TestClient, name: Str, job: JobChoice) {
+  id = id_of(dispatcher, name)
+  listed =
+    dispatcher.send(Server.people.list()).first_where(it => it.id == id) else panic("not listed")
+  _ = dispatcher.send(Server.jobs.assign(id, Edit.of(listed.job, job)))
+}
+
+// Returns someone who has joined and been given this job.
+pub fn hired(
+  dispatcher: TestClient,
+  name: Str,
+  kind: JobKind,
+  store_id: Text? = none,
+) -> TestClient {
+  person = joined(name)
+  give_job(dispatcher, name, JobChoice { kind, store_id })
+  person
+}
+
+test "a newcomer waits until a dispatcher gives them a job" with test_tabs {
+  play(() => {
+    (admin, newcomer) = (signed_in("admin"), joined("mia").open_tab("/"))
+    _ = add_store(admin, "Mill Lane", "06:00", "10:00")
+    expect newcomer.is_visible("Nearly there, mia")
+
+    office = admin.open_tab("/people")
+    office.click("Change the job of mia@example.com")
+    office.type("Their job", "Receiver")
+    office.type("Their store", "Mill Lane")
+    office.click("Save")
+    expect office.has_text(css("tbody"), "Receiver at Mill Lane")
+    expect becomes_true(5s, () => not newcomer.is_visible("Nearly there, mia"))
+  })
+}
+
+test "nobody gives themselves a job, and a dispatcher can't be given one" {
+  play(() => {
+    (admin, (mal, mal_id), (dee, dee_id)) =
+      (signed_in("admin"), invited("mal"), invited("dee", :dispatcher))
+    change = Edit.of(JobChoice { kind: :unassigned }, JobChoice { kind: :driver })
+    expect mal.send(Server.jobs.assign(mal_id, change)) fails e and e.kind is :forbidden
+    expect dee.send(Server.jobs.assign(dee_id, change)) fails e and e.kind is :forbidden
+    expect admin.send(Server.jobs.assign(dee_id, change)) fails e and e.kind is :forbidden
+  })
+}
+
+test "a receiver needs a store that exists" {
+  play(() => {
+    expect hired(signed_in("admin"), "mia", :receiver, each(none, some("nowhere"))) fails e
+      and e.message == "Choose the store that they receive for."
+  })
+}
+
+test "someone who is promoted or disabled loses their job" {
+  play(() => {
+    admin = signed_in("admin")
+    for name in ["dan", "eve"] { _ = hired(admin, name, :driver) }
+    admin.send(Server.people.set_role(id_of(admin, "dan"), :dispatcher))
+    admin.send(Server.people.set_disabled(id_of(admin, "eve"), true))
+    expect admin.send(Server.people.list()).all(person => person.job.kind is :unassigned)
+  })
+}
