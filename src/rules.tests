@@ -44,3 +44,18 @@ test "only a dispatcher gives out jobs, and not to themselves" {
   expect broken_by("dan", db => db.jobs.remove("mia")) == rule
   expect broken_by("dee", db => db.jobs.put("dee", :receiver("mill"))) == rule
 }
+
+test "only a store's own receiver can extend its usual hours" {
+  rule = "only a store's own receiver can extend its usual hours"
+  expect broken_by("mia", db => db.stores.put("mill", store_until("mill", "10:01"))) is none
+  expect broken_by("dee", db => db.stores.put("mill", store_until("mill", "09:00"))) is none
+  expect broken_by(
+    each("dee", "dan", "quinn"),
+    db => db.stores.put("mill", store_until("mill", "10:01")),
+  ) == rule
+}
+
+test "a store that's in use isn't removed" {
+  expect broken_by("dee", db => db.stores.remove("spare")) is none
+  expect broken_by("dee", db => db.stores.remove("mill")) == "a store that's in use isn't removed"
+}

@@ -79,6 +79,16 @@ pub State is saved_state.Stored {
       rules.stores_come_from_dispatchers(before, after, tx),
     )
     proved require kept_stores
+
+    kept_hours = tx.keeps_rule(
+      "only a store's own receiver can extend its usual hours",
+      rules.only_receivers_extend_hours(before, after, tx),
+    )
+    proved require kept_hours
+
+    kept_used_stores =
+      tx.keeps_rule("a store that's in use isn't removed", rules.used_stores_stay(before, after))
+    proved require kept_used_stores
   }
 }
 
@@ -95,4 +105,8 @@ pub fn State.store_of(self, person_id: Str) -> Text? {
 
 pub fn State.store_name(self, store_id: Str) -> Text {
   @stores.get(store_id)?.name else panic("a store that's in use is never removed")
+}
+
+pub fn State.is_store_in_use(self, store_id: Str) -> Bool {
+  @jobs.count_by(it => it.store_id, store_id) > 0
 }

@@ -25,6 +25,25 @@ pub view NewStoreDialog(on.close) {
   </dialog.Dialog>
 }
 
+pub view EditStoreDialog(listed: stores.ListedStore, on.close) {
+  var draft = Draft.of(listed.store)
+
+  <dialog.Dialog aria-label="Edit store" on.close={on.close()}>
+    <form
+      edits={edit @draft}
+      key={listed.id}
+      on.submit={
+        await Server.stores.update(listed.id, form)
+        on.close()
+      }
+    >
+      <h2>"Edit store"</h2>
+      <StoreFields store={edit @draft}/>
+      <FormButtons submit="Save" on.cancel={on.close()}/>
+    </form>
+  </dialog.Dialog>
+}
+
 view StoreFields(edit store: Draft<Store>) {
   <Field label="Name" value={edit @store.name} required autofocus/>
   <HoursFields hours={edit @store.hours}/>

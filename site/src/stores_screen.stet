@@ -1,10 +1,12 @@
 // The dispatchers' list of stores.
+import calls
 import fields
 import icons { Icon }
 import extra/data_table { DataTable }
+import widgets/dialog
 import ../../src/stores { ListedStore }
 import ./layout { Shell }
-import ./store_forms { NewStoreDialog }
+import ./store_forms { EditStoreDialog, NewStoreDialog }
 
 view StoresScreen() at "/stores" in Shell {
   live listed = await Server.stores.list()
@@ -31,7 +33,15 @@ view StoresScreen() at "/stores" in Shell {
   if @is_adding { <NewStoreDialog on.close={@is_adding = false}/> }
 }
 
-data Row { id: Text, name: Text, directions: Text, hours: Text, unloading: Int, phone: Text }
+data Row {
+  id: Text,
+  name: Text,
+  directions: Text,
+  hours: Text,
+  unloading: Int,
+  phone: Text,
+  receivers: Text,
+}
 
 Row is fields.Fields
 
@@ -44,6 +54,7 @@ fn Row.new(listed: ListedStore) -> Row {
     hours: store.hours.text(),
     unloading: store.unloading,
     phone: store.phone,
+    receivers: listed.receivers.join(", "),
   }
 }
 
@@ -53,6 +64,8 @@ view StoreTable(listed: List<ListedStore>) {
     data_table.column("hours", "Receives"),
     data_table.column("unloading", "Unloading"),
     data_table.column("phone", "Phone", sortable: false),
+    data_table.column("receivers", "Receivers", cell_class: "wrap"),
+    data_table.actions_column("Changes", width: 96),
   ]
   live table = data_table.table(listed.map(it => Row(it)), row => row.id, @columns)
 
@@ -63,8 +76,36 @@ view StoreTable(listed: List<ListedStore>) {
           <strong>{row.name}</strong><small>{row.directions}</small>
         </div>
         "unloading" => "{row.unloading} min"
+        "receivers" if row.receivers.is_empty() => <a class="warning" href="/people">"None yet"</a>
+        "actions" => if listed.first_where(it => it.id == row.id) is some(found) {
+          <StoreButtons listed={found}/>
+        }
         else => "{@table.cell_text(row, field)}"
       }
     }
   </DataTable>
+}
+
+view StoreButtons(listed: ListedStore) {
+  live name = listed.store.name
+  live decision = calls.deciding_on(listed.store)
+  var is_editing = false
+
+  <button class="ghost icon small" aria-label="Edit {@name}" on.click={@is_editing = true}>
+    <Icon name={icons.pencil}/>
+  </button>
+  <button
+    class="ghost icon small"
+    aria-label="Remove {@name}"
+    on.click={
+      if await dialog.confirm("Remove {@name}?", accept: "Remove", is_destructive: true) {
+        await Server.stores.remove(listed.id, @decision.seen)
+      }
+    }
+  >
+    <Icon name={icons.trash}/>
+  </button>
+  if @is_editing {
+    <EditStoreDialog listed={listed} on.close={@is_editing = false}/>
+  }
 }
