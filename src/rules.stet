@@ -1,7 +1,10 @@
 // What each of the rules in `State.rules` means. Each function compares the State before a change
 // with the State after it, and returns whether the change keeps its rule.
+import server/private_rows { Private }
 import server/saved_state { Tx }
+import ./depot_time { minute_of }
 import ./roles { Role }
+import ./run { Run }
 import ./state { State }
 
 fn is_dispatcher(tx: Tx) -> Bool { tx.role >= Role.dispatcher.rank() }
@@ -38,4 +41,66 @@ pub fn used_stores_stay(before: State, after: State) -> Bool {
     before.stores,
     (id, _, now) => now is not none or not after.is_store_in_use(id),
   )
+}
+
+// ## Runs
+
+// The rules have to see every driver's runs. The claim in main.stet keeps exports from using this.
+fn opened(row: Private<Run>?) -> Run? {
+  stored = try row
+  stored.read(private_rows.read_as(stored.owner))
+}
+
+// Tests each run that has changed. It's none before it's added, and after it's removed.
+fn all_run_changes(before: State, after: State, is_allowed: fn(Run?, Run?) -> Bool) -> Bool {
+  after.runs.all_changes(before.runs, (_, was, now) => is_allowed(opened(was), opened(now)))
+}
+
+pub fn plans_come_from_dispatchers(before: State, after: State, tx: Tx) -> Bool {
+  is_dispatcher(tx) or all_run_changes(before, after, (was, now) => {
+    was?.schedule == now?.schedule and was?.is_called_off == now?.is_called_off
+  })
+}
+
+// A stop keeps the hours that it has, even if its store has since shortened its own.
+pub fn stops_fit_their_stores(before: State, after: State) -> Bool {
+  all_run_changes(before, after, (was, now) => {
+    run = now else return true
+    run.schedule.stops.all(stop => {
+      (was is some(old_run) and old_run.window_at(stop.store_id) == stop.window)
+        or (after.stores.get(stop.store_id) is some(store) and store.hours.covers(stop.hours))
+    })
+  })
+}
+
+pub fn fixed_stops_stay(before: State, after: State) -> Bool {
+  all_run_changes(before, after, (was, now) => {
+    (some(old_run), some(new_run)) = (was, now) else return true
+    old_run.is_continued_by(new_run.schedule)
+  })
+}
+
+pub fn ended_runs_stay(before: State, after: State) -> Bool {
+  all_run_changes(before, after, (was, now) => now is not none and was?.has_ended() != true)
+}
+
+pub fn reports_come_from_the_driver(before: State, after: State, tx: Tx) -> Bool {
+  all_run_changes(before, after, (was, now) => {
+    new_run = now else return true
+    old_run = was else return new_run.check_ins.is_empty() and new_run.holdup == 0
+    (new_run.check_ins == old_run.check_ins and new_run.holdup == old_run.holdup)
+      or (old_run.schedule.driver_id == tx.user_id and before.is_driver(tx.user_id))
+  })
+}
+
+pub fn check_ins_only_grow(before: State, after: State, tx: Tx) -> Bool {
+  all_run_changes(before, after, (was, now) => {
+    (some(old_run), some(new_run)) = (was, now) else return true
+    if new_run.check_ins == old_run.check_ins { return true }
+    added = new_run.check_ins.last() else return false
+    new_run.check_ins[..new_run.check_ins.size - 1] == old_run.check_ins
+      and (old_run.check_ins.last()?.left_at else added.left_at)
+        <= added.left_at
+        <= minute_of(tx.now)
+  })
 }

@@ -1,8 +1,10 @@
 // These tests break each rule on purpose. The mutations never do, so nothing else
 // would notice if a rule were weakened or removed.
+import time
 import server/saved_state
 import ../share/hours { between }
 import ../share/supermarket { Store }
+import ./run { CheckIn, Schedule, Stop, Window }
 
 fn store_until(name: Str, closes: Str) -> Store { Store { name, hours: between("06:00", closes) } }
 
@@ -58,4 +60,82 @@ test "only a store's own receiver can extend its usual hours" {
 test "a store that's in use isn't removed" {
   expect broken_by("dee", db => db.stores.remove("spare")) is none
   expect broken_by("dee", db => db.stores.remove("mill")) == "a store that's in use isn't removed"
+}
+
+// ## Runs
+
+fn stop_at(store_id: Str) -> Stop {
+  Stop {
+    store_id,
+    driving: 30,
+    unloading: 20,
+    hours: between("06:00", "10:00"),
+    window: Window { opens: 360, closes: 600 },
+  }
+}
+
+fn left_at(minute: Int) -> CheckIn { CheckIn { left_at: minute, is_delivered: true } }
+
+// Dan's run is to the mill and then the quay. The tests' clock stands at minute 600.
+fn with_run(check_ins: Int) -> State {
+  (day, stops) = (time.date(Moment.epoch()), ["mill", "quay"].map(id => stop_at(id)))
+  schedule = Schedule { truck: "Truck 1", driver_id: "dan", day, departs: 480, stops }
+  var sample = sample_state()
+  sample.save_run("run", Run { schedule, check_ins: List.filled(check_ins, left_at(500)) })
+  sample
+}
+
+fn run_edit_breaks(user_id: Str, check_ins: Int, make_edit: fn(edit Run)) -> Text? {
+  broken_by(user_id, with_run(check_ins), db => {
+    var run = opened(db.runs.get("run")) else panic("with_run adds it")
+    make_edit(edit run)
+    db.save_run("run", run)
+  })
+}
+
+test "only a dispatcher can plan a run or call it off" {
+  rule = "only a dispatcher can plan a run or call it off"
+  expect run_edit_breaks("dee", 0, run => run.schedule.stops.reverse()) is none
+  expect run_edit_breaks("dan", 0, run => run.schedule.stops.reverse()) == rule
+  expect run_edit_breaks("dan", 0, run => { run.is_called_off = true }) == rule
+}
+
+test "a stop is planned within its store's hours" {
+  longer = Stop {
+    ..stop_at("quay"),
+    hours: between("06:00", "10:01"),
+    window: Window { opens: 360, closes: 601 },
+  }
+
+  stop = each(longer, stop_at("nowhere"))
+  expect run_edit_breaks("dee", 0, run => { run.schedule.stops[1] = stop })
+    == "a stop is planned within its store's hours"
+}
+
+test "a stop doesn't change once the driver has left for it" {
+  rule = "a stop doesn't change once the driver has left for it"
+  expect run_edit_breaks("dee", 1, run => run.schedule.stops.truncate(1)) is none
+  expect run_edit_breaks("dee", 2, run => run.schedule.stops.truncate(1)) == rule
+  expect run_edit_breaks("dee", 1, run => run.schedule.stops.reverse()) == rule
+  expect run_edit_breaks("dee", 1, run => { run.schedule.departs += 1 }) == rule
+}
+
+test "a run isn't deleted, or changed once it has ended" {
+  rule = "a run isn't deleted, or changed once it has ended"
+  expect broken_by("dee", with_run(0), db => db.runs.remove("run")) == rule
+  expect run_edit_breaks("dee", 3, run => run.schedule.stops.push(stop_at("spare"))) == rule
+}
+
+test "only a run's own driver can check in or report a hold-up" {
+  rule = "only a run's own driver can check in or report a hold-up"
+  expect run_edit_breaks(each("dee", "mia"), 0, run => run.check_ins.push(left_at(500))) == rule
+  expect run_edit_breaks("dee", 0, run => { run.holdup = 5 }) == rule
+}
+
+test "check-ins are in order, in the past and for good" {
+  rule = "check-ins are in order, in the past and for good"
+  expect run_edit_breaks("dan", 1, run => run.check_ins.push(left_at(each(500, 600)))) is none
+  expect run_edit_breaks("dan", 1, run => run.check_ins.push(left_at(each(499, 601)))) == rule
+  expect run_edit_breaks("dan", each(1, 2), run => { _ = run.check_ins.pop() }) == rule
+  expect run_edit_breaks("dan", 1, run => { run.check_ins[0] = left_at(501) }) == rule
 }

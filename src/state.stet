@@ -1,12 +1,15 @@
 // What the server saves. Rows are held in memory, and each change is synced to a log on disk before
 // the reply is sent.
+import time { Date }
 import unicode
 import server/members
+import server/private_rows { Private }
 import server/saved_state
 import server/store
 import ../share/supermarket { Store }
 import ./roles { Role }
 import ./rules
+import ./run { Run }
 
 // A form shows the message that follows each `where`.
 pub type UserName = Text
@@ -20,6 +23,10 @@ pub type State {
   pub names: store.Table<Text, UserName> = store.Table(),
   pub jobs: store.Table<Text, Job, store.InMemory, JobIndexes> = store.Table(),        // by user id
   pub stores: store.Table<Text, Store, store.InMemory, StoreIndexes> = store.Table(),  // by id
+
+  // By id. A run says where a driver and a truckload of goods will be, so it's private, and only
+  // access.stet hands one out. Its owner is its driver.
+  pub runs: store.Table<Text, Private<Run>, store.InMemory, RunIndexes> = store.Table(),
 }
 
 pub data JobIndexes { store_id: store.Index<Text> }
@@ -34,6 +41,21 @@ pub data StoreIndexes { name: store.Index<Text> }
 
 pub StoreIndexes is store.Indexes<Text, Store> {
   fn add_keys(edit self, _id: Text, saved: Store) { @name.add_unique(unicode.name_key(saved.name)) }
+}
+
+pub data RunIndexes {
+  day: store.Index<Date>,
+  open_day: store.Index<Date>,
+  store_id: store.Index<Text>,
+}
+
+pub RunIndexes is store.Indexes<Text, Private<Run>> {
+  fn add_keys(edit self, _id: Text, stored: Private<Run>) {
+    run = stored.read_for_index(@day)
+    @day.add(run.schedule.day)
+    if not run.has_ended() { @open_day.add(run.schedule.day) }
+    for stop in run.schedule.stops { @store_id.add(stop.store_id) }
+  }
 }
 
 pub State is store.Tables
@@ -60,7 +82,7 @@ pub State is saved_state.Stored {
   // nothing is saved. Each `proved require` shows that no mutation ever breaks its rule.
   fn rules(before: State, after: State, edit tx: saved_state.Tx) {
     // A new table won't compile until it's listed here, as a reminder to give it rules.
-    State { names: _, jobs: _, stores: _ } = after
+    State { names: _, jobs: _, stores: _, runs: _ } = after
 
     kept_names = tx.keeps_rule(
       "only a dispatcher can set someone else's name",
@@ -89,8 +111,46 @@ pub State is saved_state.Stored {
     kept_used_stores =
       tx.keeps_rule("a store that's in use isn't removed", rules.used_stores_stay(before, after))
     proved require kept_used_stores
+
+    kept_plans = tx.keeps_rule(
+      "only a dispatcher can plan a run or call it off",
+      rules.plans_come_from_dispatchers(before, after, tx),
+    )
+    proved require kept_plans
+
+    kept_stop_hours = tx.keeps_rule(
+      "a stop is planned within its store's hours",
+      rules.stops_fit_their_stores(before, after),
+    )
+    proved require kept_stop_hours
+
+    kept_fixed_stops = tx.keeps_rule(
+      "a stop doesn't change once the driver has left for it",
+      rules.fixed_stops_stay(before, after),
+    )
+    proved require kept_fixed_stops
+
+    kept_ended_runs = tx.keeps_rule(
+      "a run isn't deleted, or changed once it has ended",
+      rules.ended_runs_stay(before, after),
+    )
+    proved require kept_ended_runs
+
+    kept_reports = tx.keeps_rule(
+      "only a run's own driver can check in or report a hold-up",
+      rules.reports_come_from_the_driver(before, after, tx),
+    )
+    proved require kept_reports
+
+    kept_check_ins = tx.keeps_rule(
+      "check-ins are in order, in the past and for good",
+      rules.check_ins_only_grow(before, after, tx),
+    )
+    proved require kept_check_ins
   }
 }
+
+pub fn State.is_driver(self, person_id: Str) -> Bool { @jobs.get(person_id) is some(:driver) }
 
 // The id of the store that this person receives for, if they're a receiver.
 pub fn State.store_of(self, person_id: Str) -> Text? {
@@ -108,5 +168,9 @@ pub fn State.store_name(self, store_id: Str) -> Text {
 }
 
 pub fn State.is_store_in_use(self, store_id: Str) -> Bool {
-  @jobs.count_by(it => it.store_id, store_id) > 0
+  @jobs.count_by(it => it.store_id, store_id) > 0 or @runs.count_by(it => it.store_id, store_id) > 0
+}
+
+pub fn State.save_run(edit self, id: Str, run: Run) {
+  @runs.put(id, Private(run.schedule.driver_id, run))
 }

@@ -1,0 +1,67 @@
+// A run as it's saved: one truck's trip from the depot to its stores.
+import time { Date }
+import ../share/hours { Hours }
+import ../share/plan { DrivingTime, TruckName }
+import ../share/supermarket { UnloadingTime }
+import ./projection { Leg, Minute }
+
+pub data Window { opens: Minute, closes: Minute }
+
+// `window` is when the stop's `hours` fall on this run.
+pub data Stop {
+  store_id: Text,
+  driving: DrivingTime,
+  unloading: UnloadingTime,
+  hours: Hours,
+  window: Window,
+}
+
+// The part of a run that the dispatcher decides. No store has two stops.
+pub data Schedule {
+  truck: TruckName,
+  driver_id: Text,
+  day: Date,
+  departs: Minute,
+  stops: List<Stop>,
+}
+
+pub data CheckIn { left_at: Minute, is_delivered: Bool }
+
+pub data Run {
+  schedule: Schedule,
+
+  // The first is from the depot. So the check-in at each position is the one for leaving *for* the
+  // stop at that position, and the next is the one for leaving it.
+  check_ins: List<CheckIn> = [],
+
+  // The minutes that the driver says they've lost since their last check-in.
+  holdup: Int = 0,
+  is_called_off: Bool = false,
+}
+
+pub fn Stop.leg(self) -> Leg {
+  Leg { driving: @driving, opens: @window.opens, unloading: @unloading }
+}
+
+pub fn Run.has_started(self) -> Bool { not @check_ins.is_empty() }
+
+pub fn Run.has_ended(self) -> Bool { @is_called_off or @check_ins.size > @schedule.stops.size }
+
+// The stops that the driver has left for, including those that they've left behind.
+pub fn Run.fixed_stops(self) -> [Stop] {
+  @schedule.stops[..min(@check_ins.size, @schedule.stops.size)]
+}
+
+pub fn Run.window_at(self, store_id: Str) -> Window? {
+  @schedule.stops.first_where(stop => stop.store_id == store_id)?.window
+}
+
+// Whether a new schedule leaves alone all that the driver has already set out to do.
+pub fn Run.is_continued_by(self, next: Schedule) -> Bool {
+  if not @has_started() { return true }
+  fixed = @fixed_stops()
+  next.day == @schedule.day
+    and next.departs == @schedule.departs
+    and next.stops.size >= fixed.size
+    and next.stops[..fixed.size] == fixed
+}
