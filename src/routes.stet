@@ -6,6 +6,7 @@ import ./account_mail
 import ./dock
 import ./jobs
 import ./people
+import ./planning
 import ./reset
 import ./state { database }
 import ./stores
@@ -23,6 +24,7 @@ pub fn add(edit router: backend.Router) {
   dock.add_routes(edit router)
   jobs.add_routes(edit router)
   people.add_routes(edit router)
+  planning.add_routes(edit router)
   reset.add_routes(edit router)
   stores.add_routes(edit router)
   backend.add_sign_out(edit router, database)

@@ -67,7 +67,7 @@ pub fn stops_fit_their_stores(before: State, after: State) -> Bool {
   all_run_changes(before, after, (was, now) => {
     run = now else return true
     run.schedule.stops.all(stop => {
-      (was is some(old_run) and old_run.window_at(stop.store_id) == stop.window)
+      (was is some(old_run) and old_run.schedule.has_slot_of(stop))
         or (after.stores.get(stop.store_id) is some(store) and store.hours.covers(stop.hours))
     })
   })

@@ -52,8 +52,9 @@ pub fn Run.fixed_stops(self) -> [Stop] {
   @schedule.stops[..min(@check_ins.size, @schedule.stops.size)]
 }
 
-pub fn Run.window_at(self, store_id: Str) -> Window? {
-  @schedule.stops.first_where(stop => stop.store_id == store_id)?.window
+// Whether this schedule calls at the same store as `stop`, in the same window.
+pub fn Schedule.has_slot_of(self, stop: Stop) -> Bool {
+  @stops.any(own => own.store_id == stop.store_id and own.window == stop.window)
 }
 
 // Whether a new schedule leaves alone all that the driver has already set out to do.

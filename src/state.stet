@@ -171,6 +171,10 @@ pub fn State.is_store_in_use(self, store_id: Str) -> Bool {
   @jobs.count_by(it => it.store_id, store_id) > 0 or @runs.count_by(it => it.store_id, store_id) > 0
 }
 
+pub fn State.add_run(edit self, id: Str, run: Run) {
+  @runs.insert(id, Private(run.schedule.driver_id, run))
+}
+
 pub fn State.save_run(edit self, id: Str, run: Run) {
   @runs.put(id, Private(run.schedule.driver_id, run))
 }

@@ -1,0 +1,96 @@
+// Planning a run, changing its plan and calling it off, which are all for dispatchers.
+import calls { Edit, Seen }
+import time { Date }
+import server/backend { ServerZone, Staff, Tx }
+import ../share/plan { max_stops, Plan }
+import ./access
+import ./run { Run, Schedule }
+import ./scheduling { plan_of, schedule_of }
+import ./state { State }
+import ./stores
+
+export query saved_plan(staff: Staff, db: State, depot: ServerZone, id: Text) -> Plan {
+  plan_of(access.whole_run(db, access.dispatcher(staff), id).schedule, depot)
+}
+
+export mutation create(
+  _: Staff,
+  edit db: State,
+  edit tx: Tx,
+  depot: ServerZone,
+  plan: Plan,
+) -> Text {
+  check_day(plan.day, depot.to_local(tx.now).date)
+  schedule = schedule_of(plan, depot)
+  check_schedule(db, schedule, none)
+  id = tx.new_id()
+  db.add_run(id, Run { schedule })
+  id
+}
+
+export mutation update(
+  _: Staff,
+  edit db: State,
+  edit tx: Tx,
+  depot: ServerZone,
+  id: Text,
+  change: Edit<Plan>,
+) -> Plan {
+  run = access.open_run(db, access.writer(tx), id)
+  plan = change.over(plan_of(run.schedule, depot))
+  if plan.day != run.schedule.day { check_day(plan.day, depot.to_local(tx.now).date) }
+  schedule = schedule_of(plan, depot)
+  if not run.is_continued_by(schedule) {
+    fail calls.invalid(
+      "The driver has set out, so you can only change the stops that they haven't left for yet."
+    )
+  }
+
+  check_schedule(db, schedule, run.schedule)
+  db.save_run(id, Run { ..run, schedule })
+  plan_of(schedule, depot)
+}
+
+export mutation call_off(
+  _: Staff,
+  edit db: State,
+  edit tx: Tx,
+  depot: ServerZone,
+  id: Text,
+  seen: Seen<Plan>,
+) {
+  run = access.open_run(db, access.writer(tx), id)
+  seen.check_unchanged(plan_of(run.schedule, depot))
+  db.save_run(id, Run { ..run, is_called_off: true })
+}
+
+fn check_day(day: Date, today: Date) {
+  if day < today { fail calls.invalid("That day has already passed.") }
+  if time.days_between(today, day) > 366 {
+    fail calls.invalid("Choose a day within the next year.")
+  }
+}
+
+fn check_schedule(db: State, schedule: Schedule, saved: Schedule?) {
+  claim if succeeds {
+    every planned in schedule.stops {
+      saved?.has_slot_of(planned) == true
+        or (db.stores.row(planned.store_id) is some(found) and found.hours.covers(planned.hours))
+    }
+  }
+
+  if not db.is_driver(schedule.driver_id) { fail calls.invalid("Choose someone who is a driver.") }
+  if not (1 <= schedule.stops.size <= max_stops) {
+    fail calls.invalid("A run needs from 1 to {max_stops} stops.")
+  }
+
+  for stop in schedule.stops {
+    store = stores.find(db, stop.store_id)
+    if schedule.stops.count(other => other.store_id == stop.store_id) > 1 {
+      fail calls.invalid("{store.name} is on this run twice.")
+    }
+
+    // A stop keeps the hours that it has, even if its store has since shortened its own.
+    if saved?.has_slot_of(stop) != true { stores.check_within_hours(store, stop.hours) }
+  }
+}
