@@ -74,3 +74,9 @@ pub fn open_run(db: State, caller: Caller, id: Str) -> Run {
   if run.has_ended() { fail calls.invalid("That run has finished.") }
   run
 }
+
+pub fn run_to_drive(db: State, caller: Caller, id: Str) -> Run {
+  run = open_run(db, caller, id)
+  if not drives(db, caller, run) { fail calls.forbidden("Only a run's own driver can do that.") }
+  run
+}

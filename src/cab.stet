@@ -1,0 +1,74 @@
+// What a driver sees and does.
+import calls { Seen }
+import server/backend { Tx }
+import ./access
+import ./depot_time { minute_of }
+import ./projection { Minute }
+import ./run { CheckIn, Run }
+import ./state { State }
+
+// This keeps a driver from starting tomorrow's run by mistake, which couldn't be undone.
+const max_minutes_early = 120
+
+pub type MinutesAgo = Int where 0 <= it <= 240, "A check-in can be up to four hours old."
+pub type Holdup = Int where 0 <= it <= 720, "A hold-up can be up to twelve hours."
+
+// What a driver takes a check-in to mean. If it's out of date, the check-in is refused, so that a
+// second press can't skip a stop, and nobody drives off to a store that's no longer next.
+pub data Departure { run_id: Text, check_ins: Int, next_store_id: Text? }
+
+fn next_departure(run_id: Str, run: Run) -> Departure {
+  check_ins = run.check_ins.size
+  Departure { run_id, check_ins, next_store_id: run.schedule.stops.get(check_ins)?.store_id }
+}
+
+export mutation check_in(
+  edit db: State,
+  edit tx: Tx,
+  seen: Seen<Departure>,
+  minutes_ago: MinutesAgo,
+  is_delivered: Bool,
+) {
+  id = seen.value.run_id
+  var run = access.run_to_drive(db, access.writer(tx), id)
+  seen.check_unchanged(
+    next_departure(id, run),
+    message: "This run has just changed. Look at it again before you check in.",
+  )
+
+  left_at = minute_of(tx.now) - minutes_ago
+  check_time(run, left_at)
+  run.check_ins.push(CheckIn { left_at, is_delivered })
+  run.holdup = 0
+  db.save_run(id, run)
+}
+
+fn check_time(run: Run, left_at: Minute) {
+  if run.check_ins.last() is some(latest) and left_at < latest.left_at {
+    fail calls.invalid("That's earlier than your last check-in.")
+  }
+
+  if is_too_early(run, left_at) {
+    fail calls.invalid("You can't start a run more than two hours before it's planned.")
+  }
+}
+
+fn is_too_early(run: Run, left_at: Minute) -> Bool {
+  left_at < run.schedule.departs - max_minutes_early
+}
+
+// `minutes` is the whole hold-up since the check-in that `check_ins` counts up to.
+export mutation report_holdup(
+  edit db: State,
+  edit tx: Tx,
+  id: Text,
+  check_ins: Int,
+  minutes: Holdup,
+) {
+  run = access.run_to_drive(db, access.writer(tx), id)
+  if check_ins != run.check_ins.size {
+    fail calls.invalid("You've checked in since then, so that hold-up is already counted.")
+  }
+
+  db.save_run(id, Run { ..run, holdup: minutes })
+}

@@ -1,0 +1,84 @@
+import calls { ExportCall }
+import tasks
+import server/scenarios { anonymous }
+import ../share/hours { clock }
+import ./depot { Depot }
+import ./jobs { JobChoice, give_job, hired }
+import ./main { play }
+import ./people { id_of }
+
+with scenarios
+
+// A check-in from the usual run, for a driver who has made `check_ins` before.
+pub fn leaving(depot: Depot, run_id: Str, check_ins: Int, minutes_ago: Int = 0) -> ExportCall<()> {
+  store_ids = [copy depot.mill, copy depot.quay, copy depot.kingsway]
+  departure = Departure { run_id, check_ins, next_store_id: store_ids.get(check_ins) }
+  Server.cab.check_in(Seen.of(departure), minutes_ago, true)
+}
+
+test "only a run's own driver can check in or report a hold-up" {
+  play(() => {
+    depot = Depot()
+    (id, eve) = (depot.plan_run(), hired(depot.admin, "Eve", :driver))
+    for call in [leaving(depot, id, 0), Server.cab.report_holdup(id, 0, 10)] {
+      expect anonymous().send(call) fails e and e.kind is :signed_out
+      expect eve.send(call) fails e and e.kind is :not_found
+      expect depot.kim.send(call) fails e and e.kind is :not_found
+      expect depot.admin.send(call) fails e and e.message == "Only a run's own driver can do that."
+    }
+  })
+}
+
+test "a driver can't check in once the run or their job has been taken from them" {
+  play(() => {
+    depot = Depot()
+    (id, eve) = (depot.plan_run(), hired(depot.admin, "Eve", :driver))
+    depot.replan(id, plan => { plan.driver_id = id_of(depot.admin, "Eve") })
+    expect depot.dan.send(leaving(depot, id, 0)) fails e and e.kind is :not_found
+    eve.send(leaving(depot, id, 0))
+    give_job(depot.admin, "Eve", JobChoice { kind: :unassigned })
+    expect eve.send(leaving(depot, id, 1)) fails e and e.kind is :not_found
+  })
+}
+
+test "the same check-in from three devices at once counts once" {
+  play(() => {
+    depot = Depot()
+    id = depot.plan_run()
+    replies =
+      simulate(only: [], () => tasks.map_index(3, _ => depot.dan.post_call(leaving(depot, id, 0))))
+    expect replies.count(reply => reply.status() == 200) == 1
+    expect depot.dan.send(Server.cab.report_holdup(id, 0, 10)) fails e
+      and e.message.contains("already counted")
+  })
+}
+
+test "a check-in can't be hours early, out of order, or after the end" {
+  play(() => {
+    depot = Depot()
+    id = depot.plan_run()
+    depot.replan(id, plan => { plan.departs = clock("11:00") })
+    expect depot.dan.send(leaving(depot, id, 0, minutes_ago: 1)) fails e
+      and e.message.contains("two hours before")
+    depot.dan.send(leaving(depot, id, 0))
+    expect depot.dan.send(leaving(depot, id, 1, minutes_ago: 1)) fails e
+      and e.message == "That's earlier than your last check-in."
+    for check_ins in 1..=3 { depot.dan.send(leaving(depot, id, check_ins)) }
+    expect depot.dan.send(leaving(depot, id, 4)) fails e and e.message == "That run has finished."
+  })
+}
+
+test "once the driver has set out, only the stops that they haven't left for can change" {
+  play(() => {
+    depot = Depot()
+    id = depot.plan_run()
+    depot.dan.send(leaving(depot, id, 0))
+    expect depot.replan(id, plan => plan.stops.reverse()) fails e
+      and e.message.contains("has set out")
+    expect depot.replan(id, plan => { plan.departs = clock("09:30") }) fails e
+      and e.message.contains("has set out")
+
+    depot.replan(id, plan => plan.stops.swap(1, 2))
+    expect depot.dan.send(leaving(depot, id, 1)) fails e and e.message.contains("has just changed")
+  })
+}
