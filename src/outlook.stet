@@ -1,0 +1,125 @@
+// A run's outlook: when its truck is expected at each stop, and which stores' hours it will miss.
+import ./projection { Minute, Timing, minutes_missed, project }
+import ./run { Run, Stop }
+
+pub table Status | is_ahead: Bool {
+  in_time        | true
+  kept_open      | true  // It's only in time because of the store's offer.
+  will_miss      | true
+  delivered      | false
+  not_delivered  | false
+  called_off     | false
+}
+
+// `closes` counts any offer, and `missed_by` is 0 unless the stop will be missed.
+pub data StopOutlook {
+  stop: Stop,
+  planned: Timing,
+  expected: Timing,
+  closes: Minute,
+  status: Status,
+  missed_by: Int,
+}
+
+pub type Verdict = at_risk | saved | on_track | finished | called_off
+
+// `offers` has the time that each stop's store has offered to stay open until, if it has.
+pub fn of_stops(run: Run, offers: [Minute?], now: Minute) -> List<StopOutlook> {
+  require offers.size == run.schedule.stops.size
+
+  stops = run.schedule.stops
+  planned = project(run.schedule.departs, stops.map(it => it.leg()), run.schedule.departs)
+  expected = past_timings(run) + timings_ahead(run, now)
+  List.filled_by(
+    stops.size,
+    i => judge(stops[i], planned[i], expected[i], offers[i], outcome(run, i)),
+  )
+}
+
+fn stops_behind(run: Run) -> Int { (run.check_ins.size - 1).clamp(0, run.schedule.stops.size) }
+
+// Only the times of leaving are known. The rest are estimates, which are just for drawing.
+fn past_timings(run: Run) -> List<Timing> {
+  List.filled_by(stops_behind(run), i => {
+    (stop, leaves) = (run.schedule.stops[i], run.check_ins[i + 1].left_at)
+    arrives = min(run.check_ins[i].left_at + stop.driving, leaves)
+    Timing { arrives, starts: stop.window.opens.clamp(arrives, leaves), leaves }
+  })
+}
+
+fn timings_ahead(run: Run, now: Minute) -> List<Timing> {
+  legs = run.schedule.stops[stops_behind(run)..].map(it => it.leg())
+  start = match run.check_ins.last() {
+    some(latest) => latest.left_at + run.holdup
+    none => leaves_depot(run, now)
+  }
+
+  project(start, legs, now)
+}
+
+// When the truck left the depot, or else the soonest that it's expected to.
+pub fn leaves_depot(run: Run, now: Minute) -> Minute {
+  run.check_ins.first()?.left_at else max(run.schedule.departs + run.holdup, now)
+}
+
+// What became of a stop, or none if it's still ahead.
+fn outcome(run: Run, position: Int) -> Status? {
+  match run.check_ins.get(position + 1) {
+    some(check_in) => if check_in.is_delivered { :delivered } else { :not_delivered }
+    none => if run.is_called_off { :called_off } else { none }
+  }
+}
+
+fn judge(
+  stop: Stop,
+  planned: Timing,
+  expected: Timing,
+  offer: Minute?,
+  settled: Status?,
+) -> StopOutlook {
+  // A stop that's ahead is flagged just when the truck would find its dock shut. It's then missed
+  // by the minutes from the store's last word to the arrival.
+  spec is_shut =
+    expected.arrives > stop.window.closes and (offer is none or expected.arrives > (offer else 0))
+  claim if settled is none { (result.status is :will_miss) == is_shut }
+  claim if settled is none and is_shut {
+    max(stop.window.closes, offer else stop.window.closes) + result.missed_by == expected.arrives
+  } else {
+    result.missed_by == 0
+  }
+
+  closes = max(stop.window.closes, offer else stop.window.closes)
+  missed_by = if settled is none { minutes_missed(expected.arrives, closes) } else { 0 }
+  status = settled else prospect(missed_by > 0, expected.arrives > stop.window.closes)
+  StopOutlook { stop, planned, expected, closes, status, missed_by }
+}
+
+table prospect(is_missed: Bool, is_after_hours: Bool) -> Status {
+  true  | _     => :will_miss
+  false | true  => :kept_open
+  false | false => :in_time
+}
+
+pub fn verdict(run: Run, stops: [StopOutlook]) -> Verdict {
+  // A run is never shown as safe while one of its stops will be missed.
+  claim if not run.has_ended() {
+    (result is :at_risk) == any stop in stops { stop.status is :will_miss }
+  }
+
+  if run.is_called_off { return :called_off }
+  if run.has_ended() { return :finished }
+  if stops.any(it => it.status is :will_miss) { return :at_risk }
+  if stops.any(it => it.status is :kept_open) { :saved } else { :on_track }
+}
+
+// How long ago the driver should have checked in. The outlook is less sure the longer that is.
+pub fn minutes_overdue(run: Run, stops: [StopOutlook], now: Minute) -> Int {
+  next = stops.first_where(it => it.status.is_ahead) else return 0
+  due = if run.has_started() {
+    next.expected.starts + next.stop.unloading
+  } else {
+    run.schedule.departs + run.holdup
+  }
+
+  max(0, now - due)
+}
