@@ -4,7 +4,7 @@ import calls
 import server/backend { Staff, Tx, User }
 import server/private_rows { Private }
 import ./roles { Role }
-import ./run { Run }
+import ./run { Run, Stop }
 import ./state { State }
 
 // What someone is here to do, which decides the screens that they get.
@@ -79,4 +79,31 @@ pub fn run_to_drive(db: State, caller: Caller, id: Str) -> Run {
   run = open_run(db, caller, id)
   if not drives(db, caller, run) { fail calls.forbidden("Only a run's own driver can do that.") }
   run
+}
+
+// ## A receiver's part of a run
+
+pub data OwnStop { stop: Stop, has_driver_left: Bool, is_behind: Bool, is_called_off: Bool }
+
+// Returns none unless the caller's store is on the run.
+pub fn read_own_stop(db: State, caller: Caller, run_id: Str) -> OwnStop? {
+  claim if result is some(own) { db.store_of(caller.id) == own.stop.store_id }
+
+  (store_id, stored) = (try db.store_of(caller.id), try db.runs.get(run_id))
+  run = try stored.read(private_rows.read_as(stored.owner))
+  place = try run.schedule.stops.find_where(stop => stop.store_id == store_id)
+  OwnStop {
+    stop: run.schedule.stops[place],
+    has_driver_left: run.has_left_for(store_id),
+    is_behind: run.check_ins.size > place + 1,
+    is_called_off: run.is_called_off,
+  }
+}
+
+pub fn stop_to_answer(db: State, caller: Caller, run_id: Str, store_id: Str) -> OwnStop {
+  check_own_store(db, caller, store_id)
+  own = read_own_stop(db, caller, run_id) else fail calls.not_found("Your store isn't on that run.")
+  if own.is_called_off { fail calls.invalid("That run has been called off.") }
+  if own.is_behind { fail calls.invalid("The truck has already left your store.") }
+  own
 }

@@ -14,12 +14,20 @@ pub type MinutesAgo = Int where 0 <= it <= 240, "A check-in can be up to four ho
 pub type Holdup = Int where 0 <= it <= 720, "A hold-up can be up to twelve hours."
 
 // What a driver takes a check-in to mean. If it's out of date, the check-in is refused, so that a
-// second press can't skip a stop, and nobody drives off to a store that's no longer next.
-pub data Departure { run_id: Text, check_ins: Int, next_store_id: Text? }
+// second press can't skip a stop, and nobody drives off to a store that's no longer next, or has
+// just withdrawn its offer.
+pub data Departure { run_id: Text, check_ins: Int, next_store_id: Text?, next_offer: Minute? }
 
-fn next_departure(run_id: Str, run: Run) -> Departure {
+fn next_departure(db: State, run_id: Str, run: Run) -> Departure {
   check_ins = run.check_ins.size
-  Departure { run_id, check_ins, next_store_id: run.schedule.stops.get(check_ins)?.store_id }
+  next_store_id = run.schedule.stops.get(check_ins)?.store_id
+  next_offer = if next_store_id is some(store_id) {
+    db.offered_until(run_id, store_id)
+  } else {
+    none
+  }
+
+  Departure { run_id, check_ins, next_store_id, next_offer }
 }
 
 export mutation check_in(
@@ -32,7 +40,7 @@ export mutation check_in(
   id = seen.value.run_id
   var run = access.run_to_drive(db, access.writer(tx), id)
   seen.check_unchanged(
-    next_departure(id, run),
+    next_departure(db, id, run),
     message: "This run has just changed. Look at it again before you check in.",
   )
 

@@ -10,9 +10,15 @@ import ./people { id_of }
 with scenarios
 
 // A check-in from the usual run, for a driver who has made `check_ins` before.
-pub fn leaving(depot: Depot, run_id: Str, check_ins: Int, minutes_ago: Int = 0) -> ExportCall<()> {
+pub fn leaving(
+  depot: Depot,
+  run_id: Str,
+  check_ins: Int,
+  minutes_ago: Int = 0,
+  next_offer: Minute? = none,
+) -> ExportCall<()> {
   store_ids = [copy depot.mill, copy depot.quay, copy depot.kingsway]
-  departure = Departure { run_id, check_ins, next_store_id: store_ids.get(check_ins) }
+  departure = Departure { run_id, check_ins, next_store_id: store_ids.get(check_ins), next_offer }
   Server.cab.check_in(Seen.of(departure), minutes_ago, true)
 }
 

@@ -21,6 +21,13 @@ pub fn minute_at(depot: Zone, day: Date, clock: TimeOfDay) -> Minute {
   }
 }
 
+// The first time after `after` that the clocks show `clock`.
+pub fn next_time(depot: Zone, clock: TimeOfDay, after: Minute) -> Minute {
+  day = local(depot, after).date
+  same_day = minute_at(depot, day, clock)
+  if same_day > after { same_day } else { minute_at(depot, days_after(day, 1), clock) }
+}
+
 // A dock opens every day, and this returns the opening that's nearest to a planned arrival. So a
 // truck that's a little late misses today's hours, and isn't taken to be early for tomorrow's.
 pub fn nearest_window(depot: Zone, hours: Hours, arrives: Minute) -> Window {

@@ -18,7 +18,11 @@ import ./routes
 import ./state { database }
 
 // Only these can look inside a saved run.
-claim never uses private_rows.read_as except [access.read_run, state.State.rules]
+claim never uses private_rows.read_as except [
+  access.read_run,
+  access.read_own_stop,
+  state.State.rules,
+]
 
 fn main() {
   system.private_file_modes()  // so that this machine's other users can't read what it saves

@@ -6,7 +6,7 @@ import ../share/plan { max_stops, Plan }
 import ./access
 import ./run { Run, Schedule }
 import ./scheduling { plan_of, schedule_of }
-import ./state { State }
+import ./state { Answers, State }
 import ./stores
 
 export query saved_plan(staff: Staff, db: State, depot: ServerZone, id: Text) -> Plan {
@@ -47,6 +47,7 @@ export mutation update(
   }
 
   check_schedule(db, schedule, run.schedule)
+  remove_lapsed_answers(edit db.answers, id, run, schedule)
   db.save_run(id, Run { ..run, schedule })
   plan_of(schedule, depot)
 }
@@ -92,5 +93,30 @@ fn check_schedule(db: State, schedule: Schedule, saved: Schedule?) {
 
     // A stop keeps the hours that it has, even if its store has since shortened its own.
     if saved?.has_slot_of(stop) != true { stores.check_within_hours(store, stop.hours) }
+  }
+}
+
+fn remove_lapsed_answers(edit answers: Answers, run_id: Str, run: Run, next: Schedule) {
+  claim every lost in run.schedule.stops {
+    if run.loses_stop(lost, next) { answers.row((run_id, lost.store_id)) is none }
+  }
+
+  claim only_unbound_are_gone(old answers, answers, run_id, run)
+
+  for done, stop in run.schedule.stops {
+    invariant every lost in run.schedule.stops[..done] {
+      if run.loses_stop(lost, next) { answers.row((run_id, lost.store_id)) is none }
+    }
+
+    invariant only_unbound_are_gone(old answers, answers, run_id, run)
+
+    if run.loses_stop(stop, next) { answers.remove((run_id, stop.store_id)) }
+  }
+}
+
+spec fn only_unbound_are_gone(before: Answers, after: Answers, run_id: Str, run: Run) -> Bool {
+  every key: (Text, Text) {
+    after.row(key) == before.row(key)
+      or (after.row(key) is none and key.0 == run_id and not run.has_left_for(key.1))
   }
 }

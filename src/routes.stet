@@ -6,6 +6,7 @@ import ./account_mail
 import ./cab
 import ./dock
 import ./jobs
+import ./offers
 import ./people
 import ./planning
 import ./reset
@@ -25,6 +26,7 @@ pub fn add(edit router: backend.Router) {
   cab.add_routes(edit router)
   dock.add_routes(edit router)
   jobs.add_routes(edit router)
+  offers.add_routes(edit router)
   people.add_routes(edit router)
   planning.add_routes(edit router)
   reset.add_routes(edit router)

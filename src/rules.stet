@@ -104,3 +104,34 @@ pub fn check_ins_only_grow(before: State, after: State, tx: Tx) -> Bool {
         <= minute_of(tx.now)
   })
 }
+
+// ## Offers
+
+// A dispatcher's change of plan can make an answer lapse, but can't give one.
+pub fn answers_come_from_own_receivers(before: State, after: State, tx: Tx) -> Bool {
+  after.answers.all_changes(before.answers, ((_, store_id), _, now) => {
+    is_own_receiver = before.store_of(tx.user_id) == store_id
+    match now {
+      some(answer) => is_own_receiver and answer.receiver_id == tx.user_id
+      none => is_own_receiver or is_dispatcher(tx)
+    }
+  })
+}
+
+pub fn offers_bind(before: State, after: State) -> Bool {
+  after.answers.all_changes(before.answers, ((run_id, store_id), _, _) => {
+    promised = before.offered_until(run_id, store_id) else return true
+    opened(before.runs.get(run_id))?.has_left_for(store_id) != true
+      or (after.offered_until(run_id, store_id) is some(until) and until >= promised)
+  })
+}
+
+pub fn answers_lapse_with_their_stops(before: State, after: State) -> Bool {
+  after.runs.all_changes(before.runs, (run_id, was, now) => {
+    (some(old_run), some(new_run)) = (opened(was), opened(now)) else return true
+    old_run.schedule.stops.all(stop => {
+      not old_run.loses_stop(stop, new_run.schedule)
+        or not after.answers.has((run_id, stop.store_id))
+    })
+  })
+}

@@ -4,6 +4,7 @@ import time
 import server/saved_state
 import ../share/hours { between }
 import ../share/supermarket { Store }
+import ./state { Answer }
 import ./run { CheckIn, Schedule, Stop, Window }
 
 fn store_until(name: Str, closes: Str) -> Store { Store { name, hours: between("06:00", closes) } }
@@ -138,4 +139,40 @@ test "check-ins are in order, in the past and for good" {
   expect run_edit_breaks("dan", 1, run => run.check_ins.push(left_at(each(499, 601)))) == rule
   expect run_edit_breaks("dan", each(1, 2), run => { _ = run.check_ins.pop() }) == rule
   expect run_edit_breaks("dan", 1, run => { run.check_ins[0] = left_at(501) }) == rule
+}
+
+// ## Offers
+
+fn answer_for_quay(edit db: State, receiver_id: Str, open_until: Int?) {
+  db.answers.put(("run", "quay"), Answer { receiver_id, open_until })
+}
+
+fn with_offer(check_ins: Int) -> State {
+  var sample = with_run(check_ins)
+  answer_for_quay(edit sample, "quinn", 630)
+  sample
+}
+
+test "only a store's own receiver can offer to keep it open" {
+  (rule, other) =
+    ("only a store's own receiver can offer to keep it open", each("dee", "dan", "mia"))
+  expect broken_by("quinn", with_offer(0), db => answer_for_quay(edit db, "quinn", 640)) is none
+  expect broken_by("quinn", with_offer(0), db => answer_for_quay(edit db, other, 640)) == rule
+  expect broken_by(other, with_offer(0), db => answer_for_quay(edit db, other, 640)) == rule
+  expect broken_by("mia", with_offer(0), db => db.answers.remove(("run", "quay"))) == rule
+}
+
+test "an offer stands once the driver has left for its store" {
+  (rule, person) = ("an offer stands once the driver has left for its store", each("quinn", "dee"))
+  expect broken_by(person, with_offer(1), db => db.answers.remove(("run", "quay"))) is none
+  expect broken_by(person, with_offer(2), db => db.answers.remove(("run", "quay"))) == rule
+  expect broken_by("quinn", with_offer(2), db => answer_for_quay(edit db, "quinn", 629)) == rule
+  expect broken_by("quinn", with_offer(2), db => answer_for_quay(edit db, "quinn", none)) == rule
+}
+
+test "an offer lapses with its stop" {
+  var run = opened(with_offer(0).runs.get("run")) else panic("with_run adds it")
+  run.schedule.stops.truncate(1)
+  expect broken_by("dee", with_offer(0), db => db.save_run("run", run))
+    == "an offer lapses with its stop"
 }

@@ -52,6 +52,20 @@ pub fn Run.fixed_stops(self) -> [Stop] {
   @schedule.stops[..min(@check_ins.size, @schedule.stops.size)]
 }
 
+pub fn Run.has_left_for(self, store_id: Str) -> Bool {
+  // The rules and the mutations both call this, so only this claim would notice a mistake in it.
+  claim result == any i in 0..@schedule.stops.size {
+    @schedule.stops[i].store_id == store_id and i < @check_ins.size
+  }
+
+  @fixed_stops().any(stop => stop.store_id == store_id)
+}
+
+// Whether a new schedule drops a stop that's still to come, or changes its hours.
+pub fn Run.loses_stop(self, stop: Stop, next: Schedule) -> Bool {
+  not @has_left_for(stop.store_id) and not next.has_slot_of(stop)
+}
+
 // Whether this schedule calls at the same store as `stop`, in the same window.
 pub fn Schedule.has_slot_of(self, stop: Stop) -> Bool {
   @stops.any(own => own.store_id == stop.store_id and own.window == stop.window)

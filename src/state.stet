@@ -7,6 +7,7 @@ import server/private_rows { Private }
 import server/saved_state
 import server/store
 import ../share/supermarket { Store }
+import ./projection { Minute }
 import ./roles { Role }
 import ./rules
 import ./run { Run }
@@ -18,6 +19,11 @@ pub type UserName = Text
 // What a member does. Dispatchers have a role instead, which is saved with their account.
 pub type Job = driver | receiver(store_id: Text)
 
+// A receiver's offer to keep their dock open for a run. With no time, it says that they can't.
+pub data Answer { receiver_id: Text, open_until: Minute? }
+
+pub type Answers = store.Table<(Text, Text), Answer>  // by run id and store id
+
 pub type State {
   // By user id. Show these to others, and not email addresses.
   pub names: store.Table<Text, UserName> = store.Table(),
@@ -27,6 +33,7 @@ pub type State {
   // By id. A run says where a driver and a truckload of goods will be, so it's private, and only
   // access.stet hands one out. Its owner is its driver.
   pub runs: store.Table<Text, Private<Run>, store.InMemory, RunIndexes> = store.Table(),
+  pub answers: Answers = store.Table(),
 }
 
 pub data JobIndexes { store_id: store.Index<Text> }
@@ -82,7 +89,7 @@ pub State is saved_state.Stored {
   // nothing is saved. Each `proved require` shows that no mutation ever breaks its rule.
   fn rules(before: State, after: State, edit tx: saved_state.Tx) {
     // A new table won't compile until it's listed here, as a reminder to give it rules.
-    State { names: _, jobs: _, stores: _, runs: _ } = after
+    State { names: _, jobs: _, stores: _, runs: _, answers: _ } = after
 
     kept_names = tx.keeps_rule(
       "only a dispatcher can set someone else's name",
@@ -147,6 +154,24 @@ pub State is saved_state.Stored {
       rules.check_ins_only_grow(before, after, tx),
     )
     proved require kept_check_ins
+
+    kept_answers = tx.keeps_rule(
+      "only a store's own receiver can offer to keep it open",
+      rules.answers_come_from_own_receivers(before, after, tx),
+    )
+    proved require kept_answers
+
+    kept_binding_offers = tx.keeps_rule(
+      "an offer stands once the driver has left for its store",
+      rules.offers_bind(before, after),
+    )
+    proved require kept_binding_offers
+
+    kept_lapses = tx.keeps_rule(
+      "an offer lapses with its stop",
+      rules.answers_lapse_with_their_stops(before, after),
+    )
+    proved require kept_lapses
   }
 }
 
@@ -169,6 +194,11 @@ pub fn State.store_name(self, store_id: Str) -> Text {
 
 pub fn State.is_store_in_use(self, store_id: Str) -> Bool {
   @jobs.count_by(it => it.store_id, store_id) > 0 or @runs.count_by(it => it.store_id, store_id) > 0
+}
+
+pub fn State.offered_until(self, run_id: Str, store_id: Str) -> Minute? {
+  answer = try @answers.get((run_id, store_id))
+  answer.open_until
 }
 
 pub fn State.add_run(edit self, id: Str, run: Run) {
