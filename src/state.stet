@@ -192,13 +192,22 @@ pub fn State.store_name(self, store_id: Str) -> Text {
   @stores.get(store_id)?.name else panic("a store that's in use is never removed")
 }
 
+pub fn State.has_receiver(self, store_id: Str) -> Bool {
+  @jobs.count_by(it => it.store_id, store_id) > 0
+}
+
 pub fn State.is_store_in_use(self, store_id: Str) -> Bool {
-  @jobs.count_by(it => it.store_id, store_id) > 0 or @runs.count_by(it => it.store_id, store_id) > 0
+  @has_receiver(store_id) or @runs.count_by(it => it.store_id, store_id) > 0
 }
 
 pub fn State.offered_until(self, run_id: Str, store_id: Str) -> Minute? {
   answer = try @answers.get((run_id, store_id))
   answer.open_until
+}
+
+// The offer for each of a run's stops.
+pub fn State.offers_for(self, run_id: Str, run: Run) -> List<Minute?> {
+  run.schedule.stops.map(stop => @offered_until(run_id, stop.store_id))
 }
 
 pub fn State.add_run(edit self, id: Str, run: Run) {

@@ -1,0 +1,114 @@
+// A run's outlook as the screens show it, with names in place of ids and times on the depot's
+// clock.
+import time { Date }
+import zone { Zone }
+import ../share/hours { clock_text }
+import ./account
+import ./depot_time
+import ./outlook { Status, StopOutlook, Verdict }
+import ./projection { Minute }
+import ./run { Run }
+import ./state { State }
+import ./stores
+
+pub data Time { minute: Minute, clock: Text }
+
+pub fn time_at(depot: Zone, minute: Minute) -> Time {
+  Time { minute, clock: clock_text(depot_time.local(depot, minute).time) }
+}
+
+// What a store has said about staying open. `by` is its receiver's name.
+pub type Reply = no_receiver | unanswered | declined(by: Text) | offered(by: Text, until: Time)
+
+// `closes` is without any offer, and `planned` is the arrival that the plan expected.
+pub data StopView {
+  key store_id: Text,
+  name: Text,
+  phone: Text,
+  directions: Text,
+  driving: Int,
+  opens: Time,
+  closes: Time,
+  planned: Time,
+  arrives: Time,
+  wait: Int,
+  leaves: Time,
+  status: Status,
+  missed_by: Int,
+  reply: Reply,
+  has_driver_left: Bool,
+}
+
+// `driver` is none if they're no longer a driver, and the run needs another.
+pub data RunView {
+  key id: Text,
+  truck: Text,
+  driver: Text?,
+  day: Date,
+  planned_departure: Time,
+  departs: Time,
+  check_ins: Int,
+  holdup: Int,
+  overdue: Int,
+  verdict: Verdict,
+  stops: List<StopView>,
+}
+
+pub fn show_run(db: State, depot: Zone, id: Str, run: Run, now: Minute) -> RunView {
+  (schedule, stops) = (run.schedule, outlook.of_stops(run, db.offers_for(id, run), now))
+  has_driver = run.has_ended() or db.is_driver(schedule.driver_id)
+  RunView {
+    id,
+    truck: schedule.truck,
+    driver: if has_driver { account.name_of(db, schedule.driver_id) } else { none },
+    day: schedule.day,
+    planned_departure: time_at(depot, schedule.departs),
+    departs: time_at(depot, outlook.leaves_depot(run, now)),
+    check_ins: run.check_ins.size,
+    holdup: run.holdup,
+    overdue: outlook.minutes_overdue(run, stops, now),
+    verdict: outlook.verdict(run, stops),
+    stops: stops.map(it => show_stop(db, depot, id, it, run.has_left_for(it.stop.store_id))),
+  }
+}
+
+pub fn show_stop(
+  db: State,
+  depot: Zone,
+  run_id: Str,
+  foreseen: StopOutlook,
+  has_driver_left: Bool,
+) -> StopView {
+  StopOutlook { stop, planned, expected, status, missed_by, .. } = foreseen
+  store = stores.find(db, stop.store_id)
+  StopView {
+    store_id: stop.store_id,
+    name: store.name,
+    phone: store.phone,
+    directions: store.directions,
+    driving: stop.driving,
+    opens: time_at(depot, stop.window.opens),
+    closes: time_at(depot, stop.window.closes),
+    planned: time_at(depot, planned.arrives),
+    arrives: time_at(depot, expected.arrives),
+    wait: expected.wait(),
+    leaves: time_at(depot, expected.leaves),
+    status,
+    missed_by,
+    reply: reply_of(db, depot, run_id, stop.store_id),
+    has_driver_left,
+  }
+}
+
+fn reply_of(db: State, depot: Zone, run_id: Str, store_id: Str) -> Reply {
+  answer = db.answers.get((run_id, store_id)) else {
+    return if db.has_receiver(store_id) { :unanswered } else { :no_receiver }
+  }
+
+  name = account.name_of(db, answer.receiver_id)
+  if answer.open_until is some(until) {
+    :offered(name, time_at(depot, until))
+  } else {
+    :declined(name)
+  }
+}
