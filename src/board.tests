@@ -1,7 +1,9 @@
-import server/scenarios { kill, start, wait }
+import test_tabs { css }
+import server/scenarios { becomes_true, kill, start, wait }
 import ../share/hours { clock }
 import ./cab { leaving }
 import ./depot { Depot, monday }
+import ./jobs { JobChoice, give_job }
 import ./main { play }
 import ./offers { kims_terms, offer }
 
@@ -56,5 +58,79 @@ test "runs at risk come first, and the rest are in order of leaving" {
     }
 
     expect todays_runs(depot).map(it => it.departs.clock) == ["10:00", "09:05", "09:10"]
+  })
+}
+
+// ## Through the page
+
+test "the board carries a delay through the run, and names the store that could save it"
+    with test_tabs {
+  play(() => {
+    depot = Depot()
+    id = depot.plan_run()
+    wait(35m)
+    depot.dan.send(leaving(depot, id, 0))
+    tab = depot.admin.open_tab("/")
+    expect tab.texts(css(".route strong")) == ["Depot", "Mill Lane", "Quayside", "Kingsway"]
+    expect tab.texts(css(".when")) == ["Left 09:35", "10:05", "10:45", "11:25"]
+    expect tab.texts(css(".outcome")) == ["115 min to spare", "75 min to spare", "Misses by 10 min"]
+    expect tab.texts(css(".progress")) == ["Dan · Left for Mill Lane, 35 min behind"]
+    expect tab.texts(css(".verdict, .headline, .rescue li")) == [
+      "At risk",
+      "Kingsway could save this run",
+      "Kingsway would need to stay open 10 min longer, until 11:25. No answer yet.",
+    ]
+
+    depot.kim.send(offer(kims_terms(depot, id), "11:21"))
+    expect becomes_true(5s, () => tab.is_visible("Misses by 4 min"))
+    depot.kim.send(offer(kims_terms(depot, id, "11:21"), "11:30"))
+    expect becomes_true(5s, () => tab.is_visible("Kept open until 11:30"))
+    expect tab.texts(css(".verdict, .headline, .rescue li")) == [
+      "Saved",
+      "Saved by Kingsway staying open",
+      "Kingsway: Kim has offered until 11:30, and can still withdraw.",
+    ]
+    expect tab.texts(css(".stats dd")) == ["1", "0", "1", "0 of 3"]
+  })
+}
+
+test "the outlook slips while a truck is overdue, and may need several stores" with test_tabs {
+  play(() => {
+    depot = Depot()
+    id = depot.plan_run()
+    wait(110m)
+    tab = depot.admin.open_tab("/board")
+    expect tab.texts(css(".outcome")) == ["40 min to spare", "0 min to spare", "Misses by 85 min"]
+    wait(70s)
+    expect tab.texts(css(".outcome")) == ["39 min to spare", "Misses by 1 min", "Misses by 86 min"]
+    expect tab.is_visible("Check-in 111 min overdue")
+    expect tab.is_visible("Quayside and Kingsway could save this run together")
+    expect tab.has_text(css(".rescue"), "until 12:01. It has no receiver to ask.")
+
+    depot.kim.send(Server.offers.decline(kims_terms(depot, id)))
+    give_job(depot.admin, "Dan", JobChoice { kind: :unassigned })
+    expect becomes_true(
+      5s,
+      () => tab.is_visible("Kingsway can't stay open") and tab.is_visible("Needs a driver"),
+    )
+  })
+}
+
+test "the totals leave out what's been called off, and each day has its own board" with test_tabs {
+  play(() => {
+    depot = Depot()
+    ids = [0, 1, 2, 4].map(count => {
+      id = depot.plan_run()
+      for check_ins in 0..count { depot.dan.send(leaving(depot, id, check_ins)) }
+      id
+    })
+
+    depot.dan.send(Server.cab.report_holdup(ids[0], 0, 120))
+    depot.call_off(ids[1])
+    tab = depot.admin.open_tab("/board")
+    expect tab.texts(css(".stats dd")) == ["1", "2", "0", "4 of 9"]
+    expect tab.texts(css(".verdict")) == ["At risk", "On track", "Finished", "Called off"]
+    tab.click("The day after")
+    expect tab.is_visible("Tuesday's runs") and tab.is_visible("No runs on this day")
   })
 }

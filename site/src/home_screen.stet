@@ -1,10 +1,17 @@
-// The first screen. It keeps a newcomer until they're given a job.
+// The first screen sends each person on to their own, and keeps a newcomer until they have a job.
 import icons { Icon }
+import router
 import ../../src/account
 import ./layout { Shell }
 
 view HomeScreen() at "/" in Shell {
   live me = await Server.account.me()
+
+  task move_on {
+    restart on @me
+
+    if @me.position is :dispatcher { router.replace("/board") }
+  }
 
   if @me.position is :newcomer {
     <div class="empty">

@@ -55,6 +55,9 @@ view DispatcherLinks() {
   live section = router.segments().first() else ""
 
   <nav>
+    <a href="/board" aria-current={if @section is "board" | "runs" | "plan" { "page" }}>
+      <Icon name={icons.route}/>"Board"
+    </a>
     <a href="/stores" aria-current={if @section == "stores" { "page" }}>
       <Icon name={icons.store}/>"Stores"
     </a>

@@ -1,0 +1,110 @@
+// The pieces of a run that several screens draw.
+import icons { Icon }
+import locale
+import ../../src/run_view { RunView, StopView }
+import ./wording { minutes_text }
+
+pub view RunBadges(run: RunView) {
+  if run.driver is none { <span class="badge danger">"Needs a driver"</span> }
+  if run.overdue > 0 {
+    <span class="badge">"Check-in {minutes_text(run.overdue)} overdue"</span>
+  }
+  <span class="badge verdict {wording.verdict_tone(run.verdict)}">
+    {wording.verdict_label(run.verdict)}
+  </span>
+}
+
+// The stops as stations on a line.
+pub view Route(run: RunView) {
+  <ol class="route">
+    <li class="muted" class.passed={run.check_ins > 0}>
+      <span class="station"><Icon name={icons.warehouse}/></span>
+      <strong>"Depot"</strong>
+      <span class="when">
+        if run.check_ins > 0 {
+          "Left {run.departs.clock}"
+        } else if run.verdict is :called_off {
+          "–"
+        } else {
+          "{run.departs.clock}"
+        }
+      </span>
+    </li>
+    for stop in run.stops { <Station stop={stop}/> }
+  </ol>
+}
+
+view Station(stop: StopView) {
+  <li
+    class={wording.status_tone(stop.status)}
+    class.passed={stop.status is :delivered | :not_delivered}
+  >
+    <span class="station" class.current={stop.has_driver_left and wording.is_ahead(stop)}>
+      match stop.status {
+        :delivered => <Icon name={icons.check}/>
+        :not_delivered | :called_off => <Icon name={icons.x}/>
+        _ if stop.has_driver_left => <Icon name={icons.truck}/>
+        :will_miss => <Icon name={icons.door_closed}/>
+        :kept_open => <Icon name={icons.door_open}/>
+        :in_time => <Icon name={icons.store}/>
+      }
+    </span>
+    <strong>{stop.name}</strong>
+    <span class="when">{wording.time_text(stop)}</span>
+    <span class="outcome">{wording.status_text(stop)}</span>
+  </li>
+}
+
+// Says which stores could save a run by staying open, or which have.
+pub view Rescue(run: RunView) {
+  live missed = run.stops.filter(it => it.status is :will_miss)
+  live kept_open = run.stops.filter(it => it.status is :kept_open)
+
+  if run.verdict is :at_risk {
+    <div class="rescue needed">
+      <Icon name={icons.life_buoy}/>
+      <div>
+        <p class="headline">{rescue_headline(@missed)}</p>
+        <ul>
+          for stop in @missed { <Request stop={stop}/> }
+        </ul>
+      </div>
+    </div>
+  } else if run.verdict is :saved {
+    <div class="rescue">
+      <Icon name={icons.door_open}/>
+      <div>
+        <p class="headline">"Saved by {names(@kept_open)} staying open"</p>
+        <ul>
+          for stop in @kept_open {
+            <li>
+              "{stop.name}: {wording.reply_text(stop)}, "
+              if stop.has_driver_left { "and that's now final." } else { "and can still withdraw." }
+            </li>
+          }
+        </ul>
+      </div>
+    </div>
+  }
+}
+
+fn names(stops: [StopView]) -> Text { locale.list(stops.map(it => copy it.name)) }
+
+fn rescue_headline(missed: [StopView]) -> Text {
+  declined = missed.filter(it => it.reply is :declined(_))
+  if not declined.is_empty() { return "{names(declined)} can't stay open" }
+  "{names(missed)} could save this run{if missed.size > 1 { " together" } else { "" }}"
+}
+
+view Request(stop: StopView) {
+  <li>
+    "{stop.name} would need to stay open {minutes_text(stop.missed_by)} longer, until {stop.arrives.clock}. {wording.reply_text(stop)}. "
+    <PhoneLink phone={stop.phone}/>
+  </li>
+}
+
+pub view PhoneLink(phone: Str) {
+  if not phone.is_blank() {
+    <a class="phone" href="tel:{phone.replace(" ", "")}">"Call {phone}"</a>
+  }
+}
