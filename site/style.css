@@ -6,9 +6,11 @@
 body { font-variant-numeric: tabular-nums }
 
 .account-link { display: flex; align-items: center; gap: 0.5rem; color: inherit; text-decoration: none }
+button.link svg { margin-inline-start: 0.4rem }
 .pair { display: grid; grid-template-columns: 1fr 1fr; gap: 1rem }
 .short-form { max-width: 28rem }
 .titled { display: grid; min-width: 0; overflow-wrap: anywhere }
+.titled h2 { margin: 0 }
 .titled small { color: var(--muted-foreground) }
 
 .entrance { max-width: 28rem; padding-top: 10vh }

@@ -1,9 +1,12 @@
 // The dispatchers' board of a day's runs, and one run in full.
 import time { Date }
+import zone { Zone }
 import server/backend { Now, ServerZone, Staff }
+import ../share/plan { Plan }
 import ./access
 import ./depot_time { minute_of }
 import ./run_view { RunView, Time, show_run, time_at }
+import ./scheduling { plan_of }
 import ./state { State }
 
 pub data Board { day: Date, today: Date, now: Time, runs: List<RunView> }
@@ -23,4 +26,27 @@ export query of_day(staff: Staff, db: State, now: Now, depot: ServerZone, chosen
     ids.map(id => show_run(db, depot, id, access.whole_run(db, caller, id), minute_of(now)))
   runs.sort_by(run => (Int(run.verdict), run.planned_departure.minute))
   Board { day, today, now: time_at(depot, minute_of(now)), runs }
+}
+
+pub data RunDetail { run: RunView, plan: Plan, now: Time, hour_marks: List<Time> }
+
+export query one_run(staff: Staff, db: State, now: Now, depot: ServerZone, id: Text) -> RunDetail {
+  saved = access.whole_run(db, access.dispatcher(staff), id)
+  run = show_run(db, depot, id, saved, minute_of(now))
+  RunDetail {
+    run,
+    plan: plan_of(saved.schedule, depot),
+    now: time_at(depot, minute_of(now)),
+    hour_marks: hour_marks(depot, run),
+  }
+}
+
+// Between two and eight hours, evenly spaced, that span both the run and its plan.
+fn hour_marks(depot: Zone, run: RunView) -> List<Time> {
+  start = min(run.departs.minute, run.planned_departure.minute)
+  end = run.stops.map(it => max(it.leaves.minute, it.planned.minute)).max() else start
+  first = start - depot_time.local(depot, start).time.minute
+  hours = (end - first) / 60 + 1
+  step = hours.ceil_div(7)
+  List.filled_by(hours.ceil_div(step) + 1, i => time_at(depot, first + i * step * 60))
 }

@@ -134,3 +134,43 @@ test "the totals leave out what's been called off, and each day has its own boar
     expect tab.is_visible("Tuesday's runs") and tab.is_visible("No runs on this day")
   })
 }
+
+test "a run's screen draws each part of it to scale, and says what a wait absorbs" with test_tabs {
+  play(() => {
+    depot = Depot()
+    id = depot.plan_run()
+    wait(15m)
+    depot.dan.send(leaving(depot, id, 0))
+    tab = depot.admin.open_tab("/board")
+    tab.click("Truck 7")
+    expect tab.texts(css("tbody td"))[7..] == [
+      "Quayside",
+      "10:30–12:00",
+      "10:10",
+      "10:25",
+      "15 min behind",
+      "10:45",
+      "Waits 5 min · Absorbs 15 min of delay",
+      "Kingsway",
+      "06:00–11:15",
+      "11:10",
+      "11:10",
+      "on schedule",
+      "11:20",
+      "5 min to spare",
+    ]
+    expect tab.texts(css(".mark")) == ["09:00", "10:00", "11:00", "12:00"]
+    expect tab.attribute(css(".track .bar-waiting"), "data-tip") == "Waiting 10:25–10:30"
+
+    // The chart is 180 minutes wide, so 11:24 is at 80%, and 18 minutes are 10%.
+    depot.dan.send(Server.cab.report_holdup(id, 1, 37))
+    depot.kim.send(offer(kims_terms(depot, id), "11:24"))
+    expect becomes_true(5s, () => tab.is_visible("Misses by 18 min"))
+    expect tab.attribute(css(".track .bar-offered"), "data-tip") == "Offered 11:15–11:24"
+    expect tab.attribute(css(".track .bar-missed"), "style") == "left: 80%; width: 10%;"
+
+    tab.click("Call off")
+    tab.click("Call it off")
+    expect tab.texts(css(".verdict")) == ["Called off"] and tab.count(css(".rescue")) == 0
+  })
+}

@@ -7,6 +7,7 @@ import ./board_screen
 import ./home_screen
 import ./people_screen
 import ./reset_screens
+import ./run_screen
 import ./sign_in { SignInForm }
 import ./stores_screen
 

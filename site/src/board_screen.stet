@@ -80,7 +80,7 @@ view RunCard(run: RunView, day: Date) {
   <article class="card stack" aria-label={run.truck}>
     <div class="row">
       <div class="titled">
-        <h2>{run.truck}</h2>
+        <h2><a href="/runs/{run.id}">{run.truck}</a></h2>
         <small class="progress">
           if run.day != day { "From {locale.date(run.day, :month_and_day)} · " }
           if run.driver is some(driver) { "{driver} · " }
