@@ -7,6 +7,7 @@ body { font-variant-numeric: tabular-nums }
 
 .account-link { display: flex; align-items: center; gap: 0.5rem; color: inherit; text-decoration: none }
 button.link svg { margin-inline-start: 0.4rem }
+.fields { display: grid; grid-template-columns: repeat(auto-fit, minmax(10rem, 1fr)); gap: 1rem }
 .pair { display: grid; grid-template-columns: 1fr 1fr; gap: 1rem }
 .short-form { max-width: 28rem }
 .titled { display: grid; min-width: 0; overflow-wrap: anywhere }

@@ -47,8 +47,8 @@ fn set_up_users(name: Str) -> Customer {
     people: [user],
     staff: [copy admin, copy clerk],  // They may see every user's data.
     staff_only: [
-      "/_calls/people/*", "/_calls/stores/*", "/_calls/jobs/*", "/_calls/board/*",
-      "/_calls/planning/*",
+      "/_calls/people/*", "/_calls/stores/*", "/_calls/jobs/*", "/_calls/planner/*",
+      "/_calls/board/*", "/_calls/planning/*",
     ],
     refused: [(signed_out, "/_calls/account/me"), (clerk, only_for_admins)],
     leavers: [(leaver, admin.new_call(Server.people.set_disabled(leaver_id, true)))],

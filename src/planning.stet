@@ -9,6 +9,8 @@ import ./scheduling { plan_of, schedule_of }
 import ./state { Answers, State }
 import ./stores
 
+pub const max_days_ahead = 366
+
 export query saved_plan(staff: Staff, db: State, depot: ServerZone, id: Text) -> Plan {
   plan_of(access.whole_run(db, access.dispatcher(staff), id).schedule, depot)
 }
@@ -67,7 +69,7 @@ export mutation call_off(
 
 fn check_day(day: Date, today: Date) {
   if day < today { fail calls.invalid("That day has already passed.") }
-  if time.days_between(today, day) > 366 {
+  if time.days_between(today, day) > max_days_ahead {
     fail calls.invalid("Choose a day within the next year.")
   }
 }

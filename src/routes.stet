@@ -9,6 +9,7 @@ import ./dock
 import ./jobs
 import ./offers
 import ./people
+import ./planner
 import ./planning
 import ./reset
 import ./state { database }
@@ -30,6 +31,7 @@ pub fn add(edit router: backend.Router) {
   jobs.add_routes(edit router)
   offers.add_routes(edit router)
   people.add_routes(edit router)
+  planner.add_routes(edit router)
   planning.add_routes(edit router)
   reset.add_routes(edit router)
   stores.add_routes(edit router)

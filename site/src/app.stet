@@ -6,6 +6,7 @@ import ./account_screen
 import ./board_screen
 import ./home_screen
 import ./people_screen
+import ./plan_screens
 import ./reset_screens
 import ./run_screen
 import ./sign_in { SignInForm }

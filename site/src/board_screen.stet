@@ -24,6 +24,9 @@ view BoardScreen(day: Date? = none) at "/board" in Shell {
       <p>"{locale.date(@shown.day, :full)} · It's {@shown.now.clock} at the depot"</p>
     </hgroup>
     <DayLinks shown={@shown}/>
+    <a class="button primary" href="/plan?day={@shown.day}">
+      <Icon name={icons.plus}/>"Plan a run"
+    </a>
   </header>
   if @shown.runs.is_empty() {
     <div class="empty">

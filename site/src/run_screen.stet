@@ -39,6 +39,7 @@ view RunButtons(detail: RunDetail) {
   live decision = calls.deciding_on(detail.plan)
 
   <div class="row">
+    <a class="button ghost" href="/runs/{@id}/again">"Plan again"</a>
     if detail.run.verdict is not :finished | :called_off {
       <button
         class="ghost"
@@ -57,6 +58,7 @@ view RunButtons(detail: RunDetail) {
       >
         "Call off"
       </button>
+      <a class="button primary" href="/runs/{@id}/plan">"Change the plan"</a>
     }
   </div>
 }

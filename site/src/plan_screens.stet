@@ -1,0 +1,132 @@
+// The screens where a dispatcher plans a run, and changes its plan.
+import editing { Draft }
+import router
+import time { Date }
+import ../../share/plan { Plan }
+import ../../src/board
+import ../../src/planner { Driver }
+import ../../src/planning
+import ../../src/stores { ListedStore }
+import ./layout { Field, FormButtons, Shell }
+import ./plan_stops { StopList }
+
+view NewRunScreen(day: Date? = none) at "/plan" in Shell {
+  live today = await Server.planner.today()
+  live drivers = await Server.planner.drivers()
+  live listed = await Server.stores.list()
+
+  <title>"Plan a run"</title>
+  <h1>"Plan a run"</h1>
+  <NewRunForm day={max(day else @today, @today)} model={none} drivers={@drivers} listed={@listed}/>
+}
+
+view RepeatRunScreen(id: Text) at "/runs/{id}/again" in Shell {
+  live model = await Server.planning.saved_plan(id)
+  live today = await Server.planner.today()
+  live drivers = await Server.planner.drivers()
+  live listed = await Server.stores.list()
+
+  <title>"Plan this run again"</title>
+  <h1>"Plan this run again"</h1>
+  <NewRunForm
+    day={max(@model.day.plus_days(1) else @today, @today)}
+    model={@model}
+    drivers={@drivers}
+    listed={@listed}
+  />
+}
+
+view NewRunForm(day: Date, model: Plan?, drivers: List<Driver>, listed: List<ListedStore>) {
+  var draft = Draft<Plan>.blank().preset((edit new) => {
+    if model is some(plan) { new.set(plan) }
+    new.day.set(day)
+  })
+
+  <form
+    edits={edit @draft}
+    key="new"
+    on.submit={
+      id = await Server.planning.create(form)
+      router.push("/runs/{id}")
+    }
+  >
+    <TruckFields plan={edit @draft} drivers={drivers} has_started={false}/>
+    <StopList plan={edit @draft} run_id={none} fixed={0} listed={listed}/>
+    <FormButtons submit="Put it on the board" on.cancel={router.push("/board")}/>
+  </form>
+}
+
+view EditRunScreen(id: Text) at "/runs/{id}/plan" in Shell {
+  live detail = await Server.board.one_run(id)
+  live drivers = await Server.planner.drivers()
+  live listed = await Server.stores.list()
+  live fixed = @detail.run.stops.count(it => it.has_driver_left)
+  var draft = Draft.of(@detail.plan)
+
+  <title>"Change the plan"</title>
+  <hgroup>
+    <h1>"Change the plan"</h1>
+    <p>"If you drop a stop or change its hours, any offer from that store lapses."</p>
+  </hgroup>
+  <form
+    edits={edit @draft}
+    key={id}
+    on.submit={
+      await Server.planning.update(id, form)
+      router.push("/runs/{id}")
+    }
+  >
+    // If the driver sets out while a part is being changed, it stays unlocked so that it can be put
+    // back.
+    is_start_as_saved =
+      @draft.day.value() == @detail.plan.day and @draft.departs.value() == @detail.plan.departs
+    <TruckFields
+      plan={edit @draft}
+      drivers={@drivers}
+      has_started={@fixed > 0 and is_start_as_saved}
+    />
+    <StopList
+      plan={edit @draft}
+      run_id={id}
+      fixed={min(@fixed, stops_as_saved(@draft, @detail.plan))}
+      listed={@listed}
+    />
+    <FormButtons submit="Save the plan" on.cancel={router.push("/runs/{id}")}/>
+  </form>
+}
+
+// How many stops at the start of the draft haven't been changed.
+fn stops_as_saved(draft: Draft<Plan>, saved: Plan) -> Int {
+  var count = 0
+  while count < min(draft.stops.size, saved.stops.size)
+      and draft.stops[count].value() == saved.stops[count] {
+    count += 1
+  }
+
+  count
+}
+
+view TruckFields(edit plan: Draft<Plan>, drivers: List<Driver>, has_started: Bool) {
+  <div class="fields">
+    <Field label="Truck" value={edit @plan.truck} required/>
+    <div>
+      <label>
+        "Driver"
+        <select value={edit @plan.driver_id} required>
+          <option value="">
+            if drivers.is_empty() { "Add one under People" } else { "Choose a driver" }
+          </option>
+          for driver in drivers { <option value={driver.id}>{driver.name}</option> }
+        </select>
+      </label>
+    </div>
+    <Field label="Day" type="date" value={edit @plan.day} required disabled={has_started}/>
+    <Field
+      label="Leaves the depot"
+      type="time"
+      value={edit @plan.departs}
+      required
+      disabled={has_started}
+    />
+  </div>
+}

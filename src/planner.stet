@@ -1,0 +1,64 @@
+// What the form for a plan reads while a dispatcher fills it in.
+import time { Date, TimeOfDay }
+import server/backend { Now, ServerZone, Staff }
+import ../share/plan { max_stops, Plan, PlannedStop }
+import ./access
+import ./account
+import ./depot_time { minute_of }
+import ./outlook
+import ./planning { max_days_ahead }
+import ./run { Run }
+import ./run_view { StopView, show_stop }
+import ./scheduling { schedule_of }
+import ./state { State }
+
+pub data Driver { key id: Text, name: Text }
+
+export query drivers(_: Staff, db: State) -> List<Driver> {
+  ids = db.jobs.all().keys().filter(id => db.is_driver(id))
+  ids
+    .map(id => Driver { id, name: account.name_of(db, id) })
+    .sorted_by(driver => driver.name.lower_ascii())
+}
+
+export query today(_: Staff, _db: State, now: Now, depot: ServerZone) -> Date {
+  depot.to_local(now).date
+}
+
+// The parts of a plan that its times depend on.
+pub data Sketch { day: Date, departs: TimeOfDay, stops: List<PlannedStop> }
+
+// The outlook that a new run would have, or else the run `id` if its plan were changed. It's empty
+// for a sketch that's missing or makes no sense, as one may while it's being typed.
+export query preview(
+  staff: Staff,
+  db: State,
+  now: Now,
+  depot: ServerZone,
+  id: Text?,
+  sketch: Sketch?,
+) -> List<StopView> {
+  Sketch { day, departs, stops } = sketch else return []
+  is_far_off = time.days_between(depot.to_local(now).date, day).abs() > max_days_ahead
+  if is_far_off or stops.size > max_stops or stops.any(it => not db.stores.has(it.store_id)) {
+    return []
+  }
+
+  schedule = schedule_of(Plan { truck: "Any truck", driver_id: "", day, departs, stops }, depot)
+  saved = id.map(it => access.whole_run(db, access.dispatcher(staff), it)) else Run { schedule }
+  if not saved.is_continued_by(schedule) { return [] }
+
+  (run, run_id) = (Run { ..saved, schedule }, id else "")
+  offers = schedule.stops.map(stop => {
+    if saved.schedule.has_slot_of(stop) { db.offered_until(run_id, stop.store_id) } else { none }
+  })
+
+  outlook.of_stops(run, offers, minute_of(now)).map(foreseen => {
+    shown = show_stop(db, depot, run_id, foreseen, run.has_left_for(foreseen.stop.store_id))
+    if saved.schedule.has_slot_of(foreseen.stop) {
+      shown
+    } else {
+      StopView { ..shown, reply: :unanswered }
+    }
+  })
+}

@@ -1,0 +1,107 @@
+import test_tabs { BrowserTab, css }
+import server/scenarios { becomes_true, wait }
+import ./cab { leaving }
+import ./depot { Depot }
+import ./main { play }
+import ./offers { kims_terms, offer }
+
+with scenarios
+
+fn add_stop(tab: BrowserTab, name: Str, driving: Int, unloading: Int) {
+  tab.type("Add a stop", name[..4])
+  tab.press("enter")
+  tab.type("Drive (min) to {name}", "{driving}")
+  tab.type("Unload (min) at {name}", "{unloading}")
+}
+
+fn shown_plan(depot: Depot, tab: BrowserTab) -> Plan {
+  address = tab.address()
+  depot.admin.send(
+    Server.planning.saved_plan(address.strip_prefix("/runs/") else panic("it wasn't saved"))
+  )
+}
+
+test "a dispatcher plans a run, and sees its times as they type" with test_tabs {
+  play(() => {
+    depot = Depot()
+    tab = depot.admin.open_tab("/board")
+    tab.click("Plan a run")
+    tab.type("Leaves the depot", "09:00")
+    add_stop(tab, "Mill Lane", 30, 20)
+    add_stop(tab, "Quayside", 20, 15)
+    add_stop(tab, "Kingsway", 25, 10)
+    expect tab.texts(css(".arrival > *"))
+      == ["09:30", "2 h 30 min to spare", "10:10", "Waits 20 min", "11:10", "5 min to spare"]
+
+    expect tab.texts(css("option")) == ["Choose a driver", "Dan"]
+    tab.type("Truck", "Truck 7")
+    tab.type("Driver", "Dan")
+    tab.type("Kingsway closes", "12:00")
+    tab.click("Put it on the board")
+    expect tab.is_visible(
+      "Kingsway receives 06:00–11:15, and only its own receiver can extend that."
+    )
+    tab.type("Kingsway closes", "11:15")
+    tab.click("Put it on the board")
+    expect shown_plan(depot, tab) == depot.usual_plan()
+  })
+}
+
+test "a run can be planned again for the next day" with test_tabs {
+  play(() => {
+    depot = Depot()
+    tab = depot.admin.open_tab("/runs/{depot.plan_run()}")
+    tab.click("Plan again")
+    tab.click("Put it on the board")
+    expect shown_plan(depot, tab)
+      == Plan { ..depot.usual_plan(), day: Date { year: 2027, month: 3, day: 2 } }
+  })
+}
+
+test "a dispatcher saves a late run by moving a stop that the driver hasn't left for"
+    with test_tabs {
+  play(() => {
+    depot = Depot()
+    id = depot.plan_run()
+    wait(35m)
+    depot.dan.send(leaving(depot, id, 0))
+    tab = depot.admin.open_tab("/runs/{id}")
+    tab.click("Change the plan")
+    expect tab.is_disabled("Leaves the depot") and not tab.is_visible("Drop Mill Lane")
+    expect tab.is_visible("Misses by 10 min")
+
+    tab.press_in("Move Kingsway", "space")
+    for key in ["up", "space"] { tab.press(key) }
+    expect tab.texts(css(".arrival strong")) == ["10:05", "10:50", "11:20"]
+    tab.click("Save the plan")
+    expect tab.texts(css(".verdict, .name strong"))
+      == ["On track", "Mill Lane", "Kingsway", "Quayside"]
+  })
+}
+
+test "the preview counts an offer only if it would outlast the change" with test_tabs {
+  play(() => {
+    depot = Depot()
+    id = depot.plan_run()
+    depot.kim.send(offer(kims_terms(depot, id), "11:30"))
+    tab = depot.admin.open_tab("/runs/{id}/plan")
+    tab.type("Leaves the depot", "09:35")
+    expect tab.is_visible("Kept open until 11:30")
+    tab.type("Kingsway closes", "11:00")
+    expect tab.is_visible("Misses by 25 min")
+  })
+}
+
+test "a stop can't be dropped from a form that was open when the driver left for it"
+    with test_tabs {
+  play(() => {
+    depot = Depot()
+    id = depot.plan_run()
+    tab = depot.admin.open_tab("/runs/{id}/plan")
+    tab.click("Drop Mill Lane")
+    depot.dan.send(leaving(depot, id, 0))
+    wait(3s)
+    tab.click("Save the plan")
+    expect tab.has_text(css("form"), "you can only change the stops that they haven't left for yet")
+  })
+}
