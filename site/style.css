@@ -14,6 +14,12 @@ button.link svg { margin-inline-start: 0.4rem }
 .titled h2 { margin: 0 }
 .titled small { color: var(--muted-foreground) }
 
+/* The one time that a driver or a receiver needs, beside what they can do about it. */
+.spotlight { display: grid; grid-template-columns: repeat(auto-fit, minmax(min(18rem, 100%), 1fr)); align-items: center; gap: 1rem 2rem; padding: 1rem; border-radius: var(--radius); background: var(--selected) }
+.spotlight p { margin: 0 }
+.figure { font-size: 1.9rem; font-weight: 700; line-height: 1.25; letter-spacing: -0.02em }
+button.large { width: 100%; height: auto; min-height: 3.25rem; font-size: 1.1rem; white-space: normal }
+
 .entrance { max-width: 28rem; padding-top: 10vh }
 .wordmark { display: flex; justify-content: center; align-items: center; gap: 0.6rem; font-size: 1.3rem; font-weight: 700; color: var(--primary-text) }
 

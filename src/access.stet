@@ -24,6 +24,10 @@ pub fn position(db: State, user: User) -> Position {
 // Who is asking. Only this module can make one, so an export can't ask as someone else.
 pub check Caller { id: Text, is_dispatcher: Bool }
 
+pub fn viewer(user: User) -> Caller {
+  Caller { id: user.id, is_dispatcher: may_dispatch(user.role) }
+}
+
 pub fn dispatcher(staff: Staff) -> Caller { Caller { id: staff.id, is_dispatcher: true } }
 
 pub fn writer(tx: Tx) -> Caller {
@@ -73,6 +77,15 @@ pub fn open_run(db: State, caller: Caller, id: Str) -> Run {
   if run.is_called_off { fail calls.invalid("That run has been called off.") }
   if run.has_ended() { fail calls.invalid("That run has finished.") }
   run
+}
+
+// Those of the runs with these ids that the caller drives, by id.
+pub fn own_runs(db: State, caller: Caller, ids: [Text]) -> List<(Text, Run)> {
+  if not db.is_driver(caller.id) { fail calls.forbidden("That's only for drivers.") }
+  ids.filter_map(id => {
+    run = try read_run(db, caller, try db.runs.get(id))
+    some((copy id, run))
+  })
 }
 
 pub fn run_to_drive(db: State, caller: Caller, id: Str) -> Run {

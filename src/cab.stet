@@ -1,10 +1,11 @@
 // What a driver sees and does.
 import calls { Seen }
-import server/backend { Tx }
+import server/backend { Now, ServerZone, Tx, User }
 import ./access
 import ./depot_time { minute_of }
 import ./projection { Minute }
 import ./run { CheckIn, Run }
+import ./run_view { RunView, Time, show_run, time_at }
 import ./state { State }
 
 // This keeps a driver from starting tomorrow's run by mistake, which couldn't be undone.
@@ -28,6 +29,23 @@ fn next_departure(db: State, run_id: Str, run: Run) -> Departure {
   }
 
   Departure { run_id, check_ins, next_store_id, next_offer }
+}
+
+pub data CabRun { run: RunView, departure: Departure, is_too_early: Bool }
+pub data Cab { now: Time, runs: List<CabRun> }
+
+// A run that's under way comes first, then those to come, and then those that have ended.
+export query my_runs(user: User, db: State, now: Now, depot: ServerZone) -> Cab {
+  var own = access.own_runs(db, access.viewer(user), db.current_runs(depot.to_local(now).date))
+  own.sort_by(((_, run)) => (run.has_ended(), not run.has_started(), run.schedule.departs))
+  minute = minute_of(now)
+  runs = own.map(((id, run)) => CabRun {
+    run: show_run(db, depot, id, run, minute),
+    departure: next_departure(db, id, run),
+    is_too_early: is_too_early(run, minute),
+  })
+
+  Cab { now: time_at(depot, minute), runs }
 }
 
 export mutation check_in(

@@ -1,10 +1,12 @@
 import calls { ExportCall }
 import tasks
-import server/scenarios { anonymous }
+import test_tabs { css }
+import server/scenarios { anonymous, wait }
 import ../share/hours { clock }
 import ./depot { Depot }
 import ./jobs { JobChoice, give_job, hired }
 import ./main { play }
+import ./offers { kims_terms, offer }
 import ./people { id_of }
 
 with scenarios
@@ -86,5 +88,86 @@ test "once the driver has set out, only the stops that they haven't left for can
 
     depot.replan(id, plan => plan.stops.swap(1, 2))
     expect depot.dan.send(leaving(depot, id, 1)) fails e and e.message.contains("has just changed")
+  })
+}
+
+// ## Through the page
+
+test "a driver takes a run from the depot to its last stop" with test_tabs {
+  play(() => {
+    depot = Depot()
+    _ = depot.plan_run()
+    wait(25m)
+    tab = depot.dan.open_tab("/")
+    tab.click("I'm leaving the depot")
+    tab.type("When did you leave?", "10 min ago")
+    tab.click("Check in")
+    expect tab.texts(css(".figure, .when"))
+      == ["Mill Lane, 09:45", "Left 09:15", "09:45", "10:25", "11:10"]
+
+    tab.type("Held up on the road?", "By 20 min")
+    expect tab.texts(css(".when")) == ["Left 09:15", "10:05", "10:45", "11:25"]
+    expect tab.is_visible("Kingsway could save this run")
+
+    // A check-in takes the place of the hold-up.
+    tab.click("I'm leaving Mill Lane")
+    tab.click("I couldn't deliver here")
+    tab.click("Check in")
+    expect tab.texts(css(".when")) == ["Left 09:15", "Left 09:25", "09:45", "11:10"]
+
+    for place in ["Quayside", "Kingsway"] {
+      tab.click("I'm leaving {place}")
+      tab.click("Check in")
+    }
+
+    expect tab.texts(css(".progress, .verdict, .outcome"))
+      == ["Mar 1 · 2 of 3 delivered", "Finished", "Not delivered", "Delivered", "Delivered"]
+  })
+}
+
+test "a check-in counts once, whatever the network does" with test_tabs {
+  play(() => {
+    depot = Depot()
+    _ = depot.plan_run()
+    tab = depot.dan.open_tab("/cab")
+    tab.click("I'm leaving the depot")
+    tab.set_network(each(:lost_request(1), :lost_reply(1), :repeat(5s)), only: "check_in")
+    tab.click("Check in")
+    wait(45s)
+    expect tab.is_visible("I'm leaving Mill Lane")
+  })
+}
+
+test "a driver is stopped once if the next store withdraws while they're checking in"
+    with test_tabs {
+  play(() => {
+    depot = Depot()
+    id = depot.plan_run()
+    depot.kim.send(offer(kims_terms(depot, id), "11:30"))
+    for check_ins in 0..2 { depot.dan.send(leaving(depot, id, check_ins)) }
+    tab = depot.dan.open_tab("/cab")
+    tab.click("I'm leaving Quayside")
+    expect tab.has_text(
+      css(".next"),
+      "Kim has offered until 11:30, and your check-in makes that final.",
+    )
+
+    depot.kim.send(Server.offers.withdraw(kims_terms(depot, id, "11:30")))
+    wait(3s)
+    tab.click("Check in")
+    expect tab.has_text(css("dialog"), "has changed since")
+      and tab.is_visible("Next is Kingsway, 25 min away.")
+    tab.click("Check in")
+    expect tab.is_visible("I'm leaving Kingsway")
+  })
+}
+
+test "a driver sees only their own runs, and can't start tomorrow's" with test_tabs {
+  play(() => {
+    depot = Depot()
+    depot.replan(depot.plan_run(), plan => { plan.day.day = 2 })
+    tab = depot.dan.open_tab("/cab")
+    expect tab.is_visible("Truck 7") and not tab.is_visible("I'm leaving the depot")
+    expect hired(depot.admin, "Eve", :driver).open_tab("/cab").is_visible("Nothing to drive")
   })
 }

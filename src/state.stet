@@ -205,6 +205,12 @@ pub fn State.offered_until(self, run_id: Str, store_id: Str) -> Minute? {
   answer.open_until
 }
 
+// The ids of the runs for today and the coming week, and of any earlier ones that haven't ended.
+pub fn State.current_runs(self, today: Date) -> List<Text> {
+  earlier = @runs.all_by(it => it.open_day).before(today).keys()
+  earlier + @runs.all_by(it => it.day).from(today).through(today.plus_days(7) else today).keys()
+}
+
 // The offer for each of a run's stops.
 pub fn State.offers_for(self, run_id: Str, run: Run) -> List<Minute?> {
   run.schedule.stops.map(stop => @offered_until(run_id, stop.store_id))

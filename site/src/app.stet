@@ -4,6 +4,7 @@ import site
 import ./layout { Entrance }
 import ./account_screen
 import ./board_screen
+import ./cab_screen
 import ./home_screen
 import ./people_screen
 import ./plan_screens

@@ -10,7 +10,11 @@ view HomeScreen() at "/" in Shell {
   task move_on {
     restart on @me
 
-    if @me.position is :dispatcher { router.replace("/board") }
+    match @me.position {
+      :dispatcher => router.replace("/board")
+      :driver => router.replace("/cab")
+      :receiver | :newcomer => {}
+    }
   }
 
   if @me.position is :newcomer {

@@ -1,0 +1,135 @@
+// A driver's screen, which is made for a phone.
+import calls
+import icons { Icon }
+import locale
+import widgets/dialog { Dialog }
+import ../../src/cab { CabRun, MinutesAgo }
+import ../../src/run_view { RunView, StopView }
+import ./layout { FormButtons, Shell }
+import ./run_parts { PhoneLink, Rescue, Route, RunBadges }
+import ./wording { minutes_text }
+
+view CabScreen() at "/cab" in Shell {
+  live shown = await Server.cab.my_runs()
+
+  <title>"Your runs"</title>
+  <hgroup><h1>"Your runs"</h1><p>"It's {@shown.now.clock} at the depot"</p></hgroup>
+  if @shown.runs.is_empty() {
+    <div class="empty">
+      <Icon name={icons.coffee}/>
+      <h2>"Nothing to drive"</h2>
+      <p>"A run will appear here as soon as a dispatcher gives you one."</p>
+    </div>
+  }
+  for mine in @shown.runs key mine.run.id { <RunCard mine={mine}/> }
+}
+
+view RunCard(mine: CabRun) {
+  live run = mine.run
+
+  <article class="card stack" aria-label={@run.truck}>
+    <div class="row">
+      <div class="titled">
+        <h2>{@run.truck}</h2>
+        <small class="progress">
+          "{locale.date(@run.day, :month_and_day)} · {wording.progress_text(@run)}"
+        </small>
+      </div>
+      <div class="row end"><RunBadges run={@run}/></div>
+    </div>
+    if not mine.is_too_early and @run.stops.first_where(it => wording.is_ahead(it)) is some(stop) {
+      <div class="spotlight">
+        <CurrentStop stop={stop}/>
+        <Controls key={@run.check_ins} mine={mine} stop={stop}/>
+      </div>
+    }
+    <Rescue run={@run}/>
+    <Route run={@run}/>
+  </article>
+}
+
+view CurrentStop(stop: StopView) {
+  <div class="titled">
+    <small>
+      if stop.has_driver_left { "This stop" } else { "First stop" }
+    </small>
+    <p class="figure">"{stop.name}, {stop.arrives.clock}"</p>
+    <p>
+      "Open {wording.hours_text(stop)} · "
+      <strong class={wording.status_tone(stop.status)}>{wording.status_text(stop)}</strong>
+    </p>
+    <p class="muted">"{stop.directions} " <PhoneLink phone={stop.phone}/></p>
+  </div>
+}
+
+view Controls(mine: CabRun, stop: StopView) {
+  live place: Text = if mine.run.check_ins == 0 { "the depot" } else { stop.name }
+  live decision = calls.deciding_on(mine.departure)
+  var is_checking_in = false
+
+  <div class="stack">
+    <button class="primary large" on.click={@is_checking_in = true}>
+      <Icon name={icons.truck}/>"I'm leaving {@place}"
+    </button>
+    <HoldupField run={mine.run}/>
+  </div>
+  if @is_checking_in {
+    <CheckInDialog
+      run={mine.run}
+      place={@place}
+      on.send={
+        await Server.cab.check_in(@decision.seen, value.minutes_ago, not value.is_undelivered)
+      }
+      on.close={@is_checking_in = false}
+    />
+  }
+}
+
+view HoldupField(run: RunView) {
+  live minutes: Int = Server.cab.report_holdup.pending_for(run.id)?.minutes else run.holdup
+
+  <label>
+    if run.check_ins == 0 { "Held up at the depot?" } else { "Held up on the road?" }
+    <select value={@minutes} on.change={Server.cab.report_holdup(run.id, run.check_ins, value)}>
+      <option value="0">"No"</option>
+      for choice in [5, 10, 15, 20, 25, 30, 40, 50, 60, 75, 90, 120, 180, 240] {
+        <option value="{choice}">"By {minutes_text(choice)}"</option>
+      }
+    </select>
+  </label>
+}
+
+data Report { minutes_ago: MinutesAgo, is_undelivered: Bool = false }
+
+view CheckInDialog(run: RunView, place: Str, on.send: Report, on.close) {
+  <Dialog aria-label="Leaving {place}" on.close={on.close()}>
+    <form on.submit={await on.send(form)}>
+      <h2>"Leaving {place}"</h2>
+      <p class="next">{next_stop_text(run)}</p>
+      <label>
+        "When did you leave?"
+        <select name="minutes_ago" value="0">
+          <option value="0">"Just now"</option>
+          for choice in [5, 10, 15, 20, 30, 45, 60, 90, 120, 180, 240] {
+            <option value="{choice}">"{minutes_text(choice)} ago"</option>
+          }
+        </select>
+      </label>
+      if run.check_ins > 0 {
+        <label><input type="checkbox" name="is_undelivered"/>"I couldn't deliver here"</label>
+      }
+      <small class="muted">"A check-in can't be undone."</small>
+      <FormButtons submit="Check in" on.cancel={on.close()}/>
+    </form>
+  </Dialog>
+}
+
+fn next_stop_text(run: RunView) -> Text {
+  next = run.stops.get(run.check_ins) else return "This is your last stop."
+  var text: Text = "Next is {next.name}, {minutes_text(next.driving)} away."
+  if next.reply is :offered(_, _) {
+    text += " {wording.reply_text(next)}, and your check-in makes that final."
+  }
+
+  text
+}
