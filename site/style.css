@@ -10,6 +10,7 @@ button.link svg { margin-inline-start: 0.4rem }
 .fields { display: grid; grid-template-columns: repeat(auto-fit, minmax(10rem, 1fr)); gap: 1rem }
 .pair { display: grid; grid-template-columns: 1fr 1fr; gap: 1rem }
 .short-form { max-width: 28rem }
+.wide-form { max-width: none }
 .titled { display: grid; min-width: 0; overflow-wrap: anywhere }
 .titled h2 { margin: 0 }
 .titled small { color: var(--muted-foreground) }

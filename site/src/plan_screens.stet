@@ -43,6 +43,7 @@ view NewRunForm(day: Date, model: Plan?, drivers: List<Driver>, listed: List<Lis
   })
 
   <form
+    class="wide-form"
     edits={edit @draft}
     key="new"
     on.submit={
@@ -69,6 +70,7 @@ view EditRunScreen(id: Text) at "/runs/{id}/plan" in Shell {
     <p>"If you drop a stop or change its hours, any offer from that store lapses."</p>
   </hgroup>
   <form
+    class="wide-form"
     edits={edit @draft}
     key={id}
     on.submit={

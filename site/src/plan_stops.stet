@@ -136,7 +136,7 @@ view Arrival(foreseen: StopView?) {
 view StorePicker(choices: List<ListedStore>, on.pick: ListedStore) {
   var typed = ""
 
-  <div class="short-form">
+  <div class="picker">
     <Combobox
       aria-label="Add a stop"
       placeholder="Add a stop: type a store's name"
