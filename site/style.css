@@ -17,8 +17,11 @@ button.link svg { margin-inline-start: 0.4rem }
 
 /* The one time that a driver or a receiver needs, beside what they can do about it. */
 .spotlight { display: grid; grid-template-columns: repeat(auto-fit, minmax(min(18rem, 100%), 1fr)); align-items: center; gap: 1rem 2rem; padding: 1rem; border-radius: var(--radius); background: var(--selected) }
+.spotlight.urgent { background: var(--destructive-soft) }
+.spotlight .row > button:not(.primary) { border: 1px solid var(--border); background: var(--card) }
 .spotlight p { margin: 0 }
 .figure { font-size: 1.9rem; font-weight: 700; line-height: 1.25; letter-spacing: -0.02em }
+.expected .figure { font-size: 3rem; line-height: 1.1 }
 button.large { width: 100%; height: auto; min-height: 3.25rem; font-size: 1.1rem; white-space: normal }
 
 .entrance { max-width: 28rem; padding-top: 10vh }

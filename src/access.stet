@@ -3,6 +3,8 @@
 import calls
 import server/backend { Staff, Tx, User }
 import server/private_rows { Private }
+import ./outlook { StopOutlook }
+import ./projection { Minute }
 import ./roles { Role }
 import ./run { Run, Stop }
 import ./state { State }
@@ -96,27 +98,55 @@ pub fn run_to_drive(db: State, caller: Caller, id: Str) -> Run {
 
 // ## A receiver's part of a run
 
-pub data OwnStop { stop: Stop, has_driver_left: Bool, is_behind: Bool, is_called_off: Bool }
+// This says nothing of which other stores are on the run. `stops_before` counts those that the
+// truck has yet to leave.
+pub data OwnStop {
+  foreseen: StopOutlook,
+  truck: Text,
+  driver_id: Text,
+  has_started: Bool,
+  has_driver_left: Bool,
+  stops_before: Int,
+  other_misses: Int,
+  overdue: Int,
+}
 
 // Returns none unless the caller's store is on the run.
-pub fn read_own_stop(db: State, caller: Caller, run_id: Str) -> OwnStop? {
-  claim if result is some(own) { db.store_of(caller.id) == own.stop.store_id }
+pub fn read_own_stop(db: State, caller: Caller, run_id: Str, now: Minute) -> OwnStop? {
+  claim if result is some(own) { db.store_of(caller.id) == own.foreseen.stop.store_id }
 
   (store_id, stored) = (try db.store_of(caller.id), try db.runs.get(run_id))
   run = try stored.read(private_rows.read_as(stored.owner))
-  place = try run.schedule.stops.find_where(stop => stop.store_id == store_id)
+  if not run.schedule.stops.any(stop => stop.store_id == store_id) { return none }
+
+  stops = outlook.of_stops(run, db.offers_for(run_id, run), now)
+  place = try stops.find_where(it => it.stop.store_id == store_id)
   OwnStop {
-    stop: run.schedule.stops[place],
+    foreseen: stops[place],
+    truck: run.schedule.truck,
+    driver_id: run.schedule.driver_id,
+    has_started: run.has_started(),
     has_driver_left: run.has_left_for(store_id),
-    is_behind: run.check_ins.size > place + 1,
-    is_called_off: run.is_called_off,
+    stops_before: stops[..place].count(it => it.status.is_ahead),
+    other_misses: stops.count(it => it.status is :will_miss and it.stop.store_id != store_id),
+    overdue: outlook.minutes_overdue(run, stops, now),
   }
 }
 
-pub fn stop_to_answer(db: State, caller: Caller, run_id: Str, store_id: Str) -> OwnStop {
+pub fn stop_to_answer(
+  db: State,
+  caller: Caller,
+  run_id: Str,
+  store_id: Str,
+  now: Minute,
+) -> OwnStop {
   check_own_store(db, caller, store_id)
-  own = read_own_stop(db, caller, run_id) else fail calls.not_found("Your store isn't on that run.")
-  if own.is_called_off { fail calls.invalid("That run has been called off.") }
-  if own.is_behind { fail calls.invalid("The truck has already left your store.") }
+  own = read_own_stop(db, caller, run_id, now)
+    else fail calls.not_found("Your store isn't on that run.")
+  if own.foreseen.status is :called_off { fail calls.invalid("That run has been called off.") }
+  if not own.foreseen.status.is_ahead {
+    fail calls.invalid("The truck has already left your store.")
+  }
+
   own
 }

@@ -1,10 +1,72 @@
 // What a store's receiver sees and does.
 import calls { Edit }
-import server/backend { Tx }
+import time { Date, TimeOfDay }
+import zone { Zone }
+import server/backend { Now, ServerZone, Tx, User }
 import ../share/hours { Hours }
-import ./access
+import ./access { OwnStop }
+import ./account
+import ./depot_time { minute_of }
+import ./offers { Terms }
+import ./outlook { StopOutlook }
+import ./projection { Minute }
+import ./run_view { StopView, Time, show_stop, time_at }
 import ./state { State }
 import ./stores
+
+// `day` is that of the planned arrival, which on a night run isn't the day that the truck sets out.
+pub data Delivery {
+  key run_id: Text,
+  truck: Text,
+  driver: Text,
+  day: Date,
+  stop: StopView,
+  has_started: Bool,
+  stops_before: Int,
+  other_misses: Int,
+  overdue: Int,
+  terms: Terms,
+  suggestions: List<TimeOfDay>,
+}
+
+pub data Dock { store_id: Text, name: Text, hours: Hours, now: Time, deliveries: List<Delivery> }
+
+export query my_store(user: User, db: State, now: Now, depot: ServerZone) -> Dock {
+  (caller, minute) = (access.viewer(user), minute_of(now))
+  store_id = access.own_store(db, caller)
+  var deliveries = db.current_runs(depot.to_local(now).date).filter_map(run_id => {
+    access.read_own_stop(db, caller, run_id, minute)
+      .map(own => show_delivery(db, depot, run_id, own, minute))
+  })
+
+  deliveries.sort_by(delivery => delivery.stop.arrives.minute)
+  store = stores.find(db, store_id)
+  Dock { store_id, name: store.name, hours: store.hours, now: time_at(depot, minute), deliveries }
+}
+
+fn show_delivery(db: State, depot: Zone, run_id: Str, own: OwnStop, now: Minute) -> Delivery {
+  OwnStop { foreseen, truck, has_started, stops_before, other_misses, overdue, .. } = own
+  Delivery {
+    run_id,
+    truck,
+    driver: account.name_of(db, own.driver_id),
+    day: depot_time.local(depot, foreseen.planned.arrives).date,
+    stop: show_stop(db, depot, run_id, foreseen, own.has_driver_left),
+    has_started,
+    stops_before,
+    other_misses,
+    overdue,
+    terms: offers.terms_of(db, run_id, own),
+    suggestions: suggested_offers(foreseen, now).map(it => depot_time.local(depot, it).time),
+  }
+}
+
+// The first round time that would be late enough, and two that leave room for more delay.
+fn suggested_offers(foreseen: StopOutlook, now: Minute) -> List<Minute> {
+  first = max(max(foreseen.expected.arrives, now), foreseen.closes + 1).ceil_div(5) * 5
+  latest = foreseen.stop.window.closes + offers.max_extra_minutes
+  [first, first + 15, first + 30].filter(until => until <= latest)
+}
 
 // Stops that are already planned keep the hours that they were given.
 export mutation set_hours(

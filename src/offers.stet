@@ -8,7 +8,7 @@ import ./projection { Minute }
 import ./state { Answer, State }
 
 // Beyond this, a time is more likely to be a slip for one before closing.
-const max_extra_minutes = 12 * 60
+pub const max_extra_minutes = 12 * 60
 
 // What a receiver goes by when they answer. An offer `is_binding` once the driver has left for
 // their store, so nobody makes a binding offer from a screen that said they could take it back.
@@ -21,11 +21,11 @@ pub data Terms {
 }
 
 pub fn terms_of(db: State, run_id: Str, own: OwnStop) -> Terms {
-  store_id = own.stop.store_id
+  store_id = own.foreseen.stop.store_id
   Terms {
     run_id,
     store_id,
-    closes: own.stop.window.closes,
+    closes: own.foreseen.stop.window.closes,
     offered_until: db.offered_until(run_id, store_id),
     is_binding: own.has_driver_left,
   }
@@ -74,11 +74,8 @@ export mutation withdraw(edit db: State, edit tx: Tx, seen: Seen<Terms>) {
 }
 
 fn current_terms(db: State, tx: Tx, seen: Terms) -> Terms {
-  terms_of(
-    db,
-    seen.run_id,
-    access.stop_to_answer(db, access.writer(tx), seen.run_id, seen.store_id),
-  )
+  own = access.stop_to_answer(db, access.writer(tx), seen.run_id, seen.store_id, minute_of(tx.now))
+  terms_of(db, seen.run_id, own)
 }
 
 fn check_promise_is_kept(terms: Terms, open_until: Minute?) {

@@ -5,6 +5,7 @@ import ./layout { Entrance }
 import ./account_screen
 import ./board_screen
 import ./cab_screen
+import ./dock_screen
 import ./home_screen
 import ./people_screen
 import ./plan_screens

@@ -13,7 +13,8 @@ view HomeScreen() at "/" in Shell {
     match @me.position {
       :dispatcher => router.replace("/board")
       :driver => router.replace("/cab")
-      :receiver | :newcomer => {}
+      :receiver => router.replace("/dock")
+      :newcomer => {}
     }
   }
 

@@ -3,6 +3,7 @@ import editing { Draft }
 import widgets/dialog
 import ../../share/hours { Hours }
 import ../../share/supermarket { Store }
+import ../../src/dock
 import ../../src/stores
 import ./layout { Field, FormButtons }
 
@@ -44,6 +45,28 @@ pub view EditStoreDialog(listed: stores.ListedStore, on.close) {
   </dialog.Dialog>
 }
 
+pub view UsualHoursDialog(store_id: Text, hours: Hours, on.close) {
+  var draft = Draft.of(hours)
+
+  <dialog.Dialog aria-label="Usual hours" on.close={on.close()}>
+    <form
+      edits={edit @draft}
+      key={store_id}
+      on.submit={
+        await Server.dock.set_hours(store_id, form)
+        on.close()
+      }
+    >
+      <h2>"Usual hours"</h2>
+      <HoursFields hours={edit @draft}/>
+      <p class="alert">
+        "Deliveries that are already planned keep their hours. If you can't take one of them, tell a dispatcher."
+      </p>
+      <FormButtons submit="Save" on.cancel={on.close()}/>
+    </form>
+  </dialog.Dialog>
+}
+
 view StoreFields(edit store: Draft<Store>) {
   <Field label="Name" value={edit @store.name} required autofocus/>
   <HoursFields hours={edit @store.hours}/>
@@ -57,7 +80,7 @@ view StoreFields(edit store: Draft<Store>) {
   <Field label="Directions for drivers" value={edit @store.directions}/>
 }
 
-pub view HoursFields(edit hours: Draft<Hours>) {
+view HoursFields(edit hours: Draft<Hours>) {
   <div class="pair">
     <Field label="Dock opens" type="time" value={edit @hours.opens} required/>
     <Field label="Dock closes" type="time" value={edit @hours.closes} required/>

@@ -1,0 +1,102 @@
+// A receiver's screen, with the trucks that are coming to their store.
+import icons { Icon }
+import locale
+import ../../src/dock { Delivery }
+import ./dock_answers { AnswerPanel }
+import ./layout { Shell }
+import ./store_forms { UsualHoursDialog }
+import ./wording { minutes_text }
+
+view DockScreen() at "/dock" in Shell {
+  live shown = await Server.dock.my_store()
+  live coming = @shown.deliveries.filter(it => wording.is_ahead(it.stop))
+  live over = @shown.deliveries.filter(it => not wording.is_ahead(it.stop))
+  var is_editing_hours = false
+
+  <title>{@shown.name}</title>
+  <header>
+    <hgroup>
+      <h1>{@shown.name}</h1>
+      <p>"Usually receives {@shown.hours.text()} · It's {@shown.now.clock}"</p>
+    </hgroup>
+    <button on.click={@is_editing_hours = true}>
+      <Icon name={icons.clock}/>"Change usual hours"
+    </button>
+  </header>
+  if @coming.is_empty() {
+    <div class="empty">
+      <Icon name={icons.package_open}/>
+      <h2>"No trucks are due"</h2>
+      <p>"Deliveries for the coming week appear here as they're planned."</p>
+    </div>
+  }
+  for delivery in @coming { <DeliveryCard delivery={delivery}/> }
+  if not @over.is_empty() {
+    <h2>"Finished or called off"</h2>
+    <ul class="list">
+      for delivery in @over { <PastDelivery delivery={delivery}/> }
+    </ul>
+  }
+  if @is_editing_hours {
+    <UsualHoursDialog
+      store_id={@shown.store_id}
+      hours={@shown.hours}
+      on.close={@is_editing_hours = false}
+    />
+  }
+}
+
+view DeliveryCard(delivery: Delivery) {
+  live stop = delivery.stop
+
+  <article class="card stack" aria-label={delivery.truck}>
+    <div class="row">
+      <div class="titled">
+        <h2>{delivery.truck}</h2>
+        <small class="progress">
+          "{locale.date(delivery.day, :month_and_day)} · {delivery.driver} · {whereabouts(delivery)}"
+        </small>
+      </div>
+      <div class="row end">
+        if delivery.overdue > 0 {
+          <span class="badge">"Check-in {minutes_text(delivery.overdue)} overdue"</span>
+        }
+        <span class="badge {wording.status_tone(@stop.status)}">{wording.status_text(@stop)}</span>
+      </div>
+    </div>
+    <div class="spotlight" class.urgent={@stop.status is :will_miss}>
+      <div class="titled expected">
+        <small>"Expected at"</small>
+        <p class="figure">{@stop.arrives.clock}</p>
+        <p>
+          "Planned for {@stop.planned.clock}, and {wording.delay_text(@stop.arrives.minute - @stop.planned.minute)}."
+        </p>
+        <p>
+          "Your hours are {wording.hours_text(@stop)}. Unloading should end at {@stop.leaves.clock}."
+        </p>
+      </div>
+      <AnswerPanel delivery={delivery}/>
+    </div>
+  </article>
+}
+
+fn whereabouts(delivery: Delivery) -> Text {
+  if not delivery.has_started { return "Still at the depot" }
+  if delivery.stop.has_driver_left { return "Has left for your store" }
+  "{delivery.stops_before.with_noun("stop", "stops")} before yours"
+}
+
+view PastDelivery(delivery: Delivery) {
+  <li>
+    <div>
+      {delivery.truck}
+      <small>
+        {locale.date(delivery.day, :month_and_day)}
+        if delivery.stop.status is not :called_off { " · {wording.time_text(delivery.stop)}" }
+      </small>
+    </div>
+    <span class="badge {wording.status_tone(delivery.stop.status)}">
+      {wording.status_text(delivery.stop)}
+    </span>
+  </li>
+}

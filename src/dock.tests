@@ -1,0 +1,116 @@
+import test_tabs { css }
+import server/scenarios { becomes_true, wait }
+import ./cab { leaving }
+import ./depot { Depot }
+import ./jobs { hired }
+import ./main { play }
+import ./offers { at, kims_terms, offer }
+
+with scenarios, test_tabs
+
+// Returns the id of the usual run, whose driver has left the depot this late.
+fn late_run(depot: Depot, delay: Duration) -> Text {
+  id = depot.plan_run()
+  wait(delay)
+  depot.dan.send(leaving(depot, id, 0))
+  id
+}
+
+test "a receiver saves a run with an offer, and puts it at risk again by withdrawing" {
+  play(() => {
+    depot = Depot()
+    _ = late_run(depot, 37m)
+    (tab, office) = (depot.kim.open_tab("/"), depot.admin.open_tab("/board"))
+    expect tab.texts(css(".progress, .badge, .expected p, .answer p")) == [
+      "Mar 1 · Dan · 2 stops before yours",
+      "Misses by 12 min",
+      "11:27",
+      "Planned for 11:10, and 17 min behind.",
+      "Your hours are 06:00–11:15. Unloading should end at 11:37.",
+      "You could save this run by staying open 12 min longer.",
+    ]
+    expect not tab.received_text().contains("Quayside")
+
+    tab.click("Offer to stay open")
+    expect tab.texts(css(".segmented button")) == ["11:30", "11:45", "12:00"]
+    tab.click("11:45")
+    tab.click("Make the offer")
+    expect tab.is_visible("Your offer saves this run.") and tab.is_visible("Kept open until 11:45")
+    expect becomes_true(5s, () => office.is_visible("Saved"))
+
+    tab.click("Withdraw the offer")
+    expect becomes_true(5s, () => office.is_visible("At risk"))
+    tab.click("We can't stay")
+    expect becomes_true(5s, () => office.is_visible("Kingsway can't stay open"))
+  })
+}
+
+test "when two stores are needed, each sees what the other's offer leaves" {
+  play(() => {
+    depot = Depot()
+    quinn = hired(depot.admin, "Quinn", :receiver, depot.quay)
+    id = late_run(depot, 120m)
+    (kingsway, quay) = (depot.kim.open_tab("/dock"), quinn.open_tab("/dock"))
+    expect quay.is_visible("This run needs 10 min more from you, and more time from 1 other store.")
+
+    depot.kim.send(offer(kims_terms(depot, id), "13:00"))
+    wait(3s)
+    expect kingsway.is_visible("Your offer saves your delivery. The run still needs 1 other store.")
+    expect quay.is_visible("You could save this run by staying open 10 min longer.")
+  })
+}
+
+test "a withdrawal that arrives just after the driver has left is refused, with the reason" {
+  play(() => {
+    depot = Depot()
+    id = late_run(depot, 0m)
+    depot.dan.send(leaving(depot, id, 1))
+    depot.kim.send(offer(kims_terms(depot, id), "11:30"))
+    tab = depot.kim.open_tab("/dock")
+    tab.set_network(:late_request(2s))
+    tab.click("Withdraw the offer")
+    depot.dan.send(leaving(depot, id, 2, next_offer: at("11:30")))
+    wait(10s)
+    expect tab.has_text(css("body"), "your offer can't be withdrawn or shortened")
+    expect tab.has_text(
+      css(".answer"),
+      "Kim has offered until 11:30. The driver has left for your store",
+    )
+    expect not tab.is_visible("Withdraw the offer")
+
+    depot.dan.send(leaving(depot, id, 3))
+    expect becomes_true(
+      10s,
+      () => tab.is_visible("No trucks are due") and tab.is_visible("Delivered"),
+    )
+  })
+}
+
+test "a time before closing is explained, and what was typed stays" {
+  play(() => {
+    depot = Depot()
+    _ = depot.plan_run()
+    tab = depot.kim.open_tab("/dock")
+    tab.click("Offer to stay open")
+    expect tab.value("Stay open until") == "11:20"
+    tab.type("Stay open until", "11:00")
+    tab.click("Make the offer")
+    expect tab.is_visible("Choose a time after your dock closes, by up to twelve hours.")
+    expect tab.value("Stay open until") == "11:00"
+  })
+}
+
+test "a receiver changes their usual hours, and planned deliveries keep their own" {
+  play(() => {
+    depot = Depot()
+    _ = depot.plan_run()
+    depot.replan(depot.plan_run(), plan => plan.stops.reverse())
+    tab = depot.kim.open_tab("/dock")
+    expect tab.texts(css(".figure")) == ["09:25", "11:10"]
+    tab.click("Change usual hours")
+    tab.type("Dock closes", "14:00")
+    tab.click("Save")
+    expect tab.has_text(css("hgroup"), "Usually receives 06:00–14:00")
+    expect tab.is_visible("Your hours are 06:00–11:15. Unloading should end at 11:20.")
+  })
+}
