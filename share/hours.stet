@@ -13,7 +13,7 @@ fn minutes_between(earlier: TimeOfDay, later: TimeOfDay) -> Int {
   (minute_of_day(later) - minute_of_day(earlier)).floor_mod(minutes_a_day)
 }
 
-fn Hours.is_all_day(self) -> Bool { minute_of_day(@opens) == minute_of_day(@closes) }
+pub fn Hours.is_all_day(self) -> Bool { minute_of_day(@opens) == minute_of_day(@closes) }
 
 pub fn Hours.ends_next_day(self) -> Bool { minute_of_day(@closes) <= minute_of_day(@opens) }
 

@@ -8,6 +8,9 @@ import ./run { Window }
 
 const ms_a_minute = 60_000
 
+// This lasts for about two thousand years.
+const always_open = Window { opens: 0, closes: 1 << 30 }
+
 pub fn minute_of(moment: Moment) -> Minute { moment.ms().floor_div(ms_a_minute) }
 
 pub fn local(depot: Zone, minute: Minute) -> LocalTime {
@@ -31,6 +34,7 @@ pub fn next_time(depot: Zone, clock: TimeOfDay, after: Minute) -> Minute {
 // A dock opens every day, and this returns the opening that's nearest to a planned arrival. So a
 // truck that's a little late misses today's hours, and isn't taken to be early for tomorrow's.
 pub fn nearest_window(depot: Zone, hours: Hours, arrives: Minute) -> Window {
+  if hours.is_all_day() { return always_open }
   day = local(depot, arrives).date
   windows = [1, 0, -1].map(days => window_on(depot, days_after(day, days), hours))
   windows.min_by(window => max(window.opens - arrives, arrives - window.closes))

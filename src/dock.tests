@@ -1,5 +1,6 @@
 import test_tabs { css }
 import server/scenarios { becomes_true, wait }
+import ../share/hours { between }
 import ./cab { leaving }
 import ./depot { Depot }
 import ./jobs { hired }
@@ -26,7 +27,7 @@ test "a receiver saves a run with an offer, and puts it at risk again by withdra
       "Misses by 12 min",
       "11:27",
       "Planned for 11:10, and 17 min behind.",
-      "Your hours are 06:00–11:15. Unloading should end at 11:37.",
+      "You're open 06:00–11:15. Unloading should end at 11:37.",
       "You could save this run by staying open 12 min longer.",
     ]
     expect not tab.received_text().contains("Quayside")
@@ -111,6 +112,23 @@ test "a receiver changes their usual hours, and planned deliveries keep their ow
     tab.type("Dock closes", "14:00")
     tab.click("Save")
     expect tab.has_text(css("hgroup"), "Usually receives 06:00–14:00")
-    expect tab.is_visible("Your hours are 06:00–11:15. Unloading should end at 11:20.")
+    expect tab.is_visible("You're open 06:00–11:15. Unloading should end at 11:20.")
+  })
+}
+
+test "a dock that's open around the clock isn't missed when a delay runs past midnight" {
+  play(() => {
+    (depot, all_day) = (Depot(), between("00:00", "00:00"))
+    _ = depot.kim.send(
+      Server.dock.set_hours(depot.kingsway, Edit.of(between("06:00", "11:15"), all_day))
+    )
+    id = late_run(depot, 14h)
+    depot.replan(id, plan => { plan.stops[2].hours = all_day })
+    tab = depot.kim.open_tab("/dock")
+    expect tab.texts(css(".badge, .figure")) == ["Always open", "00:50"]
+    expect not tab.is_visible("Offer to stay open")
+    terms = depot.kim.send(Server.dock.my_store()).deliveries[0].terms
+    expect depot.kim.send(offer(calls.Seen.of(terms), "01:00")) fails e
+      and e.message.contains("always open")
   })
 }

@@ -75,6 +75,10 @@ export mutation withdraw(edit db: State, edit tx: Tx, seen: Seen<Terms>) {
 
 fn current_terms(db: State, tx: Tx, seen: Terms) -> Terms {
   own = access.stop_to_answer(db, access.writer(tx), seen.run_id, seen.store_id, minute_of(tx.now))
+  if own.foreseen.stop.hours.is_all_day() {
+    fail calls.invalid("Your dock is always open for this run.")
+  }
+
   terms_of(db, seen.run_id, own)
 }
 

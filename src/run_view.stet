@@ -2,7 +2,7 @@
 // clock.
 import time { Date }
 import zone { Zone }
-import ../share/hours { clock_text }
+import ../share/hours { Hours, clock_text }
 import ./account
 import ./depot_time
 import ./outlook { Status, StopOutlook, Verdict }
@@ -27,6 +27,7 @@ pub data StopView {
   phone: Text,
   directions: Text,
   driving: Int,
+  hours: Hours,
   opens: Time,
   closes: Time,
   planned: Time,
@@ -87,6 +88,7 @@ pub fn show_stop(
     phone: store.phone,
     directions: store.directions,
     driving: stop.driving,
+    hours: stop.hours,
     opens: time_at(depot, stop.window.opens),
     closes: time_at(depot, stop.window.closes),
     planned: time_at(depot, planned.arrives),

@@ -55,7 +55,7 @@ view CurrentStop(stop: StopView) {
     </small>
     <p class="figure">"{stop.name}, {stop.arrives.clock}"</p>
     <p>
-      "Open {wording.hours_text(stop)} · "
+      "Open {stop.hours.text()} · "
       <strong class={wording.status_tone(stop.status)}>{wording.status_text(stop)}</strong>
     </p>
     <p class="muted">"{stop.directions} " <PhoneLink phone={stop.phone}/></p>

@@ -71,11 +71,9 @@ view DeliveryCard(delivery: Delivery) {
         <p>
           "Planned for {@stop.planned.clock}, and {wording.delay_text(@stop.arrives.minute - @stop.planned.minute)}."
         </p>
-        <p>
-          "Your hours are {wording.hours_text(@stop)}. Unloading should end at {@stop.leaves.clock}."
-        </p>
+        <p>"You're open {@stop.hours.text()}. Unloading should end at {@stop.leaves.clock}."</p>
       </div>
-      <AnswerPanel delivery={delivery}/>
+      if not @stop.hours.is_all_day() { <AnswerPanel delivery={delivery}/> }
     </div>
   </article>
 }

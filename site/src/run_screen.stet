@@ -79,7 +79,7 @@ fn Row.new(stop: StopView) -> Row {
   is_ahead = wording.is_ahead(stop)
   Row {
     name: stop.name,
-    hours: wording.hours_text(stop),
+    hours: stop.hours.text(),
     planned: stop.planned.clock,
     expected: if is_ahead { stop.arrives.clock } else { "–" },
     delay: if is_ahead {

@@ -40,11 +40,10 @@ pub fn offered_until(stop: StopView) -> Time? {
   if stop.reply is :offered(_, until) { until } else { none }
 }
 
-pub fn hours_text(stop: StopView) -> Text { "{stop.opens.clock}–{stop.closes.clock}" }
-
 pub fn status_text(stop: StopView) -> Text {
   closes = offered_until(stop) else stop.closes
   match stop.status {
+    :in_time if stop.hours.is_all_day() => "Always open"
     :in_time if stop.wait > 0 => "Waits {minutes_text(stop.wait)}"
     :in_time => "{minutes_text(closes.minute - stop.arrives.minute)} to spare"
     :kept_open => "Kept open until {closes.clock}"
