@@ -205,10 +205,12 @@ pub fn State.offered_until(self, run_id: Str, store_id: Str) -> Minute? {
   answer.open_until
 }
 
-// The ids of the runs for today and the coming week, and of any earlier ones that haven't ended.
+// The ids of the runs from yesterday to a week ahead, and of any earlier ones that haven't ended.
+// Yesterday's are there so that a night run doesn't vanish when it's called off after midnight.
 pub fn State.current_runs(self, today: Date) -> List<Text> {
-  earlier = @runs.all_by(it => it.open_day).before(today).keys()
-  earlier + @runs.all_by(it => it.day).from(today).through(today.plus_days(7) else today).keys()
+  (first, last) = (today.plus_days(-1) else today, today.plus_days(7) else today)
+  @runs.all_by(it => it.open_day).before(first).keys()
+    + @runs.all_by(it => it.day).from(first).through(last).keys()
 }
 
 // The offer for each of a run's stops.

@@ -1,0 +1,43 @@
+// A whole run past midnight, at a depot whose clocks are nine hours ahead of UTC.
+import calls { Seen }
+import server/scenarios { wait }
+import ../share/hours { between, clock }
+import ../share/plan { Plan, PlannedStop }
+import ./board { todays_runs }
+import ./cab
+import ./depot { Depot }
+import ./dock
+import ./jobs { hired }
+import ./main { play_with }
+import ./offers { offer }
+import ./planning
+import ./stores { add_store }
+
+test "a run, its hours and an offer all carry on past the depot's midnight" with scenarios {
+  play_with(["TZ=JST-9"], () => {
+    depot = Depot()
+    store_id = add_store(depot.admin, "Night Market", "20:00", "23:45")
+    noa = hired(depot.admin, "Noa", :receiver, store_id)
+    stop = PlannedStop { store_id, driving: 30, unloading: 20, hours: between("20:00", "23:45") }
+    id = depot.admin.send(Server.planning.create(Plan {
+      ..depot.usual_plan(),
+      departs: clock("23:00"),
+      stops: [stop],
+    }))
+
+    // It's 18:00 at the depot when the scene begins, and 00:05 after this.
+    wait(6h + 5m)
+    departure = depot.dan.send(Server.cab.my_runs()).runs[0].departure
+    depot.dan.send(Server.cab.check_in(Seen.of(departure), 15, true))
+    [delivery] = noa.send(Server.dock.my_store()).deliveries else panic("there's one")
+    expect delivery.stop.arrives.clock == "00:20" and delivery.stop.missed_by == 35
+
+    noa.send(offer(Seen.of(delivery.terms), "00:20"))
+    expect todays_runs(depot).map(it => it.verdict) == [:saved]
+
+    // The run is now yesterday's, and mustn't just vanish from the screens of those who expect it.
+    depot.call_off(id)
+    expect noa.send(Server.dock.my_store()).deliveries.map(it => it.stop.status) == [:called_off]
+    expect depot.dan.send(Server.cab.my_runs()).runs.map(it => it.run.verdict) == [:called_off]
+  })
+}
