@@ -26,6 +26,18 @@ pub type Verdict = at_risk | saved | on_track | finished | called_off
 // `offers` has the time that each stop's store has offered to stay open until, if it has.
 pub fn of_stops(run: Run, offers: [Minute?], now: Minute) -> List<StopOutlook> {
   require offers.size == run.schedule.stops.size
+  claim result.size == offers.size
+
+  // Nobody is told that a truck is in time when it would find the dock shut, and a store that stays
+  // open for the minutes that it's asked for is open when the truck comes.
+  claim every i, shown in result {
+    shown.stop == run.schedule.stops[i]
+      and if shown.status.is_ahead {
+        (shown.closes == shown.stop.window.closes or offers[i] == shown.closes)
+          and shown.expected.arrives <= shown.closes + shown.missed_by
+          and (shown.status is :will_miss) == (shown.missed_by > 0)
+      }
+  }
 
   stops = run.schedule.stops
   planned = project(run.schedule.departs, stops.map(it => it.leg()), run.schedule.departs)

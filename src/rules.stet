@@ -107,7 +107,7 @@ pub fn check_ins_only_grow(before: State, after: State, tx: Tx) -> Bool {
 
 // ## Offers
 
-// A dispatcher's change of plan can make an answer lapse, but can't give one.
+// A dispatcher may remove an answer, as when it lapses, but can't give or alter one.
 pub fn answers_come_from_own_receivers(before: State, after: State, tx: Tx) -> Bool {
   after.answers.all_changes(before.answers, ((_, store_id), _, now) => {
     is_own_receiver = before.store_of(tx.user_id) == store_id

@@ -73,6 +73,12 @@ pub fn Schedule.has_slot_of(self, stop: Stop) -> Bool {
 
 // Whether a new schedule leaves alone all that the driver has already set out to do.
 pub fn Run.is_continued_by(self, next: Schedule) -> Bool {
+  claim if result {
+    every i in 0..min(@check_ins.size, @schedule.stops.size) {
+      next.stops.get(i) == @schedule.stops[i]
+    }
+  }
+
   if not @has_started() { return true }
   fixed = @fixed_stops()
   next.day == @schedule.day

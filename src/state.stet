@@ -175,11 +175,17 @@ pub State is saved_state.Stored {
   }
 }
 
-pub fn State.is_driver(self, person_id: Str) -> Bool { @jobs.get(person_id) is some(:driver) }
+// ## Reading and saving rows
+// The rules and the mutations share some of these, so only their claims would notice a mistake.
+
+pub fn State.is_driver(self, person_id: Str) -> Bool {
+  claim result == (@jobs.row(person_id) == some(:driver))
+
+  @jobs.get(person_id) is some(:driver)
+}
 
 // The id of the store that this person receives for, if they're a receiver.
 pub fn State.store_of(self, person_id: Str) -> Text? {
-  // The rules and the mutations both call this, so only this claim would notice a mistake in it.
   claim match @jobs.row(person_id) {
     some(:receiver(own_id)) => result == own_id
     else => result is none
@@ -201,6 +207,12 @@ pub fn State.is_store_in_use(self, store_id: Str) -> Bool {
 }
 
 pub fn State.offered_until(self, run_id: Str, store_id: Str) -> Minute? {
+  claim if @answers.row((run_id, store_id)) is some(saved) {
+    result == saved.open_until
+  } else {
+    result is none
+  }
+
   answer = try @answers.get((run_id, store_id))
   answer.open_until
 }
