@@ -96,5 +96,9 @@ export mutation report_holdup(
     fail calls.invalid("You've checked in since then, so that hold-up is already counted.")
   }
 
+  if is_too_early(run, minute_of(tx.now)) {
+    fail calls.invalid("That run isn't due out for over two hours.")
+  }
+
   db.save_run(id, Run { ..run, holdup: minutes })
 }

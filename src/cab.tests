@@ -165,7 +165,12 @@ test "a driver is stopped once if the next store withdraws while they're checkin
 test "a driver sees only their own runs, and can't start tomorrow's" with test_tabs {
   play(() => {
     depot = Depot()
-    depot.replan(depot.plan_run(), plan => { plan.day.day = 2 })
+    id = depot.plan_run()
+    depot.replan(id, plan => { plan.day.day = 2 })
+    for call in [leaving(depot, id, 0), Server.cab.report_holdup(id, 0, 10)] {
+      expect depot.dan.send(call) fails e and e.message.contains("two hours")
+    }
+
     tab = depot.dan.open_tab("/cab")
     expect tab.is_visible("Truck 7") and not tab.is_visible("I'm leaving the depot")
     expect hired(depot.admin, "Eve", :driver).open_tab("/cab").is_visible("Nothing to drive")
