@@ -44,7 +44,9 @@ export query one_run(staff: Staff, db: State, now: Now, depot: ServerZone, id: T
 // Between two and eight hours, evenly spaced, that span both the run and its plan.
 fn hour_marks(depot: Zone, run: RunView) -> List<Time> {
   start = min(run.departs.minute, run.planned_departure.minute)
-  end = run.stops.map(it => max(it.leaves.minute, it.planned.minute)).max() else start
+  drawn = run.stops.filter(it => it.status is not :called_off)
+  end = (drawn.map(it => it.leaves.minute) + run.stops.map(it => it.planned.minute)).max()
+    else start
   first = start - depot_time.local(depot, start).time.minute
   hours = (end - first) / 60 + 1
   step = hours.ceil_div(7)

@@ -46,6 +46,8 @@ test "an unfinished run stays on the next day's board until it's called off" {
     expect todays_runs(depot).map(it => it.verdict) == [:at_risk]
     depot.call_off(id)
     expect todays_runs(depot).is_empty()
+    expect depot.admin.send(Server.board.one_run(id)).hour_marks.map(it => it.clock)
+      == ["09:00", "10:00", "11:00", "12:00"]
     expect depot.admin.send(Server.board.of_day(monday)).runs.map(it => it.verdict) == [:called_off]
   })
 }
