@@ -1,7 +1,7 @@
 // The page. Each screen is a view with an address. Their files are imported here.
 import calls { CallError }
 import site
-import ./layout { Entrance }
+import ./layout { Branded, Entrance }
 import ./account_screen
 import ./board_screen
 import ./cab_screen
@@ -22,7 +22,8 @@ const config = site.Config {}
 view ErrorPage(error: CallError) at else in Entrance {
   // If a session has just ended, the layout is already offering a sign-in.
   if error.kind is :signed_out and not Server.session_ended {
-    <SignInForm/>
+    // A refusal is drawn in the layouts of the screen that was refused, and not in Entrance.
+    <Branded><SignInForm/></Branded>
   } else {
     <h1>{error.message}</h1>
     <a href="/">"Go to your first screen"</a>

@@ -22,7 +22,9 @@ view Layout(children: view()) {
 }
 
 // Goes around the screens that need no account.
-pub view Entrance(children: view()) in Layout {
+pub view Entrance(children: view()) in Layout { <Branded>children()</Branded> }
+
+pub view Branded(children: view()) {
   <main class="flow narrow entrance">
     <p class="wordmark"><Icon name={icons.truck}/>"Late to the Loading Dock"</p>
     children()

@@ -1,6 +1,7 @@
 // The forms for inviting someone and for giving them a job.
 import editing { Draft }
 import widgets/dialog { Dialog }
+import widgets/toasts
 import ../../src/jobs { JobKind }
 import ../../src/people { Person }
 import ../../src/roles { Role }
@@ -12,6 +13,7 @@ pub view InviteDialog(is_admin: Bool, on.close) {
     <form
       on.submit={
         await Server.people.invite(form)
+        toasts.show("The invitation is on its way.", kind: :success)
         on.close()
       }
     >

@@ -51,19 +51,23 @@ view PeopleTable(everyone: List<Person>, is_admin: Bool) {
     data_table.actions_column("Account"),
   ]
   live table = data_table.table(@rows, row => row.id, @columns, default_sort: "name")
+  var edited_id: Text? = none
 
   <DataTable table={@table} label="People">
     view cell(row, field) {
       if everyone.first_where(it => it.id == row.id) is some(person) {
         match field {
           "name" => <NameCell person={person}/>
-          "job" => <JobCell person={person}/>
+          "job" => <JobCell person={person} on.change={@edited_id = row.id}/>
           "actions" => if person.may_change { <AccountMenu person={person} is_admin={is_admin}/> }
           else => "{person.email}"
         }
       }
     }
   </DataTable>
+  if everyone.first_where(it => it.id == @edited_id) is some(edited) {
+    <JobDialog person={edited} on.close={@edited_id = none}/>
+  }
 }
 
 view NameCell(person: Person) {
@@ -75,24 +79,14 @@ view NameCell(person: Person) {
   </div>
 }
 
-view JobCell(person: Person) {
-  var is_editing = false
-
+view JobCell(person: Person, on.change) {
   if person.role is :member and not person.is_disabled {
-    <button
-      class="link"
-      class.warning={person.job.kind is :unassigned}
-      aria-label="Change the job of {person.email}"
-      on.click={@is_editing = true}
-    >
-      {job_title(person)}
+    <button class="link" aria-label="Change the job of {person.email}" on.click={on.change()}>
+      <span class.warning={person.job.kind is :unassigned}>{job_title(person)}</span>
       <Icon name={icons.pencil}/>
     </button>
   } else {
     "{job_title(person)}"
-  }
-  if @is_editing {
-    <JobDialog person={person} on.close={@is_editing = false}/>
   }
 }
 

@@ -7,6 +7,7 @@
 
 @media (max-width: 1000px) {
   .stop { grid-template-columns: 1fr auto }
+  .fixed { row-gap: 0; margin-bottom: 0 }
   .stop > button { grid-area: 1 / 2 }
   .stop > div, .stop > span { grid-column: 1 / -1 }
   .stop-fields { grid-template-columns: repeat(2, minmax(0, 1fr)) }

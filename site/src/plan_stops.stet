@@ -1,4 +1,5 @@
 // The stops in a plan's form, each with the arrival that the plan would give it.
+import calls
 import editing { Draft }
 import icons { Icon }
 import text_search
@@ -24,13 +25,14 @@ pub view StopList(edit plan: Draft<Plan>, run_id: Text?, fixed: Int, listed: Lis
   live store_ids = @plan.stops.map(stop => Text(stop.store_id.text()))
   live sketch = sketch_of(@plan)
   live answer = Server.planner.preview(run_id, @sketch)
+  live preview = calls.keep_previous(@answer)
 
   fn name_of(store_id: Str) -> Text {
     listed.first_where(it => it.id == store_id)?.store.name else "A removed store"
   }
 
   fn outlook_at(store_id: Str) -> StopView? {
-    (try @answer).first_where(it => it.store_id == store_id)
+    (try @preview.value).first_where(it => it.store_id == store_id)
   }
 
   fn add_stop(chosen: ListedStore) {
@@ -57,12 +59,20 @@ pub view StopList(edit plan: Draft<Plan>, run_id: Text?, fixed: Int, listed: Lis
         <Arrival foreseen={outlook_at(store_id)}/>
       </div>
     }
+    if listed.is_empty() {
+      <p class="muted">
+        "There's nowhere to go yet. " <a href="/stores">"Add a store"</a> " first."
+      </p>
+    } else if @store_ids.is_empty() {
+      <p class="muted">"Add the stores in the order that the truck will reach them."</p>
+    }
     <Sortable
       items={@store_ids[min(fixed, @store_ids.size)..]}
       id={store_id => store_id}
       name={store_id => name_of(store_id)}
       label="Stops"
       by_handle_only
+      hidden={@store_ids.size <= fixed}
       on.move={move_stop(value.from.index, value.to.index)}
     >
       view row(store_id) {

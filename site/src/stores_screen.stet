@@ -68,6 +68,7 @@ view StoreTable(listed: List<ListedStore>) {
     data_table.actions_column("Changes", width: 96),
   ]
   live table = data_table.table(listed.map(it => Row(it)), row => row.id, @columns)
+  var edited_id: Text? = none
 
   <DataTable table={@table} label="Stores">
     view cell(row, field) {
@@ -78,20 +79,22 @@ view StoreTable(listed: List<ListedStore>) {
         "unloading" => "{row.unloading} min"
         "receivers" if row.receivers.is_empty() => <a class="warning" href="/people">"None yet"</a>
         "actions" => if listed.first_where(it => it.id == row.id) is some(found) {
-          <StoreButtons listed={found}/>
+          <StoreButtons listed={found} on.change={@edited_id = row.id}/>
         }
         else => "{@table.cell_text(row, field)}"
       }
     }
   </DataTable>
+  if listed.first_where(it => it.id == @edited_id) is some(edited) {
+    <EditStoreDialog listed={edited} on.close={@edited_id = none}/>
+  }
 }
 
-view StoreButtons(listed: ListedStore) {
+view StoreButtons(listed: ListedStore, on.change) {
   live name = listed.store.name
   live decision = calls.deciding_on(listed.store)
-  var is_editing = false
 
-  <button class="ghost icon small" aria-label="Edit {@name}" on.click={@is_editing = true}>
+  <button class="ghost icon small" aria-label="Edit {@name}" on.click={on.change()}>
     <Icon name={icons.pencil}/>
   </button>
   <button
@@ -105,7 +108,4 @@ view StoreButtons(listed: ListedStore) {
   >
     <Icon name={icons.trash}/>
   </button>
-  if @is_editing {
-    <EditStoreDialog listed={listed} on.close={@is_editing = false}/>
-  }
 }
