@@ -4,6 +4,8 @@
 - **Does a truck have to arrive by closing time, or be unloaded by then?** The brief speaks of arrivals that miss their hours, so a truck that arrives by closing time, even on the minute, is in time. Its receiver is shown when unloading will end.
 - **What happens at a stop that will be missed?** The projection still allows for unloading there, since the aim is to deliver everything. So the minutes asked of each store are enough whatever the others answer, and one store's offer never makes another late.
 - **The dispatcher lists the hours, but only a receiver may extend them. Where is the line?** A dispatcher enters a store's hours when adding the store, and may give a stop any part of them. From then on a dispatcher can only shorten them.
+- **What if a driver goes quiet?** Drivers only check in on leaving, so the app can't tell a slow drive from a slow unloading. Unless a hold-up is reported, it takes the truck to have reached its current stop as expected and to be still there. The later stops slip by the minute, and every screen says that the check-in is overdue.
+- **Should a dispatcher be the one who appoints receivers?** They are, so a dishonest one could appoint a second account of their own. Each offer shows the name of whoever made it.
 
 ## Rules that always hold
 
@@ -38,3 +40,18 @@
 ### People and stores
 14. Only a dispatcher can give someone a job, and nobody can give themselves one.
 15. Only a dispatcher can add or remove a store, and one that has a receiver or has been on a run can't be removed.
+
+## Other rules
+- A person has one job, and a receiver has one store, which may have several receivers. A dispatcher or an admin can't have a job. Being promoted or disabled ends a job, and that driver's unfinished runs are marked as needing another.
+- No two stores have the same name.
+- Hours that close before they open run past midnight. Equal times mean that the dock is always open, so it's never missed and makes no offers.
+- A stop's hours are those of the day that puts them nearest to its planned arrival.
+- Changing a store's usual hours doesn't change the stops that are already planned.
+- A run is for today or up to a year ahead. It has 1 to 30 stops, each at a different store. A drive takes up to 12 hours, and unloading up to 4.
+- A plan that already misses a store's hours can be saved, so that its receiver can be asked. Nothing stops a driver or a truck from being given runs that overlap.
+- A driver can start a run up to two hours early, and can date a check-in up to four hours back. An offer becomes final when the check-in is received, whatever time it gives.
+- A check-in is refused once, so that the driver can look again, if the next stop or its offer has just changed.
+- A driver can check in without having delivered, and the run goes on from then.
+- A hold-up is added to the current drive, or to the time of leaving the depot. The next check-in clears it.
+- An offer is for up to twelve hours after closing, and can't end in the past. It can be made or lengthened until the truck leaves that store. A receiver who has said that they can't stay can still make one.
+- An unfinished run stays on today's board until it's finished or called off. Drivers and receivers see those too, and all their runs from yesterday to a week ahead.
