@@ -5,7 +5,7 @@ import ./cab { leaving }
 import ./depot { Depot, monday }
 import ./jobs { JobChoice, give_job }
 import ./main { play }
-import ./offers { kims_terms, offer }
+import ./offers { at, kims_terms, offer }
 
 with scenarios
 
@@ -93,6 +93,13 @@ test "the board carries a delay through the run, and names the store that could 
       "Kingsway: Kim has offered until 11:30, and can still withdraw.",
     ]
     expect tab.texts(css(".stats dd")) == ["1", "0", "1", "0 of 3"]
+
+    tab.close()
+    wait(85m)
+    depot.dan.send(leaving(depot, id, 1, minutes_ago: 35))
+    depot.dan.send(leaving(depot, id, 2, next_offer: at("11:30")))
+    expect depot.admin.open_tab("/board")
+      .is_visible("Kingsway: Kim has offered until 11:30, and that's now final.")
   })
 }
 
@@ -161,6 +168,9 @@ test "a run's screen draws each part of it to scale, and says what a wait absorb
       "11:20",
       "5 min to spare",
     ]
+    expect tab.attribute(css(".stop:last-child .bar-driving"), "data-tip") == "Driving 10:45–11:10"
+    expect tab.attribute(css(".bar-waiting + .bar-unloading"), "data-tip")
+      == "Unloading 10:30–10:45"
     expect tab.texts(css(".mark")) == ["09:00", "10:00", "11:00", "12:00"]
     expect tab.attribute(css(".track .bar-waiting"), "data-tip") == "Waiting 10:25–10:30"
 

@@ -176,3 +176,14 @@ test "a driver sees only their own runs, and can't start tomorrow's" with test_t
     expect hired(depot.admin, "Eve", :driver).open_tab("/cab").is_visible("Nothing to drive")
   })
 }
+
+test "the run that's under way comes first, even if another is due out sooner" with test_tabs {
+  play(() => {
+    depot = Depot()
+    (_, later) = (depot.plan_run(), depot.plan_run())
+    depot.replan(later, plan => { plan.departs = clock("09:10") })
+    depot.dan.send(leaving(depot, later, 0))
+    expect depot.dan.open_tab("/cab").texts(css(".progress"))
+      == ["Mar 1 · Left for Mill Lane, 10 min ahead", "Mar 1 · Due out at 09:00, on schedule"]
+  })
+}

@@ -68,6 +68,7 @@ test "a withdrawal that arrives just after the driver has left is refused, with 
     depot.dan.send(leaving(depot, id, 1))
     depot.kim.send(offer(kims_terms(depot, id), "11:30"))
     tab = depot.kim.open_tab("/dock")
+    expect tab.texts(css(".progress")) == ["Mar 1 · Dan · 1 stop before yours"]
     tab.set_network(:late_request(2s))
     tab.click("Withdraw the offer")
     depot.dan.send(leaving(depot, id, 2, next_offer: at("11:30")))

@@ -82,6 +82,7 @@ test "a store can be removed unless it's in use" with test_tabs {
     _ = add_store(admin, "Kingsway", "06:00", "10:00")
     _ = hired(admin, "mia", :receiver, add_store(admin, "Mill", "06:00", "10:00"))
     tab = admin.open_tab("/stores")
+    expect tab.texts(css("tbody td:nth-child(5)")) == ["None yet", "mia"]
     for name in ["Kingsway", "Mill"] {
       tab.click("Remove {name}")
       tab.click("Remove")
