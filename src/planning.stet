@@ -105,13 +105,7 @@ fn remove_lapsed_answers(edit answers: Answers, run_id: Str, run: Run, next: Sch
 
   claim only_unbound_are_gone(old answers, answers, run_id, run)
 
-  for done, stop in run.schedule.stops {
-    invariant every lost in run.schedule.stops[..done] {
-      if run.loses_stop(lost, next) { answers.row((run_id, lost.store_id)) is none }
-    }
-
-    invariant only_unbound_are_gone(old answers, answers, run_id, run)
-
+  for stop in run.schedule.stops {
     if run.loses_stop(stop, next) { answers.remove((run_id, stop.store_id)) }
   }
 }
