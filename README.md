@@ -35,6 +35,7 @@ The function that reads a whole run gives it only to a dispatcher or its driver,
 ## What's only tested
 - What goes into the sums: starting from the latest check-in and hold-up, and finding each stop's offer. The minutes missed are compared with a plain model on generated runs.
 - Turning clock times into points in time, including past midnight and when the clocks change.
+- The checks that the rules share with the code for whether a store is in use, whether a run has ended, and whether a stop has kept its hours.
 - That allowed calls succeed and save what was asked for, and that refusals say why.
 - That replies don't tell a receiver which other stores are on a run, or tell a driver about another's runs.
 - Races, stale screens, lost replies, crashes and restarts.

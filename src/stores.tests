@@ -4,6 +4,7 @@ import ../share/hours { between }
 import ./account { joined, signed_in }
 import ./jobs { hired }
 import ./main { play }
+import ./depot { Depot }
 import ./dock
 
 with scenarios
@@ -93,5 +94,15 @@ test "a store can be removed unless it's in use" with test_tabs {
       css("body"),
       "Mill can't be removed, since it has a receiver or is on a run.",
     )
+  })
+}
+
+test "a store that has been on a run stays, even if that was called off" {
+  play(() => {
+    depot = Depot()
+    depot.call_off(depot.plan_run())
+    seen = Seen.of(Store { name: "Mill Lane", hours: between("06:00", "12:00") })
+    expect depot.admin.send(Server.stores.remove(depot.mill, seen)) fails e
+      and e.message.contains("can't be removed")
   })
 }
