@@ -28,13 +28,17 @@ spec fn Hours.is_open_at(self, minute: Int) -> Bool {
 
 // Whether `other` is all or part of these hours. If it isn't, it extends them.
 pub fn Hours.covers(self, other: Hours) -> Bool {
-  claim if result {
-    every minute in 0..minutes_a_day {
-      if other.is_open_at(minute) { @is_open_at(minute) }
-    }
+  claim result == every minute in 0..minutes_a_day {
+    if other.is_open_at(minute) { @is_open_at(minute) }
   }
 
-  @is_all_day() or minutes_between(@opens, other.opens) + other.length() <= @length()
+  is_within = @is_all_day() or minutes_between(@opens, other.opens) + other.length() <= @length()
+
+  // Hours that don't fit either open while these are shut, or are still open when these close.
+  spec first = minute_of_day(other.opens)
+  spec extra = if @is_open_at(first) { minute_of_day(@closes) } else { first }
+  prove is_within or (other.is_open_at(extra) and not @is_open_at(extra))
+  is_within
 }
 
 pub fn clock_text(clock: TimeOfDay) -> Text {

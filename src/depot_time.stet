@@ -11,7 +11,11 @@ const ms_a_minute = 60_000
 // This lasts for about two thousand years.
 const always_open = Window { opens: 0, closes: 1 << 30 }
 
-pub fn minute_of(moment: Moment) -> Minute { moment.ms().floor_div(ms_a_minute) }
+pub fn minute_of(moment: Moment) -> Minute {
+  claim result * 60_000 <= moment.ms() < (result + 1) * 60_000
+
+  moment.ms().floor_div(ms_a_minute)
+}
 
 pub fn local(depot: Zone, minute: Minute) -> LocalTime {
   depot.to_local(Moment.from_ms(minute * ms_a_minute))

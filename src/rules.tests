@@ -59,8 +59,13 @@ test "only a store's own receiver can extend its usual hours" {
 }
 
 test "a store that's in use isn't removed" {
+  rule = "a store that's in use isn't removed"
   expect broken_by("dee", db => db.stores.remove("spare")) is none
-  expect broken_by("dee", db => db.stores.remove("mill")) == "a store that's in use isn't removed"
+  expect broken_by("dee", db => db.stores.remove("mill")) == rule
+  expect broken_by("dee", with_run(each(0, 3)), db => {
+    db.jobs.remove("mia")
+    db.stores.remove("mill")
+  }) == rule
 }
 
 // ## Runs

@@ -43,9 +43,23 @@ pub fn Stop.leg(self) -> Leg {
   Leg { driving: @driving, opens: @window.opens, unloading: @unloading }
 }
 
+// ## Questions about a run
+// The rules and the mutations share these, so only their claims would notice a mistake.
+
+pub spec fn Run.calls_at(self, store_id: Str) -> Bool {
+  any stop in @schedule.stops { stop.store_id == store_id }
+}
+
 pub fn Run.has_started(self) -> Bool { not @check_ins.is_empty() }
 
-pub fn Run.has_ended(self) -> Bool { @is_called_off or @check_ins.size > @schedule.stops.size }
+pub fn Run.has_ended(self) -> Bool {
+  // Unless it's called off, a run goes on until the driver has left the depot and every stop.
+  claim result
+    == (@is_called_off
+      or every place in 0..=@schedule.stops.size { @check_ins.get(place) is not none })
+
+  @is_called_off or @check_ins.size > @schedule.stops.size
+}
 
 // The stops that the driver has left for, including those that they've left behind.
 pub fn Run.fixed_stops(self) -> [Stop] {
@@ -53,7 +67,6 @@ pub fn Run.fixed_stops(self) -> [Stop] {
 }
 
 pub fn Run.has_left_for(self, store_id: Str) -> Bool {
-  // The rules and the mutations both call this, so only this claim would notice a mistake in it.
   claim result == any i in 0..@schedule.stops.size {
     @schedule.stops[i].store_id == store_id and i < @check_ins.size
   }
@@ -63,21 +76,35 @@ pub fn Run.has_left_for(self, store_id: Str) -> Bool {
 
 // Whether a new schedule drops a stop that's still to come, or changes its hours.
 pub fn Run.loses_stop(self, stop: Stop, next: Schedule) -> Bool {
+  spec is_fixed = any i, own in @schedule.stops {
+    own.store_id == stop.store_id and i < @check_ins.size
+  }
+
+  spec is_gone = every other in next.stops {
+    other.store_id != stop.store_id or other.window != stop.window
+  }
+
+  claim result == (is_gone and not is_fixed)
+
   not @has_left_for(stop.store_id) and not next.has_slot_of(stop)
 }
 
 // Whether this schedule calls at the same store as `stop`, in the same window.
 pub fn Schedule.has_slot_of(self, stop: Stop) -> Bool {
+  claim result
+    == any kept in @stops { (kept.store_id, kept.window) == (stop.store_id, stop.window) }
+
   @stops.any(own => own.store_id == stop.store_id and own.window == stop.window)
 }
 
 // Whether a new schedule leaves alone all that the driver has already set out to do.
 pub fn Run.is_continued_by(self, next: Schedule) -> Bool {
-  claim if result {
-    every i in 0..min(@check_ins.size, @schedule.stops.size) {
-      next.stops.get(i) == @schedule.stops[i]
-    }
+  spec keeps_start = next.day == @schedule.day and next.departs == @schedule.departs
+  spec keeps_stops = every i in 0..min(@check_ins.size, @schedule.stops.size) {
+    next.stops.get(i) == @schedule.stops[i]
   }
+
+  claim result == (@check_ins.size == 0 or (keeps_start and keeps_stops))
 
   if not @has_started() { return true }
   fixed = @fixed_stops()

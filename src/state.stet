@@ -58,6 +58,10 @@ pub data RunIndexes {
 
 pub RunIndexes is store.Indexes<Text, Private<Run>> {
   fn add_keys(edit self, _id: Text, stored: Private<Run>) {
+    claim every key: Text {
+      @store_id.has(key) == ((old @store_id).has(key) or stored.read_for_index(@day).calls_at(key))
+    }
+
     run = stored.read_for_index(@day)
     @day.add(run.schedule.day)
     if not run.has_ended() { @open_day.add(run.schedule.day) }
@@ -178,6 +182,12 @@ pub State is saved_state.Stored {
 // ## Reading and saving rows
 // The rules and the mutations share some of these, so only their claims would notice a mistake.
 
+// Only claims can call this, so it gives no export a way into a run.
+pub spec fn State.saved_run(self, id: Str) -> Run? {
+  stored = try @runs.row(id)
+  stored.read(private_rows.read_as(stored.owner))
+}
+
 pub fn State.is_driver(self, person_id: Str) -> Bool {
   claim result == (@jobs.row(person_id) == some(:driver))
 
@@ -203,6 +213,13 @@ pub fn State.has_receiver(self, store_id: Str) -> Bool {
 }
 
 pub fn State.is_store_in_use(self, store_id: Str) -> Bool {
+  spec is_staffed = any id: Text {
+    @jobs.row(id) is some(:receiver(own_id)) and own_id == store_id
+  }
+
+  spec is_on_a_run = any id: Text { @saved_run(id) is some(run) and run.calls_at(store_id) }
+  claim result == (is_staffed or is_on_a_run)
+
   @has_receiver(store_id) or @runs.count_by(it => it.store_id, store_id) > 0
 }
 
