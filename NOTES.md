@@ -45,6 +45,7 @@
 - A person has one job, and a receiver has one store, which may have several receivers. A dispatcher or an admin can't have a job. Being promoted or disabled ends a job, and that driver's unfinished runs are marked as needing another.
 - No two stores have the same name.
 - Hours that close before they open run past midnight. Equal times mean that the dock is always open, so it's never missed and makes no offers.
+- When the clocks go forward, a time that they skip means the moment of the jump. When they go back, a time that they repeat means the first, or for an offer, the first after closing.
 - A stop's hours are those of the day that puts them nearest to its planned arrival.
 - Changing a store's usual hours doesn't change the stops that are already planned.
 - A run is for today or up to a year ahead. It has 1 to 30 stops, each at a different store. A drive takes up to 12 hours, and unloading up to 4.

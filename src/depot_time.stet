@@ -21,18 +21,35 @@ pub fn local(depot: Zone, minute: Minute) -> LocalTime {
   depot.to_local(Moment.from_ms(minute * ms_a_minute))
 }
 
-// A time that the clocks repeat is taken the first time, and one that they skip moves forward.
-pub fn minute_at(depot: Zone, day: Date, clock: TimeOfDay) -> Minute {
-  match depot.to_moment(LocalTime { date: day, time: clock }) {
-    :unique(moment) | :ambiguous(moment, _) | :skipped(_, moment) => minute_of(moment)
-  }
+// What the clocks show, in minutes since they showed the start of 1970.
+fn reading_at(depot: Zone, minute: Minute) -> Int {
+  minute + depot.offset_at(Moment.from_ms(minute * ms_a_minute)).seconds.floor_div(60)
 }
 
-// The first time after `after` that the clocks show `clock`.
+fn reading_of(day: Date, clock: TimeOfDay) -> Int { minute_of(day.at(clock)) }
+
+// When the clocks reach a time. One that they repeat is reached the first time, and one that they
+// skip as they jump past it. So an earlier time is never reached after a later one.
+pub fn minute_at(depot: Zone, day: Date, clock: TimeOfDay) -> Minute {
+  var minute = match depot.to_moment(LocalTime { date: day, time: clock }) {
+    :unique(moment) | :ambiguous(moment, _) | :skipped(moment, _) => minute_of(moment)
+  }
+
+  while reading_at(depot, minute) < reading_of(day, clock) { minute += 1 }
+  minute
+}
+
+// The first time after `after` that the clocks reach `clock`.
 pub fn next_time(depot: Zone, clock: TimeOfDay, after: Minute) -> Minute {
   day = local(depot, after).date
   same_day = minute_at(depot, day, clock)
-  if same_day > after { same_day } else { minute_at(depot, days_after(day, 1), clock) }
+  if same_day > after { return same_day }
+  if depot.to_moment(LocalTime { date: day, time: clock }) is :ambiguous(_, again)
+      and minute_of(again) > after {
+    return minute_of(again)
+  }
+
+  minute_at(depot, days_after(day, 1), clock)
 }
 
 // A dock opens every day, and this returns the opening that's nearest to a planned arrival. So a
@@ -47,10 +64,10 @@ pub fn nearest_window(depot: Zone, hours: Hours, arrives: Minute) -> Window {
 
 fn window_on(depot: Zone, day: Date, hours: Hours) -> Window {
   closing_day = if hours.ends_next_day() { days_after(day, 1) } else { day }
-  closes = minute_at(depot, closing_day, hours.closes)
-
-  // An opening time that the clocks skip could otherwise move past closing time.
-  Window { opens: min(minute_at(depot, day, hours.opens), closes), closes }
+  Window {
+    opens: minute_at(depot, day, hours.opens),
+    closes: minute_at(depot, closing_day, hours.closes),
+  }
 }
 
 fn days_after(day: Date, days: Int) -> Date {

@@ -1,5 +1,5 @@
 import tzdata
-import ../share/hours { between }
+import ../share/hours { between, clock }
 
 fn london() -> Zone { tzdata.load("Europe/London") else panic("that's a zone") }
 
@@ -26,4 +26,34 @@ test "a night when the clocks change is an hour shorter or longer" {
   (midnight, minutes) = each(("2027-03-28T00:00:00Z", 360), ("2027-10-31T00:00:00+01:00", 480))
   window = nearest_window(london(), between("22:00", "05:00"), at(midnight))
   expect window.closes - window.opens == minutes
+}
+
+// The clocks jump from 01:00 to 02:00, so a later 01:59 would outlast a store that closes at 02:00.
+test "hours that end in a skipped hour end when the clocks jump" {
+  jump = at("2027-03-28T01:00:00Z")
+  hours = between("22:00", each("01:00", "01:59", "02:00"))
+  expect nearest_window(london(), hours, jump).closes == jump
+}
+
+test "part of a store's hours is part of its window, on any night when the clocks change" {
+  name = each("Europe/London", "America/Santiago", "Australia/Lord_Howe", "Antarctica/Troll")
+  depot = tzdata.load(name) else panic("that's a zone")
+  since =
+    time.parse(each("2027-01-01T00:00:00Z", "2027-07-01T00:00:00Z")) else panic("that's a time")
+  change = minute_of(depot.next_change(since) else panic("its clocks change twice a year"))
+
+  marks = List.filled_by(29, quarter => clock("22:00").plus(15m * quarter))
+  for first in 1..marks.size {
+    for last in first + 1..marks.size - 1 {
+      part = nearest_window(depot, Hours { opens: marks[first], closes: marks[last] }, change)
+      whole =
+        nearest_window(depot, Hours { opens: marks[first - 1], closes: marks[last + 1] }, change)
+      expect whole.opens <= part.opens <= part.closes <= whole.closes
+    }
+  }
+}
+
+test "the next time that the clocks show a time may be their second that night" {
+  closes = at("2027-10-31T01:30:00+01:00")
+  expect next_time(london(), clock("01:10"), closes) == at("2027-10-31T01:10:00Z")
 }

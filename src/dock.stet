@@ -57,15 +57,23 @@ fn show_delivery(db: State, depot: Zone, run_id: Str, own: OwnStop, now: Minute)
     other_misses,
     overdue,
     terms: offers.terms_of(db, run_id, own),
-    suggestions: suggested_offers(foreseen, now).map(it => depot_time.local(depot, it).time),
+    suggestions: suggested_offers(depot, foreseen, now),
   }
 }
 
 // The first round time that would be late enough, and two that leave room for more delay.
-fn suggested_offers(foreseen: StopOutlook, now: Minute) -> List<Minute> {
+fn suggested_offers(depot: Zone, foreseen: StopOutlook, now: Minute) -> List<TimeOfDay> {
   first = max(max(foreseen.expected.arrives, now), foreseen.closes + 1).ceil_div(5) * 5
-  latest = foreseen.stop.window.closes + offers.max_extra_minutes
-  [first, first + 15, first + 30].filter(until => until <= latest)
+  closes = foreseen.stop.window.closes
+  var suggestions = List<TimeOfDay>()
+  for until in first..=closes + offers.max_extra_minutes by 15 {
+    // In an hour that the clocks repeat, an offer would be taken to mean an hour earlier.
+    clock = depot_time.local(depot, until).time
+    if depot_time.next_time(depot, clock, closes) == until { suggestions.push(clock) }
+    if suggestions.size == 3 { break }
+  }
+
+  suggestions
 }
 
 // Stops that are already planned keep the hours that they were given.

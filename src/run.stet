@@ -81,7 +81,7 @@ pub fn Run.loses_stop(self, stop: Stop, next: Schedule) -> Bool {
   }
 
   spec is_gone = every other in next.stops {
-    other.store_id != stop.store_id or other.window != stop.window
+    other.store_id != stop.store_id or other.hours != stop.hours or other.window != stop.window
   }
 
   claim result == (is_gone and not is_fixed)
@@ -89,12 +89,15 @@ pub fn Run.loses_stop(self, stop: Stop, next: Schedule) -> Bool {
   not @has_left_for(stop.store_id) and not next.has_slot_of(stop)
 }
 
-// Whether this schedule calls at the same store as `stop`, in the same window.
+// Whether this schedule calls at the same store as `stop`, in the same hours of the same day.
 pub fn Schedule.has_slot_of(self, stop: Stop) -> Bool {
-  claim result
-    == any kept in @stops { (kept.store_id, kept.window) == (stop.store_id, stop.window) }
+  claim result == any kept in @stops {
+    (kept.store_id, kept.hours, kept.window) == (stop.store_id, stop.hours, stop.window)
+  }
 
-  @stops.any(own => own.store_id == stop.store_id and own.window == stop.window)
+  @stops.any(
+    own => own.store_id == stop.store_id and own.hours == stop.hours and own.window == stop.window
+  )
 }
 
 // Whether a new schedule leaves alone all that the driver has already set out to do.

@@ -1,0 +1,63 @@
+// Runs on a night when the depot's clocks change. In these zones, that's the scene's first night.
+import calls { Seen }
+import server/scenarios
+import ../share/hours { Hours, between, clock, clock_text }
+import ../share/plan { Plan, PlannedStop }
+import ./board { todays_runs }
+import ./depot { Depot }
+import ./dock
+import ./jobs { hired }
+import ./main { play_with }
+import ./offers { offer }
+import ./planning
+import ./stores { add_store }
+
+with scenarios
+
+const skips_one_to_two = "TZ=GMT0BST,M3.1.2/1,M10.5.0"
+const repeats_one_to_two = "TZ=GMT0BST,M1.1.0,M3.1.2/2"
+
+// Returns the id of a run that leaves at 23:00 for one store.
+fn plan_night_run(depot: Depot, store_id: Str, driving: Int, hours: Hours) -> Text {
+  stops = [PlannedStop { store_id, driving, unloading: 20, hours }]
+  depot.admin.send(Server.planning.create(Plan {
+    ..depot.usual_plan(),
+    departs: clock("23:00"),
+    stops,
+  }))
+}
+
+test "a dispatcher gains no time from a closing time that the clocks skip" {
+  play_with([skips_one_to_two], () => {
+    depot = Depot()
+    store_id = add_store(depot.admin, "Night Market", "22:00", "02:00")
+    _ = plan_night_run(depot, store_id, 150, between("22:00", "01:59"))
+    stop = todays_runs(depot)[0].stops[0]
+    expect stop.arrives.clock == "02:30" and stop.missed_by == 30
+  })
+}
+
+test "a stop can't be given longer hours just because they end at the same moment" {
+  play_with([skips_one_to_two], () => {
+    depot = Depot()
+    store_id = add_store(depot.admin, "Night Market", "22:00", "01:00")
+    id = plan_night_run(depot, store_id, 30, between("22:00", "01:00"))
+    expect depot.replan(id, plan => { plan.stops[0].hours = between("22:00", "02:00") }) fails e
+      and e.message.contains("only its own receiver can extend")
+  })
+}
+
+test "the first suggestion saves a run that arrives in an hour that the clocks repeat" {
+  play_with([repeats_one_to_two], () => {
+    depot = Depot()
+    store_id = add_store(depot.admin, "Night Market", "22:00", "00:30")
+    noa = hired(depot.admin, "Noa", :receiver, store_id)
+    _ = plan_night_run(depot, store_id, 210, between("22:00", "00:30"))
+    [delivery] = noa.send(Server.dock.my_store()).deliveries else panic("there's one")
+    expect delivery.stop.arrives.clock == "01:30" and delivery.stop.missed_by == 120
+    expect delivery.suggestions.map(clock_text) == ["02:00", "02:15", "02:30"]
+
+    noa.send(offer(Seen.of(delivery.terms), "02:00"))
+    expect todays_runs(depot).map(it => it.verdict) == [:saved]
+  })
+}
