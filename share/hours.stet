@@ -21,7 +21,7 @@ fn Hours.length(self) -> Int {
   if @is_all_day() { minutes_a_day } else { minutes_between(@opens, @closes) }
 }
 
-spec fn Hours.is_open_at(self, minute: Int) -> Bool {
+pub spec fn Hours.is_open_at(self, minute: Int) -> Bool {
   (from, to) = (@opens.hour * 60 + @opens.minute, @closes.hour * 60 + @closes.minute)
   if from < to { from <= minute < to } else { minute >= from or minute < to }
 }

@@ -23,19 +23,24 @@ pub fn local(depot: Zone, minute: Minute) -> LocalTime {
 
 // What the clocks show, in minutes since they showed the start of 1970.
 fn reading_at(depot: Zone, minute: Minute) -> Int {
+  claim result == minute + ahead_of_utc(depot, minute)
+
   minute + depot.offset_at(Moment.from_ms(minute * ms_a_minute)).seconds.floor_div(60)
 }
-
-fn reading_of(day: Date, clock: TimeOfDay) -> Int { minute_of(day.at(clock)) }
 
 // When the clocks reach a time. One that they repeat is reached the first time, and one that they
 // skip as they jump past it. So an earlier time is never reached after a later one.
 pub fn minute_at(depot: Zone, day: Date, clock: TimeOfDay) -> Minute {
+  claim is_reached_at(depot, day.day_number(), clock, result)
+
   var minute = match depot.to_moment(LocalTime { date: day, time: clock }) {
     :unique(moment) | :ambiguous(moment, _) | :skipped(moment, _) => minute_of(moment)
   }
 
-  while reading_at(depot, minute) < reading_of(day, clock) { minute += 1 }
+  // Only a skipped time has to move. Looking both ways makes the claim hold for any zone at all.
+  wanted = minute_of(day.at(clock))
+  while reading_at(depot, minute) < wanted { minute += 1 }
+  while reading_at(depot, minute - 1) >= wanted { minute -= 1 }
   minute
 }
 
@@ -55,6 +60,8 @@ pub fn next_time(depot: Zone, clock: TimeOfDay, after: Minute) -> Minute {
 // A dock opens every day, and this returns the opening that's nearest to a planned arrival. So a
 // truck that's a little late misses today's hours, and isn't taken to be early for tomorrow's.
 pub fn nearest_window(depot: Zone, hours: Hours, arrives: Minute) -> Window {
+  claim is_opening(depot, hours, result)
+
   if hours.is_all_day() { return always_open }
   day = local(depot, arrives).date
   windows = [1, 0, -1].map(days => window_on(depot, days_after(day, days), hours))
@@ -63,6 +70,8 @@ pub fn nearest_window(depot: Zone, hours: Hours, arrives: Minute) -> Window {
 }
 
 fn window_on(depot: Zone, day: Date, hours: Hours) -> Window {
+  claim if not hours.is_all_day() { is_opening(depot, hours, result) }
+
   closing_day = if hours.ends_next_day() { days_after(day, 1) } else { day }
   Window {
     opens: minute_at(depot, day, hours.opens),
@@ -72,4 +81,53 @@ fn window_on(depot: Zone, day: Date, hours: Hours) -> Window {
 
 fn days_after(day: Date, days: Int) -> Date {
   day.plus_days(days) else panic("a run's day is within a year of today")
+}
+
+// ## How a window is tied to its hours
+
+// In minutes. The limits are those of a Moment.
+spec fn ahead_of_utc(depot: Zone, minute: Int) -> Int {
+  ms = minute * 60_000
+  if ms.abs() > 576_460_752_303_423 { return 0 }
+  depot.offset_at(Moment.from_ms(ms)).seconds.floor_div(60)
+}
+
+// `day` counts from the start of 1970.
+spec fn is_reached_at(depot: Zone, day: Int, clock: TimeOfDay, minute: Int) -> Bool {
+  reading = (day * 24 + clock.hour) * 60 + clock.minute
+  minute - 1 + ahead_of_utc(depot, minute - 1) < reading <= minute + ahead_of_utc(depot, minute)
+}
+
+// Whether a window begins as the clocks reach one day's opening time, and ends as they reach the
+// closing time that follows it.
+pub spec fn is_opening(depot: Zone, hours: Hours, window: Window) -> Bool {
+  (from, to) =
+    (hours.opens.hour * 60 + hours.opens.minute, hours.closes.hour * 60 + hours.closes.minute)
+  if from == to { return window == always_open }
+  any day: Date {
+    is_reached_at(depot, day.day_number(), hours.opens, window.opens)
+      and is_reached_at(
+        depot,
+        day.day_number() + (if from < to { 0 } else { 1 }),
+        hours.closes,
+        window.closes,
+      )
+  }
+}
+
+// A store is never taken to be open while the clocks show a time outside its own hours. That leaves
+// out a night when they go back, since a dock that has opened doesn't shut again for that.
+pub proof fn window_extends_no_hours(
+  depot: Zone,
+  own: Hours,
+  planned: Hours,
+  window: Window,
+  minute: Minute,
+) {
+  require own.covers(planned) and is_opening(depot, planned, window)
+  require window.opens <= minute < window.closes
+  require ahead_of_utc(depot, window.opens)
+    <= ahead_of_utc(depot, minute)
+    <= ahead_of_utc(depot, window.closes - 1)
+  claim own.is_open_at((minute + ahead_of_utc(depot, minute)).floor_mod(24 * 60))
 }

@@ -1,15 +1,11 @@
 import time
 import ../share/hours { between }
-import ./run { CheckIn, Schedule, Window }
+import ../share/plan { PlannedStop }
+import ./run { CheckIn, Schedule, Window, stop_with }
 
 fn stop(driving: Int, unloading: Int, opens: Minute, closes: Minute) -> Stop {
-  Stop {
-    store_id: "",
-    driving,
-    unloading,
-    hours: between("00:00", "00:00"),
-    window: Window { opens, closes },
-  }
+  planned = PlannedStop { store_id: "", driving, unloading, hours: between("00:00", "00:00") }
+  stop_with(planned, Window { opens, closes })
 }
 
 fn run_to(stops: List<Stop>, left_at: [Minute]) -> Run {

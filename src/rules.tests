@@ -1,8 +1,10 @@
 // These tests break each rule on purpose. The mutations never do, so nothing else
 // would notice if a rule were weakened or removed.
 import time
+import zone { Zone }
 import server/saved_state
 import ../share/hours { between }
+import ../share/plan { PlannedStop }
 import ../share/supermarket { Store }
 import ./state { Answer }
 import ./run { CheckIn, Schedule, Stop, Window }
@@ -70,14 +72,10 @@ test "a store that's in use isn't removed" {
 
 // ## Runs
 
-fn stop_at(store_id: Str) -> Stop {
-  Stop {
-    store_id,
-    driving: 30,
-    unloading: 20,
-    hours: between("06:00", "10:00"),
-    window: Window { opens: 360, closes: 600 },
-  }
+// The window is from minute 360, and ends at 600 unless the stop `closes` at another time.
+fn stop_at(store_id: Str, closes: Str = "10:00") -> Stop {
+  planned = PlannedStop { store_id, driving: 30, unloading: 20, hours: between("06:00", closes) }
+  Stop(planned, Zone.new_utc(), 480)
 }
 
 fn left_at(minute: Int) -> CheckIn { CheckIn { left_at: minute, is_delivered: true } }
@@ -107,13 +105,7 @@ test "only a dispatcher can plan a run or call it off" {
 }
 
 test "a stop is planned within its store's hours" {
-  longer = Stop {
-    ..stop_at("quay"),
-    hours: between("06:00", "10:01"),
-    window: Window { opens: 360, closes: 601 },
-  }
-
-  stop = each(longer, stop_at("nowhere"))
+  stop = each(stop_at("quay", closes: "10:01"), stop_at("nowhere"))
   expect run_edit_breaks("dee", 0, run => { run.schedule.stops[1] = stop })
     == "a stop is planned within its store's hours"
 }

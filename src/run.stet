@@ -1,19 +1,34 @@
 // A run as it's saved: one truck's trip from the depot to its stores.
 import time { Date }
+import zone { Zone }
+import server/store
 import ../share/hours { Hours }
-import ../share/plan { DrivingTime, TruckName }
+import ../share/plan { DrivingTime, PlannedStop, TruckName }
 import ../share/supermarket { UnloadingTime }
+import ./depot_time
 import ./projection { Leg, Minute }
 
 pub data Window { opens: Minute, closes: Minute }
 
-// `window` is when the stop's `hours` fall on this run.
-pub data Stop {
-  store_id: Text,
-  driving: DrivingTime,
-  unloading: UnloadingTime,
-  hours: Hours,
-  window: Window,
+// `window` is when the stop's `hours` fall on this run. The rules judge the hours and the sums use
+// the window, so other modules can't set either, and get a Stop from `Stop.new`.
+pub type Stop {
+  pub readonly store_id: Text,
+  pub readonly driving: DrivingTime,
+  pub readonly unloading: UnloadingTime,
+  pub readonly hours: Hours,
+  pub readonly window: Window,
+}
+
+pub Stop is store.Row
+
+// The truck is planned to leave for this stop at `left`.
+pub fn Stop.new(planned: PlannedStop, depot: Zone, left: Minute) -> Stop {
+  claim depot_time.is_opening(depot, result.hours, result.window)
+
+  PlannedStop { store_id, driving, unloading, hours } = planned
+  window = depot_time.nearest_window(depot, hours, left + driving)
+  Stop { store_id, driving, unloading, hours, window }
 }
 
 // The part of a run that the dispatcher decides. No store has two stops.

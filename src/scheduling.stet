@@ -5,13 +5,18 @@ import ./depot_time
 import ./run { Schedule, Stop }
 
 pub fn schedule_of(plan: Plan, depot: Zone) -> Schedule {
+  claim result.stops.size == plan.stops.size
+  claim every i, made in result.stops {
+    made.store_id == plan.stops[i].store_id
+      and depot_time.is_opening(depot, plan.stops[i].hours, made.window)
+  }
+
   departs = depot_time.minute_at(depot, plan.day, plan.departs)
   var stops = List<Stop>(), left = departs
   for planned in plan.stops {
-    PlannedStop { store_id, driving, unloading, hours } = planned
-    window = depot_time.nearest_window(depot, hours, left + driving)
-    left = max(left + driving, window.opens) + unloading
-    stops.push(Stop { store_id, driving, unloading, hours, window })
+    stop = Stop(planned, depot, left)
+    left = max(left + stop.driving, stop.window.opens) + stop.unloading
+    stops.push(stop)
   }
 
   Schedule { truck: plan.truck, driver_id: plan.driver_id, day: plan.day, departs, stops }
