@@ -1,6 +1,6 @@
 // A run's outlook: when its truck is expected at each stop, and which stores' hours it will miss.
 import ./projection { Minute, Timing, minutes_missed, project }
-import ./run { Run, Stop }
+import ./run { CheckIn, Run, Stop }
 
 pub table Status | is_ahead: Bool {
   in_time        | true
@@ -27,6 +27,7 @@ pub type Verdict = at_risk | saved | on_track | finished | called_off
 pub fn of_stops(run: Run, offers: [Minute?], now: Minute) -> List<StopOutlook> {
   require offers.size == run.schedule.stops.size
   claim result.size == offers.size
+  claim is_outlook(result, run, offers, now)
 
   // Nobody is told that a truck is in time when it would find the dock shut, and a store that stays
   // open for the minutes that it's asked for is open when the truck comes.
@@ -118,6 +119,13 @@ pub fn verdict(run: Run, stops: [StopOutlook]) -> Verdict {
     (result is :at_risk) == any stop in stops { stop.status is :will_miss }
   }
 
+  claim if not run.has_ended() and result is not :at_risk {
+    (result is :saved) == any stop in stops { stop.status is :kept_open }
+  }
+
+  claim (result is :called_off) == run.is_called_off
+  claim (result is :finished) == (run.has_ended() and not run.is_called_off)
+
   if run.is_called_off { return :called_off }
   if run.has_ended() { return :finished }
   if stops.any(it => it.status is :will_miss) { return :at_risk }
@@ -134,4 +142,104 @@ pub fn minutes_overdue(run: Run, stops: [StopOutlook], now: Minute) -> Int {
   }
 
   max(0, now - due)
+}
+
+// ## What an outlook has to say
+// These follow NOTES.md, and call none of the code above.
+
+pub spec fn is_outlook(shown: [StopOutlook], run: Run, offers: [Minute?], now: Minute) -> Bool {
+  shown.size == run.schedule.stops.size and offers.size == shown.size and every i in 0..shown.size {
+    shown[i].stop == run.schedule.stops[i]
+      and if i + 1 < run.check_ins.size {
+        is_left_behind(shown[i], run.check_ins[i + 1])
+      } else if run.is_called_off {
+        shown[i].status is :called_off and shown[i].missed_by == 0
+      } else {
+        is_timed_from(shown[i], sets_out(shown, run, i, now), now)
+          and is_judged(shown[i], offers[i])
+      }
+  }
+}
+
+spec fn is_left_behind(shown: StopOutlook, check_in: CheckIn) -> Bool {
+  shown.expected.leaves == check_in.left_at
+    and shown.missed_by == 0
+    and if check_in.is_delivered {
+      shown.status is :delivered
+    } else {
+      shown.status is :not_delivered
+    }
+}
+
+// When the drive to a stop that's still ahead begins. A hold-up counts as a later start.
+spec fn sets_out(shown: [StopOutlook], run: Run, position: Int, now: Minute) -> Int {
+  if position >= run.check_ins.size and 0 < position <= shown.size {
+    return shown[position - 1].expected.leaves
+  }
+
+  match run.check_ins.last() {
+    some(latest) => latest.left_at + run.holdup
+    none => max(run.schedule.departs + run.holdup, now)
+  }
+}
+
+spec fn is_timed_from(shown: StopOutlook, start: Int, now: Minute) -> Bool {
+  (stop, timing) = (shown.stop, shown.expected)
+  timing.arrives == start + stop.driving
+    and timing.starts == max(timing.arrives, stop.window.opens)
+    and timing.leaves == max(timing.starts + stop.unloading, now)
+}
+
+spec fn is_judged(shown: StopOutlook, offer: Minute?) -> Bool {
+  (arrives, usual_close) = (shown.expected.arrives, shown.stop.window.closes)
+  shown.closes == max(usual_close, offer else usual_close)
+    and shown.missed_by == max(0, arrives - shown.closes)
+    and match shown.status {
+      :in_time => arrives <= usual_close
+      :kept_open => usual_close < arrives <= shown.closes
+      :will_miss => shown.closes < arrives
+      else => false
+    }
+}
+
+// Whatever any store offers, the truck is expected at every stop at the same time.
+pub proof fn offers_move_no_arrival(
+  run: Run,
+  offers: [Minute?],
+  other_offers: [Minute?],
+  now: Minute,
+  stop: Int,
+) {
+  require offers.size == other_offers.size == run.schedule.stops.size and 0 <= stop < offers.size
+  claim if of_stops(run, offers, now) returns shown
+      and of_stops(run, other_offers, now) returns other {
+    if shown[stop].status.is_ahead { other[stop].expected == shown[stop].expected }
+  }
+
+  if stop > 0 {
+    offers_move_no_arrival(run, offers, other_offers, now, stop - 1)
+  }
+}
+
+// A store that stays open for the minutes that it's asked for isn't missed, whatever the others
+// answer. With a minute less, it still is.
+pub proof fn what_is_asked_is_just_enough(
+  run: Run,
+  offers: [Minute?],
+  answers: [Minute?],
+  now: Minute,
+  stop: Int,
+) {
+  require offers.size == answers.size == run.schedule.stops.size and 0 <= stop < offers.size
+  claim if of_stops(run, offers, now) returns asked
+      and of_stops(run, answers, now) returns answered {
+    if asked[stop].status is :will_miss {
+      (answered[stop].status is :kept_open)
+        == (answers[stop] is some(until) and until >= asked[stop].closes + asked[stop].missed_by)
+    } else if answers[stop] == offers[stop] {
+      answered[stop].status == asked[stop].status
+    }
+  }
+
+  offers_move_no_arrival(run, offers, answers, now, stop)
 }

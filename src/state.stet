@@ -244,6 +244,11 @@ pub fn State.current_runs(self, today: Date) -> List<Text> {
 
 // The offer for each of a run's stops.
 pub fn State.offers_for(self, run_id: Str, run: Run) -> List<Minute?> {
+  claim result.size == run.schedule.stops.size
+  claim every i, planned in run.schedule.stops {
+    result[i] == @offered_until(run_id, planned.store_id)
+  }
+
   run.schedule.stops.map(stop => @offered_until(run_id, stop.store_id))
 }
 
