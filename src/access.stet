@@ -59,6 +59,8 @@ pub fn read_run(db: State, caller: Caller, stored: Private<Run>) -> Run? {
       or (found.schedule.driver_id == caller.id and db.jobs.row(caller.id) == some(:driver))
   }
 
+  claim if caller.is_dispatcher { result is not none }
+
   run = try stored.read(private_rows.read_as(stored.owner))
   if caller.is_dispatcher or drives(db, caller, run) { run } else { none }
 }
@@ -114,6 +116,18 @@ pub data OwnStop {
 // Returns none unless the caller's store is on the run.
 pub fn read_own_stop(db: State, caller: Caller, run_id: Str, now: Minute) -> OwnStop? {
   claim if result is some(own) { db.store_of(caller.id) == own.foreseen.stop.store_id }
+
+  // A receiver gets the same outlook for their stop as a dispatcher does.
+  claim if result is some(own) and db.saved_run(run_id) is some(saved) {
+    if outlook.of_stops(saved, db.offers_for(run_id, saved), now) returns whole {
+      whole.has(own.foreseen)
+    }
+  }
+
+  claim (result is not none)
+    == (db.store_of(caller.id) is some(own_id)
+      and db.saved_run(run_id) is some(saved)
+      and saved.calls_at(own_id))
 
   (store_id, stored) = (try db.store_of(caller.id), try db.runs.get(run_id))
   run = try stored.read(private_rows.read_as(stored.owner))

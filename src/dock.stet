@@ -45,6 +45,8 @@ export query my_store(user: User, db: State, now: Now, depot: ServerZone) -> Doc
 }
 
 fn show_delivery(db: State, depot: Zone, run_id: Str, own: OwnStop, now: Minute) -> Delivery {
+  claim if succeeds { result.stop.shows(own.foreseen) }
+
   OwnStop { foreseen, truck, has_started, stops_before, other_misses, overdue, .. } = own
   Delivery {
     run_id,

@@ -40,6 +40,15 @@ pub data StopView {
   has_driver_left: Bool,
 }
 
+pub spec fn StopView.shows(self, foreseen: StopOutlook) -> Bool {
+  (stop, expected) = (foreseen.stop, foreseen.expected)
+  @store_id == stop.store_id
+    and (@opens.minute, @closes.minute) == (stop.window.opens, stop.window.closes)
+    and (@arrives.minute, @leaves.minute) == (expected.arrives, expected.leaves)
+    and @wait == expected.starts - expected.arrives
+    and (@status, @missed_by) == (foreseen.status, foreseen.missed_by)
+}
+
 // `driver` is none if they're no longer a driver, and the run needs another.
 pub data RunView {
   key id: Text,
@@ -56,6 +65,12 @@ pub data RunView {
 }
 
 pub fn show_run(db: State, depot: Zone, id: Str, run: Run, now: Minute) -> RunView {
+  claim if succeeds and outlook.of_stops(run, db.offers_for(id, run), now) returns foreseen {
+    result.verdict == outlook.verdict(run, foreseen)
+      and result.stops.size == foreseen.size
+      and every i, shown in result.stops { shown.shows(foreseen[i]) }
+  }
+
   (schedule, stops) = (run.schedule, outlook.of_stops(run, db.offers_for(id, run), now))
   has_driver = run.has_ended() or db.is_driver(schedule.driver_id)
   RunView {
@@ -80,6 +95,8 @@ pub fn show_stop(
   foreseen: StopOutlook,
   has_driver_left: Bool,
 ) -> StopView {
+  claim if succeeds { result.shows(foreseen) }
+
   StopOutlook { stop, planned, expected, status, missed_by, .. } = foreseen
   store = stores.find(db, stop.store_id)
   StopView {
