@@ -40,7 +40,7 @@ export mutation stay_open(
 ) {
   terms = current_terms(db, tx, seen.value)
   open_until = depot_time.next_time(depot, until, terms.closes)
-  if open_until > terms.closes + max_extra_minutes {
+  if not (terms.closes < open_until <= terms.closes + max_extra_minutes) {
     fail calls.invalid(
       "Choose a time after your dock closes, by up to twelve hours.",
       field: "until",

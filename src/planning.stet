@@ -103,16 +103,24 @@ fn remove_lapsed_answers(edit answers: Answers, run_id: Str, run: Run, next: Sch
     if run.loses_stop(lost, next) { answers.row((run_id, lost.store_id)) is none }
   }
 
-  claim only_unbound_are_gone(old answers, answers, run_id, run)
+  claim only_lapsed_are_gone(old answers, answers, run_id, run, next)
 
   for stop in run.schedule.stops {
     if run.loses_stop(stop, next) { answers.remove((run_id, stop.store_id)) }
   }
 }
 
-spec fn only_unbound_are_gone(before: Answers, after: Answers, run_id: Str, run: Run) -> Bool {
+spec fn only_lapsed_are_gone(
+  before: Answers,
+  after: Answers,
+  run_id: Str,
+  run: Run,
+  next: Schedule,
+) -> Bool {
   every key: (Text, Text) {
     after.row(key) == before.row(key)
-      or (after.row(key) is none and key.0 == run_id and not run.has_left_for(key.1))
+      or (after.row(key) is none and key.0 == run_id and any stop in run.schedule.stops {
+        stop.store_id == key.1 and run.loses_stop(stop, next)
+      })
   }
 }

@@ -107,14 +107,42 @@ pub fn check_ins_only_grow(before: State, after: State, tx: Tx) -> Bool {
 
 // ## Offers
 
-// A dispatcher may remove an answer, as when it lapses, but can't give or alter one.
+// A dispatcher may only remove an answer that lapses with its stop, and can't give or alter one.
 pub fn answers_come_from_own_receivers(before: State, after: State, tx: Tx) -> Bool {
-  after.answers.all_changes(before.answers, ((_, store_id), _, now) => {
+  after.answers.all_changes(before.answers, ((run_id, store_id), _, now) => {
     is_own_receiver = before.store_of(tx.user_id) == store_id
     match now {
       some(answer) => is_own_receiver and answer.receiver_id == tx.user_id
-      none => is_own_receiver or is_dispatcher(tx)
+      none =>
+        is_own_receiver or (is_dispatcher(tx) and is_stop_lost(before, after, run_id, store_id))
     }
+  })
+}
+
+fn is_stop_lost(before: State, after: State, run_id: Str, store_id: Str) -> Bool {
+  old_run = opened(before.runs.get(run_id)) else return false
+  new_run = opened(after.runs.get(run_id)) else return false
+  old_run.schedule.stops.any(
+    stop => stop.store_id == store_id and old_run.loses_stop(stop, new_run.schedule)
+  )
+}
+
+// This covers removing an answer too, so those of a run that has ended stay as they were.
+pub fn answers_are_for_stops_ahead(before: State, after: State) -> Bool {
+  after.answers.all_changes(before.answers, ((run_id, store_id), _, _) => {
+    run = opened(before.runs.get(run_id)) else return false
+    position = run.schedule.stops.find_where(stop => stop.store_id == store_id) else return false
+    not run.is_called_off and run.check_ins.size <= position + 1
+  })
+}
+
+pub fn offers_are_in_range(before: State, after: State, tx: Tx) -> Bool {
+  after.answers.all_changes(before.answers, ((run_id, store_id), _, _) => {
+    until = after.offered_until(run_id, store_id) else return true
+    run = opened(after.runs.get(run_id)) else return false
+    until >= minute_of(tx.now) and run.schedule.stops.any(stop => {
+      stop.store_id == store_id and stop.window.closes < until <= stop.window.closes + 12 * 60
+    })
   })
 }
 

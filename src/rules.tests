@@ -89,12 +89,19 @@ fn with_run(check_ins: Int) -> State {
   sample
 }
 
+fn edit_run(edit db: State, make_edit: fn(edit Run)) {
+  var run = opened(db.runs.get("run")) else panic("with_run adds it")
+  make_edit(edit run)
+  db.save_run("run", run)
+}
+
+fn changed(take db: State, make_edit: fn(edit Run)) -> State {
+  edit_run(edit db, make_edit)
+  db
+}
+
 fn run_edit_breaks(user_id: Str, check_ins: Int, make_edit: fn(edit Run)) -> Text? {
-  broken_by(user_id, with_run(check_ins), db => {
-    var run = opened(db.runs.get("run")) else panic("with_run adds it")
-    make_edit(edit run)
-    db.save_run("run", run)
-  })
+  broken_by(user_id, with_run(check_ins), db => edit_run(edit db, make_edit))
 }
 
 test "only a dispatcher can plan a run or call it off" {
@@ -156,20 +163,65 @@ test "only a store's own receiver can offer to keep it open" {
   expect broken_by("quinn", with_offer(0), db => answer_for_quay(edit db, "quinn", 640)) is none
   expect broken_by("quinn", with_offer(0), db => answer_for_quay(edit db, other, 640)) == rule
   expect broken_by(other, with_offer(0), db => answer_for_quay(edit db, other, 640)) == rule
-  expect broken_by("mia", with_offer(0), db => db.answers.remove(("run", "quay"))) == rule
+  expect broken_by(other, with_offer(each(0, 1)), db => db.answers.remove(("run", "quay"))) == rule
 }
 
 test "an offer stands once the driver has left for its store" {
   (rule, person) = ("an offer stands once the driver has left for its store", each("quinn", "dee"))
-  expect broken_by(person, with_offer(1), db => db.answers.remove(("run", "quay"))) is none
+  expect broken_by("quinn", with_offer(1), db => db.answers.remove(("run", "quay"))) is none
   expect broken_by(person, with_offer(2), db => db.answers.remove(("run", "quay"))) == rule
   expect broken_by("quinn", with_offer(2), db => answer_for_quay(edit db, "quinn", 629)) == rule
   expect broken_by("quinn", with_offer(2), db => answer_for_quay(edit db, "quinn", none)) == rule
 }
 
+test "an answer only changes while its stop is still to come" {
+  (rule, until) = ("an answer only changes while its stop is still to come", each(none, some(640)))
+  expect broken_by("quinn", with_run(each(0, 2)), db => answer_for_quay(edit db, "quinn", until))
+    is none
+
+  (no_run, finished) = (sample_state(), with_run(3))
+  not_on_it = changed(with_run(0), run => run.schedule.stops.truncate(1))
+  left_behind = changed(with_offer(2), run => run.schedule.stops.reverse())
+  called_off = changed(with_offer(0), run => { run.is_called_off = true })
+  for before in [no_run, finished, not_on_it, copy called_off] {
+    expect broken_by("quinn", before, db => answer_for_quay(edit db, "quinn", until)) == rule
+  }
+
+  expect broken_by("quinn", left_behind, db => answer_for_quay(edit db, "quinn", 640)) == rule
+  expect broken_by("quinn", called_off, db => db.answers.remove(("run", "quay"))) == rule
+}
+
+test "an offer ends within twelve hours after closing, and not in the past" {
+  rule = "an offer ends within twelve hours after closing, and not in the past"
+  (closes, first, last) = each(("10:00", 601, 1320), ("09:00", 600, 1260))
+  before = changed(with_run(0), run => { run.schedule.stops[1] = stop_at("quay", closes: closes) })
+  expect broken_by("quinn", before, db => answer_for_quay(edit db, "quinn", each(first, last)))
+    is none
+  expect broken_by(
+    "quinn",
+    before,
+    db => answer_for_quay(edit db, "quinn", each(first - 1, last + 1)),
+  ) == rule
+}
+
 test "an offer lapses with its stop" {
-  var run = opened(with_offer(0).runs.get("run")) else panic("with_run adds it")
-  run.schedule.stops.truncate(1)
-  expect broken_by("dee", with_offer(0), db => db.save_run("run", run))
-    == "an offer lapses with its stop"
+  next_day = Stop(
+    PlannedStop { store_id: "quay", driving: 30, unloading: 20, hours: between("06:00", "10:00") },
+    Zone.new_utc(),
+    480 + 1440,
+  )
+  other = each(stop_at("spare"), stop_at("quay", closes: "09:00"), next_day)
+  expect broken_by(
+    "dee",
+    with_offer(0),
+    db => edit_run(edit db, run => run.schedule.stops.truncate(1)),
+  ) == "an offer lapses with its stop"
+  expect broken_by("dee", with_offer(0), db => edit_run(edit db, run => {
+    run.schedule.stops[1] = other
+  })) == "an offer lapses with its stop"
+
+  expect broken_by("dee", with_offer(0), db => {
+    edit_run(edit db, run => { run.schedule.stops[1] = other })
+    db.answers.remove(("run", "quay"))
+  }) is none
 }

@@ -159,17 +159,29 @@ pub State is saved_state.Stored {
     )
     proved require kept_check_ins
 
+    kept_binding_offers = tx.keeps_rule(
+      "an offer stands once the driver has left for its store",
+      rules.offers_bind(before, after),
+    )
+    proved require kept_binding_offers
+
     kept_answers = tx.keeps_rule(
       "only a store's own receiver can offer to keep it open",
       rules.answers_come_from_own_receivers(before, after, tx),
     )
     proved require kept_answers
 
-    kept_binding_offers = tx.keeps_rule(
-      "an offer stands once the driver has left for its store",
-      rules.offers_bind(before, after),
+    kept_answered_stops = tx.keeps_rule(
+      "an answer only changes while its stop is still to come",
+      rules.answers_are_for_stops_ahead(before, after),
     )
-    proved require kept_binding_offers
+    proved require kept_answered_stops
+
+    kept_offer_times = tx.keeps_rule(
+      "an offer ends within twelve hours after closing, and not in the past",
+      rules.offers_are_in_range(before, after, tx),
+    )
+    proved require kept_offer_times
 
     kept_lapses = tx.keeps_rule(
       "an offer lapses with its stop",
