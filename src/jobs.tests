@@ -69,3 +69,18 @@ test "someone who is promoted or disabled loses their job" {
     expect admin.send(Server.people.list()).all(person => person.job.kind is :unassigned)
   })
 }
+
+test "a receiver who is invited again, as a dispatcher, loses their job" {
+  play(() => {
+    admin = signed_in("admin")
+    admin.send(Server.people.invite("mia", "mia@example.com", :member))
+    give_job(admin, "mia", JobChoice {
+      kind: :receiver,
+      store_id: add_store(admin, "Mill", "06:00", "10:00"),
+    })
+
+    admin.send(Server.people.invite("mia", "mia@example.com", :dispatcher))
+    expect admin.send(Server.people.list()).map(it => (it.role, it.job.kind))
+      == [(:admin, :unassigned), (:dispatcher, :unassigned)]
+  })
+}

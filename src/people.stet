@@ -69,9 +69,8 @@ Invitation is backend.Change {
   fn save(self, staff: Staff, edit db: State, edit tx: Tx) {
     if @role is not :member { roles.check_at_least(staff.role, :admin) }
     member = password_reset.invite(edit tx, @email, members.as_staff(staff), database)
-    members.set_role(edit tx, member.id, @role.rank(), members.as_staff(staff), database)
+    give_role(staff, edit db, edit tx, member.id, @role)
     db.names.put(member.id, @name)
-    if @role is not :member { db.jobs.remove(member.id) }
   }
 }
 
@@ -84,6 +83,17 @@ export mutation withdraw(staff: Staff, edit db: State, edit tx: Tx, id: Text) {
 
 export mutation set_role(staff: Staff, edit db: State, edit tx: Tx, id: Text, role: Role) {
   roles.check_at_least(staff.role, :admin)
+  give_role(staff, edit db, edit tx, id, role)
+}
+
+inline fn give_role(staff: Staff, edit db: State, edit tx: Tx, id: Str, role: Role) {
+  // A dispatcher who was also a receiver could extend a store's hours to suit their own plan.
+  claim if succeeds {
+    every members.set_role(_, person_id, rank, _, _) returned _ {
+      rank < Role.dispatcher.rank() or db.jobs.row(person_id) is none
+    }
+  }
+
   members.set_role(edit tx, id, role.rank(), members.as_staff(staff), database)
   if role is not :member { db.jobs.remove(id) }
 }

@@ -22,6 +22,28 @@ pub fn jobs_come_from_dispatchers(before: State, after: State, tx: Tx) -> Bool {
   )
 }
 
+// With the next rule, this keeps a dispatcher from also being a receiver, who can extend hours.
+pub fn jobs_go_to_members(before: State, after: State, tx: Tx) -> Bool {
+  after.jobs.all_changes(before.jobs, (id, _, job) => {
+    job is none
+      or (tx.members.get(id) is some(person)
+        and person.role < Role.dispatcher.rank()
+        and not person.disabled)
+  })
+}
+
+pub fn promotions_end_jobs(after: State, tx: Tx) -> Bool {
+  tx.members.new_roles()
+    .all(given => given.role < Role.dispatcher.rank() or not after.jobs.has(given.id))
+}
+
+pub fn receivers_have_stores(before: State, after: State) -> Bool {
+  after.jobs.all_changes(before.jobs, (_, _, job) => {
+    some(:receiver(store_id)) = job else return true
+    after.stores.has(store_id)
+  })
+}
+
 // ## Stores
 
 pub fn stores_come_from_dispatchers(before: State, after: State, tx: Tx) -> Bool {

@@ -1,12 +1,14 @@
 // These tests break each rule on purpose. The mutations never do, so nothing else
 // would notice if a rule were weakened or removed.
+import error
 import time
 import zone { Zone }
+import server/members
 import server/saved_state
 import ../share/hours { between }
 import ../share/plan { PlannedStop }
 import ../share/supermarket { Store }
-import ./state { Answer }
+import ./state { Answer, database, Job }
 import ./run { CheckIn, Schedule, Stop, Window }
 
 fn store_until(name: Str, closes: Str) -> Store { Store { name, hours: between("06:00", closes) } }
@@ -22,9 +24,17 @@ fn sample_state() -> State {
 
 // Returns the name of the rule that this edit breaks, if any. Dee is the only dispatcher.
 fn broken_by(user_id: Str, before: State = sample_state(), make_edit: fn(edit State)) -> Text? {
+  broken_in_tx(user_id, before, (db, _) => make_edit(edit db))
+}
+
+fn broken_in_tx(
+  user_id: Str,
+  before: State,
+  make_edit: fn(edit State, edit Tx) fails error.Error,
+) -> Text? {
   role = if user_id == "dee" { Role.dispatcher } else { Role.member }
   var after = copy before, tx = saved_state.fake_tx(user_id, Moment.epoch() + 10h, role.rank())
-  make_edit(edit after)
+  make_edit(edit after, edit tx)
   saved_state.run_rules(before, after, edit tx)
   tx.broken_rule.map(rule => "{rule.text()}")
 }
@@ -42,12 +52,53 @@ test "only a dispatcher can add or remove a store" {
   expect broken_by("mia", db => db.stores.remove("spare")) == rule
 }
 
+// Dee gives a new member this job, and edits their account in the same change.
+fn hiring_breaks(job: Job, edit_account: fn(edit Tx, Str) fails error.Error) -> Text? {
+  broken_in_tx("dee", sample_state(), (db, tx) => {
+    id = members.add_account(edit tx, "bo", members.no_password(), database).id
+    db.jobs.put(id, job)
+    edit_account(edit tx, id)
+  })
+}
+
 test "only a dispatcher gives out jobs, and not to themselves" {
   rule = "only a dispatcher gives out jobs, and not to themselves"
-  expect broken_by("dee", db => db.jobs.put("bo", :receiver("mill"))) is none
+  expect hiring_breaks(:receiver("mill"), (_, _) => {}) is none
   expect broken_by("mia", db => db.jobs.put("bo", :driver)) == rule
   expect broken_by("dan", db => db.jobs.remove("mia")) == rule
   expect broken_by("dee", db => db.jobs.put("dee", :receiver("mill"))) == rule
+}
+
+test "a dispatcher or a disabled account isn't given a job" {
+  (rule, job) =
+    ("a dispatcher or a disabled account isn't given a job", each(Job.driver, Job.receiver("mill")))
+  rank = each(Role.dispatcher, Role.admin).rank()
+  expect hiring_breaks(
+    job,
+    (tx, id) => members.set_role(edit tx, id, rank, members.allowed_by_app(), database),
+  ) == rule
+  expect hiring_breaks(
+    job,
+    (tx, id) => members.disable(edit tx, id, members.allowed_by_app(), database),
+  ) == rule
+  expect broken_by("dee", db => db.jobs.put("nobody", job)) == rule
+}
+
+test "being promoted ends a job" {
+  var before = sample_state(), tx = saved_state.fake_tx("dee", Moment.epoch(), Role.admin.rank())
+  id = members.add_account(edit tx, "bo", members.no_password(), database).id
+  before.jobs.put(id, :receiver("mill"))
+  (role, keeps_job) = (each(Role.member, Role.dispatcher, Role.admin), each(true, false))
+  members.set_role(edit tx, id, role.rank(), members.allowed_by_app(), database)
+  var after = copy before
+  if not keeps_job { after.jobs.remove(id) }
+  saved_state.run_rules(before, after, edit tx)
+  expect tx.broken_rule.map(rule => "{rule.text()}")
+    == if keeps_job and role is not :member { some("being promoted ends a job") } else { none }
+}
+
+test "a receiver's store exists" {
+  expect hiring_breaks(:receiver("nowhere"), (_, _) => {}) == "a receiver's store exists"
 }
 
 test "only a store's own receiver can extend its usual hours" {

@@ -107,6 +107,20 @@ pub State is saved_state.Stored {
     )
     proved require kept_jobs
 
+    kept_holders = tx.keeps_rule(
+      "a dispatcher or a disabled account isn't given a job",
+      rules.jobs_go_to_members(before, after, tx),
+    )
+    proved require kept_holders
+
+    // A proof doesn't know that a change begins with no new roles. So this one is guarded here, and
+    // proved of `people.give_role`, which is the only way to set a role.
+    tx.guard_rule("being promoted ends a job", rules.promotions_end_jobs(after, tx))
+
+    kept_receivers =
+      tx.keeps_rule("a receiver's store exists", rules.receivers_have_stores(before, after))
+    proved require kept_receivers
+
     kept_stores = tx.keeps_rule(
       "only a dispatcher can add or remove a store",
       rules.stores_come_from_dispatchers(before, after, tx),
