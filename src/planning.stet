@@ -82,6 +82,16 @@ fn check_schedule(db: State, schedule: Schedule, saved: Schedule?) {
     }
   }
 
+  claim if succeeds {
+    db.is_driver(schedule.driver_id) and 1 <= schedule.stops.size <= max_stops
+  }
+
+  claim if succeeds {
+    every planned in schedule.stops {
+      schedule.stops.count(other => other.store_id == planned.store_id) <= 1
+    }
+  }
+
   if not db.is_driver(schedule.driver_id) { fail calls.invalid("Choose someone who is a driver.") }
   if not (1 <= schedule.stops.size <= max_stops) {
     fail calls.invalid("A run needs from 1 to {max_stops} stops.")

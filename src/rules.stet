@@ -84,6 +84,18 @@ pub fn plans_come_from_dispatchers(before: State, after: State, tx: Tx) -> Bool 
   })
 }
 
+// Answers are saved by store, so two stops at one store would share an offer.
+pub fn plans_are_complete(before: State, after: State) -> Bool {
+  all_run_changes(before, after, (was, now) => {
+    schedule = now?.schedule else return true
+    stops = schedule.stops
+    was?.schedule == schedule
+      or (after.is_driver(schedule.driver_id)
+        and 1 <= stops.size <= 30
+        and stops.all(stop => stops.count(other => other.store_id == stop.store_id) <= 1))
+  })
+}
+
 // A stop keeps the hours that it has, even if its store has since shortened its own.
 pub fn stops_fit_their_stores(before: State, after: State) -> Bool {
   all_run_changes(before, after, (was, now) => {
@@ -124,6 +136,14 @@ pub fn check_ins_only_grow(before: State, after: State, tx: Tx) -> Bool {
       and (old_run.check_ins.last()?.left_at else added.left_at)
         <= added.left_at
         <= minute_of(tx.now)
+  })
+}
+
+// Otherwise the outlook would count the same delay twice.
+pub fn check_ins_clear_holdups(before: State, after: State) -> Bool {
+  all_run_changes(before, after, (was, now) => {
+    (some(old_run), some(new_run)) = (was, now) else return true
+    new_run.check_ins.size == old_run.check_ins.size or new_run.holdup == 0
   })
 }
 

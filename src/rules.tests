@@ -162,6 +162,15 @@ test "only a dispatcher can plan a run or call it off" {
   expect run_edit_breaks("dan", 0, run => { run.is_called_off = true }) == rule
 }
 
+test "a plan has a driver, and 1 to 30 stops at different stores" {
+  rule = "a plan has a driver, and 1 to 30 stops at different stores"
+  too_many = List.filled_by(31, number => stop_at("store {number}"))
+  expect run_edit_breaks("dee", 0, run => { run.schedule.driver_id = "mia" }) == rule
+  expect run_edit_breaks("dee", 0, run => run.schedule.stops.clear()) == rule
+  expect run_edit_breaks("dee", 0, run => { run.schedule.stops = too_many }) == rule
+  expect run_edit_breaks("dee", 0, run => run.schedule.stops.push(stop_at("mill"))) == rule
+}
+
 test "a stop is planned within its store's hours" {
   stop = each(stop_at("quay", closes: "10:01"), stop_at("nowhere"))
   expect run_edit_breaks("dee", 0, run => { run.schedule.stops[1] = stop })
@@ -180,12 +189,22 @@ test "a run isn't deleted, or changed once it has ended" {
   rule = "a run isn't deleted, or changed once it has ended"
   expect broken_by("dee", with_run(0), db => db.runs.remove("run")) == rule
   expect run_edit_breaks("dee", 3, run => run.schedule.stops.push(stop_at("spare"))) == rule
+  called_off = changed(with_run(0), run => { run.is_called_off = true })
+  expect broken_by("dee", called_off, db => edit_run(edit db, run => { run.is_called_off = false }))
+    == rule
 }
 
 test "only a run's own driver can check in or report a hold-up" {
   rule = "only a run's own driver can check in or report a hold-up"
   expect run_edit_breaks(each("dee", "mia"), 0, run => run.check_ins.push(left_at(500))) == rule
   expect run_edit_breaks("dee", 0, run => { run.holdup = 5 }) == rule
+
+  // Eve drives, but not this run, and it's still Dan's, though he no longer drives.
+  var before = with_run(0)
+  before.jobs.put("eve", :driver)
+  before.jobs.remove("dan")
+  expect broken_by(each("dan", "eve"), before, db => edit_run(edit db, run => { run.holdup = 5 }))
+    == rule
 }
 
 test "check-ins are in order, in the past and for good" {
@@ -194,6 +213,12 @@ test "check-ins are in order, in the past and for good" {
   expect run_edit_breaks("dan", 1, run => run.check_ins.push(left_at(each(499, 601)))) == rule
   expect run_edit_breaks("dan", each(1, 2), run => { _ = run.check_ins.pop() }) == rule
   expect run_edit_breaks("dan", 1, run => { run.check_ins[0] = left_at(501) }) == rule
+}
+
+test "a check-in clears any hold-up" {
+  held_up = changed(with_run(1), run => { run.holdup = 10 })
+  expect broken_by("dan", held_up, db => edit_run(edit db, run => run.check_ins.push(left_at(550))))
+    == "a check-in clears any hold-up"
 }
 
 // ## Offers

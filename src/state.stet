@@ -143,6 +143,12 @@ pub State is saved_state.Stored {
     )
     proved require kept_plans
 
+    kept_complete_plans = tx.keeps_rule(
+      "a plan has a driver, and 1 to 30 stops at different stores",
+      rules.plans_are_complete(before, after),
+    )
+    proved require kept_complete_plans
+
     kept_stop_hours = tx.keeps_rule(
       "a stop is planned within its store's hours",
       rules.stops_fit_their_stores(before, after),
@@ -172,6 +178,10 @@ pub State is saved_state.Stored {
       rules.check_ins_only_grow(before, after, tx),
     )
     proved require kept_check_ins
+
+    kept_holdups =
+      tx.keeps_rule("a check-in clears any hold-up", rules.check_ins_clear_holdups(before, after))
+    proved require kept_holdups
 
     kept_binding_offers = tx.keeps_rule(
       "an offer stands once the driver has left for its store",
