@@ -1,25 +1,28 @@
 import calls { Edit, Seen }
 import server/access_test { Customer }
-import server/scenarios { TestClient, anonymous }
+import server/scenarios { TestClient, anonymous, checkpoint }
 import server/two_worlds
 import ../share/hours { between, clock }
 import ../share/plan { Plan, PlannedStop }
-import ./account { joined, signed_in }
+import ./account { joined, mailed_code, signed_in }
 import ./cab
 import ./depot { Depot, monday }
 import ./dock
-import ./jobs { hired }
+import ./jobs { JobChoice, hired }
 import ./main { play }
-import ./offers { offer }
+import ./offers { Terms, at, kims_terms, offer }
 import ./people { id_of, invited }
 import ./planning
+import ./reset
 import ./stores { add_store }
 
 // This fails if a user can see or change what's another's, or use what's only for dispatchers. It
 // finds each export by itself.
 test "each route keeps users apart" with scenarios {
   set_time_limit(5m)
-  access_test.run(play, set_up_users, [:shared("/_calls/account/join"), :shared("/_calls/reset/*")])
+  access_test.run(play_with_crews, set_up_users, [
+    :shared("/_calls/account/join"), :shared("/_calls/reset/*"),
+  ])
 }
 
 // Each of these tests plays a scene twice, changing only a secret, and fails if any route then
@@ -27,13 +30,17 @@ test "each route keeps users apart" with scenarios {
 test "only staff can tell what a member's email address is" with scenarios {
   set_time_limit(5m)
   two_worlds.run(play, worlds => {
-    (admin, (bo, _)) = (signed_in("admin"), invited("bo"))
+    (depot, (bo, _)) = (Depot(), invited("bo"))
+    (admin, run_id) = (depot.admin, depot.plan_run())
+    outsiders = [bo, anonymous()]
     _ = worlds.secretly_either(
       owner: admin,
-      outsiders: [bo, anonymous()],
+      outsiders: outsiders,
       () => admin.post_call(Server.people.invite("Ann", "ann@example.com", :member)),
       () => admin.post_call(Server.people.invite("Ann", "amy@example.com", :member)),
     )
+
+    try_writes(depot, run_id, outsiders, [depot.usual_plan()])
   })
 }
 
@@ -45,13 +52,45 @@ test "a receiver, another driver or a newcomer can't tell which other stores a r
     (admin, usual) = (depot.admin, depot.usual_plan())
     var other = copy usual
     other.stops[0].store_id = add_store(admin, "Elm Park", "06:00", "12:00")
-    _ = worlds.secretly_either(
+    outsiders = [copy depot.kim, hired(admin, "Eve", :driver), joined("mal")]
+    created = worlds.secretly_either(
       owner: admin,
-      outsiders: [copy depot.kim, hired(admin, "Eve", :driver), joined("mal")],
+      outsiders: outsiders,
       () => admin.post_call(Server.planning.create(usual)),
       () => admin.post_call(Server.planning.create(other)),
     )
+
+    run_id = created.text_at("")
+    try_writes(depot, run_id, outsiders, [usual, other])
+    expect depot.kim.send(Server.dock.my_store()).deliveries[0].terms.offered_until == at("11:30")
+
+    // two_worlds can't make up a mailed code.
+    since = checkpoint()
+    admin.send(Server.people.invite("Ivy", "ivy@example.com", :member))
+    accepting = Server.reset.set_password(mailed_code("ivy", since), "a-password")
+    for outsider in outsiders { _ = outsider.post_call(accepting) }
   })
+}
+
+// two_worlds can't make up these calls' arguments. So each outsider sends them, with each guess at
+// the run's plan, and it compares their replies.
+fn try_writes(depot: Depot, run_id: Str, outsiders: [TestClient], guesses: [Plan]) {
+  for outsider in outsiders {
+    for plan in guesses {
+      _ = outsider.post_call(Server.planning.create(plan))
+      _ = outsider.post_call(Server.planning.update(run_id, Edit.of(plan, plan)))
+      _ = outsider.post_call(Server.planning.call_off(run_id, Seen.of(plan)))
+      for stop in plan.stops {
+        terms = Terms { ..kims_terms(depot, run_id).value, store_id: stop.store_id }
+        for until in ["11:00", "11:30"] { _ = outsider.post_call(offer(Seen.of(terms), until)) }
+        moved = Edit.of(
+          JobChoice { kind: :driver },
+          JobChoice { kind: :receiver, store_id: stop.store_id },
+        )
+        _ = outsider.post_call(Server.jobs.assign(plan.driver_id, moved))
+      }
+    }
+  }
 }
 
 // What a lower role may use comes after `except`, so that a route that's added later is refused
@@ -61,7 +100,22 @@ const only_for_admins = """
   /_calls/people/set_disabled
   """
 
-// This is called twice on one server, and each time makes a driver and a receiver who share a run.
+// Hiring someone only works once, so the test has people try it just before the set-up does. For
+// drivers and receivers to be among them, they have to be hired before the set-up begins.
+fn play_with_crews(scene: fn()) {
+  play(() => {
+    admin = signed_in("admin")
+    for name in access_test.names {
+      store_id = add_store(admin, "{name} market", "06:00", "12:00")
+      _ = hired(admin, name, :driver)
+      _ = hired(admin, "dock-{name}", :receiver, store_id)
+    }
+
+    scene()
+  })
+}
+
+// This is called twice on one server, and each time gives a driver and a receiver a run to share.
 fn set_up_users(name: Str) -> Customer {
   (signed_out, admin) = (joined("old-{name}"), signed_in("admin"))
   expect signed_out.post("/_calls/sign_out", "").status() == 204
@@ -80,10 +134,8 @@ fn set_up_users(name: Str) -> Customer {
 
 // The test can't make up a time of day, so this sends each call that needs one.
 fn set_up_run(admin: TestClient, name: Str) -> List<TestClient> {
-  (store_id, hours) =
-    (add_store(admin, "{name} market", "06:00", "12:00"), between("06:00", "12:00"))
-  (driver, receiver) =
-    (hired(admin, name, :driver), hired(admin, "dock-{name}", :receiver, store_id))
+  (driver, receiver) = (signed_in(name), signed_in("dock-{name}"))
+  (store_id, hours) = (receiver.send(Server.dock.my_store()).store_id, between("06:00", "12:00"))
   stop = PlannedStop { store_id, driving: 30, unloading: 20, hours }
   plan = Plan {
     truck: "{name} truck",
@@ -94,8 +146,11 @@ fn set_up_run(admin: TestClient, name: Str) -> List<TestClient> {
   }
 
   run_id = admin.send(Server.planning.create(plan))
+  _ = admin.send(Server.planning.update(run_id, Edit.of(plan, plan)))
   driver.send(Server.cab.report_holdup(run_id, 0, 10))
   _ = receiver.send(Server.dock.set_hours(store_id, Edit.of(hours, hours)))
   receiver.send(offer(Seen.of(receiver.send(Server.dock.my_store()).deliveries[0].terms), "12:30"))
+  _ = add_store(admin, "{name} annex", "06:00", "12:00")
+  _ = hired(admin, "relief-{name}", :receiver, store_id)
   [driver, receiver]
 }
