@@ -1,0 +1,247 @@
+// A dispatcher, a driver and three receivers act on one run in any order. The server has to accept
+// and refuse just what a plain model of NOTES.md does, and to show each of them the model's times.
+import calls { Edit, Seen }
+import time { TimeOfDay }
+import server/scenarios { Reply, TestClient, kill, start, wait }
+import ../share/plan { Plan, PlannedStop }
+import ./board { todays_runs }
+import ./cab
+import ./depot { Depot, monday }
+import ./dock
+import ./jobs { hired }
+import ./main { play }
+import ./offers { Terms, at }
+import ./planning
+import ./run_view { StopView }
+
+type Place = mill | quay | kingsway
+type Minutes = Int where 0 <= it <= 40
+type Choice = offer(extra: Minutes) | decline | withdraw
+type PlanEdit = move_last | drop | close_sooner
+
+type Action =
+  | let_pass(Minutes)
+  | check_in
+  | check_in_late(ago: Minutes)
+  | hold_up(Minutes)
+  | answer(Place, Choice)
+  | replan(Place, PlanEdit)
+  | call_off
+  | crash
+
+type Actions = List<Action> where it.size <= 20
+
+test "the server agrees with a plain model of a run" (actions: Actions) with scenarios {
+  set_time_limit(5m)
+  play(() => compare(actions))
+}
+
+// Generated actions seldom get this far.
+test "it agrees on a late run whose offers lapse, bind and save it" with scenarios {
+  play(() => compare([
+    :let_pass(40), :check_in, :hold_up(20), :answer(:kingsway, :offer(40)),
+    :replan(:kingsway, :close_sooner), :replan(:quay, :move_last), :answer(:kingsway, :offer(5)),
+    :answer(:quay, :offer(10)), :let_pass(40), :let_pass(25), :check_in_late(2), :crash,
+    :answer(:kingsway, :withdraw), :answer(:kingsway, :offer(4)), :answer(:kingsway, :offer(30)),
+    :replan(:kingsway, :drop), :answer(:quay, :decline), :check_in, :answer(:kingsway, :offer(40)),
+    :check_in, :answer(:quay, :offer(40)), :call_off,
+  ]))
+}
+
+// ## The model
+// Its times are in minutes since midnight.
+
+data ModelStop { planned: PlannedStop, offer: Int? = none }
+
+data Model {
+  stops: List<ModelStop>,
+  now: Int = 9 * 60,
+  check_ins: List<Int> = [],
+  holdup: Int = 0,
+  is_called_off: Bool = false,
+}
+
+// A stop that's still ahead.
+data Forecast { store_id: Text, arrives: Int, missed_by: Int, offer: Int? }
+
+fn in_minutes(clock: TimeOfDay) -> Int { clock.hour * 60 + clock.minute }
+
+// Returns whether the action is allowed. `usual` has each place's usual stop.
+fn Model.apply(edit self, action: Action, usual: [PlannedStop]) -> Bool {
+  is_over = @is_called_off or @check_ins.size == @stops.size + 1
+  if is_over and action is not :let_pass(_) | :crash { return false }
+  match action {
+    :let_pass(minutes) => @now += minutes
+    :check_in => return @check_in(@now)
+    :check_in_late(ago) => return @check_in(@now - ago)
+    :hold_up(minutes) => @holdup = minutes
+    :answer(place, choice) => return @answer(usual[Int(place)].store_id, choice)
+    :replan(place, change) => {
+      (next, fixed) = (edited(@stops, usual[Int(place)], change), @check_ins.size)
+      if next.is_empty() or next.size < fixed or next[..fixed] != @stops[..fixed] { return false }
+      @stops = next
+    }
+    :call_off => @is_called_off = true
+    :crash => {}
+  }
+
+  true
+}
+
+fn Model.check_in(edit self, left_at: Int) -> Bool {
+  if @check_ins.any(earlier => earlier > left_at) { return false }
+  @check_ins.push(left_at)
+  @holdup = 0
+  true
+}
+
+fn Model.answer(edit self, store_id: Str, choice: Choice) -> Bool {
+  position = @stops.find_where(it => it.planned.store_id == store_id) else return false
+  if @check_ins.size > position + 1 { return false }
+  promised = if @check_ins.size == position + 1 { @stops[position].offer } else { none }
+  if choice is :offer(extra) {
+    until = in_minutes(@stops[position].planned.hours.closes) + extra
+    if extra == 0 or until < @now or until < (promised else until) { return false }
+    @stops[position].offer = until
+  } else {
+    if promised is not none { return false }
+    @stops[position].offer = none
+  }
+
+  true
+}
+
+// Moving a stop that has been dropped puts it back.
+fn edited(take stops: List<ModelStop>, usual: PlannedStop, change: PlanEdit) -> List<ModelStop> {
+  match (change, stops.find_where(it => it.planned.store_id == usual.store_id)) {
+    (:move_last, none) => stops.push(ModelStop { planned: usual })
+    (_, none) => {}
+    (:move_last, some(position)) => {
+      moved = stops.remove(position)
+      stops.push(moved)
+    }
+    (:drop, some(position)) => _ = stops.remove(position)
+    (:close_sooner, some(position)) => {
+      edit stop = stops[position]
+      stop.planned.hours.closes = stop.planned.hours.closes.plus(-3m)
+      stop.offer = none
+    }
+  }
+
+  stops
+}
+
+fn Model.forecasts(self) -> List<Forecast> {
+  var ahead = List<Forecast>()
+  var clock = @check_ins.last().map(left => left + @holdup) else max(9 * 60 + @holdup, @now)
+  for position, stop in @stops {
+    if @is_called_off or @check_ins.size > position + 1 { continue }
+    PlannedStop { store_id, driving, unloading, hours } = stop.planned
+    clock += driving
+    missed_by = max(0, clock - (stop.offer else in_minutes(hours.closes)))
+    ahead.push(Forecast { store_id, arrives: clock, missed_by, offer: stop.offer })
+    clock = max(max(clock, in_minutes(hours.opens)) + unloading, @now)
+  }
+
+  ahead
+}
+
+// ## The server
+
+// `receivers` are in the order of the `usual` plan's stops.
+data Day { depot: Depot, usual: Plan, run_id: Text, receivers: List<TestClient> }
+
+fn compare(actions: [Action]) {
+  depot = Depot()
+  receivers: List<TestClient> = [
+    hired(depot.admin, "Mia", :receiver, depot.mill),
+    hired(depot.admin, "Quinn", :receiver, depot.quay),
+    copy depot.kim,
+  ]
+  day = Day { usual: depot.usual_plan(), run_id: depot.plan_run(), receivers, depot }
+  var model = Model { stops: day.usual.stops.map(planned => ModelStop { planned }) }
+  for action in actions {
+    // Each action starts on a new minute, so that the clock can't tick in the middle of it.
+    model.now += 1
+    before = copy model
+    is_allowed = model.apply(action, day.usual.stops)
+    wait(monday.start_of_day() + 1m * model.now - Clock.now())
+    expect day.is_accepted(action, before) == is_allowed
+    day.expect_screens(model.forecasts())
+  }
+}
+
+fn Day.is_accepted(self, action: Action, before: Model) -> Bool {
+  (admin, dan) = (@depot.admin, @depot.dan)
+  plan = Plan { ..@usual, stops: before.stops.map(it => it.planned) }
+  reply = match action {
+    :let_pass(_) => return true
+    :check_in => @check_in(0)
+    :check_in_late(ago) => @check_in(ago)
+    :hold_up(minutes) =>
+      dan.post_call(Server.cab.report_holdup(@run_id, before.check_ins.size, minutes))
+    :answer(place, choice) => @answer(place, choice)
+    :replan(place, change) => {
+      stops = edited(before.stops, @usual.stops[Int(place)], change).map(it => it.planned)
+      admin.post_call(Server.planning.update(@run_id, Edit.of(plan, Plan { ..plan, stops })))
+    }
+    :call_off => admin.post_call(Server.planning.call_off(@run_id, Seen.of(plan)))
+    :crash => {
+      kill()
+      start([])
+      return true
+    }
+  }
+
+  expect reply.status() < 500
+  reply.status() == 200
+}
+
+fn Day.check_in(self, ago: Minutes) -> Reply {
+  departure = @depot.dan.send(Server.cab.my_runs()).runs[0].departure
+  @depot.dan.post_call(Server.cab.check_in(Seen.of(departure), ago, true))
+}
+
+// A receiver whose stop has been dropped makes up its terms.
+fn Day.answer(self, place: Place, choice: Choice) -> Reply {
+  receiver = @receivers[Int(place)]
+  shown = receiver.send(Server.dock.my_store())
+  terms = shown.deliveries.first()?.terms else Terms {
+    run_id: @run_id,
+    store_id: shown.store_id,
+    closes: at("12:00"),
+    offered_until: none,
+    is_binding: false,
+  }
+
+  receiver.post_call(match choice {
+    :offer(extra) => Server.offers.stay_open(
+      Seen.of(terms),
+      TimeOfDay.from_ms_since_midnight((terms.closes + extra) * 60_000),
+    )
+    :decline => Server.offers.decline(Seen.of(terms))
+    :withdraw => Server.offers.withdraw(Seen.of(terms))
+  })
+}
+
+fn Day.expect_screens(self, expected: [Forecast]) {
+  expect forecasts_in(todays_runs(@depot)[0].stops) == expected
+  expect forecasts_in(@depot.dan.send(Server.cab.my_runs()).runs[0].run.stops) == expected
+  for receiver in @receivers {
+    shown = receiver.send(Server.dock.my_store())
+    expect forecasts_in(shown.deliveries.map(it => it.stop))
+      == expected.filter(it => it.store_id == shown.store_id)
+    other_misses = expected.count(it => it.store_id != shown.store_id and it.missed_by > 0)
+    expect shown.deliveries.all(it => it.other_misses == other_misses)
+  }
+}
+
+fn forecasts_in(stops: [StopView]) -> List<Forecast> {
+  midnight = at("00:00")
+  stops.filter(it => it.status.is_ahead).map(stop => Forecast {
+    store_id: stop.store_id,
+    arrives: stop.arrives.minute - midnight,
+    missed_by: stop.missed_by,
+    offer: if stop.reply is :offered(_, until) { until.minute - midnight } else { none },
+  })
+}
