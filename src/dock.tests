@@ -133,3 +133,20 @@ test "a dock that's open around the clock isn't missed when a delay runs past mi
       and e.message.contains("always open")
   })
 }
+
+test "drivers and receivers see runs from yesterday to a week ahead, and older ones that are open" {
+  play(() => {
+    depot = Depot()
+    for (day, is_called_off) in [(1, false), (2, true), (3, true), (11, false), (12, false)] {
+      id = depot.plan_run()
+      depot.replan(id, plan => { plan.day.day = day })
+      if is_called_off { depot.call_off(id) }
+    }
+
+    wait(72h)
+    expect depot.kim.send(Server.dock.my_store()).deliveries.map(it => it.day.day).sorted()
+      == [1, 3, 11]
+    expect depot.dan.send(Server.cab.my_runs()).runs.map(it => it.run.day.day).sorted()
+      == [1, 3, 11]
+  })
+}

@@ -84,3 +84,14 @@ test "a receiver who is invited again, as a dispatcher, loses their job" {
       == [(:admin, :unassigned), (:dispatcher, :unassigned)]
   })
 }
+
+test "a withdrawn invitation leaves its store with no receiver" {
+  play(() => {
+    admin = signed_in("admin")
+    admin.send(Server.people.invite("mia", "mia@example.com", :member))
+    store_id = add_store(admin, "Mill", "06:00", "10:00")
+    give_job(admin, "mia", JobChoice { kind: :receiver, store_id })
+    admin.send(Server.people.withdraw(id_of(admin, "mia")))
+    expect admin.send(Server.stores.list())[0].receivers.is_empty()
+  })
+}

@@ -4,6 +4,7 @@ import server/scenarios { wait }
 import ../share/hours { between, clock }
 import ./cab { leaving }
 import ./depot { Depot, monday }
+import ./dock
 import ./jobs { hired }
 import ./main { play }
 
@@ -106,6 +107,10 @@ test "an offer has to be for after closing time, and for a time and a run that a
     wait(3h)
     expect depot.kim.send(offer(kims_terms(depot, id), "11:59")) fails e
       and e.message == "That time has already passed."
+    depot.kim.send(offer(kims_terms(depot, id), "12:00"))
+    depot.kim.send(offer(kims_terms(depot, id, "12:00"), "23:15"))
+    expect depot.kim.send(Server.dock.my_store()).deliveries[0].suggestions.is_empty()
+
     depot.call_off(id)
     expect depot.kim.send(offer(kims_terms(depot, id), "13:00")) fails e
       and e.message == "That run has been called off."

@@ -1,4 +1,4 @@
-import server/scenarios { kill, start }
+import server/scenarios { kill, start, wait }
 import ../share/hours { between }
 import ./depot { Depot }
 import ./dock
@@ -40,6 +40,20 @@ test "a plan with a mistake in it is refused, and says why" {
       == "Mill Lane is on this run twice."
     expect refusal_of(depot, plan => { plan.stops[2].hours = between("06:00", "11:16") })
       == "Kingsway receives 06:00–11:15, and only its own receiver can extend that."
+  })
+}
+
+test "a run can be up to a year ahead, and can't be moved into the past, but can stay there" {
+  play(() => {
+    depot = Depot()
+    id = depot.plan_run()
+    expect refusal_of(depot, plan => { plan.day.year = 2028 }) == "It was accepted."
+    expect refusal_of(depot, plan => { plan.day = Date { year: 2028, month: 3, day: 2 } })
+      == "Choose a day within the next year."
+    expect depot.replan(id, plan => { plan.day.month = 2 }) fails e
+      and e.message == "That day has already passed."
+    wait(24h)
+    depot.replan(id, plan => plan.stops.reverse())
   })
 }
 
