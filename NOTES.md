@@ -47,7 +47,7 @@
 - Hours that close before they open run past midnight. Equal times mean that the dock is always open, so it's never missed and makes no offers.
 - When the clocks go forward, a time that they skip means the moment of the jump. When they go back, a time that they repeat means the first, or for an offer, the first after closing.
 - A stop's hours are those of the day that puts them nearest to its planned arrival.
-- Changing a store's usual hours doesn't change the stops that are already planned.
+- Changing a store's usual hours doesn't change the stops that are already planned. If their run is moved to another day's opening, they have to fit the new hours.
 - A run is for today or up to a year ahead. It has 1 to 30 stops, each at a different store. A drive takes up to 12 hours, and unloading up to 4.
 - A plan that already misses a store's hours can be saved, so that its receiver can be asked. Nothing stops a driver or a truck from being given runs that overlap.
 - A driver can start a run up to two hours early, and can date a check-in up to four hours back. An offer becomes final when the check-in is received, whatever time it gives.

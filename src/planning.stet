@@ -77,7 +77,7 @@ fn check_day(day: Date, today: Date) {
 fn check_schedule(db: State, schedule: Schedule, saved: Schedule?) {
   claim if succeeds {
     every planned in schedule.stops {
-      saved?.has_slot_of(planned) == true
+      saved?.has_planned(planned, schedule.day) == true
         or (db.stores.row(planned.store_id) is some(found) and found.hours.covers(planned.hours))
     }
   }
@@ -104,7 +104,9 @@ fn check_schedule(db: State, schedule: Schedule, saved: Schedule?) {
     }
 
     // A stop keeps the hours that it has, even if its store has since shortened its own.
-    if saved?.has_slot_of(stop) != true { stores.check_within_hours(store, stop.hours) }
+    if saved?.has_planned(stop, schedule.day) != true {
+      stores.check_within_hours(store, stop.hours)
+    }
   }
 }
 

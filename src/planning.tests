@@ -69,6 +69,24 @@ test "a stop keeps its hours when its store shortens its own, but can't be given
   })
 }
 
+test "a stop can't take hours that its store has given up to another day" {
+  hours = between("06:00", each("11:15", "06:00"))
+  play(() => {
+    depot = Depot()
+    _ = depot.kim.send(
+      Server.dock.set_hours(depot.kingsway, Edit.of(between("06:00", "11:15"), hours))
+    )
+    id = depot.plan_run()
+    depot.replan(id, plan => { plan.stops[2].hours = hours })
+    _ = depot.kim.send(
+      Server.dock.set_hours(depot.kingsway, Edit.of(hours, between("06:00", "10:00")))
+    )
+    depot.replan(id, plan => { plan.truck = "Truck 8" })
+    expect depot.replan(id, plan => { plan.day.day = 8 }) fails e
+      and e.message.contains("only its own receiver can extend")
+  })
+}
+
 test "one dispatcher's change doesn't overwrite another's" {
   play(() => {
     depot = Depot()

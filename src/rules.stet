@@ -101,7 +101,7 @@ pub fn stops_fit_their_stores(before: State, after: State) -> Bool {
   all_run_changes(before, after, (was, now) => {
     run = now else return true
     run.schedule.stops.all(stop => {
-      (was is some(old_run) and old_run.schedule.has_slot_of(stop))
+      (was is some(old_run) and old_run.schedule.has_planned(stop, run.schedule.day))
         or (after.stores.get(stop.store_id) is some(store) and store.hours.covers(stop.hours))
     })
   })

@@ -104,7 +104,7 @@ pub fn Run.loses_stop(self, stop: Stop, next: Schedule) -> Bool {
   not @has_left_for(stop.store_id) and not next.has_slot_of(stop)
 }
 
-// Whether this schedule calls at the same store as `stop`, in the same hours of the same day.
+// Whether this schedule calls at the same store as `stop`, with the same hours and window.
 pub fn Schedule.has_slot_of(self, stop: Stop) -> Bool {
   claim result == any kept in @stops {
     (kept.store_id, kept.hours, kept.window) == (stop.store_id, stop.hours, stop.window)
@@ -113,6 +113,16 @@ pub fn Schedule.has_slot_of(self, stop: Stop) -> Bool {
   @stops.any(
     own => own.store_id == stop.store_id and own.hours == stop.hours and own.window == stop.window
   )
+}
+
+// Whether this schedule already has `stop`, for a run on `day`. A dock that's always open has the
+// same window on every day, so there the window can't tell.
+pub fn Schedule.has_planned(self, stop: Stop, day: Date) -> Bool {
+  spec is_always_open = (stop.hours.opens.hour, stop.hours.opens.minute)
+    == (stop.hours.closes.hour, stop.hours.closes.minute)
+  claim result == (@has_slot_of(stop) and if is_always_open { day == @day })
+
+  @has_slot_of(stop) and (day == @day or not stop.hours.is_all_day())
 }
 
 // Whether a new schedule leaves alone all that the driver has already set out to do.
