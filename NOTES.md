@@ -6,6 +6,7 @@
 - **The dispatcher lists the hours, but only a receiver may extend them. Where is the line?** A dispatcher enters a store's hours when adding the store, and may give a stop any part of them. From then on a dispatcher can only shorten them.
 - **What if a driver goes quiet?** Drivers only check in on leaving, so the app can't tell a slow drive from a slow unloading. Unless a hold-up is reported, it takes the truck to have reached its current stop as expected and to be still there. The later stops slip by the minute, and every screen says that the check-in is overdue.
 - **Should a dispatcher be the one who appoints receivers?** They are, so a dishonest one could appoint a second account of their own. Each offer shows the name of whoever made it.
+- **Does rule 15 cover a store that was dropped from a plan?** The app keeps no record of a dropped stop, so a store counts as having been on a run only if it's in that run's latest plan, even if the run was called off.
 
 ## Rules that always hold
 
@@ -22,13 +23,13 @@
 1. A truck's delay is carried through all of its remaining stops.
 2. A truck that's early waits until the dock opens, and that wait absorbs earlier delay.
 3. A stop is missed by the minutes between its closing time, counting any offer, and the truck's arrival.
-4. If each store that's asked stays open for the minutes that are asked of it, no stop is missed.
+4. An offer never changes an arrival. If each store that's asked stays open for the minutes that are asked of it, no stop is missed.
 
 ### Hours and offers
 5. Only a store's own receiver can extend its hours, whether for one delivery or for good.
 6. A dispatcher can't plan a stop for hours outside the store's own.
 7. An offer can't be withdrawn or shortened once the driver has left for that store.
-8. An offer is for one stop and its hours. It lapses if a dispatcher drops that stop or changes its hours.
+8. An offer is for one stop and its hours, and can only be made or changed while that stop is still to come. It lapses if a dispatcher drops that stop or changes its hours, and they can't otherwise remove it.
 
 ### Runs
 9. Only a dispatcher can plan a run, change its plan or call it off.
@@ -38,11 +39,11 @@
 13. A run is never deleted, and one that has ended never changes.
 
 ### People and stores
-14. Only a dispatcher can give someone a job, and nobody can give themselves one.
+14. Only a dispatcher can give someone a job, and nobody can give themselves one. A dispatcher or an admin never has one.
 15. Only a dispatcher can add or remove a store, and one that has a receiver or has been on a run can't be removed.
 
 ## Other rules
-- A person has one job, and a receiver has one store, which may have several receivers. A dispatcher or an admin can't have a job. Being promoted or disabled ends a job, and that driver's unfinished runs are marked as needing another.
+- A person has one job, and a receiver has one store, which may have several receivers. Being promoted or disabled ends a job, and that driver's unfinished runs are marked as needing another.
 - No two stores have the same name.
 - Hours that close before they open run past midnight. Equal times mean that the dock is always open, so it's never missed and makes no offers.
 - When the clocks go forward, a time that they skip means the moment of the jump. When they go back, a time that they repeat means the first, or for an offer, the first after closing.

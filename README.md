@@ -18,26 +18,47 @@ Open http://127.0.0.1:8081 and sign in. Add some stores, invite people and give 
 To check a change, run `stet prove --thorough` and `stet test --thorough --scripts`. If it changes a saved type, run `stet accept` too.
 
 ## What's proved
-No call to the server can save a change that breaks one of these rules (src/rules.stet):
-- Only a store's own receiver can make an offer for it, or extend its usual hours. A stop is only ever given hours within its store's.
-- Once the driver has left for a store, its offer is never withdrawn or shortened. Before then, an offer goes if its stop is dropped or given other hours.
-- Only a run's own driver can check in or report a hold-up. Check-ins are in order, aren't in the future, and are never changed.
-- Only a dispatcher can plan a run or call it off. A stop that the driver has left for doesn't change, and nor does a run that has ended. No run is deleted.
-- Only a dispatcher can give out jobs, and never to themselves. Only they can add or remove a store, and one that's in use isn't removed.
+The proofs trust Stet's store and libraries, and say nothing of a call that panics.
 
-These are proved of the sums (src/projection.stet and src/outlook.stet):
-- Each arrival follows from the departure before it, and an early truck waits for the dock to open.
-- A late start makes each stop late by that delay, less the waits before it. So a delay never grows, and never makes a truck early.
-- Given its arrival and its offer, a stop is flagged exactly when the dock would be shut, and by the least extra time that would do. An unfinished run is at risk exactly when it has such a stop.
+### Saved data
+No call to the server can save a change that breaks one of these rules (src/rules.stet). They cover changes, so rows that an earlier release saved aren't checked again.
+- Only a store's own receiver can answer for it, or extend its usual hours. A stop is only ever given hours within its store's, and keeps them if the store later shortens its own.
+- An answer is only given, changed or removed for a store that's on the run, before the truck has left it, and unless the run has been called off. An offer ends within twelve hours after closing, and not in the past.
+- Once the driver has left for a store, its offer is never withdrawn or shortened. Before then, an offer goes if its stop is dropped or given other hours, and a dispatcher can't remove it in any other way.
+- Only a run's own driver can check in or report a hold-up. Check-ins are in order, aren't in the future, are never changed, and clear any hold-up.
+- Only a dispatcher can plan a run or call it off. A plan is saved with a driver, and 1 to 30 stops at different stores. A stop that the driver has left for doesn't change, and nor does a run that has ended. No run is deleted.
+- Only a dispatcher can give out jobs, and never to a dispatcher, an admin or a disabled account. A receiver's store exists.
+- Only a dispatcher can add or remove a store, and one that has a receiver or is on a run isn't removed.
 
+The checks that the rules share with the mutations, such as whether a run has ended or a store is in use, are proved to give just the right answer. The only function that can change a role is proved to end the job of anyone it promotes (src/people.stet).
+
+### Hours
+The rules judge a stop's hours, and the sums use its *window*, which is those hours as points in time (src/depot_time.stet).
+- The one function that makes a stop starts its window as the clocks reach opening time, and ends it as they reach the closing time that follows. No other module can set a window.
+- So all through a window, the clocks show a time within the hours that the stop was checked against. This leaves out a night when they go back.
+
+### Times
+These are proved of the outlook that every screen uses (src/outlook.stet):
+- The next arrival follows from the latest check-in and any hold-up, or from the planned start if the truck hasn't left. Each later one follows from the departure before it. An early truck waits for the dock to open, and no truck is expected to leave in the past.
+- A stop is flagged exactly when the dock would be shut, counting its store's offer, and by the least extra time that would do. An unfinished run is at risk exactly when it has such a stop, and otherwise saved exactly when a stop needs its offer.
+- No offer changes an arrival. A store that stays open for the minutes asked isn't missed, whatever the others answer.
+- The view of a run, and a receiver's view of their stop, have that outlook's times and misses, worked out from the saved offers.
+
+It's proved of the projection beneath it that a late start makes each stop late by that delay, less the waits before it (src/projection.stet). So a delay never grows, and never makes a truck early.
+
+### Who sees a run
 The function that reads a whole run gives it only to a dispatcher or its driver, and the one that reads a stop for a receiver gives only their own store's. No query can look inside a run in another way.
 
+## What's checked at run time
+That a change which promotes someone leaves them with no job is checked as each change is saved. Its proof covers the function that promotes, and not the whole change.
+
 ## What's only tested
-- What goes into the sums: starting from the latest check-in and hold-up, and finding each stop's offer. The minutes missed are compared with a plain model on generated runs.
-- Turning clock times into points in time, including past midnight and when the clocks change.
-- The checks that the rules share with the code for whether a store is in use, whether a run has ended, and whether a stop has kept its hours.
-- That allowed calls succeed and save what was asked for, and that refusals say why.
-- That replies don't tell a receiver which other stores are on a run, or tell a driver about another's runs.
+- That allowed calls succeed and save what was asked for, and that refusals say why. src/whole_day.tests compares the server with a plain model, on generated check-ins, offers, changes of plan and crashes.
+- That each export passes on the right caller, run, time and time zone, and which runs each list has.
+- Which day's opening a stop gets, which showing of a repeated time is meant, turning an offer's clock time into a point in time, and printing times.
+- Planned arrivals, how overdue a check-in is, the planner's preview, suggested offers, and a receiver's count of the other stores that are needed.
+- The limits on a run's day and on how early or old a check-in can be, and that being disabled ends a job.
+- That no reply or refusal tells a receiver, a newcomer or another driver which other stores are on a run, and that only staff can learn an email address.
 - Races, stale screens, lost replies, crashes and restarts.
 - Everything on the screens, and signing in.
 
