@@ -23,7 +23,7 @@ The proofs trust Stet's store and libraries, and say nothing of a call that pani
 ### Saved data
 No call to the server can save a change that breaks one of these rules (src/rules.stet). They cover changes, so rows that an earlier release saved aren't checked again.
 - Only a store's own receiver can answer for it, or extend its usual hours. A stop is only ever given hours within its store's, and keeps them if the store later shortens its own.
-- An answer is only given, changed or removed for a store that's on the run, before the truck has left it, and unless the run has been called off. An offer ends within twelve hours after closing, and not in the past.
+- An answer is only given, changed or removed for a store that the truck has yet to leave, on a run that hasn't ended. An offer ends within twelve hours after closing, and not in the past.
 - Once the driver has left for a store, its offer is never withdrawn or shortened. Before then, an offer goes if its stop is dropped or given other hours, and a dispatcher can't remove it in any other way.
 - Only a run's own driver can check in or report a hold-up. Check-ins are in order, aren't in the future, are never changed, and clear any hold-up.
 - Only a dispatcher can plan a run or call it off. A plan is saved with a driver, and 1 to 30 stops at different stores. A stop that the driver has left for doesn't change, and nor does a run that has ended. No run is deleted.
