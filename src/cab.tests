@@ -91,6 +91,22 @@ test "once the driver has set out, only the stops that they haven't left for can
   })
 }
 
+test "a hold-up at the depot isn't counted again when the plan is moved to allow for it" {
+  (day, departs, expected) =
+    each((1, "09:30", "09:30"), (1, "09:10", "09:30"), (1, "08:45", "09:30"), (2, "09:00", "09:00"))
+  play(() => {
+    depot = Depot()
+    id = depot.plan_run()
+    depot.dan.send(Server.cab.report_holdup(id, 0, 30))
+    depot.replan(id, plan => {
+      plan.day.day = day
+      plan.departs = clock(departs)
+    })
+
+    expect depot.dan.send(Server.cab.my_runs()).runs[0].run.departs.clock == expected
+  })
+}
+
 // ## Through the page
 
 test "a driver takes a run from the depot to its last stop" with test_tabs {
