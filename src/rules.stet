@@ -147,6 +147,18 @@ pub fn check_ins_clear_holdups(before: State, after: State) -> Bool {
   })
 }
 
+// A hold-up at the depot is counted from the planned departure. If that moves, the truck still
+// can't leave until the time that its driver gave, and the minutes aren't lost a second time.
+pub fn holdups_keep_their_end(before: State, after: State) -> Bool {
+  all_run_changes(before, after, (was, now) => {
+    (some(old_run), some(new_run)) = (was, now) else return true
+    (old_start, new_start) = (old_run.schedule.departs, new_run.schedule.departs)
+    if new_start == old_start { return true }
+    if old_run.holdup == 0 { return new_run.holdup == 0 }
+    new_start + new_run.holdup == max(new_start, old_start + old_run.holdup)
+  })
+}
+
 // ## Offers
 
 // A dispatcher may only remove an answer that lapses with its stop, and can't give or alter one.

@@ -183,6 +183,12 @@ pub State is saved_state.Stored {
       tx.keeps_rule("a check-in clears any hold-up", rules.check_ins_clear_holdups(before, after))
     proved require kept_holdups
 
+    kept_holdup_ends = tx.keeps_rule(
+      "moving a departure doesn't move the end of a hold-up",
+      rules.holdups_keep_their_end(before, after),
+    )
+    proved require kept_holdup_ends
+
     kept_binding_offers = tx.keeps_rule(
       "an offer stands once the driver has left for its store",
       rules.offers_bind(before, after),
