@@ -25,7 +25,7 @@ No call to the server can save a change that breaks one of these rules (src/rule
 - Only a store's own receiver can answer for it, or extend its usual hours. A stop is only ever given hours within its store's, and keeps them if the store later shortens its own.
 - An answer is only given, changed or removed for a store that the truck has yet to leave, on a run that hasn't ended. An offer ends within twelve hours after closing, and not in the past.
 - Once the driver has left for a store, its offer is never withdrawn or shortened. Before then, an offer goes if its stop is dropped or given other hours, and a dispatcher can't remove it in any other way.
-- Only a run's own driver can check in or report a hold-up. Check-ins are in order, aren't in the future, are never changed, and clear any hold-up.
+- Only a run's own driver can check in or report a hold-up. Check-ins are in order, aren't in the future, are never changed, and clear any hold-up. Moving a departure doesn't move the end of a hold-up.
 - Only a dispatcher can plan a run or call it off. A plan is saved with a driver, and 1 to 30 stops at different stores. A stop that the driver has left for doesn't change, and nor does a run that has ended. No run is deleted.
 - Only a dispatcher can give out jobs, and never to a dispatcher, an admin or a disabled account. A receiver's store exists.
 - Only a dispatcher can add or remove a store, and one that has a receiver or is on a run isn't removed.

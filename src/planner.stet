@@ -48,7 +48,7 @@ export query preview(
   saved = id.map(it => access.whole_run(db, access.dispatcher(staff), it)) else Run { schedule }
   if not saved.is_continued_by(schedule) { return [] }
 
-  (run, run_id) = (Run { ..saved, schedule }, id else "")
+  (run, run_id) = (saved.with_schedule(schedule), id else "")
   offers = schedule.stops.map(stop => {
     if saved.schedule.has_slot_of(stop) { db.offered_until(run_id, stop.store_id) } else { none }
   })

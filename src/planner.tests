@@ -92,6 +92,20 @@ test "the preview counts an offer only if it would outlast the change" with test
   })
 }
 
+test "the preview and the driver both see what's left of a hold-up when the departure moves"
+    with test_tabs {
+  play(() => {
+    depot = Depot()
+    id = depot.plan_run()
+    depot.dan.send(Server.cab.report_holdup(id, 0, 30))
+    tab = depot.admin.open_tab("/runs/{id}/plan")
+    tab.type("Leaves the depot", "09:12")
+    expect tab.texts(css(".arrival strong")) == ["10:00", "10:40", "11:20"]
+    tab.click("Save the plan")
+    expect depot.dan.open_tab("/cab").value("Held up at the depot?") == "18"
+  })
+}
+
 test "a stop can't be dropped from a form that was open when the driver left for it"
     with test_tabs {
   play(() => {

@@ -50,7 +50,7 @@ export mutation update(
 
   check_schedule(db, schedule, run.schedule)
   remove_lapsed_answers(edit db.answers, id, run, schedule)
-  db.save_run(id, Run { ..run, schedule })
+  db.save_run(id, run.with_schedule(schedule))
   plan_of(schedule, depot)
 }
 

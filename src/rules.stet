@@ -122,7 +122,11 @@ pub fn reports_come_from_the_driver(before: State, after: State, tx: Tx) -> Bool
   all_run_changes(before, after, (was, now) => {
     new_run = now else return true
     old_run = was else return new_run.check_ins.is_empty() and new_run.holdup == 0
-    (new_run.check_ins == old_run.check_ins and new_run.holdup == old_run.holdup)
+
+    // If the departure has moved, `holdups_keep_their_end` says what the hold-up has to be.
+    keeps_holdup =
+      new_run.holdup == old_run.holdup or new_run.schedule.departs != old_run.schedule.departs
+    (new_run.check_ins == old_run.check_ins and keeps_holdup)
       or (old_run.schedule.driver_id == tx.user_id and before.is_driver(tx.user_id))
   })
 }

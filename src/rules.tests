@@ -221,6 +221,15 @@ test "a check-in clears any hold-up" {
     == "a check-in clears any hold-up"
 }
 
+test "moving a departure doesn't move the end of a hold-up" {
+  (holdup, moved_by, left_over) = each((30, 10, 20), (30, 45, 0), (30, -10, 40), (0, -10, 0))
+  (before, slip) = (changed(with_run(0), run => { run.holdup = holdup }), each(0, 10))
+  expect broken_by("dee", before, db => edit_run(edit db, run => {
+    run.schedule.departs += moved_by
+    run.holdup = left_over + slip
+  })) == if slip == 0 { none } else { some("moving a departure doesn't move the end of a hold-up") }
+}
+
 // ## Offers
 
 fn answer_for_quay(edit db: State, receiver_id: Str, open_until: Int?) {

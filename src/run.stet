@@ -49,13 +49,21 @@ pub data Run {
   // stop at that position, and the next is the one for leaving it.
   check_ins: List<CheckIn> = [],
 
-  // The minutes that the driver says they've lost since their last check-in.
+  // The minutes that the driver says they've lost since their last check-in, or else since the
+  // planned departure.
   holdup: Int = 0,
   is_called_off: Bool = false,
 }
 
 pub fn Stop.leg(self) -> Leg {
   Leg { driving: @driving, opens: @window.opens, unloading: @unloading }
+}
+
+// A truck that's held up at the depot still can't leave until the time that its driver gave.
+pub fn Run.with_schedule(self, schedule: Schedule) -> Run {
+  moved_by = schedule.departs - @schedule.departs
+  holdup = if @holdup == 0 or moved_by == 0 { @holdup } else { max(0, @holdup - moved_by) }
+  Run { ..self, schedule, holdup }
 }
 
 // ## Questions about a run

@@ -85,14 +85,23 @@ view Controls(mine: CabRun, stop: StopView) {
   }
 }
 
+const usual_holdups: List<Int> = [5, 10, 15, 20, 25, 30, 40, 50, 60, 75, 90, 120, 180, 240]
+
 view HoldupField(run: RunView) {
   live minutes: Int = Server.cab.report_holdup.pending_for(run.id)?.minutes else run.holdup
+
+  // Moving the departure can leave any number of minutes.
+  live choices = if run.holdup == 0 or usual_holdups.has(run.holdup) {
+    copy usual_holdups
+  } else {
+    (usual_holdups + [run.holdup]).sorted()
+  }
 
   <label>
     if run.check_ins == 0 { "Held up at the depot?" } else { "Held up on the road?" }
     <select value={@minutes} on.change={Server.cab.report_holdup(run.id, run.check_ins, value)}>
       <option value="0">"No"</option>
-      for choice in [5, 10, 15, 20, 25, 30, 40, 50, 60, 75, 90, 120, 180, 240] {
+      for choice in @choices {
         <option value="{choice}">"By {minutes_text(choice)}"</option>
       }
     </select>
