@@ -1,14 +1,16 @@
-// Runs on a night when the depot's clocks change. In these zones, that's the scene's first night.
+// Runs during which the depot's clocks change. In these two zones, that's the scene's first night.
 import calls { Seen }
-import server/scenarios
+import server/scenarios { kill, start }
 import ../share/hours { Hours, between, clock, clock_text }
 import ../share/plan { Plan, PlannedStop }
 import ./board { todays_runs }
+import ./cab { leaving }
 import ./depot { Depot }
 import ./dock
 import ./jobs { hired }
 import ./main { play_with }
 import ./offers { offer }
+import ./people { id_of }
 import ./planning
 import ./stores { add_store }
 
@@ -59,5 +61,18 @@ test "the first suggestion saves a run that arrives in an hour that the clocks r
 
     noa.send(offer(Seen.of(delivery.terms), "02:00"))
     expect todays_runs(depot).map(it => it.verdict) == [:saved]
+  })
+}
+
+test "a run that's under way can be given another driver after the depot's time zone is corrected" {
+  zone_setting = each("TZ=CET-1", "TZ=HST10")
+  play_with(["TZ=UTC0"], () => {
+    depot = Depot()
+    (id, _) = (depot.plan_run(), hired(depot.admin, "Eve", :driver))
+    depot.dan.send(leaving(depot, id, 0))
+    kill()
+    start([zone_setting])
+    depot.replan(id, plan => { plan.driver_id = id_of(depot.admin, "Eve") })
+    expect depot.admin.send(Server.board.one_run(id)).run.driver == "Eve"
   })
 }

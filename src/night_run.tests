@@ -1,4 +1,4 @@
-// A whole run past midnight, at a depot whose clocks are nine hours ahead of UTC.
+// Runs that go on past midnight.
 import calls { Seen }
 import server/scenarios { wait }
 import ../share/hours { between, clock }
@@ -8,7 +8,7 @@ import ./cab
 import ./depot { Depot }
 import ./dock
 import ./jobs { hired }
-import ./main { play_with }
+import ./main { play, play_with }
 import ./offers { offer }
 import ./planning
 import ./stores { add_store }
@@ -39,5 +39,30 @@ test "a run, its hours and an offer all carry on past the depot's midnight" with
     depot.call_off(id)
     expect noa.send(Server.dock.my_store()).deliveries.map(it => it.stop.status) == [:called_off]
     expect depot.dan.send(Server.cab.my_runs()).runs.map(it => it.run.verdict) == [:called_off]
+  })
+}
+
+// The store shuts from 01:00 to 05:00. Going there last moves its arrival from 01:30 to 03:10,
+// which is nearer to 05:00 than to 01:00.
+test "an offer lasts if its stop is moved later, and is still in time for it" with scenarios {
+  play(() => {
+    depot = Depot()
+    (hours, all_day) = (between("05:00", "01:00"), between("00:00", "00:00"))
+    market = add_store(depot.admin, "Night Market", "05:00", "01:00")
+    garage = add_store(depot.admin, "Garage", "00:00", "00:00")
+    noa = hired(depot.admin, "Noa", :receiver, market)
+    id = depot.admin.send(Server.planning.create(Plan {
+      ..depot.usual_plan(),
+      departs: clock("23:00"),
+      stops: [
+        PlannedStop { store_id: market, driving: 150, unloading: 20, hours },
+        PlannedStop { store_id: garage, driving: 60, unloading: 40, hours: all_day },
+      ],
+    }))
+
+    noa.send(offer(Seen.of(noa.send(Server.dock.my_store()).deliveries[0].terms), "03:30"))
+    depot.replan(id, plan => plan.stops.reverse())
+    stop = todays_runs(depot)[0].stops[1]
+    expect (stop.arrives.clock, stop.status, stop.leaves.clock) == ("03:10", :kept_open, "03:30")
   })
 }
