@@ -9,7 +9,7 @@ import ./outlook
 import ./planning { max_days_ahead }
 import ./run { Run }
 import ./run_view { StopView, show_stop }
-import ./scheduling { schedule_of }
+import ./scheduling { revised, schedule_of }
 import ./state { State }
 
 pub data Driver { key id: Text, name: Text }
@@ -44,11 +44,13 @@ export query preview(
     return []
   }
 
-  schedule = schedule_of(Plan { truck: "Any truck", driver_id: "", day, departs, stops }, depot)
-  saved = id.map(it => access.whole_run(db, access.dispatcher(staff), it)) else Run { schedule }
+  (plan, run_id) = (Plan { truck: "Any truck", driver_id: "", day, departs, stops }, id else "")
+  saved = id.map(it => access.whole_run(db, access.dispatcher(staff), it))
+    else Run { schedule: schedule_of(plan, depot) }
+  schedule = revised(saved, db.offers_for(run_id, saved), plan, depot)
   if not saved.is_continued_by(schedule) { return [] }
 
-  (run, run_id) = (saved.with_schedule(schedule), id else "")
+  run = saved.with_schedule(schedule)
   offers = schedule.stops.map(stop => {
     if saved.schedule.has_slot_of(stop) { db.offered_until(run_id, stop.store_id) } else { none }
   })

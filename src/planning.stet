@@ -5,7 +5,7 @@ import server/backend { ServerZone, Staff, Tx }
 import ../share/plan { max_stops, Plan }
 import ./access
 import ./run { Run, Schedule }
-import ./scheduling { plan_of, schedule_of }
+import ./scheduling { plan_of, revised, schedule_of }
 import ./state { Answers, State }
 import ./stores
 
@@ -41,7 +41,7 @@ export mutation update(
   run = access.open_run(db, access.writer(tx), id)
   plan = change.over(plan_of(run.schedule, depot))
   if plan.day != run.schedule.day { check_day(plan.day, depot.to_local(tx.now).date) }
-  schedule = schedule_of(plan, depot)
+  schedule = revised(run, db.offers_for(id, run), plan, depot)
   if not run.is_continued_by(schedule) {
     fail calls.invalid(
       "The driver has set out, so you can only change the stops that they haven't left for yet."

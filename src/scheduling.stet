@@ -2,7 +2,8 @@
 import zone { Zone }
 import ../share/plan { Plan, PlannedStop }
 import ./depot_time
-import ./run { Schedule, Stop }
+import ./projection { Minute }
+import ./run { Run, Schedule, Stop }
 
 pub fn schedule_of(plan: Plan, depot: Zone) -> Schedule {
   claim result.stops.size == plan.stops.size
@@ -20,6 +21,24 @@ pub fn schedule_of(plan: Plan, depot: Zone) -> Schedule {
   }
 
   Schedule { truck: plan.truck, driver_id: plan.driver_id, day: plan.day, departs, stops }
+}
+
+// The schedule for a run whose plan is changed. `offers` has the offer for each of its saved stops.
+pub fn revised(run: Run, offers: [Minute?], plan: Plan, depot: Zone) -> Schedule {
+  require offers.size == run.schedule.stops.size
+
+  // A dispatcher who leaves alone what the driver has set out to do isn't told that they changed
+  // it.
+  claim if plan_of(run.schedule, depot) returns shown {
+    if (plan.day, plan.departs) == (shown.day, shown.departs)
+        and every i in 0..min(run.check_ins.size, shown.stops.size) {
+          plan.stops.get(i) == shown.stops[i]
+        } {
+      run.is_continued_by(result)
+    }
+  }
+
+  schedule_of(plan, depot)
 }
 
 pub fn plan_of(schedule: Schedule, depot: Zone) -> Plan {
