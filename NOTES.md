@@ -29,7 +29,7 @@
 5. Only a store's own receiver can extend its hours, whether for one delivery or for good.
 6. A dispatcher can't plan a stop for hours outside the store's own.
 7. An offer can't be withdrawn or shortened once the driver has left for that store.
-8. An offer is for one stop and its hours, and can only be made or changed while that stop is still to come. It lapses if a dispatcher drops that stop or changes its hours, and they can't otherwise remove it.
+8. An offer is for one stop and its hours, and can only be made or changed while that stop is still to come. It lapses if a dispatcher drops that stop, changes its hours or moves it to another day's opening, and they can't otherwise remove it.
 
 ### Runs
 9. Only a dispatcher can plan a run, change its plan or call it off.
@@ -47,7 +47,7 @@
 - No two stores have the same name.
 - Hours that close before they open run past midnight. Equal times mean that the dock is always open, so it's never missed and makes no offers.
 - When the clocks go forward, a time that they skip means the moment of the jump. When they go back, a time that they repeat means the first, or for an offer, the first after closing.
-- A stop's hours are those of the day that puts them nearest to its planned arrival.
+- A stop's hours are those of the day that puts them nearest to its planned arrival. But when a plan is changed, a stop stays in its opening if it would still arrive within its store's offer.
 - Changing a store's usual hours doesn't change the stops that are already planned. If their run is moved to another day's opening, they have to fit the new hours.
 - A run is for today or up to a year ahead. It has 1 to 30 stops, each at a different store. A drive takes up to 12 hours, and unloading up to 4.
 - A plan that already misses a store's hours can be saved, so that its receiver can be asked. Nothing stops a driver or a truck from being given runs that overlap.

@@ -24,7 +24,7 @@ The proofs trust Stet's store and libraries, and say nothing of a call that pani
 No call to the server can save a change that breaks one of these rules (src/rules.stet). They cover changes, so rows that an earlier release saved aren't checked again.
 - Only a store's own receiver can answer for it, or extend its usual hours. A stop is only ever given hours within its store's, and keeps them if the store later shortens its own.
 - An answer is only given, changed or removed for a store that the truck has yet to leave, on a run that hasn't ended. An offer ends within twelve hours after closing, and not in the past.
-- Once the driver has left for a store, its offer is never withdrawn or shortened. Before then, an offer goes if its stop is dropped or given other hours, and a dispatcher can't remove it in any other way.
+- Once the driver has left for a store, its offer is never withdrawn or shortened. Before then, an offer goes if its stop is dropped, given other hours or moved to another day's opening, and a dispatcher can't remove it in any other way.
 - Only a run's own driver can check in or report a hold-up. Check-ins are in order, aren't in the future, are never changed, and clear any hold-up. Moving a departure doesn't move the end of a hold-up.
 - Only a dispatcher can plan a run or call it off. A plan is saved with a driver, and 1 to 30 stops at different stores. A stop that the driver has left for doesn't change, and nor does a run that has ended. No run is deleted.
 - Only a dispatcher can give out jobs, and never to a dispatcher, an admin or a disabled account. A receiver's store exists.
@@ -34,7 +34,7 @@ The checks that the rules share with the mutations, such as whether a run has en
 
 ### Hours
 The rules judge a stop's hours, and the sums use its *window*, which is those hours as points in time (src/depot_time.stet).
-- The one function that makes a stop starts its window as the clocks reach opening time, and ends it as they reach the closing time that follows. No other module can set a window.
+- The one function that makes a stop starts its window as the clocks reach opening time, and ends it as they reach the closing time that follows. No other module can set a window, and a change of plan only keeps one for the same store and hours.
 - So all through a window, the clocks show a time within the hours that the stop was checked against. This leaves out a night when they go back.
 
 ### Times
@@ -55,7 +55,7 @@ That a change which promotes someone leaves them with no job is checked as each 
 ## What's only tested
 - That allowed calls succeed and save what was asked for, and that refusals say why. src/whole_day.tests compares the server with a plain model, on generated check-ins, offers, changes of plan and crashes.
 - That each export passes on the right caller, run, time and time zone, and which runs each list has.
-- Which day's opening a stop gets, which showing of a repeated time is meant, turning an offer's clock time into a point in time, and printing times.
+- Which day's opening a stop gets or keeps, which showing of a repeated time is meant, turning an offer's clock time into a point in time, and printing times.
 - Planned arrivals, how overdue a check-in is, the planner's preview, suggested offers, and a receiver's count of the other stores that are needed.
 - The limits on a run's day and on how early or old a check-in can be, and that being disabled ends a job.
 - That no reply or refusal tells a receiver, a newcomer or another driver which other stores are on a run, and that only staff can learn an email address.

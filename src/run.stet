@@ -31,6 +31,14 @@ pub fn Stop.new(planned: PlannedStop, depot: Zone, left: Minute) -> Stop {
   Stop { store_id, driving, unloading, hours, window }
 }
 
+pub fn Stop.with_times(self, driving: DrivingTime, unloading: UnloadingTime) -> Stop {
+  Stop { ..self, driving, unloading }
+}
+
+pub fn Stop.as_planned(self) -> PlannedStop {
+  PlannedStop { store_id: @store_id, driving: @driving, unloading: @unloading, hours: @hours }
+}
+
 // The part of a run that the dispatcher decides. No store has two stops.
 pub data Schedule {
   truck: TruckName,

@@ -12,23 +12,14 @@ pub fn schedule_of(plan: Plan, depot: Zone) -> Schedule {
       and depot_time.is_opening(depot, plan.stops[i].hours, made.window)
   }
 
-  departs = depot_time.minute_at(depot, plan.day, plan.departs)
-  var stops = List<Stop>(), left = departs
-  for planned in plan.stops {
-    stop = Stop(planned, depot, left)
-    left = max(left + stop.driving, stop.window.opens) + stop.unloading
-    stops.push(stop)
-  }
-
-  Schedule { truck: plan.truck, driver_id: plan.driver_id, day: plan.day, departs, stops }
+  lay_out(plan, depot, depot_time.minute_at(depot, plan.day, plan.departs), Settled {})
 }
 
 // The schedule for a run whose plan is changed. `offers` has the offer for each of its saved stops.
 pub fn revised(run: Run, offers: [Minute?], plan: Plan, depot: Zone) -> Schedule {
   require offers.size == run.schedule.stops.size
 
-  // A dispatcher who leaves alone what the driver has set out to do isn't told that they changed
-  // it.
+  // A dispatcher who leaves alone what the driver has set out to do isn't refused for changing it.
   claim if plan_of(run.schedule, depot) returns shown {
     if (plan.day, plan.departs) == (shown.day, shown.departs)
         and every i in 0..min(run.check_ins.size, shown.stops.size) {
@@ -38,7 +29,73 @@ pub fn revised(run: Run, offers: [Minute?], plan: Plan, depot: Zone) -> Schedule
     }
   }
 
-  schedule_of(plan, depot)
+  // A window is never made up, or moved to another store or to other hours.
+  claim result.stops.size == plan.stops.size
+  claim every i, made in result.stops {
+    (made.store_id, made.hours) == (plan.stops[i].store_id, plan.stops[i].hours)
+      and (run.schedule.has_slot_of(made) or depot_time.is_opening(depot, made.hours, made.window))
+  }
+
+  (saved, shown_plan) = (run.schedule, plan_of(run.schedule, depot))
+  departs = if (plan.day, plan.departs) == (shown_plan.day, shown_plan.departs) {
+    saved.departs
+  } else {
+    depot_time.minute_at(depot, plan.day, plan.departs)
+  }
+
+  lay_out(plan, depot, departs, Settled { stops: saved.stops, fixed: run.check_ins.size, offers })
+}
+
+// A run's saved stops, with the offer for each. The driver has left for the first `fixed` of them.
+data Settled { stops: [Stop] = [], fixed: Int = 0, offers: [Minute?] = [] }
+
+fn lay_out(plan: Plan, depot: Zone, departs: Minute, settled: Settled) -> Schedule {
+  claim (result.day, result.departs, result.stops.size) == (plan.day, departs, plan.stops.size)
+  claim every i, made in result.stops { is_made_from(made, plan.stops[i], i, depot, settled) }
+
+  var stops = List<Stop>(), left = departs
+  for position, planned in plan.stops {
+    invariant stops.size == position
+    invariant every i, made in stops { is_made_from(made, plan.stops[i], i, depot, settled) }
+
+    stop = settled.kept_stop(position, planned, left) else Stop(planned, depot, left)
+    left = max(left + stop.driving, stop.window.opens) + stop.unloading
+    stops.push(stop)
+  }
+
+  Schedule { truck: plan.truck, driver_id: plan.driver_id, day: plan.day, departs, stops }
+}
+
+// Returns none if the stop's opening is to be chosen afresh. It's kept if the driver has left for
+// the stop, or if the truck would come in time for the store's offer.
+fn Settled.kept_stop(self, position: Int, planned: PlannedStop, left: Minute) -> Stop? {
+  if position < @fixed and @stops.get(position) is some(same) and same.as_planned() == planned {
+    return same
+  }
+
+  was_at =
+    try @stops.find_where(it => it.store_id == planned.store_id and it.hours == planned.hours)
+  (stop, until) = (@stops[was_at], try @offers[was_at])
+  is_in_time = stop.window.opens <= left + planned.driving <= until
+  if is_in_time { stop.with_times(planned.driving, planned.unloading) } else { none }
+}
+
+spec fn is_made_from(
+  made: Stop,
+  planned: PlannedStop,
+  position: Int,
+  depot: Zone,
+  settled: Settled,
+) -> Bool {
+  is_kept = any was in settled.stops {
+    (was.store_id, was.hours, was.window) == (made.store_id, made.hours, made.window)
+  }
+
+  made.as_planned() == planned
+    and (is_kept or depot_time.is_opening(depot, made.hours, made.window))
+    and if position < settled.fixed and settled.stops.get(position) is some(was) {
+      was.as_planned() != planned or made == was
+    }
 }
 
 pub fn plan_of(schedule: Schedule, depot: Zone) -> Plan {
@@ -47,9 +104,6 @@ pub fn plan_of(schedule: Schedule, depot: Zone) -> Plan {
     driver_id: schedule.driver_id,
     day: schedule.day,
     departs: depot_time.local(depot, schedule.departs).time,
-    stops: schedule.stops.map(stop => {
-      Stop { store_id, driving, unloading, hours, .. } = stop
-      PlannedStop { store_id, driving, unloading, hours }
-    }),
+    stops: schedule.stops.map(stop => stop.as_planned()),
   }
 }

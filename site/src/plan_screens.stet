@@ -67,7 +67,9 @@ view EditRunScreen(id: Text) at "/runs/{id}/plan" in Shell {
   <title>"Change the plan"</title>
   <hgroup>
     <h1>"Change the plan"</h1>
-    <p>"If you drop a stop or change its hours, any offer from that store lapses."</p>
+    <p>
+      "If you drop a stop, change its hours or move it to another day's opening, any offer from that store lapses."
+    </p>
   </hgroup>
   <form
     class="wide-form"
