@@ -52,6 +52,21 @@ test "an unfinished run stays on the next day's board until it's called off" {
   })
 }
 
+test "a truck that has set out early for tomorrow's run is on today's board" {
+  play(() => {
+    depot = Depot()
+    id = depot.plan_run()
+    depot.replan(id, plan => {
+      plan.day.day = 2
+      plan.departs = clock("00:30")
+    })
+
+    wait(14h)
+    depot.dan.send(leaving(depot, id, 0))
+    expect todays_runs(depot).map(it => it.departs.clock) == ["23:00"]
+  })
+}
+
 test "runs at risk come first, and the rest are in order of leaving" {
   play(() => {
     depot = Depot()
