@@ -6,6 +6,7 @@ import ./depot { Depot, monday }
 import ./jobs { JobChoice, give_job }
 import ./main { play }
 import ./offers { at, kims_terms, offer }
+import ./planning
 
 with scenarios
 
@@ -64,6 +65,33 @@ test "a truck that has set out early for tomorrow's run is on today's board" {
     wait(14h)
     depot.dan.send(leaving(depot, id, 0))
     expect todays_runs(depot).map(it => it.departs.clock) == ["23:00"]
+  })
+}
+
+type Report = nothing | hold_up | check_in
+
+test "today's board has each unfinished run that's due by today, or that its driver has reported on" {
+  (departs, tuesday) =
+    (clock(each("00:00", "01:59", "02:00", "23:59")), Date { year: 2027, month: 3, day: 2 })
+  now = tuesday.at(departs) + each(-2h, 0h, 50h)
+  report = each(Report.nothing, Report.hold_up, Report.check_in)
+  play(() => {
+    depot = Depot()
+    id = depot.admin.send(Server.planning.create(Plan {
+      ..depot.usual_plan(),
+      day: tuesday,
+      departs,
+    }))
+
+    wait(now - Clock.now())
+    match report {
+      :nothing => {}
+      :hold_up => depot.dan.send(Server.cab.report_holdup(id, 0, 60))
+      :check_in => depot.dan.send(leaving(depot, id, 0))
+    }
+
+    is_listed = time.date(now) >= tuesday or report is not :nothing
+    expect todays_runs(depot).size == if is_listed { 1 } else { 0 }
   })
 }
 
