@@ -11,17 +11,23 @@ import ./state { State }
 
 pub data Board { day: Date, today: Date, now: Time, runs: List<RunView> }
 
-// With no day this is today's board, which also has the runs that are still open from earlier.
-// Those that need attention come first.
+// With no day this is today's board, which also has the runs that are still open from earlier, and
+// any of tomorrow's that a driver has already started or reported a hold-up on. Those that need
+// attention come first.
 export query of_day(staff: Staff, db: State, now: Now, depot: ServerZone, chosen: Date?) -> Board {
   today = depot.to_local(now).date
   day = chosen else today
+  caller = access.dispatcher(staff)
   var ids = db.runs.all_with_key(it => it.day, day).keys()
   if day == today {
+    tomorrow = today.plus_days(1) else panic("the calendar doesn't end today")
     ids += db.runs.all_by(it => it.open_day).before(today).keys()
+    ids += db.runs.all_with_key(it => it.open_day, tomorrow).keys().filter(id => {
+      run = access.whole_run(db, caller, id)
+      run.has_started() or run.holdup > 0
+    })
   }
 
-  caller = access.dispatcher(staff)
   var runs =
     ids.map(id => show_run(db, depot, id, access.whole_run(db, caller, id), minute_of(now)))
   runs.sort_by(run => (Int(run.verdict), run.planned_departure.minute))

@@ -53,7 +53,7 @@ test "an unfinished run stays on the next day's board until it's called off" {
   })
 }
 
-test "a truck that has set out early for tomorrow's run is on today's board" {
+test "a truck that has set out early for tomorrow's run is on today's board" with test_tabs {
   play(() => {
     depot = Depot()
     id = depot.plan_run()
@@ -65,6 +65,7 @@ test "a truck that has set out early for tomorrow's run is on today's board" {
     wait(14h)
     depot.dan.send(leaving(depot, id, 0))
     expect todays_runs(depot).map(it => it.departs.clock) == ["23:00"]
+    expect depot.admin.open_tab("/board").has_text(css(".progress"), "For Mar 2 · Dan")
   })
 }
 

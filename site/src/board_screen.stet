@@ -85,7 +85,9 @@ view RunCard(run: RunView, day: Date) {
       <div class="titled">
         <h2><a href="/runs/{run.id}">{run.truck}</a></h2>
         <small class="progress">
-          if run.day != day { "From {locale.date(run.day, :month_and_day)} · " }
+          if run.day != day {
+            "{if run.day < day { "From" } else { "For" }} {locale.date(run.day, :month_and_day)} · "
+          }
           if run.driver is some(driver) { "{driver} · " }
           {wording.progress_text(run)}
         </small>
