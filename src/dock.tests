@@ -61,6 +61,19 @@ test "when two stores are needed, each sees what the other's offer leaves" {
   })
 }
 
+test "a store isn't said to be able to save a run that's too late for any offer" {
+  play(() => {
+    depot = Depot()
+    id = depot.plan_run()
+    depot.replan(id, plan => plan.stops.remove_range(0, 2))
+    wait(15h)
+    expect depot.kim.send(offer(kims_terms(depot, id), "00:25")) fails e
+      and e.message.contains("by up to twelve hours")
+    expect not depot.kim.open_tab("/dock").screen().contains("could save")
+    expect not depot.admin.open_tab("/board").screen().contains("could save")
+  })
+}
+
 test "a withdrawal that arrives just after the driver has left is refused, with the reason" {
   play(() => {
     depot = Depot()
