@@ -1,6 +1,7 @@
 import test_tabs { css }
 import server/scenarios { becomes_true, wait }
 import ../share/hours { between }
+import ./board
 import ./cab { leaving }
 import ./depot { Depot }
 import ./jobs { hired }
@@ -71,6 +72,31 @@ test "a store isn't said to be able to save a run that's too late for any offer"
       and e.message.contains("by up to twelve hours")
     expect not depot.kim.open_tab("/dock").screen().contains("could save")
     expect not depot.admin.open_tab("/board").screen().contains("could save")
+  })
+}
+
+// The longest offer is until 23:15. A truck that has set out is expected at 11:25, and one that
+// hasn't, 25 minutes from now.
+test "the screens ask a store to save a run just when its longest offer would" {
+  (has_set_out, now) =
+    (each(false, true), each("11:00", "12:00", "22:50", "22:51", "23:15", "23:16"))
+  play(() => {
+    depot = Depot()
+    id = depot.plan_run()
+    depot.replan(id, plan => plan.stops.remove_range(0, 2))
+    wait(2h)
+    departure = depot.dan.send(Server.cab.my_runs()).runs[0].departure
+    if has_set_out {
+      depot.dan.send(Server.cab.check_in(calls.Seen.of(departure), 0, true))
+    }
+
+    wait(1m * (at(now) - at("11:00")))
+
+    tabs = [depot.kim.open_tab("/dock"), depot.dan.open_tab("/cab"), depot.admin.open_tab("/board")]
+    is_asked = tabs.map(tab => tab.screen().contains("could save this run"))
+    _ = depot.kim.post_call(offer(kims_terms(depot, id, is_binding: has_set_out), "23:15"))
+    is_saved = depot.admin.send(Server.board.one_run(id)).run.verdict is :saved
+    expect is_asked == List.filled(3, is_saved)
   })
 }
 
