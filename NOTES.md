@@ -55,5 +55,5 @@
 - A check-in is refused once, so that the driver can look again, if the next stop or its offer has just changed.
 - A driver can check in without having delivered, and the run goes on from then.
 - A hold-up is added to the current drive, or to the time of leaving the depot. The next check-in clears it. If a dispatcher moves the departure, the hold-up still ends when the driver said it would, and is cleared if the truck isn't due out by then.
-- An offer is for up to twelve hours after closing, and can't end in the past. It can be made or lengthened until the truck leaves that store. A receiver who has said that they can't stay can still make one.
+- An offer is for up to twelve hours after closing, and can't end in the past. It can be made or lengthened until the truck leaves that store. A receiver who has said that they can't stay can still make one. A store isn't asked to stay open if no offer could last long enough.
 - An unfinished run stays on today's board until it's finished or called off. One of tomorrow's joins it as soon as its driver checks in or reports a hold-up. Drivers and receivers see those too, and all their runs from yesterday to a week ahead.

@@ -70,8 +70,12 @@ test "a store isn't said to be able to save a run that's too late for any offer"
     wait(15h)
     expect depot.kim.send(offer(kims_terms(depot, id), "00:25")) fails e
       and e.message.contains("by up to twelve hours")
-    expect not depot.kim.open_tab("/dock").screen().contains("could save")
-    expect not depot.admin.open_tab("/board").screen().contains("could save")
+    expect depot.kim.open_tab("/dock").texts(css(".answer p"))
+      == ["It's too late to save this delivery, since an offer can't be for over twelve hours."]
+    expect depot.admin.open_tab("/board").texts(css(".headline, .rescue li")) == [
+      "It's too late for Kingsway to stay open",
+      "Kingsway closes at 11:15, and can't offer more than twelve hours after that.",
+    ]
   })
 }
 

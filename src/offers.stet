@@ -4,11 +4,18 @@ import time { TimeOfDay }
 import server/backend { ServerZone, Tx }
 import ./access { OwnStop }
 import ./depot_time { minute_of }
+import ./outlook { StopOutlook }
 import ./projection { Minute }
 import ./state { Answer, State }
 
 // Beyond this, a time is more likely to be a slip for one before closing.
 pub const max_extra_minutes = 12 * 60
+
+// Whether a stop will be missed whatever its store offers.
+pub fn is_past_saving(foreseen: StopOutlook, now: Minute) -> Bool {
+  foreseen.status is :will_miss
+    and max(foreseen.expected.arrives, now) > foreseen.stop.window.closes + max_extra_minutes
+}
 
 // What a receiver goes by when they answer. An offer `is_binding` once the driver has left for
 // their store, so nobody makes a binding offer from a screen that said they could take it back.

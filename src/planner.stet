@@ -55,8 +55,9 @@ export query preview(
     if saved.schedule.has_slot_of(stop) { db.offered_until(run_id, stop.store_id) } else { none }
   })
 
-  outlook.of_stops(run, offers, minute_of(now)).map(foreseen => {
-    shown = show_stop(db, depot, run_id, foreseen, run.has_left_for(foreseen.stop.store_id))
+  minute = minute_of(now)
+  outlook.of_stops(run, offers, minute).map(foreseen => {
+    shown = show_stop(db, depot, run_id, foreseen, run.has_left_for(foreseen.stop.store_id), minute)
     if saved.schedule.has_slot_of(foreseen.stop) {
       shown
     } else {

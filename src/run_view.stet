@@ -5,6 +5,7 @@ import zone { Zone }
 import ../share/hours { Hours, clock_text }
 import ./account
 import ./depot_time
+import ./offers
 import ./outlook { Status, StopOutlook, Verdict }
 import ./projection { Minute }
 import ./run { Run }
@@ -36,6 +37,7 @@ pub data StopView {
   leaves: Time,
   status: Status,
   missed_by: Int,
+  is_past_saving: Bool,
   reply: Reply,
   has_driver_left: Bool,
 }
@@ -84,7 +86,7 @@ pub fn show_run(db: State, depot: Zone, id: Str, run: Run, now: Minute) -> RunVi
     holdup: run.holdup,
     overdue: outlook.minutes_overdue(run, stops, now),
     verdict: outlook.verdict(run, stops),
-    stops: stops.map(it => show_stop(db, depot, id, it, run.has_left_for(it.stop.store_id))),
+    stops: stops.map(it => show_stop(db, depot, id, it, run.has_left_for(it.stop.store_id), now)),
   }
 }
 
@@ -94,6 +96,7 @@ pub fn show_stop(
   run_id: Str,
   foreseen: StopOutlook,
   has_driver_left: Bool,
+  now: Minute,
 ) -> StopView {
   claim if succeeds { result.shows(foreseen) }
 
@@ -114,6 +117,7 @@ pub fn show_stop(
     leaves: time_at(depot, expected.leaves),
     status,
     missed_by,
+    is_past_saving: offers.is_past_saving(foreseen, now),
     reply: reply_of(db, depot, run_id, stop.store_id),
     has_driver_left,
   }

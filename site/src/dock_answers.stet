@@ -11,7 +11,7 @@ import ./wording { minutes_text }
 
 pub view AnswerPanel(delivery: Delivery) {
   live stop = delivery.stop
-  live is_needed = @stop.status is :will_miss
+  live is_needed = @stop.status is :will_miss and not @stop.is_past_saving
   live has_offered = delivery.terms.offered_until is not none
   live decision = calls.deciding_on(delivery.terms)
   var is_offering = false
@@ -60,6 +60,10 @@ pub view AnswerPanel(delivery: Delivery) {
 
 // What this store's answer means for the whole run.
 fn run_outlook(delivery: Delivery) -> Text {
+  if delivery.stop.is_past_saving {
+    return "It's too late to save this delivery, since an offer can't be for over twelve hours."
+  }
+
   others = delivery.other_misses.with_noun("other store", "other stores")
   longer = minutes_text(delivery.stop.missed_by)
   match (delivery.stop.status, delivery.other_misses) {

@@ -91,6 +91,8 @@ pub view Rescue(run: RunView) {
 fn names(stops: [StopView]) -> Text { locale.list(stops.map(it => copy it.name)) }
 
 fn rescue_headline(missed: [StopView]) -> Text {
+  past_saving = missed.filter(it => it.is_past_saving)
+  if not past_saving.is_empty() { return "It's too late for {names(past_saving)} to stay open" }
   declined = missed.filter(it => it.reply is :declined(_))
   if not declined.is_empty() { return "{names(declined)} can't stay open" }
   "{names(missed)} could save this run{if missed.size > 1 { " together" } else { "" }}"
@@ -98,7 +100,11 @@ fn rescue_headline(missed: [StopView]) -> Text {
 
 view Request(stop: StopView) {
   <li>
-    "{stop.name} would need to stay open {minutes_text(stop.missed_by)} longer, until {stop.arrives.clock}. {wording.reply_text(stop)}. "
+    if stop.is_past_saving {
+      "{stop.name} closes at {stop.closes.clock}, and can't offer more than twelve hours after that. "
+    } else {
+      "{stop.name} would need to stay open {minutes_text(stop.missed_by)} longer, until {stop.arrives.clock}. {wording.reply_text(stop)}. "
+    }
     <PhoneLink phone={stop.phone}/>
   </li>
 }
