@@ -47,6 +47,31 @@ test "a dispatcher plans a run, and sees its times as they type" with test_tabs 
   })
 }
 
+test "a plan that's half typed outlasts a visit to another screen, or a reload" with test_tabs {
+  (screen, is_reloaded) = (each("new", "again", "plan"), each(false, true))
+  play(() => {
+    depot = Depot()
+    id = depot.plan_run()
+    depot.replan(id, plan => plan.stops.truncate(2))
+    tab = depot.admin.open_tab(if screen == "new" { "/plan" } else { "/runs/{id}/{screen}" })
+    tab.type("Truck", "Truck 9")
+    add_stop(tab, "Kingsway", 47, 12)
+    if is_reloaded {
+      tab.reload()
+    } else {
+      tab.click("Stores")
+      tab.back()
+    }
+
+    expect tab.is_visible("Drop Kingsway")
+    expect (tab.value("Truck"), tab.value("Drive (min) to Kingsway")) == ("Truck 9", "47")
+
+    tab.click("Cancel")
+    tab.back()
+    expect tab.is_visible("Add a stop") and not tab.is_visible("Drop Kingsway")
+  })
+}
+
 test "a run can be planned again for the next day" with test_tabs {
   play(() => {
     depot = Depot()
