@@ -51,6 +51,7 @@
 - Changing a store's usual hours doesn't change the stops that are already planned. If their run is moved to another day's opening, they have to fit the new hours.
 - A run is for today or up to a year ahead. It has 1 to 30 stops, each at a different store. A drive takes up to 12 hours, and unloading up to 4.
 - A plan that already misses a store's hours can be saved, so that its receiver can be asked. Nothing stops a driver or a truck from being given runs that overlap.
+- A plan that's being typed is kept on that device, for that account, until it's saved or canceled.
 - A driver can start a run up to two hours early, and can date a check-in up to four hours back. An offer becomes final when the check-in is received, whatever time it gives.
 - A check-in is refused once, so that the driver can look again, if the next stop or its offer has just changed.
 - A driver can check in without having delivered, and the run goes on from then.

@@ -44,6 +44,10 @@ test "a dispatcher plans a run, and sees its times as they type" with test_tabs 
     tab.type("Kingsway closes", "11:15")
     tab.click("Put it on the board")
     expect shown_plan(depot, tab) == depot.usual_plan()
+
+    // What was saved doesn't come back as a draft.
+    tab.back()
+    expect tab.value("Truck") == "" and not tab.is_visible("Drop Kingsway")
   })
 }
 

@@ -1,4 +1,5 @@
 // The screens where a dispatcher plans a run, and changes its plan.
+import drafts
 import editing { Draft }
 import router
 import time { Date }
@@ -7,7 +8,7 @@ import ../../src/board
 import ../../src/planner { Driver }
 import ../../src/planning
 import ../../src/stores { ListedStore }
-import ./layout { Field, FormButtons, Shell }
+import ./layout { Field, Shell }
 import ./plan_stops { StopList }
 
 view NewRunScreen(day: Date? = none) at "/plan" in Shell {
@@ -51,9 +52,13 @@ view NewRunForm(day: Date, model: Plan?, drivers: List<Driver>, listed: List<Lis
       router.push("/runs/{id}")
     }
   >
+    <drafts.Autosave name="plan"/>
     <TruckFields plan={edit @draft} drivers={drivers} has_started={false}/>
     <StopList plan={edit @draft} run_id={none} fixed={0} listed={listed}/>
-    <FormButtons submit="Put it on the board" on.cancel={router.push("/board")}/>
+    <footer>
+      <button type="button" on.click={form.reset(); router.push("/board")}>"Cancel"</button>
+      <button class="primary">"Put it on the board"</button>
+    </footer>
   </form>
 }
 
@@ -80,6 +85,8 @@ view EditRunScreen(id: Text) at "/runs/{id}/plan" in Shell {
       router.push("/runs/{id}")
     }
   >
+    <drafts.Autosave name="plan"/>
+
     // If the driver sets out while a part is being changed, it stays unlocked so that it can be put
     // back.
     is_start_as_saved =
@@ -95,7 +102,10 @@ view EditRunScreen(id: Text) at "/runs/{id}/plan" in Shell {
       fixed={min(@fixed, stops_as_saved(@draft, @detail.plan))}
       listed={@listed}
     />
-    <FormButtons submit="Save the plan" on.cancel={router.push("/runs/{id}")}/>
+    <footer>
+      <button type="button" on.click={form.reset(); router.push("/runs/{id}")}>"Cancel"</button>
+      <button class="primary">"Save the plan"</button>
+    </footer>
   </form>
 }
 
