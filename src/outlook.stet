@@ -241,5 +241,6 @@ pub proof fn what_is_asked_is_just_enough(
     }
   }
 
+  // The truck comes at the same time either way, so only this store's own answer matters.
   offers_move_no_arrival(run, offers, answers, now, stop)
 }

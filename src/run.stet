@@ -11,7 +11,7 @@ import ./projection { Leg, Minute }
 pub data Window { opens: Minute, closes: Minute }
 
 // `window` is when the stop's `hours` fall on this run. The rules judge the hours and the sums use
-// the window, so other modules can't set either, and get a Stop from `Stop.new`.
+// the window, so other modules can't set either, and get both from `Stop.new`.
 pub type Stop {
   pub readonly store_id: Text,
   pub readonly driving: DrivingTime,

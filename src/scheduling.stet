@@ -55,9 +55,6 @@ fn lay_out(plan: Plan, depot: Zone, departs: Minute, settled: Settled) -> Schedu
 
   var stops = List<Stop>(), left = departs
   for position, planned in plan.stops {
-    invariant stops.size == position
-    invariant every i, made in stops { is_made_from(made, plan.stops[i], i, depot, settled) }
-
     stop = settled.kept_stop(position, planned, left) else Stop(planned, depot, left)
     left = max(left + stop.driving, stop.window.opens) + stop.unloading
     stops.push(stop)

@@ -56,7 +56,15 @@ view NewRunForm(day: Date, model: Plan?, drivers: List<Driver>, listed: List<Lis
     <TruckFields plan={edit @draft} drivers={drivers} has_started={false}/>
     <StopList plan={edit @draft} run_id={none} fixed={0} listed={listed}/>
     <footer>
-      <button type="button" on.click={form.reset(); router.push("/board")}>"Cancel"</button>
+      <button
+        type="button"
+        on.click={
+          form.reset()
+          router.push("/board")
+        }
+      >
+        "Cancel"
+      </button>
       <button class="primary">"Put it on the board"</button>
     </footer>
   </form>
@@ -103,7 +111,15 @@ view EditRunScreen(id: Text) at "/runs/{id}/plan" in Shell {
       listed={@listed}
     />
     <footer>
-      <button type="button" on.click={form.reset(); router.push("/runs/{id}")}>"Cancel"</button>
+      <button
+        type="button"
+        on.click={
+          form.reset()
+          router.push("/runs/{id}")
+        }
+      >
+        "Cancel"
+      </button>
       <button class="primary">"Save the plan"</button>
     </footer>
   </form>
