@@ -4,9 +4,12 @@
 - **Does a truck have to arrive by closing time, or be unloaded by then?** The brief speaks of arrivals that miss their hours, so a truck that arrives by closing time, even on the minute, is in time. Its receiver is shown when unloading will end.
 - **What happens at a stop that will be missed?** The projection still allows for unloading there, since the aim is to deliver everything. So the minutes asked of each store are enough whatever the others answer, and one store's offer never makes another late.
 - **The dispatcher lists the hours, but only a receiver may extend them. Where is the line?** A dispatcher enters a store's hours when adding the store, and may give a stop any part of them. From then on a dispatcher can only shorten them.
-- **What if a driver goes quiet?** Drivers only check in on leaving, so the app can't tell a slow drive from a slow unloading. Unless a hold-up is reported, it takes the truck to have reached its current stop as expected and to be still there. The later stops slip by the minute, and every screen says that the check-in is overdue.
+- **What if a driver goes quiet?** Drivers only check in on leaving, so the app can't tell a slow drive from a slow unloading. Unless a hold-up is reported, it takes the truck to have reached its current stop as expected and to be still there. The later stops slip by the minute, and every screen says that the check-in is overdue. So a run on its way to its last stop stays "On track" even after that store has closed. Should an overdue run count as at risk?
+- **Should a late truck be able to use a dock's next opening?** It can't: a stop has the one opening that's nearest to its planned arrival. So at a store that's open 00:00–23:59, a truck that's planned for 23:50 and comes at 00:20 misses by 21 minutes. The alternative is to count it as in time whenever the dock is open.
+- **Is an offer final when the driver drives off, or when they say so?** It's when their check-in is received. A store can withdraw at 11:00, and the driver then check in as having left at 10:55. The alternative is to bring such an offer back, after its store may have sent its staff home.
+- **What does a hold-up at the depot count from, and whose is it?** It counts from the planned departure, so "by 20 min" changes nothing for a truck that's already 40 minutes late. It stays with the run if that's given another driver, who can clear it.
 - **Should a dispatcher be the one who appoints receivers?** They are, so a dishonest one could appoint a second account of their own. Each offer shows the name of whoever made it.
-- **Does rule 15 cover a store that was dropped from a plan?** The app keeps no record of a dropped stop, so a store counts as having been on a run only if it's in that run's latest plan, even if the run was called off.
+- **Does rule 15 cover a store that was dropped from a plan?** The app keeps no record of a dropped stop, so a store counts as having been on a run only if it's in that run's latest plan, even if the run was called off. So a dispatcher can drop a store from its only run, remove it, and add it again with longer hours.
 
 ## Rules that always hold
 

@@ -21,7 +21,7 @@ To check a change, run `stet prove --thorough` and `stet test --thorough --scrip
 The proofs trust Stet's store and libraries, and say nothing of a call that panics.
 
 ### Saved data
-No call to the server can save a change that breaks one of these rules (src/rules.stet). They cover changes, so rows that an earlier release saved aren't checked again.
+No call to the server can save a change that breaks one of these rules (src/rules.stet). They cover changes, so rows that an earlier release saved aren't checked again. A driver has "left" once their check-in is received, which may be after they drove off.
 - Only a store's own receiver can answer for it, or extend its usual hours. A stop is only ever given hours within its store's, and keeps them if the store later shortens its own.
 - An answer is only given, changed or removed for a store that the truck has yet to leave, on a run that hasn't ended. An offer ends within twelve hours after closing, and not in the past.
 - Once the driver has left for a store, its offer is never withdrawn or shortened. Before then, an offer goes if its stop is dropped, given other hours or moved to another day's opening, and a dispatcher can't remove it in any other way.
@@ -40,14 +40,14 @@ The rules judge a stop's hours, and the sums use its *window*, which is those ho
 ### Times
 These are proved of the outlook that every screen uses (src/outlook.stet):
 - The next arrival follows from the latest check-in and any hold-up, or from the planned start if the truck hasn't left. Each later one follows from the departure before it. An early truck waits for the dock to open, and no truck is expected to leave in the past.
-- A stop is flagged exactly when the dock would be shut, counting its store's offer, and by the least extra time that would do. An unfinished run is at risk exactly when it has such a stop, and otherwise saved exactly when a stop needs its offer.
-- No offer changes an arrival. A store that stays open for the minutes asked isn't missed, whatever the others answer.
+- A stop is flagged exactly when the truck is expected after its window closes, counting its store's offer, and by the least extra time that would do. That's so even if the dock will have opened again by then. An unfinished run is at risk exactly when it has such a stop, and otherwise saved exactly when a stop needs its offer.
+- No offer changes an arrival. A store that stays open for the minutes asked isn't missed, whatever the others answer. Whether it may offer that long is only tested.
 - The view of a run, and a receiver's view of their stop, have that outlook's times and misses, worked out from the saved offers.
 
 It's proved of the projection beneath it that a late start makes each stop late by that delay, less the waits before it (src/projection.stet). So a delay never grows, and never makes a truck early.
 
 ### Who sees a run
-The function that reads a whole run gives it only to a dispatcher or its driver, and the one that reads a stop for a receiver gives only their own store's. No query can look inside a run in another way.
+The function that reads a whole run gives it only to a dispatcher or its driver, and the one that reads a stop for a receiver gives only their own store's. No query can open a run in another way. That none gives away a run's day, stores or offers from the indexes and tables beside it is only tested.
 
 ## What's checked at run time
 That a change which promotes someone leaves them with no job is checked as each change is saved. Its proof covers the function that promotes, and not the whole change.
@@ -65,7 +65,7 @@ That a change which promotes someone leaves them with no job is checked as each 
 ## Reading the code
 Start with src/projection.stet and src/outlook.stet, which work out the times. src/state.stet has the tables, src/rules.stet their rules, and src/access.stet who may see what. The other files in src/ export what the screens in site/src/ call, and share/ has what both sides use. src/depot.tests describes the run that most scenes use.
 
-The page uses Stet's look, data_table, sortable, combobox, dialog, menus, toasts, tooltips, avatar and icons. A run's chart is drawn by hand, since there's no part for charts. It leaves out tabs, since each section has its own address, and uses plain selects in place of a combobox where one choice is made from a short list.
+The page uses Stet's look, data_table, drafts, sortable, combobox, dialog, menus, toasts, tooltips, avatar and icons. A run's chart is drawn by hand, since there's no part for charts. It leaves out tabs, since each section has its own address, and uses plain selects in place of a combobox where one choice is made from a short list.
 
 ## Putting it online
 Stet's pages are experimental.
