@@ -1,15 +1,8 @@
 # Notes
 
 ## Open questions
-- **Does a truck have to arrive by closing time, or be unloaded by then?** The brief speaks of arrivals that miss their hours, so a truck that arrives by closing time, even on the minute, is in time. Its receiver is shown when unloading will end.
-- **What happens at a stop that will be missed?** The projection still allows for unloading there, since the aim is to deliver everything. So the minutes asked of each store are enough whatever the others answer, and one store's offer never makes another late.
-- **The dispatcher lists the hours, but only a receiver may extend them. Where is the line?** A dispatcher enters a store's hours when adding the store, and may give a stop any part of them. From then on a dispatcher can only shorten them.
-- **What if a driver goes quiet?** Drivers only check in on leaving, so the app can't tell a slow drive from a slow unloading. Unless a hold-up is reported, it takes the truck to have reached its current stop as expected and to be still there. The later stops slip by the minute, and every screen says that the check-in is overdue. So a run on its way to its last stop stays "On track" even after that store has closed. Should an overdue run count as at risk?
-- **Should a late truck be able to use a dock's next opening?** It can't: a stop has the one opening that's nearest to its planned arrival. So at a store that's open 00:00–23:59, a truck that's planned for 23:50 and comes at 00:20 misses by 21 minutes. The alternative is to count it as in time whenever the dock is open.
-- **Is an offer final when the driver drives off, or when they say so?** It's when their check-in is received. A store can withdraw at 11:00, and the driver then check in as having left at 10:55. The alternative is to bring such an offer back, after its store may have sent its staff home.
-- **What does a hold-up at the depot count from, and whose is it?** It counts from the planned departure, so "by 20 min" changes nothing for a truck that's already 40 minutes late. It stays with the run if that's given another driver, who can clear it.
-- **Should a dispatcher be the one who appoints receivers?** They are, so a dishonest one could appoint a second account of their own. Each offer shows the name of whoever made it.
-- **Does rule 15 cover a store that was dropped from a plan?** The app keeps no record of a dropped stop, so a store counts as having been on a run only if it's in that run's latest plan, even if the run was called off. So a dispatcher can drop a store from its only run, remove it, and add it again with longer hours.
+- **What does a receiver further down a quiet run see?** Only the stop that the driver has left for is "Not confirmed", but no receiver may be told that the run is in time. So on their own screen, a later stop that's in time says "No word", and isn't called on schedule. The dispatcher and the driver still see its minutes to spare.
+- **Should a hold-up come back if a departure is moved past it, and then back again?** It doesn't, since the first move clears it. If a driver says 10:10, and the run is moved to 10:20 and then to 10:00, the truck is expected out at 10:00.
 
 ## Rules that always hold
 
@@ -25,25 +18,35 @@
 ### Times
 1. A truck's delay is carried through all of its remaining stops.
 2. A truck that's early waits until the dock opens, and that wait absorbs earlier delay.
-3. A stop is missed by the minutes between its closing time, counting any offer, and the truck's arrival.
-4. An offer never changes an arrival. If each store that's asked stays open for the minutes that are asked of it, no stop is missed.
+3. A truck that arrives by closing time, even on the minute, is in time. Otherwise its stop is missed by the minutes between its closing time, counting any offer, and the truck's arrival.
+4. A stop has one opening, and a late truck can't use the next.
+5. A stop that will be missed keeps its unloading time, so an offer never changes an arrival. If each store that's asked stays open for the minutes that are asked of it, no stop is missed.
+6. A truck is never expected out of the depot before the time that its driver's standing report gave.
+
+### Quiet runs
+A run is *quiet* while its check-in is more than 15 minutes overdue, at the depot or on the road.
+
+7. No screen calls a quiet run on track or saved. It's "At risk" if a stop will be missed, and otherwise "No word".
+8. On a quiet run, the stop that the driver has left for is "Not confirmed" on every screen, unless it will be missed. Its expected time and any offer still show, but it isn't called on schedule or given minutes to spare.
+9. Every receiver who's still waiting for a quiet run is told that there's no word from the driver. None is told that the run is in time or saved.
+10. Being quiet changes no time, no miss and no offer, and nothing that anyone may do.
 
 ### Hours and offers
-5. Only a store's own receiver can extend its hours, whether for one delivery or for good.
-6. A dispatcher can't plan a stop for hours outside the store's own.
-7. An offer can't be withdrawn or shortened once the driver has left for that store.
-8. An offer is for one stop and its hours, and can only be made or changed while that stop is still to come. It lapses if a dispatcher drops that stop, changes its hours or moves it to another day's opening, and they can't otherwise remove it.
+11. Only a store's own receiver can extend its hours, whether for one delivery or for good. A dispatcher enters them when adding the store, and from then on can only shorten them.
+12. A dispatcher can't plan a stop for hours outside the store's own.
+13. An offer can't be withdrawn or shortened once the driver has left for that store. It becomes final when the check-in is received, whatever time that gives.
+14. An offer is for one stop and its hours, and can only be made or changed while that stop is still to come. It lapses if a dispatcher drops that stop, changes its hours or moves it to another day's opening, and they can't otherwise remove it.
 
 ### Runs
-9. Only a dispatcher can plan a run, change its plan or call it off.
-10. Only a run's own driver can check in or report a hold-up.
-11. Check-ins are in order, are never in the future, and are never changed or undone.
-12. A stop can't be changed, moved or dropped once the driver has left for it.
-13. A run is never deleted, and one that has ended never changes.
+15. Only a dispatcher can plan a run, change its plan or call it off.
+16. Only a run's own driver can check in or report a hold-up.
+17. Check-ins are in order, are never in the future, and are never changed or undone.
+18. A stop can't be changed, moved or dropped once the driver has left for it.
+19. A run is never deleted, and one that has ended never changes.
 
 ### People and stores
-14. Only a dispatcher can give someone a job, and nobody can give themselves one. A dispatcher or an admin never has one.
-15. Only a dispatcher can add or remove a store, and one that has a receiver or has been on a run can't be removed.
+20. Only a dispatcher can give someone a job, and nobody can give themselves one. A dispatcher or an admin never has one. Dispatchers are trusted to appoint receivers.
+21. Only a dispatcher can add or remove a store. One that has a receiver, or is in the latest plan of any run, even one that has ended, can't be removed. Dispatchers are trusted to remove any other.
 
 ## Other rules
 - A person has one job, and a receiver has one store, which may have several receivers. Being promoted or disabled ends a job, and that driver's unfinished runs are marked as needing another.
@@ -55,9 +58,13 @@
 - A run is for today or up to a year ahead. It has 1 to 30 stops, each at a different store. A drive takes up to 12 hours, and unloading up to 4.
 - A plan that already misses a store's hours can be saved, so that its receiver can be asked. Nothing stops a driver or a truck from being given runs that overlap.
 - A plan that's being typed is kept on that device, for that account, until it's saved or canceled.
-- A driver can start a run up to two hours early, and can date a check-in up to four hours back. An offer becomes final when the check-in is received, whatever time it gives.
+- A driver can start a run up to two hours early, and can date a check-in up to four hours back.
 - A check-in is refused once, so that the driver can look again, if the next stop or its offer has just changed.
 - A driver can check in without having delivered, and the run goes on from then.
-- A hold-up is added to the current drive, or to the time of leaving the depot. The next check-in clears it. If a dispatcher moves the departure, the hold-up still ends when the driver said it would, and is cleared if the truck isn't due out by then.
+- A hold-up at the depot counts from the planned departure or from the minute of the report, whichever is later. That gives the time when the truck is expected out, which doesn't creep as the clock runs. A hold-up on the road is added to the current drive.
+- A report is for up to twelve hours. It replaces the last, and counts in the same way even if it's for the same number of minutes. The driver can clear it, and so does the next check-in. It stays with its run if the driver changes.
+- If a dispatcher moves the departure, a hold-up still ends when the driver said it would, and is cleared if the truck isn't due out before then.
+- A check-in is due when the truck is due out of the depot, or when unloading should end at the stop that it has left for, counting any hold-up. Until it comes, the truck is taken to be still there, and the later stops slip by the minute.
+- The board has the runs that are "At risk" first, then "No word", "Saved" and "On track", and then those that have ended. Ties go by planned departure.
 - An offer is for up to twelve hours after closing, and can't end in the past. It can be made or lengthened until the truck leaves that store. A receiver who has said that they can't stay can still make one. A store isn't asked to stay open if no offer could last long enough.
 - An unfinished run stays on today's board until it's finished or called off. One of tomorrow's joins it as soon as its driver checks in or reports a hold-up. Drivers and receivers see those too, and all their runs from yesterday to a week ahead.

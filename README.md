@@ -8,6 +8,11 @@ A supermarket delivery board. It carries a truck's delay through its remaining s
 
 NOTES.md has the rules, and the open questions about the brief.
 
+## Limits
+- A stop has one opening, and a late truck can't use the next. At a store that's open 00:00–23:59, a truck that's planned for 23:50 and comes at 00:20 misses by 21 minutes.
+- An offer becomes final when the check-in is received, and not when the truck drives off. A store can withdraw at 11:00, and the driver then check in as having left at 10:55.
+- Dispatchers are trusted to appoint receivers, and to remove a store that's in no run's latest plan. So a dishonest one could extend a store's hours by appointing a second account of their own, or by dropping the store from its runs, removing it and adding it again. Each offer shows who made it.
+
 ## Starting it
 You need Stet, and Node 22.15 or later. Some tests also need Chromium.
 
