@@ -83,7 +83,8 @@ fn is_too_early(run: Run, left_at: Minute) -> Bool {
   left_at < run.schedule.departs - max_minutes_early
 }
 
-// `minutes` is the whole hold-up since the check-in that `check_ins` counts up to.
+// On the road, `minutes` is the whole hold-up since the check-in that `check_ins` counts up to. At
+// the depot, it counts from the planned departure or from now, whichever is later.
 export mutation report_holdup(
   edit db: State,
   edit tx: Tx,
@@ -100,5 +101,5 @@ export mutation report_holdup(
     fail calls.invalid("That run isn't due out for over two hours.")
   }
 
-  db.save_run(id, Run { ..run, holdup: minutes })
+  db.save_run(id, run.with_holdup(minutes, minute_of(tx.now)))
 }

@@ -1,9 +1,9 @@
 import calls { ExportCall }
 import tasks
 import test_tabs { css }
-import server/scenarios { anonymous, wait }
+import server/scenarios { anonymous, kill, start, wait }
 import ../share/hours { clock }
-import ./depot { Depot }
+import ./depot { Depot, wait_until }
 import ./jobs { JobChoice, give_job, hired }
 import ./main { play }
 import ./offers { kims_terms, offer }
@@ -104,6 +104,67 @@ test "a hold-up at the depot isn't counted again when the plan is moved to allow
     })
 
     expect depot.dan.send(Server.cab.my_runs()).runs[0].run.departs.clock == expected
+  })
+}
+
+// When the truck is expected out, and then at each stop.
+pub fn expected_times(run: RunView) -> List<Text> {
+  ([run.departs] + run.stops.map(it => it.arrives)).map(it => it.clock)
+}
+
+test "a hold-up at the depot counts from its report, and doesn't creep or end with a restart" {
+  play(() => {
+    depot = Depot()
+    id = depot.plan_run()
+    wait_until("09:40")
+    depot.dan.send(Server.cab.report_holdup(id, 0, 30))
+    for now in ["09:41", "09:55", "10:10"] {
+      wait_until(now)
+      run = depot.shown_run(id)
+      expect expected_times(run) == ["10:10", "10:40", "11:20", "12:00"]
+      expect (run.stops[2].missed_by, run.overdue) == (45, 0)
+      kill()
+      start([])
+    }
+  })
+}
+
+test "a hold-up that's reported before the truck is due out counts from the planned departure" {
+  play(() => {
+    depot = Depot()
+    id = depot.plan_run()
+    depot.replan(id, plan => { plan.departs = clock("10:00") })
+    depot.dan.send(Server.cab.report_holdup(id, 0, 30))
+    expect depot.shown_run(id).departs.clock == "10:30"
+  })
+}
+
+test "a hold-up that's reported late keeps its end when the departure or the driver changes" {
+  play(() => {
+    depot = Depot()
+    (id, _) = (depot.plan_run(), hired(depot.admin, "Eve", :driver))
+    wait_until("09:40")
+    depot.dan.send(Server.cab.report_holdup(id, 0, 30))
+    depot.replan(id, plan => { plan.departs = clock("10:00") })
+    expect depot.shown_run(id).departs.clock == "10:10"
+    depot.replan(id, plan => { plan.driver_id = id_of(depot.admin, "Eve") })
+    expect depot.shown_run(id).departs.clock == "10:10"
+    depot.replan(id, plan => { plan.departs = clock("10:20") })
+    run = depot.shown_run(id)
+    expect (run.departs.clock, run.holdup) == ("10:20", 0)
+  })
+}
+
+test "the limit of twelve hours is on each report, however late the truck already is" {
+  expect Holdup.of(721) is none
+  play(() => {
+    depot = Depot()
+    id = depot.plan_run()
+    for (now, expected) in [("09:40", "21:40"), ("11:00", "23:00")] {
+      wait_until(now)
+      depot.dan.send(Server.cab.report_holdup(id, 0, 720))
+      expect depot.shown_run(id).departs.clock == expected
+    }
   })
 }
 

@@ -8,16 +8,20 @@
 //   Kingsway   25     11:10    06:00–11:15         10       11:20
 import calls { Edit }
 import time { Date }
-import server/scenarios { TestClient }
+import server/scenarios { TestClient, wait }
 import ../share/hours { between, clock }
 import ../share/plan { Plan, PlannedStop }
 import ./account { signed_in }
 import ./jobs { hired }
 import ./people { id_of }
 import ./planning
+import ./run_view { RunView }
 import ./stores { add_store }
+import ./board
 
 pub const monday = Date { year: 2027, month: 3, day: 1 }
+
+pub fn wait_until(time_of_day: Str) { wait(monday.at(clock(time_of_day)) - Clock.now()) }
 
 // Dan is a driver, and Kim receives for Kingsway. The stores are given by their ids.
 pub data Depot {
@@ -59,6 +63,8 @@ pub fn Depot.usual_plan(self) -> Plan {
 
 // Returns the run's id.
 pub fn Depot.plan_run(self) -> Text { @admin.send(Server.planning.create(@usual_plan())) }
+
+pub fn Depot.shown_run(self, id: Str) -> RunView { @admin.send(Server.board.one_run(id)).run }
 
 pub fn Depot.replan(self, id: Str, make_edit: fn(edit Plan)) {
   saved = @admin.send(Server.planning.saved_plan(id))

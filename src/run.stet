@@ -57,14 +57,21 @@ pub data Run {
   // stop at that position, and the next is the one for leaving it.
   check_ins: List<CheckIn> = [],
 
-  // The minutes that the driver says they've lost since their last check-in, or else since the
-  // planned departure.
+  // The minutes that the driver says they've lost since their last check-in. At the depot, it's the
+  // minutes from the planned departure to the time that their report gave.
   holdup: Int = 0,
   is_called_off: Bool = false,
 }
 
 pub fn Stop.leg(self) -> Leg {
   Leg { driving: @driving, opens: @window.opens, unloading: @unloading }
+}
+
+// A report replaces the last, and one of no minutes clears it. At the depot, the minutes count from
+// `now` if the truck is already late out.
+pub fn Run.with_holdup(self, minutes: Int, now: Minute) -> Run {
+  already_late = if minutes == 0 or @has_started() { 0 } else { max(0, now - @schedule.departs) }
+  Run { ..self, holdup: already_late + minutes }
 }
 
 // A truck that's held up at the depot still can't leave until the time that its driver gave.

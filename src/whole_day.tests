@@ -57,7 +57,8 @@ data Model {
   stops: List<ModelStop>,
   now: Int = 9 * 60,
   check_ins: List<Int> = [],
-  holdup: Int = 0,
+  holdup: Int = 0,  // on the road
+  due_out: Int = 9 * 60,
   is_called_off: Bool = false,
 }
 
@@ -74,7 +75,9 @@ fn Model.apply(edit self, action: Action, usual: [PlannedStop]) -> Bool {
     :let_pass(minutes) => @now += minutes
     :check_in => return @check_in(@now)
     :check_in_late(ago) => return @check_in(@now - ago)
-    :hold_up(minutes) => @holdup = minutes
+    :hold_up(minutes) if not @check_ins.is_empty() => @holdup = minutes
+    :hold_up(0) => @due_out = 9 * 60
+    :hold_up(minutes) => @due_out = max(9 * 60, @now) + minutes
     :answer(place, choice) => return @answer(usual[Int(place)].store_id, choice)
     :replan(place, change) => {
       (next, fixed) = (edited(@stops, usual[Int(place)], change), @check_ins.size)
@@ -133,7 +136,7 @@ fn edited(take stops: List<ModelStop>, usual: PlannedStop, change: PlanEdit) -> 
 
 fn Model.forecasts(self) -> List<Forecast> {
   var ahead = List<Forecast>()
-  var clock = @check_ins.last().map(left => left + @holdup) else max(9 * 60 + @holdup, @now)
+  var clock = @check_ins.last().map(left => left + @holdup) else max(@due_out, @now)
   for position, stop in @stops {
     if @is_called_off or @check_ins.size > position + 1 { continue }
     PlannedStop { store_id, driving, unloading, hours } = stop.planned
