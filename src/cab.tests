@@ -202,6 +202,70 @@ test "a driver takes a run from the depot to its last stop" with test_tabs {
   })
 }
 
+test "a driver reports the same hold-up at the depot twice, and then clears it" with test_tabs {
+  play(() => {
+    depot = Depot()
+    _ = depot.plan_run()
+    wait_until("09:40")
+    tab = depot.dan.open_tab("/cab")
+    expect tab.is_visible("The minutes count from when you report them.")
+      and not tab.is_visible("Clear it")
+    tab.type("Held up at the depot?", "30 min from now")
+    tab.click("Report the hold-up")
+    for now in ["09:41", "09:55"] {
+      wait_until(now)
+      expect tab.texts(css(".when")) == ["10:10", "10:40", "11:20", "12:00"]
+      expect tab.is_visible("Expected out at 10:10") and tab.is_visible("Misses by 45 min")
+      expect not tab.screen().contains("overdue")
+    }
+
+    tab.type("Held up at the depot?", "30 min from now")
+    tab.click("Report the hold-up")
+    expect tab.is_visible("Expected out at 10:25") and tab.is_visible("Misses by 60 min")
+
+    tab.click("Clear it")
+    expect tab.is_visible("Expected out at 09:55") and tab.is_visible("Misses by 30 min")
+    expect tab.is_visible("Check-in 55 min overdue") and not tab.is_visible("Clear it")
+  })
+}
+
+test "a driver who isn't yet due out is told that a hold-up counts from the plan" with test_tabs {
+  play(() => {
+    depot = Depot()
+    depot.replan(depot.plan_run(), plan => { plan.departs = clock("10:00") })
+    tab = depot.dan.open_tab("/cab")
+    expect tab.is_visible("The minutes count from your planned departure.")
+    tab.type("Held up at the depot?", "30 min after 10:00")
+    tab.click("Report the hold-up")
+    expect tab.is_visible("Expected out at 10:30")
+
+    // Pressing again with nothing chosen leaves the report alone.
+    tab.click("Report the hold-up")
+    expect tab.is_visible("Expected out at 10:30")
+
+    wait_until("10:05")
+    tab.type("Held up at the depot?", "10 min from now")
+    tab.click("Report the hold-up")
+    expect tab.is_visible("Expected out at 10:15")
+  })
+}
+
+test "a hold-up that the network repeats in the next minute isn't counted from then"
+    with test_tabs {
+  play(() => {
+    depot = Depot()
+    id = depot.plan_run()
+    wait_until("09:40")
+    tab = depot.dan.open_tab("/cab")
+    tab.type("Held up at the depot?", "30 min from now")
+    wait(50s)
+    tab.set_network(:repeat(20s), only: "report_holdup")
+    tab.click("Report the hold-up")
+    wait(45s)
+    expect depot.shown_run(id).departs.clock == "10:10"
+  })
+}
+
 test "a check-in counts once, whatever the network does" with test_tabs {
   play(() => {
     depot = Depot()

@@ -131,7 +131,8 @@ test "the preview and the driver both see what's left of a hold-up when the depa
     tab.type("Leaves the depot", "09:12")
     expect tab.texts(css(".arrival strong")) == ["10:00", "10:40", "11:20"]
     tab.click("Save the plan")
-    expect depot.dan.open_tab("/cab").value("Held up at the depot?") == "18"
+    expect depot.shown_run(id).holdup == 18
+    expect depot.dan.open_tab("/cab").is_visible("Expected out at 09:30")
   })
 }
 

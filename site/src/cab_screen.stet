@@ -4,7 +4,7 @@ import icons { Icon }
 import locale
 import widgets/dialog { Dialog }
 import ../../src/cab { CabRun, MinutesAgo }
-import ../../src/run_view { RunView, StopView }
+import ../../src/run_view { RunView, StopView, Time }
 import ./layout { FormButtons, Shell }
 import ./run_parts { PhoneLink, Rescue, Route, RunBadges }
 import ./wording { minutes_text }
@@ -21,10 +21,10 @@ view CabScreen() at "/cab" in Shell {
       <p>"A run will appear here as soon as a dispatcher gives you one."</p>
     </div>
   }
-  for mine in @shown.runs key mine.run.id { <RunCard mine={mine}/> }
+  for mine in @shown.runs key mine.run.id { <RunCard mine={mine} now={@shown.now}/> }
 }
 
-view RunCard(mine: CabRun) {
+view RunCard(mine: CabRun, now: Time) {
   live run = mine.run
 
   <article class="card stack" aria-label={@run.truck}>
@@ -40,7 +40,7 @@ view RunCard(mine: CabRun) {
     if not mine.is_too_early and @run.stops.first_where(it => wording.is_ahead(it)) is some(stop) {
       <div class="spotlight">
         <CurrentStop stop={stop}/>
-        <Controls key={@run.check_ins} mine={mine} stop={stop}/>
+        <Controls key={@run.check_ins} mine={mine} stop={stop} now={now}/>
       </div>
     }
     <Rescue run={@run}/>
@@ -62,7 +62,7 @@ view CurrentStop(stop: StopView) {
   </div>
 }
 
-view Controls(mine: CabRun, stop: StopView) {
+view Controls(mine: CabRun, stop: StopView, now: Time) {
   live place: Text = if mine.run.check_ins == 0 { "the depot" } else { stop.name }
   live decision = calls.deciding_on(mine.departure)
   var is_checking_in = false
@@ -71,7 +71,11 @@ view Controls(mine: CabRun, stop: StopView) {
     <button class="primary large" on.click={@is_checking_in = true}>
       <Icon name={icons.truck}/>"I'm leaving {@place}"
     </button>
-    <HoldupField run={mine.run}/>
+    if mine.run.check_ins == 0 {
+      <DepotHoldupForm run={mine.run} now={now}/>
+    } else {
+      <RoadHoldupField run={mine.run}/>
+    }
   </div>
   if @is_checking_in {
     <CheckInDialog
@@ -87,10 +91,46 @@ view Controls(mine: CabRun, stop: StopView) {
 
 const usual_holdups: List<Int> = [5, 10, 15, 20, 25, 30, 40, 50, 60, 75, 90, 120, 180, 240]
 
-view HoldupField(run: RunView) {
+// This has a button, since the same number of minutes can be a new report.
+view DepotHoldupForm(run: RunView, now: Time) {
+  live is_due_out = now.minute >= run.planned_departure.minute
+  live counted_from: Text = if @is_due_out { "from now" } else { "after {run.planned_departure.clock}" }
+
+  <form
+    on.submit={
+      await Server.cab.report_holdup(run.id, run.check_ins, form)
+      form.reset()
+    }
+  >
+    <p role="status"><strong>"Expected out at {run.departs.clock}"</strong></p>
+    <label>
+      "Held up at the depot?"
+      <select name="minutes" required>
+        <option value="">"Choose how long"</option>
+        for choice in usual_holdups {
+          <option value="{choice}">"{minutes_text(choice)} {@counted_from}"</option>
+        }
+      </select>
+    </label>
+    <small class="muted counted-from">
+      "The minutes count from {if @is_due_out { "when you report them" } else { "your planned departure" }}."
+      if run.holdup > 0 { " A new report replaces your last." }
+    </small>
+    <div class="row">
+      <button>"Report the hold-up"</button>
+      if run.holdup > 0 {
+        <button type="button" on.click={await Server.cab.report_holdup(run.id, run.check_ins, 0)}>
+          "Clear it"
+        </button>
+      }
+    </div>
+  </form>
+}
+
+view RoadHoldupField(run: RunView) {
   live minutes: Int = Server.cab.report_holdup.pending_for(run.id)?.minutes else run.holdup
 
-  // Moving the departure can leave any number of minutes.
+  // The server accepts any number of minutes, and not just these.
   live choices = if run.holdup == 0 or usual_holdups.has(run.holdup) {
     copy usual_holdups
   } else {
@@ -98,7 +138,7 @@ view HoldupField(run: RunView) {
   }
 
   <label>
-    if run.check_ins == 0 { "Held up at the depot?" } else { "Held up on the road?" }
+    "Held up on the road?"
     <select value={@minutes} on.change={Server.cab.report_holdup(run.id, run.check_ins, value)}>
       <option value="0">"No"</option>
       for choice in @choices {
