@@ -15,6 +15,11 @@ button.link svg { margin-inline-start: 0.4rem }
 .titled h2 { margin: 0 }
 .titled small { color: var(--muted-foreground) }
 
+/* A tone for what's in doubt while a run is quiet. Red is for a miss, and amber for an offer. */
+:root { --quiet: light-dark(#a21caf, #f0abfc) }
+.quiet { color: var(--quiet) }
+.badge.quiet { background: var(--quiet); color: var(--card) }
+
 /* The one time that a driver or a receiver needs, beside what they can do about it. */
 .spotlight { display: grid; grid-template-columns: repeat(auto-fit, minmax(min(18rem, 100%), 1fr)); align-items: center; gap: 1rem 2rem; padding: 1rem; border-radius: var(--radius); background: var(--selected) }
 .spotlight.urgent { background: var(--destructive-soft) }

@@ -99,8 +99,12 @@ test "the screens ask a store to save a run just when its longest offer would" {
     tabs = [depot.kim.open_tab("/dock"), depot.dan.open_tab("/cab"), depot.admin.open_tab("/board")]
     is_asked = tabs.map(tab => tab.screen().contains("could save this run"))
     _ = depot.kim.post_call(offer(kims_terms(depot, id, is_binding: has_set_out), "23:15"))
-    is_saved = depot.admin.send(Server.board.one_run(id)).run.verdict is :saved
-    expect is_asked == List.filled(3, is_saved)
+    verdict = depot.shown_run(id).verdict
+    expect is_asked == List.filled(3, verdict is not :at_risk)
+
+    // A run that's still at the depot is quiet by now, and so is one that was due in at 11:25.
+    is_quiet = not has_set_out or now != "11:00"
+    expect verdict is :at_risk or verdict == if is_quiet { :no_word } else { :saved }
   })
 }
 

@@ -21,7 +21,8 @@ pub data StopOutlook {
   missed_by: Int,
 }
 
-pub type Verdict = at_risk | saved | on_track | finished | called_off
+// The board lists runs in this order.
+pub type Verdict = at_risk | no_word | saved | on_track | finished | called_off
 
 // `offers` has the time that each stop's store has offered to stay open until, if it has.
 pub fn of_stops(run: Run, offers: [Minute?], now: Minute) -> List<StopOutlook> {
@@ -113,13 +114,17 @@ table prospect(is_missed: Bool, is_after_hours: Bool) -> Status {
   false | false => :in_time
 }
 
-pub fn verdict(run: Run, stops: [StopOutlook]) -> Verdict {
+pub fn verdict(run: Run, stops: [StopOutlook], now: Minute) -> Verdict {
   // A run is never shown as safe while one of its stops will be missed.
   claim if not run.has_ended() {
     (result is :at_risk) == any stop in stops { stop.status is :will_miss }
   }
 
   claim if not run.has_ended() and result is not :at_risk {
+    (result is :no_word) == is_quiet(run, stops, now)
+  }
+
+  claim if not run.has_ended() and result is not :at_risk | :no_word {
     (result is :saved) == any stop in stops { stop.status is :kept_open }
   }
 
@@ -129,6 +134,7 @@ pub fn verdict(run: Run, stops: [StopOutlook]) -> Verdict {
   if run.is_called_off { return :called_off }
   if run.has_ended() { return :finished }
   if stops.any(it => it.status is :will_miss) { return :at_risk }
+  if is_quiet(run, stops, now) { return :no_word }
   if stops.any(it => it.status is :kept_open) { :saved } else { :on_track }
 }
 
@@ -142,6 +148,13 @@ pub fn minutes_overdue(run: Run, stops: [StopOutlook], now: Minute) -> Int {
   }
 
   max(0, now - due)
+}
+
+const max_minutes_overdue = 15
+
+// Nobody knows where a quiet run's truck is, so nobody is reassured about it.
+pub fn is_quiet(run: Run, stops: [StopOutlook], now: Minute) -> Bool {
+  minutes_overdue(run, stops, now) > max_minutes_overdue
 }
 
 // ## What an outlook has to say

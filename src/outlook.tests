@@ -53,11 +53,11 @@ test "an offer saves a run only if it lasts until the truck comes" {
   )
   stops = of_stops(usual_run([35]), [some(200), none, offer], 35)
   expect stops.map(it => it.missed_by) == [0, 0, missed_by]
-  expect verdict(usual_run([35]), stops) == expected
+  expect verdict(usual_run([35]), stops, 35) == expected
 }
 
 test "an offer that isn't needed doesn't count as saving the run" {
-  expect verdict(usual_run([25]), of_stops(usual_run([25]), [none, none, some(150)], 25))
+  expect verdict(usual_run([25]), of_stops(usual_run([25]), [none, none, some(150)], 25), 25)
     is :on_track
 }
 
@@ -108,6 +108,6 @@ test "a run is saved if each store offers what's asked, and no offer moves an ar
   (run, now) = (drawn_run(drawn, delay), Int(delay) + later)
   asked = of_stops(run, drawn.map(_ => none), now)
   granted = of_stops(run, asked.map(it => some(it.closes + it.missed_by)), now)
-  expect verdict(run, granted) is not :at_risk
+  expect verdict(run, granted, now) is not :at_risk
   expect granted.map(it => it.expected) == asked.map(it => it.expected)
 }

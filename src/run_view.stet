@@ -68,7 +68,7 @@ pub data RunView {
 
 pub fn show_run(db: State, depot: Zone, id: Str, run: Run, now: Minute) -> RunView {
   claim if succeeds and outlook.of_stops(run, db.offers_for(id, run), now) returns foreseen {
-    result.verdict == outlook.verdict(run, foreseen)
+    result.verdict == outlook.verdict(run, foreseen, now)
       and result.stops.size == foreseen.size
       and every i, shown in result.stops { shown.shows(foreseen[i]) }
   }
@@ -85,7 +85,7 @@ pub fn show_run(db: State, depot: Zone, id: Str, run: Run, now: Minute) -> RunVi
     check_ins: run.check_ins.size,
     holdup: run.holdup,
     overdue: outlook.minutes_overdue(run, stops, now),
-    verdict: outlook.verdict(run, stops),
+    verdict: outlook.verdict(run, stops, now),
     stops: stops.map(it => show_stop(db, depot, id, it, run.has_left_for(it.stop.store_id), now)),
   }
 }

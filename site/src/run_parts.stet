@@ -70,11 +70,17 @@ pub view Rescue(run: RunView) {
         </ul>
       </div>
     </div>
-  } else if run.verdict is :saved {
+  } else if not @kept_open.is_empty() {
     <div class="rescue">
       <Icon name={icons.door_open}/>
       <div>
-        <p class="headline">"Saved by {names(@kept_open)} staying open"</p>
+        <p class="headline">
+          if run.verdict is :saved {
+            "Saved by {names(@kept_open)} staying open"
+          } else {
+            "{names(@kept_open)} offered to stay open, but there's no word from the driver"
+          }
+        </p>
         <ul>
           for stop in @kept_open {
             <li>

@@ -14,6 +14,7 @@ pub fn delay_text(minutes: Int) -> Text {
 
 pub table verdict_label(verdict: Verdict) -> Str {
   :at_risk    => "At risk"
+  :no_word    => "No word"
   :saved      => "Saved"
   :on_track   => "On track"
   :finished   => "Finished"
@@ -22,6 +23,7 @@ pub table verdict_label(verdict: Verdict) -> Str {
 
 pub table verdict_tone(verdict: Verdict) -> Literal {
   :at_risk                 => "danger"
+  :no_word                 => "quiet"
   :saved                   => "warning"
   :on_track                => "success"
   :finished or :called_off => "muted"

@@ -1,0 +1,126 @@
+// What everyone is shown while a run's check-in is more than 15 minutes overdue.
+import test_tabs { css }
+import server/scenarios { becomes_true }
+import ../share/hours { clock }
+import ../share/plan { Plan }
+import ./board { todays_runs }
+import ./cab { expected_times, leaving }
+import ./depot { Depot, wait_until }
+import ./jobs { hired }
+import ./main { play }
+import ./offers { kims_terms, offer }
+import ./people { id_of }
+import ./planning
+
+with scenarios, test_tabs
+
+// Returns the id of the usual run, whose driver has left the depot on time, and then each stop at
+// these times.
+fn started_run(depot: Depot, times: [Str]) -> Text {
+  id = depot.plan_run()
+  depot.dan.send(leaving(depot, id, 0))
+  for stop, time in times {
+    wait_until(time)
+    depot.dan.send(leaving(depot, id, stop + 1))
+  }
+
+  id
+}
+
+test "a run goes quiet on the way to its last stop, until its driver reports a hold-up" {
+  play(() => {
+    depot = Depot()
+    id = started_run(depot, ["09:50", "10:45"])
+    wait_until("11:35")
+    board = depot.admin.open_tab("/board")
+    expect board.texts(css(".badge")) == ["Check-in 15 min overdue", "On track"]
+
+    for now in ["11:36", "12:15"] {
+      wait_until(now)
+      expect becomes_true(5s, () => board.texts(css(".verdict.quiet")) == ["No word"])
+      expect board.texts(css(".when"))[3] == "11:10"
+    }
+
+    depot.dan.send(Server.cab.report_holdup(id, 3, 60))
+    expect becomes_true(5s, () => board.texts(css(".badge")) == ["At risk"])
+    expect (board.texts(css(".when"))[3], board.texts(css(".outcome"))[2])
+      == ("12:10", "Misses by 55 min")
+  })
+}
+
+test "an offer doesn't save a quiet run until its driver checks in" {
+  play(() => {
+    depot = Depot()
+    id = started_run(depot, [])
+    wait_until("10:06")
+    board = depot.admin.open_tab("/board")
+    expect board.texts(css(".verdict, .when"))
+      == ["No word", "Left 09:00", "09:30", "10:26", "11:10"]
+
+    wait_until("10:16")
+    expect becomes_true(5s, () => board.is_visible("At risk"))
+    expect board.is_visible("Misses by 1 min")
+
+    depot.kim.send(offer(kims_terms(depot, id), "12:00"))
+    expect becomes_true(5s, () => board.is_visible("Kept open until 12:00"))
+    expect board.texts(css(".verdict, .headline, .rescue li")) == [
+      "No word",
+      "Kingsway offered to stay open, but there's no word from the driver",
+      "Kingsway: Kim has offered until 12:00, and can still withdraw.",
+    ]
+    expect board.texts(css(".stats dd")) == ["1", "0", "1", "0 of 3"]
+
+    depot.dan.send(leaving(depot, id, 1))
+    expect becomes_true(5s, () => board.is_visible("Saved"))
+  })
+}
+
+test "a run goes quiet at the depot, until its driver reports a hold-up" {
+  play(() => {
+    depot = Depot()
+    id = depot.plan_run()
+    wait_until("09:15")
+    expect depot.shown_run(id).verdict is :on_track
+    wait_until("09:16")
+    expect depot.shown_run(id).verdict is :no_word
+
+    depot.dan.send(Server.cab.report_holdup(id, 0, 5))
+    run = depot.shown_run(id)
+    expect run.verdict is :on_track and expected_times(run) == ["09:21", "09:51", "10:31", "11:11"]
+  })
+}
+
+test "a change of plan ends the quiet if it leaves the run no more than 15 minutes overdue" {
+  play(() => {
+    depot = Depot()
+    id = depot.plan_run()
+    wait_until("09:20")
+    depot.replan(id, plan => { plan.departs = clock("09:04") })
+    expect depot.shown_run(id).verdict is :no_word
+    depot.replan(id, plan => { plan.departs = clock("09:05") })
+    expect depot.shown_run(id).verdict is :on_track
+  })
+}
+
+// Returns the id of a run to the first of the usual stops, which has a driver of its own.
+fn plan_truck(depot: Depot, truck: Str, departs: Str, stops: Int = 3) -> Text {
+  _ = hired(depot.admin, "Driver{truck}", :driver)
+  driver_id = id_of(depot.admin, "Driver{truck}")
+  var plan = Plan { ..depot.usual_plan(), truck, driver_id, departs: clock(departs) }
+  plan.stops.truncate(stops)
+  depot.admin.send(Server.planning.create(plan))
+}
+
+test "the board has a run with no word after those at risk, and before those that are saved" {
+  play(() => {
+    depot = Depot()
+    _ = plan_truck(depot, "A", "09:30", stops: 2)
+    depot.kim.send(offer(kims_terms(depot, plan_truck(depot, "B", "09:40")), "12:00"))
+    _ = plan_truck(depot, "E", "09:02")
+    _ = plan_truck(depot, "C", "09:00")
+    _ = plan_truck(depot, "D", "09:50")
+    wait_until("09:20")
+    expect todays_runs(depot).map(it => (copy it.truck, it.verdict))
+      == [("D", :at_risk), ("C", :no_word), ("E", :no_word), ("B", :saved), ("A", :on_track)]
+  })
+}
