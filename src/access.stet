@@ -111,6 +111,7 @@ pub data OwnStop {
   stops_before: Int,
   other_misses: Int,
   overdue: Int,
+  is_run_quiet: Bool,
 }
 
 // Returns none unless the caller's store is on the run.
@@ -144,6 +145,7 @@ pub fn read_own_stop(db: State, caller: Caller, run_id: Str, now: Minute) -> Own
     stops_before: stops[..place].count(it => it.status.is_ahead),
     other_misses: stops.count(it => it.status is :will_miss and it.stop.store_id != store_id),
     overdue: outlook.minutes_overdue(run, stops, now),
+    is_run_quiet: outlook.is_quiet(run, stops, now),
   }
 }
 

@@ -53,7 +53,7 @@ fn show_delivery(db: State, depot: Zone, run_id: Str, own: OwnStop, now: Minute)
     truck,
     driver: account.name_of(db, own.driver_id),
     day: depot_time.local(depot, foreseen.planned.arrives).date,
-    stop: show_stop(db, depot, run_id, foreseen, own.has_driver_left, now),
+    stop: show_stop(db, depot, run_id, foreseen, own.has_driver_left, own.is_run_quiet, now),
     has_started,
     stops_before,
     other_misses,

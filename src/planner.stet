@@ -56,8 +56,11 @@ export query preview(
   })
 
   minute = minute_of(now)
-  outlook.of_stops(run, offers, minute).map(foreseen => {
-    shown = show_stop(db, depot, run_id, foreseen, run.has_left_for(foreseen.stop.store_id), minute)
+  foreseen_stops = outlook.of_stops(run, offers, minute)
+  is_quiet = outlook.is_quiet(run, foreseen_stops, minute)
+  foreseen_stops.map(foreseen => {
+    has_driver_left = run.has_left_for(foreseen.stop.store_id)
+    shown = show_stop(db, depot, run_id, foreseen, has_driver_left, is_quiet, minute)
     if saved.schedule.has_slot_of(foreseen.stop) {
       shown
     } else {

@@ -1,5 +1,5 @@
 // What everyone is shown while a run's check-in is more than 15 minutes overdue.
-import test_tabs { css }
+import test_tabs { BrowserTab, css }
 import server/scenarios { becomes_true }
 import ../share/hours { clock }
 import ../share/plan { Plan }
@@ -38,7 +38,8 @@ test "a run goes quiet on the way to its last stop, until its driver reports a h
     for now in ["11:36", "12:15"] {
       wait_until(now)
       expect becomes_true(5s, () => board.texts(css(".verdict.quiet")) == ["No word"])
-      expect board.texts(css(".when"))[3] == "11:10"
+      expect board.texts(css(".route li:last-child :is(.when, .outcome)"))
+        == ["11:10", "Not confirmed"]
     }
 
     depot.dan.send(Server.cab.report_holdup(id, 3, 60))
@@ -56,10 +57,11 @@ test "an offer doesn't save a quiet run until its driver checks in" {
     board = depot.admin.open_tab("/board")
     expect board.texts(css(".verdict, .when"))
       == ["No word", "Left 09:00", "09:30", "10:26", "11:10"]
+    expect board.texts(css(".outcome")) == ["Not confirmed", "Waits 4 min", "5 min to spare"]
 
     wait_until("10:16")
     expect becomes_true(5s, () => board.is_visible("At risk"))
-    expect board.is_visible("Misses by 1 min")
+    expect board.texts(css(".outcome")) == ["Not confirmed", "84 min to spare", "Misses by 1 min"]
 
     depot.kim.send(offer(kims_terms(depot, id), "12:00"))
     expect becomes_true(5s, () => board.is_visible("Kept open until 12:00"))
@@ -82,11 +84,70 @@ test "a run goes quiet at the depot, until its driver reports a hold-up" {
     wait_until("09:15")
     expect depot.shown_run(id).verdict is :on_track
     wait_until("09:16")
-    expect depot.shown_run(id).verdict is :no_word
+    expect depot.admin.open_tab("/board").texts(css(".verdict, .outcome"))
+      == ["No word", "2 h 14 min to spare", "Waits 4 min", "5 min to spare"]
 
     depot.dan.send(Server.cab.report_holdup(id, 0, 5))
     run = depot.shown_run(id)
     expect run.verdict is :on_track and expected_times(run) == ["09:21", "09:51", "10:31", "11:11"]
+  })
+}
+
+// The board, the run, its plan, the driver's screen and Kim's.
+fn every_screen(depot: Depot, id: Str) -> List<BrowserTab> {
+  [
+    depot.admin.open_tab("/board"),
+    depot.admin.open_tab("/runs/{id}"),
+    depot.admin.open_tab("/runs/{id}/plan"),
+    depot.dan.open_tab("/cab"),
+    depot.kim.open_tab("/dock"),
+  ]
+}
+
+test "the stop that a quiet driver has left for isn't confirmed or called in time on any screen" {
+  (left_quayside, arrives) = each(("10:45", "11:10"), ("10:35", "11:00"))
+  play(() => {
+    depot = Depot()
+    id = started_run(depot, ["09:50", left_quayside])
+    wait_until("12:15")
+    for tab in every_screen(depot, id) {
+      screen = tab.screen()
+      expect screen.contains("Not confirmed") and screen.contains(arrives)
+      expect ["On track", "on schedule", "ahead", "to spare"].filter(it => screen.contains(it))
+        == []
+      expect tab.count(css(".success")) == 0
+    }
+  })
+}
+
+// The first truck doesn't need the offer, and the second does.
+test "every screen still shows the offer for a stop that isn't confirmed" {
+  left_quayside = each("10:45", "10:55")
+  play(() => {
+    depot = Depot()
+    id = started_run(depot, ["09:50", left_quayside])
+    depot.kim.send(offer(kims_terms(depot, id, is_binding: true), "12:30"))
+    wait_until("12:00")
+    for tab in every_screen(depot, id) {
+      screen = tab.screen()
+      expect screen.contains("Not confirmed") and screen.contains("until 12:30")
+      expect not screen.contains("Saved")
+    }
+  })
+}
+
+test "a stop that a quiet driver will miss is still shown as missed, and can still be offered for" {
+  play(() => {
+    depot = Depot()
+    id = started_run(depot, ["09:50", "10:55"])
+    wait_until("12:00")
+    for tab in every_screen(depot, id) {
+      expect tab.screen().contains("Misses by 5 min") and not tab.screen().contains("Not confirmed")
+      tab.close()
+    }
+
+    depot.kim.send(offer(kims_terms(depot, id, is_binding: true), "12:30"))
+    expect depot.shown_run(id).stops.map(it => it.is_unconfirmed) == [false, false, true]
   })
 }
 

@@ -40,6 +40,8 @@ pub data StopView {
   is_past_saving: Bool,
   reply: Reply,
   has_driver_left: Bool,
+  is_run_quiet: Bool,
+  is_unconfirmed: Bool,
 }
 
 pub spec fn StopView.shows(self, foreseen: StopOutlook) -> Bool {
@@ -75,6 +77,7 @@ pub fn show_run(db: State, depot: Zone, id: Str, run: Run, now: Minute) -> RunVi
 
   (schedule, stops) = (run.schedule, outlook.of_stops(run, db.offers_for(id, run), now))
   has_driver = run.has_ended() or db.is_driver(schedule.driver_id)
+  is_quiet = outlook.is_quiet(run, stops, now)
   RunView {
     id,
     truck: schedule.truck,
@@ -86,7 +89,7 @@ pub fn show_run(db: State, depot: Zone, id: Str, run: Run, now: Minute) -> RunVi
     holdup: run.holdup,
     overdue: outlook.minutes_overdue(run, stops, now),
     verdict: outlook.verdict(run, stops, now),
-    stops: stops.map(it => show_stop(db, depot, id, it, run.has_left_for(it.stop.store_id), now)),
+    stops: stops.map(it => show_stop(db, depot, id, it, run.has_left_for(it.stop.store_id), is_quiet, now)),
   }
 }
 
@@ -96,6 +99,7 @@ pub fn show_stop(
   run_id: Str,
   foreseen: StopOutlook,
   has_driver_left: Bool,
+  is_run_quiet: Bool,
   now: Minute,
 ) -> StopView {
   claim if succeeds { result.shows(foreseen) }
@@ -120,6 +124,8 @@ pub fn show_stop(
     is_past_saving: offers.is_past_saving(foreseen, now),
     reply: reply_of(db, depot, run_id, stop.store_id),
     has_driver_left,
+    is_run_quiet,
+    is_unconfirmed: is_run_quiet and has_driver_left and status is :in_time | :kept_open,
   }
 }
 

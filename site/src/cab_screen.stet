@@ -6,7 +6,7 @@ import widgets/dialog { Dialog }
 import ../../src/cab { CabRun, MinutesAgo }
 import ../../src/run_view { RunView, StopView, Time }
 import ./layout { FormButtons, Shell }
-import ./run_parts { PhoneLink, Rescue, Route, RunBadges }
+import ./run_parts { PhoneLink, Rescue, Route, RunBadges, UnconfirmedOffer }
 import ./wording { minutes_text }
 
 view CabScreen() at "/cab" in Shell {
@@ -56,8 +56,9 @@ view CurrentStop(stop: StopView) {
     <p class="figure">"{stop.name}, {stop.arrives.clock}"</p>
     <p>
       "Open {stop.hours.text()} · "
-      <strong class={wording.status_tone(stop.status)}>{wording.status_text(stop)}</strong>
+      <strong class={wording.stop_tone(stop)}>{wording.status_text(stop)}</strong>
     </p>
+    <UnconfirmedOffer stop={stop}/>
     <p class="muted">"{stop.directions} " <PhoneLink phone={stop.phone}/></p>
   </div>
 }

@@ -61,7 +61,7 @@ view DeliveryCard(delivery: Delivery) {
         if delivery.overdue > 0 {
           <span class="badge">"Check-in {minutes_text(delivery.overdue)} overdue"</span>
         }
-        <span class="badge {wording.status_tone(@stop.status)}">{wording.status_text(@stop)}</span>
+        <span class="badge {wording.stop_tone(@stop)}">{wording.status_text(@stop)}</span>
       </div>
     </div>
     <div class="spotlight" class.urgent={@stop.status is :will_miss}>
@@ -69,7 +69,9 @@ view DeliveryCard(delivery: Delivery) {
         <small>"Expected at"</small>
         <p class="figure">{@stop.arrives.clock}</p>
         <p>
-          "Planned for {@stop.planned.clock}, and {wording.delay_text(@stop.arrives.minute - @stop.planned.minute)}."
+          "Planned for {@stop.planned.clock}"
+          if wording.delay_text(@stop, @stop.is_run_quiet) is some(delay) { ", and {delay}" }
+          "."
         </p>
         <p>"You're open {@stop.hours.text()}. Unloading should end at {@stop.leaves.clock}."</p>
       </div>
@@ -93,7 +95,7 @@ view PastDelivery(delivery: Delivery) {
         if delivery.stop.status is not :called_off { " · {wording.time_text(delivery.stop)}" }
       </small>
     </div>
-    <span class="badge {wording.status_tone(delivery.stop.status)}">
+    <span class="badge {wording.stop_tone(delivery.stop)}">
       {wording.status_text(delivery.stop)}
     </span>
   </li>

@@ -10,6 +10,7 @@ import ../../src/planner { Sketch }
 import ../../src/run_view { StopView }
 import ../../src/stores { ListedStore }
 import ./layout { Field }
+import ./run_parts { UnconfirmedOffer }
 import ./wording
 
 fn sketch_of(plan: Draft<Plan>) -> Sketch? {
@@ -138,7 +139,8 @@ view Arrival(foreseen: StopView?) {
   <div class="arrival">
     if foreseen is some(stop) {
       <strong>{wording.time_text(stop)}</strong>
-      <small class={wording.status_tone(stop.status)}>{wording.status_text(stop)}</small>
+      <small class={wording.stop_tone(stop)}>{wording.status_text(stop)}</small>
+      <UnconfirmedOffer stop={stop}/>
     }
   </div>
 }

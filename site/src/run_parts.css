@@ -30,6 +30,7 @@
   .route li:last-child { padding: 0 }
   .route .station { grid-row: span 2 }
   .route strong { margin: 0 }
+  .route .offer { grid-column: 2 }
   .route .when { grid-row: span 2; font-size: 1.05rem }
   .route li:not(:last-child)::before {
     inset-block: calc(var(--station) + 2px) 2px; inset-inline: calc(var(--station) / 2 - 1px) auto;

@@ -36,7 +36,7 @@ pub view Route(run: RunView) {
 
 view Station(stop: StopView) {
   <li
-    class={wording.status_tone(stop.status)}
+    class={wording.stop_tone(stop)}
     class.passed={stop.status is :delivered | :not_delivered}
   >
     <span class="station" class.current={stop.has_driver_left and wording.is_ahead(stop)}>
@@ -52,7 +52,15 @@ view Station(stop: StopView) {
     <strong>{stop.name}</strong>
     <span class="when">{wording.time_text(stop)}</span>
     <span class="outcome">{wording.status_text(stop)}</span>
+    <UnconfirmedOffer stop={stop}/>
   </li>
+}
+
+// "Not confirmed" takes the place of the words that would have counted a store's offer.
+pub view UnconfirmedOffer(stop: StopView) {
+  if stop.is_unconfirmed and wording.offered_until(stop) is some(until) {
+    <small class="offer warning">"Offered until {until.clock}"</small>
+  }
 }
 
 // Says which stores could save a run by staying open, or which have.

@@ -60,7 +60,7 @@ view StopRow(stop: StopView, sets_out: Time, scale: Scale) {
   <div class="stop" class.behind={not wording.is_ahead(stop)}>
     <div class="name">
       <strong>{stop.name}</strong>
-      <small class={wording.status_tone(stop.status)}>{wording.status_text(stop)}</small>
+      <small class={wording.stop_tone(stop)}>{wording.status_text(stop)}</small>
     </div>
     <div class="track">
       <Bar part={:open} from={stop.opens} to={stop.closes} scale={scale}/>

@@ -7,7 +7,10 @@ pub fn minutes_text(minutes: Int) -> Text {
   if minutes % 60 == 0 { "{minutes / 60} h" } else { "{minutes / 60} h {minutes % 60} min" }
 }
 
-pub fn delay_text(minutes: Int) -> Text {
+// How a stop's arrival compares with the plan. One that's in doubt isn't called on schedule or ahead.
+pub fn delay_text(stop: StopView, is_in_doubt: Bool) -> Text? {
+  minutes = stop.arrives.minute - stop.planned.minute
+  if is_in_doubt and minutes <= 0 { return none }
   if minutes == 0 { return "on schedule" }
   "{minutes_text(minutes.abs())} {if minutes > 0 { "behind" } else { "ahead" }}"
 }
@@ -29,7 +32,11 @@ pub table verdict_tone(verdict: Verdict) -> Literal {
   :finished or :called_off => "muted"
 }
 
-pub table status_tone(status: Status) -> Literal {
+pub fn stop_tone(stop: StopView) -> Literal {
+  if stop.is_unconfirmed { "quiet" } else { status_tone(stop.status) }
+}
+
+table status_tone(status: Status) -> Literal {
   :will_miss or :not_delivered => "danger"
   :kept_open                   => "warning"
   :in_time                     => "success"
@@ -43,6 +50,7 @@ pub fn offered_until(stop: StopView) -> Time? {
 }
 
 pub fn status_text(stop: StopView) -> Text {
+  if stop.is_unconfirmed { return "Not confirmed" }
   closes = offered_until(stop) else stop.closes
   match stop.status {
     :in_time if stop.hours.is_all_day() => "Always open"
@@ -85,5 +93,6 @@ pub fn progress_text(run: RunView) -> Text {
     "Left for {next.name}"
   }
 
-  "{place}, {delay_text(next.arrives.minute - next.planned.minute)}"
+  delay = delay_text(next, next.is_run_quiet) else return place
+  "{place}, {delay}"
 }
