@@ -18,6 +18,7 @@ button.link svg { margin-inline-start: 0.4rem }
 /* A tone for what's in doubt while a run is quiet. Red is for a miss, and amber for an offer. */
 :root { --quiet: light-dark(#a21caf, #f0abfc) }
 .quiet { color: var(--quiet) }
+p.quiet { margin: 0 }
 .badge.quiet { background: var(--quiet); color: var(--card) }
 
 /* The one time that a driver or a receiver needs, beside what they can do about it. */

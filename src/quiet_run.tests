@@ -1,7 +1,8 @@
 // What everyone is shown while a run's check-in is more than 15 minutes overdue.
+import calls { Edit }
 import test_tabs { BrowserTab, css }
 import server/scenarios { becomes_true }
-import ../share/hours { clock }
+import ../share/hours { between, clock }
 import ../share/plan { Plan }
 import ./board { todays_runs }
 import ./cab { expected_times, leaving }
@@ -11,6 +12,7 @@ import ./main { play }
 import ./offers { kims_terms, offer }
 import ./people { id_of }
 import ./planning
+import ./dock
 
 with scenarios, test_tabs
 
@@ -183,5 +185,70 @@ test "the board has a run with no word after those at risk, and before those tha
     wait_until("09:20")
     expect todays_runs(depot).map(it => (copy it.truck, it.verdict))
       == [("D", :at_risk), ("C", :no_word), ("E", :no_word), ("B", :saved), ("A", :on_track)]
+  })
+}
+
+// ## Receivers
+
+const no_word = "There's no word from the driver."
+
+test "a receiver further down a quiet run isn't told that it's in time, or saved by their offer" {
+  play(() => {
+    depot = Depot()
+    id = started_run(depot, [])
+    wait_until("10:06")
+    tab = depot.kim.open_tab("/dock")
+    expect tab.texts(css(".badge, p.quiet, .expected p, .answer p")) == [
+      "Check-in 16 min overdue",
+      "No word",
+      no_word,
+      "11:10",
+      "Planned for 11:10.",
+      "You're open 06:00–11:15. Unloading should end at 11:20.",
+      "The truck may come later than expected.",
+    ]
+
+    wait_until("10:16")
+    expect becomes_true(5s, () => tab.is_visible("Misses by 1 min")) and tab.is_visible(no_word)
+    tab.click("Offer to stay open")
+    tab.type("Stay open until", "12:00")
+    tab.click("Make the offer")
+    expect tab.is_visible("Kept open until 12:00") and tab.is_visible(no_word)
+    expect tab.texts(css(".answer strong")) == ["The truck may come later than expected."]
+    expect not tab.received_text().contains("Mill Lane")
+      and not tab.received_text().contains("Quayside")
+
+    depot.dan.send(leaving(depot, id, 1))
+    expect becomes_true(5s, () => tab.is_visible("Your offer saves this run."))
+    expect not tab.is_visible(no_word)
+  })
+}
+
+test "each receiver who's waiting is told that there's no word, but not one whom the truck has left" {
+  play(() => {
+    depot = Depot()
+    mia = hired(depot.admin, "Mia", :receiver, depot.mill)
+    quinn = hired(depot.admin, "Quinn", :receiver, depot.quay)
+    _ = started_run(depot, ["09:50"])
+    wait_until("11:01")
+    expect depot.kim.open_tab("/dock").is_visible(no_word)
+    expect quinn.open_tab("/dock").texts(css(".badge.quiet, p.quiet, .answer p")) == [
+      "Not confirmed",
+      no_word,
+      "The truck may come later than expected, and the run needs more time from 1 other store.",
+    ]
+    expect not mia.open_tab("/dock").is_visible(no_word)
+  })
+}
+
+test "a receiver whose dock is always open is told too, while the truck is still at the depot" {
+  play(() => {
+    (depot, all_day) = (Depot(), between("00:00", "00:00"))
+    _ = depot.kim.send(
+      Server.dock.set_hours(depot.kingsway, Edit.of(between("06:00", "11:15"), all_day))
+    )
+    depot.replan(depot.plan_run(), plan => { plan.stops[2].hours = all_day })
+    wait_until("09:16")
+    expect depot.kim.open_tab("/dock").texts(css(".badge.quiet, p.quiet")) == ["No word", no_word]
   })
 }

@@ -113,7 +113,7 @@ view DepotHoldupForm(run: RunView, now: Time) {
         }
       </select>
     </label>
-    <small class="muted counted-from">
+    <small class="muted">
       "The minutes count from {if @is_due_out { "when you report them" } else { "your planned departure" }}."
       if run.holdup > 0 { " A new report replaces your last." }
     </small>

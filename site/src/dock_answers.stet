@@ -69,6 +69,9 @@ fn run_outlook(delivery: Delivery) -> Text {
   match (delivery.stop.status, delivery.other_misses) {
     (:will_miss, 0) => "You could save this run by staying open {longer} longer."
     (:will_miss, _) => "This run needs {longer} more from you, and more time from {others}."
+    (_, 0) if delivery.stop.is_run_quiet => "The truck may come later than expected."
+    (_, _) if delivery.stop.is_run_quiet =>
+      "The truck may come later than expected, and the run needs more time from {others}."
     (:kept_open, 0) => "Your offer saves this run."
     (:kept_open, _) => "Your offer saves your delivery. The run still needs {others}."
     (_, 0) => "Every stop that's left on this run is in time."

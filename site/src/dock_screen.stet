@@ -61,9 +61,18 @@ view DeliveryCard(delivery: Delivery) {
         if delivery.overdue > 0 {
           <span class="badge">"Check-in {minutes_text(delivery.overdue)} overdue"</span>
         }
-        <span class="badge {wording.stop_tone(@stop)}">{wording.status_text(@stop)}</span>
+
+        // This is the only verdict that a receiver sees, so it mustn't say that a quiet run is in time.
+        if @stop.is_run_quiet and not @stop.is_unconfirmed and @stop.status is :in_time {
+          <span class="badge quiet">"No word"</span>
+        } else {
+          <span class="badge {wording.stop_tone(@stop)}">{wording.status_text(@stop)}</span>
+        }
       </div>
     </div>
+    if @stop.is_run_quiet {
+      <p class="quiet" role="status"><strong>"There's no word from the driver."</strong></p>
+    }
     <div class="spotlight" class.urgent={@stop.status is :will_miss}>
       <div class="titled expected">
         <small>"Expected at"</small>
