@@ -1,7 +1,7 @@
 // What everyone is shown while a run's check-in is more than 15 minutes overdue.
 import calls { Edit }
 import test_tabs { BrowserTab, css }
-import server/scenarios { becomes_true }
+import server/scenarios { becomes_true, wait }
 import ../share/hours { between, clock }
 import ../share/plan { Plan }
 import ./board { todays_runs }
@@ -119,6 +119,19 @@ test "the stop that a quiet driver has left for isn't confirmed or called in tim
         == []
       expect tab.count(css(".success")) == 0
     }
+  })
+}
+
+test "every screen that's left open notices when a run goes quiet" {
+  play(() => {
+    depot = Depot()
+    id = started_run(depot, ["09:50", "10:45"])
+    wait_until("11:35")
+    wait(30s)
+    tabs = every_screen(depot, id)
+    expect tabs.all(tab => tab.screen().contains("5 min to spare"))
+    wait(35s)
+    expect tabs.map(tab => tab.screen().contains("Not confirmed")) == List.filled(5, true)
   })
 }
 

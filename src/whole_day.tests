@@ -11,6 +11,7 @@ import ./dock
 import ./jobs { hired }
 import ./main { play }
 import ./offers { Terms, at }
+import ./outlook { Verdict }
 import ./planning
 import ./run_view { StopView }
 
@@ -48,6 +49,15 @@ test "it agrees on a late run whose offers lapse, bind and save it" with scenari
   ]))
 }
 
+test "it agrees on a run that goes quiet at the depot, and again on the road" with scenarios {
+  play(() => compare([
+    :let_pass(14), :let_pass(0), :hold_up(5), :let_pass(18), :let_pass(0),
+    :answer(:kingsway, :offer(40)), :hold_up(5), :hold_up(5), :hold_up(0), :check_in, :let_pass(40),
+    :let_pass(23), :let_pass(0), :hold_up(1), :hold_up(10), :let_pass(20),
+    :answer(:kingsway, :withdraw), :call_off,
+  ]))
+}
+
 // ## The model
 // Its times are in minutes since midnight.
 
@@ -63,7 +73,7 @@ data Model {
 }
 
 // A stop that's still ahead.
-data Forecast { store_id: Text, arrives: Int, missed_by: Int, offer: Int? }
+data Forecast { store_id: Text, arrives: Int, missed_by: Int, offer: Int?, is_unconfirmed: Bool }
 
 fn in_minutes(clock: TimeOfDay) -> Int { clock.hour * 60 + clock.minute }
 
@@ -134,6 +144,29 @@ fn edited(take stops: List<ModelStop>, usual: PlannedStop, change: PlanEdit) -> 
   stops
 }
 
+fn Model.is_quiet(self) -> Bool {
+  if @is_called_off or @check_ins.size > @stops.size { return false }
+  left = @check_ins.last() else return @now > @due_out + 15
+  PlannedStop { driving, unloading, hours, .. } = @stops[@check_ins.size - 1].planned
+  @now > max(left + @holdup + driving, in_minutes(hours.opens)) + unloading + 15
+}
+
+fn Model.verdict(self) -> Verdict {
+  ahead = @forecasts()
+  if ahead.is_empty() {
+    return if @is_called_off { :called_off } else { :finished }
+  }
+
+  if ahead.any(it => it.missed_by > 0) { return :at_risk }
+  if @is_quiet() { return :no_word }
+  needs_offer = ahead.any(forecast => @stops.any(stop => {
+    stop.planned.store_id == forecast.store_id
+      and forecast.arrives > in_minutes(stop.planned.hours.closes)
+  }))
+
+  if needs_offer { :saved } else { :on_track }
+}
+
 fn Model.forecasts(self) -> List<Forecast> {
   var ahead = List<Forecast>()
   var clock = @check_ins.last().map(left => left + @holdup) else max(@due_out, @now)
@@ -142,7 +175,8 @@ fn Model.forecasts(self) -> List<Forecast> {
     PlannedStop { store_id, driving, unloading, hours } = stop.planned
     clock += driving
     missed_by = max(0, clock - (stop.offer else in_minutes(hours.closes)))
-    ahead.push(Forecast { store_id, arrives: clock, missed_by, offer: stop.offer })
+    is_unconfirmed = @is_quiet() and @check_ins.size == position + 1 and missed_by == 0
+    ahead.push(Forecast { store_id, arrives: clock, missed_by, offer: stop.offer, is_unconfirmed })
     clock = max(max(clock, in_minutes(hours.opens)) + unloading, @now)
   }
 
@@ -170,7 +204,7 @@ fn compare(actions: [Action]) {
     is_allowed = model.apply(action, day.usual.stops)
     wait(monday.start_of_day() + 1m * model.now - Clock.now())
     expect day.is_accepted(action, before) == is_allowed
-    day.expect_screens(model.forecasts())
+    day.expect_screens(model)
   }
 }
 
@@ -227,15 +261,19 @@ fn Day.answer(self, place: Place, choice: Choice) -> Reply {
   })
 }
 
-fn Day.expect_screens(self, expected: [Forecast]) {
-  expect forecasts_in(todays_runs(@depot)[0].stops) == expected
-  expect forecasts_in(@depot.dan.send(Server.cab.my_runs()).runs[0].run.stops) == expected
+fn Day.expect_screens(self, model: Model) {
+  expected = model.forecasts()
+  for run in [todays_runs(@depot)[0], @depot.dan.send(Server.cab.my_runs()).runs[0].run] {
+    expect forecasts_in(run.stops) == expected and run.verdict == model.verdict()
+  }
+
   for receiver in @receivers {
     shown = receiver.send(Server.dock.my_store())
     expect forecasts_in(shown.deliveries.map(it => it.stop))
       == expected.filter(it => it.store_id == shown.store_id)
     other_misses = expected.count(it => it.store_id != shown.store_id and it.missed_by > 0)
     expect shown.deliveries.all(it => it.other_misses == other_misses)
+    expect shown.deliveries.all(it => it.stop.is_run_quiet == model.is_quiet())
   }
 }
 
@@ -246,5 +284,6 @@ fn forecasts_in(stops: [StopView]) -> List<Forecast> {
     arrives: stop.arrives.minute - midnight,
     missed_by: stop.missed_by,
     offer: if stop.reply is :offered(_, until) { until.minute - midnight } else { none },
+    is_unconfirmed: stop.is_unconfirmed,
   })
 }
