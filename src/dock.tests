@@ -1,7 +1,6 @@
 import test_tabs { css }
 import server/scenarios { becomes_true, wait }
 import ../share/hours { between }
-import ./board
 import ./cab { leaving }
 import ./depot { Depot }
 import ./jobs { hired }

@@ -95,7 +95,11 @@ const usual_holdups: List<Int> = [5, 10, 15, 20, 25, 30, 40, 50, 60, 75, 90, 120
 // This has a button, since the same number of minutes can be a new report.
 view DepotHoldupForm(run: RunView, now: Time) {
   live is_due_out = now.minute >= run.planned_departure.minute
-  live counted_from: Text = if @is_due_out { "from now" } else { "after {run.planned_departure.clock}" }
+  live counted_from: Text = if @is_due_out {
+    "from now"
+  } else {
+    "after {run.planned_departure.clock}"
+  }
 
   <form
     on.submit={

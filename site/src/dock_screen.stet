@@ -62,7 +62,8 @@ view DeliveryCard(delivery: Delivery) {
           <span class="badge">"Check-in {minutes_text(delivery.overdue)} overdue"</span>
         }
 
-        // This is the only verdict that a receiver sees, so it mustn't say that a quiet run is in time.
+        // This is the only verdict that a receiver sees, so it mustn't say that a quiet run is in
+        // time.
         if @stop.is_run_quiet and not @stop.is_unconfirmed and @stop.status is :in_time {
           <span class="badge quiet">"No word"</span>
         } else {

@@ -35,10 +35,7 @@ pub view Route(run: RunView) {
 }
 
 view Station(stop: StopView) {
-  <li
-    class={wording.stop_tone(stop)}
-    class.passed={stop.status is :delivered | :not_delivered}
-  >
+  <li class={wording.stop_tone(stop)} class.passed={stop.status is :delivered | :not_delivered}>
     <span class="station" class.current={stop.has_driver_left and wording.is_ahead(stop)}>
       match stop.status {
         :delivered => <Icon name={icons.check}/>

@@ -7,7 +7,8 @@ pub fn minutes_text(minutes: Int) -> Text {
   if minutes % 60 == 0 { "{minutes / 60} h" } else { "{minutes / 60} h {minutes % 60} min" }
 }
 
-// How a stop's arrival compares with the plan. One that's in doubt isn't called on schedule or ahead.
+// How a stop's arrival compares with the plan. One that's in doubt isn't called on schedule or
+// ahead.
 pub fn delay_text(stop: StopView, is_in_doubt: Bool) -> Text? {
   minutes = stop.arrives.minute - stop.planned.minute
   if is_in_doubt and minutes <= 0 { return none }
