@@ -2,8 +2,8 @@
 
 A supermarket delivery board. It carries a truck's delay through its remaining stops, and shows which store could save the run by staying open.
 
-- **Dispatchers** plan runs and watch the board, where those at risk come first. They can reorder a late run's remaining stops, and see the result before they save it.
-- **Drivers** check in from a phone as they leave each stop, and report hold-ups on the way.
+- **Dispatchers** plan runs and watch the board, where those at risk come first, and then those with no word from the driver. They can reorder a late run's remaining stops, and see the result before they save it.
+- **Drivers** check in from a phone as they leave each stop, and report hold-ups at the depot or on the way.
 - **Receivers** see when their truck is expected, and offer to keep the dock open, or say that they can't.
 
 NOTES.md has the rules, and the open questions about the brief.
@@ -12,6 +12,7 @@ NOTES.md has the rules, and the open questions about the brief.
 - A stop has one opening, and a late truck can't use the next. At a store that's open 00:00–23:59, a truck that's planned for 23:50 and comes at 00:20 misses by 21 minutes.
 - An offer becomes final when the check-in is received, and not when the truck drives off. A store can withdraw at 11:00, and the driver then check in as having left at 10:55.
 - Dispatchers are trusted to appoint receivers, and to remove a store that's in no run's latest plan. So a dishonest one could extend a store's hours by appointing a second account of their own, or by dropping the store from its runs, removing it and adding it again. Each offer shows who made it.
+- The server decides when a run is quiet, so a screen that has lost its connection keeps showing what it last heard.
 
 ## Starting it
 You need Stet, and Node 22.15 or later. Some tests also need Chromium.
@@ -45,7 +46,9 @@ The rules judge a stop's hours, and the sums use its *window*, which is those ho
 ### Times
 These are proved of the outlook that every screen uses (src/outlook.stet):
 - The next arrival follows from the latest check-in and any hold-up, or from the planned start if the truck hasn't left. Each later one follows from the departure before it. An early truck waits for the dock to open, and no truck is expected to leave in the past.
-- A stop is flagged exactly when the truck is expected after its window closes, counting its store's offer, and by the least extra time that would do. That's so even if the dock will have opened again by then. An unfinished run is at risk exactly when it has such a stop, and otherwise saved exactly when a stop needs its offer.
+- A stop is flagged exactly when the truck is expected after its window closes, counting its store's offer, and by the least extra time that would do. That's so even if the dock will have opened again by then. An unfinished run is at risk exactly when it has such a stop. Otherwise it's "No word" exactly when it's quiet, and failing that, saved exactly when a stop needs its offer.
+- A run is quiet exactly when its check-in is more than 15 minutes overdue, so the view of such a run is never on track or saved. In that view and a receiver's, a stop is marked as not confirmed exactly when the run is quiet, the truck is on its way there, and it won't be missed. The words that the screens draw from these are only tested.
+- A hold-up that's reported at the depot is saved as ending that many minutes after the planned departure or the report, whichever is later (src/cab.stet). While it stands, the truck isn't expected out before then. Moving the departure to that time or later clears it.
 - No offer changes an arrival. A store that stays open for the minutes asked isn't missed, whatever the others answer. Whether it may offer that long is only tested.
 - The view of a run, and a receiver's view of their stop, have that outlook's times and misses, worked out from the saved offers.
 
@@ -61,8 +64,8 @@ That a change which promotes someone leaves them with no job is checked as each 
 - That allowed calls succeed and save what was asked for, and that refusals say why. src/whole_day.tests compares the server with a plain model, on generated check-ins, offers, changes of plan and crashes.
 - That each export passes on the right caller, run, time and time zone, and which runs each list has.
 - Which day's opening a stop gets or keeps, which showing of a repeated time is meant, turning an offer's clock time into a point in time, and printing times.
-- Planned arrivals, how overdue a check-in is, the planner's preview, suggested offers, and a receiver's count of the other stores that are needed.
-- The limits on a run's day and on how early or old a check-in can be, and that being disabled ends a job.
+- Planned arrivals, the minutes on the overdue badge, the order of the board, the planner's preview, suggested offers, and a receiver's count of the other stores that are needed.
+- The limits on a run's day, on a hold-up and on how early or old a check-in can be, and that being disabled ends a job.
 - That no reply or refusal tells a receiver, a newcomer or another driver which other stores are on a run, and that only staff can learn an email address.
 - Races, stale screens, lost replies, crashes and restarts.
 - Everything on the screens, and signing in.

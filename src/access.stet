@@ -125,6 +125,11 @@ pub fn read_own_stop(db: State, caller: Caller, run_id: Str, now: Minute) -> Own
     }
   }
 
+  claim if result is some(own) and db.saved_run(run_id) is some(saved) {
+    own.is_run_quiet == outlook.has_gone_quiet(saved, now)
+      and own.has_driver_left == saved.has_left_for(own.foreseen.stop.store_id)
+  }
+
   claim (result is not none)
     == (db.store_of(caller.id) is some(own_id)
       and db.saved_run(run_id) is some(saved)

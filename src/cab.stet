@@ -92,6 +92,16 @@ export mutation report_holdup(
   check_ins: Int,
   minutes: Holdup,
 ) {
+  claim if succeeds {
+    db.saved_run(id) is some(saved)
+      and if minutes == 0 or saved.check_ins.size > 0 {
+        saved.holdup == minutes
+      } else {
+        saved.schedule.departs + saved.holdup
+          == max(saved.schedule.departs, minute_of(tx.now)) + minutes
+      }
+  }
+
   run = access.run_to_drive(db, access.writer(tx), id)
   if check_ins != run.check_ins.size {
     fail calls.invalid("You've checked in since then, so that hold-up is already counted.")

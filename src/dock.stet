@@ -45,7 +45,11 @@ export query my_store(user: User, db: State, now: Now, depot: ServerZone) -> Doc
 }
 
 fn show_delivery(db: State, depot: Zone, run_id: Str, own: OwnStop, now: Minute) -> Delivery {
-  claim if succeeds { result.stop.shows(own.foreseen) }
+  claim if succeeds {
+    result.stop.shows(own.foreseen)
+      and result.stop.shows_quiet(own.is_run_quiet)
+      and result.stop.has_driver_left == own.has_driver_left
+  }
 
   OwnStop { foreseen, truck, has_started, stops_before, other_misses, overdue, .. } = own
   Delivery {

@@ -1,6 +1,6 @@
 // A run's outlook: when its truck is expected at each stop, and which stores' hours it will miss.
 import ./projection { Minute, Timing, minutes_missed, project }
-import ./run { CheckIn, Run, Stop }
+import ./run { CheckIn, Run, Schedule, Stop }
 
 pub table Status | is_ahead: Bool {
   in_time        | true
@@ -213,6 +213,47 @@ spec fn is_judged(shown: StopOutlook, offer: Minute?) -> Bool {
       :will_miss => shown.closes < arrives
       else => false
     }
+}
+
+// Whether a run's next check-in is more than 15 minutes overdue.
+pub spec fn has_gone_quiet(run: Run, now: Minute) -> Bool {
+  if run.is_called_off { return false }
+  stop = run.schedule.stops.get(max(0, run.check_ins.size - 1)) else return false
+  due = match run.check_ins.last() {
+    some(latest) =>
+      max(latest.left_at + run.holdup + stop.driving, stop.window.opens) + stop.unloading
+    none => run.schedule.departs + run.holdup
+  }
+
+  now > due + 15
+}
+
+// A run is quiet just when its check-in is that late, whatever the stores have offered. So nobody
+// is told that it's on track or saved.
+pub proof fn silence_reassures_nobody(run: Run, offers: [Minute?], now: Minute) {
+  require offers.size == run.schedule.stops.size
+  claim if of_stops(run, offers, now) returns shown {
+    is_quiet(run, shown, now) == has_gone_quiet(run, now)
+      and if has_gone_quiet(run, now) { verdict(run, shown, now) is :at_risk | :no_word }
+  }
+}
+
+// A driver at the depot who says that they need more minutes gets them all, even if the plan is
+// then changed.
+pub proof fn no_truck_is_expected_out_early(
+  run: Run,
+  minutes: Int,
+  reported_at: Minute,
+  next: Schedule,
+  now: Minute,
+) {
+  require run.check_ins.size == 0 and minutes > 0
+  claim if run.with_holdup(minutes, reported_at) returns held {
+    leaves_depot(held, now) >= reported_at + minutes
+      and if held.with_schedule(next) returns moved {
+        leaves_depot(moved, now) >= reported_at + minutes
+      }
+  }
 }
 
 // Whatever any store offers, the truck is expected at every stop at the same time.

@@ -53,6 +53,12 @@ pub spec fn StopView.shows(self, foreseen: StopOutlook) -> Bool {
     and (@status, @missed_by) == (foreseen.status, foreseen.missed_by)
 }
 
+pub spec fn StopView.shows_quiet(self, is_quiet: Bool) -> Bool {
+  is_on_its_way = @has_driver_left and @status.is_ahead
+  @is_run_quiet == is_quiet
+    and @is_unconfirmed == (is_quiet and is_on_its_way and @status is not :will_miss)
+}
+
 // `driver` is none if they're no longer a driver, and the run needs another.
 pub data RunView {
   key id: Text,
@@ -75,6 +81,19 @@ pub fn show_run(db: State, depot: Zone, id: Str, run: Run, now: Minute) -> RunVi
       and every i, shown in result.stops { shown.shows(foreseen[i]) }
   }
 
+  spec has_gone_quiet = outlook.has_gone_quiet(run, now)
+  claim if succeeds and has_gone_quiet { result.verdict is :at_risk | :no_word }
+  claim if succeeds {
+    every shown in result.stops {
+      shown.shows_quiet(has_gone_quiet)
+        and shown.has_driver_left == run.has_left_for(shown.store_id)
+    }
+  }
+
+  claim if succeeds and run.check_ins.size == 0 {
+    result.departs.minute == max(run.schedule.departs + run.holdup, now)
+  }
+
   (schedule, stops) = (run.schedule, outlook.of_stops(run, db.offers_for(id, run), now))
   has_driver = run.has_ended() or db.is_driver(schedule.driver_id)
   is_quiet = outlook.is_quiet(run, stops, now)
@@ -89,7 +108,9 @@ pub fn show_run(db: State, depot: Zone, id: Str, run: Run, now: Minute) -> RunVi
     holdup: run.holdup,
     overdue: outlook.minutes_overdue(run, stops, now),
     verdict: outlook.verdict(run, stops, now),
-    stops: stops.map(it => show_stop(db, depot, id, it, run.has_left_for(it.stop.store_id), is_quiet, now)),
+    stops: stops.map(
+      it => show_stop(db, depot, id, it, run.has_left_for(it.stop.store_id), is_quiet, now)
+    ),
   }
 }
 
@@ -103,6 +124,9 @@ pub fn show_stop(
   now: Minute,
 ) -> StopView {
   claim if succeeds { result.shows(foreseen) }
+  claim if succeeds {
+    result.shows_quiet(is_run_quiet) and result.has_driver_left == has_driver_left
+  }
 
   StopOutlook { stop, planned, expected, status, missed_by, .. } = foreseen
   store = stores.find(db, stop.store_id)
