@@ -1,8 +1,7 @@
 # Notes
 
 ## Open questions
-- **What does a receiver further down a quiet run see?** Only the stop that the driver has left for is "Not confirmed", but no receiver may be told that the run is in time. So on their own screen, a later stop that's in time says "No word", and isn't called on schedule. The dispatcher and the driver still see its minutes to spare.
-- **Should a hold-up come back if a departure is moved past it, and then back again?** It doesn't, since the first move clears it. If a driver says 10:10, and the run is moved to 10:20 and then to 10:00, the truck is expected out at 10:00.
+- **May a driver clear a hold-up while the truck is on an earlier trip?** That only arises if a run is held up first and linked afterwards. Clearing counts as a report, so it's refused until the run before has finished, and the hold-up keeps its end.
 
 ## Rules that always hold
 
@@ -10,25 +9,25 @@
 | Who | Sees | Does |
 |-|-|-|
 | A newcomer | Nothing but their own name | Waits for a dispatcher to give them a job |
-| A driver | Their own runs | Checks in on leaving the depot and each stop, and reports hold-ups |
+| A driver | Their own runs, and when the truck is due back for one that follows another | Checks in on leaving the depot and each stop, and reports hold-ups |
 | A receiver | Their own store's deliveries, and how many other stores each run needs, but not which | Offers to stay open later, withdraws an offer or declines, and sets the store's usual hours |
 | A dispatcher | Every run, store and person | Adds stores, plans runs and calls them off, invites people and gives out jobs |
 | An admin | The same | The same, and appoints dispatchers and admins |
 
 ### Times
-1. A truck's delay is carried through all of its remaining stops.
+1. A truck's delay is carried through all of its remaining stops, and through the later trips that are linked to it.
 2. A truck that's early waits until the dock opens, and that wait absorbs earlier delay.
 3. A truck that arrives by closing time, even on the minute, is in time. Otherwise its stop is missed by the minutes between its closing time, counting any offer, and the truck's arrival.
 4. A stop has one opening, and a late truck can't use the next.
-5. A stop that will be missed keeps its unloading time, so an offer never changes an arrival. If each store that's asked stays open for the minutes that are asked of it, no stop is missed.
+5. A stop that will be missed keeps its unloading time, so no offer changes an arrival on any trip. If each store that's asked stays open for the minutes that are asked of it, no stop is missed.
 6. A truck is never expected out of the depot before the time that its driver's standing report gave.
 
 ### Quiet runs
-A run is *quiet* while its check-in is more than 15 minutes overdue, at the depot or on the road.
+A run is *quiet* while its check-in is more than 15 minutes overdue, at the depot or on the road, and while the run that it follows is quiet.
 
 7. No screen calls a quiet run on track or saved. It's "At risk" if a stop will be missed, and otherwise "No word".
 8. On a quiet run, the stop that the driver has left for is "Not confirmed" on every screen, unless it will be missed. Its expected time and any offer still show, but it isn't called on schedule or given minutes to spare.
-9. Every receiver who's still waiting for a quiet run is told that there's no word from the driver. None is told that the run is in time or saved.
+9. Every receiver who's still waiting for a quiet run is told that there's no word from the driver. None is told that the run is in time or saved. So on their own screen, a later stop that's in time says "No word", and isn't called on schedule. The dispatcher and the driver still see its minutes to spare.
 10. Being quiet changes no time, no miss and no offer, and nothing that anyone may do.
 
 ### Hours and offers
@@ -48,6 +47,16 @@ A run is *quiet* while its check-in is more than 15 minutes overdue, at the depo
 20. Only a dispatcher can give someone a job, and nobody can give themselves one. A dispatcher or an admin never has one. Dispatchers are trusted to appoint receivers.
 21. Only a dispatcher can add or remove a store. One that has a receiver, or is in the latest plan of any run, even one that has ended, can't be removed. Dispatchers are trusted to remove any other.
 
+### Next trips
+A run may *follow* another. It's *ready* when the run before leaves its last stop, as checked in or else as expected, plus the drive back and the reloading. A follower that's called off no longer counts as one.
+
+22. A follower is planned to leave later than the run before, on that day or the next. A run has one follower at most.
+23. A run that's called off can't be followed, and one that has a follower can't be called off.
+24. A link and its minutes can be added, changed or removed until the follower leaves the depot, and not afterwards. That alone lapses no offer.
+25. A follower that hasn't left is never expected out before it's ready. It's expected out at the latest of its planned departure, its ready time, a hold-up's end, and now. Its planned arrivals and openings don't move.
+26. A follower's driver can't check in or report a hold-up until the run before has finished. They may then leave before the ready time, but can't date that before the earlier run's last check-in.
+27. A link never tells a receiver, or another run's driver, which stores are on a run.
+
 ## Other rules
 - A person has one job, and a receiver has one store, which may have several receivers. Being promoted or disabled ends a job, and that driver's unfinished runs are marked as needing another.
 - No two stores have the same name.
@@ -55,16 +64,19 @@ A run is *quiet* while its check-in is more than 15 minutes overdue, at the depo
 - When the clocks go forward, a time that they skip means the moment of the jump. When they go back, a time that they repeat means the first, or for an offer, the first after closing.
 - A stop's hours are those of the day that puts them nearest to its planned arrival. But when a plan is changed, a stop stays in its opening if it would still arrive within its store's offer.
 - Changing a store's usual hours doesn't change the stops that are already planned. If their run is moved to another day's opening, they have to fit the new hours.
-- A run is for today or up to a year ahead. It has 1 to 30 stops, each at a different store. A drive takes up to 12 hours, and unloading up to 4.
-- A plan that already misses a store's hours can be saved, so that its receiver can be asked. Nothing stops a driver or a truck from being given runs that overlap.
+- A run is for today or up to a year ahead. It has 1 to 30 stops, each at a different store. A drive takes up to 12 hours, and unloading up to 4. The drive back before a follower takes 1 minute to 12 hours, and reloading up to 4 hours, or no time at all.
+- A plan that already misses a store's hours can be saved, so that its receiver can be asked. So can one with too little time between trips. Nothing stops a driver or a truck from being given runs that overlap.
+- A run's page offers to plan its next trip, with the same truck and driver filled in, and either may be changed. A finished run can be followed. "Plan again" doesn't copy a link.
+- While typing a plan, a dispatcher sees the delay that it inherits and what it would do to each later trip, or else why its link would be refused.
 - A plan that's being typed is kept on that device, for that account, until it's saved or canceled.
 - A driver can start a run up to two hours early, and can date a check-in up to four hours back.
 - A check-in is refused once, so that the driver can look again, if the next stop or its offer has just changed.
 - A driver can check in without having delivered, and the run goes on from then.
-- A hold-up at the depot counts from the planned departure or from the minute of the report, whichever is later. That gives the time when the truck is expected out, which doesn't creep as the clock runs. A hold-up on the road is added to the current drive.
+- A hold-up at the depot counts from the planned departure, the minute of the report or a follower's ready time, whichever is latest. That gives the time when the truck is expected out, which doesn't creep as the clock runs, or move if the link is changed. A hold-up on the road is added to the current drive.
 - A report is for up to twelve hours. It replaces the last, and counts in the same way even if it's for the same number of minutes. The driver can clear it, and so does the next check-in. It stays with its run if the driver changes.
-- If a dispatcher moves the departure, a hold-up still ends when the driver said it would, and is cleared if the truck isn't due out before then.
-- A check-in is due when the truck is due out of the depot, or when unloading should end at the stop that it has left for, counting any hold-up. Until it comes, the truck is taken to be still there, and the later stops slip by the minute.
-- The board has the runs that are "At risk" first, then "No word", "Saved" and "On track", and then those that have ended. Ties go by planned departure.
+- If a dispatcher moves the departure, a hold-up still ends when the driver said it would, and is cleared if the truck isn't planned to leave before then. Moving the departure back doesn't restore it.
+- A check-in is due when the truck is due out of the depot, or when unloading should end at the stop that it has left for, counting any hold-up. A follower's first isn't due before it's ready. Until it comes, the truck is taken to be still there, and the later stops slip by the minute.
+- The board has the runs that are "At risk" first, then "No word", "Saved" and "On track", and then those that have ended. Ties go by planned departure. A run says so if one of its later trips is at risk, even if it has finished, or that trip is on another day's board.
+- Until a follower leaves, the board, its page and its driver's screen show when the truck is due back and when it's expected out. Only dispatchers see which run it follows. Its receivers are told that the truck is on an earlier trip until that has finished, and then that it's on its way back, until it's due at the depot.
 - An offer is for up to twelve hours after closing, and can't end in the past. It can be made or lengthened until the truck leaves that store. A receiver who has said that they can't stay can still make one. A store isn't asked to stay open if no offer could last long enough.
-- An unfinished run stays on today's board until it's finished or called off. One of tomorrow's joins it as soon as its driver checks in or reports a hold-up. Drivers and receivers see those too, and all their runs from yesterday to a week ahead.
+- An unfinished run stays on today's board until it's finished or called off. One of tomorrow's joins it as soon as its driver checks in or reports a hold-up, and a follower also while its ready time is after its planned departure. Drivers and receivers see those too, and all their runs from yesterday to a week ahead.
