@@ -18,10 +18,16 @@ pub data PlannedStop {
   hours: Hours,
 }
 
+pub type ReloadingTime = Int where 0 <= it <= 240, "Enter 0 to 240 minutes."
+
+// Ties a run to the one that it follows. `driving` is from that run's last stop to the depot.
+pub data Link { run_id: Text, driving: DrivingTime, reloading: ReloadingTime }
+
 pub data Plan {
   truck: TruckName,
   driver_id: Text,
   day: Date,
   departs: TimeOfDay,
   stops: List<PlannedStop>,
+  follows: Link? = none,
 }

@@ -4,6 +4,7 @@ import time { Date }
 import server/backend { ServerZone, Staff, Tx }
 import ../share/plan { max_stops, Plan }
 import ./access
+import ./links
 import ./run { Run, Schedule }
 import ./scheduling { plan_of, revised, schedule_of }
 import ./state { Answers, State }
@@ -26,6 +27,7 @@ export mutation create(
   schedule = schedule_of(plan, depot)
   check_schedule(db, schedule, none)
   id = tx.new_id()
+  links.check(db, access.writer(tx), depot, id, schedule)
   db.add_run(id, Run { schedule })
   id
 }
@@ -48,7 +50,12 @@ export mutation update(
     )
   }
 
+  if run.has_started() and schedule.follows != run.schedule.follows {
+    fail calls.invalid("The driver has set out, so you can't change what this run follows.")
+  }
+
   check_schedule(db, schedule, run.schedule)
+  links.check(db, access.writer(tx), depot, id, schedule)
   remove_lapsed_answers(edit db.answers, id, run, schedule)
   db.save_run(id, run.with_schedule(schedule))
   plan_of(schedule, depot)
@@ -64,6 +71,7 @@ export mutation call_off(
 ) {
   run = access.open_run(db, access.writer(tx), id)
   seen.check_unchanged(plan_of(run.schedule, depot))
+  links.check_unfollowed(db, access.writer(tx), depot, id)
   db.save_run(id, Run { ..run, is_called_off: true })
 }
 

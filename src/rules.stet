@@ -163,6 +163,45 @@ pub fn holdups_keep_their_end(before: State, after: State) -> Bool {
   })
 }
 
+// ## Next trips
+
+// Either end of a link can break this. Since each follower leaves later, links never form a loop.
+pub fn trips_are_in_order(before: State, after: State) -> Bool {
+  after.runs.all_changes(before.runs, (id, was, now) => {
+    (old_run, run) = (opened(was), opened(now) else return true)
+    if old_run?.schedule == run.schedule and old_run?.is_called_off == run.is_called_off {
+      return true
+    }
+
+    if run.link() is some(link) and not are_in_order(opened(after.runs.get(link.run_id)), run) {
+      return false
+    }
+
+    after.followers_of(id).all(later_id => are_in_order(run, opened(after.runs.get(later_id))))
+  })
+}
+
+fn are_in_order(first: Run?, second: Run?) -> Bool {
+  (some(earlier), some(later)) = (first, second) else return false
+  not earlier.is_called_off
+    and earlier.schedule.departs < later.schedule.departs
+    and 0 <= later.schedule.day.day_number() - earlier.schedule.day.day_number() <= 1
+}
+
+pub fn followers_are_alone(before: State, after: State) -> Bool {
+  after.runs.all_changes(before.runs, (id, was, now) => {
+    link = opened(now)?.link() else return true
+    opened(was)?.link() == link or after.followers_of(link.run_id).all(other => other == id)
+  })
+}
+
+pub fn links_stay_once_left(before: State, after: State) -> Bool {
+  all_run_changes(before, after, (was, now) => {
+    (some(old_run), some(new_run)) = (was, now) else return true
+    old_run.check_ins.is_empty() or new_run.schedule.follows == old_run.schedule.follows
+  })
+}
+
 // ## Offers
 
 // A dispatcher may only remove an answer that lapses with its stop, and can't give or alter one.

@@ -6,7 +6,7 @@ import zone { Zone }
 import server/members
 import server/saved_state
 import ../share/hours { between }
-import ../share/plan { PlannedStop }
+import ../share/plan { Link, PlannedStop }
 import ../share/supermarket { Store }
 import ./state { Answer, database, Job }
 import ./run { CheckIn, Schedule, Stop, Window }
@@ -228,6 +228,73 @@ test "moving a departure doesn't move the end of a hold-up" {
     run.schedule.departs += moved_by
     run.holdup = left_over + slip
   })) == if slip == 0 { none } else { some("moving a departure doesn't move the end of a hold-up") }
+}
+
+// ## Next trips
+
+// Saves a copy of Dan's run that leaves an hour after it, and follows it.
+fn add_follower(edit db: State, id: Str, make_edit: fn(edit Run)) {
+  first = opened(db.runs.get("run")) else panic("with_run adds it")
+  follows = Link { run_id: "run", driving: 30, reloading: 20 }
+  var run = Run { schedule: Schedule { ..first.schedule, departs: 540, follows } }
+  make_edit(edit run)
+  db.save_run(id, run)
+}
+
+fn with_follower(check_ins: Int, make_edit: fn(edit Run)) -> State {
+  var sample = with_run(check_ins)
+  add_follower(edit sample, "next", make_edit)
+  sample
+}
+
+fn follower_edit_breaks(user_id: Str, before: State, make_edit: fn(edit Run)) -> Text? {
+  broken_by(user_id, before, db => add_follower(edit db, "next", make_edit))
+}
+
+test "a follower leaves later that day or the next, after a run that isn't called off" {
+  rule = "a follower leaves later that day or the next, after a run that isn't called off"
+  (alone, followed) = (with_run(0), with_follower(0, _ => {}))
+  expect follower_edit_breaks("dee", alone, run => { run.schedule.departs = 481 }) is none
+  expect follower_edit_breaks("dee", alone, run => { run.schedule.day.day = 2 }) is none
+  expect follower_edit_breaks("dee", alone, run => { run.schedule.departs = 480 }) == rule
+  expect follower_edit_breaks("dee", alone, run => { run.schedule.day.day = 3 }) == rule
+  expect follower_edit_breaks("dee", alone, run => {
+    run.schedule.follows = Link { run_id: each("next", "nothing"), driving: 30, reloading: 20 }
+  }) == rule
+
+  called_off = changed(with_run(0), run => { run.is_called_off = true })
+  expect follower_edit_breaks("dee", called_off, _ => {}) == rule
+  expect broken_by("dee", followed, db => edit_run(edit db, run => { run.schedule.departs = 540 }))
+    == rule
+  expect broken_by("dee", followed, db => edit_run(edit db, run => { run.schedule.day.day = 2 }))
+    == rule
+  expect broken_by("dee", followed, db => edit_run(edit db, run => { run.is_called_off = true }))
+    == rule
+}
+
+test "a run has one follower at most" {
+  is_called_off = each(false, true)
+  before = with_follower(0, run => { run.is_called_off = is_called_off })
+  expect broken_by("dee", before, db => add_follower(edit db, "other", _ => {}))
+    == if is_called_off { none } else { some("a run has one follower at most") }
+}
+
+test "a link doesn't change once the follower has left" {
+  check_ins = List.filled(each(0, 1), left_at(550))
+  follows = each(none, some(Link { run_id: "run", driving: 30, reloading: 21 }))
+  expect follower_edit_breaks(
+    "dee",
+    with_follower(3, run => { run.check_ins = check_ins }),
+    run => {
+      run.check_ins = check_ins
+      run.schedule.follows = follows
+    },
+  )
+    == if check_ins.is_empty() {
+      none
+    } else {
+      some("a link doesn't change once the follower has left")
+    }
 }
 
 // ## Offers

@@ -3,7 +3,7 @@ import time { Date }
 import zone { Zone }
 import server/store
 import ../share/hours { Hours }
-import ../share/plan { DrivingTime, PlannedStop, TruckName }
+import ../share/plan { DrivingTime, Link, PlannedStop, TruckName }
 import ../share/supermarket { UnloadingTime }
 import ./depot_time
 import ./projection { Leg, Minute }
@@ -46,6 +46,7 @@ pub data Schedule {
   day: Date,
   departs: Minute,
   stops: List<Stop>,
+  follows: Link? = none,
 }
 
 pub data CheckIn { left_at: Minute, is_delivered: Bool }
@@ -97,6 +98,15 @@ pub fn Run.has_ended(self) -> Bool {
       or every place in 0..=@schedule.stops.size { @check_ins.get(place) is not none })
 
   @is_called_off or @check_ins.size > @schedule.stops.size
+}
+
+// A follower that's called off no longer counts as one.
+pub fn Run.link(self) -> Link? {
+  if @is_called_off { none } else { @schedule.follows }
+}
+
+pub spec fn Run.follows(self, run_id: Str) -> Bool {
+  not @is_called_off and @schedule.follows is some(link) and link.run_id == run_id
 }
 
 // The stops that the driver has left for, including those that they've left behind.

@@ -29,6 +29,13 @@ pub fn revised(run: Run, offers: [Minute?], plan: Plan, depot: Zone) -> Schedule
     }
   }
 
+  // Changing only the link leaves every stop as it was, so no offer lapses.
+  claim if plan_of(run.schedule, depot) returns shown {
+    if plan.follows != shown.follows and Plan { ..plan, follows: shown.follows } == shown {
+      result == Schedule { ..run.schedule, follows: plan.follows }
+    }
+  }
+
   // A window is never made up, or moved to another store or to other hours.
   claim result.stops.size == plan.stops.size
   claim every i, made in result.stops {
@@ -41,6 +48,13 @@ pub fn revised(run: Run, offers: [Minute?], plan: Plan, depot: Zone) -> Schedule
     saved.departs
   } else {
     depot_time.minute_at(depot, plan.day, plan.departs)
+  }
+
+  // Choosing the openings afresh could lapse an offer, which a change of link alone mustn't do.
+  if plan.follows != saved.follows
+      and (plan.day, plan.departs) == (shown_plan.day, shown_plan.departs)
+      and plan.stops == shown_plan.stops {
+    return Schedule { ..saved, truck: plan.truck, driver_id: plan.driver_id, follows: plan.follows }
   }
 
   lay_out(plan, depot, departs, Settled { stops: saved.stops, fixed: run.check_ins.size, offers })
@@ -60,7 +74,8 @@ fn lay_out(plan: Plan, depot: Zone, departs: Minute, settled: Settled) -> Schedu
     stops.push(stop)
   }
 
-  Schedule { truck: plan.truck, driver_id: plan.driver_id, day: plan.day, departs, stops }
+  Plan { truck, driver_id, day, follows, .. } = plan
+  Schedule { truck, driver_id, day, departs, stops, follows }
 }
 
 // Returns none if the stop's opening is to be chosen afresh. It's kept if the driver has left for
@@ -102,5 +117,6 @@ pub fn plan_of(schedule: Schedule, depot: Zone) -> Plan {
     day: schedule.day,
     departs: depot_time.local(depot, schedule.departs).time,
     stops: schedule.stops.map(stop => stop.as_planned()),
+    follows: schedule.follows,
   }
 }

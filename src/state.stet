@@ -53,6 +53,7 @@ pub StoreIndexes is store.Indexes<Text, Store> {
 pub data RunIndexes {
   day: store.Index<Date>,
   open_day: store.Index<Date>,
+  follows: store.Index<Text>,
   store_id: store.Index<Text>,
 }
 
@@ -62,9 +63,14 @@ pub RunIndexes is store.Indexes<Text, Private<Run>> {
       @store_id.has(key) == ((old @store_id).has(key) or stored.read_for_index(@day).calls_at(key))
     }
 
+    claim every key: Text {
+      @follows.has(key) == ((old @follows).has(key) or stored.read_for_index(@day).follows(key))
+    }
+
     run = stored.read_for_index(@day)
     @day.add(run.schedule.day)
     if not run.has_ended() { @open_day.add(run.schedule.day) }
+    if run.link() is some(link) { @follows.add(link.run_id) }
     for stop in run.schedule.stops { @store_id.add(stop.store_id) }
   }
 }
@@ -189,6 +195,22 @@ pub State is saved_state.Stored {
     )
     proved require kept_holdup_ends
 
+    kept_trip_order = tx.keeps_rule(
+      "a follower leaves later that day or the next, after a run that isn't called off",
+      rules.trips_are_in_order(before, after),
+    )
+    proved require kept_trip_order
+
+    kept_followers =
+      tx.keeps_rule("a run has one follower at most", rules.followers_are_alone(before, after))
+    proved require kept_followers
+
+    kept_links = tx.keeps_rule(
+      "a link doesn't change once the follower has left",
+      rules.links_stay_once_left(before, after),
+    )
+    proved require kept_links
+
     kept_binding_offers = tx.keeps_rule(
       "an offer stands once the driver has left for its store",
       rules.offers_bind(before, after),
@@ -263,6 +285,16 @@ pub fn State.is_store_in_use(self, store_id: Str) -> Bool {
   claim result == (is_staffed or is_on_a_run)
 
   @has_receiver(store_id) or @runs.count_by(it => it.store_id, store_id) > 0
+}
+
+// The ids of the runs that follow this one. A rule keeps that to one at most.
+pub fn State.followers_of(self, run_id: Str) -> List<Text> {
+  claim every id in result { @saved_run(id) is some(run) and run.follows(run_id) }
+  claim every id: Text {
+    if @saved_run(id) is some(run) and run.follows(run_id) { result.has(id) }
+  }
+
+  @runs.all_with_key(it => it.follows, run_id).keys()
 }
 
 pub fn State.offered_until(self, run_id: Str, store_id: Str) -> Minute? {

@@ -31,7 +31,7 @@ view RepeatRunScreen(id: Text) at "/runs/{id}/again" in Shell {
   <h1>"Plan this run again"</h1>
   <NewRunForm
     day={max(@model.day.plus_days(1) else @today, @today)}
-    model={@model}
+    model={Plan { ..@model, follows: none }}
     drivers={@drivers}
     listed={@listed}
   />
