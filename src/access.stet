@@ -8,6 +8,7 @@ import ./projection { Minute }
 import ./roles { Role }
 import ./run { Run, Stop }
 import ./state { State }
+import ./trips { Endings }
 
 // What someone is here to do, which decides the screens that they get.
 pub type Position = newcomer | driver | receiver | dispatcher
@@ -115,18 +116,18 @@ pub data OwnStop {
 }
 
 // Returns none unless the caller's store is on the run.
-pub fn read_own_stop(db: State, caller: Caller, run_id: Str, now: Minute) -> OwnStop? {
+pub fn read_own_stop(db: State, caller: Caller, run_id: Str, edit known: Endings, now: Minute) -> OwnStop? {
   claim if result is some(own) { db.store_of(caller.id) == own.foreseen.stop.store_id }
 
   // A receiver gets the same outlook for their stop as a dispatcher does.
   claim if result is some(own) and db.saved_run(run_id) is some(saved) {
-    if outlook.of_stops(saved, db.offers_for(run_id, saved), now) returns whole {
+    if outlook.of_stops(saved, trips.true_earlier_trip(db, saved, now), db.offers_for(run_id, saved), now) returns whole {
       whole.has(own.foreseen)
     }
   }
 
   claim if result is some(own) and db.saved_run(run_id) is some(saved) {
-    own.is_run_quiet == outlook.has_gone_quiet(saved, now)
+    own.is_run_quiet == outlook.has_gone_quiet(saved, trips.true_earlier_trip(db, saved, now), now)
       and own.has_driver_left == saved.has_left_for(own.foreseen.stop.store_id)
   }
 
@@ -139,7 +140,8 @@ pub fn read_own_stop(db: State, caller: Caller, run_id: Str, now: Minute) -> Own
   run = try stored.read(private_rows.read_as(stored.owner))
   if not run.schedule.stops.any(stop => stop.store_id == store_id) { return none }
 
-  stops = outlook.of_stops(run, db.offers_for(run_id, run), now)
+  earlier = trips.earlier_trip(db, run, edit known, now)
+  stops = outlook.of_stops(run, earlier, db.offers_for(run_id, run), now)
   place = try stops.find_where(it => it.stop.store_id == store_id)
   OwnStop {
     foreseen: stops[place],
@@ -149,8 +151,8 @@ pub fn read_own_stop(db: State, caller: Caller, run_id: Str, now: Minute) -> Own
     has_driver_left: run.has_left_for(store_id),
     stops_before: stops[..place].count(it => it.status.is_ahead),
     other_misses: stops.count(it => it.status is :will_miss and it.stop.store_id != store_id),
-    overdue: outlook.minutes_overdue(run, stops, now),
-    is_run_quiet: outlook.is_quiet(run, stops, now),
+    overdue: outlook.minutes_overdue(run, earlier, stops, now),
+    is_run_quiet: outlook.is_quiet(run, earlier, stops, now),
   }
 }
 
@@ -162,7 +164,8 @@ pub fn stop_to_answer(
   now: Minute,
 ) -> OwnStop {
   check_own_store(db, caller, store_id)
-  own = read_own_stop(db, caller, run_id, now)
+  var known = Endings()
+  own = read_own_stop(db, caller, run_id, edit known, now)
     else fail calls.not_found("Your store isn't on that run.")
   if own.foreseen.status is :called_off { fail calls.invalid("That run has been called off.") }
   if not own.foreseen.status.is_ahead {

@@ -8,6 +8,7 @@ import ./depot_time { minute_of }
 import ./run_view { RunView, Time, show_run, time_at }
 import ./scheduling { plan_of }
 import ./state { State }
+import ./trips { Endings }
 
 pub data Board { day: Date, today: Date, now: Time, runs: List<RunView> }
 
@@ -28,21 +29,27 @@ export query of_day(staff: Staff, db: State, now: Now, depot: ServerZone, chosen
     })
   }
 
-  var runs =
-    ids.map(id => show_run(db, depot, id, access.whole_run(db, caller, id), minute_of(now)))
+  minute = minute_of(now)
+  var known = Endings()
+  var runs = ids.map(id => {
+    run = access.whole_run(db, caller, id)
+    show_run(db, depot, id, run, trips.earlier_trip(db, run, edit known, minute), minute)
+  })
+
   runs.sort_by(run => (Int(run.verdict), run.planned_departure.minute))
-  Board { day, today, now: time_at(depot, minute_of(now)), runs }
+  Board { day, today, now: time_at(depot, minute), runs }
 }
 
 pub data RunDetail { run: RunView, plan: Plan, now: Time, hour_marks: List<Time> }
 
 export query one_run(staff: Staff, db: State, now: Now, depot: ServerZone, id: Text) -> RunDetail {
   saved = access.whole_run(db, access.dispatcher(staff), id)
-  run = show_run(db, depot, id, saved, minute_of(now))
+  minute = minute_of(now)
+  run = show_run(db, depot, id, saved, trips.earlier_trip_of_one(db, saved, minute), minute)
   RunDetail {
     run,
     plan: plan_of(saved.schedule, depot),
-    now: time_at(depot, minute_of(now)),
+    now: time_at(depot, minute),
     hour_marks: hour_marks(depot, run),
   }
 }

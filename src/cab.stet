@@ -7,6 +7,7 @@ import ./projection { Minute }
 import ./run { CheckIn, Run }
 import ./run_view { RunView, Time, show_run, time_at }
 import ./state { State }
+import ./trips { Endings }
 
 // This keeps a driver from starting tomorrow's run by mistake, which couldn't be undone.
 const max_minutes_early = 120
@@ -39,8 +40,9 @@ export query my_runs(user: User, db: State, now: Now, depot: ServerZone) -> Cab 
   var own = access.own_runs(db, access.viewer(user), db.current_runs(depot.to_local(now).date))
   own.sort_by(((_, run)) => (run.has_ended(), not run.has_started(), run.schedule.departs))
   minute = minute_of(now)
+  var known = Endings()
   runs = own.map(((id, run)) => CabRun {
-    run: show_run(db, depot, id, run, minute),
+    run: show_run(db, depot, id, run, trips.earlier_trip(db, run, edit known, minute), minute),
     departure: next_departure(db, id, run),
     is_too_early: is_too_early(run, minute),
   })

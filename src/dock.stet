@@ -13,6 +13,7 @@ import ./projection { Minute }
 import ./run_view { StopView, Time, show_stop, time_at }
 import ./state { State }
 import ./stores
+import ./trips { Endings }
 
 // `day` is that of the planned arrival, which on a night run isn't the day that the truck sets out.
 pub data Delivery {
@@ -34,8 +35,9 @@ pub data Dock { store_id: Text, name: Text, hours: Hours, now: Time, deliveries:
 export query my_store(user: User, db: State, now: Now, depot: ServerZone) -> Dock {
   (caller, minute) = (access.viewer(user), minute_of(now))
   store_id = access.own_store(db, caller)
+  var known = Endings()
   var deliveries = db.current_runs(depot.to_local(now).date).filter_map(run_id => {
-    access.read_own_stop(db, caller, run_id, minute)
+    access.read_own_stop(db, caller, run_id, edit known, minute)
       .map(own => show_delivery(db, depot, run_id, own, minute))
   })
 

@@ -17,12 +17,14 @@ import ./access
 import ./people
 import ./routes
 import ./state { database }
+import ./trips
 
 // Only these can look inside a saved run.
 claim never uses private_rows.read_as except [
   access.read_run,
   access.read_own_stop,
   state.State.rules,
+  trips.earlier_trip,
 ]
 
 // So every promotion ends a job.

@@ -1,4 +1,5 @@
 // A run's outlook: when its truck is expected at each stop, and which stores' hours it will miss.
+import ../share/plan { Link }
 import ./projection { Minute, Timing, minutes_missed, project }
 import ./run { CheckIn, Run, Schedule, Stop }
 
@@ -24,11 +25,39 @@ pub data StopOutlook {
 // The board lists runs in this order.
 pub type Verdict = at_risk | no_word | saved | on_track | finished | called_off
 
+// All that a run passes on to its follower, which says nothing of its stores. `leaves` is when the
+// truck left its last stop, or is expected to.
+pub data Ending { leaves: Minute, has_finished: Bool, is_quiet: Bool }
+
+// The run before a follower that hasn't left.
+pub data EarlierTrip { ending: Ending, due_back: Minute, ready: Minute }
+
+pub fn Ending.followed_by(self, link: Link) -> EarlierTrip {
+  due_back = @leaves + link.driving
+  EarlierTrip { ending: self, due_back, ready: due_back + link.reloading }
+}
+
+// No offer moves an arrival, so this needs none.
+pub fn ending_of(run: Run, earlier: EarlierTrip?, now: Minute) -> Ending {
+  stops = of_stops(run, earlier, List.filled(run.schedule.stops.size, none), now)
+  last = stops.last() else panic("a saved run has a stop")
+  Ending {
+    leaves: last.expected.leaves,
+    has_finished: run.has_ended(),
+    is_quiet: is_quiet(run, earlier, stops, now),
+  }
+}
+
 // `offers` has the time that each stop's store has offered to stay open until, if it has.
-pub fn of_stops(run: Run, offers: [Minute?], now: Minute) -> List<StopOutlook> {
+pub fn of_stops(
+  run: Run,
+  earlier: EarlierTrip?,
+  offers: [Minute?],
+  now: Minute,
+) -> List<StopOutlook> {
   require offers.size == run.schedule.stops.size
   claim result.size == offers.size
-  claim is_outlook(result, run, offers, now)
+  claim is_outlook(result, run, earlier, offers, now)
 
   // Nobody is told that a truck is in time when it would find the dock shut, and a store that stays
   // open for the minutes that it's asked for is open when the truck comes.
@@ -43,7 +72,7 @@ pub fn of_stops(run: Run, offers: [Minute?], now: Minute) -> List<StopOutlook> {
 
   stops = run.schedule.stops
   planned = project(run.schedule.departs, stops.map(it => it.leg()), run.schedule.departs)
-  expected = past_timings(run) + timings_ahead(run, now)
+  expected = past_timings(run) + timings_ahead(run, earlier, now)
   List.filled_by(
     stops.size,
     i => judge(stops[i], planned[i], expected[i], offers[i], outcome(run, i)),
@@ -61,19 +90,24 @@ fn past_timings(run: Run) -> List<Timing> {
   })
 }
 
-fn timings_ahead(run: Run, now: Minute) -> List<Timing> {
+fn timings_ahead(run: Run, earlier: EarlierTrip?, now: Minute) -> List<Timing> {
   legs = run.schedule.stops[stops_behind(run)..].map(it => it.leg())
   start = match run.check_ins.last() {
     some(latest) => latest.left_at + run.holdup
-    none => leaves_depot(run, now)
+    none => leaves_depot(run, earlier, now)
   }
 
   project(start, legs, now)
 }
 
 // When the truck left the depot, or else the soonest that it's expected to.
-pub fn leaves_depot(run: Run, now: Minute) -> Minute {
-  run.check_ins.first()?.left_at else max(run.schedule.departs + run.holdup, now)
+pub fn leaves_depot(run: Run, earlier: EarlierTrip?, now: Minute) -> Minute {
+  run.check_ins.first()?.left_at else max(due_out(run, earlier), now)
+}
+
+fn due_out(run: Run, earlier: EarlierTrip?) -> Minute {
+  on_its_own = run.schedule.departs + run.holdup
+  max(on_its_own, earlier?.ready else on_its_own)
 }
 
 // What became of a stop, or none if it's still ahead.
@@ -114,14 +148,14 @@ table prospect(is_missed: Bool, is_after_hours: Bool) -> Status {
   false | false => :in_time
 }
 
-pub fn verdict(run: Run, stops: [StopOutlook], now: Minute) -> Verdict {
+pub fn verdict(run: Run, earlier: EarlierTrip?, stops: [StopOutlook], now: Minute) -> Verdict {
   // A run is never shown as safe while one of its stops will be missed.
   claim if not run.has_ended() {
     (result is :at_risk) == any stop in stops { stop.status is :will_miss }
   }
 
   claim if not run.has_ended() and result is not :at_risk {
-    (result is :no_word) == is_quiet(run, stops, now)
+    (result is :no_word) == is_quiet(run, earlier, stops, now)
   }
 
   claim if not run.has_ended() and result is not :at_risk | :no_word {
@@ -134,17 +168,17 @@ pub fn verdict(run: Run, stops: [StopOutlook], now: Minute) -> Verdict {
   if run.is_called_off { return :called_off }
   if run.has_ended() { return :finished }
   if stops.any(it => it.status is :will_miss) { return :at_risk }
-  if is_quiet(run, stops, now) { return :no_word }
+  if is_quiet(run, earlier, stops, now) { return :no_word }
   if stops.any(it => it.status is :kept_open) { :saved } else { :on_track }
 }
 
 // How long ago the driver should have checked in. The outlook is less sure the longer that is.
-pub fn minutes_overdue(run: Run, stops: [StopOutlook], now: Minute) -> Int {
+pub fn minutes_overdue(run: Run, earlier: EarlierTrip?, stops: [StopOutlook], now: Minute) -> Int {
   next = stops.first_where(it => it.status.is_ahead) else return 0
   due = if run.has_started() {
     next.expected.starts + next.stop.unloading
   } else {
-    run.schedule.departs + run.holdup
+    due_out(run, earlier)
   }
 
   max(0, now - due)
@@ -153,14 +187,21 @@ pub fn minutes_overdue(run: Run, stops: [StopOutlook], now: Minute) -> Int {
 const max_minutes_overdue = 15
 
 // Nobody knows where a quiet run's truck is, so nobody is reassured about it.
-pub fn is_quiet(run: Run, stops: [StopOutlook], now: Minute) -> Bool {
-  minutes_overdue(run, stops, now) > max_minutes_overdue
+pub fn is_quiet(run: Run, earlier: EarlierTrip?, stops: [StopOutlook], now: Minute) -> Bool {
+  minutes_overdue(run, earlier, stops, now) > max_minutes_overdue
+    or (run.is_yet_to_leave() and earlier?.ending.is_quiet == true)
 }
 
 // ## What an outlook has to say
 // These follow NOTES.md, and call none of the code above.
 
-pub spec fn is_outlook(shown: [StopOutlook], run: Run, offers: [Minute?], now: Minute) -> Bool {
+pub spec fn is_outlook(
+  shown: [StopOutlook],
+  run: Run,
+  earlier: EarlierTrip?,
+  offers: [Minute?],
+  now: Minute,
+) -> Bool {
   shown.size == run.schedule.stops.size and offers.size == shown.size and every i in 0..shown.size {
     shown[i].stop == run.schedule.stops[i]
       and if i + 1 < run.check_ins.size {
@@ -168,7 +209,7 @@ pub spec fn is_outlook(shown: [StopOutlook], run: Run, offers: [Minute?], now: M
       } else if run.is_called_off {
         shown[i].status is :called_off and shown[i].missed_by == 0
       } else {
-        is_timed_from(shown[i], sets_out(shown, run, i, now), now)
+        is_timed_from(shown[i], sets_out(shown, run, earlier, i, now), now)
           and is_judged(shown[i], offers[i])
       }
   }
@@ -185,14 +226,20 @@ spec fn is_left_behind(shown: StopOutlook, check_in: CheckIn) -> Bool {
 }
 
 // When the drive to a stop that's still ahead begins. A hold-up counts as a later start.
-spec fn sets_out(shown: [StopOutlook], run: Run, position: Int, now: Minute) -> Int {
+spec fn sets_out(
+  shown: [StopOutlook],
+  run: Run,
+  earlier: EarlierTrip?,
+  position: Int,
+  now: Minute,
+) -> Int {
   if position >= run.check_ins.size and 0 < position <= shown.size {
     return shown[position - 1].expected.leaves
   }
 
   match run.check_ins.last() {
     some(latest) => latest.left_at + run.holdup
-    none => max(run.schedule.departs + run.holdup, now)
+    none => max(max(run.schedule.departs + run.holdup, now), earlier?.ready else now)
   }
 }
 
@@ -215,9 +262,14 @@ spec fn is_judged(shown: StopOutlook, offer: Minute?) -> Bool {
     }
 }
 
-// Whether a run's next check-in is more than 15 minutes overdue.
-pub spec fn has_gone_quiet(run: Run, now: Minute) -> Bool {
+// Whether a run's next check-in is more than 15 minutes overdue, or it's waiting for a quiet run.
+pub spec fn has_gone_quiet(run: Run, earlier: EarlierTrip?, now: Minute) -> Bool {
   if run.is_called_off { return false }
+  if run.check_ins.size == 0 and earlier is some(trip) {
+    if trip.ending.is_quiet { return true }
+    if now <= trip.ready + 15 { return false }
+  }
+
   stop = run.schedule.stops.get(max(0, run.check_ins.size - 1)) else return false
   due = match run.check_ins.last() {
     some(latest) =>
@@ -230,11 +282,18 @@ pub spec fn has_gone_quiet(run: Run, now: Minute) -> Bool {
 
 // A run is quiet just when its check-in is that late, whatever the stores have offered. So nobody
 // is told that it's on track or saved.
-pub proof fn silence_reassures_nobody(run: Run, offers: [Minute?], now: Minute) {
+pub proof fn silence_reassures_nobody(
+  run: Run,
+  earlier: EarlierTrip?,
+  offers: [Minute?],
+  now: Minute,
+) {
   require offers.size == run.schedule.stops.size
-  claim if of_stops(run, offers, now) returns shown {
-    is_quiet(run, shown, now) == has_gone_quiet(run, now)
-      and if has_gone_quiet(run, now) { verdict(run, shown, now) is :at_risk | :no_word }
+  claim if of_stops(run, earlier, offers, now) returns shown {
+    is_quiet(run, earlier, shown, now) == has_gone_quiet(run, earlier, now)
+      and if has_gone_quiet(run, earlier, now) {
+        verdict(run, earlier, shown, now) is :at_risk | :no_word
+      }
   }
 }
 
@@ -242,6 +301,7 @@ pub proof fn silence_reassures_nobody(run: Run, offers: [Minute?], now: Minute) 
 // then changed.
 pub proof fn no_truck_is_expected_out_early(
   run: Run,
+  earlier: EarlierTrip?,
   minutes: Int,
   reported_at: Minute,
   next: Schedule,
@@ -249,9 +309,9 @@ pub proof fn no_truck_is_expected_out_early(
 ) {
   require run.check_ins.size == 0 and minutes > 0
   claim if run.with_holdup(minutes, reported_at) returns held {
-    leaves_depot(held, now) >= reported_at + minutes
+    leaves_depot(held, earlier, now) >= reported_at + minutes
       and if held.with_schedule(next) returns moved {
-        leaves_depot(moved, now) >= reported_at + minutes
+        leaves_depot(moved, earlier, now) >= reported_at + minutes
       }
   }
 }
@@ -259,19 +319,20 @@ pub proof fn no_truck_is_expected_out_early(
 // Whatever any store offers, the truck is expected at every stop at the same time.
 pub proof fn offers_move_no_arrival(
   run: Run,
+  earlier: EarlierTrip?,
   offers: [Minute?],
   other_offers: [Minute?],
   now: Minute,
   stop: Int,
 ) {
   require offers.size == other_offers.size == run.schedule.stops.size and 0 <= stop < offers.size
-  claim if of_stops(run, offers, now) returns shown
-      and of_stops(run, other_offers, now) returns other {
+  claim if of_stops(run, earlier, offers, now) returns shown
+      and of_stops(run, earlier, other_offers, now) returns other {
     if shown[stop].status.is_ahead { other[stop].expected == shown[stop].expected }
   }
 
   if stop > 0 {
-    offers_move_no_arrival(run, offers, other_offers, now, stop - 1)
+    offers_move_no_arrival(run, earlier, offers, other_offers, now, stop - 1)
   }
 }
 
@@ -279,14 +340,15 @@ pub proof fn offers_move_no_arrival(
 // answer. With a minute less, it still is.
 pub proof fn what_is_asked_is_just_enough(
   run: Run,
+  earlier: EarlierTrip?,
   offers: [Minute?],
   answers: [Minute?],
   now: Minute,
   stop: Int,
 ) {
   require offers.size == answers.size == run.schedule.stops.size and 0 <= stop < offers.size
-  claim if of_stops(run, offers, now) returns asked
-      and of_stops(run, answers, now) returns answered {
+  claim if of_stops(run, earlier, offers, now) returns asked
+      and of_stops(run, earlier, answers, now) returns answered {
     if asked[stop].status is :will_miss {
       (answered[stop].status is :kept_open)
         == (answers[stop] is some(until) and until >= asked[stop].closes + asked[stop].missed_by)
@@ -296,5 +358,5 @@ pub proof fn what_is_asked_is_just_enough(
   }
 
   // The truck comes at the same time either way, so only this store's own answer matters.
-  offers_move_no_arrival(run, offers, answers, now, stop)
+  offers_move_no_arrival(run, earlier, offers, answers, now, stop)
 }

@@ -56,8 +56,8 @@ export query preview(
   })
 
   minute = minute_of(now)
-  foreseen_stops = outlook.of_stops(run, offers, minute)
-  is_quiet = outlook.is_quiet(run, foreseen_stops, minute)
+  foreseen_stops = outlook.of_stops(run, none, offers, minute)
+  is_quiet = outlook.is_quiet(run, none, foreseen_stops, minute)
   foreseen_stops.map(foreseen => {
     has_driver_left = run.has_left_for(foreseen.stop.store_id)
     shown = show_stop(db, depot, run_id, foreseen, has_driver_left, is_quiet, minute)

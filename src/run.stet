@@ -105,6 +105,13 @@ pub fn Run.link(self) -> Link? {
   if @is_called_off { none } else { @schedule.follows }
 }
 
+pub fn Run.is_yet_to_leave(self) -> Bool { @check_ins.is_empty() and not @is_called_off }
+
+// Once a follower has left, the run before makes no difference to it.
+pub fn Run.awaited_link(self) -> Link? {
+  if @is_yet_to_leave() { @schedule.follows } else { none }
+}
+
 pub spec fn Run.follows(self, run_id: Str) -> Bool {
   not @is_called_off and @schedule.follows is some(link) and link.run_id == run_id
 }

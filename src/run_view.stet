@@ -6,7 +6,7 @@ import ../share/hours { Hours, clock_text }
 import ./account
 import ./depot_time
 import ./offers
-import ./outlook { Status, StopOutlook, Verdict }
+import ./outlook { EarlierTrip, Status, StopOutlook, Verdict }
 import ./projection { Minute }
 import ./run { Run }
 import ./state { State }
@@ -59,6 +59,9 @@ pub spec fn StopView.shows_quiet(self, is_quiet: Bool) -> Bool {
     and @is_unconfirmed == (is_quiet and is_on_its_way and @status is not :will_miss)
 }
 
+// What a follower that hasn't left is waiting for.
+pub data Turnaround { due_back: Time, ready: Time, is_on_earlier_trip: Bool }
+
 // `driver` is none if they're no longer a driver, and the run needs another.
 pub data RunView {
   key id: Text,
@@ -67,6 +70,7 @@ pub data RunView {
   day: Date,
   planned_departure: Time,
   departs: Time,
+  turnaround: Turnaround?,
   check_ins: Int,
   holdup: Int,
   overdue: Int,
@@ -74,14 +78,14 @@ pub data RunView {
   stops: List<StopView>,
 }
 
-pub fn show_run(db: State, depot: Zone, id: Str, run: Run, now: Minute) -> RunView {
-  claim if succeeds and outlook.of_stops(run, db.offers_for(id, run), now) returns foreseen {
-    result.verdict == outlook.verdict(run, foreseen, now)
+pub fn show_run(db: State, depot: Zone, id: Str, run: Run, earlier: EarlierTrip?, now: Minute) -> RunView {
+  claim if succeeds and outlook.of_stops(run, earlier, db.offers_for(id, run), now) returns foreseen {
+    result.verdict == outlook.verdict(run, earlier, foreseen, now)
       and result.stops.size == foreseen.size
       and every i, shown in result.stops { shown.shows(foreseen[i]) }
   }
 
-  spec has_gone_quiet = outlook.has_gone_quiet(run, now)
+  spec has_gone_quiet = outlook.has_gone_quiet(run, earlier, now)
   claim if succeeds and has_gone_quiet { result.verdict is :at_risk | :no_word }
   claim if succeeds {
     every shown in result.stops {
@@ -91,23 +95,28 @@ pub fn show_run(db: State, depot: Zone, id: Str, run: Run, now: Minute) -> RunVi
   }
 
   claim if succeeds and run.check_ins.size == 0 {
-    result.departs.minute == max(run.schedule.departs + run.holdup, now)
+    result.departs.minute == max(max(run.schedule.departs + run.holdup, now), earlier?.ready else now)
   }
 
-  (schedule, stops) = (run.schedule, outlook.of_stops(run, db.offers_for(id, run), now))
+  (schedule, stops) = (run.schedule, outlook.of_stops(run, earlier, db.offers_for(id, run), now))
   has_driver = run.has_ended() or db.is_driver(schedule.driver_id)
-  is_quiet = outlook.is_quiet(run, stops, now)
+  is_quiet = outlook.is_quiet(run, earlier, stops, now)
   RunView {
     id,
     truck: schedule.truck,
     driver: if has_driver { account.name_of(db, schedule.driver_id) } else { none },
     day: schedule.day,
     planned_departure: time_at(depot, schedule.departs),
-    departs: time_at(depot, outlook.leaves_depot(run, now)),
+    departs: time_at(depot, outlook.leaves_depot(run, earlier, now)),
+    turnaround: earlier.map(trip => Turnaround {
+      due_back: time_at(depot, trip.due_back),
+      ready: time_at(depot, trip.ready),
+      is_on_earlier_trip: not trip.ending.has_finished,
+    }),
     check_ins: run.check_ins.size,
     holdup: run.holdup,
-    overdue: outlook.minutes_overdue(run, stops, now),
-    verdict: outlook.verdict(run, stops, now),
+    overdue: outlook.minutes_overdue(run, earlier, stops, now),
+    verdict: outlook.verdict(run, earlier, stops, now),
     stops: stops.map(
       it => show_stop(db, depot, id, it, run.has_left_for(it.stop.store_id), is_quiet, now)
     ),
