@@ -21,6 +21,10 @@ button.link svg { margin-inline-start: 0.4rem }
 p.quiet { margin: 0 }
 .badge.quiet { background: var(--quiet); color: var(--card) }
 
+/* A line about the trip before or after a run. */
+.trip { display: flex; gap: 0.5rem; margin: 0; overflow-wrap: anywhere }
+.trip > svg { flex: none; margin-top: 0.2rem; color: var(--muted-foreground) }
+
 /* The one time that a driver or a receiver needs, beside what they can do about it. */
 .spotlight { display: grid; grid-template-columns: repeat(auto-fit, minmax(min(18rem, 100%), 1fr)); align-items: center; gap: 1rem 2rem; padding: 1rem; border-radius: var(--radius); background: var(--selected) }
 .spotlight.urgent { background: var(--destructive-soft) }

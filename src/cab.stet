@@ -3,6 +3,7 @@ import calls { Seen }
 import server/backend { Now, ServerZone, Tx, User }
 import ./access
 import ./depot_time { minute_of }
+import ./outlook { EarlierTrip }
 import ./projection { Minute }
 import ./run { CheckIn, Run }
 import ./run_view { RunView, Time, show_run, time_at }
@@ -65,10 +66,25 @@ export mutation check_in(
   )
 
   left_at = minute_of(tx.now) - minutes_ago
+  if finished_earlier_trip(db, run, minute_of(tx.now)) is some(trip)
+      and left_at < trip.ending.leaves {
+    fail calls.invalid("That's earlier than the last check-in on the truck's earlier trip.")
+  }
+
   check_time(run, left_at)
   run.check_ins.push(CheckIn { left_at, is_delivered })
   run.holdup = 0
   db.save_run(id, run)
+}
+
+// Refuses a follower's driver until the run before has finished.
+fn finished_earlier_trip(db: State, run: Run, now: Minute) -> EarlierTrip? {
+  trip = try trips.earlier_trip_of_one(db, run, now)
+  if not trip.ending.has_finished {
+    fail calls.invalid("You can't do that until the truck's earlier trip has finished.")
+  }
+
+  trip
 }
 
 fn check_time(run: Run, left_at: Minute) {
@@ -86,7 +102,8 @@ fn is_too_early(run: Run, left_at: Minute) -> Bool {
 }
 
 // On the road, `minutes` is the whole hold-up since the check-in that `check_ins` counts up to. At
-// the depot, it counts from the planned departure or from now, whichever is later.
+// the depot, it counts from the planned departure, now or a follower's ready time, whichever is
+// latest.
 export mutation report_holdup(
   edit db: State,
   edit tx: Tx,
@@ -94,13 +111,18 @@ export mutation report_holdup(
   check_ins: Int,
   minutes: Holdup,
 ) {
+  spec now = minute_of((old tx).now)
   claim if succeeds {
-    db.saved_run(id) is some(saved)
+    (old db).saved_run(id) is some(was)
+      and db.saved_run(id) is some(saved)
       and if minutes == 0 or saved.check_ins.size > 0 {
         saved.holdup == minutes
       } else {
         saved.schedule.departs + saved.holdup
-          == max(saved.schedule.departs, minute_of(tx.now)) + minutes
+          == max(
+            max(saved.schedule.departs, now),
+            trips.true_earlier_trip(old db, was, now)?.ready else now,
+          ) + minutes
       }
   }
 
@@ -109,9 +131,11 @@ export mutation report_holdup(
     fail calls.invalid("You've checked in since then, so that hold-up is already counted.")
   }
 
-  if is_too_early(run, minute_of(tx.now)) {
+  minute = minute_of(tx.now)
+  ready = finished_earlier_trip(db, run, minute)?.ready else minute
+  if is_too_early(run, minute) {
     fail calls.invalid("That run isn't due out for over two hours.")
   }
 
-  db.save_run(id, run.with_holdup(minutes, minute_of(tx.now)))
+  db.save_run(id, run.with_holdup(minutes, max(minute, ready)))
 }

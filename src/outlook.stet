@@ -43,7 +43,7 @@ pub fn ending_of(run: Run, earlier: EarlierTrip?, now: Minute) -> Ending {
   last = stops.last() else panic("a saved run has a stop")
   Ending {
     leaves: last.expected.leaves,
-    has_finished: run.has_ended(),
+    has_finished: run.has_ended() and not run.is_called_off,
     is_quiet: is_quiet(run, earlier, stops, now),
   }
 }

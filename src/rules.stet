@@ -202,6 +202,20 @@ pub fn links_stay_once_left(before: State, after: State) -> Bool {
   })
 }
 
+pub fn followers_wait_their_turn(before: State, after: State) -> Bool {
+  all_run_changes(before, after, (was, now) => {
+    (some(old_run), some(new_run)) = (was, now) else return true
+    link = new_run.schedule.follows else return true
+    is_held_up =
+      new_run.holdup != old_run.holdup and new_run.schedule.departs == old_run.schedule.departs
+    if old_run.has_started() or not (new_run.has_started() or is_held_up) { return true }
+
+    earlier = opened(before.runs.get(link.run_id)) else return false
+    final_check_in = earlier.check_ins.get(earlier.schedule.stops.size) else return false
+    new_run.check_ins.all(check_in => check_in.left_at >= final_check_in.left_at)
+  })
+}
+
 // ## Offers
 
 // A dispatcher may only remove an answer that lapses with its stop, and can't give or alter one.

@@ -297,6 +297,16 @@ test "a link doesn't change once the follower has left" {
     }
 }
 
+test "a follower doesn't leave or report a hold-up until the run before has finished" {
+  rule = "a follower doesn't leave or report a hold-up until the run before has finished"
+  (waiting, free) = (with_follower(each(0, 2), _ => {}), with_follower(3, _ => {}))
+  expect follower_edit_breaks("dan", waiting, run => run.check_ins.push(left_at(550))) == rule
+  expect follower_edit_breaks("dan", waiting, run => { run.holdup = 5 }) == rule
+  expect follower_edit_breaks("dan", free, run => { run.holdup = 5 }) is none
+  expect follower_edit_breaks("dan", free, run => run.check_ins.push(left_at(500))) is none
+  expect follower_edit_breaks("dan", free, run => run.check_ins.push(left_at(499))) == rule
+}
+
 // ## Offers
 
 fn answer_for_quay(edit db: State, receiver_id: Str, open_until: Int?) {

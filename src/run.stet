@@ -69,9 +69,9 @@ pub fn Stop.leg(self) -> Leg {
 }
 
 // A report replaces the last, and one of no minutes clears it. At the depot, the minutes count from
-// `now` if the truck is already late out.
-pub fn Run.with_holdup(self, minutes: Int, now: Minute) -> Run {
-  already_late = if minutes == 0 or @has_started() { 0 } else { max(0, now - @schedule.departs) }
+// `from` if that's after the planned departure.
+pub fn Run.with_holdup(self, minutes: Int, from: Minute) -> Run {
+  already_late = if minutes == 0 or @has_started() { 0 } else { max(0, from - @schedule.departs) }
   Run { ..self, holdup: already_late + minutes }
 }
 

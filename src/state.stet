@@ -211,6 +211,12 @@ pub State is saved_state.Stored {
     )
     proved require kept_links
 
+    kept_turns = tx.keeps_rule(
+      "a follower doesn't leave or report a hold-up until the run before has finished",
+      rules.followers_wait_their_turn(before, after),
+    )
+    proved require kept_turns
+
     kept_binding_offers = tx.keeps_rule(
       "an offer stands once the driver has left for its store",
       rules.offers_bind(before, after),

@@ -6,7 +6,7 @@ import widgets/dialog { Dialog }
 import ../../src/cab { CabRun, MinutesAgo }
 import ../../src/run_view { RunView, StopView, Time }
 import ./layout { FormButtons, Shell }
-import ./run_parts { PhoneLink, Rescue, Route, RunBadges, UnconfirmedOffer }
+import ./run_parts { PhoneLink, Rescue, Route, RunBadges, TurnaroundTimes, UnconfirmedOffer }
 import ./wording { minutes_text }
 
 view CabScreen() at "/cab" in Shell {
@@ -37,7 +37,12 @@ view RunCard(mine: CabRun, now: Time) {
       </div>
       <div class="row end"><RunBadges run={@run}/></div>
     </div>
-    if not mine.is_too_early and @run.stops.first_where(it => wording.is_ahead(it)) is some(stop) {
+    <TurnaroundTimes run={@run}/>
+    if @run.turnaround?.is_on_earlier_trip == true {
+      <p class="alert" role="status">
+        "You can't check in or report a hold-up until the truck's earlier trip has finished."
+      </p>
+    } else if not mine.is_too_early and @run.stops.first_where(it => wording.is_ahead(it)) is some(stop) {
       <div class="spotlight">
         <CurrentStop stop={stop}/>
         <Controls key={@run.check_ins} mine={mine} stop={stop} now={now}/>
@@ -94,11 +99,14 @@ const usual_holdups: List<Int> = [5, 10, 15, 20, 25, 30, 40, 50, 60, 75, 90, 120
 
 // This has a button, since the same number of minutes can be a new report.
 view DepotHoldupForm(run: RunView, now: Time) {
-  live is_due_out = now.minute >= run.planned_departure.minute
-  live counted_from: Text = if @is_due_out {
-    "from now"
+  live planned = run.planned_departure
+  live ready = run.turnaround?.ready else @planned
+  live counted_from: (Text, Text) = if now.minute >= max(@planned.minute, @ready.minute) {
+    ("from now", "when you report them")
+  } else if @ready.minute > @planned.minute {
+    ("after {@ready.clock}", "when the truck is ready")
   } else {
-    "after {run.planned_departure.clock}"
+    ("after {@planned.clock}", "your planned departure")
   }
 
   <form
@@ -113,12 +121,12 @@ view DepotHoldupForm(run: RunView, now: Time) {
       <select name="minutes" required>
         <option value="">"Choose how long"</option>
         for choice in usual_holdups {
-          <option value="{choice}">"{minutes_text(choice)} {@counted_from}"</option>
+          <option value="{choice}">"{minutes_text(choice)} {@counted_from.0}"</option>
         }
       </select>
     </label>
     <small class="muted">
-      "The minutes count from {if @is_due_out { "when you report them" } else { "your planned departure" }}."
+      "The minutes count from {@counted_from.1}."
       if run.holdup > 0 { " A new report replaces your last." }
     </small>
     <div class="row">

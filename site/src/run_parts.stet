@@ -14,6 +14,19 @@ pub view RunBadges(run: RunView) {
   </span>
 }
 
+// When a follower's truck will be free, until it has left.
+pub view TurnaroundTimes(run: RunView) {
+  if run.turnaround is some(times) {
+    <p class="trip">
+      <Icon name={icons.undo_2}/>
+      <span>
+        "Truck due back at {times.due_back.clock} and ready at {times.ready.clock}. "
+        <strong>"Expected out at {run.departs.clock}."</strong>
+      </span>
+    </p>
+  }
+}
+
 // The stops as stations on a line.
 pub view Route(run: RunView) {
   <ol class="route">
