@@ -3,9 +3,13 @@ import time { Date }
 import zone { Zone }
 import server/backend { Now, ServerZone, Staff }
 import ../share/plan { Plan }
-import ./access
+import ./access { Caller }
 import ./depot_time { minute_of }
-import ./run_view { RunView, Time, show_run, time_at }
+import ./links
+import ./outlook { EarlierTrip }
+import ./projection { Minute }
+import ./run { Run }
+import ./run_view { NamedRun, RunView, Time, show_run, time_at }
 import ./scheduling { plan_of }
 import ./state { State }
 import ./trips { Endings }
@@ -13,42 +17,107 @@ import ./trips { Endings }
 pub data Board { day: Date, today: Date, now: Time, runs: List<RunView> }
 
 // With no day this is today's board, which also has the runs that are still open from earlier, and
-// any of tomorrow's that a driver has already started or reported a hold-up on. Those that need
-// attention come first.
+// any of tomorrow's that a driver has already started or reported a hold-up on, or that won't be
+// ready in time. Those that need attention come first.
 export query of_day(staff: Staff, db: State, now: Now, depot: ServerZone, chosen: Date?) -> Board {
   today = depot.to_local(now).date
   day = chosen else today
-  caller = access.dispatcher(staff)
+  (caller, minute) = (access.dispatcher(staff), minute_of(now))
+  var known = Endings()
   var ids = db.runs.all_with_key(it => it.day, day).keys()
   if day == today {
     tomorrow = today.plus_days(1) else panic("the calendar doesn't end today")
     ids += db.runs.all_by(it => it.open_day).before(today).keys()
     ids += db.runs.all_with_key(it => it.open_day, tomorrow).keys().filter(id => {
       run = access.whole_run(db, caller, id)
-      run.has_started() or run.holdup > 0
+      run.has_started()
+        or run.holdup > 0
+        or (trips.earlier_trip(db, run, edit known, minute) is some(trip)
+          and trip.ready > run.schedule.departs)
     })
   }
 
-  minute = minute_of(now)
-  var known = Endings()
   var runs = ids.map(id => {
     run = access.whole_run(db, caller, id)
-    show_run(db, depot, id, run, trips.earlier_trip(db, run, edit known, minute), minute)
+    show_with_link(
+      db,
+      caller,
+      depot,
+      id,
+      run,
+      trips.earlier_trip(db, run, edit known, minute),
+      minute,
+    )
   })
 
+  mark_later_risks(db, caller, edit runs, edit known, minute)
   runs.sort_by(run => (Int(run.verdict), run.planned_departure.minute))
   Board { day, today, now: time_at(depot, minute), runs }
 }
 
-pub data RunDetail { run: RunView, plan: Plan, now: Time, hour_marks: List<Time> }
+fn show_with_link(
+  db: State,
+  caller: Caller,
+  depot: Zone,
+  id: Str,
+  run: Run,
+  earlier: EarlierTrip?,
+  now: Minute,
+) -> RunView {
+  var shown = show_run(db, depot, id, run, earlier, now)
+  shown.follows = run.link().map(link => links.named(db, caller, depot, link.run_id))
+  shown
+}
+
+// This takes the latest runs first, so that no trip is looked at twice. Those that aren't on this
+// board count too.
+fn mark_later_risks(
+  db: State,
+  caller: Caller,
+  edit runs: List<RunView>,
+  edit known: Endings,
+  now: Minute,
+) {
+  var has_risk_from = Map<Text, Bool>()  // by id, for that run and those after it
+  runs.sort_by(run => -run.planned_departure.minute)
+  for edit run in runs {
+    var next = db.follower_of(run.id)
+    while next is some(id)
+        and not has_risk_from.has(id)
+        and not is_at_risk(db, caller, id, edit known, now) {
+      next = db.follower_of(id)
+    }
+
+    // The walk ends at a trip that's already marked, at one that's at risk, or after the last.
+    run.has_later_trip_at_risk = next is some(id) and has_risk_from.get(id) != false
+    has_risk_from[run.id] = run.has_later_trip_at_risk or run.verdict is :at_risk
+  }
+}
+
+fn is_at_risk(db: State, caller: Caller, id: Str, edit known: Endings, now: Minute) -> Bool {
+  run = access.whole_run(db, caller, id)
+  earlier = trips.earlier_trip(db, run, edit known, now)
+  stops = outlook.of_stops(run, earlier, db.offers_for(id, run), now)
+  outlook.verdict(run, earlier, stops, now) is :at_risk
+}
+
+pub data RunDetail {
+  run: RunView,
+  plan: Plan,
+  follower: NamedRun?,
+  now: Time,
+  hour_marks: List<Time>,
+}
 
 export query one_run(staff: Staff, db: State, now: Now, depot: ServerZone, id: Text) -> RunDetail {
-  saved = access.whole_run(db, access.dispatcher(staff), id)
-  minute = minute_of(now)
-  run = show_run(db, depot, id, saved, trips.earlier_trip_of_one(db, saved, minute), minute)
+  (caller, minute) = (access.dispatcher(staff), minute_of(now))
+  saved = access.whole_run(db, caller, id)
+  earlier = trips.earlier_trip_of_one(db, saved, minute)
+  run = show_with_link(db, caller, depot, id, saved, earlier, minute)
   RunDetail {
     run,
     plan: plan_of(saved.schedule, depot),
+    follower: db.follower_of(id).map(later_id => links.named(db, caller, depot, later_id)),
     now: time_at(depot, minute),
     hour_marks: hour_marks(depot, run),
   }

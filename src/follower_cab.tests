@@ -99,19 +99,22 @@ test "another driver sees when the truck is due back and why they must wait, but
     trips = TwoTrips()
     (depot, eve) = (trips.depot, hired(trips.depot.admin, "Eve", :driver))
     depot.replan(trips.b, plan => { plan.driver_id = id_of(depot.admin, "Eve") })
-    tab = eve.open_tab("/cab")
+    first_look = eve.open_tab("/cab")
     waiting: List<Text> = [
       "Truck due back at 11:50 and ready at 12:10. Expected out at 12:30.",
       "You can't check in or report a hold-up until the truck's earlier trip has finished.",
     ]
-    expect tab.texts(css(".trip, .alert")) == waiting
+    expect first_look.texts(css(".trip, .alert")) == waiting
+    first_look.close()
 
     trips.drive_a(["09:00", "09:50", "10:45"])
+    wait_until("11:19")
+    tab = eve.open_tab("/cab")
     expect tab.texts(css(".trip, .alert")) == waiting and tab.count(css("article button")) == 0
-    trips.drive_a(["11:30"])
+    trips.drive_a(["11:21"])
     expect becomes_true(5s, () => tab.is_visible("I'm leaving the depot"))
     expect tab.texts(css(".trip, .alert"))
-      == ["Truck due back at 12:00 and ready at 12:20. Expected out at 12:30."]
+      == ["Truck due back at 11:51 and ready at 12:11. Expected out at 12:30."]
 
     tab.click("I'm leaving the depot")
     tab.click("Check in")

@@ -6,12 +6,17 @@ import ../share/hours { clock_text }
 import ./access { Caller }
 import ./depot_time
 import ./run { Schedule }
+import ./run_view { NamedRun }
 import ./state { State }
 
 // A truck goes out several times a day, so its name alone doesn't say which run is meant.
 pub fn run_name(schedule: Schedule, depot: Zone) -> Text {
   (day, departs) = (schedule.day, depot_time.local(depot, schedule.departs).time)
   "{schedule.truck} at {clock_text(departs)} on {time.month_names[day.month - 1]} {day.day}"
+}
+
+pub fn named(db: State, caller: Caller, depot: Zone, id: Str) -> NamedRun {
+  NamedRun { id, name: run_name(access.whole_run(db, caller, id).schedule, depot) }
 }
 
 // Refuses a schedule for the run `id` that doesn't fit the run that it follows, or its follower.
@@ -29,7 +34,7 @@ pub fn check(db: State, caller: Caller, depot: Zone, id: Str, schedule: Schedule
     }
 
     if db.followers_of(link.run_id).first_where(it => it != id) is some(other_id) {
-      other = run_name(access.whole_run(db, caller, other_id).schedule, depot)
+      other = named(db, caller, depot, other_id).name
       fail calls.invalid("{name} is already followed by {other}.")
     }
   }
@@ -50,8 +55,8 @@ fn are_in_order(earlier: Schedule, later: Schedule) -> Bool {
 
 // If a run were called off, nobody could tell where its follower's truck is.
 pub fn check_unfollowed(db: State, caller: Caller, depot: Zone, id: Str) {
-  if db.followers_of(id).first() is some(later_id) {
-    name = run_name(access.whole_run(db, caller, later_id).schedule, depot)
+  if db.follower_of(id) is some(later_id) {
+    name = named(db, caller, depot, later_id).name
     fail calls.invalid("{name} follows this run. Remove its link or call it off first.")
   }
 }

@@ -62,6 +62,8 @@ pub spec fn StopView.shows_quiet(self, is_quiet: Bool) -> Bool {
 // What a follower that hasn't left is waiting for.
 pub data Turnaround { due_back: Time, ready: Time, is_on_earlier_trip: Bool }
 
+pub data NamedRun { key id: Text, name: Text }
+
 // `driver` is none if they're no longer a driver, and the run needs another.
 pub data RunView {
   key id: Text,
@@ -76,6 +78,10 @@ pub data RunView {
   overdue: Int,
   verdict: Verdict,
   stops: List<StopView>,
+
+  // These are about other runs, so only the dispatchers' queries fill them in.
+  follows: NamedRun? = none,
+  has_later_trip_at_risk: Bool = false,
 }
 
 pub fn show_run(db: State, depot: Zone, id: Str, run: Run, earlier: EarlierTrip?, now: Minute) -> RunView {

@@ -303,6 +303,8 @@ pub fn State.followers_of(self, run_id: Str) -> List<Text> {
   @runs.all_with_key(it => it.follows, run_id).keys()
 }
 
+pub fn State.follower_of(self, run_id: Str) -> Text? { @followers_of(run_id).first() }
+
 pub fn State.offered_until(self, run_id: Str, store_id: Str) -> Minute? {
   claim if @answers.row((run_id, store_id)) is some(saved) {
     result == saved.open_until

@@ -5,7 +5,7 @@ import time { Date }
 import ../../src/board { Board }
 import ../../src/run_view { RunView }
 import ./layout { Shell }
-import ./run_parts { Rescue, Route, RunBadges }
+import ./run_parts { LinkedRun, Rescue, Route, RunBadges, TurnaroundTimes }
 import ./wording
 
 view BoardScreen(day: Date? = none) at "/board" in Shell {
@@ -94,6 +94,12 @@ view RunCard(run: RunView, day: Date) {
       </div>
       <div class="row end"><RunBadges run={run}/></div>
     </div>
+    if run.follows is not none {
+      <div>
+        <LinkedRun label="Follows" run={run.follows}/>
+        <TurnaroundTimes run={run}/>
+      </div>
+    }
     <Route run={run}/>
     <Rescue run={run}/>
   </article>

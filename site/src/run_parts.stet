@@ -1,17 +1,27 @@
 // The pieces of a run that several screens draw.
 import icons { Icon }
 import locale
-import ../../src/run_view { RunView, StopView }
+import ../../src/run_view { NamedRun, RunView, StopView }
 import ./wording { minutes_text }
 
 pub view RunBadges(run: RunView) {
   if run.driver is none { <span class="badge danger">"Needs a driver"</span> }
+  if run.has_later_trip_at_risk { <span class="badge danger">"A later trip is at risk"</span> }
   if run.overdue > 0 {
     <span class="badge">"Check-in {minutes_text(run.overdue)} overdue"</span>
   }
   <span class="badge verdict {wording.verdict_tone(run.verdict)}">
     {wording.verdict_label(run.verdict)}
   </span>
+}
+
+pub view LinkedRun(label: Str, run: NamedRun?) {
+  if run is some(linked) {
+    <p class="trip">
+      <Icon name={icons.link}/>
+      <span>"{label} " <a href="/runs/{linked.id}">{linked.name}</a></span>
+    </p>
+  }
 }
 
 // When a follower's truck will be free, until it has left.

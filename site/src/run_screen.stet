@@ -9,7 +9,7 @@ import ../../src/board { RunDetail }
 import ../../src/planning
 import ../../src/run_view { StopView }
 import ./layout { Shell }
-import ./run_parts { Rescue, RunBadges }
+import ./run_parts { LinkedRun, Rescue, RunBadges, TurnaroundTimes }
 import ./timeline { Timeline }
 import ./wording { minutes_text }
 
@@ -29,6 +29,13 @@ view RunScreen(id: Text) at "/runs/{id}" in Shell {
     </hgroup>
     <RunButtons detail={@detail}/>
   </header>
+  if @run.follows is not none or @detail.follower is not none {
+    <div>
+      <LinkedRun label="Follows" run={@run.follows}/>
+      <TurnaroundTimes run={@run}/>
+      <LinkedRun label="Followed by" run={@detail.follower}/>
+    </div>
+  }
   <Rescue run={@run}/>
   <div class="card stack"><Timeline detail={@detail}/></div>
   <StopTable stops={@run.stops}/>
