@@ -3,7 +3,7 @@
 import calls
 import server/backend { Staff, Tx, User }
 import server/private_rows { Private }
-import ./outlook { StopOutlook }
+import ./outlook { EarlierTrip, StopOutlook }
 import ./projection { Minute }
 import ./roles { Role }
 import ./run { Run, Stop }
@@ -107,6 +107,7 @@ pub data OwnStop {
   foreseen: StopOutlook,
   truck: Text,
   driver_id: Text,
+  earlier: EarlierTrip?,
   has_started: Bool,
   has_driver_left: Bool,
   stops_before: Int,
@@ -116,12 +117,23 @@ pub data OwnStop {
 }
 
 // Returns none unless the caller's store is on the run.
-pub fn read_own_stop(db: State, caller: Caller, run_id: Str, edit known: Endings, now: Minute) -> OwnStop? {
+pub fn read_own_stop(
+  db: State,
+  caller: Caller,
+  run_id: Str,
+  edit known: Endings,
+  now: Minute,
+) -> OwnStop? {
   claim if result is some(own) { db.store_of(caller.id) == own.foreseen.stop.store_id }
 
   // A receiver gets the same outlook for their stop as a dispatcher does.
   claim if result is some(own) and db.saved_run(run_id) is some(saved) {
-    if outlook.of_stops(saved, trips.true_earlier_trip(db, saved, now), db.offers_for(run_id, saved), now) returns whole {
+    if outlook.of_stops(
+      saved,
+      trips.true_earlier_trip(db, saved, now),
+      db.offers_for(run_id, saved),
+      now,
+    ) returns whole {
       whole.has(own.foreseen)
     }
   }
@@ -147,6 +159,7 @@ pub fn read_own_stop(db: State, caller: Caller, run_id: Str, edit known: Endings
     foreseen: stops[place],
     truck: run.schedule.truck,
     driver_id: run.schedule.driver_id,
+    earlier,
     has_started: run.has_started(),
     has_driver_left: run.has_left_for(store_id),
     stops_before: stops[..place].count(it => it.status.is_ahead),

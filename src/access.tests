@@ -15,6 +15,7 @@ import ./people { id_of, invited }
 import ./planning
 import ./reset
 import ./stores { add_store }
+import ./two_trips { leaving_next, link_to }
 
 // This fails if a user can see or change what's another's, or use what's only for dispatchers. It
 // finds each export by itself.
@@ -63,13 +64,56 @@ test "a receiver, another driver or a newcomer can't tell which other stores a r
     run_id = created.text_at("")
     try_writes(depot, run_id, outsiders, [usual, other])
     expect depot.kim.send(Server.dock.my_store()).deliveries[0].terms.offered_until == at("11:30")
-
-    // two_worlds can't make up a mailed code.
-    since = checkpoint()
-    admin.send(Server.people.invite("Ivy", "ivy@example.com", :member))
-    accepting = Server.reset.set_password(mailed_code("ivy", since), "a-password")
-    for outsider in outsiders { _ = outsider.post_call(accepting) }
+    try_a_mailed_code(admin, outsiders)
   })
+}
+
+test "a link doesn't tell a follower's receiver or driver which stores the run before goes to"
+    with scenarios {
+  set_time_limit(5m)
+  two_worlds.run(play, worlds => {
+    depot = Depot()
+    (admin, eve) = (depot.admin, hired(depot.admin, "Eve", :driver))
+    var usual = depot.usual_plan()
+    usual.stops.truncate(2)
+    var other = copy usual
+    other.stops[1].store_id = add_store(admin, "Elm Park", "10:30", "12:00")
+    outsiders = [copy depot.kim, copy eve, joined("mal")]
+    created = worlds.secretly_either(
+      owner: admin,
+      outsiders: outsiders,
+      () => admin.post_call(Server.planning.create(usual)),
+      () => admin.post_call(Server.planning.create(other)),
+    )
+
+    follower = Plan {
+      ..depot.usual_plan(),
+      driver_id: id_of(admin, "Eve"),
+      departs: clock("10:00"),
+      stops: [copy depot.usual_plan().stops[2]],
+      follows: link_to(created.text_at("")),
+    }
+
+    run_id = admin.send(Server.planning.create(follower))
+    try_writes(depot, run_id, outsiders, [usual, other])
+    for call in [leaving_next(eve, run_id), Server.cab.report_holdup(run_id, 0, 10)] {
+      for outsider in outsiders { expect outsider.post_call(call).status() != 200 }
+    }
+
+    // two_worlds only counts a call as tried once it has worked.
+    unlinked = admin.send(Server.planning.create(Plan { ..follower, follows: none }))
+    eve.send(Server.cab.report_holdup(unlinked, 0, 10))
+    eve.send(leaving_next(eve, unlinked))
+    try_a_mailed_code(admin, outsiders)
+  })
+}
+
+// two_worlds can't make up a mailed code.
+fn try_a_mailed_code(admin: TestClient, outsiders: [TestClient]) {
+  since = checkpoint()
+  admin.send(Server.people.invite("Ivy", "ivy@example.com", :member))
+  accepting = Server.reset.set_password(mailed_code("ivy", since), "a-password")
+  for outsider in outsiders { _ = outsider.post_call(accepting) }
 }
 
 // two_worlds can't make up these calls' arguments. So each outsider sends them, with each guess at
@@ -150,6 +194,9 @@ fn set_up_run(admin: TestClient, name: Str) -> List<TestClient> {
   driver.send(Server.cab.report_holdup(run_id, 0, 10))
   _ = receiver.send(Server.dock.set_hours(store_id, Edit.of(hours, hours)))
   receiver.send(offer(Seen.of(receiver.send(Server.dock.my_store()).deliveries[0].terms), "12:30"))
+  next_trip = Plan { ..plan, departs: clock("10:30"), follows: link_to(run_id) }
+  next_id = admin.send(Server.planning.create(next_trip))
+  _ = admin.send(Server.planning.update(next_id, Edit.of(next_trip, next_trip)))
   _ = add_store(admin, "{name} annex", "06:00", "12:00")
   _ = hired(admin, "relief-{name}", :receiver, store_id)
   [driver, receiver]

@@ -15,6 +15,9 @@ import ./state { State }
 import ./stores
 import ./trips { Endings }
 
+// Where the truck is. A receiver learns nothing more of an earlier trip than this.
+pub type Whereabouts = earlier_trip | driving_back | depot | set_out
+
 // `day` is that of the planned arrival, which on a night run isn't the day that the truck sets out.
 pub data Delivery {
   key run_id: Text,
@@ -22,7 +25,7 @@ pub data Delivery {
   driver: Text,
   day: Date,
   stop: StopView,
-  has_started: Bool,
+  whereabouts: Whereabouts,
   stops_before: Int,
   other_misses: Int,
   overdue: Int,
@@ -53,19 +56,27 @@ fn show_delivery(db: State, depot: Zone, run_id: Str, own: OwnStop, now: Minute)
       and result.stop.has_driver_left == own.has_driver_left
   }
 
-  OwnStop { foreseen, truck, has_started, stops_before, other_misses, overdue, .. } = own
+  OwnStop { foreseen, truck, stops_before, other_misses, overdue, .. } = own
   Delivery {
     run_id,
     truck,
     driver: account.name_of(db, own.driver_id),
     day: depot_time.local(depot, foreseen.planned.arrives).date,
     stop: show_stop(db, depot, run_id, foreseen, own.has_driver_left, own.is_run_quiet, now),
-    has_started,
+    whereabouts: whereabouts(own, now),
     stops_before,
     other_misses,
     overdue,
     terms: offers.terms_of(db, run_id, own),
     suggestions: suggested_offers(depot, foreseen, now),
+  }
+}
+
+fn whereabouts(own: OwnStop, now: Minute) -> Whereabouts {
+  match own.earlier {
+    some(trip) if not trip.ending.has_finished => :earlier_trip
+    some(trip) if now < trip.due_back => :driving_back
+    _ => if own.has_started { :set_out } else { :depot }
   }
 }
 

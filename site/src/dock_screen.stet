@@ -91,9 +91,13 @@ view DeliveryCard(delivery: Delivery) {
 }
 
 fn whereabouts(delivery: Delivery) -> Text {
-  if not delivery.has_started { return "Still at the depot" }
-  if delivery.stop.has_driver_left { return "Has left for your store" }
-  "{delivery.stops_before.with_noun("stop", "stops")} before yours"
+  match delivery.whereabouts {
+    :earlier_trip => "The truck is on an earlier trip"
+    :driving_back => "On its way back to the depot"
+    :depot => "Still at the depot"
+    :set_out if delivery.stop.has_driver_left => "Has left for your store"
+    :set_out => "{delivery.stops_before.with_noun("stop", "stops")} before yours"
+  }
 }
 
 view PastDelivery(delivery: Delivery) {
