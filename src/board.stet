@@ -105,6 +105,7 @@ pub data RunDetail {
   run: RunView,
   plan: Plan,
   follower: NamedRun?,
+  can_plan_next_trip: Bool,
   now: Time,
   hour_marks: List<Time>,
 }
@@ -114,10 +115,15 @@ export query one_run(staff: Staff, db: State, now: Now, depot: ServerZone, id: T
   saved = access.whole_run(db, caller, id)
   earlier = trips.earlier_trip_of_one(db, saved, minute)
   run = show_with_link(db, caller, depot, id, saved, earlier, minute)
+  follower = db.follower_of(id).map(later_id => links.named(db, caller, depot, later_id))
+
+  // A new run can't be for a day that has passed.
+  is_recent = time.days_between(run.day, depot.to_local(now).date) <= 1
   RunDetail {
     run,
     plan: plan_of(saved.schedule, depot),
-    follower: db.follower_of(id).map(later_id => links.named(db, caller, depot, later_id)),
+    follower,
+    can_plan_next_trip: is_recent and follower is none and not saved.is_called_off,
     now: time_at(depot, minute),
     hour_marks: hour_marks(depot, run),
   }

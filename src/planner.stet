@@ -5,10 +5,11 @@ import ../share/plan { max_stops, Plan, PlannedStop }
 import ./access
 import ./account
 import ./depot_time { minute_of }
+import ./links
 import ./outlook
 import ./planning { max_days_ahead }
 import ./run { Run }
-import ./run_view { StopView, show_stop }
+import ./run_view { NamedRun, StopView, show_stop }
 import ./scheduling { revised, schedule_of }
 import ./state { State }
 
@@ -23,6 +24,34 @@ export query drivers(_: Staff, db: State) -> List<Driver> {
 
 export query today(_: Staff, _db: State, now: Now, depot: ServerZone) -> Date {
   depot.to_local(now).date
+}
+
+// The runs that the form offers for one on `day` to follow, and the one that it has already
+// `chosen`. `id` is the run's own, unless it's new.
+export query runs_to_follow(
+  staff: Staff,
+  db: State,
+  depot: ServerZone,
+  id: Text?,
+  day: Date?,
+  chosen: Text,
+) -> List<NamedRun> {
+  var ids = List<Text>()
+  if day is some(last) {
+    ids = db.runs.all_by(it => it.day).from(last.plus_days(-1) else last).through(last).keys()
+  }
+
+  if db.runs.has(chosen) and not ids.has(chosen) { ids.push(chosen) }
+  var offered = ids.filter_map(other_id => {
+    run = access.whole_run(db, access.dispatcher(staff), other_id)
+    if other_id != chosen and (id == other_id or run.is_called_off) { return none }
+    some(
+      (run.schedule.departs, NamedRun { id: other_id, name: links.run_name(run.schedule, depot) })
+    )
+  })
+
+  offered.sort_by(((departs, _)) => -departs)
+  offered.map(((_, run)) => copy run)
 }
 
 // The parts of a plan that its times depend on.

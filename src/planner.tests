@@ -7,14 +7,14 @@ import ./offers { kims_terms, offer }
 
 with scenarios
 
-fn add_stop(tab: BrowserTab, name: Str, driving: Int, unloading: Int) {
+pub fn add_stop(tab: BrowserTab, name: Str, driving: Int, unloading: Int) {
   tab.type("Add a stop", name[..4])
   tab.press("enter")
   tab.type("Drive (min) to {name}", "{driving}")
   tab.type("Unload (min) at {name}", "{unloading}")
 }
 
-fn shown_plan(depot: Depot, tab: BrowserTab) -> Plan {
+pub fn shown_plan(depot: Depot, tab: BrowserTab) -> Plan {
   address = tab.address()
   depot.admin.send(
     Server.planning.saved_plan(address.strip_prefix("/runs/") else panic("it wasn't saved"))

@@ -9,6 +9,7 @@ import ../../src/planner { Driver }
 import ../../src/planning
 import ../../src/stores { ListedStore }
 import ./layout { Field, Shell }
+import ./plan_link { LinkFields }
 import ./plan_stops { StopList }
 
 view NewRunScreen(day: Date? = none) at "/plan" in Shell {
@@ -37,9 +38,34 @@ view RepeatRunScreen(id: Text) at "/runs/{id}/again" in Shell {
   />
 }
 
-view NewRunForm(day: Date, model: Plan?, drivers: List<Driver>, listed: List<ListedStore>) {
+view NextTripScreen(id: Text) at "/runs/{id}/next" in Shell {
+  live before = await Server.planning.saved_plan(id)
+  live today = await Server.planner.today()
+  live drivers = await Server.planner.drivers()
+  live listed = await Server.stores.list()
+
+  <title>"Plan the next trip"</title>
+  <h1>"Plan the next trip"</h1>
+  <NewRunForm
+    day={max(@before.day, @today)}
+    model={none}
+    before={(copy id, copy @before)}
+    drivers={@drivers}
+    listed={@listed}
+  />
+}
+
+// `before` has the id and the plan of a run that this one is to follow.
+view NewRunForm(day: Date, model: Plan?, before: (Text, Plan)? = none, drivers: List<Driver>, listed: List<ListedStore>) {
   var draft = Draft<Plan>.blank().preset((edit new) => {
     if model is some(plan) { new.set(plan) }
+    if before is some((id, plan)) {
+      new.truck.set(plan.truck)
+      new.driver_id.set(plan.driver_id)
+      new.follows.switch(true)
+      new.follows.run_id.set(id)
+    }
+
     new.day.set(day)
   })
 
@@ -54,6 +80,7 @@ view NewRunForm(day: Date, model: Plan?, drivers: List<Driver>, listed: List<Lis
   >
     <drafts.Autosave name="plan"/>
     <TruckFields plan={edit @draft} drivers={drivers} has_started={false}/>
+    <LinkFields plan={edit @draft} run_id={none} has_started={false}/>
     <StopList plan={edit @draft} run_id={none} fixed={0} listed={listed}/>
     <footer>
       <button
@@ -104,6 +131,9 @@ view EditRunScreen(id: Text) at "/runs/{id}/plan" in Shell {
       drivers={@drivers}
       has_started={@fixed > 0 and is_start_as_saved}
     />
+    is_link_as_saved = @draft.follows.is_on() == (@detail.plan.follows is not none)
+      and @draft.follows.value() == @detail.plan.follows
+    <LinkFields plan={edit @draft} run_id={id} has_started={@fixed > 0 and is_link_as_saved}/>
     <StopList
       plan={edit @draft}
       run_id={id}

@@ -47,6 +47,9 @@ view RunButtons(detail: RunDetail) {
 
   <div class="row">
     <a class="button ghost" href="/runs/{@id}/again">"Plan again"</a>
+    if detail.can_plan_next_trip {
+      <a class="button ghost" href="/runs/{@id}/next">"Plan its next trip"</a>
+    }
     if detail.run.verdict is not :finished | :called_off {
       <button
         class="ghost"
