@@ -6,7 +6,7 @@ import ./board
 import ./main { play }
 import ./planner { add_stop, shown_plan }
 import ./planning
-import ./two_trips { TwoTrips, leaving_next, link_to }
+import ./two_trips { TwoTrips, leaving_next, link_to, stay_until }
 
 with scenarios, test_tabs
 
@@ -82,8 +82,10 @@ test "the form says why a link is refused, and locks it once the follower has le
     trips = TwoTrips()
     tab = trips.depot.admin.open_tab("/runs/{trips.b}/plan")
     tab.type("Day", "2027-03-03")
+    reason = "this run has to leave later, on that day or the next."
+    expect tab.has_text(css(".alert.warning"), reason) and tab.count(css(".arrival strong")) == 0
     tab.click("Save the plan")
-    expect tab.has_text(css("form"), "this run has to leave later, on that day or the next.")
+    expect tab.screen().split_text(reason).list().size == 3
     expect tab.value("The run before") == "Truck 7 at 09:00 on March 1"
     tab.click("Cancel")
     tab.close()
@@ -103,5 +105,88 @@ test "the form says why a link is refused, and locks it once the follower has le
     later.click("Drop Elm Park")
     later.click("Save the plan")
     expect shown_plan(trips.depot, later).follows == link_to(trips.a)
+  })
+}
+
+test "while typing a plan, a dispatcher sees the delay that it inherits" {
+  play(() => {
+    trips = TwoTrips()
+    trips.drive_a(["10:00"])
+    tab = trips.depot.admin.open_tab("/runs/{trips.b}/plan")
+    expect tab.texts(css(".inherited > *, .arrival strong")) == [
+      "It inherits 20 min of delay.",
+      "Truck due back at 12:30 and ready at 12:50. Expected out at 12:50.",
+      "13:10",
+      "13:50",
+    ]
+
+    tab.type("Drive back to the depot (min)", "5")
+    expect tab.texts(css(".inherited > *, .arrival strong")) == [
+      "It inherits no delay.",
+      "Truck due back at 12:05 and ready at 12:25. Expected out at 12:30.",
+      "12:50",
+      "13:30",
+    ]
+
+    // A link that's half typed isn't taken for no link.
+    tab.type("Reloading (min)", "")
+    expect tab.count(css(".inherited, .arrival strong")) == 0
+    tab.click("This run follows another")
+    expect tab.texts(css(".inherited, .arrival strong")) == ["12:50", "13:30"]
+  })
+}
+
+test "a new plan's preview inherits from every earlier trip, and lasts through a reload" {
+  play(() => {
+    trips = TwoTrips()
+    trips.drive_a(["10:30"])
+    tab = trips.depot.admin.open_tab("/runs/{trips.b}/next")
+    tab.type("Leaves the depot", "14:15")
+    tab.type("Drive back to the depot (min)", "20")
+    tab.type("Reloading (min)", "10")
+    expect tab.is_visible("It inherits 45 min of delay.")
+    add_stop(tab, "Harbor", 20, 15)
+    tab.reload()
+    expect tab.texts(css(".arrival > *")) == ["15:20", "Misses by 20 min"]
+  })
+}
+
+test "a dispatcher sees what a change would do to each later trip, before saving it" {
+  play(() => {
+    trips = TwoTrips()
+    c = trips.create(trips.plan_c())
+    trips.drive_a(["10:30"])
+    tab = trips.depot.admin.open_tab("/runs/{trips.a}/plan")
+    expect tab.texts(css(".later-trips :is(small, .badge)")) == [
+      "Expected out at 13:20, 50 min behind · Elm Park misses by 35 min",
+      "At risk",
+      "Expected out at 15:00, 45 min behind · Harbor misses by 20 min",
+      "At risk",
+    ]
+
+    tab.click("Drop Kingsway")
+    expect tab.texts(css(".later-trips :is(small, .badge)")) == [
+      "Expected out at 12:45, 15 min behind",
+      "On track",
+      "Expected out at 14:25, 10 min behind",
+      "On track",
+    ]
+    expect trips.depot.shown_run(c).departs.clock == "15:00"
+    tab.click("Save the plan")
+    expect trips.depot.shown_run(c).departs.clock == "14:25"
+  })
+}
+
+test "a later trip's preview counts its offers, and there's none while the plan has no stops" {
+  play(() => {
+    trips = TwoTrips()
+    stay_until(trips.eli, "14:00")
+    tab = trips.depot.admin.open_tab("/runs/{trips.a}/plan")
+    tab.type("Leaves the depot", "10:00")
+    expect tab.texts(css(".later-trips .badge")) == ["Saved"]
+    for name in ["Mill Lane", "Quayside", "Kingsway"] { tab.click("Drop {name}") }
+    expect tab.count(css(".later-trips")) == 0
+    add_stop(tab, "Harbor", 20, 15)
+    expect tab.texts(css(".later-trips .badge")) == ["On track"]
   })
 }

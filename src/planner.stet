@@ -1,17 +1,20 @@
 // What the form for a plan reads while a dispatcher fills it in.
 import time { Date, TimeOfDay }
+import zone { Zone }
 import server/backend { Now, ServerZone, Staff }
-import ../share/plan { max_stops, Plan, PlannedStop }
-import ./access
+import ../share/plan { Link, max_stops, Plan, PlannedStop }
+import ./access { Caller }
 import ./account
 import ./depot_time { minute_of }
 import ./links
-import ./outlook
+import ./outlook { Ending, Verdict }
 import ./planning { max_days_ahead }
+import ./projection { Minute }
 import ./run { Run }
-import ./run_view { NamedRun, StopView, show_stop }
+import ./run_view { NamedRun, StopView, Time, Turnaround, show_stop, show_turnaround, time_at }
 import ./scheduling { revised, schedule_of }
 import ./state { State }
+import ./trips
 
 pub data Driver { key id: Text, name: Text }
 
@@ -55,7 +58,30 @@ export query runs_to_follow(
 }
 
 // The parts of a plan that its times depend on.
-pub data Sketch { day: Date, departs: TimeOfDay, stops: List<PlannedStop> }
+pub data Sketch { day: Date, departs: TimeOfDay, stops: List<PlannedStop>, follows: Link? }
+
+// `delay` is how long after its planned departure a follower would be ready.
+pub data Inherited { turnaround: Turnaround, departs: Time, delay: Int }
+
+pub data Miss { key store: Text, minutes: Int }
+
+// `delay` is how long after its planned departure it would be expected out.
+pub data LaterTrip {
+  key id: Text,
+  name: Text,
+  departs: Time,
+  delay: Int,
+  verdict: Verdict,
+  misses: List<Miss>,
+}
+
+// `refusal` says why the plan would break a link, and then there are no times.
+pub data Preview {
+  stops: List<StopView> = [],
+  inherited: Inherited? = none,
+  later_trips: List<LaterTrip> = [],
+  refusal: Text? = none,
+}
 
 // The outlook that a new run would have, or else the run `id` if its plan were changed. It's empty
 // for a sketch that's missing or makes no sense, as one may while it's being typed.
@@ -66,18 +92,20 @@ export query preview(
   depot: ServerZone,
   id: Text?,
   sketch: Sketch?,
-) -> List<StopView> {
-  Sketch { day, departs, stops } = sketch else return []
+) -> Preview {
+  Sketch { day, departs, stops, follows } = sketch else return Preview {}
   is_far_off = time.days_between(depot.to_local(now).date, day).abs() > max_days_ahead
   if is_far_off or stops.size > max_stops or stops.any(it => not db.stores.has(it.store_id)) {
-    return []
+    return Preview {}
   }
 
-  (plan, run_id) = (Plan { truck: "Any truck", driver_id: "", day, departs, stops }, id else "")
-  saved = id.map(it => access.whole_run(db, access.dispatcher(staff), it))
+  (caller, run_id) = (access.dispatcher(staff), id else "")
+  plan = Plan { truck: "Any truck", driver_id: "", day, departs, stops, follows }
+  saved = id.map(it => access.whole_run(db, caller, it))
     else Run { schedule: schedule_of(plan, depot) }
   schedule = revised(saved, db.offers_for(run_id, saved), plan, depot)
-  if not saved.is_continued_by(schedule) { return [] }
+  if not saved.is_continued_by(schedule) { return Preview {} }
+  links.check(db, caller, depot, run_id, schedule) catch e { return Preview { refusal: e.message } }
 
   run = saved.with_schedule(schedule)
   offers = schedule.stops.map(stop => {
@@ -85,9 +113,10 @@ export query preview(
   })
 
   minute = minute_of(now)
-  foreseen_stops = outlook.of_stops(run, none, offers, minute)
-  is_quiet = outlook.is_quiet(run, none, foreseen_stops, minute)
-  foreseen_stops.map(foreseen => {
+  earlier = trips.earlier_trip_of_one(db, run, minute)
+  foreseen_stops = outlook.of_stops(run, earlier, offers, minute)
+  is_quiet = outlook.is_quiet(run, earlier, foreseen_stops, minute)
+  shown_stops = foreseen_stops.map(foreseen => {
     has_driver_left = run.has_left_for(foreseen.stop.store_id)
     shown = show_stop(db, depot, run_id, foreseen, has_driver_left, is_quiet, minute)
     if saved.schedule.has_slot_of(foreseen.stop) {
@@ -96,4 +125,51 @@ export query preview(
       StopView { ..shown, reply: :unanswered }
     }
   })
+
+  Preview {
+    stops: shown_stops,
+    inherited: earlier.map(trip => Inherited {
+      turnaround: show_turnaround(depot, trip),
+      departs: time_at(depot, outlook.leaves_depot(run, earlier, minute)),
+      delay: max(0, trip.ready - schedule.departs),
+    }),
+    later_trips: if schedule.stops.is_empty() {
+      []
+    } else {
+      later_trips(db, caller, depot, run_id, outlook.ending_of(run, earlier, minute), minute)
+    },
+  }
+}
+
+// The trips after the run `id`, as they'd be if it ended like this.
+fn later_trips(
+  db: State,
+  caller: Caller,
+  depot: Zone,
+  id: Str,
+  first_ending: Ending,
+  now: Minute,
+) -> List<LaterTrip> {
+  var later = List<LaterTrip>(), ending = first_ending, next = db.follower_of(id)
+  while next is some(later_id) {
+    run = access.whole_run(db, caller, later_id)
+    earlier = run.awaited_link().map(link => ending.followed_by(link))
+    stops = outlook.of_stops(run, earlier, db.offers_for(later_id, run), now)
+    departs = outlook.leaves_depot(run, earlier, now)
+    later.push(LaterTrip {
+      id: later_id,
+      name: links.run_name(run.schedule, depot),
+      departs: time_at(depot, departs),
+      delay: max(0, departs - run.schedule.departs),
+      verdict: outlook.verdict(run, earlier, stops, now),
+      misses: stops
+        .filter(it => it.status is :will_miss)
+        .map(it => Miss { store: db.store_name(it.stop.store_id), minutes: it.missed_by }),
+    })
+
+    ending = outlook.ending_of(run, earlier, now)
+    next = db.follower_of(later_id)
+  }
+
+  later
 }

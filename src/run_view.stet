@@ -62,6 +62,14 @@ pub spec fn StopView.shows_quiet(self, is_quiet: Bool) -> Bool {
 // What a follower that hasn't left is waiting for.
 pub data Turnaround { due_back: Time, ready: Time, is_on_earlier_trip: Bool }
 
+pub fn show_turnaround(depot: Zone, trip: EarlierTrip) -> Turnaround {
+  Turnaround {
+    due_back: time_at(depot, trip.due_back),
+    ready: time_at(depot, trip.ready),
+    is_on_earlier_trip: not trip.ending.has_finished,
+  }
+}
+
 pub data NamedRun { key id: Text, name: Text }
 
 // `driver` is none if they're no longer a driver, and the run needs another.
@@ -114,11 +122,7 @@ pub fn show_run(db: State, depot: Zone, id: Str, run: Run, earlier: EarlierTrip?
     day: schedule.day,
     planned_departure: time_at(depot, schedule.departs),
     departs: time_at(depot, outlook.leaves_depot(run, earlier, now)),
-    turnaround: earlier.map(trip => Turnaround {
-      due_back: time_at(depot, trip.due_back),
-      ready: time_at(depot, trip.ready),
-      is_on_earlier_trip: not trip.ending.has_finished,
-    }),
+    turnaround: earlier.map(trip => show_turnaround(depot, trip)),
     check_ins: run.check_ins.size,
     holdup: run.holdup,
     overdue: outlook.minutes_overdue(run, earlier, stops, now),

@@ -97,7 +97,7 @@ view RunCard(run: RunView, day: Date) {
     if run.follows is not none {
       <div>
         <LinkedRun label="Follows" run={run.follows}/>
-        <TurnaroundTimes run={run}/>
+        <TurnaroundTimes turnaround={run.turnaround} departs={run.departs}/>
       </div>
     }
     <Route run={run}/>

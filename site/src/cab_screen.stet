@@ -37,7 +37,7 @@ view RunCard(mine: CabRun, now: Time) {
       </div>
       <div class="row end"><RunBadges run={@run}/></div>
     </div>
-    <TurnaroundTimes run={@run}/>
+    <TurnaroundTimes turnaround={@run.turnaround} departs={@run.departs}/>
     if @run.turnaround?.is_on_earlier_trip == true {
       <p class="alert" role="status">
         "You can't check in or report a hold-up until the truck's earlier trip has finished."

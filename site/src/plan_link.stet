@@ -1,11 +1,13 @@
-// The part of a plan's form that has its run follow another.
+// The part of a plan's form that has its run follow another, and what comes of its links.
 import calls
 import editing { Draft }
 import text_search
 import widgets/combobox { Option, SelectField }
 import ../../share/plan { Plan }
-import ../../src/planner
+import ../../src/planner { LaterTrip, Preview }
 import ./layout { Field }
+import ./run_parts { TurnaroundTimes }
+import ./wording { minutes_text }
 
 pub view LinkFields(edit plan: Draft<Plan>, run_id: Text?, has_started: Bool) {
   <label>
@@ -53,4 +55,47 @@ view RunPicker(edit plan: Draft<Plan>, run_id: Text?) {
       />
     </label>
   </div>
+}
+
+pub view InheritedDelay(preview: Preview) {
+  if preview.refusal is some(reason) { <p class="alert warning" role="status">{reason}</p> }
+  if preview.inherited is some(inherited) {
+    <div class="titled inherited" role="status">
+      <strong class.warning={inherited.delay > 0}>
+        if inherited.delay == 0 {
+          "It inherits no delay."
+        } else {
+          "It inherits {minutes_text(inherited.delay)} of delay."
+        }
+      </strong>
+      <TurnaroundTimes turnaround={inherited.turnaround} departs={inherited.departs}/>
+    </div>
+  }
+}
+
+pub view LaterTrips(trips: List<LaterTrip>) {
+  if not trips.is_empty() {
+    <div class="card stack later-trips">
+      <h2>"Later trips, with this plan"</h2>
+      <ul class="list">
+        for trip in trips {
+          <li>
+            <div>
+              {trip.name}
+              <small>
+                "Expected out at {trip.departs.clock}"
+                if trip.delay > 0 { ", {minutes_text(trip.delay)} behind" }
+                for miss in trip.misses {
+                  " · {miss.store} misses by {minutes_text(miss.minutes)}"
+                }
+              </small>
+            </div>
+            <span class="badge {wording.verdict_tone(trip.verdict)}">
+              {wording.verdict_label(trip.verdict)}
+            </span>
+          </li>
+        }
+      </ul>
+    </div>
+  }
 }

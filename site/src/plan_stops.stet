@@ -10,14 +10,18 @@ import ../../src/planner { Sketch }
 import ../../src/run_view { StopView }
 import ../../src/stores { ListedStore }
 import ./layout { Field }
+import ./plan_link { InheritedDelay, LaterTrips }
 import ./run_parts { UnconfirmedOffer }
 import ./wording
 
 fn sketch_of(plan: Draft<Plan>) -> Sketch? {
+  follows = plan.follows.value()
+  if plan.follows.is_on() and (follows?.run_id else "").is_empty() { return none }
   Sketch {
     day: try plan.day.value(),
     departs: try plan.departs.value(),
     stops: try plan.stops.value(),
+    follows,
   }
 }
 
@@ -33,7 +37,7 @@ pub view StopList(edit plan: Draft<Plan>, run_id: Text?, fixed: Int, listed: Lis
   }
 
   fn outlook_at(store_id: Str) -> StopView? {
-    (try @preview.value).first_where(it => it.store_id == store_id)
+    (try @preview.value).stops.first_where(it => it.store_id == store_id)
   }
 
   fn add_stop(chosen: ListedStore) {
@@ -46,6 +50,7 @@ pub view StopList(edit plan: Draft<Plan>, run_id: Text?, fixed: Int, listed: Lis
     @plan.stops.insert(fixed + to, moved)
   }
 
+  if @preview.value is some(shown) { <InheritedDelay preview={shown}/> }
   <div class="card stack">
     <div class="titled">
       <h2>"Stops"</h2>
@@ -100,6 +105,7 @@ pub view StopList(edit plan: Draft<Plan>, run_id: Text?, fixed: Int, listed: Lis
       on.pick={add_stop(value)}
     />
   </div>
+  if @preview.value is some(shown) { <LaterTrips trips={shown.later_trips}/> }
 }
 
 view StopFields(edit stop: Draft<PlannedStop>, name: Str) {

@@ -1,7 +1,7 @@
 // The pieces of a run that several screens draw.
 import icons { Icon }
 import locale
-import ../../src/run_view { NamedRun, RunView, StopView }
+import ../../src/run_view { NamedRun, RunView, StopView, Time, Turnaround }
 import ./wording { minutes_text }
 
 pub view RunBadges(run: RunView) {
@@ -25,13 +25,13 @@ pub view LinkedRun(label: Str, run: NamedRun?) {
 }
 
 // When a follower's truck will be free, until it has left.
-pub view TurnaroundTimes(run: RunView) {
-  if run.turnaround is some(times) {
+pub view TurnaroundTimes(turnaround: Turnaround?, departs: Time) {
+  if turnaround is some(times) {
     <p class="trip">
       <Icon name={icons.undo_2}/>
       <span>
         "Truck due back at {times.due_back.clock} and ready at {times.ready.clock}. "
-        <strong>"Expected out at {run.departs.clock}."</strong>
+        <strong>"Expected out at {departs.clock}."</strong>
       </span>
     </p>
   }

@@ -32,7 +32,7 @@ view RunScreen(id: Text) at "/runs/{id}" in Shell {
   if @run.follows is not none or @detail.follower is not none {
     <div>
       <LinkedRun label="Follows" run={@run.follows}/>
-      <TurnaroundTimes run={@run}/>
+      <TurnaroundTimes turnaround={@run.turnaround} departs={@run.departs}/>
       <LinkedRun label="Followed by" run={@detail.follower}/>
     </div>
   }
