@@ -1,3 +1,3 @@
 #!/bin/sh
-# Plans 200 runs of 30 stops on the built server, and reads the board back.
+# Plans 200 runs of 30 stops on the built server, and then a chain of 1,440, and reads the boards back.
 exec node "$(dirname "$0")/support/busy_day.mjs" "$PROGRAM"
