@@ -24,7 +24,7 @@ test "a run's page offers to plan its next trip, with the same truck and driver"
       ("20", "-1", "Enter 0 to 240 minutes."),
       ("20", "241", "Enter 0 to 240 minutes."),
     ] {
-      tab.type("Drive back to the depot (min)", driving)
+      tab.type("Drive back (min)", driving)
       tab.type("Reloading (min)", reloading)
       tab.click("Put it on the board")
       expect tab.is_visible(refusal)
@@ -70,7 +70,7 @@ test "a dispatcher removes a link in the form, and adds one" {
     tab.type("The run before", "Truck")
     expect tab.texts(css("[role=option]")) == ["Truck 7 at 09:00 on March 1"]
     tab.click(css("[role=option]"))
-    tab.type("Drive back to the depot (min)", "45")
+    tab.type("Drive back (min)", "45")
     tab.type("Reloading (min)", "0")
     tab.click("Save the plan")
     expect shown_plan(trips.depot, tab).follows == link_to(trips.a, 45, 0)
@@ -96,7 +96,7 @@ test "the form says why a link is refused, and locks it once the follower has le
     for field in [
       "This run follows another",
       "The run before",
-      "Drive back to the depot (min)",
+      "Drive back (min)",
       "Reloading (min)",
     ] {
       expect later.is_disabled(field)
@@ -120,7 +120,7 @@ test "while typing a plan, a dispatcher sees the delay that it inherits" {
       "13:50",
     ]
 
-    tab.type("Drive back to the depot (min)", "5")
+    tab.type("Drive back (min)", "5")
     expect tab.texts(css(".inherited > *, .arrival strong")) == [
       "It inherits no delay.",
       "Truck due back at 12:05 and ready at 12:25. Expected out at 12:30.",
@@ -142,7 +142,7 @@ test "a new plan's preview inherits from every earlier trip, and lasts through a
     trips.drive_a(["10:30"])
     tab = trips.depot.admin.open_tab("/runs/{trips.b}/next")
     tab.type("Leaves the depot", "14:15")
-    tab.type("Drive back to the depot (min)", "20")
+    tab.type("Drive back (min)", "20")
     tab.type("Reloading (min)", "10")
     expect tab.is_visible("It inherits 45 min of delay.")
     add_stop(tab, "Harbor", 20, 15)

@@ -39,9 +39,9 @@ view RunCard(mine: CabRun, now: Time) {
     </div>
     <TurnaroundTimes turnaround={@run.turnaround} departs={@run.departs}/>
     if @run.turnaround?.is_on_earlier_trip == true {
-      <p class="alert" role="status">
+      <div class="alert" role="status">
         "You can't check in or report a hold-up until the truck's earlier trip has finished."
-      </p>
+      </div>
     } else if not mine.is_too_early and @run.stops.first_where(it => wording.is_ahead(it)) is some(stop) {
       <div class="spotlight">
         <CurrentStop stop={stop}/>

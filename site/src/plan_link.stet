@@ -18,7 +18,7 @@ pub view LinkFields(edit plan: Draft<Plan>, run_id: Text?, has_started: Bool) {
     <fieldset class="fields" aria-label="The link" disabled={has_started}>
       <RunPicker plan={edit @plan} run_id={run_id}/>
       <Field
-        label="Drive back to the depot (min)"
+        label="Drive back (min)"
         type="number"
         value={edit @plan.follows.driving}
         required
@@ -41,7 +41,7 @@ view RunPicker(edit plan: Draft<Plan>, run_id: Text?) {
   live options = @runs.value.map(all => all.map(it => Option { value: it.id, label: it.name }))
   var typed = ""
 
-  <div>
+  <div class="run-picker">
     <label>
       "The run before"
       <SelectField
