@@ -5,7 +5,6 @@ import ../share/plan { Plan }
 import ./board
 import ./main { play }
 import ./planner { add_stop, shown_plan }
-import ./planning
 import ./two_trips { TwoTrips, leaving_next, link_to, stay_until }
 
 with scenarios, test_tabs

@@ -39,7 +39,12 @@ pub fn TwoTrips.plan_b(self) -> Plan {
     ..@depot.usual_plan(),
     departs: clock("12:30"),
     stops: [
-      PlannedStop { store_id: @harbor, driving: 20, unloading: 15, hours: between("06:00", "15:00") },
+      PlannedStop {
+        store_id: @harbor,
+        driving: 20,
+        unloading: 15,
+        hours: between("06:00", "15:00"),
+      },
       PlannedStop { store_id: @elm, driving: 25, unloading: 10, hours: between("06:00", "13:45") },
     ],
     follows: link_to(@a),

@@ -42,7 +42,8 @@ view RunCard(mine: CabRun, now: Time) {
       <div class="alert" role="status">
         "You can't check in or report a hold-up until the truck's earlier trip has finished."
       </div>
-    } else if not mine.is_too_early and @run.stops.first_where(it => wording.is_ahead(it)) is some(stop) {
+    } else if not mine.is_too_early
+        and @run.stops.first_where(it => wording.is_ahead(it)) is some(stop) {
       <div class="spotlight">
         <CurrentStop stop={stop}/>
         <Controls key={@run.check_ins} mine={mine} stop={stop} now={now}/>

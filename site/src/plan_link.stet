@@ -17,18 +17,8 @@ pub view LinkFields(edit plan: Draft<Plan>, run_id: Text?, has_started: Bool) {
   if @plan.follows.is_on() {
     <fieldset class="fields" aria-label="The link" disabled={has_started}>
       <RunPicker plan={edit @plan} run_id={run_id}/>
-      <Field
-        label="Drive back (min)"
-        type="number"
-        value={edit @plan.follows.driving}
-        required
-      />
-      <Field
-        label="Reloading (min)"
-        type="number"
-        value={edit @plan.follows.reloading}
-        required
-      />
+      <Field label="Drive back (min)" type="number" value={edit @plan.follows.driving} required/>
+      <Field label="Reloading (min)" type="number" value={edit @plan.follows.reloading} required/>
     </fieldset>
   }
 }
@@ -85,9 +75,7 @@ pub view LaterTrips(trips: List<LaterTrip>) {
               <small>
                 "Expected out at {trip.departs.clock}"
                 if trip.delay > 0 { ", {minutes_text(trip.delay)} behind" }
-                for miss in trip.misses {
-                  " · {miss.store} misses by {minutes_text(miss.minutes)}"
-                }
+                for miss in trip.misses { " · {miss.store} misses by {minutes_text(miss.minutes)}" }
               </small>
             </div>
             <span class="badge {wording.verdict_tone(trip.verdict)}">

@@ -56,7 +56,13 @@ view NextTripScreen(id: Text) at "/runs/{id}/next" in Shell {
 }
 
 // `before` has the id and the plan of a run that this one is to follow.
-view NewRunForm(day: Date, model: Plan?, before: (Text, Plan)? = none, drivers: List<Driver>, listed: List<ListedStore>) {
+view NewRunForm(
+  day: Date,
+  model: Plan?,
+  before: (Text, Plan)? = none,
+  drivers: List<Driver>,
+  listed: List<ListedStore>,
+) {
   var draft = Draft<Plan>.blank().preset((edit new) => {
     if model is some(plan) { new.set(plan) }
     if before is some((id, plan)) {
