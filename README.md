@@ -1,8 +1,8 @@
 # Late to the Loading Dock
 
-A supermarket delivery board. It carries a truck's delay through its remaining stops, and shows which store could save the run by staying open.
+A supermarket delivery board. It carries a truck's delay through its remaining stops and its later trips, and shows which store could save the run by staying open.
 
-- **Dispatchers** plan runs and watch the board, where those at risk come first, and then those with no word from the driver. They can reorder a late run's remaining stops, and see the result before they save it.
+- **Dispatchers** plan runs and watch the board, where those at risk come first, and then those with no word from the driver. They can have a run follow another as the truck's next trip, or reorder a late run's remaining stops, and see the result on every later trip before they save it.
 - **Drivers** check in from a phone as they leave each stop, and report hold-ups at the depot or on the way.
 - **Receivers** see when their truck is expected, and offer to keep the dock open, or say that they can't.
 
@@ -12,6 +12,7 @@ NOTES.md has the rules, and the open questions about the brief.
 - A stop has one opening, and a late truck can't use the next. At a store that's open 00:00–23:59, a truck that's planned for 23:50 and comes at 00:20 misses by 21 minutes.
 - An offer becomes final when the check-in is received, and not when the truck drives off. A store can withdraw at 11:00, and the driver then check in as having left at 10:55.
 - Dispatchers are trusted to appoint receivers, and to remove a store that's in no run's latest plan. So a dishonest one could extend a store's hours by appointing a second account of their own, or by dropping the store from its runs, removing it and adding it again. Each offer shows who made it.
+- Delay only carries between runs that a dispatcher has linked. If a driver never makes a run's last check-in, its follower can't leave until its link is removed.
 - The server decides when a run is quiet, so a screen that has lost its connection keeps showing what it last heard.
 
 ## Starting it
@@ -33,6 +34,8 @@ No call to the server can save a change that breaks one of these rules (src/rule
 - Once the driver has left for a store, its offer is never withdrawn or shortened. Before then, an offer goes if its stop is dropped, given other hours or moved to another day's opening, and a dispatcher can't remove it in any other way.
 - Only a run's own driver can check in or report a hold-up. Check-ins are in order, aren't in the future, are never changed, and clear any hold-up. Moving a departure doesn't move the end of a hold-up.
 - Only a dispatcher can plan a run or call it off. A plan is saved with a driver, and 1 to 30 stops at different stores. A stop that the driver has left for doesn't change, and nor does a run that has ended. No run is deleted.
+- A follower is planned to leave later than the run before, on that day or the next. That run isn't called off, and has no other follower, leaving out any that are called off. A link doesn't change once the follower has left.
+- A follower's driver can't check in or report a hold-up until the run before has finished, or date their leaving before its last check-in.
 - Only a dispatcher can give out jobs, and never to a dispatcher, an admin or a disabled account. A receiver's store exists.
 - Only a dispatcher can add or remove a store, and one that has a receiver or is on a run isn't removed.
 
@@ -40,38 +43,39 @@ The checks that the rules share with the mutations, such as whether a run has en
 
 ### Hours
 The rules judge a stop's hours, and the sums use its *window*, which is those hours as points in time (src/depot_time.stet).
-- The one function that makes a stop starts its window as the clocks reach opening time, and ends it as they reach the closing time that follows. No other module can set a window, and a change of plan only keeps one for the same store and hours.
+- The one function that makes a stop starts its window as the clocks reach opening time, and ends it as they reach the closing time that follows. No other module can set a window, and a change of plan only keeps one for the same store and hours. A change of link alone keeps every stop as it was, so it lapses no offer.
 - So all through a window, the clocks show a time within the hours that the stop was checked against. This leaves out a night when they go back.
 
 ### Times
 These are proved of the outlook that every screen uses (src/outlook.stet):
-- The next arrival follows from the latest check-in and any hold-up, or from the planned start if the truck hasn't left. Each later one follows from the departure before it. An early truck waits for the dock to open, and no truck is expected to leave in the past.
+- The next arrival follows from the latest check-in and any hold-up, or if the truck hasn't left, from the latest of its planned departure, a hold-up's end, its ready time and now. Each later one follows from the departure before it. An early truck waits for the dock to open, and no truck is expected to leave in the past.
+- A follower that hasn't left is ready when the run before leaves its last stop, as that run's own outlook has it, plus the drive back and the reloading. It's never expected out before then. This holds along a chain of any length, for every view of a run and every receiver's stop, including what a query remembers of earlier trips as it goes (src/trips.stet).
 - A stop is flagged exactly when the truck is expected after its window closes, counting its store's offer, and by the least extra time that would do. That's so even if the dock will have opened again by then. An unfinished run is at risk exactly when it has such a stop. Otherwise it's "No word" exactly when it's quiet, and failing that, saved exactly when a stop needs its offer.
-- A run is quiet exactly when its check-in is more than 15 minutes overdue, so the view of such a run is never on track or saved. In that view and a receiver's, a stop is marked as not confirmed exactly when the run is quiet, the truck is on its way there, and it won't be missed. The words that the screens draw from these are only tested.
-- A hold-up that's reported at the depot is saved as ending that many minutes after the planned departure or the report, whichever is later (src/cab.stet). While it stands, the truck isn't expected out before then. Moving the departure to that time or later clears it.
-- No offer changes an arrival. A store that stays open for the minutes asked isn't missed, whatever the others answer. Whether it may offer that long is only tested.
+- A run is quiet exactly when its check-in is more than 15 minutes overdue, or it's waiting for a run that's quiet. A follower's first check-in isn't due before it's ready. The view of such a run is never on track or saved. In that view and a receiver's, a stop is marked as not confirmed exactly when the run is quiet, the truck is on its way there, and it won't be missed. The words that the screens draw from these are only tested.
+- A hold-up that's reported at the depot is saved as ending that many minutes after the planned departure, the report or the ready time, whichever is latest (src/cab.stet). While it stands, the truck isn't expected out before then. Moving the departure to that time or later clears it.
+- No offer changes an arrival, on its own run or a later trip. A store that stays open for the minutes asked isn't missed, whatever the others answer. Whether it may offer that long is only tested.
 - The view of a run, and a receiver's view of their stop, have that outlook's times and misses, worked out from the saved offers.
 
 It's proved of the projection beneath it that a late start makes each stop late by that delay, less the waits before it (src/projection.stet). So a delay never grows, and never makes a truck early.
 
 ### Who sees a run
-The function that reads a whole run gives it only to a dispatcher or its driver, and the one that reads a stop for a receiver gives only their own store's. No query can open a run in another way. That none gives away a run's day, stores or offers from the indexes and tables beside it is only tested.
+The function that reads a whole run gives it only to a dispatcher or its driver, and the one that reads a stop for a receiver gives only their own store's. One more reads the runs before a follower, and gives out only times, and whether the run before has finished or is quiet. No query can open a run in another way. That none gives away a run's day, stores or offers from the indexes and tables beside it is only tested.
 
 ## What's checked at run time
 That a change which promotes someone leaves them with no job is checked as each change is saved. Its proof covers the function that promotes, and not the whole change.
 
 ## What's only tested
-- That allowed calls succeed and save what was asked for, and that refusals say why. src/whole_day.tests compares the server with a plain model, on generated check-ins, offers, changes of plan and crashes.
+- That allowed calls succeed and save what was asked for, and that refusals say why. src/whole_day.tests compares the server with a plain model, on generated check-ins, offers, changes of plan and crashes, and src/linked_day.tests does the same for three linked runs.
 - That each export passes on the right caller, run, time and time zone, and which runs each list has.
 - Which day's opening a stop gets or keeps, which showing of a repeated time is meant, turning an offer's clock time into a point in time, and printing times.
-- Planned arrivals, the minutes on the overdue badge, the order of the board, the planner's preview, suggested offers, and a receiver's count of the other stores that are needed.
+- Planned arrivals, the minutes on the overdue badge, the order of the board, its warning about a later trip, the planner's preview, suggested offers, and a receiver's count of the other stores that are needed.
 - The limits on a run's day, on a hold-up and on how early or old a check-in can be, and that being disabled ends a job.
-- That no reply or refusal tells a receiver, a newcomer or another driver which other stores are on a run, and that only staff can learn an email address.
+- That no reply or refusal tells a receiver, a newcomer or another driver which other stores are on a run or the run before it, and that only staff can learn an email address.
 - Races, stale screens, lost replies, crashes and restarts.
 - Everything on the screens, and signing in.
 
 ## Reading the code
-Start with src/projection.stet and src/outlook.stet, which work out the times. src/state.stet has the tables, src/rules.stet their rules, and src/access.stet who may see what. The other files in src/ export what the screens in site/src/ call, and share/ has what both sides use. src/depot.tests describes the run that most scenes use.
+Start with src/projection.stet and src/outlook.stet, which work out the times, and src/trips.stet, which carries them from one run to the next. src/links.stet says which run may follow which. src/state.stet has the tables, src/rules.stet their rules, and src/access.stet who may see what. The other files in src/ export what the screens in site/src/ call, and share/ has what both sides use. src/depot.tests describes the run that most scenes use, and src/two_trips.tests its follower.
 
 The page uses Stet's look, data_table, drafts, sortable, combobox, dialog, menus, toasts, tooltips, avatar and icons. A run's chart is drawn by hand, since there's no part for charts. It leaves out tabs, since each section has its own address, and uses plain selects in place of a combobox where one choice is made from a short list.
 

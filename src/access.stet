@@ -124,6 +124,8 @@ pub fn read_own_stop(
   edit known: Endings,
   now: Minute,
 ) -> OwnStop? {
+  proved require known.are_true(db, now)
+  claim known.are_true(db, now)
   claim if result is some(own) { db.store_of(caller.id) == own.foreseen.stop.store_id }
 
   // A receiver gets the same outlook for their stop as a dispatcher does.

@@ -64,6 +64,8 @@ fn show_with_link(
   earlier: EarlierTrip?,
   now: Minute,
 ) -> RunView {
+  proved require earlier == trips.true_earlier_trip(db, run, now)
+
   var shown = show_run(db, depot, id, run, earlier, now)
   shown.follows = run.link().map(link => links.named(db, caller, depot, link.run_id))
   shown
@@ -78,6 +80,8 @@ fn mark_later_risks(
   edit known: Endings,
   now: Minute,
 ) {
+  proved require known.are_true(db, now)
+
   var has_risk_from = Map<Text, Bool>()  // by id, for that run and those after it
   runs.sort_by(run => -run.planned_departure.minute)
   for edit run in runs {
@@ -95,6 +99,9 @@ fn mark_later_risks(
 }
 
 fn is_at_risk(db: State, caller: Caller, id: Str, edit known: Endings, now: Minute) -> Bool {
+  proved require known.are_true(db, now)
+  claim known.are_true(db, now)
+
   run = access.whole_run(db, caller, id)
   earlier = trips.earlier_trip(db, run, edit known, now)
   stops = outlook.of_stops(run, earlier, db.offers_for(id, run), now)

@@ -79,6 +79,11 @@ export mutation check_in(
 
 // Refuses a follower's driver until the run before has finished.
 fn finished_earlier_trip(db: State, run: Run, now: Minute) -> EarlierTrip? {
+  claim if succeeds { result == trips.true_earlier_trip(db, run, now) }
+  claim if succeeds {
+    trips.tells_finish_before(db, run, result) and result?.ending.has_finished != false
+  }
+
   trip = try trips.earlier_trip_of_one(db, run, now)
   if not trip.ending.has_finished {
     fail calls.invalid("You can't do that until the truck's earlier trip has finished.")

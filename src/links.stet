@@ -21,6 +21,24 @@ pub fn named(db: State, caller: Caller, depot: Zone, id: Str) -> NamedRun {
 
 // Refuses a schedule for the run `id` that doesn't fit the run that it follows, or its follower.
 pub fn check(db: State, caller: Caller, depot: Zone, id: Str, schedule: Schedule) {
+  claim if succeeds and schedule.follows is some(link) {
+    link.run_id != id
+      and db.saved_run(link.run_id) is some(before)
+      and not before.is_called_off
+      and are_in_order(before.schedule, schedule)
+      and every other_id: Text {
+        if db.saved_run(other_id) is some(other) and other.follows(link.run_id) { other_id == id }
+      }
+  }
+
+  claim if succeeds {
+    every later_id: Text {
+      if db.saved_run(later_id) is some(later) and later.follows(id) {
+        are_in_order(schedule, later.schedule)
+      }
+    }
+  }
+
   if schedule.follows is some(link) {
     if link.run_id == id { fail calls.invalid("A run can't follow itself.") }
     before = access.whole_run(db, caller, link.run_id)

@@ -33,12 +33,25 @@ pub data Ending { leaves: Minute, has_finished: Bool, is_quiet: Bool }
 pub data EarlierTrip { ending: Ending, due_back: Minute, ready: Minute }
 
 pub fn Ending.followed_by(self, link: Link) -> EarlierTrip {
+  claim result.ending == self and result.due_back == @leaves + link.driving
+  claim result.ready == @leaves + link.driving + link.reloading
+
   due_back = @leaves + link.driving
   EarlierTrip { ending: self, due_back, ready: due_back + link.reloading }
 }
 
+pub spec fn Ending.tells_finish_of(self, run: Run) -> Bool {
+  match run.check_ins.get(run.schedule.stops.size) {
+    some(last) if not run.is_called_off => @has_finished and @leaves == last.left_at
+    _ => not @has_finished
+  }
+}
+
 // No offer moves an arrival, so this needs none.
 pub fn ending_of(run: Run, earlier: EarlierTrip?, now: Minute) -> Ending {
+  claim result.tells_finish_of(run)
+  claim result.is_quiet == has_gone_quiet(run, earlier, now)
+
   stops = of_stops(run, earlier, List.filled(run.schedule.stops.size, none), now)
   last = stops.last() else panic("a saved run has a stop")
   Ending {
@@ -359,4 +372,39 @@ pub proof fn what_is_asked_is_just_enough(
 
   // The truck comes at the same time either way, so only this store's own answer matters.
   offers_move_no_arrival(run, earlier, offers, answers, now, stop)
+}
+
+// A run's follower goes by the same time for its last stop as its own screens show, whatever its
+// stores have offered.
+pub proof fn a_run_ends_as_shown(run: Run, earlier: EarlierTrip?, offers: [Minute?], now: Minute) {
+  require offers.size == run.schedule.stops.size > 0 and not run.is_called_off
+  claim if of_stops(run, earlier, offers, now) returns shown
+      and ending_of(run, earlier, now) returns ending {
+    ending.leaves == shown[offers.size - 1].expected.leaves
+  }
+
+  offers_move_no_arrival(run, earlier, offers, List.filled(offers.size, none), now, offers.size - 1)
+}
+
+// No store is told to expect a truck that's still on its earlier trip, driving back or being
+// loaded.
+pub proof fn no_truck_is_in_two_places(
+  run: Run,
+  before: Ending,
+  link: Link,
+  offers: [Minute?],
+  now: Minute,
+  stop: Int,
+) {
+  require run.is_yet_to_leave()
+    and offers.size == run.schedule.stops.size
+    and 0 <= stop < offers.size
+  claim if before.followed_by(link) returns trip
+      and of_stops(run, trip, offers, now) returns shown {
+    shown[stop].expected.arrives > before.leaves + link.driving + link.reloading
+  }
+
+  if stop > 0 {
+    no_truck_is_in_two_places(run, before, link, offers, now, stop - 1)
+  }
 }

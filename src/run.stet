@@ -109,6 +109,8 @@ pub fn Run.is_yet_to_leave(self) -> Bool { @check_ins.is_empty() and not @is_cal
 
 // Once a follower has left, the run before makes no difference to it.
 pub fn Run.awaited_link(self) -> Link? {
+  claim result == if @check_ins.size > 0 or @is_called_off { none } else { @schedule.follows }
+
   if @is_yet_to_leave() { @schedule.follows } else { none }
 }
 

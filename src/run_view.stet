@@ -11,6 +11,7 @@ import ./projection { Minute }
 import ./run { Run }
 import ./state { State }
 import ./stores
+import ./trips
 
 pub data Time { minute: Minute, clock: Text }
 
@@ -92,8 +93,17 @@ pub data RunView {
   has_later_trip_at_risk: Bool = false,
 }
 
-pub fn show_run(db: State, depot: Zone, id: Str, run: Run, earlier: EarlierTrip?, now: Minute) -> RunView {
-  claim if succeeds and outlook.of_stops(run, earlier, db.offers_for(id, run), now) returns foreseen {
+pub fn show_run(
+  db: State,
+  depot: Zone,
+  id: Str,
+  run: Run,
+  earlier: EarlierTrip?,
+  now: Minute,
+) -> RunView {
+  proved require earlier == trips.true_earlier_trip(db, run, now)
+  claim if succeeds
+      and outlook.of_stops(run, earlier, db.offers_for(id, run), now) returns foreseen {
     result.verdict == outlook.verdict(run, earlier, foreseen, now)
       and result.stops.size == foreseen.size
       and every i, shown in result.stops { shown.shows(foreseen[i]) }
@@ -109,7 +119,13 @@ pub fn show_run(db: State, depot: Zone, id: Str, run: Run, earlier: EarlierTrip?
   }
 
   claim if succeeds and run.check_ins.size == 0 {
-    result.departs.minute == max(max(run.schedule.departs + run.holdup, now), earlier?.ready else now)
+    result.departs.minute
+      == max(max(run.schedule.departs + run.holdup, now), earlier?.ready else now)
+  }
+
+  claim if succeeds {
+    result.turnaround.map(it => (it.due_back.minute, it.ready.minute))
+      == earlier.map(it => (it.due_back, it.ready))
   }
 
   (schedule, stops) = (run.schedule, outlook.of_stops(run, earlier, db.offers_for(id, run), now))
