@@ -66,7 +66,7 @@ A run may *follow* another. It's *ready* when the run before leaves its last sto
 - Changing a store's usual hours doesn't change the stops that are already planned. If their run is moved to another day's opening, they have to fit the new hours.
 - A run is for today or up to a year ahead. It has 1 to 30 stops, each at a different store. A drive takes up to 12 hours, and unloading up to 4. The drive back before a follower takes 1 minute to 12 hours, and reloading up to 4 hours, or no time at all.
 - A plan that already misses a store's hours can be saved, so that its receiver can be asked. So can one with too little time between trips. Nothing stops a driver or a truck from being given runs that overlap.
-- A run's page offers to plan its next trip, with the same truck and driver filled in, and either may be changed. A finished run can be followed. "Plan again" doesn't copy a link.
+- A run's page offers to plan its next trip, with the same truck and driver filled in, and either may be changed. It doesn't if the run has a follower, is called off, or is from before yesterday. A finished run can be followed. "Plan again" doesn't copy a link.
 - While typing a plan, a dispatcher sees the delay that it inherits and what it would do to each later trip, or else why its link would be refused.
 - A plan that's being typed is kept on that device, for that account, until it's saved or canceled.
 - A driver can start a run up to two hours early, and can date a check-in up to four hours back.
