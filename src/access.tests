@@ -12,6 +12,7 @@ import ./jobs { JobChoice, hired }
 import ./main { play }
 import ./offers { Terms, at, kims_terms, offer }
 import ./people { id_of, invited }
+import ./planner { Sketch }
 import ./planning
 import ./reset
 import ./stores { add_store }
@@ -124,6 +125,11 @@ fn try_writes(depot: Depot, run_id: Str, outsiders: [TestClient], guesses: [Plan
       _ = outsider.post_call(Server.planning.create(plan))
       _ = outsider.post_call(Server.planning.update(run_id, Edit.of(plan, plan)))
       _ = outsider.post_call(Server.planning.call_off(run_id, Seen.of(plan)))
+      Plan { day, departs, stops, .. } = plan
+      sketch = Sketch { day, departs, stops, follows: link_to(run_id) }
+      _ = outsider.post_call(Server.planner.preview(none, sketch))
+      _ = outsider.post_call(Server.planner.preview(run_id, Sketch { ..sketch, follows: none }))
+
       for stop in plan.stops {
         terms = Terms { ..kims_terms(depot, run_id).value, store_id: stop.store_id }
         for until in ["11:00", "11:30"] { _ = outsider.post_call(offer(Seen.of(terms), until)) }
