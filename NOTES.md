@@ -1,7 +1,8 @@
 # Notes
 
 ## Open questions
-- **May a driver clear a hold-up while the truck is on an earlier trip?** That only arises if a run is held up first and linked afterwards. Clearing counts as a report, so it's refused until the run before has finished, and the hold-up keeps its end.
+- **Should a stop follow its store's new hours once the driver has left for it?** Rule 18 says that it can't change, so it doesn't, and both forms say so. If the store now shuts sooner, nobody is warned about that one delivery.
+- **Should an offer outlast new hours?** By rule 14 it's for one stop and its hours, so it lapses, even if the store now closes later but not as late as it had offered. The receiver can offer again.
 
 ## Rules that always hold
 
@@ -10,7 +11,7 @@
 |-|-|-|
 | A newcomer | Nothing but their own name | Waits for a dispatcher to give them a job |
 | A driver | Their own runs, and when the truck is due back for one that follows another | Checks in on leaving the depot and each stop, and reports hold-ups |
-| A receiver | Their own store's deliveries, and how many other stores each run needs, but not which | Offers to stay open later, withdraws an offer or declines, and sets the store's usual hours |
+| A receiver | Their own store's deliveries, and how many other stores each run needs, but not which | Offers to stay open later, withdraws an offer or declines, and sets the store's usual hours, which its planned stops follow |
 | A dispatcher | Every run, store and person | Adds stores, plans runs and calls them off, invites people and gives out jobs |
 | An admin | The same | The same, and appoints dispatchers and admins |
 
@@ -34,10 +35,10 @@ A run is *quiet* while its check-in is more than 15 minutes overdue, at the depo
 11. Only a store's own receiver can extend its hours, whether for one delivery or for good. A dispatcher enters them when adding the store, and from then on can only shorten them.
 12. A dispatcher can't plan a stop for hours outside the store's own.
 13. An offer can't be withdrawn or shortened once the driver has left for that store. It becomes final when the check-in is received, whatever time that gives.
-14. An offer is for one stop and its hours, and can only be made or changed while that stop is still to come. It lapses if a dispatcher drops that stop, changes its hours or moves it to another day's opening, and they can't otherwise remove it.
+14. An offer is for one stop and its hours, and can only be made or changed while that stop is still to come. It lapses if that stop gets new hours by following its store's, or if a dispatcher drops it, changes its hours or moves it to another day's opening. A dispatcher can't otherwise remove it.
 
 ### Runs
-15. Only a dispatcher can plan a run, change its plan or call it off.
+15. Only a dispatcher can plan a run, change its plan or call it off. A receiver's only effect on a plan is that their store's stops follow its usual hours.
 16. Only a run's own driver can check in or report a hold-up.
 17. Check-ins are in order, are never in the future, and are never changed or undone.
 18. A stop can't be changed, moved or dropped once the driver has left for it.
@@ -53,17 +54,26 @@ A run may *follow* another. It's *ready* when the run before leaves its last sto
 22. A follower is planned to leave later than the run before, on that day or the next. A run has one follower at most.
 23. A run that's called off can't be followed, and one that has a follower can't be called off.
 24. A link and its minutes can be added, changed or removed until the follower leaves the depot, and not afterwards. That alone lapses no offer.
-25. A follower that hasn't left is never expected out before it's ready. It's expected out at the latest of its planned departure, its ready time, a hold-up's end, and now. Its planned arrivals and openings don't move.
-26. A follower's driver can't check in or report a hold-up until the run before has finished. They may then leave before the ready time, but can't date that before the earlier run's last check-in.
+25. A follower that hasn't left is never expected out before it's ready. It's expected out at the latest of its planned departure, its ready time, a hold-up's end, and now. That doesn't move its planned arrivals or openings.
+26. A follower's driver can't check in, report a hold-up or clear one until the run before has finished, so one that was reported before the run was linked keeps its end. They may then leave before the ready time, but can't date that before the earlier run's last check-in.
 27. A link never tells a receiver, or another run's driver, which stores are on a run.
+
+### New hours
+When a change to a store's usual hours is saved, by its receiver or a dispatcher, its stops *follow*, however far ahead they are. That leaves out a stop that the driver has left for, and a run that has ended.
+
+28. A stop that had just the old usual hours takes the new ones. One with other hours keeps them if they fit, and is otherwise cut to the part that fits. If no part does, or two separate parts do, it takes the new usual hours. Hours that only touch have no part in common.
+29. A stop with new hours gets the opening that's nearest to its planned arrival. Every other stop keeps its opening, and its store's answer.
+30. A change to one store's hours changes no other store's hours on any run, and no run's order of stops, driving, unloading, driver, planned departure or link.
+31. A store's new hours and their effect on its stops are saved together, or not at all. Saving the same hours again changes no stop.
 
 ## Other rules
 - A person has one job, and a receiver has one store, which may have several receivers. Being promoted or disabled ends a job, and that driver's unfinished runs are marked as needing another.
 - No two stores have the same name.
-- Hours that close before they open run past midnight. Equal times mean that the dock is always open, so it's never missed and makes no offers.
+- Hours that close before they open run past midnight. Equal times mean that the dock is always open, so it's never missed and makes no offers. Any two equal times are the same hours.
 - When the clocks go forward, a time that they skip means the moment of the jump. When they go back, a time that they repeat means the first, or for an offer, the first after closing.
-- A stop's hours are those of the day that puts them nearest to its planned arrival. But when a plan is changed, a stop stays in its opening if it would still arrive within its store's offer.
-- Changing a store's usual hours doesn't change the stops that are already planned. If their run is moved to another day's opening, they have to fit the new hours.
+- A stop's hours are those of the day that puts them nearest to its planned arrival. But when a plan is changed, a stop stays in its opening if it would still arrive within its store's offer. One whose arrival is moved by another store's new hours stays until a dispatcher next saves more than its run's link.
+- A stop that was saved before stops followed their stores may have hours that its store has given up. It keeps them until the store's hours next change, but can't take them to another day's opening.
+- A run that needs another driver follows new hours like any other. A receiver's "We can't stay" lapses as an offer does.
 - A run is for today or up to a year ahead. It has 1 to 30 stops, each at a different store. A drive takes up to 12 hours, and unloading up to 4. The drive back before a follower takes 1 minute to 12 hours, and reloading up to 4 hours, or no time at all.
 - A plan that already misses a store's hours can be saved, so that its receiver can be asked. So can one with too little time between trips. Nothing stops a driver or a truck from being given runs that overlap.
 - A run's page offers to plan its next trip, with the same truck and driver filled in, and either may be changed. It doesn't if the run has a follower, is called off, or is from before yesterday. A finished run can be followed. "Plan again" doesn't copy a link.
