@@ -41,6 +41,45 @@ pub fn Hours.covers(self, other: Hours) -> Bool {
   is_within
 }
 
+// A dock that's always open can be written with any time twice, so `==` can't tell.
+pub fn Hours.is_same_as(self, other: Hours) -> Bool {
+  claim result
+    == every minute in 0..minutes_a_day { @is_open_at(minute) == other.is_open_at(minute) }
+
+  @covers(other) and other.covers(self)
+}
+
+// What a stop's hours become when its store's usual hours change from `was` to `usual`.
+pub fn Hours.following(self, was: Hours, usual: Hours) -> Hours {
+  // No truck is sent to a dock for a time when it's shut.
+  claim usual.covers(result)
+
+  claim if @is_same_as(was) { result == usual } else if usual.covers(self) { result == self }
+  claim result == usual or result.is_all_shared_by(self, usual)
+  claim every part: Hours {
+    if not @is_same_as(was) and part.is_all_shared_by(self, usual) { result.is_same_as(part) }
+  }
+
+  if @is_same_as(was) { return usual }
+  if usual.covers(self) { return self }
+  if @covers(usual) { return usual }
+  match (usual.includes(@opens), @includes(usual.opens)) {
+    (true, false) => Hours { opens: @opens, closes: usual.closes }
+    (false, true) => Hours { opens: usual.opens, closes: @closes }
+    (false, false) | (true, true) => usual  // They share no part, or two.
+  }
+}
+
+// Closing time isn't included, so hours that only touch have no part in common.
+fn Hours.includes(self, clock: TimeOfDay) -> Bool { minutes_between(@opens, clock) < @length() }
+
+// Hours are one unbroken stretch, so none are like this if the two share no part, or two.
+spec fn Hours.is_all_shared_by(self, one: Hours, other: Hours) -> Bool {
+  every minute in 0..minutes_a_day {
+    @is_open_at(minute) == (one.is_open_at(minute) and other.is_open_at(minute))
+  }
+}
+
 pub fn clock_text(clock: TimeOfDay) -> Text {
   "{clock.hour.zero_pad(2)}:{clock.minute.zero_pad(2)}"
 }
