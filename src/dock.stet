@@ -14,6 +14,7 @@ import ./run_view { StopView, Time, show_stop, time_at }
 import ./state { State }
 import ./stores
 import ./trips { Endings }
+import ./usual_hours
 
 // Where the truck is. A receiver learns nothing more of an earlier trip than this.
 pub type Whereabouts = earlier_trip | driving_back | depot | set_out
@@ -95,16 +96,16 @@ fn suggested_offers(depot: Zone, foreseen: StopOutlook, now: Minute) -> List<Tim
   suggestions
 }
 
-// Stops that are already planned keep the hours that they were given.
 export mutation set_hours(
   edit db: State,
   edit tx: Tx,
+  depot: ServerZone,
   store_id: Text,
   change: Edit<Hours>,
 ) -> Hours {
   access.check_own_store(db, access.writer(tx), store_id)
   var store = stores.find(db, store_id)
   store.hours = change.over(store.hours)
-  db.stores.put(store_id, store)
+  usual_hours.save_store(edit db, depot, store_id, store)
   store.hours
 }

@@ -148,7 +148,7 @@ test "a time before closing is explained, and what was typed stays" {
   })
 }
 
-test "a receiver changes their usual hours, and planned deliveries keep their own" {
+test "a receiver changes their usual hours, and planned deliveries follow" {
   play(() => {
     depot = Depot()
     _ = depot.plan_run()
@@ -159,7 +159,7 @@ test "a receiver changes their usual hours, and planned deliveries keep their ow
     tab.type("Dock closes", "14:00")
     tab.click("Save")
     expect tab.has_text(css("hgroup"), "Usually receives 06:00–14:00")
-    expect tab.is_visible("You're open 06:00–11:15. Unloading should end at 11:20.")
+    expect tab.is_visible("You're open 06:00–14:00. Unloading should end at 11:20.")
   })
 }
 

@@ -18,6 +18,7 @@ import ./people
 import ./routes
 import ./state { database }
 import ./trips
+import ./usual_hours
 
 // Only these can look inside a saved run.
 claim never uses private_rows.read_as except [
@@ -25,6 +26,7 @@ claim never uses private_rows.read_as except [
   access.read_own_stop,
   state.State.rules,
   trips.earlier_trip,
+  usual_hours.save_store,
 ]
 
 // So every promotion ends a job.

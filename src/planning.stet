@@ -111,14 +111,14 @@ fn check_schedule(db: State, schedule: Schedule, saved: Schedule?) {
       fail calls.invalid("{store.name} is on this run twice.")
     }
 
-    // A stop keeps the hours that it has, even if its store has since shortened its own.
+    // A stop that didn't follow its store's new hours may keep those that it has.
     if saved?.has_planned(stop, schedule.day) != true {
       stores.check_within_hours(store, stop.hours)
     }
   }
 }
 
-fn remove_lapsed_answers(edit answers: Answers, run_id: Str, run: Run, next: Schedule) {
+pub fn remove_lapsed_answers(edit answers: Answers, run_id: Str, run: Run, next: Schedule) {
   claim every lost in run.schedule.stops {
     if run.loses_stop(lost, next) { answers.row((run_id, lost.store_id)) is none }
   }

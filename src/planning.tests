@@ -1,8 +1,12 @@
+import zone { Zone }
 import server/scenarios { kill, start, wait }
-import ../share/hours { between }
-import ./depot { Depot }
-import ./dock
+import ../share/hours { between, clock }
+import ../share/plan { PlannedStop }
+import ../share/supermarket { Store }
+import ./cab { leaving }
+import ./depot { Depot, monday }
 import ./main { play }
+import ./usual_hours { set_own_hours }
 
 with scenarios
 
@@ -57,34 +61,54 @@ test "a run can be up to a year ahead, and can't be moved into the past, but can
   })
 }
 
-test "a stop keeps its hours when its store shortens its own, but can't be given more" {
+test "a stop that the driver has left for keeps its hours, but can't be given more" {
   play(() => {
     depot = Depot()
     id = depot.plan_run()
-    shorter = Edit.of(between("06:00", "11:15"), between("06:00", "10:00"))
-    _ = depot.kim.send(Server.dock.set_hours(depot.kingsway, shorter))
+    for check_ins in 0..3 { depot.dan.send(leaving(depot, id, check_ins)) }
+    set_own_hours(depot.kim, "06:00", "10:00")
     depot.replan(id, plan => { plan.truck = "Truck 8" })
+    expect depot.shown_run(id).stops[2].hours == between("06:00", "11:15")
     expect depot.replan(id, plan => { plan.stops[2].hours = between("06:00", "11:30") }) fails e
+      and e.message.contains("only change the stops that they haven't left for")
+  })
+}
+
+test "a stop that has followed its store's shorter hours can't be given its old ones again" {
+  hours = between("06:00", each("11:15", "11:30"))
+  play(() => {
+    depot = Depot()
+    id = depot.plan_run()
+    set_own_hours(depot.kim, "06:00", "10:00")
+    depot.replan(id, plan => { plan.truck = "Truck 8" })
+    expect depot.replan(id, plan => { plan.stops[2].hours = hours }) fails e
       and e.message.contains("only its own receiver can extend")
   })
 }
 
-test "a stop can't take hours that its store has given up to another day" {
+// Only an earlier release could save such a stop, so no scene can.
+test "a stop keeps hours that its store has given up, but can't add to them or move their day" {
+  var db = State {}
+  db.jobs.insert("dan", :driver)
+  db.stores.insert("kingsway", Store { name: "Kingsway", hours: between("06:00", "10:00") })
   hours = between("06:00", each("11:15", "06:00"))
-  play(() => {
-    depot = Depot()
-    _ = depot.kim.send(
-      Server.dock.set_hours(depot.kingsway, Edit.of(between("06:00", "11:15"), hours))
-    )
-    id = depot.plan_run()
-    depot.replan(id, plan => { plan.stops[2].hours = hours })
-    _ = depot.kim.send(
-      Server.dock.set_hours(depot.kingsway, Edit.of(hours, between("06:00", "10:00")))
-    )
-    depot.replan(id, plan => { plan.truck = "Truck 8" })
-    expect depot.replan(id, plan => { plan.day.day = 8 }) fails e
+  stop = PlannedStop { store_id: "kingsway", driving: 25, unloading: 10, hours }
+  plan = Plan {
+    truck: "Truck 7",
+    driver_id: "dan",
+    day: monday,
+    departs: clock("09:00"),
+    stops: [stop],
+  }
+
+  saved = schedule_of(plan, Zone.new_utc())
+  check_schedule(db, schedule_of(Plan { ..plan, truck: "Truck 8" }, Zone.new_utc()), saved)
+
+  longer = Plan { ..plan, stops: [PlannedStop { ..stop, hours: between("06:00", "11:30") }] }
+  for changed in [longer, Plan { ..plan, day: Date { ..monday, day: 8 } }] {
+    expect check_schedule(db, schedule_of(changed, Zone.new_utc()), saved) fails e
       and e.message.contains("only its own receiver can extend")
-  })
+  }
 }
 
 test "one dispatcher's change doesn't overwrite another's" {

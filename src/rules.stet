@@ -2,9 +2,10 @@
 // with the State after it, and returns whether the change keeps its rule.
 import server/private_rows { Private }
 import server/saved_state { Tx }
+import ../share/plan { PlannedStop }
 import ./depot_time { minute_of }
 import ./roles { Role }
-import ./run { Run }
+import ./run { NewHours, Run, Schedule, Stop }
 import ./state { State }
 
 fn is_dispatcher(tx: Tx) -> Bool { tx.role >= Role.dispatcher.rank() }
@@ -79,6 +80,11 @@ fn all_run_changes(before: State, after: State, is_allowed: fn(Run?, Run?) -> Bo
 }
 
 pub fn plans_come_from_dispatchers(before: State, after: State, tx: Tx) -> Bool {
+  // `new_hours_change_nothing_else` limits what a receiver's new hours may do to a plan.
+  if before.store_of(tx.user_id) is some(own_id) and new_hours(before, after, own_id) is not none {
+    return true
+  }
+
   is_dispatcher(tx) or all_run_changes(before, after, (was, now) => {
     was?.schedule == now?.schedule and was?.is_called_off == now?.is_called_off
   })
@@ -86,7 +92,9 @@ pub fn plans_come_from_dispatchers(before: State, after: State, tx: Tx) -> Bool 
 
 // Answers are saved by store, so two stops at one store would share an offer.
 pub fn plans_are_complete(before: State, after: State) -> Bool {
-  all_run_changes(before, after, (was, now) => {
+  // A run that needs another driver still follows new hours, which change nothing that's tested
+  // here.
+  has_new_hours(before, after) or all_run_changes(before, after, (was, now) => {
     schedule = now?.schedule else return true
     stops = schedule.stops
     was?.schedule == schedule
@@ -96,7 +104,7 @@ pub fn plans_are_complete(before: State, after: State) -> Bool {
   })
 }
 
-// A stop keeps the hours that it has, even if its store has since shortened its own.
+// A stop that didn't follow its store's new hours may keep those that it has.
 pub fn stops_fit_their_stores(before: State, after: State) -> Bool {
   all_run_changes(before, after, (was, now) => {
     run = now else return true
@@ -163,11 +171,68 @@ pub fn holdups_keep_their_end(before: State, after: State) -> Bool {
   })
 }
 
+// ## New hours
+
+// Returns none unless this change gives the store other usual hours.
+fn new_hours(before: State, after: State, store_id: Str) -> NewHours? {
+  (was, usual) = ((try before.stores.get(store_id)).hours, (try after.stores.get(store_id)).hours)
+  if usual.is_same_as(was) { none } else { NewHours { store_id, was, usual } }
+}
+
+fn all_new_hours(before: State, after: State, is_allowed: fn(NewHours) -> Bool) -> Bool {
+  after.stores.all_changes(before.stores, (id, _, _) => {
+    change = new_hours(before, after, id) else return true
+    is_allowed(change)
+  })
+}
+
+fn has_new_hours(before: State, after: State) -> Bool {
+  not all_new_hours(before, after, _ => false)
+}
+
+// This also looks at the runs that haven't changed, in case one should have.
+pub fn stops_follow_new_hours(before: State, after: State) -> Bool {
+  all_new_hours(before, after, change => before.runs_calling_at(change.store_id).all(id => {
+    (some(old_run), some(new_run)) =
+      (opened(before.runs.get(id)), opened(after.runs.get(id))) else return false
+    if not old_run.can_change_stop_at(change.store_id) { return true }
+    all_stop_changes(old_run.schedule, new_run.schedule, (was, now) => {
+      was.store_id != change.store_id or now.hours == was.hours.following(change.was, change.usual)
+    })
+  }))
+}
+
+pub fn new_hours_change_nothing_else(before: State, after: State) -> Bool {
+  all_new_hours(before, after, change => all_run_changes(before, after, (was, now) => {
+    (some(old_run), some(new_run)) = (was, now) else return false
+    schedule = Schedule { ..old_run.schedule, stops: new_run.schedule.stops }
+    new_run == Run { ..old_run, schedule }
+      and all_stop_changes(old_run.schedule, schedule, (old_stop, new_stop) => {
+        new_stop == old_stop
+          or (old_stop.store_id == change.store_id
+            and new_stop.hours != old_stop.hours
+            and new_stop.as_planned()
+              == PlannedStop { ..old_stop.as_planned(), hours: new_stop.hours })
+      })
+  }))
+}
+
+// Tests each stop against the one that now has its position.
+fn all_stop_changes(was: Schedule, now: Schedule, is_allowed: fn(Stop, Stop) -> Bool) -> Bool {
+  if now.stops.size != was.stops.size { return false }
+  for i, stop in was.stops {
+    if not is_allowed(stop, now.stops[i]) { return false }
+  }
+
+  true
+}
+
 // ## Next trips
 
 // Either end of a link can break this. Since each follower leaves later, links never form a loop.
 pub fn trips_are_in_order(before: State, after: State) -> Bool {
-  after.runs.all_changes(before.runs, (id, was, now) => {
+  // New hours move no departure and no link.
+  has_new_hours(before, after) or after.runs.all_changes(before.runs, (id, was, now) => {
     (old_run, run) = (opened(was), opened(now) else return true)
     if old_run?.schedule == run.schedule and old_run?.is_called_off == run.is_called_off {
       return true

@@ -230,6 +230,68 @@ test "moving a departure doesn't move the end of a hold-up" {
   })) == if slip == 0 { none } else { some("moving a departure doesn't move the end of a hold-up") }
 }
 
+// ## New hours
+
+// The quay now closes at 09:00, and its stop follows, unless `make_edit` undoes that.
+fn new_hours_break(user_id: Str, before: State, make_edit: fn(edit Run)) -> Text? {
+  broken_by(user_id, before, db => {
+    db.stores.put("quay", store_until("quay", "09:00"))
+    edit_run(edit db, run => {
+      run.schedule.stops[1] = stop_at("quay", closes: "09:00")
+      make_edit(edit run)
+    })
+  })
+}
+
+test "a store's stops follow its new hours in the same change" {
+  (rule, person) = ("a store's stops follow its new hours in the same change", each("dee", "quinn"))
+  expect new_hours_break(person, with_run(each(0, 1)), _ => {}) is none
+  expect new_hours_break(person, with_run(0), run => {
+    run.schedule.stops[1] = stop_at("quay", closes: each("10:00", "08:59"))
+  }) == rule
+
+  expect new_hours_break(person, with_run(0), run => run.schedule.stops.truncate(1)) == rule
+}
+
+test "a stop that the driver has left for doesn't follow, and nor does a run that has ended" {
+  called_off = changed(with_run(0), run => { run.is_called_off = true })
+  for before in [with_run(2), with_run(3), copy called_off] {
+    expect new_hours_break("quinn", before, run => { run.schedule.stops[1] = stop_at("quay") })
+      is none
+  }
+
+  expect new_hours_break("quinn", with_run(2), _ => {})
+    == "a stop doesn't change once the driver has left for it"
+  expect new_hours_break("quinn", called_off, _ => {})
+    == "a run isn't deleted, or changed once it has ended"
+}
+
+test "a store's new hours change nothing else on a run" {
+  (person, slip) = (each("dee", "quinn"), each(0..9))
+  expect new_hours_break(person, with_run(0), run => {
+    edit stops = run.schedule.stops
+    match slip {
+      0 => stops[0] = stop_at("mill", closes: "09:00")
+      1 => stops[0] = Stop(stops[0].as_planned(), Zone.new_utc(), 480 + 1440)
+      2 => stops[1] = stops[1].with_times(31, 20)
+      3 => stops[1] = stops[1].with_times(30, 21)
+      4 => run.schedule.driver_id = "mia"
+      5 => run.schedule.departs += 1
+      6 => run.schedule.follows = Link { run_id: "run", driving: 30, reloading: 20 }
+      7 => run.schedule.truck = "Truck 2"
+      else => run.is_called_off = true
+    }
+  }) == "a store's new hours change nothing else on a run"
+}
+
+test "a receiver can only change a stop along with their own store's hours" {
+  rule = "only a dispatcher can plan a run or call it off"
+  expect new_hours_break(each("mia", "dan"), with_run(0), _ => {}) == rule
+  expect run_edit_breaks("quinn", 0, run => {
+    run.schedule.stops[1] = stop_at("quay", closes: "09:00")
+  }) == rule
+}
+
 // ## Next trips
 
 // Saves a copy of Dan's run that leaves an hour after it, and follows it.

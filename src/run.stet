@@ -39,6 +39,9 @@ pub fn Stop.as_planned(self) -> PlannedStop {
   PlannedStop { store_id: @store_id, driving: @driving, unloading: @unloading, hours: @hours }
 }
 
+// A store's usual hours, before and after they're changed.
+pub data NewHours { store_id: Text, was: Hours, usual: Hours }
+
 // The part of a run that the dispatcher decides. No store has two stops.
 pub data Schedule {
   truck: TruckName,
@@ -129,6 +132,10 @@ pub fn Run.has_left_for(self, store_id: Str) -> Bool {
   }
 
   @fixed_stops().any(stop => stop.store_id == store_id)
+}
+
+pub fn Run.can_change_stop_at(self, store_id: Str) -> Bool {
+  not @has_ended() and not @has_left_for(store_id)
 }
 
 // Whether a new schedule drops a stop that's still to come, or changes its hours.

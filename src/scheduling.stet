@@ -2,8 +2,8 @@
 import zone { Zone }
 import ../share/plan { Plan, PlannedStop }
 import ./depot_time
-import ./projection { Minute }
-import ./run { Run, Schedule, Stop }
+import ./projection { Minute, project }
+import ./run { NewHours, Run, Schedule, Stop }
 
 pub fn schedule_of(plan: Plan, depot: Zone) -> Schedule {
   claim result.stops.size == plan.stops.size
@@ -58,6 +58,21 @@ pub fn revised(run: Run, offers: [Minute?], plan: Plan, depot: Zone) -> Schedule
   }
 
   lay_out(plan, depot, departs, Settled { stops: saved.stops, fixed: run.check_ins.size, offers })
+}
+
+// Only a stop that gets new hours is given an opening afresh, however far that moves the later
+// ones.
+pub fn with_new_hours(saved: Schedule, change: NewHours, depot: Zone) -> Schedule {
+  timings = project(saved.departs, saved.stops.map(it => it.leg()), saved.departs)
+  stops = List.filled_by(saved.stops.size, i => {
+    stop = saved.stops[i]
+    if stop.store_id != change.store_id { return stop }
+    hours = stop.hours.following(change.was, change.usual)
+    if hours == stop.hours { return stop }
+    Stop(PlannedStop { ..stop.as_planned(), hours }, depot, timings[i].arrives - stop.driving)
+  })
+
+  Schedule { ..saved, stops }
 }
 
 // A run's saved stops, with the offer for each. The driver has left for the first `fixed` of them.

@@ -161,6 +161,18 @@ pub State is saved_state.Stored {
     )
     proved require kept_stop_hours
 
+    kept_following = tx.keeps_rule(
+      "a store's stops follow its new hours in the same change",
+      rules.stops_follow_new_hours(before, after),
+    )
+    proved require kept_following
+
+    kept_other_parts = tx.keeps_rule(
+      "a store's new hours change nothing else on a run",
+      rules.new_hours_change_nothing_else(before, after),
+    )
+    proved require kept_other_parts
+
     kept_fixed_stops = tx.keeps_rule(
       "a stop doesn't change once the driver has left for it",
       rules.fixed_stops_stay(before, after),
@@ -291,6 +303,15 @@ pub fn State.is_store_in_use(self, store_id: Str) -> Bool {
   claim result == (is_staffed or is_on_a_run)
 
   @has_receiver(store_id) or @runs.count_by(it => it.store_id, store_id) > 0
+}
+
+// The ids of the runs that have a stop at this store, including those that have ended.
+pub fn State.runs_calling_at(self, store_id: Str) -> List<Text> {
+  claim every id: Text {
+    result.has(id) == (@saved_run(id) is some(run) and run.calls_at(store_id))
+  }
+
+  @runs.all_with_key(it => it.store_id, store_id).keys()
 }
 
 // The ids of the runs that follow this one. A rule keeps that to one at most.

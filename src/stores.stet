@@ -1,11 +1,12 @@
 // The dispatchers' list of stores.
 import calls { Edit, Seen }
 import unicode
-import server/backend { Staff, Tx }
+import server/backend { ServerZone, Staff, Tx }
 import ../share/hours { Hours }
 import ../share/supermarket { Store }
 import ./account
 import ./state { State }
+import ./usual_hours
 
 pub data ListedStore { key id: Text, store: Store, receivers: List<Text> }
 
@@ -30,12 +31,18 @@ export mutation add(_: Staff, edit db: State, edit tx: Tx, store: Store) -> Text
 }
 
 // allow(mass-assignment): a dispatcher may set every field, and the hours are checked here.
-export mutation update(_: Staff, edit db: State, id: Text, change: Edit<Store>) -> Store {
+export mutation update(
+  _: Staff,
+  edit db: State,
+  depot: ServerZone,
+  id: Text,
+  change: Edit<Store>,
+) -> Store {
   saved = find(db, id)
   store = change.over(saved)
   check_name_is_free(db, id, store.name)
   check_within_hours(saved, store.hours)
-  db.stores.put(id, store)
+  usual_hours.save_store(edit db, depot, id, store)
   store
 }
 
