@@ -40,6 +40,7 @@ pub view EditStoreDialog(listed: stores.ListedStore, on.close) {
     >
       <h2>"Edit store"</h2>
       <StoreFields store={edit @draft}/>
+      <DeliveriesFollow/>
       <FormButtons submit="Save" on.cancel={on.close()}/>
     </form>
   </dialog.Dialog>
@@ -59,12 +60,16 @@ pub view UsualHoursDialog(store_id: Text, hours: Hours, on.close) {
     >
       <h2>"Usual hours"</h2>
       <HoursFields hours={edit @draft}/>
-      <p class="alert">
-        "Deliveries that are already planned keep their hours. If you can't take one of them, tell a dispatcher."
-      </p>
+      <DeliveriesFollow/>
       <FormButtons submit="Save" on.cancel={on.close()}/>
     </form>
   </dialog.Dialog>
+}
+
+view DeliveriesFollow() {
+  <p class="alert">
+    "Planned deliveries will follow new hours, unless the driver has already left for the store. If a delivery's hours change, any offer to stay open for it lapses."
+  </p>
 }
 
 view StoreFields(edit store: Draft<Store>) {
