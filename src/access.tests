@@ -17,6 +17,7 @@ import ./planning
 import ./reset
 import ./stores { add_store }
 import ./two_trips { leaving_next, link_to }
+import ./usual_hours { set_own_hours }
 
 // This fails if a user can see or change what's another's, or use what's only for dispatchers. It
 // finds each export by itself.
@@ -65,6 +66,7 @@ test "a receiver, another driver or a newcomer can't tell which other stores a r
     run_id = created.text_at("")
     try_writes(depot, run_id, outsiders, [usual, other])
     expect depot.kim.send(Server.dock.my_store()).deliveries[0].terms.offered_until == at("11:30")
+    set_own_hours(depot.kim, "06:00", "10:00")
     try_a_mailed_code(admin, outsiders)
   })
 }

@@ -1,15 +1,21 @@
 // Planned stops follow their store's new hours. src/two_trips.tests describes the runs A and B.
-import calls { Edit, ExportCall }
+import calls { Edit, ExportCall, Seen }
+import tasks
 import time { Date }
 import server/scenarios { TestClient, kill, start }
 import ../share/hours { Hours, between, clock }
 import ../share/plan { Plan, PlannedStop }
+import ./cab { leaving }
 import ./depot { Depot, monday }
 import ./dock
+import ./jobs { hired }
 import ./main { play }
+import ./offers { at, offer }
+import ./people { id_of }
 import ./planning
+import ./run { Run }
 import ./stores { add_store }
-import ./two_trips { TwoTrips }
+import ./two_trips { TwoTrips, leaving_next, stay_until }
 
 with scenarios
 
@@ -112,5 +118,163 @@ test "the stops at a store that was always open follow its hours past midnight" 
     ]
     shorten(depot, store_id, "23:00", "10:00")
     expect hours_on(depot, ids) == ["23:00–10:00", "23:00–04:00", "23:00–10:00"]
+  })
+}
+
+// ## What doesn't follow
+
+test "a stop that the driver has left for keeps its hours and its offer, while others follow" {
+  (check_ins, closes) = (each(2, 3, 4), each("10:00", "11:20"))
+  play(() => {
+    depot = Depot()
+    ids = [depot.plan_run(), plan_call(depot, depot.kingsway, tuesday, "06:00", "11:15")]
+    stay_until(depot.kim, "11:30")
+    for _ in 0..check_ins { depot.dan.send(leaving_next(depot.dan, ids[0])) }
+    set_own_hours(depot.kim, "06:00", closes)
+
+    is_fixed = check_ins > 2
+    expect hours_on(depot, ids)[2..]
+      == ["06:00–{if is_fixed { "11:15" } else { closes }}", "06:00–{closes}"]
+    expect (depot.shown_run(ids[0]).stops[2].reply is :offered(_, _)) == is_fixed
+  })
+}
+
+test "a run that's called off doesn't follow, and one that needs another driver does" {
+  by_receiver = each(true, false)
+  play(() => {
+    depot = Depot()
+    ids = [depot.plan_run(), depot.plan_run()]
+    depot.call_off(ids[0])
+    depot.admin.send(Server.people.set_disabled(id_of(depot.admin, "Dan"), true))
+    if by_receiver {
+      set_own_hours(depot.kim, "06:00", "10:00")
+    } else {
+      shorten(depot, depot.kingsway, "06:00", "10:00")
+    }
+
+    expect ids.map(id => hours_on(depot, [copy id])[2]) == ["06:00–11:15", "06:00–10:00"]
+    expect depot.shown_run(ids[1]).driver is none
+  })
+}
+
+test "an answer lapses just when its own stop gets new hours" {
+  (by_receiver, declines) = (each(true, false), each(false, true))
+  play(() => {
+    depot = Depot()
+    (_, _) = (depot.plan_run(), plan_call(depot, depot.kingsway, tuesday, "07:00", "09:00"))
+    for delivery in depot.kim.send(Server.dock.my_store()).deliveries {
+      seen = Seen.of(delivery.terms)
+      depot.kim.send(if declines { Server.offers.decline(seen) } else { offer(seen, "12:00") })
+    }
+
+    shorten(depot, depot.quay, "11:10", "12:00")
+    set_own_hours(depot.kim, "06:00", "11:15")
+    expect is_answered(depot) == [true, true]
+    if by_receiver {
+      set_own_hours(depot.kim, "07:00", "11:15")
+    } else {
+      shorten(depot, depot.kingsway, "07:00", "11:15")
+    }
+
+    expect is_answered(depot) == [false, true]
+  })
+}
+
+fn is_answered(depot: Depot) -> List<Bool> {
+  depot.kim.send(Server.dock.my_store()).deliveries.map(it => it.stop.reply is not :unanswered)
+}
+
+test "a stop gets the opening nearest to its planned arrival, and later stops keep theirs" {
+  play(() => {
+    trips = TwoTrips()
+    depot = trips.depot
+    quinn = hired(depot.admin, "Quinn", :receiver, depot.quay)
+    trips.drive_a(["15:00"])
+
+    // The truck is planned for 10:10. It's now expected at 16:10, which is nearer to Tuesday's.
+    set_own_hours(quinn, "01:00", "02:00")
+    expect depot.shown_run(trips.a).stops[1].opens.minute == at("01:00")
+
+    // It's now planned to reach Kingsway at 22:40, which is nearer to Tuesday's hours too.
+    set_own_hours(quinn, "22:00", "22:05")
+    stops = depot.shown_run(trips.a).stops
+    expect stops.map(it => it.opens.minute) == [at("06:00"), at("22:00"), at("06:00")]
+    expect stops[2].planned.clock == "22:40" and stops[2].missed_by == 11 * 60 + 25
+
+    set_own_hours(depot.kim, "06:00", "11:00")
+    expect depot.shown_run(trips.a).stops[2].opens.minute == at("06:00") + 24 * 60
+  })
+}
+
+// Only an earlier release could save a stop with hours that its store has given up.
+test "a stop that was already saved stays as it is until its own store's hours change" {
+  (utc, hours) = (Zone.new_utc(), between("06:00", "11:15"))
+  var db = State {}
+  for name in ["Mill", "Quay"] {
+    db.stores.insert(name, Store { name, hours: between("06:00", "10:00") })
+  }
+
+  stops =
+    ["Mill", "Quay"].map(store_id => PlannedStop { store_id, driving: 25, unloading: 10, hours })
+  plan = Plan { truck: "Truck 7", driver_id: "dan", day: monday, departs: clock("09:00"), stops }
+  db.add_run("run", Run { schedule: scheduling.schedule_of(plan, utc) })
+
+  save_store(edit db, utc, "Mill", Store {
+    name: "Mill",
+    hours: between("06:00", "10:00"),
+    phone: "1",
+  })
+
+  save_store(edit db, utc, "Quay", Store { name: "Quay", hours: between("05:00", "11:00") })
+  run = db.runs.get("run")?.read(private_rows.read_as("dan")) else panic("it was added")
+  expect run.schedule.stops.map(it => it.hours.text()) == ["06:00–11:15", "06:00–11:00"]
+}
+
+test "writing a dock's round-the-clock hours with another time changes no stop" {
+  play(() => {
+    depot = Depot()
+    id = depot.plan_run()
+    set_own_hours(depot.kim, "00:00", "00:00")
+    saved = depot.admin.send(Server.planning.saved_plan(id))
+    set_own_hours(depot.kim, "06:00", "06:00")
+    expect depot.admin.send(Server.planning.saved_plan(id)) == saved
+    expect hours_on(depot, [id])[2] == "24 hours"
+  })
+}
+
+// ## Races and failures
+
+test "new hours that race a change of plan and a check-in reach each stop that's still to come" {
+  play(() => {
+    depot = Depot()
+    (driven, renamed, plan) = (depot.plan_run(), depot.plan_run(), depot.usual_plan())
+    for check_ins in 0..2 { depot.dan.send(leaving(depot, driven, check_ins)) }
+    (setting, checking_in) = (receiving(depot.kim, "06:00", "10:00"), leaving(depot, driven, 2))
+    renaming = Server.planning.update(renamed, Edit.of(plan, Plan { ..plan, truck: "Truck 8" }))
+    replies = simulate(only: [], () => tasks.map_index(3, i => match i {
+      0 => depot.kim.post_call(setting)
+      1 => depot.dan.post_call(checking_in)
+      else => depot.admin.post_call(renaming)
+    }))
+
+    is_renamed = replies[2].status() == 200
+    expect replies[..2].all(it => it.status() == 200)
+    expect is_renamed or replies[2].text_at("code") == "changed_elsewhere"
+    expect hours_on(depot, [driven])[2] is "06:00–10:00" | "06:00–11:15"
+    expect hours_on(depot, [renamed])[2] == "06:00–10:00"
+    expect (depot.shown_run(renamed).truck == "Truck 8") == is_renamed
+  })
+}
+
+test "whatever fails, a store's hours and its stops are saved together or not at all" {
+  set_time_limit(2m)
+  play(() => {
+    depot = Depot()
+    ids = [depot.plan_run(), depot.plan_run()]
+    setting = receiving(depot.kim, "06:00", "10:00")
+    reply = simulate(() => depot.kim.post_call(setting))
+    usual = saved_store(depot, depot.kingsway).hours.text()
+    expect ids.all(id => hours_on(depot, [copy id])[2] == usual)
+    if reply.end is :status(200) { expect usual == "06:00–10:00" }
   })
 }
