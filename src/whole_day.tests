@@ -3,6 +3,7 @@
 import calls { Edit, Seen }
 import time { TimeOfDay }
 import server/scenarios { Reply, TestClient, kill, start, wait }
+import ../share/hours { Hours, clock_text }
 import ../share/plan { Plan, PlannedStop }
 import ./board { todays_runs }
 import ./cab
@@ -14,11 +15,13 @@ import ./offers { Terms, at }
 import ./outlook { Verdict }
 import ./planning
 import ./run_view { StopView }
+import ./usual_hours { receiving, shortening }
 
 type Place = mill | quay | kingsway
 type Minutes = Int where 0 <= it <= 40
 type Choice = offer(extra: Minutes) | decline | withdraw
 type PlanEdit = move_last | drop | close_sooner
+type Setter = receiver | dispatcher
 
 type Action =
   | let_pass(Minutes)
@@ -27,6 +30,7 @@ type Action =
   | hold_up(Minutes)
   | answer(Place, Choice)
   | replan(Place, PlanEdit)
+  | set_hours(Place, Setter, tens_after_six: Minutes, more_tens_open: Minutes)
   | call_off
   | crash
 
@@ -58,12 +62,40 @@ test "it agrees on a run that goes quiet at the depot, and again on the road" wi
   ]))
 }
 
+test "it agrees on stops that follow new hours, until the driver leaves for them" with scenarios {
+  play(() => compare([
+    :replan(:kingsway, :close_sooner),
+    :answer(:kingsway, :offer(20)),
+    :set_hours(:kingsway, :receiver, 0, 35),
+    :set_hours(:quay, :dispatcher, 31, 4),
+    :set_hours(:quay, :dispatcher, 27, 8),
+    :set_hours(:kingsway, :dispatcher, 6, 29),
+    :crash,
+    :answer(:kingsway, :decline),
+    :set_hours(:kingsway, :receiver, 32, 3),
+    :check_in,
+    :answer(:mill, :offer(10)),
+    :set_hours(:mill, :receiver, 0, 5),
+    :replan(:quay, :drop),
+    :set_hours(:quay, :receiver, 18, 0),
+    :replan(:quay, :move_last),
+    :replan(:quay, :close_sooner),
+    :replan(:quay, :close_sooner),
+    :replan(:quay, :close_sooner),
+    :replan(:quay, :close_sooner),
+    :call_off,
+    :set_hours(:quay, :receiver, 0, 40),
+  ]))
+}
+
 // ## The model
 // Its times are in minutes since midnight.
 
 data ModelStop { planned: PlannedStop, offer: Int? = none }
 
+// `usual` has each place's usual stop, with the hours that its store now has.
 data Model {
+  usual: List<PlannedStop>,
   stops: List<ModelStop>,
   now: Int = 9 * 60,
   check_ins: List<Int> = [],
@@ -77,10 +109,18 @@ data Forecast { store_id: Text, arrives: Int, missed_by: Int, offer: Int?, is_un
 
 fn in_minutes(clock: TimeOfDay) -> Int { clock.hour * 60 + clock.minute }
 
-// Returns whether the action is allowed. `usual` has each place's usual stop.
-fn Model.apply(edit self, action: Action, usual: [PlannedStop]) -> Bool {
+fn clock_at(minutes: Int) -> TimeOfDay { TimeOfDay.from_ms_since_midnight(minutes * 60_000) }
+
+// These end the same day, and are never far enough from an arrival for it to get another day's.
+fn drawn_hours(tens_after_six: Int, more_tens_open: Int) -> Hours {
+  opens = 6 * 60 + 10 * tens_after_six
+  Hours { opens: clock_at(opens), closes: clock_at(opens + 10 + 10 * more_tens_open) }
+}
+
+// Returns whether the action is allowed.
+fn Model.apply(edit self, action: Action) -> Bool {
   is_over = @is_called_off or @check_ins.size == @stops.size + 1
-  if is_over and action is not :let_pass(_) | :crash { return false }
+  if is_over and action is not :let_pass(_) | :set_hours(_, _, _, _) | :crash { return false }
   match action {
     :let_pass(minutes) => @now += minutes
     :check_in => return @check_in(@now)
@@ -88,17 +128,37 @@ fn Model.apply(edit self, action: Action, usual: [PlannedStop]) -> Bool {
     :hold_up(minutes) if not @check_ins.is_empty() => @holdup = minutes
     :hold_up(0) => @due_out = 9 * 60
     :hold_up(minutes) => @due_out = max(9 * 60, @now) + minutes
-    :answer(place, choice) => return @answer(usual[Int(place)].store_id, choice)
+    :answer(place, choice) => return @answer(copy @usual[Int(place)].store_id, choice)
     :replan(place, change) => {
-      (next, fixed) = (edited(@stops, usual[Int(place)], change), @check_ins.size)
+      (next, fixed) = (edited(@stops, @usual[Int(place)], change), @check_ins.size)
       if next.is_empty() or next.size < fixed or next[..fixed] != @stops[..fixed] { return false }
+      if next.any(it => it.planned.hours.closes <= it.planned.hours.opens) { return false }
       @stops = next
+    }
+    :set_hours(place, setter, from, length) => {
+      (was, hours) = (copy @usual[Int(place)], drawn_hours(from, length))
+      is_longer = hours.opens < was.hours.opens or hours.closes > was.hours.closes
+      if is_longer and setter is :dispatcher { return false }
+      @usual[Int(place)].hours = hours
+      if not is_over and hours != was.hours { @follow(was, hours) }
     }
     :call_off => @is_called_off = true
     :crash => {}
   }
 
   true
+}
+
+fn Model.follow(edit self, was: PlannedStop, usual: Hours) {
+  position = @stops.find_where(it => it.planned.store_id == was.store_id) else return
+  if position < @check_ins.size { return }
+  edit stop = @stops[position]
+  own = stop.planned.hours
+  part = Hours { opens: max(own.opens, usual.opens), closes: min(own.closes, usual.closes) }
+  hours = if own == was.hours or part.closes <= part.opens { usual } else { part }
+  if hours != own {
+    stop = ModelStop { planned: PlannedStop { ..stop.planned, hours } }
+  }
 }
 
 fn Model.check_in(edit self, left_at: Int) -> Bool {
@@ -196,12 +256,16 @@ fn compare(actions: [Action]) {
     copy depot.kim,
   ]
   day = Day { usual: depot.usual_plan(), run_id: depot.plan_run(), receivers, depot }
-  var model = Model { stops: day.usual.stops.map(planned => ModelStop { planned }) }
+  var model = Model {
+    usual: day.usual.stops,
+    stops: day.usual.stops.map(planned => ModelStop { planned }),
+  }
+
   for action in actions {
     // Each action starts on a new minute, so that the clock can't tick in the middle of it.
     model.now += 1
     before = copy model
-    is_allowed = model.apply(action, day.usual.stops)
+    is_allowed = model.apply(action)
     wait(monday.start_of_day() + 1m * model.now - Clock.now())
     expect day.is_accepted(action, before) == is_allowed
     day.expect_screens(model)
@@ -219,9 +283,10 @@ fn Day.is_accepted(self, action: Action, before: Model) -> Bool {
       dan.post_call(Server.cab.report_holdup(@run_id, before.check_ins.size, minutes))
     :answer(place, choice) => @answer(place, choice)
     :replan(place, change) => {
-      stops = edited(before.stops, @usual.stops[Int(place)], change).map(it => it.planned)
+      stops = edited(before.stops, before.usual[Int(place)], change).map(it => it.planned)
       admin.post_call(Server.planning.update(@run_id, Edit.of(plan, Plan { ..plan, stops })))
     }
+    :set_hours(place, setter, from, length) => @set_hours(place, setter, drawn_hours(from, length))
     :call_off => admin.post_call(Server.planning.call_off(@run_id, Seen.of(plan)))
     :crash => {
       kill()
@@ -237,6 +302,15 @@ fn Day.is_accepted(self, action: Action, before: Model) -> Bool {
 fn Day.check_in(self, ago: Minutes) -> Reply {
   departure = @depot.dan.send(Server.cab.my_runs()).runs[0].departure
   @depot.dan.post_call(Server.cab.check_in(Seen.of(departure), ago, true))
+}
+
+fn Day.set_hours(self, place: Place, setter: Setter, hours: Hours) -> Reply {
+  (receiver, store_id) = (@receivers[Int(place)], @usual.stops[Int(place)].store_id)
+  (opens, closes) = (clock_text(hours.opens), clock_text(hours.closes))
+  match setter {
+    :receiver => receiver.post_call(receiving(receiver, opens, closes))
+    :dispatcher => @depot.admin.post_call(shortening(@depot, store_id, opens, closes))
+  }
 }
 
 // A receiver whose stop has been dropped makes up its terms.
@@ -265,6 +339,7 @@ fn Day.expect_screens(self, model: Model) {
   expected = model.forecasts()
   for run in [todays_runs(@depot)[0], @depot.dan.send(Server.cab.my_runs()).runs[0].run] {
     expect forecasts_in(run.stops) == expected and run.verdict == model.verdict()
+    expect run.stops.map(it => it.hours) == model.stops.map(it => it.planned.hours)
   }
 
   for receiver in @receivers {
