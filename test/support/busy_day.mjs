@@ -91,6 +91,18 @@ async function checkAChain(plan) {
   }
 }
 
+// Every run calls at the first store, which now opens half an hour after the 200 are due there.
+async function checkNewHours(plan) {
+  const { id, store } = (await call("stores/list")).find((listed) => listed.id === plan.stops[0].store_id);
+  const change = { was: store, now: { ...store, hours: { ...store.hours, opens: "06:40" } } };
+  await timed("New hours on 1,640 runs", "stores/update", { id, change });
+
+  const { runs } = await call("board/of_day", { chosen: plan.day });
+  for (const run of runs) assert.deepEqual(run.stops.map((stop) => stop.missed_by), [...Array(28).fill(0), 15, 35]);
+  const chain = await call("board/of_day", { chosen: daysAhead(3) });
+  assert.equal(chain.runs.filter((run) => run.stops[0].opens.clock === "06:40").length, 1440);
+}
+
 const daysAhead = (days) => new Date(startedAt + days * 86_400_000).toISOString().slice(0, 10);
 
 const settings = { PORT: port, DATA: join(folder, "data"), TZ: "UTC0", SMTP: "log", ADMIN_EMAIL: admin.email, ADMIN_PASSWORD: admin.password };
@@ -107,6 +119,7 @@ try {
   for (const run of runs) assert.deepEqual(run.stops.map((stop) => stop.missed_by), [...Array(29).fill(0), 5]);
 
   await checkAChain({ ...plan, truck: "Truck 1", day: daysAhead(3) });
+  await checkNewHours(plan);
 } finally {
   server.kill();
   await stopped;
