@@ -4,7 +4,7 @@ A supermarket delivery board. It carries a truck's delay through its remaining s
 
 - **Dispatchers** plan runs and watch the board, where those at risk come first, and then those with no word from the driver. They can have a run follow another as the truck's next trip, or reorder a late run's remaining stops, and see the result on every later trip before they save it.
 - **Drivers** check in from a phone as they leave each stop, and report hold-ups at the depot or on the way.
-- **Receivers** see when their truck is expected, and offer to keep the dock open, or say that they can't.
+- **Receivers** see when their truck is expected, and offer to keep the dock open, or say that they can't. When they or a dispatcher change a store's usual hours, its planned stops follow.
 
 NOTES.md has the rules, and the open questions about the brief.
 
@@ -13,6 +13,8 @@ NOTES.md has the rules, and the open questions about the brief.
 - An offer becomes final when the check-in is received, and not when the truck drives off. A store can withdraw at 11:00, and the driver then check in as having left at 10:55.
 - Dispatchers are trusted to appoint receivers, and to remove a store that's in no run's latest plan. So a dishonest one could extend a store's hours by appointing a second account of their own, or by dropping the store from its runs, removing it and adding it again. Each offer shows who made it.
 - Delay only carries between runs that a dispatcher has linked. If a driver never makes a run's last check-in, its follower can't leave until its link is removed.
+- A stop that the driver has already left for doesn't follow its store's new hours, so nobody is warned if that dock now shuts sooner.
+- New hours are saved in one change with every run that follows them, and the server refuses a change of over 64 MiB. With 30 stops a run, 20,000 unfinished runs at one store take about a second, and 40,000 are refused.
 - The server decides when a run is quiet, so a screen that has lost its connection keeps showing what it last heard.
 
 ## Starting it
@@ -29,11 +31,12 @@ The proofs trust Stet's store and libraries, and say nothing of a call that pani
 
 ### Saved data
 No call to the server can save a change that breaks one of these rules (src/rules.stet). They cover changes, so rows that an earlier release saved aren't checked again. A driver has "left" once their check-in is received, which may be after they drove off.
-- Only a store's own receiver can answer for it, or extend its usual hours. A stop is only ever given hours within its store's, and keeps them if the store later shortens its own.
+- Only a store's own receiver can answer for it, or extend its usual hours. A stop is only ever given hours within its store's.
+- The change that saves a store's new hours also has each of its stops follow them, unless the driver has left for that stop or its run has ended. It changes nothing else on any run, so every stop that keeps its hours keeps its opening.
 - An answer is only given, changed or removed for a store that the truck has yet to leave, on a run that hasn't ended. An offer ends within twelve hours after closing, and not in the past.
 - Once the driver has left for a store, its offer is never withdrawn or shortened. Before then, an offer goes if its stop is dropped, given other hours or moved to another day's opening, and a dispatcher can't remove it in any other way.
 - Only a run's own driver can check in or report a hold-up. Check-ins are in order, aren't in the future, are never changed, and clear any hold-up. Moving a departure doesn't move the end of a hold-up.
-- Only a dispatcher can plan a run or call it off. A plan is saved with a driver, and 1 to 30 stops at different stores. A stop that the driver has left for doesn't change, and nor does a run that has ended. No run is deleted.
+- Only a dispatcher can plan a run, change its plan or call it off, apart from a stop that follows its own receiver's new hours. A dispatcher's plan is saved with a driver, and 1 to 30 stops at different stores. A stop that the driver has left for doesn't change, and nor does a run that has ended. No run is deleted.
 - A follower is planned to leave later than the run before, on that day or the next. That run isn't called off, and has no other follower, leaving out any that are called off. A link doesn't change once the follower has left.
 - A follower's driver can't check in or report a hold-up until the run before has finished, or date their leaving before its last check-in.
 - Only a dispatcher can give out jobs, and never to a dispatcher, an admin or a disabled account. A receiver's store exists.
@@ -45,6 +48,8 @@ The checks that the rules share with the mutations, such as whether a run has en
 The rules judge a stop's hours, and the sums use its *window*, which is those hours as points in time (src/depot_time.stet).
 - The one function that makes a stop starts its window as the clocks reach opening time, and ends it as they reach the closing time that follows. No other module can set a window, and a change of plan only keeps one for the same store and hours. A change of link alone keeps every stop as it was, so it lapses no offer.
 - So all through a window, the clocks show a time within the hours that the stop was checked against. This leaves out a night when they go back.
+
+A stop that follows new hours ends up within them (share/hours.stet). If it had just the old usual hours, it takes the new ones. Otherwise it keeps its own if they fit, is cut to the part that fits if there's exactly one, and failing that takes the new ones.
 
 ### Times
 These are proved of the outlook that every screen uses (src/outlook.stet):
@@ -59,15 +64,16 @@ These are proved of the outlook that every screen uses (src/outlook.stet):
 It's proved of the projection beneath it that a late start makes each stop late by that delay, less the waits before it (src/projection.stet). So a delay never grows, and never makes a truck early.
 
 ### Who sees a run
-The function that reads a whole run gives it only to a dispatcher or its driver, and the one that reads a stop for a receiver gives only their own store's. One more reads the runs before a follower, and gives out only times, and whether the run before has finished or is quiet. No query can open a run in another way. That none gives away a run's day, stores or offers from the indexes and tables beside it is only tested.
+The function that reads a whole run gives it only to a dispatcher or its driver, and the one that reads a stop for a receiver gives only their own store's. One more reads the runs before a follower, and gives out only times, and whether the run before has finished or is quiet. Another has a run follow a store's new hours, and returns nothing. No query can open a run in another way. That none gives away a run's day, stores or offers from the indexes and tables beside it is only tested.
 
 ## What's checked at run time
 That a change which promotes someone leaves them with no job is checked as each change is saved. Its proof covers the function that promotes, and not the whole change.
 
 ## What's only tested
-- That allowed calls succeed and save what was asked for, and that refusals say why. src/whole_day.tests compares the server with a plain model, on generated check-ins, offers, changes of plan and crashes, and src/linked_day.tests does the same for three linked runs.
+- That allowed calls succeed and save what was asked for, and that refusals say why. src/whole_day.tests compares the server with a plain model, on generated check-ins, offers, changes of plan, new hours and crashes, and src/linked_day.tests does the same for three linked runs.
 - That each export passes on the right caller, run, time and time zone, and which runs each list has.
-- Which day's opening a stop gets or keeps, which showing of a repeated time is meant, turning an offer's clock time into a point in time, and printing times.
+- That a dispatcher who saves a store with the same hours changes no stop.
+- Which day's opening a stop gets, or keeps when its plan is changed, which showing of a repeated time is meant, turning an offer's clock time into a point in time, and printing times.
 - Planned arrivals, the minutes on the overdue badge, the order of the board, its warning about a later trip, the planner's preview, suggested offers, and a receiver's count of the other stores that are needed.
 - The limits on a run's day, on a hold-up and on how early or old a check-in can be, and that being disabled ends a job.
 - That no reply or refusal tells a receiver, a newcomer or another driver which other stores are on a run or the run before it, and that only staff can learn an email address.
@@ -75,7 +81,7 @@ That a change which promotes someone leaves them with no job is checked as each 
 - Everything on the screens, and signing in.
 
 ## Reading the code
-Start with src/projection.stet and src/outlook.stet, which work out the times, and src/trips.stet, which carries them from one run to the next. src/links.stet says which run may follow which. src/state.stet has the tables, src/rules.stet their rules, and src/access.stet who may see what. The other files in src/ export what the screens in site/src/ call, and share/ has what both sides use. src/depot.tests describes the run that most scenes use, and src/two_trips.tests its follower.
+Start with src/projection.stet and src/outlook.stet, which work out the times, and src/trips.stet, which carries them from one run to the next. src/links.stet says which run may follow which, and src/usual_hours.stet has stops follow a store's new hours. src/state.stet has the tables, src/rules.stet their rules, and src/access.stet who may see what. The other files in src/ export what the screens in site/src/ call, and share/ has what both sides use. src/depot.tests describes the run that most scenes use, and src/two_trips.tests its follower.
 
 The page uses Stet's look, data_table, drafts, sortable, combobox, dialog, menus, toasts, tooltips, avatar and icons. A run's chart is drawn by hand, since there's no part for charts. It leaves out tabs, since each section has its own address, and uses plain selects in place of a combobox where one choice is made from a short list.
 

@@ -66,7 +66,26 @@ pub fn Hours.following(self, was: Hours, usual: Hours) -> Hours {
   match (usual.includes(@opens), @includes(usual.opens)) {
     (true, false) => Hours { opens: @opens, closes: usual.closes }
     (false, true) => Hours { opens: usual.opens, closes: @closes }
-    (false, false) | (true, true) => usual  // They share no part, or two.
+    (false, false) => {
+      // They share no part, so not even the first minute of one.
+      prove every part: Hours {
+        first = minute_of_day(part.opens)
+        part.is_open_at(first) and not (@is_open_at(first) and usual.is_open_at(first))
+      }
+
+      usual
+    }
+    (true, true) => {
+      // They share two parts. Hours that had both would also have one's closing time.
+      spec times = [@opens, usual.opens, @closes, usual.closes].map(minute_of_day)
+      prove every part: Hours {
+        any minute in times {
+          part.is_open_at(minute) != (@is_open_at(minute) and usual.is_open_at(minute))
+        }
+      }
+
+      usual
+    }
   }
 }
 

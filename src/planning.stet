@@ -28,7 +28,16 @@ export mutation create(
   check_schedule(db, schedule, none)
   id = tx.new_id()
   links.check(db, access.writer(tx), depot, id, schedule)
+  spec follows = schedule.follows
   db.add_run(id, Run { schedule })
+
+  // The new run is the only follower of the run before.
+  prove if follows is some(link) {
+    every other_id: Text {
+      if db.saved_run(other_id) is some(other) and other.follows(link.run_id) { other_id == id }
+    }
+  }
+
   id
 }
 

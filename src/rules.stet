@@ -219,12 +219,8 @@ pub fn new_hours_change_nothing_else(before: State, after: State) -> Bool {
 
 // Tests each stop against the one that now has its position.
 fn all_stop_changes(was: Schedule, now: Schedule, is_allowed: fn(Stop, Stop) -> Bool) -> Bool {
-  if now.stops.size != was.stops.size { return false }
-  for i, stop in was.stops {
-    if not is_allowed(stop, now.stops[i]) { return false }
-  }
-
-  true
+  now.stops.size == was.stops.size
+    and List.filled_by(was.stops.size, i => i).all(i => is_allowed(was.stops[i], now.stops[i]))
 }
 
 // ## Next trips

@@ -135,6 +135,11 @@ pub fn Run.has_left_for(self, store_id: Str) -> Bool {
 }
 
 pub fn Run.can_change_stop_at(self, store_id: Str) -> Bool {
+  claim result
+    == (not @is_called_off
+      and @check_ins.size <= @schedule.stops.size
+      and every i, stop in @schedule.stops { stop.store_id != store_id or i >= @check_ins.size })
+
   not @has_ended() and not @has_left_for(store_id)
 }
 

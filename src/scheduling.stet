@@ -63,6 +63,13 @@ pub fn revised(run: Run, offers: [Minute?], plan: Plan, depot: Zone) -> Schedule
 // Only a stop that gets new hours is given an opening afresh, however far that moves the later
 // ones.
 pub fn with_new_hours(saved: Schedule, change: NewHours, depot: Zone) -> Schedule {
+  claim result == Schedule { ..saved, stops: result.stops }
+    and result.stops.size == saved.stops.size
+  claim every i, made in result.stops { has_followed(made, saved.stops[i], change) }
+  claim every i, made in result.stops {
+    made == saved.stops[i] or depot_time.is_opening(depot, made.hours, made.window)
+  }
+
   timings = project(saved.departs, saved.stops.map(it => it.leg()), saved.departs)
   stops = List.filled_by(saved.stops.size, i => {
     stop = saved.stops[i]
@@ -73,6 +80,13 @@ pub fn with_new_hours(saved: Schedule, change: NewHours, depot: Zone) -> Schedul
   })
 
   Schedule { ..saved, stops }
+}
+
+pub spec fn has_followed(made: Stop, was: Stop, change: NewHours) -> Bool {
+  hours = was.hours.following(change.was, change.usual)
+  if was.store_id != change.store_id or hours == was.hours { return made == was }
+  (made.store_id, made.driving, made.unloading, made.hours)
+    == (was.store_id, was.driving, was.unloading, hours)
 }
 
 // A run's saved stops, with the offer for each. The driver has left for the first `fixed` of them.

@@ -311,6 +311,8 @@ pub fn State.runs_calling_at(self, store_id: Str) -> List<Text> {
     result.has(id) == (@saved_run(id) is some(run) and run.calls_at(store_id))
   }
 
+  claim every i, id in result { not result[..i].has(id) }
+
   @runs.all_with_key(it => it.store_id, store_id).keys()
 }
 

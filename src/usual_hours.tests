@@ -13,7 +13,6 @@ import ./main { play }
 import ./offers { at, offer }
 import ./people { id_of }
 import ./planning
-import ./run { Run }
 import ./stores { add_store }
 import ./two_trips { TwoTrips, leaving_next, stay_until }
 
