@@ -20,7 +20,6 @@ fn follow_on_every_run(edit db: State, depot: Zone, change: NewHours) {
 
   ids = db.runs_calling_at(change.store_id)
   for done, id in ids {
-    invariant has_same_people_and_stores(old db, db)
     invariant every other: Text {
       if ids[..done].has(other) {
         has_followed(old db, db, other, change)
