@@ -29,42 +29,47 @@ To check a change, run `stet prove --thorough` and `stet test --thorough --scrip
 ## What's proved
 The proofs trust Stet's store and libraries, and say nothing of a call that panics.
 
+Each stop has one *opening*, which is its hours on one day. **Which day that is isn't proved,** and every wait, miss and verdict below is measured against it. So a run can be "On track" while its truck waits overnight, even at a dock that's open when it comes. A stop can move to another day's opening when it gets new hours, or when its plan is saved, even with only a new name for the truck. REVIEWS.md has examples.
+
 ### Saved data
 No call to the server can save a change that breaks one of these rules (src/rules.stet). They cover changes, so rows that an earlier release saved aren't checked again. A driver has "left" once their check-in is received, which may be after they drove off.
 - Only a store's own receiver can answer for it, or extend its usual hours. A stop is only ever given hours within its store's.
 - The change that saves a store's new hours also has each of its stops follow them, unless the driver has left for that stop or its run has ended. It changes nothing else on any run, so every stop that keeps its hours keeps its opening.
-- An answer is only given, changed or removed for a store that the truck has yet to leave, on a run that hasn't ended. An offer ends within twelve hours after closing, and not in the past.
-- Once the driver has left for a store, its offer is never withdrawn or shortened. Before then, an offer goes if its stop is dropped, given other hours or moved to another day's opening, and a dispatcher can't remove it in any other way.
-- Only a run's own driver can check in or report a hold-up. Check-ins are in order, aren't in the future, are never changed, and clear any hold-up. Moving a departure doesn't move the end of a hold-up.
-- Only a dispatcher can plan a run, change its plan or call it off, apart from a stop that follows its own receiver's new hours. A dispatcher's plan is saved with a driver, and 1 to 30 stops at different stores. A stop that the driver has left for doesn't change, and nor does a run that has ended. No run is deleted.
-- A follower is planned to leave later than the run before, on that day or the next. That run isn't called off, and has no other follower, leaving out any that are called off. A link doesn't change once the follower has left.
+- An answer, which is an offer or "We can't stay", is only given, changed or removed for a store that the truck has yet to leave, on a run that hasn't ended. A new offer ends within twelve hours after closing, and not in the past.
+- Once the driver has left for a store, its offer is never withdrawn or shortened. Before then, an offer lapses if its stop is dropped, given other hours or moved to another day's opening. A dispatcher can cause any of those, but can't remove it in any other way.
+- Only a run's own driver can check in or report a hold-up. Check-ins are in order, aren't in the future, are never changed, and clear any hold-up.
+- Moving a departure doesn't move the end of a hold-up. Moving it to that time or later clears the hold-up.
+- Only a dispatcher can plan a run, change its plan or call it off, apart from a stop that follows its own receiver's new hours. A dispatcher's plan is saved with a driver, and 1 to 30 stops at different stores.
+- A stop that the driver has left for doesn't change, and nor does a run that has ended. No run is deleted.
+- A *follower*, which is a run that's linked to another as its next trip, is planned to leave later than the run before, on that day or the next. That run isn't called off, and has no other follower, leaving out any that are called off. A link doesn't change once the follower has left.
 - A follower's driver can't check in or report a hold-up until the run before has finished, or date their leaving before its last check-in.
 - Only a dispatcher can give out jobs, and never to a dispatcher, an admin or a disabled account. A receiver's store exists.
 - Only a dispatcher can add or remove a store, and one that has a receiver or is on a run isn't removed.
 
-The checks that the rules share with the mutations, such as whether a run has ended or a store is in use, are proved to give just the right answer. The only function that can change a role is proved to end the job of anyone it promotes (src/people.stet).
+The checks that these rules rely on, such as whether a run has ended or a store is in use, are proved too. The only function that can change a role is proved to end the job of anyone it promotes (src/people.stet).
 
 ### Hours
-The rules judge a stop's hours, and the sums use its *window*, which is those hours as points in time (src/depot_time.stet).
-- The one function that makes a stop starts its window as the clocks reach opening time, and ends it as they reach the closing time that follows. No other module can set a window, and a change of plan only keeps one for the same store and hours. A change of link alone keeps every stop as it was, so it lapses no offer.
-- So all through a window, the clocks show a time within the hours that the stop was checked against. This leaves out a night when they go back.
-
-A stop that follows new hours ends up within them (share/hours.stet). If it had just the old usual hours, it takes the new ones. Otherwise it keeps its own if they fit, is cut to the part that fits if there's exactly one, and failing that takes the new ones.
+- A stop's opening starts as the clocks reach its opening time, and ends as they reach the closing time that follows (src/depot_time.stet). So all through it, the clocks show a time within the stop's hours, except on a night when they go back.
+- A change of link alone keeps every stop as it was, so it lapses no offer.
+- A stop that follows new hours ends up within them (share/hours.stet). If it had just the old usual hours, it takes the new ones. Otherwise it keeps its own if they fit, is cut to the part that fits if there's exactly one, and failing that takes the new ones.
 
 ### Times
-These are proved of the outlook that every screen uses (src/outlook.stet):
-- The next arrival follows from the latest check-in and any hold-up, or if the truck hasn't left, from the latest of its planned departure, a hold-up's end, its ready time and now. Each later one follows from the departure before it. An early truck waits for the dock to open, and no truck is expected to leave in the past.
-- A follower that hasn't left is ready when the run before leaves its last stop, as that run's own outlook has it, plus the drive back and the reloading. It's never expected out before then. This holds along a chain of any length, for every view of a run and every receiver's stop, including what a query remembers of earlier trips as it goes (src/trips.stet).
-- A stop is flagged exactly when the truck is expected after its window closes, counting its store's offer, and by the least extra time that would do. That's so even if the dock will have opened again by then. An unfinished run is at risk exactly when it has such a stop. Otherwise it's "No word" exactly when it's quiet, and failing that, saved exactly when a stop needs its offer.
-- A run is quiet exactly when its check-in is more than 15 minutes overdue, or it's waiting for a run that's quiet. A follower's first check-in isn't due before it's ready. The view of such a run is never on track or saved. In that view and a receiver's, a stop is marked as not confirmed exactly when the run is quiet, the truck is on its way there, and it won't be missed. The words that the screens draw from these are only tested.
-- A hold-up that's reported at the depot is saved as ending that many minutes after the planned departure, the report or the ready time, whichever is latest (src/cab.stet). While it stands, the truck isn't expected out before then. Moving the departure to that time or later clears it.
-- No offer changes an arrival, on its own run or a later trip. A store that stays open for the minutes asked isn't missed, whatever the others answer. Whether it may offer that long is only tested.
-- The view of a run, and a receiver's view of their stop, have that outlook's times and misses, worked out from the saved offers.
-
-It's proved of the projection beneath it that a late start makes each stop late by that delay, less the waits before it (src/projection.stet). So a delay never grows, and never makes a truck early.
+These are proved of the times, misses and verdicts that the server works out from a saved run and its offers (src/outlook.stet, src/trips.stet). Dispatchers, drivers and receivers are sent the same times and misses. The hours and offers that are shown beside them, and all the words on the screens, are only tested.
+- A truck that hasn't left is expected out at the latest of its planned departure, a hold-up's end, its ready time and now. Once it has left, its next arrival follows from the latest check-in and any hold-up.
+- Each later arrival follows from leaving the stop before. An early truck waits for its stop's opening, and no truck is expected to leave in the past.
+- A late start makes each stop late by that delay, less the waits before it (src/projection.stet). So a delay never grows, and never makes a truck early.
+- A follower that hasn't left is *ready* when the run before leaves its last stop, as checked in or else as expected, plus the drive back and the reloading. This holds along a chain of any length.
+- A hold-up that's reported at the depot ends that many minutes after the planned departure, the report or the ready time, whichever is latest (src/cab.stet).
+- A stop is missed exactly when the truck is expected after its opening ends, counting its store's offer, and by the least extra time that would do. That's so even if the dock will have opened again by then.
+- A run is *quiet* exactly when its check-in is more than 15 minutes overdue, or it's waiting for a run that's quiet. A follower's first check-in isn't due before it's ready.
+- An unfinished run is "At risk" exactly when a stop will be missed. Otherwise it's "No word" if it's quiet, "Saved" if a stop needs its offer, and else "On track".
+- A stop is "Not confirmed" exactly when its run is quiet, the truck is on its way there, and it won't be missed.
+- Making or withdrawing an offer moves no arrival, on its own run or a later trip. A store that stays open for the minutes asked isn't missed, whatever the others answer. Whether it may offer that long is only tested.
 
 ### Who sees a run
-The function that reads a whole run gives it only to a dispatcher or its driver, and the one that reads a stop for a receiver gives only their own store's. One more reads the runs before a follower, and gives out only times, and whether the run before has finished or is quiet. Another has a run follow a store's new hours, and returns nothing. No query can open a run in another way. That none gives away a run's day, stores or offers from the indexes and tables beside it is only tested.
+A whole run is only read for a dispatcher or its own driver, and a receiver only gets their own store's stop (src/access.stet). A link passes on only the times of the run before, and whether it has finished or is quiet. A receiver who changes their hours gets nothing back from the runs that follow. No query can open a run in another way.
+
+Two parts are only tested: telling from an account's role whether it's a dispatcher's, and that no query gives away a run's day, stores or offers from the indexes and tables beside it.
 
 ## What's checked at run time
 That a change which promotes someone leaves them with no job is checked as each change is saved. Its proof covers the function that promotes, and not the whole change.
