@@ -1,8 +1,7 @@
 # Notes
 
 ## Open questions
-- **Should a stop follow its store's new hours once the driver has left for it?** Rule 18 says that it can't change, so it doesn't, and both forms say so. If the store now shuts sooner, nobody is warned about that one delivery.
-- **Should an offer outlast new hours?** By rule 14 it's for one stop and its hours, so it lapses, even if the store now closes later but not as late as it had offered. The receiver can offer again.
+There are none.
 
 ## Rules that always hold
 
@@ -35,13 +34,13 @@ A run is *quiet* while its check-in is more than 15 minutes overdue, at the depo
 11. Only a store's own receiver can extend its hours, whether for one delivery or for good. A dispatcher enters them when adding the store, and from then on can only shorten them.
 12. A dispatcher can't plan a stop for hours outside the store's own.
 13. An offer can't be withdrawn or shortened once the driver has left for that store. It becomes final when the check-in is received, whatever time that gives.
-14. An offer is for one stop and its hours, and can only be made or changed while that stop is still to come. It lapses if that stop gets new hours by following its store's, or if a dispatcher drops it, changes its hours or moves it to another day's opening. A dispatcher can't otherwise remove it.
+14. An offer is for one stop and its hours, and can only be made or changed while that stop is still to come. It lapses if that stop gets new hours by following its store's, even hours that end later than before, and the receiver can then offer again. It also lapses if a dispatcher drops it, changes its hours or moves it to another day's opening. A dispatcher can't otherwise remove it.
 
 ### Runs
 15. Only a dispatcher can plan a run, change its plan or call it off. A receiver's only effect on a plan is that their store's stops follow its usual hours.
 16. Only a run's own driver can check in or report a hold-up.
 17. Check-ins are in order, are never in the future, and are never changed or undone.
-18. A stop can't be changed, moved or dropped once the driver has left for it.
+18. A stop can't be changed, moved or dropped once the driver has left for it. So it doesn't follow its store's new hours, and nobody is warned if that dock now shuts sooner.
 19. A run is never deleted, and one that has ended never changes.
 
 ### People and stores

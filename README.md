@@ -6,7 +6,7 @@ A supermarket delivery board. It carries a truck's delay through its remaining s
 - **Drivers** check in from a phone as they leave each stop, and report hold-ups at the depot or on the way.
 - **Receivers** see when their truck is expected, and offer to keep the dock open, or say that they can't. When they or a dispatcher change a store's usual hours, its planned stops follow.
 
-NOTES.md has the rules, and the open questions about the brief.
+NOTES.md has the rules.
 
 ## Limits
 - A stop has one opening, and a late truck can't use the next. At a store that's open 00:00–23:59, a truck that's planned for 23:50 and comes at 00:20 misses by 21 minutes.
