@@ -1,0 +1,79 @@
+// Which day's opening a stop has after a change. src/two_trips.tests describes the runs A and B.
+import calls { Seen }
+import server/scenarios { TestClient }
+import ../share/hours { between, clock }
+import ../share/plan { Plan, PlannedStop }
+import ./dock
+import ./jobs { hired }
+import ./main { play }
+import ./offers { at, offer }
+import ./run_view { StopView }
+import ./two_trips { TwoTrips }
+import ./usual_hours { set_own_hours }
+
+with scenarios
+
+// Returns the id of a run that only calls at Kingsway, and is planned there for 21:00.
+fn plan_evening_call(trips: TwoTrips, closes: Str) -> Text {
+  (store_id, hours) = (trips.depot.kingsway, between("06:00", closes))
+  stops = [PlannedStop { store_id, driving: 25, unloading: 10, hours }]
+  trips.create(Plan { ..trips.depot.usual_plan(), departs: clock("20:35"), stops })
+}
+
+fn hire_quinn(trips: TwoTrips) -> TestClient {
+  hired(trips.depot.admin, "Quinn", :receiver, trips.depot.quay)
+}
+
+// When the truck is expected at a run's last stop, how long it waits, and by how much it misses.
+fn last_call(trips: TwoTrips, id: Str) -> (Int, Int, Int) {
+  StopView { arrives, wait, missed_by, .. } =
+    trips.depot.shown_run(id).stops.last() else panic("a run has a stop")
+  (arrives.minute, wait, missed_by)
+}
+
+// ## New hours
+
+test "shorter hours leave an evening stop on its day, where an offer can save it" {
+  play(() => {
+    trips = TwoTrips()
+    (depot, kim) = (trips.depot, trips.depot.kim)
+    set_own_hours(kim, "06:00", "22:00")
+    c = plan_evening_call(trips, "22:00")
+    set_own_hours(kim, "06:00", "11:15")
+    expect last_call(trips, c) == (at("21:00"), 0, 9 * 60 + 45)
+    expect depot.shown_run(c).verdict is :at_risk
+
+    delivery = kim.send(Server.dock.my_store()).deliveries.first_where(it => it.run_id == c)
+      else panic("it isn't listed")
+    kim.send(offer(Seen.of(delivery.terms), "21:00"))
+    expect depot.shown_run(c).verdict is :saved
+  })
+}
+
+test "a stop that gets new hours while another store has made it late stays on its day" {
+  play(() => {
+    trips = TwoTrips()
+    (depot, quinn) = (trips.depot, hire_quinn(trips))
+    set_own_hours(quinn, "20:00", "23:00")
+    set_own_hours(depot.kim, "06:00", "11:00")
+    expect last_call(trips, trips.a) == (at("20:40"), 0, 9 * 60 + 40)
+
+    set_own_hours(quinn, "10:30", "12:00")
+    expect last_call(trips, trips.a) == (at("11:10"), 0, 10)
+    (a, b) = (depot.shown_run(trips.a), depot.shown_run(trips.b))
+    expect (a.verdict, b.verdict, b.departs.minute) == (:at_risk, :on_track, at("12:30"))
+  })
+}
+
+test "a stop that waits overnight goes on waiting, until its store is open when it comes" {
+  play(() => {
+    trips = TwoTrips()
+    c = plan_evening_call(trips, "11:15")
+    expect last_call(trips, c) == (at("21:00"), 9 * 60, 0)
+    set_own_hours(trips.depot.kim, "06:00", "14:00")
+    expect last_call(trips, c) == (at("21:00"), 9 * 60, 0)
+    set_own_hours(trips.depot.kim, "06:00", "22:00")
+    expect last_call(trips, c) == (at("21:00"), 0, 0)
+    expect trips.depot.shown_run(c).stops[0].closes.minute == at("22:00")
+  })
+}
