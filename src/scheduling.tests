@@ -1,6 +1,9 @@
+import time { Date }
+import tzdata
 import ../share/hours { Hours, between, clock }
 import ./depot { monday }
 import ./projection { project }
+import ./run { Window }
 
 // The truck reaches the second stop at 00:10, and is nearer to Tuesday's hours than to Monday's.
 // Without the wait at the first stop, or the long drive, it would be nearer to Monday's.
@@ -52,6 +55,81 @@ test "an offer outlasts any change of order or time that still brings the truck 
     } else {
       expect next.stops[place].window
         == depot_time.nearest_window(depot, saved.hours, timing.arrives)
+    }
+  }
+}
+
+// ## New hours
+// Every time is on the hour, so that openings often touch, tie or end just as the truck comes.
+
+type Hour = Int where 0 <= it <= 23
+type Drive = Int where 1 <= it <= 11
+type Position = Int where 0 <= it <= 3
+
+data HourlyStop { drive: Drive, opens: Hour, closes: Hour }
+data HourlyChange { position: Position, opens: Hour, closes: Hour }
+
+fn hourly(opens: Hour, closes: Hour) -> Hours {
+  Hours { opens: clock("00:00").plus(1h * opens), closes: clock("00:00").plus(1h * closes) }
+}
+
+// The dock's openings for a week on each side of `day`, with the latest first.
+fn openings_around(depot: Zone, day: Date, hours: Hours) -> List<Window> {
+  days = List.filled_by(16, i => day.plus_days(8 - i) else panic("that's a day"))
+  List.filled_by(15, i => Window {
+    opens: depot_time.minute_at(depot, days[i + 1], hours.opens),
+    closes: depot_time.minute_at(
+      depot,
+      days[if hours.closes < hours.opens { i } else { i + 1 }],
+      hours.closes,
+    ),
+  })
+}
+
+// Rule 29 of NOTES.md, word for word.
+fn opening_by_the_rule(openings: [Window], arrives: Minute, was: Window) -> Window? {
+  containing = openings.filter(it => it.opens <= arrives <= it.closes)
+  overlapping = openings.filter(it => it.opens < was.closes and was.opens < it.closes)
+  choices = [containing, overlapping, openings.map(it => it)].first_where(it => not it.is_empty())
+  (try choices).min_by(it => min((it.opens - arrives).abs(), (it.closes - arrives).abs()))
+}
+
+test "new hours give a stop the opening that has its arrival, or else one that overlaps its last" (
+  drawn: [HourlyStop; 4],
+  changes: List<HourlyChange>,
+) {
+  // The clocks change during all but the first of these runs.
+  (zone_name, month, day_of_month) = each(
+    ("Europe/London", 3, 1),
+    ("Europe/London", 3, 27),
+    ("Europe/London", 10, 30),
+    ("America/Santiago", 4, 3),
+    ("America/Santiago", 9, 4),
+  )
+  depot = tzdata.load(zone_name) else panic("that's a zone")
+  day = Date { year: 2027, month, day: day_of_month }
+  stops = List.filled_by(4, i => PlannedStop {
+    store_id: "{i}",
+    driving: drawn[i].drive * 60,
+    unloading: 60,
+    hours: hourly(drawn[i].opens, drawn[i].closes),
+  })
+
+  plan = Plan { truck: "Truck", driver_id: "", day, departs: clock("09:00"), stops }
+  var schedule = schedule_of(plan, depot)
+  for change in changes {
+    (i, usual) = (change.position, hourly(change.opens, change.closes))
+    was = copy schedule.stops[i]
+    arrives =
+      project(schedule.departs, schedule.stops.map(it => it.leg()), schedule.departs)[i].arrives
+    schedule = with_new_hours(schedule, NewHours { store_id: "{i}", was: was.hours, usual }, depot)
+    window = schedule.stops[i].window
+    if usual == was.hours {
+      expect window == was.window
+    } else if usual.is_all_day() {
+      expect window.opens <= arrives <= window.closes
+    } else {
+      expect window == opening_by_the_rule(openings_around(depot, day, usual), arrives, was.window)
     }
   }
 }
