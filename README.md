@@ -13,6 +13,7 @@ NOTES.md has the rules.
 - An offer becomes final when the check-in is received, and not when the truck drives off. A store can withdraw at 11:00, and the driver then check in as having left at 10:55.
 - Dispatchers are trusted to appoint receivers, and to remove a store that's in no run's latest plan. So a dishonest one could extend a store's hours by appointing a second account of their own, or by dropping the store from its runs, removing it and adding it again. Each offer shows who made it.
 - Delay only carries between runs that a dispatcher has linked. If a driver never makes a run's last check-in, its follower can't leave until its link is removed.
+- The right day for a stop with new hours can't always be known. It takes the opening that contains its planned arrival, or else the nearest that overlaps its old one. If there's neither, it takes the nearest, which can hide a miss: when a store moves from 18:00–22:00 to 06:00–11:15, a truck that's planned for 21:00 waits 9 hours, and is "On track". So does one at a store that used to be always open, since every opening overlaps that.
 - A stop that the driver has already left for doesn't follow its store's new hours, so nobody is warned if that dock now shuts sooner.
 - New hours are saved in one change with every run that follows them, and the server refuses a change of over 64 MiB. With 30 stops a run, 20,000 unfinished runs at one store take about a second, and 40,000 are refused.
 - The server decides when a run is quiet, so a screen that has lost its connection keeps showing what it last heard.

@@ -63,10 +63,29 @@ pub fn nearest_window(depot: Zone, hours: Hours, arrives: Minute) -> Window {
   claim is_opening(depot, hours, result)
 
   if hours.is_all_day() { return always_open }
-  day = local(depot, arrives).date
-  windows = [1, 0, -1].map(days => window_on(depot, days_after(day, days), hours))
-  windows.min_by(window => max(window.opens - arrives, arrives - window.closes))
+  windows_around(depot, hours, arrives).min_by(it => it.distance_from(arrives))
     else panic("there are three")
+}
+
+// The opening for a stop that had `was`, and now has new hours. Unless the dock is open when the
+// truck comes, one that overlaps `was` comes first, so that closing sooner doesn't hide a miss.
+pub fn window_replacing(depot: Zone, hours: Hours, arrives: Minute, was: Window) -> Window {
+  claim is_opening(depot, hours, result)
+
+  nearest = nearest_window(depot, hours, arrives)
+  if hours.is_all_day() or nearest.contains(arrives) { return nearest }
+
+  // Other stores' new hours may have moved the arrival days away from `was`.
+  windows_around(depot, hours, max(was.opens, min(arrives, was.closes)))
+      .filter(it => it.overlaps(was))
+      .min_by(it => it.distance_from(arrives))
+    else nearest
+}
+
+// The latest comes first, so that it wins a tie.
+fn windows_around(depot: Zone, hours: Hours, minute: Minute) -> List<Window> {
+  day = local(depot, minute).date
+  [1, 0, -1].map(days => window_on(depot, days_after(day, days), hours))
 }
 
 fn window_on(depot: Zone, day: Date, hours: Hours) -> Window {

@@ -57,3 +57,22 @@ test "the next time that the clocks show a time may be their second that night" 
   closes = at("2027-10-31T01:30:00+01:00")
   expect next_time(london(), clock("01:10"), closes) == at("2027-10-31T01:10:00Z")
 }
+
+test "new hours keep a stop on its day however late it is, unless they're open when it comes" {
+  was = Window { opens: at("2027-03-01T06:00:00Z"), closes: at("2027-03-01T12:00:00Z") }
+  (arrives, opens) = each(
+    ("2027-03-05T11:01:00Z", "2027-03-01T06:00:00Z"),
+    ("2027-03-05T11:00:00Z", "2027-03-05T06:00:00Z"),
+    ("2027-02-25T05:59:00Z", "2027-03-01T06:00:00Z"),
+  )
+  expect window_replacing(london(), between("06:00", "11:00"), at(arrives), was).opens == at(opens)
+}
+
+test "of two openings that overlap a stop's last, it gets the nearer, or the later in a tie" {
+  was = Window { opens: at("2027-03-01T06:00:00Z"), closes: at("2027-03-01T22:00:00Z") }
+  (arrives, opens) = each(
+    ("2027-03-01T13:59:00Z", "2027-02-28T20:00:00Z"),
+    ("2027-03-01T14:00:00Z", "2027-03-01T20:00:00Z"),
+  )
+  expect window_replacing(london(), between("20:00", "08:00"), at(arrives), was).opens == at(opens)
+}

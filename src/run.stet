@@ -10,8 +10,18 @@ import ./projection { Leg, Minute }
 
 pub data Window { opens: Minute, closes: Minute }
 
+pub fn Window.contains(self, minute: Minute) -> Bool { @opens <= minute <= @closes }
+
+// Windows that only touch don't overlap.
+pub fn Window.overlaps(self, other: Window) -> Bool {
+  @opens < other.closes and other.opens < @closes
+}
+
+// This is only positive for a minute that's outside the window.
+pub fn Window.distance_from(self, minute: Minute) -> Int { max(@opens - minute, minute - @closes) }
+
 // `window` is when the stop's `hours` fall on this run. The rules judge the hours and the sums use
-// the window, so other modules can't set either, and get both from `Stop.new`.
+// the window, so other modules can't set either, and get both from `new` or `with_hours`.
 pub type Stop {
   pub readonly store_id: Text,
   pub readonly driving: DrivingTime,
@@ -29,6 +39,13 @@ pub fn Stop.new(planned: PlannedStop, depot: Zone, left: Minute) -> Stop {
   PlannedStop { store_id, driving, unloading, hours } = planned
   window = depot_time.nearest_window(depot, hours, left + driving)
   Stop { store_id, driving, unloading, hours, window }
+}
+
+// The truck is planned to reach this stop at `arrives`.
+pub fn Stop.with_hours(self, hours: Hours, depot: Zone, arrives: Minute) -> Stop {
+  claim depot_time.is_opening(depot, result.hours, result.window)
+
+  Stop { ..self, hours, window: depot_time.window_replacing(depot, hours, arrives, @window) }
 }
 
 pub fn Stop.with_times(self, driving: DrivingTime, unloading: UnloadingTime) -> Stop {

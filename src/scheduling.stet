@@ -76,7 +76,7 @@ pub fn with_new_hours(saved: Schedule, change: NewHours, depot: Zone) -> Schedul
     if stop.store_id != change.store_id { return stop }
     hours = stop.hours.following(change.was, change.usual)
     if hours == stop.hours { return stop }
-    Stop(PlannedStop { ..stop.as_planned(), hours }, depot, timings[i].arrives - stop.driving)
+    stop.with_hours(hours, depot, timings[i].arrives)
   })
 
   Schedule { ..saved, stops }

@@ -183,7 +183,7 @@ fn is_answered(depot: Depot) -> List<Bool> {
   depot.kim.send(Server.dock.my_store()).deliveries.map(it => it.stop.reply is not :unanswered)
 }
 
-test "a stop gets the opening nearest to its planned arrival, and later stops keep theirs" {
+test "with no overlap, a stop gets the opening nearest to its plan, and later stops keep theirs" {
   play(() => {
     trips = TwoTrips()
     depot = trips.depot
@@ -200,8 +200,9 @@ test "a stop gets the opening nearest to its planned arrival, and later stops ke
     expect stops.map(it => it.opens.minute) == [at("06:00"), at("22:00"), at("06:00")]
     expect stops[2].planned.clock == "22:40" and stops[2].missed_by == 11 * 60 + 25
 
-    set_own_hours(depot.kim, "06:00", "11:00")
-    expect depot.shown_run(trips.a).stops[2].opens.minute == at("06:00") + 24 * 60
+    // These only touch its old hours.
+    set_own_hours(depot.kim, "04:00", "06:00")
+    expect depot.shown_run(trips.a).stops[2].opens.minute == at("04:00") + 24 * 60
   })
 }
 
