@@ -1,5 +1,6 @@
 // Which day's opening a stop has after a change. src/two_trips.tests describes the runs A and B.
 import calls { Seen }
+import test_tabs { css }
 import server/scenarios { TestClient }
 import ../share/hours { between, clock }
 import ../share/plan { Plan, PlannedStop }
@@ -8,7 +9,7 @@ import ./jobs { hired }
 import ./main { play }
 import ./offers { at, offer }
 import ./run_view { StopView }
-import ./two_trips { TwoTrips }
+import ./two_trips { TwoTrips, stay_until }
 import ./usual_hours { set_own_hours }
 
 with scenarios
@@ -75,5 +76,61 @@ test "a stop that waits overnight goes on waiting, until its store is open when 
     set_own_hours(trips.depot.kim, "06:00", "22:00")
     expect last_call(trips, c) == (at("21:00"), 0, 0)
     expect trips.depot.shown_run(c).stops[0].closes.minute == at("22:00")
+  })
+}
+
+// ## Saving a plan
+
+// Kim has offered until 12:00, and Quayside's new hours bring A to Kingsway at 20:40, which is
+// nearer to Tuesday's opening than to Monday's.
+fn make_a_late(trips: TwoTrips, quinn: TestClient) {
+  stay_until(trips.depot.kim, "12:00")
+  set_own_hours(quinn, "20:00", "23:00")
+}
+
+test "a plan's form agrees with the board, and a new truck or driver hides no miss" with test_tabs {
+  play(() => {
+    trips = TwoTrips()
+    (depot, quinn, _) = (trips.depot, hire_quinn(trips), hired(trips.depot.admin, "Eve", :driver))
+    make_a_late(trips, quinn)
+    tab = depot.admin.open_tab("/board")
+    for (field, typed) in [("Truck", "Truck 7"), ("Truck", "Truck 8"), ("Driver", "Eve")] {
+      tab.visit("/runs/{trips.a}/plan")
+      expect tab.texts(css(".arrival > *"))[4..] == ["20:40", "Misses by 8 h 40 min"]
+      expect tab.has_text(css(".later-trips"), "Expected out at 21:40")
+      tab.type(field, typed)
+      tab.click("Save the plan")
+      expect tab.address() == "/runs/{trips.a}"
+
+      tab.visit("/board")
+      expect tab.texts(css(".outcome"))[2] == "Misses by 8 h 40 min"
+      expect tab.is_visible("Expected out at 21:40.")
+      a = depot.shown_run(trips.a)
+      expect a.verdict is :at_risk
+        and a.stops[2].reply is :offered(_, until)
+        and until.minute == at("12:00")
+    }
+
+    a = depot.shown_run(trips.a)
+    expect a.truck == "Truck 8" and a.driver == "Eve"
+    set_own_hours(quinn, "10:30", "12:00")
+    expect last_call(trips, trips.a) == (at("11:10"), 0, 0)
+  })
+}
+
+test "renaming a truck keeps an offer, while a new departure or stop chooses openings afresh" {
+  change = each("truck", "departure", "unloading")
+  play(() => {
+    trips = TwoTrips()
+    make_a_late(trips, hire_quinn(trips))
+    trips.depot.replan(trips.a, plan => match change {
+      "truck" => plan.truck = "Truck 8"
+      "departure" => plan.departs = clock("09:01")
+      else => plan.stops[0].unloading = 21
+    })
+
+    kingsway = trips.depot.shown_run(trips.a).stops[2]
+    expect (kingsway.reply is :offered(_, _), kingsway.wait, kingsway.missed_by)
+      == if change == "truck" { (true, 0, 8 * 60 + 40) } else { (false, 9 * 60 + 20, 0) }
   })
 }
