@@ -122,6 +122,16 @@ pub fn fixed_stops_stay(before: State, after: State) -> Bool {
   })
 }
 
+// A dispatcher can only remove an answer whose stop is lost, so such a save keeps those too.
+pub fn same_plans_keep_their_openings(before: State, after: State) -> Bool {
+  all_run_changes(before, after, (was, now) => {
+    (some(saved), some(next)) = (was?.schedule, now?.schedule) else return true
+    next.stops == saved.stops
+      or (next.day, next.departs) != (saved.day, saved.departs)
+      or not all_stop_changes(saved, next, (a, b) => a.as_planned() == b.as_planned())
+  })
+}
+
 pub fn ended_runs_stay(before: State, after: State) -> Bool {
   all_run_changes(before, after, (was, now) => now is not none and was?.has_ended() != true)
 }

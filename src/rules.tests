@@ -185,6 +185,27 @@ test "a stop doesn't change once the driver has left for it" {
   expect run_edit_breaks("dee", 1, run => { run.schedule.departs += 1 }) == rule
 }
 
+test "a plan with the same day, departure and stops keeps its openings" {
+  (next_day, other_change) =
+    (Stop(stop_at("quay").as_planned(), Zone.new_utc(), 480 + 1440), each(0..6))
+  expect run_edit_breaks("dee", 0, run => {
+    run.schedule.stops[1] = next_day
+    match other_change {
+      0 => {}
+      1 => run.schedule.truck = "Truck 2"
+      2 => run.schedule.day.day = 2
+      3 => run.schedule.departs += 1
+      4 => run.schedule.stops[0] = stop_at("mill").with_times(31, 20)
+      else => run.schedule.stops.push(stop_at("spare"))
+    }
+  })
+    == if other_change < 2 {
+      some("a plan with the same day, departure and stops keeps its openings")
+    } else {
+      none
+    }
+}
+
 test "a run isn't deleted, or changed once it has ended" {
   rule = "a run isn't deleted, or changed once it has ended"
   expect broken_by("dee", with_run(0), db => db.runs.remove("run")) == rule
@@ -430,7 +451,7 @@ test "an offer ends within twelve hours after closing, and not in the past" {
 
 test "an offer lapses with its stop" {
   next_day = Stop(
-    PlannedStop { store_id: "quay", driving: 30, unloading: 20, hours: between("06:00", "10:00") },
+    PlannedStop { store_id: "quay", driving: 31, unloading: 20, hours: between("06:00", "10:00") },
     Zone.new_utc(),
     480 + 1440,
   )

@@ -29,10 +29,10 @@ pub fn revised(run: Run, offers: [Minute?], plan: Plan, depot: Zone) -> Schedule
     }
   }
 
-  // Changing only the link leaves every stop as it was, so no offer lapses.
+  // The same day, departure and stops move no opening, in a save or in the form's preview.
   claim if plan_of(run.schedule, depot) returns shown {
-    if plan.follows != shown.follows and Plan { ..plan, follows: shown.follows } == shown {
-      result == Schedule { ..run.schedule, follows: plan.follows }
+    if (plan.day, plan.departs) == (shown.day, shown.departs) and plan.stops == shown.stops {
+      result == Schedule { ..run.schedule, truck: plan.truck, driver_id: plan.driver_id, follows: plan.follows }
     }
   }
 

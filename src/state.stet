@@ -179,6 +179,12 @@ pub State is saved_state.Stored {
     )
     proved require kept_fixed_stops
 
+    kept_openings = tx.keeps_rule(
+      "a plan with the same day, departure and stops keeps its openings",
+      rules.same_plans_keep_their_openings(before, after),
+    )
+    proved require kept_openings
+
     kept_ended_runs = tx.keeps_rule(
       "a run isn't deleted, or changed once it has ended",
       rules.ended_runs_stay(before, after),
