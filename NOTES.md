@@ -64,13 +64,14 @@ When a change to a store's usual hours is saved, by its receiver or a dispatcher
 29. A stop with new hours gets the opening that contains its planned arrival, counting the closing minute. Failing that, it gets the nearest to that arrival of those that overlap its old opening, or of all if none does. Openings that only touch don't overlap, and the later one wins a tie. Every other stop keeps its opening, and its store's answer.
 30. A change to one store's hours changes no other store's hours on any run, and no run's order of stops, driving, unloading, driver, planned departure or link.
 31. A store's new hours and their effect on its stops are saved together, or not at all. Saving the same hours again changes no stop.
+32. Saving a plan with the same day, departure and stops moves no opening and lapses no answer, and its form shows the same times as the board.
 
 ## Other rules
 - A person has one job, and a receiver has one store, which may have several receivers. Being promoted or disabled ends a job, and that driver's unfinished runs are marked as needing another.
 - No two stores have the same name.
 - Hours that close before they open run past midnight. Equal times mean that the dock is always open, so it's never missed and makes no offers. Any two equal times are the same hours.
 - When the clocks go forward, a time that they skip means the moment of the jump. When they go back, a time that they repeat means the first, or for an offer, the first after closing.
-- A dispatcher's plan gives each stop the opening that's nearest to its planned arrival. But when a plan is changed, a stop stays in its opening if it would still arrive within its store's offer. One whose arrival is moved by another store's new hours stays until a dispatcher next saves more than its run's link.
+- A dispatcher's plan gives each stop the opening that's nearest to its planned arrival. But when a plan is changed, a stop stays in its opening if it would still arrive within its store's offer. One whose arrival is moved by another store's new hours stays until a dispatcher changes its run's day, departure or stops.
 - A stop that was saved before stops followed their stores may have hours that its store has given up. It keeps them until the store's hours next change, but can't take them to another day's opening.
 - A run that needs another driver follows new hours like any other. A receiver's "We can't stay" lapses as an offer does.
 - A run is for today or up to a year ahead. It has 1 to 30 stops, each at a different store. A drive takes up to 12 hours, and unloading up to 4. The drive back before a follower takes 1 minute to 12 hours, and reloading up to 4 hours, or no time at all.

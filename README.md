@@ -30,7 +30,7 @@ To check a change, run `stet prove --thorough` and `stet test --thorough --scrip
 ## What's proved
 The proofs trust Stet's store and libraries, and say nothing of a call that panics.
 
-Each stop has one *opening*, which is its hours on one day. **Which day that is isn't proved,** and every wait, miss and verdict below is measured against it. So a run can be "On track" while its truck waits overnight, even at a dock that's open when it comes. A stop can move to another day's opening when it gets new hours, or when its plan is saved, even with only a new name for the truck. REVIEWS.md has examples.
+Each stop has one *opening*, which is its hours on one day. **Which day that is isn't proved,** and every wait, miss and verdict below is measured against it. So a run can be "On track" while its truck waits overnight, even at a dock that's open when it comes. A stop can move to another day's opening when it gets new hours, or when a dispatcher changes its run's day, departure or stops.
 
 ### Saved data
 No call to the server can save a change that breaks one of these rules (src/rules.stet). They cover changes, so rows that an earlier release saved aren't checked again. A driver has "left" once their check-in is received, which may be after they drove off.
@@ -38,6 +38,7 @@ No call to the server can save a change that breaks one of these rules (src/rule
 - The change that saves a store's new hours also has each of its stops follow them, unless the driver has left for that stop or its run has ended. It changes nothing else on any run, so every stop that keeps its hours keeps its opening.
 - An answer, which is an offer or "We can't stay", is only given, changed or removed for a store that the truck has yet to leave, on a run that hasn't ended. A new offer ends within twelve hours after closing, and not in the past.
 - Once the driver has left for a store, its offer is never withdrawn or shortened. Before then, an offer lapses if its stop is dropped, given other hours or moved to another day's opening. A dispatcher can cause any of those, but can't remove it in any other way.
+- A save that leaves a run's day, departure and stops alone moves no opening, so it lapses no answer.
 - Only a run's own driver can check in or report a hold-up. Check-ins are in order, aren't in the future, are never changed, and clear any hold-up.
 - Moving a departure doesn't move the end of a hold-up. Moving it to that time or later clears the hold-up.
 - Only a dispatcher can plan a run, change its plan or call it off, apart from a stop that follows its own receiver's new hours. A dispatcher's plan is saved with a driver, and 1 to 30 stops at different stores.
@@ -51,7 +52,6 @@ The checks that these rules rely on, such as whether a run has ended or a store 
 
 ### Hours
 - A stop's opening starts as the clocks reach its opening time, and ends as they reach the closing time that follows (src/depot_time.stet). So all through it, the clocks show a time within the stop's hours, except on a night when they go back.
-- A change of link alone keeps every stop as it was, so it lapses no offer.
 - A stop that follows new hours ends up within them (share/hours.stet). If it had just the old usual hours, it takes the new ones. Otherwise it keeps its own if they fit, is cut to the part that fits if there's exactly one, and failing that takes the new ones.
 
 ### Times
@@ -79,7 +79,7 @@ That a change which promotes someone leaves them with no job is checked as each 
 - That allowed calls succeed and save what was asked for, and that refusals say why. src/whole_day.tests compares the server with a plain model, on generated check-ins, offers, changes of plan, new hours and crashes, and src/linked_day.tests does the same for three linked runs.
 - That each export passes on the right caller, run, time and time zone, and which runs each list has.
 - That a dispatcher who saves a store with the same hours changes no stop.
-- Which day's opening a stop gets, or keeps when its plan is changed, which showing of a repeated time is meant, turning an offer's clock time into a point in time, and printing times.
+- Which day's opening a stop gets, or keeps when its run's day, departure or stops are changed, which showing of a repeated time is meant, turning an offer's clock time into a point in time, and printing times.
 - Planned arrivals, the minutes on the overdue badge, the order of the board, its warning about a later trip, the planner's preview, suggested offers, and a receiver's count of the other stores that are needed.
 - The limits on a run's day, on a hold-up and on how early or old a check-in can be, and that being disabled ends a job.
 - That no reply or refusal tells a receiver, a newcomer or another driver which other stores are on a run or the run before it, and that only staff can learn an email address.

@@ -32,7 +32,12 @@ pub fn revised(run: Run, offers: [Minute?], plan: Plan, depot: Zone) -> Schedule
   // The same day, departure and stops move no opening, in a save or in the form's preview.
   claim if plan_of(run.schedule, depot) returns shown {
     if (plan.day, plan.departs) == (shown.day, shown.departs) and plan.stops == shown.stops {
-      result == Schedule { ..run.schedule, truck: plan.truck, driver_id: plan.driver_id, follows: plan.follows }
+      result == Schedule {
+        ..run.schedule,
+        truck: plan.truck,
+        driver_id: plan.driver_id,
+        follows: plan.follows,
+      }
     }
   }
 
@@ -50,10 +55,9 @@ pub fn revised(run: Run, offers: [Minute?], plan: Plan, depot: Zone) -> Schedule
     depot_time.minute_at(depot, plan.day, plan.departs)
   }
 
-  // Choosing the openings afresh could lapse an offer, which a change of link alone mustn't do.
-  if plan.follows != saved.follows
-      and (plan.day, plan.departs) == (shown_plan.day, shown_plan.departs)
-      and plan.stops == shown_plan.stops {
+  // After new hours, a stop may not be in its nearest opening. Choosing afresh would then hide a
+  // miss and lapse an offer.
+  if (plan.day, departs) == (saved.day, saved.departs) and plan.stops == shown_plan.stops {
     return Schedule { ..saved, truck: plan.truck, driver_id: plan.driver_id, follows: plan.follows }
   }
 
