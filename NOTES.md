@@ -83,7 +83,7 @@ When a change to a store's usual hours is saved, by its receiver or a dispatcher
 - A check-in is refused once, so that the driver can look again, if the next stop or its offer has just changed.
 - A driver can check in without having delivered, and the run goes on from then.
 - A hold-up at the depot counts from the planned departure, the minute of the report or a follower's ready time, whichever is latest. That gives the time when the truck is expected out, which doesn't creep as the clock runs, or move if the link is changed. A hold-up on the road is added to the current drive.
-- A report is for up to twelve hours. It replaces the last, and counts in the same way even if it's for the same number of minutes. The driver can clear it, and so does the next check-in. It stays with its run if the driver changes.
+- A report is for up to twelve hours, and the driver's screen offers each whole hour, at the depot and on the road. It replaces the last, and counts in the same way even if it's for the same number of minutes. The driver can clear it, and so does the next check-in. It stays with its run if the driver changes.
 - If a dispatcher moves the departure, a hold-up still ends when the driver said it would, and is cleared if the truck isn't planned to leave before then. Moving the departure back doesn't restore it.
 - A check-in is due when the truck is due out of the depot, or when unloading should end at the stop that it has left for, counting any hold-up. A follower's first isn't due before it's ready. Until it comes, the truck is taken to be still there, and the later stops slip by the minute.
 - The board has the runs that are "At risk" first, then "No word", "Saved" and "On track", and then those that have ended. Ties go by planned departure. A run says so if one of its later trips is at risk, even if it has finished, or that trip is on another day's board.

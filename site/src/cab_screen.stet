@@ -96,7 +96,7 @@ view Controls(mine: CabRun, stop: StopView, now: Time) {
   }
 }
 
-const usual_holdups: List<Int> = [5, 10, 15, 20, 25, 30, 40, 50, 60, 75, 90, 120, 180, 240]
+const usual_holdups: List<Int> = [5, 10, 15, 20, 25, 30, 40, 50, 60, 75, 90, 120, 180, 240, 300, 360, 420, 480, 540, 600, 660, 720]
 
 // This has a button, since the same number of minutes can be a new report.
 view DepotHoldupForm(run: RunView, now: Time) {
