@@ -1,0 +1,76 @@
+// What stops a check-in, so that the driver can look again. src/two_trips.tests describes run A.
+import test_tabs { BrowserTab, css }
+import server/scenarios { wait }
+import ../share/hours { between }
+import ./depot { wait_until }
+import ./main { play }
+import ./two_trips { TwoTrips }
+import ./usual_hours { set_own_hours }
+
+with scenarios, test_tabs
+
+// Dan is about to check in from Quayside, with Kingsway next.
+fn leaving_quayside(trips: TwoTrips) -> BrowserTab {
+  trips.drive_a(["09:00", "09:50"])
+  wait_until("10:45")
+  tab = trips.depot.dan.open_tab("/cab")
+  tab.click("I'm leaving Quayside")
+  tab
+}
+
+type Change = new_hours | shorter_stop | longer_drive
+
+test "a check-in is refused once if the next stop has changed, whether or not the phone has heard" {
+  (change, was_offline) =
+    (each(Change.new_hours, Change.shorter_stop, Change.longer_drive), each(false, true))
+  play(() => {
+    trips = TwoTrips()
+    (depot, tab) = (trips.depot, leaving_quayside(trips))
+    if was_offline { tab.set_network(:offline) }
+    match change {
+      :new_hours => set_own_hours(depot.kim, "06:00", "10:50")
+      :shorter_stop =>
+        depot.replan(trips.a, it => { it.stops[2].hours = between("06:00", "10:50") })
+      :longer_drive => depot.replan(trips.a, it => { it.stops[2].driving = 35 })
+    }
+
+    wait(3s)
+    tab.set_network(:ok)
+    tab.click("Check in")
+    expect depot.shown_run(trips.a).check_ins == 2 and tab.has_text(css("dialog"), "changed")
+    expect tab.texts(css("dialog p.next"))
+      == if change is :longer_drive {
+        ["Next is Kingsway, 35 min away.", "It's open 06:00–11:15."]
+      } else {
+        ["Next is Kingsway, 25 min away.", "It's open 06:00–10:50."]
+      }
+
+    tab.click("Check in")
+    expect depot.shown_run(trips.a).check_ins == 3
+  })
+}
+
+test "a check-in's dialog shows the next stop's hours, and none after the last" {
+  play(() => {
+    tab = leaving_quayside(TwoTrips())
+    expect tab.texts(css("dialog p.next"))
+      == ["Next is Kingsway, 25 min away.", "It's open 06:00–11:15."]
+    tab.click("Check in")
+    tab.click("I'm leaving Kingsway")
+    expect tab.texts(css("dialog p.next")) == ["This is your last stop."]
+  })
+}
+
+test "a change to a later stop or to the truck's name doesn't stop a check-in" {
+  play(() => {
+    trips = TwoTrips()
+    (depot, tab) = (trips.depot, trips.depot.dan.open_tab("/cab"))
+    tab.click("I'm leaving the depot")
+    set_own_hours(depot.kim, "06:00", "10:50")
+    depot.replan(trips.a, it => { it.truck = "Truck 8" })
+    wait(3s)
+    expect tab.is_visible("Truck 8")
+    tab.click("Check in")
+    expect depot.shown_run(trips.a).check_ins == 1
+  })
+}
