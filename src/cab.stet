@@ -33,6 +33,18 @@ fn next_departure(db: State, run_id: Str, run: Run) -> Departure {
   Departure { run_id, check_ins, next_store_id, next_offer }
 }
 
+// Any change to the next stop or its offer gives another Departure, and a change to the rest of the
+// plan doesn't.
+pub proof fn a_departure_tells_just_the_next_stop(earlier: State, was: Run, db: State, run: Run, id: Str) {
+  spec next = run.schedule.stops.get(run.check_ins.size)
+  claim (next_departure(earlier, id, was) == next_departure(db, id, run))
+    == (was.check_ins.size == run.check_ins.size
+      and was.schedule.stops.get(was.check_ins.size) == next
+      and if next is some(stop) {
+        earlier.offered_until(id, stop.store_id) == db.offered_until(id, stop.store_id)
+      })
+}
+
 pub data CabRun { run: RunView, departure: Departure, is_too_early: Bool }
 pub data Cab { now: Time, runs: List<CabRun> }
 
@@ -58,6 +70,11 @@ export mutation check_in(
   minutes_ago: MinutesAgo,
   is_delivered: Bool,
 ) {
+  claim if succeeds {
+    (old db).saved_run(seen.value.run_id) is some(was)
+      and seen.value == next_departure(old db, seen.value.run_id, was)
+  }
+
   id = seen.value.run_id
   var run = access.run_to_drive(db, access.writer(tx), id)
   seen.check_unchanged(

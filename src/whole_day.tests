@@ -6,7 +6,7 @@ import server/scenarios { Reply, TestClient, kill, start, wait }
 import ../share/hours { Hours, clock_text }
 import ../share/plan { Plan, PlannedStop }
 import ./board { todays_runs }
-import ./cab
+import ./cab { Departure }
 import ./depot { Depot, monday }
 import ./dock
 import ./jobs { hired }
@@ -25,6 +25,7 @@ type Setter = receiver | dispatcher
 
 type Action =
   | let_pass(Minutes)
+  | look  // The next check-in goes by what the driver sees now.
   | check_in
   | check_in_late(ago: Minutes)
   | hold_up(Minutes)
@@ -88,6 +89,16 @@ test "it agrees on stops that follow new hours, until the driver leaves for them
   ]))
 }
 
+test "it agrees on check-ins that go by an earlier look" with scenarios {
+  play(() => compare([
+    :look, :replan(:mill, :close_sooner), :check_in, :look, :set_hours(:quay, :receiver, 0, 40),
+    :check_in, :look, :set_hours(:quay, :dispatcher, 6, 20), :check_in, :look,
+    :answer(:quay, :offer(10)), :check_in, :look, :set_hours(:kingsway, :receiver, 0, 40),
+    :answer(:kingsway, :offer(10)), :hold_up(5), :check_in, :look, :replan(:kingsway, :drop),
+    :check_in,
+  ]))
+}
+
 // ## The model
 // Its times are in minutes since midnight.
 
@@ -102,7 +113,10 @@ data Model {
   holdup: Int = 0,  // on the road
   due_out: Int = 9 * 60,
   is_called_off: Bool = false,
+  looked_at: Look? = none,
 }
+
+data Look { next: ModelStop? }
 
 // A stop that's still ahead.
 data Forecast { store_id: Text, arrives: Int, missed_by: Int, offer: Int?, is_unconfirmed: Bool }
@@ -120,9 +134,13 @@ fn drawn_hours(tens_after_six: Int, more_tens_open: Int) -> Hours {
 // Returns whether the action is allowed.
 fn Model.apply(edit self, action: Action) -> Bool {
   is_over = @is_called_off or @check_ins.size == @stops.size + 1
-  if is_over and action is not :let_pass(_) | :set_hours(_, _, _, _) | :crash { return false }
+  if is_over and action is not :let_pass(_) | :look | :set_hours(_, _, _, _) | :crash {
+    return false
+  }
+
   match action {
     :let_pass(minutes) => @now += minutes
+    :look => @looked_at = @look()
     :check_in => return @check_in(@now)
     :check_in_late(ago) => return @check_in(@now - ago)
     :hold_up(minutes) if not @check_ins.is_empty() => @holdup = minutes
@@ -161,7 +179,10 @@ fn Model.follow(edit self, was: PlannedStop, usual: Hours) {
   }
 }
 
+fn Model.look(self) -> Look { Look { next: @stops.get(@check_ins.size) } }
+
 fn Model.check_in(edit self, left_at: Int) -> Bool {
+  if @looked_at.take() is some(seen) and seen != @look() { return false }
   if @check_ins.any(earlier => earlier > left_at) { return false }
   @check_ins.push(left_at)
   @holdup = 0
@@ -246,7 +267,13 @@ fn Model.forecasts(self) -> List<Forecast> {
 // ## The server
 
 // `receivers` are in the order of the `usual` plan's stops.
-data Day { depot: Depot, usual: Plan, run_id: Text, receivers: List<TestClient> }
+data Day {
+  depot: Depot,
+  usual: Plan,
+  run_id: Text,
+  receivers: List<TestClient>,
+  looked_at: Departure? = none,
+}
 
 fn compare(actions: [Action]) {
   depot = Depot()
@@ -255,7 +282,7 @@ fn compare(actions: [Action]) {
     hired(depot.admin, "Quinn", :receiver, depot.quay),
     copy depot.kim,
   ]
-  day = Day { usual: depot.usual_plan(), run_id: depot.plan_run(), receivers, depot }
+  var day = Day { usual: depot.usual_plan(), run_id: depot.plan_run(), receivers, depot }
   var model = Model {
     usual: day.usual.stops,
     stops: day.usual.stops.map(planned => ModelStop { planned }),
@@ -272,11 +299,15 @@ fn compare(actions: [Action]) {
   }
 }
 
-fn Day.is_accepted(self, action: Action, before: Model) -> Bool {
+fn Day.is_accepted(edit self, action: Action, before: Model) -> Bool {
   (admin, dan) = (@depot.admin, @depot.dan)
   plan = Plan { ..@usual, stops: before.stops.map(it => it.planned) }
   reply = match action {
     :let_pass(_) => return true
+    :look => {
+      @looked_at = @look()
+      return true
+    }
     :check_in => @check_in(0)
     :check_in_late(ago) => @check_in(ago)
     :hold_up(minutes) =>
@@ -299,8 +330,10 @@ fn Day.is_accepted(self, action: Action, before: Model) -> Bool {
   reply.status() == 200
 }
 
-fn Day.check_in(self, ago: Minutes) -> Reply {
-  departure = @depot.dan.send(Server.cab.my_runs()).runs[0].departure
+fn Day.look(self) -> Departure { @depot.dan.send(Server.cab.my_runs()).runs[0].departure }
+
+fn Day.check_in(edit self, ago: Minutes) -> Reply {
+  departure = @looked_at.take() else @look()
   @depot.dan.post_call(Server.cab.check_in(Seen.of(departure), ago, true))
 }
 
