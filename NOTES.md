@@ -39,7 +39,7 @@ A run is *quiet* while its check-in is more than 15 minutes overdue, at the depo
 ### Runs
 15. Only a dispatcher can plan a run, change its plan or call it off. A receiver's only effect on a plan is that their store's stops follow its usual hours.
 16. Only a run's own driver can check in or report a hold-up.
-17. Check-ins are in order, are never in the future, and are never changed or undone.
+17. Check-ins are in order, are never in the future, and are never changed or undone. One is refused once, so that the driver can look again, if the next stop's store, hours, opening, minutes or offer aren't as they were when the driver looked, whoever changed them. A change to a later stop doesn't count.
 18. A stop can't be changed, moved or dropped once the driver has left for it. So it doesn't follow its store's new hours, and nobody is warned if that dock now shuts sooner.
 19. A run is never deleted, and one that has ended never changes.
 
@@ -80,7 +80,7 @@ When a change to a store's usual hours is saved, by its receiver or a dispatcher
 - While typing a plan, a dispatcher sees the delay that it inherits and what it would do to each later trip, or else why its link would be refused.
 - A plan that's being typed is kept on that device, for that account, until it's saved or canceled.
 - A driver can start a run up to two hours early, and can date a check-in up to four hours back.
-- A check-in is refused once, so that the driver can look again, if the next stop or its offer has just changed.
+- A check-in's dialog shows the next stop's drive, hours and any offer.
 - A driver can check in without having delivered, and the run goes on from then.
 - A hold-up at the depot counts from the planned departure, the minute of the report or a follower's ready time, whichever is latest. That gives the time when the truck is expected out, which doesn't creep as the clock runs, or move if the link is changed. A hold-up on the road is added to the current drive.
 - A report is for up to twelve hours, and the driver's screen offers each whole hour, at the depot and on the road. It replaces the last, and counts in the same way even if it's for the same number of minutes. The driver can clear it, and so does the next check-in. It stays with its run if the driver changes.

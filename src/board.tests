@@ -7,6 +7,7 @@ import ./jobs { JobChoice, give_job }
 import ./main { play }
 import ./offers { at, kims_terms, offer }
 import ./planning
+import ./two_trips { leaving_next }
 
 with scenarios
 
@@ -63,7 +64,7 @@ test "a truck that has set out early for tomorrow's run is on today's board" wit
     })
 
     wait(14h)
-    depot.dan.send(leaving(depot, id, 0))
+    depot.dan.send(leaving_next(depot.dan, id))
     expect todays_runs(depot).map(it => it.departs.clock) == ["23:00"]
     expect depot.admin.open_tab("/board").has_text(css(".progress"), "For Mar 2 · Dan")
   })
@@ -88,7 +89,7 @@ test "today's board has each unfinished run that's due by today, or that its dri
     match report {
       :nothing => {}
       :hold_up => depot.dan.send(Server.cab.report_holdup(id, 0, 60))
-      :check_in => depot.dan.send(leaving(depot, id, 0))
+      :check_in => depot.dan.send(leaving_next(depot.dan, id))
     }
 
     is_listed = time.date(now) >= tuesday or report is not :nothing

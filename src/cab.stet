@@ -1,11 +1,12 @@
 // What a driver sees and does.
 import calls { Seen }
 import server/backend { Now, ServerZone, Tx, User }
+import ../share/plan { PlannedStop }
 import ./access
 import ./depot_time { minute_of }
 import ./outlook { EarlierTrip }
 import ./projection { Minute }
-import ./run { CheckIn, Run }
+import ./run { CheckIn, Run, Window }
 import ./run_view { RunView, Time, show_run, time_at }
 import ./state { State }
 import ./trips { Endings }
@@ -16,26 +17,32 @@ const max_minutes_early = 120
 pub type MinutesAgo = Int where 0 <= it <= 240, "A check-in can be up to four hours old."
 pub type Holdup = Int where 0 <= it <= 720, "A hold-up can be up to twelve hours."
 
+pub data NextStop { planned: PlannedStop, window: Window, offer: Minute? }
+
 // What a driver takes a check-in to mean. If it's out of date, the check-in is refused, so that a
-// second press can't skip a stop, and nobody drives off to a store that's no longer next, or has
-// just withdrawn its offer.
-pub data Departure { run_id: Text, check_ins: Int, next_store_id: Text?, next_offer: Minute? }
+// second press can't skip a stop, and nobody drives off to a stop that has just changed.
+pub data Departure { run_id: Text, check_ins: Int, next: NextStop? }
 
 fn next_departure(db: State, run_id: Str, run: Run) -> Departure {
   check_ins = run.check_ins.size
-  next_store_id = run.schedule.stops.get(check_ins)?.store_id
-  next_offer = if next_store_id is some(store_id) {
-    db.offered_until(run_id, store_id)
-  } else {
-    none
-  }
+  next = run.schedule.stops.get(check_ins).map(stop => NextStop {
+    planned: stop.as_planned(),
+    window: stop.window,
+    offer: db.offered_until(run_id, stop.store_id),
+  })
 
-  Departure { run_id, check_ins, next_store_id, next_offer }
+  Departure { run_id, check_ins, next }
 }
 
 // Any change to the next stop or its offer gives another Departure, and a change to the rest of the
 // plan doesn't.
-pub proof fn a_departure_tells_just_the_next_stop(earlier: State, was: Run, db: State, run: Run, id: Str) {
+pub proof fn a_departure_tells_just_the_next_stop(
+  earlier: State,
+  was: Run,
+  db: State,
+  run: Run,
+  id: Str,
+) {
   spec next = run.schedule.stops.get(run.check_ins.size)
   claim (next_departure(earlier, id, was) == next_departure(db, id, run))
     == (was.check_ins.size == run.check_ins.size

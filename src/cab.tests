@@ -3,11 +3,12 @@ import tasks
 import test_tabs { css }
 import server/scenarios { anonymous, kill, start, wait }
 import ../share/hours { clock }
-import ./depot { Depot, wait_until }
+import ./depot { Depot, monday, wait_until }
 import ./jobs { JobChoice, give_job, hired }
 import ./main { play }
 import ./offers { kims_terms, offer }
 import ./people { id_of }
+import ./two_trips { leaving_next }
 
 with scenarios
 
@@ -19,9 +20,13 @@ pub fn leaving(
   minutes_ago: Int = 0,
   next_offer: Minute? = none,
 ) -> ExportCall<()> {
-  store_ids = [copy depot.mill, copy depot.quay, copy depot.kingsway]
-  departure = Departure { run_id, check_ins, next_store_id: store_ids.get(check_ins), next_offer }
-  Server.cab.check_in(Seen.of(departure), minutes_ago, true)
+  next = depot.usual_stops().get(check_ins).map(planned => {
+    (opens, closes) = (monday.at(planned.hours.opens), monday.at(planned.hours.closes))
+    window = Window { opens: minute_of(opens), closes: minute_of(closes) }
+    NextStop { planned, window, offer: next_offer }
+  })
+
+  Server.cab.check_in(Seen.of(Departure { run_id, check_ins, next }), minutes_ago, true)
 }
 
 test "only a run's own driver can check in or report a hold-up" {
@@ -308,7 +313,7 @@ test "a driver sees only their own runs, and can't start tomorrow's" with test_t
     depot = Depot()
     id = depot.plan_run()
     depot.replan(id, plan => { plan.day.day = 2 })
-    for call in [leaving(depot, id, 0), Server.cab.report_holdup(id, 0, 10)] {
+    for call in [leaving_next(depot.dan, id), Server.cab.report_holdup(id, 0, 10)] {
       expect depot.dan.send(call) fails e and e.message.contains("two hours")
     }
 

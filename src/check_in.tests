@@ -1,7 +1,7 @@
 // What stops a check-in, so that the driver can look again. src/two_trips.tests describes run A.
 import test_tabs { BrowserTab, css }
 import server/scenarios { wait }
-import ../share/hours { between }
+import ../share/hours { between, clock }
 import ./depot { wait_until }
 import ./main { play }
 import ./two_trips { TwoTrips }
@@ -38,11 +38,11 @@ test "a check-in is refused once if the next stop has changed, whether or not th
     tab.set_network(:ok)
     tab.click("Check in")
     expect depot.shown_run(trips.a).check_ins == 2 and tab.has_text(css("dialog"), "changed")
-    expect tab.texts(css("dialog p.next"))
+    expect tab.texts(css(".next, .next-hours"))
       == if change is :longer_drive {
-        ["Next is Kingsway, 35 min away.", "It's open 06:00–11:15."]
+        ["Next is Kingsway, 35 min away.", "Kingsway is open 06:00–11:15."]
       } else {
-        ["Next is Kingsway, 25 min away.", "It's open 06:00–10:50."]
+        ["Next is Kingsway, 25 min away.", "Kingsway is open 06:00–10:50."]
       }
 
     tab.click("Check in")
@@ -53,11 +53,11 @@ test "a check-in is refused once if the next stop has changed, whether or not th
 test "a check-in's dialog shows the next stop's hours, and none after the last" {
   play(() => {
     tab = leaving_quayside(TwoTrips())
-    expect tab.texts(css("dialog p.next"))
-      == ["Next is Kingsway, 25 min away.", "It's open 06:00–11:15."]
+    expect tab.texts(css(".next, .next-hours"))
+      == ["Next is Kingsway, 25 min away.", "Kingsway is open 06:00–11:15."]
     tab.click("Check in")
     tab.click("I'm leaving Kingsway")
-    expect tab.texts(css("dialog p.next")) == ["This is your last stop."]
+    expect tab.texts(css(".next, .next-hours")) == ["This is your last stop."]
   })
 }
 
@@ -72,5 +72,29 @@ test "a change to a later stop or to the truck's name doesn't stop a check-in" {
     expect tab.is_visible("Truck 8")
     tab.click("Check in")
     expect depot.shown_run(trips.a).check_ins == 1
+  })
+}
+
+test "a check-in is refused once if only the next stop's unloading or opening has changed" {
+  moves_day = each(false, true)
+  play(() => {
+    trips = TwoTrips()
+    depot = trips.depot
+    depot.call_off(trips.b)
+    depot.replan(trips.a, it => { it.departs = clock("23:00") })
+    wait_until("21:30")
+    tab = depot.dan.open_tab("/cab")
+    tab.click("I'm leaving the depot")
+
+    // Leaving at 19:00 brings Mill Lane nearer to Monday's opening than to Tuesday's.
+    depot.replan(trips.a, it => {
+      if moves_day { it.departs = clock("19:00") } else { it.stops[0].unloading = 21 }
+    })
+
+    for check_ins in 0..=1 {
+      wait(3s)
+      tab.click("Check in")
+      expect depot.shown_run(trips.a).check_ins == check_ins
+    }
   })
 }

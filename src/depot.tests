@@ -48,17 +48,21 @@ pub fn Depot.usual_plan(self) -> Plan {
     driver_id: id_of(@admin, "Dan"),
     day: monday,
     departs: clock("09:00"),
-    stops: [
-      PlannedStop { store_id: @mill, driving: 30, unloading: 20, hours: between("06:00", "12:00") },
-      PlannedStop { store_id: @quay, driving: 20, unloading: 15, hours: between("10:30", "12:00") },
-      PlannedStop {
-        store_id: @kingsway,
-        driving: 25,
-        unloading: 10,
-        hours: between("06:00", "11:15"),
-      },
-    ],
+    stops: @usual_stops(),
   }
+}
+
+pub fn Depot.usual_stops(self) -> List<PlannedStop> {
+  [
+    PlannedStop { store_id: @mill, driving: 30, unloading: 20, hours: between("06:00", "12:00") },
+    PlannedStop { store_id: @quay, driving: 20, unloading: 15, hours: between("10:30", "12:00") },
+    PlannedStop {
+      store_id: @kingsway,
+      driving: 25,
+      unloading: 10,
+      hours: between("06:00", "11:15"),
+    },
+  ]
 }
 
 // Returns the run's id.

@@ -257,10 +257,11 @@ test "new hours that race a change of plan and a check-in reach each stop that's
       else => depot.admin.post_call(renaming)
     }))
 
-    is_renamed = replies[2].status() == 200
-    expect replies[..2].all(it => it.status() == 200)
-    expect is_renamed or replies[2].text_at("code") == "changed_elsewhere"
-    expect hours_on(depot, [driven])[2] is "06:00–10:00" | "06:00–11:15"
+    (has_left, is_renamed) = (replies[1].status() == 200, replies[2].status() == 200)
+    expect replies[0].status() == 200
+    expect replies.all(it => it.status() == 200 or it.text_at("code") == "changed_elsewhere")
+    expect hours_on(depot, [driven])[2] == if has_left { "06:00–11:15" } else { "06:00–10:00" }
+    expect depot.shown_run(driven).check_ins == if has_left { 3 } else { 2 }
     expect hours_on(depot, [renamed])[2] == "06:00–10:00"
     expect (depot.shown_run(renamed).truck == "Truck 8") == is_renamed
   })

@@ -96,7 +96,9 @@ view Controls(mine: CabRun, stop: StopView, now: Time) {
   }
 }
 
-const usual_holdups: List<Int> = [5, 10, 15, 20, 25, 30, 40, 50, 60, 75, 90, 120, 180, 240, 300, 360, 420, 480, 540, 600, 660, 720]
+const usual_holdups: List<Int> = [
+  5, 10, 15, 20, 25, 30, 40, 50, 60, 75, 90, 120, 180, 240, 300, 360, 420, 480, 540, 600, 660, 720,
+]
 
 // This has a button, since the same number of minutes can be a new report.
 view DepotHoldupForm(run: RunView, now: Time) {
@@ -169,6 +171,9 @@ view CheckInDialog(run: RunView, place: Str, on.send: Report, on.close) {
     <form on.submit={await on.send(form)}>
       <h2>"Leaving {place}"</h2>
       <p class="next">{next_stop_text(run)}</p>
+      if run.stops.get(run.check_ins) is some(next) {
+        <p class="next-hours">"{next.name} is open {next.hours.text()}."</p>
+      }
       <label>
         "When did you leave?"
         <select name="minutes_ago" value="0">
