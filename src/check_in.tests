@@ -98,3 +98,22 @@ test "a check-in is refused once if only the next stop's unloading or opening ha
     }
   })
 }
+
+test "new hours that reach the phone with the answer to a hold-up still stop a check-in once" {
+  play(() => {
+    trips = TwoTrips()
+    trips.drive_a(["09:00", "09:50"])
+    wait_until("10:45")
+    tab = trips.depot.dan.open_tab("/cab")
+    tab.set_network(:lost_reply(3), only: "report_holdup")
+    tab.type("Held up on the road?", "By 5 min")
+    tab.click("I'm leaving Quayside")
+    expect tab.is_visible("Kingsway is open 06:00–11:15.")
+    set_own_hours(trips.depot.kim, "06:00", "10:50")
+    wait(20s)
+    for check_ins in 2..=3 {
+      tab.click("Check in")
+      expect trips.depot.shown_run(trips.a).check_ins == check_ins
+    }
+  })
+}
