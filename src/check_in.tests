@@ -117,3 +117,54 @@ test "new hours that reach the phone with the answer to a hold-up still stop a c
     }
   })
 }
+
+type Arrival = as_it_happens | with_a_holdup | after_a_late_holdup | on_asking
+
+test "a change stops a check-in just once, however and whenever the phone hears of it" {
+  (arrival, is_dialog_open, pause) = (
+    each(
+      Arrival.as_it_happens, Arrival.with_a_holdup, Arrival.after_a_late_holdup, Arrival.on_asking,
+    ),
+    each(true, false),
+    each(0s, 20s, 11m),
+  )
+  play(() => {
+    trips = TwoTrips()
+    tab = leaving_quayside(trips)
+    tab.click("Cancel")
+    match arrival {
+      :as_it_happens => {}
+      :with_a_holdup => tab.set_network(:lost_reply(3), only: "report_holdup")
+      :after_a_late_holdup => tab.set_network(:lost_request(3), only: "report_holdup")
+      :on_asking => tab.set_network(:hold_streams)
+    }
+
+    tab.type("Held up on the road?", "By 5 min")
+    if is_dialog_open { tab.click("I'm leaving Quayside") }
+    set_own_hours(trips.depot.kim, "06:00", "10:50")
+    wait(pause)
+    if not is_dialog_open { tab.click("I'm leaving Quayside") }
+    for check_ins in 2..=3 {
+      tab.click("Check in")
+      wait(20s)
+      expect trips.depot.shown_run(trips.a).check_ins == check_ins
+      expect check_ins == 3 or tab.is_visible("Kingsway is open 06:00–10:50.")
+    }
+  })
+}
+
+test "a second change, after the driver was told of the first, stops the check-in again" {
+  play(() => {
+    trips = TwoTrips()
+    tab = leaving_quayside(trips)
+    for closes in ["11:00", "10:50"] {
+      set_own_hours(trips.depot.kim, "06:00", closes)
+      wait(3s)
+      tab.click("Check in")
+      expect trips.depot.shown_run(trips.a).check_ins == 2
+    }
+
+    tab.click("Check in")
+    expect trips.depot.shown_run(trips.a).check_ins == 3
+  })
+}
