@@ -301,7 +301,7 @@ test "a driver is stopped once if the next store withdraws while they're checkin
     depot.kim.send(Server.offers.withdraw(kims_terms(depot, id, "11:30")))
     wait(3s)
     tab.click("Check in")
-    expect tab.has_text(css("dialog"), "has changed since")
+    expect tab.has_text(css("dialog"), "This run has just changed. Look at it again")
       and tab.is_visible("Next is Kingsway, 25 min away.")
     tab.click("Check in")
     expect tab.is_visible("I'm leaving Kingsway")

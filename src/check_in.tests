@@ -118,12 +118,13 @@ test "new hours that reach the phone with the answer to a hold-up still stop a c
   })
 }
 
-type Arrival = as_it_happens | with_a_holdup | after_a_late_holdup | on_asking
+type Arrival = as_it_happens | with_a_holdup | after_a_late_holdup | after_an_outage
 
 test "a change stops a check-in just once, however and whenever the phone hears of it" {
   (arrival, is_dialog_open, pause) = (
     each(
-      Arrival.as_it_happens, Arrival.with_a_holdup, Arrival.after_a_late_holdup, Arrival.on_asking,
+      Arrival.as_it_happens, Arrival.with_a_holdup, Arrival.after_a_late_holdup,
+      Arrival.after_an_outage,
     ),
     each(true, false),
     each(0s, 20s, 11m),
@@ -133,19 +134,20 @@ test "a change stops a check-in just once, however and whenever the phone hears 
     tab = leaving_quayside(trips)
     tab.click("Cancel")
     match arrival {
-      :as_it_happens => {}
+      :as_it_happens | :after_an_outage => {}
       :with_a_holdup => tab.set_network(:lost_reply(3), only: "report_holdup")
       :after_a_late_holdup => tab.set_network(:lost_request(3), only: "report_holdup")
-      :on_asking => tab.set_network(:hold_streams)
     }
 
     tab.type("Held up on the road?", "By 5 min")
+    if arrival is :after_an_outage { tab.set_network(:offline) }
     if is_dialog_open { tab.click("I'm leaving Quayside") }
     set_own_hours(trips.depot.kim, "06:00", "10:50")
     wait(pause)
     if not is_dialog_open { tab.click("I'm leaving Quayside") }
     for check_ins in 2..=3 {
       tab.click("Check in")
+      if arrival is :after_an_outage { tab.set_network(:ok) }
       wait(20s)
       expect trips.depot.shown_run(trips.a).check_ins == check_ins
       expect check_ins == 3 or tab.is_visible("Kingsway is open 06:00–10:50.")

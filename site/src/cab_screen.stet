@@ -1,5 +1,5 @@
 // A driver's screen, which is made for a phone.
-import calls
+import calls { Seen }
 import icons { Icon }
 import locale
 import widgets/dialog { Dialog }
@@ -71,8 +71,26 @@ view CurrentStop(stop: StopView) {
 
 view Controls(mine: CabRun, stop: StopView, now: Time) {
   live place: Text = if mine.run.check_ins == 0 { "the depot" } else { stop.name }
-  live decision = calls.deciding_on(mine.departure)
   var is_checking_in = false
+
+  // `calls.deciding_on` would take a change that comes with the answer to a hold-up for the
+  // driver's own. This only moves on once they've been told to look again.
+  var looked_at = mine.departure
+  var refusals = 0
+
+  task look_again {
+    restart on @refusals
+
+    @looked_at = mine.departure
+  }
+
+  fn check_in(report: Report) {
+    seen = Seen.of(@looked_at)
+    await Server.cab.check_in(seen, report.minutes_ago, not report.is_undelivered) catch e {
+      if e.code == "changed_elsewhere" { @refusals += 1 }
+      fail e
+    }
+  }
 
   <div class="stack">
     <button class="primary large" on.click={@is_checking_in = true}>
@@ -88,9 +106,7 @@ view Controls(mine: CabRun, stop: StopView, now: Time) {
     <CheckInDialog
       run={mine.run}
       place={@place}
-      on.send={
-        await Server.cab.check_in(@decision.seen, value.minutes_ago, not value.is_undelivered)
-      }
+      on.send={await check_in(value)}
       on.close={@is_checking_in = false}
     />
   }
