@@ -155,6 +155,17 @@ export mutation report_holdup(
       }
   }
 
+  // Once it's their turn, a driver is never stuck with a report, and only a new one can be too early.
+  claim if (old db).saved_run(id) is some(was)
+      and was.schedule.driver_id == (old tx).user_id
+      and (old db).is_driver((old tx).user_id)
+      and not was.has_ended()
+      and was.check_ins.size == check_ins {
+    succeeds
+      == (trips.true_earlier_trip(old db, was, now)?.ending.has_finished != false
+        and (was.holdup > 0 or was.schedule.departs - now <= 120))
+  }
+
   run = access.run_to_drive(db, access.writer(tx), id)
   if check_ins != run.check_ins.size {
     fail calls.invalid("You've checked in since then, so that hold-up is already counted.")

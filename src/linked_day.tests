@@ -50,6 +50,14 @@ test "it agrees on a late truck that makes all three trips" with scenarios {
   ]))
 }
 
+test "it agrees on a report that stands while its run is put off" with scenarios {
+  play(() => compare([
+    :unlink(:c), :move(:c, 12), :hold_up(:c, 40), :move(:c, 15), :check_in(:c), :hold_up(:c, 20),
+    :link(:c, :b, 0), :hold_up(:c, 0), :unlink(:c), :hold_up(:c, 0), :hold_up(:c, 0),
+    :hold_up(:c, 5),
+  ]))
+}
+
 // ## The model
 // Its times are in minutes since midnight. Each run only goes to Kingsway, which closes at 11:15.
 
@@ -89,7 +97,8 @@ fn Model.apply(edit self, action: Action) -> Bool {
       run.check_ins.push(left)
       run.holdup = 0
     }
-    :hold_up(_, _) if is_waiting or @now < run.departs - 120 => return false
+    :hold_up(_, _) if is_waiting => return false
+    :hold_up(_, _) if run.held_until is none and @now < run.departs - 120 => return false
     :hold_up(_, minutes) if has_left => run.holdup = minutes
     :hold_up(_, 0) => run.held_until = none
     :hold_up(_, minutes) => run.held_until = max(max(run.departs, @now), ready else 0) + minutes
