@@ -79,14 +79,14 @@ When a change to a store's usual hours is saved, by its receiver or a dispatcher
 - A run's page offers to plan its next trip, with the same truck and driver filled in, and either may be changed. It doesn't if the run has a follower, is called off, or is from before yesterday. A finished run can be followed. "Plan again" doesn't copy a link.
 - While typing a plan, a dispatcher sees the delay that it inherits and what it would do to each later trip, or else why its link would be refused.
 - A plan that's being typed is kept on that device, for that account, until it's saved or canceled.
-- A driver can start a run up to two hours early, and can date a check-in up to four hours back.
+- A driver can start a run, or report a hold-up where none stands, up to two hours early. They can date a check-in up to four hours back.
 - A check-in's dialog shows the next stop's drive, hours and any offer.
 - A driver can check in without having delivered, and the run goes on from then.
 - A hold-up at the depot counts from the planned departure, the minute of the report or a follower's ready time, whichever is latest. That gives the time when the truck is expected out, which doesn't creep as the clock runs, or move if the link is changed. A hold-up on the road is added to the current drive.
-- A report is for up to twelve hours, and the driver's screen offers each whole hour, at the depot and on the road. It replaces the last, and counts in the same way even if it's for the same number of minutes. The driver can clear it, and so does the next check-in. It stays with its run if the driver changes.
+- A report is for up to twelve hours, and the driver's screen offers each whole hour, at the depot and on the road. It replaces the last, and counts in the same way even if it's for the same number of minutes. While it stands, the driver can see, clear or replace it however far off the departure is, unless they're waiting for an earlier trip. The next check-in clears it too. It stays with its run if the driver changes.
 - If a dispatcher moves the departure, a hold-up still ends when the driver said it would, and is cleared if the truck isn't planned to leave before then. Moving the departure back doesn't restore it.
 - A check-in is due when the truck is due out of the depot, or when unloading should end at the stop that it has left for, counting any hold-up. A follower's first isn't due before it's ready. Until it comes, the truck is taken to be still there, and the later stops slip by the minute.
 - The board has the runs that are "At risk" first, then "No word", "Saved" and "On track", and then those that have ended. Ties go by planned departure. A run says so if one of its later trips is at risk, even if it has finished, or that trip is on another day's board.
 - Until a follower leaves, the board, its page and its driver's screen show when the truck is due back and when it's expected out. Only dispatchers see which run it follows. Its receivers are told that the truck is on an earlier trip until that has finished, and then that it's on its way back, until it's due at the depot.
 - An offer is for up to twelve hours after closing, and can't end in the past. It can be made or lengthened until the truck leaves that store. A receiver who has said that they can't stay can still make one. A store isn't asked to stay open if no offer could last long enough.
-- An unfinished run stays on today's board until it's finished or called off. One of tomorrow's joins it as soon as its driver checks in or reports a hold-up, and a follower also while its ready time is after its planned departure. Drivers and receivers see those too, and all their runs from yesterday to a week ahead.
+- An unfinished run stays on today's board until it's finished or called off. One of tomorrow's joins it as soon as its driver checks in or reports a hold-up, and a follower also while its ready time is after its planned departure. Drivers and receivers see those too, and all their runs from yesterday to a week ahead. A driver also sees any later run on which a report stands.

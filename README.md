@@ -67,8 +67,9 @@ These are proved of the times, misses and verdicts that the server works out fro
 - A stop is "Not confirmed" exactly when its run is quiet, the truck is on its way there, and it won't be missed.
 - Making or withdrawing an offer moves no arrival, on its own run or a later trip. A store that stays open for the minutes asked isn't missed, whatever the others answer. Whether it may offer that long is only tested.
 
-### Check-ins
-A check-in is only saved if the next stop's store, hours, opening, minutes and offer are those that the driver's screen sent with it, and a change to the rest of the plan doesn't count as a difference (src/cab.stet). That the screen sends what the driver looked at, and that a second press then works, are only tested.
+### Check-ins and hold-ups
+- A check-in is only saved if the next stop's store, hours, opening, minutes and offer are those that the driver's screen sent with it, and a change to the rest of the plan doesn't count as a difference (src/cab.stet). That the screen sends what the driver looked at, and that a second press then works, are only tested.
+- A driver's report on their own unfinished run, sent since their latest check-in, is accepted exactly when any earlier trip has finished, and either a report stands or the departure is at most two hours away. So they can always clear or replace one when it's their turn. That their screen offers this is only tested.
 
 ### Who sees a run
 A whole run is only read for a dispatcher or its own driver, and a receiver only gets their own store's stop (src/access.stet). A link passes on only the times of the run before, and whether it has finished or is quiet. A receiver who changes their hours gets nothing back from the runs that follow. No query can open a run in another way.

@@ -57,7 +57,9 @@ pub data Cab { now: Time, runs: List<CabRun> }
 
 // A run that's under way comes first, then those to come, and then those that have ended.
 export query my_runs(user: User, db: State, now: Now, depot: ServerZone) -> Cab {
-  var own = access.own_runs(db, access.viewer(user), db.current_runs(depot.to_local(now).date))
+  today = depot.to_local(now).date
+  ids = db.current_runs(today) + db.later_held_up_runs(today)
+  var own = access.own_runs(db, access.viewer(user), ids)
   own.sort_by(((_, run)) => (run.has_ended(), not run.has_started(), run.schedule.departs))
   minute = minute_of(now)
   var known = Endings()
@@ -155,7 +157,8 @@ export mutation report_holdup(
       }
   }
 
-  // Once it's their turn, a driver is never stuck with a report, and only a new one can be too early.
+  // Once it's their turn, a driver is never stuck with a report, and only a new one can be too
+  // early.
   claim if (old db).saved_run(id) is some(was)
       and was.schedule.driver_id == (old tx).user_id
       and (old db).is_driver((old tx).user_id)
@@ -173,7 +176,8 @@ export mutation report_holdup(
 
   minute = minute_of(tx.now)
   ready = finished_earlier_trip(db, run, minute)?.ready else minute
-  if is_too_early(run, minute) {
+  has_standing_report = run.holdup > 0
+  if not has_standing_report and is_too_early(run, minute) {
     fail calls.invalid("That run isn't due out for over two hours.")
   }
 

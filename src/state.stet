@@ -53,6 +53,7 @@ pub StoreIndexes is store.Indexes<Text, Store> {
 pub data RunIndexes {
   day: store.Index<Date>,
   open_day: store.Index<Date>,
+  held_up_day: store.Index<Date>,
   follows: store.Index<Text>,
   store_id: store.Index<Text>,
 }
@@ -70,6 +71,7 @@ pub RunIndexes is store.Indexes<Text, Private<Run>> {
     run = stored.read_for_index(@day)
     @day.add(run.schedule.day)
     if not run.has_ended() { @open_day.add(run.schedule.day) }
+    if not run.has_ended() and run.holdup > 0 { @held_up_day.add(run.schedule.day) }
     if run.link() is some(link) { @follows.add(link.run_id) }
     for stop in run.schedule.stops { @store_id.add(stop.store_id) }
   }
@@ -348,10 +350,17 @@ pub fn State.offered_until(self, run_id: Str, store_id: Str) -> Minute? {
 // The ids of the runs from yesterday to a week ahead, and of any earlier ones that haven't ended.
 // Yesterday's are there so that a night run doesn't vanish when it's called off after midnight.
 pub fn State.current_runs(self, today: Date) -> List<Text> {
-  (first, last) = (today.plus_days(-1) else today, today.plus_days(7) else today)
+  (first, last) = (today.plus_days(-1) else today, last_current_day(today))
   @runs.all_by(it => it.open_day).before(first).keys()
     + @runs.all_by(it => it.day).from(first).through(last).keys()
 }
+
+// The ids of the runs after those that have a driver's report standing.
+pub fn State.later_held_up_runs(self, today: Date) -> List<Text> {
+  @runs.all_by(it => it.held_up_day).after(last_current_day(today)).keys()
+}
+
+fn last_current_day(today: Date) -> Date { today.plus_days(7) else today }
 
 // The offer for each of a run's stops.
 pub fn State.offers_for(self, run_id: Str, run: Run) -> List<Minute?> {

@@ -42,11 +42,15 @@ view RunCard(mine: CabRun, now: Time) {
       <div class="alert" role="status">
         "You can't check in or report a hold-up until the truck's earlier trip has finished."
       </div>
-    } else if not mine.is_too_early
+    } else if (not mine.is_too_early or @run.holdup > 0)
         and @run.stops.first_where(it => wording.is_ahead(it)) is some(stop) {
       <div class="spotlight">
         <CurrentStop stop={stop}/>
-        <Controls key={@run.check_ins} mine={mine} stop={stop} now={now}/>
+        if mine.is_too_early {
+          <DepotHoldupForm run={@run} now={now}/>
+        } else {
+          <Controls key={@run.check_ins} mine={mine} stop={stop} now={now}/>
+        }
       </div>
     }
     <Rescue run={@run}/>
