@@ -89,6 +89,7 @@ view Controls(mine: CabRun, stop: StopView, now: Time) {
   }
 
   fn check_in(report: Report) {
+    // allow(unchecked-edit): a refresh doesn't change `looked_at`.
     seen = Seen.of(@looked_at)
     await Server.cab.check_in(seen, report.minutes_ago, not report.is_undelivered) catch e {
       if e.code == "changed_elsewhere" { @refusals += 1 }
