@@ -68,8 +68,8 @@ These are proved of the times, misses and verdicts that the server works out fro
 - Making or withdrawing an offer moves no arrival, on its own run or a later trip. A store that stays open for the minutes asked isn't missed, whatever the others answer. Whether it may offer that long is only tested.
 
 ### Check-ins and hold-ups
-- A check-in is only saved if the next stop's store, hours, opening, minutes and offer are those that the driver's screen sent with it, and a change to the rest of the plan doesn't count as a difference (src/cab.stet). That the screen sends what the driver looked at, and that a second press then works, are only tested.
-- A driver's report on their own unfinished run, sent since their latest check-in, is accepted exactly when any earlier trip has finished, and either a report stands or the departure is at most two hours away. So they can always clear or replace one when it's their turn. That their screen offers this is only tested.
+- A check-in carries the server's description of the next stop, and is only saved if that still holds (src/cab.stet). Any change to that stop's store, hours, opening, minutes or offer changes the description, and a change to the rest of the plan doesn't. That the screen sends the one that the driver looked at, and that a second press then works, are only tested.
+- A driver's report on their own unfinished run, sent since their latest check-in, is accepted exactly when any earlier trip has finished, and either a report stands or the departure is at most two hours away. So they can always clear or replace one when it's their turn. That their screen lists the run and offers this is only tested.
 
 ### Who sees a run
 A whole run is only read for a dispatcher or its own driver, and a receiver only gets their own store's stop (src/access.stet). A link passes on only the times of the run before, and whether it has finished or is quiet. A receiver who changes their hours gets nothing back from the runs that follow. No query can open a run in another way.
@@ -81,9 +81,10 @@ That a change which promotes someone leaves them with no job is checked as each 
 
 ## What's only tested
 - That allowed calls succeed and save what was asked for, and that refusals say why. src/whole_day.tests compares the server with a plain model, on generated check-ins, offers, changes of plan, new hours and crashes, and src/linked_day.tests does the same for three linked runs.
+- That a stop with new hours gets the opening that contains its planned arrival, or else one that overlaps its old one, whenever there is one. src/scheduling.tests tries generated changes of hours, on days when the clocks change too.
 - That each export passes on the right caller, run, time and time zone, and which runs each list has.
 - That a dispatcher who saves a store with the same hours changes no stop.
-- Which day's opening a stop gets, or keeps when its run's day, departure or stops are changed, which showing of a repeated time is meant, turning an offer's clock time into a point in time, and printing times.
+- Which day's opening a stop gets in a new plan, or when its run's day, departure or stops are changed, which showing of a repeated time is meant, turning an offer's clock time into a point in time, and printing times.
 - Planned arrivals, the minutes on the overdue badge, the order of the board, its warning about a later trip, the planner's preview, suggested offers, and a receiver's count of the other stores that are needed.
 - The limits on a run's day, on a hold-up and on how early or old a check-in can be, and that being disabled ends a job.
 - That no reply or refusal tells a receiver, a newcomer or another driver which other stores are on a run or the run before it, and that only staff can learn an email address.

@@ -107,6 +107,8 @@ test "a driver can clear a report however far off the departure is" {
         it.day = time.date(departs)
         it.departs = time.time_of_day(departs)
       })
+
+      expect depot.dan.send(Server.cab.my_runs()).runs.map(it => it.run.holdup) == [60]
     }
 
     tab = depot.dan.open_tab("/cab")
