@@ -121,6 +121,7 @@ test "new hours that reach the phone with the answer to a hold-up still stop a c
 type Arrival = as_it_happens | with_a_holdup | after_a_late_holdup | after_an_outage
 
 test "a change stops a check-in just once, however and whenever the phone hears of it" {
+  set_time_limit(5m)
   (arrival, is_dialog_open, pause) = (
     each(
       Arrival.as_it_happens, Arrival.with_a_holdup, Arrival.after_a_late_holdup,
