@@ -86,7 +86,7 @@ fn openings_around(depot: Zone, day: Date, hours: Hours) -> List<Window> {
   })
 }
 
-// Rule 29 of NOTES.md, word for word.
+// What rule 20 of NOTES.md says of a stop with new hours, word for word.
 fn opening_by_the_rule(openings: [Window], arrives: Minute, was: Window) -> Window? {
   containing = openings.filter(it => it.opens <= arrives <= it.closes)
   overlapping = openings.filter(it => it.opens < was.closes and was.opens < it.closes)
