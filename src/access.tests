@@ -6,18 +6,18 @@ import ../share/hours { between, clock }
 import ../share/plan { Plan, PlannedStop }
 import ./account { joined, mailed_code, signed_in }
 import ./cab
-import ./depot { Depot, monday }
+import ./depot {
+  Depot, add_store, at, hired, kims_terms, leaving_next, monday, offer, set_own_hours,
+}
 import ./dock
-import ./jobs { JobChoice, hired }
+import ./jobs { JobChoice }
 import ./main { play }
-import ./offers { Terms, at, kims_terms, offer }
+import ./offers { Terms }
 import ./people { id_of, invited }
 import ./planner { Sketch }
 import ./planning
 import ./reset
-import ./stores { add_store }
-import ./two_trips { leaving_next, link_to }
-import ./usual_hours { set_own_hours }
+import ./two_trips { link_to }
 
 // This fails if a user can see or change what's another's, or use what's only for dispatchers. It
 // finds each export by itself.

@@ -1,19 +1,16 @@
 import test_tabs { css }
 import server/scenarios { becomes_true, kill, start, wait }
 import ../share/hours { clock }
-import ./cab { leaving }
-import ./depot { Depot, monday }
-import ./jobs { JobChoice, give_job }
+import ./cab
+import ./depot {
+  Depot, at, give_job, kims_terms, leaving, leaving_next, monday, offer, todays_runs, tuesday,
+}
+import ./jobs { JobChoice }
 import ./main { play }
-import ./offers { at, kims_terms, offer }
+import ./offers
 import ./planning
-import ./two_trips { leaving_next }
 
 with scenarios
-
-pub fn todays_runs(depot: Depot) -> List<RunView> {
-  depot.admin.send(Server.board.of_day(none)).runs
-}
 
 test "check-ins and offers outlast a restart" {
   play(() => {
@@ -73,8 +70,7 @@ test "a truck that has set out early for tomorrow's run is on today's board" wit
 type Report = nothing | hold_up | check_in
 
 test "today's board has each unfinished run that's due by today, or that its driver has reported on" {
-  (departs, tuesday) =
-    (clock(each("00:00", "01:59", "02:00", "23:59")), Date { year: 2027, month: 3, day: 2 })
+  departs = clock(each("00:00", "01:59", "02:00", "23:59"))
   now = tuesday.at(departs) + each(-2h, 0h, 50h)
   report = each(Report.nothing, Report.hold_up, Report.check_in)
   play(() => {

@@ -3,31 +3,15 @@ import tasks
 import test_tabs { css }
 import server/scenarios { anonymous, kill, start, wait }
 import ../share/hours { clock }
-import ./depot { Depot, monday, wait_until }
-import ./jobs { JobChoice, give_job, hired }
+import ./depot {
+  Depot, expected_times, give_job, hired, kims_terms, leaving, leaving_next, offer, wait_until,
+}
+import ./jobs { JobChoice }
 import ./main { play }
-import ./offers { kims_terms, offer }
+import ./offers
 import ./people { id_of }
-import ./two_trips { leaving_next }
 
 with scenarios
-
-// A check-in from the usual run, for a driver who has made `check_ins` before.
-pub fn leaving(
-  depot: Depot,
-  run_id: Str,
-  check_ins: Int,
-  minutes_ago: Int = 0,
-  next_offer: Minute? = none,
-) -> ExportCall<()> {
-  next = depot.usual_stops().get(check_ins).map(planned => {
-    (opens, closes) = (monday.at(planned.hours.opens), monday.at(planned.hours.closes))
-    window = Window { opens: minute_of(opens), closes: minute_of(closes) }
-    NextStop { planned, window, offer: next_offer }
-  })
-
-  Server.cab.check_in(Seen.of(Departure { run_id, check_ins, next }), minutes_ago, true)
-}
 
 test "only a run's own driver can check in or report a hold-up" {
   play(() => {
@@ -110,11 +94,6 @@ test "a hold-up at the depot isn't counted again when the plan is moved to allow
 
     expect depot.dan.send(Server.cab.my_runs()).runs[0].run.departs.clock == expected
   })
-}
-
-// When the truck is expected out, and then at each stop.
-pub fn expected_times(run: RunView) -> List<Text> {
-  ([run.departs] + run.stops.map(it => it.arrives)).map(it => it.clock)
 }
 
 test "a hold-up at the depot counts from its report, and doesn't creep or end with a restart" {

@@ -2,10 +2,9 @@
 import test_tabs { BrowserTab, css }
 import server/scenarios { wait }
 import ../share/hours { between, clock }
-import ./depot { wait_until }
+import ./depot { set_own_hours, wait_until }
 import ./main { play }
 import ./two_trips { TwoTrips }
-import ./usual_hours { set_own_hours }
 
 with scenarios, test_tabs
 

@@ -3,16 +3,12 @@ import calls { Seen }
 import server/scenarios { kill, start }
 import ../share/hours { Hours, between, clock, clock_text }
 import ../share/plan { Plan, PlannedStop }
-import ./board { todays_runs }
-import ./cab { leaving }
-import ./depot { Depot }
+import ./board
+import ./depot { Depot, add_store, hired, leaving, offer, todays_runs }
 import ./dock
-import ./jobs { hired }
 import ./main { play_with }
-import ./offers { offer }
 import ./people { id_of }
 import ./planning
-import ./stores { add_store }
 
 with scenarios
 

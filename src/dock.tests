@@ -1,11 +1,9 @@
 import test_tabs { css }
 import server/scenarios { becomes_true, wait }
 import ../share/hours { between }
-import ./cab { leaving }
-import ./depot { Depot }
-import ./jobs { hired }
+import ./cab
+import ./depot { Depot, at, hired, kims_terms, leaving, offer }
 import ./main { play }
-import ./offers { at, kims_terms, offer }
 
 with scenarios, test_tabs
 

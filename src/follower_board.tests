@@ -3,11 +3,10 @@ import test_tabs { css }
 import server/scenarios { becomes_true }
 import ../share/hours { between, clock }
 import ../share/plan { Plan, PlannedStop }
-import ./board { todays_runs }
 import ./cab
+import ./depot { add_store, leaving_next, stay_until, todays_runs }
 import ./main { play }
-import ./stores { add_store }
-import ./two_trips { TwoTrips, leaving_next, link_to, stay_until }
+import ./two_trips { TwoTrips, link_to }
 
 with scenarios, test_tabs
 

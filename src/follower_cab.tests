@@ -1,12 +1,11 @@
 // What the driver of a run that follows another sees and does.
 import test_tabs { css }
 import server/scenarios { becomes_true }
-import ./cab { expected_times }
-import ./depot { wait_until }
-import ./jobs { hired }
+import ./cab
+import ./depot { expected_times, hired, leaving_next, wait_until }
 import ./main { play }
 import ./people { id_of }
-import ./two_trips { TwoTrips, leaving_next, link_to }
+import ./two_trips { TwoTrips, link_to }
 
 with scenarios, test_tabs
 

@@ -1,9 +1,9 @@
 // What a receiver is told about a run that follows another.
 import test_tabs { css }
 import server/scenarios
-import ./depot { wait_until }
+import ./depot { leaving_next, wait_until }
 import ./main { play }
-import ./two_trips { TwoTrips, leaving_next }
+import ./two_trips { TwoTrips }
 
 with scenarios, test_tabs
 

@@ -3,9 +3,10 @@ import test_tabs { css }
 import server/scenarios { wait }
 import ../share/plan { Plan }
 import ./board
+import ./depot { leaving_next, stay_until }
 import ./main { play }
 import ./planner { add_stop, shown_plan }
-import ./two_trips { TwoTrips, leaving_next, link_to, stay_until }
+import ./two_trips { TwoTrips, link_to }
 
 with scenarios, test_tabs
 

@@ -5,11 +5,10 @@ import server/scenarios
 import ../share/hours { clock }
 import ../share/plan { Plan }
 import ./cab { Holdup, MinutesAgo }
-import ./depot { Depot, monday, wait_until }
-import ./jobs { hired }
+import ./depot { Depot, hired, leaving_next, monday, wait_until }
 import ./main { play }
 import ./people { id_of }
-import ./two_trips { TwoTrips, leaving_next }
+import ./two_trips { TwoTrips }
 
 with scenarios, test_tabs
 

@@ -1,30 +1,12 @@
 import test_tabs { css }
 import server/scenarios { TestClient, becomes_true }
 import ./account { joined, signed_in }
+import ./depot { add_store, give_job, hired }
 import ./main { play }
 import ./people { id_of, invited }
-import ./stores { add_store }
+import ./stores
 
 with scenarios
-
-pub fn give_job(dispatcher: TestClient, name: Str, job: JobChoice) {
-  id = id_of(dispatcher, name)
-  listed =
-    dispatcher.send(Server.people.list()).first_where(it => it.id == id) else panic("not listed")
-  _ = dispatcher.send(Server.jobs.assign(id, Edit.of(listed.job, job)))
-}
-
-// Returns someone who has joined and been given this job.
-pub fn hired(
-  dispatcher: TestClient,
-  name: Str,
-  kind: JobKind,
-  store_id: Text? = none,
-) -> TestClient {
-  person = joined(name)
-  give_job(dispatcher, name, JobChoice { kind, store_id })
-  person
-}
 
 test "a newcomer waits until a dispatcher gives them a job" with test_tabs {
   play(() => {

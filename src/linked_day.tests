@@ -6,16 +6,13 @@ import time { TimeOfDay }
 import server/scenarios { kill, start, wait }
 import ../share/hours { between }
 import ../share/plan { Link, Plan, PlannedStop }
-import ./board { todays_runs }
 import ./cab
-import ./depot { Depot, monday }
+import ./depot { Depot, at, leaving_next, monday, todays_runs }
 import ./dock
 import ./main { play }
-import ./offers { at }
 import ./outlook { Verdict }
 import ./planning
 import ./run_view { RunView }
-import ./two_trips { leaving_next }
 
 type Trip = a | b | c
 type Minutes = Int where 0 <= it <= 40

@@ -4,13 +4,10 @@ import test_tabs
 import server/scenarios { kill, start }
 import ../share/hours { between, clock }
 import ../share/plan { Link, Plan, PlannedStop }
-import ./board { todays_runs }
-import ./depot { Depot }
-import ./jobs { hired }
+import ./depot { Depot, add_store, hired, leaving_next, stay_until, todays_runs }
 import ./main { play }
 import ./planning
-import ./stores { add_store }
-import ./two_trips { TwoTrips, leaving_next, link_to, stay_until }
+import ./two_trips { TwoTrips, link_to }
 
 with scenarios
 

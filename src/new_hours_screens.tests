@@ -3,10 +3,10 @@ import calls { Edit }
 import test_tabs { css }
 import server/scenarios { becomes_true, wait }
 import ../share/plan { Plan }
+import ./depot { hours_on, set_own_hours }
 import ./main { play }
 import ./planning
 import ./two_trips { TwoTrips }
-import ./usual_hours { hours_on, set_own_hours }
 
 with scenarios, test_tabs
 

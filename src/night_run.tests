@@ -3,15 +3,11 @@ import calls { Seen }
 import server/scenarios { wait }
 import ../share/hours { between, clock }
 import ../share/plan { Plan, PlannedStop }
-import ./board { todays_runs }
 import ./cab
-import ./depot { Depot }
+import ./depot { Depot, add_store, hired, offer, todays_runs }
 import ./dock
-import ./jobs { hired }
 import ./main { play, play_with }
-import ./offers { offer }
 import ./planning
-import ./stores { add_store }
 
 test "a run, its hours and an offer all carry on past the depot's midnight" with scenarios {
   play_with(["TZ=JST-9"], () => {

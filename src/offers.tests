@@ -2,36 +2,11 @@ import calls { ExportCall }
 import tasks
 import server/scenarios { wait }
 import ../share/hours { between, clock }
-import ./cab { leaving }
-import ./depot { Depot, monday }
+import ./depot { Depot, at, hired, kims_terms, leaving, offer }
 import ./dock
-import ./jobs { hired }
 import ./main { play }
 
 with scenarios
-
-pub fn at(time: Str) -> Minute { minute_of(monday.at(clock(time))) }
-
-// The terms for Kingsway on the usual run.
-pub fn kims_terms(
-  depot: Depot,
-  run_id: Str,
-  offered: Str? = none,
-  is_binding: Bool = false,
-) -> Seen<Terms> {
-  offered_until = offered.map(it => at(it))
-  Seen.of(Terms {
-    run_id,
-    store_id: depot.kingsway,
-    closes: at("11:15"),
-    offered_until,
-    is_binding,
-  })
-}
-
-pub fn offer(seen: Seen<Terms>, until: Str) -> ExportCall<()> {
-  Server.offers.stay_open(seen, clock(until))
-}
 
 test "only a store's own receiver can answer for it" {
   play(() => {

@@ -4,13 +4,11 @@ import test_tabs { css }
 import server/scenarios { TestClient }
 import ../share/hours { between, clock }
 import ../share/plan { Plan, PlannedStop }
+import ./depot { at, hired, offer, set_own_hours, stay_until }
 import ./dock
-import ./jobs { hired }
 import ./main { play }
-import ./offers { at, offer }
 import ./run_view { StopView }
-import ./two_trips { TwoTrips, stay_until }
-import ./usual_hours { set_own_hours }
+import ./two_trips { TwoTrips }
 
 with scenarios
 

@@ -1,9 +1,8 @@
 import test_tabs { BrowserTab, css }
 import server/scenarios { becomes_true, wait }
-import ./cab { leaving }
-import ./depot { Depot }
+import ./cab
+import ./depot { Depot, kims_terms, leaving, offer, tuesday }
 import ./main { play }
-import ./offers { kims_terms, offer }
 
 with scenarios
 
@@ -82,8 +81,7 @@ test "a run can be planned again for the next day" with test_tabs {
     tab = depot.admin.open_tab("/runs/{depot.plan_run()}")
     tab.click("Plan again")
     tab.click("Put it on the board")
-    expect shown_plan(depot, tab)
-      == Plan { ..depot.usual_plan(), day: Date { year: 2027, month: 3, day: 2 } }
+    expect shown_plan(depot, tab) == Plan { ..depot.usual_plan(), day: tuesday }
   })
 }
 

@@ -3,10 +3,8 @@ import server/scenarios { kill, start, wait }
 import ../share/hours { between, clock }
 import ../share/plan { PlannedStop }
 import ../share/supermarket { Store }
-import ./cab { leaving }
-import ./depot { Depot, monday }
+import ./depot { Depot, leaving, monday, set_own_hours }
 import ./main { play }
-import ./usual_hours { set_own_hours }
 
 with scenarios
 

@@ -4,12 +4,9 @@ import test_tabs { BrowserTab, css }
 import server/scenarios { becomes_true, wait }
 import ../share/hours { between, clock }
 import ../share/plan { Plan }
-import ./board { todays_runs }
-import ./cab { expected_times, leaving }
-import ./depot { Depot, wait_until }
-import ./jobs { hired }
+import ./cab
+import ./depot { Depot, expected_times, hired, kims_terms, leaving, offer, todays_runs, wait_until }
 import ./main { play }
-import ./offers { kims_terms, offer }
 import ./people { id_of }
 import ./planning
 import ./dock

@@ -2,17 +2,11 @@ import test_tabs { css }
 import server/scenarios { TestClient }
 import ../share/hours { between }
 import ./account { joined, signed_in }
-import ./jobs { hired }
+import ./depot { Depot, add_store, hired }
 import ./main { play }
-import ./depot { Depot }
 import ./dock
 
 with scenarios
-
-// Returns the new store's id.
-pub fn add_store(dispatcher: TestClient, name: Str, opens: Str, closes: Str) -> Text {
-  dispatcher.send(Server.stores.add(Store { name, hours: between(opens, closes) }))
-}
 
 test "a dispatcher adds a store, and it's listed" with test_tabs {
   play(() => {

@@ -1,12 +1,10 @@
 import server/scenarios
 import ../share/hours { clock }
-import ./board { todays_runs }
-import ./cab { expected_times }
-import ./depot { wait_until }
+import ./depot { expected_times, stay_until, todays_runs, wait_until }
 import ./dock
 import ./main { play }
 import ./outlook { Verdict }
-import ./two_trips { TwoTrips, stay_until }
+import ./two_trips { TwoTrips }
 
 with scenarios
 

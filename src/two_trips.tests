@@ -9,13 +9,8 @@ import calls { ExportCall, Seen }
 import server/scenarios { TestClient }
 import ../share/hours { between, clock }
 import ../share/plan { Link, Plan, PlannedStop }
-import ./cab
-import ./depot { Depot, wait_until }
-import ./dock
-import ./jobs { hired }
-import ./offers { offer }
+import ./depot { Depot, add_store, hired, leaving_next, wait_until }
 import ./planning
-import ./stores { add_store }
 
 // Eli receives for Elm Park. The runs and stores are given by their ids.
 pub data TwoTrips { depot: Depot, eli: TestClient, harbor: Text, elm: Text, a: Text, b: Text }
@@ -60,22 +55,10 @@ pub fn TwoTrips.plan_c(self) -> Plan {
 
 pub fn TwoTrips.create(self, plan: Plan) -> Text { @depot.admin.send(Server.planning.create(plan)) }
 
-// The next check-in on a run of this driver's.
-pub fn leaving_next(driver: TestClient, run_id: Str, minutes_ago: Int = 0) -> ExportCall<()> {
-  mine = driver.send(Server.cab.my_runs()).runs.first_where(it => it.run.id == run_id)
-    else panic("it isn't theirs")
-  Server.cab.check_in(Seen.of(mine.departure), minutes_ago, true)
-}
-
 // Dan checks in on A at each of these times.
 pub fn TwoTrips.drive_a(self, times: [Str]) {
   for time in times {
     if time != "09:00" { wait_until(time) }
     @depot.dan.send(leaving_next(@depot.dan, @a))
   }
-}
-
-// The receiver makes an offer for their store's first delivery.
-pub fn stay_until(receiver: TestClient, until: Str) {
-  receiver.send(offer(Seen.of(receiver.send(Server.dock.my_store()).deliveries[0].terms), until))
 }

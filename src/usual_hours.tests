@@ -5,56 +5,24 @@ import time { Date }
 import server/scenarios { TestClient, kill, start }
 import ../share/hours { Hours, between, clock }
 import ../share/plan { Plan, PlannedStop }
-import ./cab { leaving }
-import ./depot { Depot, monday }
+import ./depot {
+  Depot, add_store, at, hired, hours_on, leaving, leaving_next, monday, offer, receiving,
+  saved_store, set_own_hours, shorten, stay_until, tuesday,
+}
 import ./dock
-import ./jobs { hired }
 import ./main { play }
-import ./offers { at, offer }
+import ./offers
 import ./people { id_of }
 import ./planning
-import ./stores { add_store }
-import ./two_trips { TwoTrips, leaving_next, stay_until }
+import ./two_trips { TwoTrips }
 
 with scenarios
-
-// A receiver's call to change their store's hours.
-pub fn receiving(receiver: TestClient, opens: Str, closes: Str) -> ExportCall<Hours> {
-  shown = receiver.send(Server.dock.my_store())
-  Server.dock.set_hours(shown.store_id, Edit.of(shown.hours, between(opens, closes)))
-}
-
-pub fn set_own_hours(receiver: TestClient, opens: Str, closes: Str) {
-  _ = receiver.send(receiving(receiver, opens, closes))
-}
-
-pub fn saved_store(depot: Depot, id: Str) -> Store {
-  depot.admin.send(Server.stores.list()).first_where(it => it.id == id)?.store
-    else panic("it isn't listed")
-}
-
-// A dispatcher's call to change a store's hours.
-pub fn shortening(depot: Depot, id: Str, opens: Str, closes: Str) -> ExportCall<Store> {
-  saved = saved_store(depot, id)
-  Server.stores.update(id, Edit.of(saved, Store { ..saved, hours: between(opens, closes) }))
-}
-
-pub fn shorten(depot: Depot, id: Str, opens: Str, closes: Str) {
-  _ = depot.admin.send(shortening(depot, id, opens, closes))
-}
 
 // Returns the id of a run that only calls at this store.
 fn plan_call(depot: Depot, store_id: Str, day: Date, opens: Str, closes: Str) -> Text {
   stops = [PlannedStop { store_id, driving: 25, unloading: 10, hours: between(opens, closes) }]
   depot.admin.send(Server.planning.create(Plan { ..depot.usual_plan(), day, stops }))
 }
-
-// The hours of every stop on these runs.
-pub fn hours_on(depot: Depot, ids: [Text]) -> List<Text> {
-  ids.flat_map(id => depot.shown_run(id).stops.map(it => it.hours.text()))
-}
-
-const tuesday = Date { ..monday, day: 2 }
 
 test "longer hours put a late run on track, and it isn't called saved" {
   play(() => {

@@ -5,17 +5,14 @@ import time { TimeOfDay }
 import server/scenarios { Reply, TestClient, kill, start, wait }
 import ../share/hours { Hours, clock_text }
 import ../share/plan { Plan, PlannedStop }
-import ./board { todays_runs }
 import ./cab { Departure }
-import ./depot { Depot, monday }
+import ./depot { Depot, at, hired, monday, offer, receiving, shortening, todays_runs }
 import ./dock
-import ./jobs { hired }
 import ./main { play }
-import ./offers { Terms, at }
+import ./offers { Terms }
 import ./outlook { Verdict }
 import ./planning
 import ./run_view { StopView }
-import ./usual_hours { receiving, shortening }
 
 type Place = mill | quay | kingsway
 type Minutes = Int where 0 <= it <= 40
