@@ -7,7 +7,7 @@ import ../share/plan { Plan, PlannedStop }
 import ./account { joined, mailed_code, signed_in }
 import ./cab
 import ./depot {
-  Depot, add_store, at, hired, kims_terms, leaving_next, monday, offer, set_own_hours,
+  Depot, add_store, at, hired, kims_terms, leaving, monday, offer, set_own_hours, shown_departure,
 }
 import ./dock
 import ./jobs { JobChoice }
@@ -99,14 +99,14 @@ test "a link doesn't tell a follower's receiver or driver which stores the run b
 
     run_id = admin.send(Server.planning.create(follower))
     try_writes(depot, run_id, outsiders, [usual, other])
-    for call in [leaving_next(eve, run_id), Server.cab.report_holdup(run_id, 0, 10)] {
+    for call in [leaving(shown_departure(eve, run_id)), Server.cab.report_holdup(run_id, 0, 10)] {
       for outsider in outsiders { expect outsider.post_call(call).status() != 200 }
     }
 
     // two_worlds only counts a call as tried once it has worked.
     unlinked = admin.send(Server.planning.create(Plan { ..follower, follows: none }))
     eve.send(Server.cab.report_holdup(unlinked, 0, 10))
-    eve.send(leaving_next(eve, unlinked))
+    eve.send(leaving(shown_departure(eve, unlinked)))
     try_a_mailed_code(admin, outsiders)
   })
 }

@@ -3,7 +3,7 @@ import server/scenarios { becomes_true, kill, start, wait }
 import ../share/hours { clock }
 import ./cab
 import ./depot {
-  Depot, at, give_job, kims_terms, leaving, leaving_next, monday, offer, todays_runs, tuesday,
+  Depot, at, give_job, kims_terms, leaving, monday, offer, shown_departure, todays_runs, tuesday,
 }
 import ./jobs { JobChoice }
 import ./main { play }
@@ -16,8 +16,7 @@ test "check-ins and offers outlast a restart" {
   play(() => {
     depot = Depot()
     id = depot.plan_run()
-    wait(35m)
-    depot.dan.send(leaving(depot, id, 0))
+    depot.drive(id, ["09:35"])
     depot.kim.send(offer(kims_terms(depot, id), "11:25"))
     kill()
     start([])
@@ -31,8 +30,8 @@ test "a check-in is saved once, even if the server crashes or its disk fails" {
   play(() => {
     depot = Depot()
     (id, same_call) = (depot.plan_run(), depot.dan.with_header("idempotency-key", "leaving"))
-    _ = simulate(() => same_call.post_call(leaving(depot, id, 0)))
-    same_call.send(leaving(depot, id, 0))
+    _ = simulate(() => same_call.post_call(leaving(depot.usual_departure(id, 0))))
+    same_call.send(leaving(depot.usual_departure(id, 0)))
     expect todays_runs(depot)[0].check_ins == 1
   })
 }
@@ -61,7 +60,7 @@ test "a truck that has set out early for tomorrow's run is on today's board" wit
     })
 
     wait(14h)
-    depot.dan.send(leaving_next(depot.dan, id))
+    depot.dan.send(leaving(shown_departure(depot.dan, id)))
     expect todays_runs(depot).map(it => it.departs.clock) == ["23:00"]
     expect depot.admin.open_tab("/board").has_text(css(".progress"), "For Mar 2 · Dan")
   })
@@ -85,7 +84,7 @@ test "today's board has each unfinished run that's due by today, or that its dri
     match report {
       :nothing => {}
       :hold_up => depot.dan.send(Server.cab.report_holdup(id, 0, 60))
-      :check_in => depot.dan.send(leaving_next(depot.dan, id))
+      :check_in => depot.dan.send(leaving(shown_departure(depot.dan, id)))
     }
 
     is_listed = time.date(now) >= tuesday or report is not :nothing
@@ -111,8 +110,7 @@ test "the board carries a delay through the run, and names the store that could 
   play(() => {
     depot = Depot()
     id = depot.plan_run()
-    wait(35m)
-    depot.dan.send(leaving(depot, id, 0))
+    depot.drive(id, ["09:35"])
     tab = depot.admin.open_tab("/")
     expect tab.texts(css(".route strong")) == ["Depot", "Mill Lane", "Quayside", "Kingsway"]
     expect tab.texts(css(".when")) == ["Left 09:35", "10:05", "10:45", "11:25"]
@@ -137,8 +135,8 @@ test "the board carries a delay through the run, and names the store that could 
 
     tab.close()
     wait(85m)
-    depot.dan.send(leaving(depot, id, 1, minutes_ago: 35))
-    depot.dan.send(leaving(depot, id, 2, next_offer: at("11:30")))
+    depot.dan.send(leaving(depot.usual_departure(id, 1), minutes_ago: 35))
+    depot.dan.send(leaving(depot.usual_departure(id, 2, next_offer: at("11:30"))))
     expect depot.admin.open_tab("/board")
       .is_visible("Kingsway: Kim has offered until 11:30, and that's now final.")
   })
@@ -171,7 +169,7 @@ test "the totals leave out what's been called off, and each day has its own boar
     depot = Depot()
     ids = [0, 1, 2, 4].map(count => {
       id = depot.plan_run()
-      for check_ins in 0..count { depot.dan.send(leaving(depot, id, check_ins)) }
+      depot.drive(id, List.filled(count, "09:00"))
       id
     })
 
@@ -189,8 +187,7 @@ test "a run's screen draws each part of it to scale, and says what a wait absorb
   play(() => {
     depot = Depot()
     id = depot.plan_run()
-    wait(15m)
-    depot.dan.send(leaving(depot, id, 0))
+    depot.drive(id, ["09:15"])
     tab = depot.admin.open_tab("/board")
     tab.click("Truck 7")
     expect tab.texts(css("tbody td"))[7..] == [

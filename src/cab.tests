@@ -4,7 +4,7 @@ import test_tabs { css }
 import server/scenarios { anonymous, kill, start, wait }
 import ../share/hours { clock }
 import ./depot {
-  Depot, expected_times, give_job, hired, kims_terms, leaving, leaving_next, offer, wait_until,
+  Depot, expected_times, give_job, hired, kims_terms, leaving, offer, shown_departure, wait_until,
 }
 import ./jobs { JobChoice }
 import ./main { play }
@@ -17,7 +17,7 @@ test "only a run's own driver can check in or report a hold-up" {
   play(() => {
     depot = Depot()
     (id, eve) = (depot.plan_run(), hired(depot.admin, "Eve", :driver))
-    for call in [leaving(depot, id, 0), Server.cab.report_holdup(id, 0, 10)] {
+    for call in [leaving(depot.usual_departure(id, 0)), Server.cab.report_holdup(id, 0, 10)] {
       expect anonymous().send(call) fails e and e.kind is :signed_out
       expect eve.send(call) fails e and e.kind is :not_found
       expect depot.kim.send(call) fails e and e.kind is :not_found
@@ -31,10 +31,10 @@ test "a driver can't check in once the run or their job has been taken from them
     depot = Depot()
     (id, eve) = (depot.plan_run(), hired(depot.admin, "Eve", :driver))
     depot.replan(id, plan => { plan.driver_id = id_of(depot.admin, "Eve") })
-    expect depot.dan.send(leaving(depot, id, 0)) fails e and e.kind is :not_found
-    eve.send(leaving(depot, id, 0))
+    expect depot.dan.send(leaving(depot.usual_departure(id, 0))) fails e and e.kind is :not_found
+    eve.send(leaving(depot.usual_departure(id, 0)))
     give_job(depot.admin, "Eve", JobChoice { kind: :unassigned })
-    expect eve.send(leaving(depot, id, 1)) fails e and e.kind is :not_found
+    expect eve.send(leaving(depot.usual_departure(id, 1))) fails e and e.kind is :not_found
   })
 }
 
@@ -42,8 +42,10 @@ test "the same check-in from three devices at once counts once" {
   play(() => {
     depot = Depot()
     id = depot.plan_run()
-    replies =
-      simulate(only: [], () => tasks.map_index(3, _ => depot.dan.post_call(leaving(depot, id, 0))))
+    replies = simulate(
+      only: [],
+      () => tasks.map_index(3, _ => depot.dan.post_call(leaving(depot.usual_departure(id, 0)))),
+    )
     expect replies.count(reply => reply.status() == 200) == 1
     expect depot.dan.send(Server.cab.report_holdup(id, 0, 10)) fails e
       and e.message.contains("already counted")
@@ -55,13 +57,17 @@ test "a check-in can't be hours early, out of order, or after the end" {
     depot = Depot()
     id = depot.plan_run()
     depot.replan(id, plan => { plan.departs = clock("11:00") })
-    expect depot.dan.send(leaving(depot, id, 0, minutes_ago: 1)) fails e
+    expect depot.dan.send(leaving(depot.usual_departure(id, 0), minutes_ago: 1)) fails e
       and e.message.contains("two hours before")
-    depot.dan.send(leaving(depot, id, 0))
-    expect depot.dan.send(leaving(depot, id, 1, minutes_ago: 1)) fails e
+    depot.dan.send(leaving(depot.usual_departure(id, 0)))
+    expect depot.dan.send(leaving(depot.usual_departure(id, 1), minutes_ago: 1)) fails e
       and e.message == "That's earlier than your last check-in."
-    for check_ins in 1..=3 { depot.dan.send(leaving(depot, id, check_ins)) }
-    expect depot.dan.send(leaving(depot, id, 4)) fails e and e.message == "That run has finished."
+    for check_ins in 1..=3 {
+      depot.dan.send(leaving(depot.usual_departure(id, check_ins)))
+    }
+
+    expect depot.dan.send(leaving(depot.usual_departure(id, 4))) fails e
+      and e.message == "That run has finished."
   })
 }
 
@@ -69,14 +75,15 @@ test "once the driver has set out, only the stops that they haven't left for can
   play(() => {
     depot = Depot()
     id = depot.plan_run()
-    depot.dan.send(leaving(depot, id, 0))
+    depot.dan.send(leaving(depot.usual_departure(id, 0)))
     expect depot.replan(id, plan => plan.stops.reverse()) fails e
       and e.message.contains("has set out")
     expect depot.replan(id, plan => { plan.departs = clock("09:30") }) fails e
       and e.message.contains("has set out")
 
     depot.replan(id, plan => plan.stops.swap(1, 2))
-    expect depot.dan.send(leaving(depot, id, 1)) fails e and e.message.contains("has just changed")
+    expect depot.dan.send(leaving(depot.usual_departure(id, 1))) fails e
+      and e.message.contains("has just changed")
   })
 }
 
@@ -269,7 +276,7 @@ test "a driver is stopped once if the next store withdraws while they're checkin
     depot = Depot()
     id = depot.plan_run()
     depot.kim.send(offer(kims_terms(depot, id), "11:30"))
-    for check_ins in 0..2 { depot.dan.send(leaving(depot, id, check_ins)) }
+    depot.drive(id, ["09:00", "09:00"])
     tab = depot.dan.open_tab("/cab")
     tab.click("I'm leaving Quayside")
     expect tab.has_text(
@@ -292,7 +299,7 @@ test "a driver sees only their own runs, and can't start tomorrow's" with test_t
     depot = Depot()
     id = depot.plan_run()
     depot.replan(id, plan => { plan.day.day = 2 })
-    for call in [leaving_next(depot.dan, id), Server.cab.report_holdup(id, 0, 10)] {
+    for call in [leaving(shown_departure(depot.dan, id)), Server.cab.report_holdup(id, 0, 10)] {
       expect depot.dan.send(call) fails e and e.message.contains("two hours")
     }
 
@@ -307,7 +314,7 @@ test "the run that's under way comes first, even if another is due out sooner" w
     depot = Depot()
     (_, later) = (depot.plan_run(), depot.plan_run())
     depot.replan(later, plan => { plan.departs = clock("09:10") })
-    depot.dan.send(leaving(depot, later, 0))
+    depot.dan.send(leaving(depot.usual_departure(later, 0)))
     expect depot.dan.open_tab("/cab").texts(css(".progress"))
       == ["Mar 1 · Left for Mill Lane, 10 min ahead", "Mar 1 · Due out at 09:00, on schedule"]
   })

@@ -10,7 +10,7 @@ with scenarios, test_tabs
 
 // Dan is about to check in from Quayside, with Kingsway next.
 fn leaving_quayside(trips: TwoTrips) -> BrowserTab {
-  trips.drive_a(["09:00", "09:50"])
+  trips.depot.drive(trips.a, ["09:00", "09:50"])
   wait_until("10:45")
   tab = trips.depot.dan.open_tab("/cab")
   tab.click("I'm leaving Quayside")
@@ -101,7 +101,7 @@ test "a check-in is refused once if only the next stop's unloading or opening ha
 test "new hours that reach the phone with the answer to a hold-up still stop a check-in once" {
   play(() => {
     trips = TwoTrips()
-    trips.drive_a(["09:00", "09:50"])
+    trips.depot.drive(trips.a, ["09:00", "09:50"])
     wait_until("10:45")
     tab = trips.depot.dan.open_tab("/cab")
     tab.set_network(:lost_reply(3), only: "report_holdup")

@@ -4,7 +4,7 @@ import server/scenarios { kill, start }
 import ../share/hours { Hours, between, clock, clock_text }
 import ../share/plan { Plan, PlannedStop }
 import ./board
-import ./depot { Depot, add_store, hired, leaving, offer, todays_runs }
+import ./depot { Depot, add_store, hired, offer, todays_runs }
 import ./dock
 import ./main { play_with }
 import ./people { id_of }
@@ -65,7 +65,7 @@ test "a run that's under way can be given another driver after the depot's time 
   play_with(["TZ=UTC0"], () => {
     depot = Depot()
     (id, _) = (depot.plan_run(), hired(depot.admin, "Eve", :driver))
-    depot.dan.send(leaving(depot, id, 0))
+    depot.drive(id, ["09:00"])
     kill()
     start([zone_setting])
     depot.replan(id, plan => { plan.driver_id = id_of(depot.admin, "Eve") })

@@ -31,7 +31,10 @@ pub const tuesday = Date { ..monday, day: 2 }
 
 pub fn at(time: Str) -> Minute { minute_of(monday.at(clock(time))) }
 
-pub fn wait_until(time_of_day: Str) { wait(monday.at(clock(time_of_day)) - Clock.now()) }
+// A scene begins a moment into 09:00, so there's no wait for the minute that it already is.
+pub fn wait_until(time: Str) {
+  if at(time) != minute_of(Clock.now()) { wait(monday.at(clock(time)) - Clock.now()) }
+}
 
 // Dan is a driver, and Kim receives for Kingsway. The stores are given by their ids.
 pub data Depot {
@@ -152,28 +155,41 @@ pub fn hours_on(depot: Depot, ids: [Text]) -> List<Text> {
 
 // ## Drivers
 
-// A check-in from the usual run, for a driver who has made `check_ins` before.
-pub fn leaving(
-  depot: Depot,
+// What Dan should see on the usual run once he has made `check_ins`. It's spelled out, and not
+// asked of the server, so a check-in that carries it is only saved if the server agrees.
+pub fn Depot.usual_departure(
+  self,
   run_id: Str,
   check_ins: Int,
-  minutes_ago: Int = 0,
   next_offer: Minute? = none,
-) -> ExportCall<()> {
-  next = depot.usual_stops().get(check_ins).map(planned => {
+) -> Departure {
+  next = @usual_stops().get(check_ins).map(planned => {
     (opens, closes) = (monday.at(planned.hours.opens), monday.at(planned.hours.closes))
     window = Window { opens: minute_of(opens), closes: minute_of(closes) }
     NextStop { planned, window, offer: next_offer }
   })
 
-  Server.cab.check_in(Seen.of(Departure { run_id, check_ins, next }), minutes_ago, true)
+  Departure { run_id, check_ins, next }
 }
 
-// The next check-in on a run of this driver's.
-pub fn leaving_next(driver: TestClient, run_id: Str, minutes_ago: Int = 0) -> ExportCall<()> {
-  mine = driver.send(Server.cab.my_runs()).runs.first_where(it => it.run.id == run_id)
+// What a driver sees now, on any run of theirs.
+pub fn shown_departure(driver: TestClient, run_id: Str) -> Departure {
+  driver.send(Server.cab.my_runs()).runs.first_where(it => it.run.id == run_id)?.departure
     else panic("it isn't theirs")
-  Server.cab.check_in(Seen.of(mine.departure), minutes_ago, true)
+}
+
+// The check-in of a driver who has `seen` this.
+pub fn leaving(seen: Departure, minutes_ago: Int = 0) -> ExportCall<()> {
+  Server.cab.check_in(Seen.of(seen), minutes_ago, true)
+}
+
+// Dan makes his next check-ins on the usual run, one at each of these times.
+pub fn Depot.drive(self, run_id: Str, times: [Str]) {
+  made = shown_departure(@dan, run_id).check_ins
+  for i, time in times {
+    wait_until(time)
+    @dan.send(leaving(@usual_departure(run_id, made + i)))
+  }
 }
 
 // ## Receivers

@@ -2,23 +2,15 @@ import test_tabs { css }
 import server/scenarios { becomes_true, wait }
 import ../share/hours { between }
 import ./cab
-import ./depot { Depot, at, hired, kims_terms, leaving, offer }
+import ./depot { Depot, at, hired, kims_terms, leaving, offer, shown_departure, wait_until }
 import ./main { play }
 
 with scenarios, test_tabs
 
-// Returns the id of the usual run, whose driver has left the depot this late.
-fn late_run(depot: Depot, delay: Duration) -> Text {
-  id = depot.plan_run()
-  wait(delay)
-  depot.dan.send(leaving(depot, id, 0))
-  id
-}
-
 test "a receiver saves a run with an offer, and puts it at risk again by withdrawing" {
   play(() => {
     depot = Depot()
-    _ = late_run(depot, 37m)
+    depot.drive(depot.plan_run(), ["09:37"])
     (tab, office) = (depot.kim.open_tab("/"), depot.admin.open_tab("/board"))
     expect tab.texts(css(".progress, .badge, .expected p, .answer p")) == [
       "Mar 1 · Dan · 2 stops before yours",
@@ -48,7 +40,8 @@ test "when two stores are needed, each sees what the other's offer leaves" {
   play(() => {
     depot = Depot()
     quinn = hired(depot.admin, "Quinn", :receiver, depot.quay)
-    id = late_run(depot, 120m)
+    id = depot.plan_run()
+    depot.drive(id, ["11:00"])
     (kingsway, quay) = (depot.kim.open_tab("/dock"), quinn.open_tab("/dock"))
     expect quay.is_visible("This run needs 10 min more from you, and more time from 1 other store.")
 
@@ -85,13 +78,9 @@ test "the screens ask a store to save a run just when its longest offer would" {
     depot = Depot()
     id = depot.plan_run()
     depot.replan(id, plan => plan.stops.remove_range(0, 2))
-    wait(2h)
-    departure = depot.dan.send(Server.cab.my_runs()).runs[0].departure
-    if has_set_out {
-      depot.dan.send(Server.cab.check_in(calls.Seen.of(departure), 0, true))
-    }
-
-    wait(1m * (at(now) - at("11:00")))
+    wait_until("11:00")
+    if has_set_out { depot.dan.send(leaving(shown_departure(depot.dan, id))) }
+    wait_until(now)
 
     tabs = [depot.kim.open_tab("/dock"), depot.dan.open_tab("/cab"), depot.admin.open_tab("/board")]
     is_asked = tabs.map(tab => tab.screen().contains("could save this run"))
@@ -108,14 +97,14 @@ test "the screens ask a store to save a run just when its longest offer would" {
 test "a withdrawal that arrives just after the driver has left is refused, with the reason" {
   play(() => {
     depot = Depot()
-    id = late_run(depot, 0m)
-    depot.dan.send(leaving(depot, id, 1))
+    id = depot.plan_run()
+    depot.drive(id, ["09:00", "09:00"])
     depot.kim.send(offer(kims_terms(depot, id), "11:30"))
     tab = depot.kim.open_tab("/dock")
     expect tab.texts(css(".progress")) == ["Mar 1 · Dan · 1 stop before yours"]
     tab.set_network(:late_request(2s))
     tab.click("Withdraw the offer")
-    depot.dan.send(leaving(depot, id, 2, next_offer: at("11:30")))
+    depot.dan.send(leaving(depot.usual_departure(id, 2, next_offer: at("11:30"))))
     wait(10s)
     expect tab.has_text(css("body"), "your offer can't be withdrawn or shortened")
     expect tab.has_text(
@@ -124,7 +113,7 @@ test "a withdrawal that arrives just after the driver has left is refused, with 
     )
     expect not tab.is_visible("Withdraw the offer")
 
-    depot.dan.send(leaving(depot, id, 3))
+    depot.dan.send(leaving(depot.usual_departure(id, 3)))
     expect becomes_true(
       10s,
       () => tab.is_visible("No trucks are due") and tab.is_visible("Delivered"),
@@ -167,7 +156,8 @@ test "a dock that's open around the clock isn't missed when a delay runs past mi
     _ = depot.kim.send(
       Server.dock.set_hours(depot.kingsway, Edit.of(between("06:00", "11:15"), all_day))
     )
-    id = late_run(depot, 14h)
+    id = depot.plan_run()
+    depot.drive(id, ["23:00"])
     depot.replan(id, plan => { plan.stops[2].hours = all_day })
     tab = depot.kim.open_tab("/dock")
     expect tab.texts(css(".badge, .figure")) == ["Always open", "00:50"]

@@ -4,7 +4,7 @@ import server/scenarios { becomes_true }
 import ../share/hours { between, clock }
 import ../share/plan { Plan, PlannedStop }
 import ./cab
-import ./depot { add_store, leaving_next, stay_until, todays_runs }
+import ./depot { add_store, leaving, shown_departure, stay_until, todays_runs, wait_until }
 import ./main { play }
 import ./two_trips { TwoTrips, link_to }
 
@@ -13,7 +13,7 @@ with scenarios, test_tabs
 test "the board and a run's page show what it follows, and until it leaves, when its truck is due" {
   play(() => {
     trips = TwoTrips()
-    trips.drive_a(["10:00"])
+    trips.depot.drive(trips.a, ["10:00"])
     admin = trips.depot.admin
     (board, page) = (admin.open_tab("/board"), admin.open_tab("/runs/{trips.a}"))
     expect page.texts(css(".trip")) == ["Followed by Truck 7 at 12:30 on March 1"]
@@ -27,8 +27,8 @@ test "the board and a run's page show what it follows, and until it leaves, when
       tab.close()
     }
 
-    trips.drive_a(["10:50", "11:25", "12:00"])
-    trips.depot.dan.send(leaving_next(trips.depot.dan, trips.b))
+    trips.depot.drive(trips.a, ["10:50", "11:25", "12:00"])
+    trips.depot.dan.send(leaving(shown_departure(trips.depot.dan, trips.b)))
     for path in ["/board", "/runs/{trips.b}"] {
       expect admin.open_tab(path).texts(css(".trip")) == ["Follows Truck 7 at 09:00 on March 1"]
     }
@@ -38,7 +38,7 @@ test "the board and a run's page show what it follows, and until it leaves, when
 test "a run says that a later trip is at risk, until that's saved" {
   play(() => {
     trips = TwoTrips()
-    trips.drive_a(["10:00"])
+    trips.depot.drive(trips.a, ["10:00"])
     board = trips.depot.admin.open_tab("/board")
     expect board.texts(css(".badge")) == ["A later trip is at risk", "At risk", "At risk"]
     stay_until(trips.depot.kim, "12:00")
@@ -93,7 +93,8 @@ test "a follower that's due out tomorrow is on today's board while it won't be r
       plan.stops = stops
     })
 
-    trips.drive_a(["22:30"])
+    wait_until("22:30")
+    depot.dan.send(leaving(shown_departure(depot.dan, trips.a)))
     expect depot.shown_run(trips.b).turnaround?.ready.clock == "00:10"
     expect todays_runs(depot).map(it => copy it.id) == [copy trips.a]
 

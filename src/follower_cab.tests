@@ -2,7 +2,7 @@
 import test_tabs { css }
 import server/scenarios { becomes_true }
 import ./cab
-import ./depot { expected_times, hired, leaving_next, wait_until }
+import ./depot { expected_times, hired, leaving, shown_departure, wait_until }
 import ./main { play }
 import ./people { id_of }
 import ./two_trips { TwoTrips, link_to }
@@ -15,18 +15,18 @@ test "a follower can't leave until the run before has finished, but then needn't
   play(() => {
     trips = TwoTrips()
     (depot, dan, b) = (trips.depot, trips.depot.dan, trips.b)
-    trips.drive_a(["09:00", "09:50", "10:45"])
+    depot.drive(trips.a, ["09:00", "09:50", "10:45"])
     wait_until("11:00")
-    for call in [leaving_next(dan, b), Server.cab.report_holdup(b, 0, 10)] {
+    for call in [leaving(shown_departure(dan, b)), Server.cab.report_holdup(b, 0, 10)] {
       expect dan.send(call) fails e and e.message == not_yet
     }
 
-    trips.drive_a(["11:30"])
+    depot.drive(trips.a, ["11:30"])
     expect depot.shown_run(b).turnaround?.ready.clock == "12:20"
     wait_until("11:55")
-    expect dan.send(leaving_next(dan, b, minutes_ago: 26)) fails e
+    expect dan.send(leaving(shown_departure(dan, b), minutes_ago: 26)) fails e
       and e.message == "That's earlier than the last check-in on the truck's earlier trip."
-    dan.send(leaving_next(dan, b))
+    dan.send(leaving(shown_departure(dan, b)))
     expect expected_times(depot.shown_run(b)) == ["11:55", "12:15", "12:55"]
     expect depot.shown_run(b).turnaround is none
   })
@@ -35,9 +35,9 @@ test "a follower can't leave until the run before has finished, but then needn't
 test "a follower can leave on the minute of the last check-in before it" {
   play(() => {
     trips = TwoTrips()
-    trips.drive_a(["09:00", "09:50", "10:45", "11:30"])
+    trips.depot.drive(trips.a, ["09:00", "09:50", "10:45", "11:30"])
     wait_until("11:55")
-    trips.depot.dan.send(leaving_next(trips.depot.dan, trips.b, minutes_ago: 25))
+    trips.depot.dan.send(leaving(shown_departure(trips.depot.dan, trips.b), minutes_ago: 25))
     expect trips.depot.shown_run(trips.b).departs.clock == "11:30"
   })
 }
@@ -46,7 +46,7 @@ test "a hold-up counts from the ready time, and keeps its end if the link change
   play(() => {
     trips = TwoTrips()
     (depot, b) = (trips.depot, trips.b)
-    trips.drive_a(["10:00", "10:50", "11:25", "12:00"])
+    depot.drive(trips.a, ["10:00", "10:50", "11:25", "12:00"])
     wait_until("12:20")
     tab = depot.dan.open_tab("/cab")
     expect tab.is_visible("The minutes count from when the truck is ready.")
@@ -71,7 +71,7 @@ test "a hold-up counts from the planned departure or the report, if that's after
     each(("12:00", "30 min after 12:30", "13:00"), ("12:40", "30 min from now", "13:10"))
   play(() => {
     trips = TwoTrips()
-    trips.drive_a(["09:00", "09:50", "10:45", "11:30"])
+    trips.depot.drive(trips.a, ["09:00", "09:50", "10:45", "11:30"])
     wait_until(now)
     tab = trips.depot.dan.open_tab("/cab")
     tab.type("Held up at the depot?", choice)
@@ -85,7 +85,7 @@ test "a hold-up from before a run was linked stands, and can't be cleared until 
     trips = TwoTrips()
     (depot, b) = (trips.depot, trips.b)
     depot.replan(b, plan => { plan.follows = none })
-    trips.drive_a(["09:00", "09:50", "10:45"])
+    depot.drive(trips.a, ["09:00", "09:50", "10:45"])
     depot.dan.send(Server.cab.report_holdup(b, 0, 10))
     depot.replan(b, plan => { plan.follows = link_to(trips.a) })
     expect depot.dan.send(Server.cab.report_holdup(b, 0, 0)) fails e and e.message == not_yet
@@ -106,11 +106,11 @@ test "another driver sees when the truck is due back and why they must wait, but
     expect first_look.texts(css(".trip, .alert")) == waiting
     first_look.close()
 
-    trips.drive_a(["09:00", "09:50", "10:45"])
+    depot.drive(trips.a, ["09:00", "09:50", "10:45"])
     wait_until("11:19")
     tab = eve.open_tab("/cab")
     expect tab.texts(css(".trip, .alert")) == waiting and tab.count(css("article button")) == 0
-    trips.drive_a(["11:21"])
+    depot.drive(trips.a, ["11:21"])
     expect becomes_true(5s, () => tab.is_visible("I'm leaving the depot"))
     expect tab.texts(css(".trip, .alert"))
       == ["Truck due back at 11:51 and ready at 12:11. Expected out at 12:30."]

@@ -3,7 +3,7 @@ import test_tabs { css }
 import server/scenarios { wait }
 import ../share/plan { Plan }
 import ./board
-import ./depot { leaving_next, stay_until }
+import ./depot { leaving, shown_departure, stay_until }
 import ./main { play }
 import ./planner { add_stop, shown_plan }
 import ./two_trips { TwoTrips, link_to }
@@ -90,8 +90,8 @@ test "the form says why a link is refused, and locks it once the follower has le
     tab.click("Cancel")
     tab.close()
 
-    trips.drive_a(["09:00", "09:50", "10:45", "11:30"])
-    trips.depot.dan.send(leaving_next(trips.depot.dan, trips.b))
+    trips.depot.drive(trips.a, ["09:00", "09:50", "10:45", "11:30"])
+    trips.depot.dan.send(leaving(shown_departure(trips.depot.dan, trips.b)))
     later = trips.depot.admin.open_tab("/runs/{trips.b}/plan")
     for field in [
       "This run follows another",
@@ -111,7 +111,7 @@ test "the form says why a link is refused, and locks it once the follower has le
 test "while typing a plan, a dispatcher sees the delay that it inherits" {
   play(() => {
     trips = TwoTrips()
-    trips.drive_a(["10:00"])
+    trips.depot.drive(trips.a, ["10:00"])
     tab = trips.depot.admin.open_tab("/runs/{trips.b}/plan")
     expect tab.texts(css(".inherited > *, .arrival strong")) == [
       "It inherits 20 min of delay.",
@@ -139,7 +139,7 @@ test "while typing a plan, a dispatcher sees the delay that it inherits" {
 test "a new plan's preview inherits from every earlier trip, and lasts through a reload" {
   play(() => {
     trips = TwoTrips()
-    trips.drive_a(["10:30"])
+    trips.depot.drive(trips.a, ["10:30"])
     tab = trips.depot.admin.open_tab("/runs/{trips.b}/next")
     tab.type("Leaves the depot", "14:15")
     tab.type("Drive back (min)", "20")
@@ -155,7 +155,7 @@ test "a dispatcher sees what a change would do to each later trip, before saving
   play(() => {
     trips = TwoTrips()
     c = trips.create(trips.plan_c())
-    trips.drive_a(["10:30"])
+    trips.depot.drive(trips.a, ["10:30"])
     tab = trips.depot.admin.open_tab("/runs/{trips.a}/plan")
     expect tab.texts(css(".later-trips :is(small, .badge)")) == [
       "Expected out at 13:20, 50 min behind · Elm Park misses by 35 min",

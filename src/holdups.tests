@@ -5,7 +5,7 @@ import server/scenarios
 import ../share/hours { clock }
 import ../share/plan { Plan }
 import ./cab { Holdup, MinutesAgo }
-import ./depot { Depot, hired, leaving_next, monday, wait_until }
+import ./depot { Depot, hired, leaving, monday, shown_departure, wait_until }
 import ./main { play }
 import ./people { id_of }
 import ./two_trips { TwoTrips }
@@ -76,7 +76,8 @@ test "a driver replaces and clears a report after the departure has moved to ove
     depot.replan(a, it => { it.departs = clock("12:00") })
     wait_until("09:20")
     expect tab.is_visible("Expected out at 13:00") and not tab.is_visible("I'm leaving the depot")
-    expect depot.dan.send(leaving_next(depot.dan, a)) fails e and e.message.contains("two hours")
+    expect depot.dan.send(leaving(shown_departure(depot.dan, a))) fails e
+      and e.message.contains("two hours")
 
     tab.type("Held up at the depot?", "30 min after 12:00")
     tab.click("Report the hold-up")

@@ -7,7 +7,7 @@ import server/scenarios { kill, start, wait }
 import ../share/hours { between }
 import ../share/plan { Link, Plan, PlannedStop }
 import ./cab
-import ./depot { Depot, at, leaving_next, monday, todays_runs }
+import ./depot { Depot, at, leaving, monday, shown_departure, todays_runs }
 import ./dock
 import ./main { play }
 import ./outlook { Verdict }
@@ -248,8 +248,8 @@ fn Day.is_accepted(self, action: Action, model: Model) -> Bool {
   }
 
   reply = match action {
-    :check_in(_) => dan.post_call(leaving_next(dan, id))
-    :check_in_late(_, ago) => dan.post_call(leaving_next(dan, id, minutes_ago: ago))
+    :check_in(_) => dan.post_call(leaving(shown_departure(dan, id)))
+    :check_in_late(_, ago) => dan.post_call(leaving(shown_departure(dan, id), minutes_ago: ago))
     :hold_up(_, minutes) => dan.post_call(Server.cab.report_holdup(id, run.check_ins.size, minutes))
     :call_off(_) => admin.post_call(Server.planning.call_off(id, Seen.of(@plan_for(run))))
     _ => admin.post_call(Server.planning.update(id, Edit.of(@plan_for(run), @plan_for(edited))))

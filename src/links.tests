@@ -4,7 +4,7 @@ import test_tabs
 import server/scenarios { kill, start }
 import ../share/hours { between, clock }
 import ../share/plan { Link, Plan, PlannedStop }
-import ./depot { Depot, add_store, hired, leaving_next, stay_until, todays_runs }
+import ./depot { Depot, add_store, hired, leaving, shown_departure, stay_until, todays_runs }
 import ./main { play }
 import ./planning
 import ./two_trips { TwoTrips, link_to }
@@ -87,9 +87,9 @@ test "a finished run can be followed, and the link is fixed once the follower le
     trips = TwoTrips()
     TwoTrips { depot, a, b, .. } = trips
     depot.replan(b, it => { it.follows = none })
-    trips.drive_a(["09:00", "09:50", "10:45", "11:30"])
+    depot.drive(a, ["09:00", "09:50", "10:45", "11:30"])
     depot.replan(b, it => { it.follows = link_to(a, 720, 0) })
-    depot.dan.send(leaving_next(depot.dan, b))
+    depot.dan.send(leaving(shown_departure(depot.dan, b)))
     for follows in [none, some(link_to(a, 719, 0)), some(link_to(a, 720, 1))] {
       expect depot.replan(b, it => { it.follows = follows }) fails e
         and e.message == "The driver has set out, so you can't change what this run follows."

@@ -4,7 +4,7 @@ import server/scenarios { wait }
 import ../share/hours { between, clock }
 import ../share/plan { Plan, PlannedStop }
 import ./cab
-import ./depot { Depot, add_store, hired, offer, todays_runs }
+import ./depot { Depot, add_store, hired, leaving, offer, shown_departure, todays_runs }
 import ./dock
 import ./main { play, play_with }
 import ./planning
@@ -23,8 +23,7 @@ test "a run, its hours and an offer all carry on past the depot's midnight" with
 
     // It's 18:00 at the depot when the scene begins, and 00:05 after this.
     wait(6h + 5m)
-    departure = depot.dan.send(Server.cab.my_runs()).runs[0].departure
-    depot.dan.send(Server.cab.check_in(Seen.of(departure), 15, true))
+    depot.dan.send(leaving(shown_departure(depot.dan, id), minutes_ago: 15))
     [delivery] = noa.send(Server.dock.my_store()).deliveries else panic("there's one")
     expect delivery.stop.arrives.clock == "00:20" and delivery.stop.missed_by == 35
 

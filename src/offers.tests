@@ -28,7 +28,7 @@ test "an offer can be shortened or withdrawn while the driver is on the way to t
     depot = Depot()
     id = depot.plan_run()
     depot.kim.send(offer(kims_terms(depot, id), "11:45"))
-    for check_ins in 0..2 { depot.dan.send(leaving(depot, id, check_ins)) }
+    depot.drive(id, ["09:00", "09:00"])
     depot.kim.send(offer(kims_terms(depot, id, "11:45"), "11:30"))
     depot.kim.send(Server.offers.withdraw(kims_terms(depot, id, "11:30")))
   })
@@ -38,7 +38,7 @@ test "once the driver has left for a store, its offer can only get longer" {
   play(() => {
     depot = Depot()
     id = depot.plan_run()
-    for check_ins in 0..3 { depot.dan.send(leaving(depot, id, check_ins)) }
+    depot.drive(id, ["09:00", "09:00", "09:00"])
     expect depot.kim.send(offer(kims_terms(depot, id), "11:30")) fails e
       and e.code == "changed_elsewhere"
     depot.kim.send(offer(kims_terms(depot, id, is_binding: true), "11:30"))
@@ -49,7 +49,7 @@ test "once the driver has left for a store, its offer can only get longer" {
     }
 
     depot.kim.send(offer(seen, "11:31"))
-    depot.dan.send(leaving(depot, id, 3))
+    depot.dan.send(leaving(depot.usual_departure(id, 3)))
     expect depot.kim.send(offer(seen, "11:45")) fails e
       and e.message == "The truck has already left your store."
   })
@@ -60,10 +60,10 @@ test "if a withdrawal races the driver's check-in, just one of them succeeds" {
     depot = Depot()
     id = depot.plan_run()
     depot.kim.send(offer(kims_terms(depot, id), "11:30"))
-    for check_ins in 0..2 { depot.dan.send(leaving(depot, id, check_ins)) }
+    depot.drive(id, ["09:00", "09:00"])
     racers = [
       (copy depot.kim, Server.offers.withdraw(kims_terms(depot, id, "11:30"))),
-      (copy depot.dan, leaving(depot, id, 2, next_offer: at("11:30"))),
+      (copy depot.dan, leaving(depot.usual_departure(id, 2, next_offer: at("11:30")))),
     ]
     replies = simulate(only: [], () => tasks.map_index(2, i => racers[i].0.post_call(racers[i].1)))
     expect replies.count(reply => reply.status() == 200) == 1

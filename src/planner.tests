@@ -1,7 +1,7 @@
 import test_tabs { BrowserTab, css }
 import server/scenarios { becomes_true, wait }
 import ./cab
-import ./depot { Depot, kims_terms, leaving, offer, tuesday }
+import ./depot { Depot, kims_terms, offer, tuesday }
 import ./main { play }
 
 with scenarios
@@ -90,8 +90,7 @@ test "a dispatcher saves a late run by moving a stop that the driver hasn't left
   play(() => {
     depot = Depot()
     id = depot.plan_run()
-    wait(35m)
-    depot.dan.send(leaving(depot, id, 0))
+    depot.drive(id, ["09:35"])
     tab = depot.admin.open_tab("/runs/{id}")
     tab.click("Change the plan")
     expect tab.is_disabled("Leaves the depot") and not tab.is_visible("Drop Mill Lane")
@@ -141,7 +140,7 @@ test "a stop can't be dropped from a form that was open when the driver left for
     id = depot.plan_run()
     tab = depot.admin.open_tab("/runs/{id}/plan")
     tab.click("Drop Mill Lane")
-    depot.dan.send(leaving(depot, id, 0))
+    depot.drive(id, ["09:00"])
     wait(3s)
     tab.click("Save the plan")
     expect tab.has_text(css("form"), "you can only change the stops that they haven't left for yet")

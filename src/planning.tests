@@ -3,7 +3,7 @@ import server/scenarios { kill, start, wait }
 import ../share/hours { between, clock }
 import ../share/plan { PlannedStop }
 import ../share/supermarket { Store }
-import ./depot { Depot, leaving, monday, set_own_hours }
+import ./depot { Depot, monday, set_own_hours }
 import ./main { play }
 
 with scenarios
@@ -63,7 +63,7 @@ test "a stop that the driver has left for keeps its hours, but can't be given mo
   play(() => {
     depot = Depot()
     id = depot.plan_run()
-    for check_ins in 0..3 { depot.dan.send(leaving(depot, id, check_ins)) }
+    depot.drive(id, ["09:00", "09:00", "09:00"])
     set_own_hours(depot.kim, "06:00", "10:00")
     depot.replan(id, plan => { plan.truck = "Truck 8" })
     expect depot.shown_run(id).stops[2].hours == between("06:00", "11:15")

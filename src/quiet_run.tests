@@ -13,23 +13,11 @@ import ./dock
 
 with scenarios, test_tabs
 
-// Returns the id of the usual run, whose driver has left the depot on time, and then each stop at
-// these times.
-fn started_run(depot: Depot, times: [Str]) -> Text {
-  id = depot.plan_run()
-  depot.dan.send(leaving(depot, id, 0))
-  for stop, time in times {
-    wait_until(time)
-    depot.dan.send(leaving(depot, id, stop + 1))
-  }
-
-  id
-}
-
 test "a run goes quiet on the way to its last stop, until its driver reports a hold-up" {
   play(() => {
     depot = Depot()
-    id = started_run(depot, ["09:50", "10:45"])
+    id = depot.plan_run()
+    depot.drive(id, ["09:00", "09:50", "10:45"])
     wait_until("11:35")
     board = depot.admin.open_tab("/board")
     expect board.texts(css(".badge")) == ["Check-in 15 min overdue", "On track"]
@@ -51,7 +39,8 @@ test "a run goes quiet on the way to its last stop, until its driver reports a h
 test "an offer doesn't save a quiet run until its driver checks in" {
   play(() => {
     depot = Depot()
-    id = started_run(depot, [])
+    id = depot.plan_run()
+    depot.drive(id, ["09:00"])
     wait_until("10:06")
     board = depot.admin.open_tab("/board")
     expect board.texts(css(".verdict, .when"))
@@ -71,7 +60,7 @@ test "an offer doesn't save a quiet run until its driver checks in" {
     ]
     expect board.texts(css(".stats dd")) == ["1", "0", "1", "0 of 3"]
 
-    depot.dan.send(leaving(depot, id, 1))
+    depot.dan.send(leaving(depot.usual_departure(id, 1)))
     expect becomes_true(5s, () => board.is_visible("Saved"))
   })
 }
@@ -107,7 +96,8 @@ test "the stop that a quiet driver has left for isn't confirmed or called in tim
   (left_quayside, arrives) = each(("10:45", "11:10"), ("10:35", "11:00"))
   play(() => {
     depot = Depot()
-    id = started_run(depot, ["09:50", left_quayside])
+    id = depot.plan_run()
+    depot.drive(id, ["09:00", "09:50", left_quayside])
     wait_until("12:15")
     for tab in every_screen(depot, id) {
       screen = tab.screen()
@@ -122,7 +112,8 @@ test "the stop that a quiet driver has left for isn't confirmed or called in tim
 test "every screen that's left open notices when a run goes quiet" {
   play(() => {
     depot = Depot()
-    id = started_run(depot, ["09:50", "10:45"])
+    id = depot.plan_run()
+    depot.drive(id, ["09:00", "09:50", "10:45"])
     wait_until("11:35")
     wait(30s)
     tabs = every_screen(depot, id)
@@ -137,7 +128,8 @@ test "every screen still shows the offer for a stop that isn't confirmed" {
   left_quayside = each("10:45", "10:55")
   play(() => {
     depot = Depot()
-    id = started_run(depot, ["09:50", left_quayside])
+    id = depot.plan_run()
+    depot.drive(id, ["09:00", "09:50", left_quayside])
     depot.kim.send(offer(kims_terms(depot, id, is_binding: true), "12:30"))
     wait_until("12:00")
     for tab in every_screen(depot, id) {
@@ -151,7 +143,8 @@ test "every screen still shows the offer for a stop that isn't confirmed" {
 test "a stop that a quiet driver will miss is still shown as missed, and can still be offered for" {
   play(() => {
     depot = Depot()
-    id = started_run(depot, ["09:50", "10:55"])
+    id = depot.plan_run()
+    depot.drive(id, ["09:00", "09:50", "10:55"])
     wait_until("12:00")
     for tab in every_screen(depot, id) {
       expect tab.screen().contains("Misses by 5 min") and not tab.screen().contains("Not confirmed")
@@ -205,7 +198,8 @@ const no_word = "There's no word from the driver."
 test "a receiver further down a quiet run isn't told that it's in time, or saved by their offer" {
   play(() => {
     depot = Depot()
-    id = started_run(depot, [])
+    id = depot.plan_run()
+    depot.drive(id, ["09:00"])
     wait_until("10:06")
     tab = depot.kim.open_tab("/dock")
     expect tab.texts(css(".badge, p.quiet, .expected p, .answer p")) == [
@@ -228,7 +222,7 @@ test "a receiver further down a quiet run isn't told that it's in time, or saved
     expect not tab.received_text().contains("Mill Lane")
       and not tab.received_text().contains("Quayside")
 
-    depot.dan.send(leaving(depot, id, 1))
+    depot.dan.send(leaving(depot.usual_departure(id, 1)))
     expect becomes_true(5s, () => tab.is_visible("Your offer saves this run."))
     expect not tab.is_visible(no_word)
   })
@@ -239,7 +233,7 @@ test "each receiver who's waiting is told that there's no word, but not one whom
     depot = Depot()
     mia = hired(depot.admin, "Mia", :receiver, depot.mill)
     quinn = hired(depot.admin, "Quinn", :receiver, depot.quay)
-    _ = started_run(depot, ["09:50"])
+    depot.drive(depot.plan_run(), ["09:00", "09:50"])
     wait_until("11:01")
     expect depot.kim.open_tab("/dock").is_visible(no_word)
     expect quinn.open_tab("/dock").texts(css(".badge.quiet, p.quiet, .answer p")) == [

@@ -32,7 +32,7 @@ test "slack between trips absorbs delay" {
     expect times(trips, trips.b) == ["12:30", "12:50", "13:30"]
     expect verdicts(trips) == (:on_track, :on_track)
 
-    trips.drive_a(["09:40"])
+    trips.depot.drive(trips.a, ["09:40"])
     expect turnaround(trips, trips.b) == ["12:10", "12:30"]
     expect times(trips, trips.b) == ["12:30", "12:50", "13:30"]
     expect verdicts(trips) == (:at_risk, :on_track)
@@ -43,7 +43,7 @@ test "the rest is carried into the next trip, whatever is offered, until the lin
   play(() => {
     trips = TwoTrips()
     TwoTrips { depot, b, .. } = trips
-    trips.drive_a(["10:00"])
+    depot.drive(trips.a, ["10:00"])
     expect turnaround(trips, b) == ["12:30", "12:50"]
     expect times(trips, b) == ["12:50", "13:10", "13:50"] and misses(trips, b) == [0, 5]
     late = depot.shown_run(b)
@@ -65,7 +65,7 @@ test "delay is carried through every later trip, and so is a change of plan" {
   play(() => {
     trips = TwoTrips()
     (b, c) = (trips.b, trips.create(trips.plan_c()))
-    trips.drive_a(["10:30"])
+    trips.depot.drive(trips.a, ["10:30"])
     expect (times(trips, b)[0], misses(trips, b)) == ("13:20", [0, 35])
     expect (times(trips, c)[0], misses(trips, c)) == ("15:00", [20])
 
@@ -78,7 +78,7 @@ test "a plan with too little time between trips can be saved, and isn't overdue 
   play(() => {
     trips = TwoTrips()
     trips.depot.replan(trips.b, plan => { plan.departs = clock("09:10") })
-    trips.drive_a(["09:00", "09:50"])
+    trips.depot.drive(trips.a, ["09:00", "09:50"])
     run = trips.depot.shown_run(trips.b)
     expect (run.departs.clock, run.overdue, run.verdict) == ("12:10", 0, :on_track)
   })
@@ -87,7 +87,7 @@ test "a plan with too little time between trips can be saved, and isn't overdue 
 test "a follower's first check-in is overdue from its ready time" {
   play(() => {
     trips = TwoTrips()
-    trips.drive_a(["10:00", "10:50", "11:25", "12:00"])
+    trips.depot.drive(trips.a, ["10:00", "10:50", "11:25", "12:00"])
     stay_until(trips.eli, "15:00")
     expect turnaround(trips, trips.b) == ["12:30", "12:50"]
     for (now, overdue, verdict) in [
@@ -106,7 +106,7 @@ test "while a run is quiet, so are its later trips" {
   play(() => {
     trips = TwoTrips()
     c = trips.create(trips.plan_c())
-    trips.drive_a(["09:00", "09:50", "10:45"])
+    trips.depot.drive(trips.a, ["09:00", "09:50", "10:45"])
     wait_until("11:35")
     expect todays_runs(trips.depot).map(it => it.verdict) == [:on_track, :on_track, :on_track]
     wait_until("11:36")

@@ -9,7 +9,7 @@ import calls { ExportCall, Seen }
 import server/scenarios { TestClient }
 import ../share/hours { between, clock }
 import ../share/plan { Link, Plan, PlannedStop }
-import ./depot { Depot, add_store, hired, leaving_next, wait_until }
+import ./depot { Depot, add_store, hired }
 import ./planning
 
 // Eli receives for Elm Park. The runs and stores are given by their ids.
@@ -54,11 +54,3 @@ pub fn TwoTrips.plan_c(self) -> Plan {
 }
 
 pub fn TwoTrips.create(self, plan: Plan) -> Text { @depot.admin.send(Server.planning.create(plan)) }
-
-// Dan checks in on A at each of these times.
-pub fn TwoTrips.drive_a(self, times: [Str]) {
-  for time in times {
-    if time != "09:00" { wait_until(time) }
-    @depot.dan.send(leaving_next(@depot.dan, @a))
-  }
-}

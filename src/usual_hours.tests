@@ -6,8 +6,8 @@ import server/scenarios { TestClient, kill, start }
 import ../share/hours { Hours, between, clock }
 import ../share/plan { Plan, PlannedStop }
 import ./depot {
-  Depot, add_store, at, hired, hours_on, leaving, leaving_next, monday, offer, receiving,
-  saved_store, set_own_hours, shorten, stay_until, tuesday,
+  Depot, add_store, at, hired, hours_on, leaving, monday, offer, receiving, saved_store,
+  set_own_hours, shorten, shown_departure, stay_until, tuesday,
 }
 import ./dock
 import ./main { play }
@@ -27,7 +27,7 @@ fn plan_call(depot: Depot, store_id: Str, day: Date, opens: Str, closes: Str) ->
 test "longer hours put a late run on track, and it isn't called saved" {
   play(() => {
     trips = TwoTrips()
-    trips.drive_a(["09:40"])
+    trips.depot.drive(trips.a, ["09:40"])
     late = trips.depot.shown_run(trips.a).stops[2]
     expect late.arrives.clock == "11:30" and late.missed_by == 15
 
@@ -96,7 +96,7 @@ test "a stop that the driver has left for keeps its hours and its offer, while o
     depot = Depot()
     ids = [depot.plan_run(), plan_call(depot, depot.kingsway, tuesday, "06:00", "11:15")]
     stay_until(depot.kim, "11:30")
-    for _ in 0..check_ins { depot.dan.send(leaving_next(depot.dan, ids[0])) }
+    for _ in 0..check_ins { depot.dan.send(leaving(shown_departure(depot.dan, ids[0]))) }
     set_own_hours(depot.kim, "06:00", closes)
 
     is_fixed = check_ins > 2
@@ -156,7 +156,7 @@ test "with no overlap, a stop gets the opening nearest to its plan, and later st
     trips = TwoTrips()
     depot = trips.depot
     quinn = hired(depot.admin, "Quinn", :receiver, depot.quay)
-    trips.drive_a(["15:00"])
+    depot.drive(trips.a, ["15:00"])
 
     // The truck is planned for 10:10. It's now expected at 16:10, which is nearer to Tuesday's.
     set_own_hours(quinn, "01:00", "02:00")
@@ -216,8 +216,9 @@ test "new hours that race a change of plan and a check-in reach each stop that's
   play(() => {
     depot = Depot()
     (driven, renamed, plan) = (depot.plan_run(), depot.plan_run(), depot.usual_plan())
-    for check_ins in 0..2 { depot.dan.send(leaving(depot, driven, check_ins)) }
-    (setting, checking_in) = (receiving(depot.kim, "06:00", "10:00"), leaving(depot, driven, 2))
+    depot.drive(driven, ["09:00", "09:00"])
+    (setting, checking_in) =
+      (receiving(depot.kim, "06:00", "10:00"), leaving(depot.usual_departure(driven, 2)))
     renaming = Server.planning.update(renamed, Edit.of(plan, Plan { ..plan, truck: "Truck 8" }))
     replies = simulate(only: [], () => tasks.map_index(3, i => match i {
       0 => depot.kim.post_call(setting)

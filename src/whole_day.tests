@@ -6,7 +6,9 @@ import server/scenarios { Reply, TestClient, kill, start, wait }
 import ../share/hours { Hours, clock_text }
 import ../share/plan { Plan, PlannedStop }
 import ./cab { Departure }
-import ./depot { Depot, at, hired, monday, offer, receiving, shortening, todays_runs }
+import ./depot {
+  Depot, at, hired, leaving, monday, offer, receiving, shortening, shown_departure, todays_runs,
+}
 import ./dock
 import ./main { play }
 import ./offers { Terms }
@@ -327,11 +329,11 @@ fn Day.is_accepted(edit self, action: Action, before: Model) -> Bool {
   reply.status() == 200
 }
 
-fn Day.look(self) -> Departure { @depot.dan.send(Server.cab.my_runs()).runs[0].departure }
+fn Day.look(self) -> Departure { shown_departure(@depot.dan, @run_id) }
 
 fn Day.check_in(edit self, ago: Minutes) -> Reply {
   departure = @looked_at.take() else @look()
-  @depot.dan.post_call(Server.cab.check_in(Seen.of(departure), ago, true))
+  @depot.dan.post_call(leaving(departure, minutes_ago: ago))
 }
 
 fn Day.set_hours(self, place: Place, setter: Setter, hours: Hours) -> Reply {
