@@ -8,6 +8,7 @@ import ./account { joined, mailed_code, signed_in }
 import ./cab
 import ./depot {
   Depot, add_store, at, hired, kims_terms, leaving, monday, offer, set_own_hours, shown_departure,
+  stay_until,
 }
 import ./dock
 import ./jobs { JobChoice }
@@ -90,10 +91,8 @@ test "a link doesn't tell a follower's receiver or driver which stores the run b
     )
 
     follower = Plan {
-      ..depot.usual_plan(),
+      ..depot.one_stop_plan(depot.kingsway, between("06:00", "11:15"), departs: "10:00"),
       driver_id: id_of(admin, "Eve"),
-      departs: clock("10:00"),
-      stops: [copy depot.usual_plan().stops[2]],
       follows: link_to(created.text_at("")),
     }
 
@@ -201,7 +200,7 @@ fn set_up_run(admin: TestClient, name: Str) -> List<TestClient> {
   _ = admin.send(Server.planning.update(run_id, Edit.of(plan, plan)))
   driver.send(Server.cab.report_holdup(run_id, 0, 10))
   _ = receiver.send(Server.dock.set_hours(store_id, Edit.of(hours, hours)))
-  receiver.send(offer(Seen.of(receiver.send(Server.dock.my_store()).deliveries[0].terms), "12:30"))
+  stay_until(receiver, "12:30")
   next_trip = Plan { ..plan, departs: clock("10:30"), follows: link_to(run_id) }
   next_id = admin.send(Server.planning.create(next_trip))
   _ = admin.send(Server.planning.update(next_id, Edit.of(next_trip, next_trip)))

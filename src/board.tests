@@ -8,7 +8,6 @@ import ./depot {
 import ./jobs { JobChoice }
 import ./main { play }
 import ./offers
-import ./planning
 
 with scenarios
 
@@ -74,11 +73,7 @@ test "today's board has each unfinished run that's due by today, or that its dri
   report = each(Report.nothing, Report.hold_up, Report.check_in)
   play(() => {
     depot = Depot()
-    id = depot.admin.send(Server.planning.create(Plan {
-      ..depot.usual_plan(),
-      day: tuesday,
-      departs,
-    }))
+    id = depot.create(Plan { ..depot.usual_plan(), day: tuesday, departs })
 
     wait(now - Clock.now())
     match report {

@@ -2,34 +2,25 @@
 import calls { Seen }
 import server/scenarios { kill, start }
 import ../share/hours { Hours, between, clock, clock_text }
-import ../share/plan { Plan, PlannedStop }
 import ./board
 import ./depot { Depot, add_store, hired, offer, todays_runs }
 import ./dock
 import ./main { play_with }
 import ./people { id_of }
-import ./planning
 
 with scenarios
 
 const skips_one_to_two = "TZ=GMT0BST,M3.1.2/1,M10.5.0"
 const repeats_one_to_two = "TZ=GMT0BST,M1.1.0,M3.1.2/2"
 
-// Returns the id of a run that leaves at 23:00 for one store.
-fn plan_night_run(depot: Depot, store_id: Str, driving: Int, hours: Hours) -> Text {
-  stops = [PlannedStop { store_id, driving, unloading: 20, hours }]
-  depot.admin.send(Server.planning.create(Plan {
-    ..depot.usual_plan(),
-    departs: clock("23:00"),
-    stops,
-  }))
-}
-
 test "a dispatcher gains no time from a closing time that the clocks skip" {
   play_with([skips_one_to_two], () => {
     depot = Depot()
     store_id = add_store(depot.admin, "Night Market", "22:00", "02:00")
-    _ = plan_night_run(depot, store_id, 150, between("22:00", "01:59"))
+    hours = between("22:00", "01:59")
+    _ = depot.create(
+      depot.one_stop_plan(store_id, hours, departs: "23:00", driving: 150, unloading: 20)
+    )
     stop = todays_runs(depot)[0].stops[0]
     expect stop.arrives.clock == "02:30" and stop.missed_by == 30
   })
@@ -39,7 +30,10 @@ test "a stop can't be given longer hours just because they end at the same momen
   play_with([skips_one_to_two], () => {
     depot = Depot()
     store_id = add_store(depot.admin, "Night Market", "22:00", "01:00")
-    id = plan_night_run(depot, store_id, 30, between("22:00", "01:00"))
+    hours = between("22:00", "01:00")
+    id = depot.create(
+      depot.one_stop_plan(store_id, hours, departs: "23:00", driving: 30, unloading: 20)
+    )
     expect depot.replan(id, plan => { plan.stops[0].hours = between("22:00", "02:00") }) fails e
       and e.message.contains("only its own receiver can extend")
   })
@@ -50,7 +44,10 @@ test "the first suggestion saves a run that arrives in an hour that the clocks r
     depot = Depot()
     store_id = add_store(depot.admin, "Night Market", "22:00", "00:30")
     noa = hired(depot.admin, "Noa", :receiver, store_id)
-    _ = plan_night_run(depot, store_id, 210, between("22:00", "00:30"))
+    hours = between("22:00", "00:30")
+    _ = depot.create(
+      depot.one_stop_plan(store_id, hours, departs: "23:00", driving: 210, unloading: 20)
+    )
     [delivery] = noa.send(Server.dock.my_store()).deliveries else panic("there's one")
     expect delivery.stop.arrives.clock == "01:30" and delivery.stop.missed_by == 120
     expect delivery.suggestions.map(clock_text) == ["02:00", "02:15", "02:30"]

@@ -121,18 +121,37 @@ pub fn Depot.usual_stops(self) -> List<PlannedStop> {
   ]
 }
 
-// Returns the run's id.
-pub fn Depot.plan_run(self) -> Text { @admin.send(Server.planning.create(@usual_plan())) }
+// Dan takes Truck 7 to this store alone.
+pub fn Depot.one_stop_plan(
+  self,
+  store_id: Str,
+  hours: Hours,
+  day: Date = monday,
+  departs: Str = "09:00",
+  driving: Int = 25,
+  unloading: Int = 10,
+) -> Plan {
+  stops = [PlannedStop { store_id, driving, unloading, hours }]
+  Plan { ..@usual_plan(), day, departs: clock(departs), stops }
+}
+
+// Returns the new run's id.
+pub fn Depot.create(self, plan: Plan) -> Text { @admin.send(Server.planning.create(plan)) }
+
+// Returns the id of a new run with the usual plan.
+pub fn Depot.plan_run(self) -> Text { @create(@usual_plan()) }
+
+pub fn Depot.saved_plan(self, id: Str) -> Plan { @admin.send(Server.planning.saved_plan(id)) }
 
 pub fn Depot.replan(self, id: Str, make_edit: fn(edit Plan)) {
-  saved = @admin.send(Server.planning.saved_plan(id))
+  saved = @saved_plan(id)
   var plan = copy saved
   make_edit(edit plan)
   _ = @admin.send(Server.planning.update(id, Edit.of(saved, plan)))
 }
 
 pub fn Depot.call_off(self, id: Str) {
-  @admin.send(Server.planning.call_off(id, Seen.of(@admin.send(Server.planning.saved_plan(id)))))
+  @admin.send(Server.planning.call_off(id, Seen.of(@saved_plan(id))))
 }
 
 // ## What a dispatcher sees

@@ -64,10 +64,10 @@ test "any later trip counts, even past one that's on track, or on another day's 
     trips = TwoTrips()
     var plan = trips.plan_c()
     plan.day.day = day
-    c = trips.create(plan)
+    c = trips.depot.create(plan)
     expect warned(trips) == []
 
-    last = trips.create(Plan { ..plan, departs: clock("16:00"), follows: link_to(c) })
+    last = trips.depot.create(Plan { ..plan, departs: clock("16:00"), follows: link_to(c) })
     expect warned(trips)[..2] == ["09:00", "12:30"] and warned(trips).size == 4 - day
     trips.depot.call_off(last)
     expect warned(trips) == []

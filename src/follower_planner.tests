@@ -59,7 +59,7 @@ test "it offers to for yesterday's run, but not an older one" {
 test "a dispatcher removes a link in the form, and adds one" {
   play(() => {
     trips = TwoTrips()
-    trips.depot.call_off(trips.create(Plan { ..trips.plan_c(), follows: none }))
+    trips.depot.call_off(trips.depot.create(Plan { ..trips.plan_c(), follows: none }))
     tab = trips.depot.admin.open_tab("/runs/{trips.b}/plan")
     tab.click("This run follows another")
     tab.click("Save the plan")
@@ -154,7 +154,7 @@ test "a new plan's preview inherits from every earlier trip, and lasts through a
 test "a dispatcher sees what a change would do to each later trip, before saving it" {
   play(() => {
     trips = TwoTrips()
-    c = trips.create(trips.plan_c())
+    c = trips.depot.create(trips.plan_c())
     trips.depot.drive(trips.a, ["10:30"])
     tab = trips.depot.admin.open_tab("/runs/{trips.a}/plan")
     expect tab.texts(css(".later-trips :is(small, .badge)")) == [

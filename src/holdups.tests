@@ -2,7 +2,7 @@
 import test_tabs { BrowserTab, css }
 import time
 import server/scenarios
-import ../share/hours { clock }
+import ../share/hours { between, clock }
 import ../share/plan { Plan }
 import ./cab { Holdup, MinutesAgo }
 import ./depot { Depot, hired, leaving, monday, shown_departure, wait_until }
@@ -16,11 +16,8 @@ test "a breakdown of six hours puts a run at risk, and one at the depot can last
   play(() => {
     trips = TwoTrips()
     (depot, eve) = (trips.depot, hired(trips.depot.admin, "Eve", :driver))
-    id = trips.create(Plan {
-      ..depot.usual_plan(),
-      driver_id: id_of(depot.admin, "Eve"),
-      stops: [copy trips.plan_b().stops[0]],
-    })
+    plan = depot.one_stop_plan(trips.harbor, between("06:00", "15:00"), driving: 20, unloading: 15)
+    id = depot.create(Plan { ..plan, driver_id: id_of(depot.admin, "Eve") })
 
     road = eve.open_tab("/cab")
     road.click("I'm leaving the depot")

@@ -197,17 +197,10 @@ fn compare(actions: [Action]) {
   }
 
   depot = Depot()
-  stop = PlannedStop {
-    store_id: depot.kingsway,
-    driving,
-    unloading,
-    hours: between("06:00", "11:15"),
-  }
-
-  var day = Day { usual: Plan { ..depot.usual_plan(), stops: [stop] }, depot, ids: [] }
-  for run in model.runs {
-    day.ids.push(depot.admin.send(Server.planning.create(day.plan_for(run))))
-  }
+  hours = between("06:00", "11:15")
+  usual = depot.one_stop_plan(depot.kingsway, hours, driving: driving, unloading: unloading)
+  var day = Day { usual, depot, ids: [] }
+  for run in model.runs { day.ids.push(depot.create(day.plan_for(run))) }
 
   for action in actions {
     // Each action starts on a new minute, so that the clock can't tick in the middle of it.

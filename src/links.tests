@@ -11,10 +11,6 @@ import ./two_trips { TwoTrips, link_to }
 
 with scenarios
 
-fn saved_plan(trips: TwoTrips, id: Str) -> Plan {
-  trips.depot.admin.send(Server.planning.saved_plan(id))
-}
-
 const after_a =
   "To follow Truck 7 at 09:00 on March 1, this run has to leave later, on that day or the next."
 
@@ -44,7 +40,7 @@ test "a plan that would break a link is refused, says why, and changes nothing" 
 
     expect depot.replan(b, it => { it.follows = link_to("nothing") }) fails e
       and e.kind is :not_found
-    expect trips.create(trips.plan_b()) fails e
+    expect depot.create(trips.plan_b()) fails e
       and e.message
         == "Truck 7 at 09:00 on March 1 is already followed by Truck 7 at 12:30 on March 1."
     expect depot.call_off(a) fails e
@@ -54,7 +50,7 @@ test "a plan that would break a link is refused, says why, and changes nothing" 
     kill()
     start([])
     expect todays_runs(depot).map(it => it.verdict) == [:on_track, :on_track]
-    expect (saved_plan(trips, a), saved_plan(trips, b)) == (depot.usual_plan(), trips.plan_b())
+    expect (depot.saved_plan(a), depot.saved_plan(b)) == (depot.usual_plan(), trips.plan_b())
   })
 }
 
@@ -76,9 +72,9 @@ test "a follower that's called off no longer counts, and can't be followed" {
   play(() => {
     trips = TwoTrips()
     trips.depot.call_off(trips.b)
-    expect trips.create(trips.plan_c()) fails e
+    expect trips.depot.create(trips.plan_c()) fails e
       and e.message == "Truck 7 at 12:30 on March 1 is called off, so it can't be followed."
-    if is_replaced { _ = trips.create(trips.plan_b()) } else { trips.depot.call_off(trips.a) }
+    if is_replaced { _ = trips.depot.create(trips.plan_b()) } else { trips.depot.call_off(trips.a) }
   })
 }
 
@@ -123,7 +119,7 @@ test "planning a follower again gives a plan with no link" with test_tabs {
     tab.click("Put it on the board")
     var expected = Plan { ..trips.plan_b(), follows: none }
     expected.day.day = 2
-    expect saved_plan(trips, tab.address().replace("/runs/", "")) == expected
+    expect trips.depot.saved_plan(tab.address().replace("/runs/", "")) == expected
   })
 }
 
@@ -134,15 +130,10 @@ test "changing only a link lapses no offer, even one that's too short" {
     depot = Depot()
     (market, first) = (add_store(depot.admin, "Night Market", "05:00", "01:00"), depot.plan_run())
     noa = hired(depot.admin, "Noa", :receiver, market)
-    stop = PlannedStop {
-      store_id: market,
-      driving: 150,
-      unloading: 20,
-      hours: between("05:00", "01:00"),
-    }
-
-    plan = Plan { ..depot.usual_plan(), departs: clock("23:00"), stops: [stop] }
-    id = depot.admin.send(Server.planning.create(plan))
+    hours = between("05:00", "01:00")
+    id = depot.create(
+      depot.one_stop_plan(market, hours, departs: "23:00", driving: 150, unloading: 20)
+    )
     stay_until(noa, "03:30")
     depot.replan(id, it => { it.stops[0].driving = 250 })
     stay_until(noa, "03:00")

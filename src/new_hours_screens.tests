@@ -62,13 +62,13 @@ test "a plan's form that's already open shows the new hours, and saving it doesn
     tab.click("Save the plan")
     expect depot.shown_run(trips.a).truck == "Truck 8" and hours_on(depot, [trips.a]) == expected
 
-    before = [trips.a, trips.b].map(id => depot.admin.send(Server.planning.saved_plan(id)))
+    before = [trips.a, trips.b].map(id => depot.saved_plan(id))
     tab.visit("/stores")
     tab.click("Edit Kingsway")
     tab.type("Dock phone", "0123 456")
     tab.click("Save")
     expect tab.is_visible("0123 456")
-    expect [trips.a, trips.b].map(id => depot.admin.send(Server.planning.saved_plan(id))) == before
+    expect [trips.a, trips.b].map(id => depot.saved_plan(id)) == before
   })
 }
 

@@ -4,22 +4,19 @@ import server/scenarios { wait }
 import ../share/hours { between, clock }
 import ../share/plan { Plan, PlannedStop }
 import ./cab
-import ./depot { Depot, add_store, hired, leaving, offer, shown_departure, todays_runs }
+import ./depot { Depot, add_store, hired, leaving, offer, shown_departure, stay_until, todays_runs }
 import ./dock
 import ./main { play, play_with }
-import ./planning
 
 test "a run, its hours and an offer all carry on past the depot's midnight" with scenarios {
   play_with(["TZ=JST-9"], () => {
     depot = Depot()
     store_id = add_store(depot.admin, "Night Market", "20:00", "23:45")
     noa = hired(depot.admin, "Noa", :receiver, store_id)
-    stop = PlannedStop { store_id, driving: 30, unloading: 20, hours: between("20:00", "23:45") }
-    id = depot.admin.send(Server.planning.create(Plan {
-      ..depot.usual_plan(),
-      departs: clock("23:00"),
-      stops: [stop],
-    }))
+    hours = between("20:00", "23:45")
+    id = depot.create(
+      depot.one_stop_plan(store_id, hours, departs: "23:00", driving: 30, unloading: 20)
+    )
 
     // It's 18:00 at the depot when the scene begins, and 00:05 after this.
     wait(6h + 5m)
@@ -46,16 +43,16 @@ test "an offer lasts if its stop is moved later, and is still in time for it" wi
     market = add_store(depot.admin, "Night Market", "05:00", "01:00")
     garage = add_store(depot.admin, "Garage", "00:00", "00:00")
     noa = hired(depot.admin, "Noa", :receiver, market)
-    id = depot.admin.send(Server.planning.create(Plan {
+    id = depot.create(Plan {
       ..depot.usual_plan(),
       departs: clock("23:00"),
       stops: [
         PlannedStop { store_id: market, driving: 150, unloading: 20, hours },
         PlannedStop { store_id: garage, driving: 60, unloading: 40, hours: all_day },
       ],
-    }))
+    })
 
-    noa.send(offer(Seen.of(noa.send(Server.dock.my_store()).deliveries[0].terms), "03:30"))
+    stay_until(noa, "03:30")
     depot.replan(id, plan => plan.stops.reverse())
     stop = todays_runs(depot)[0].stops[1]
     expect (stop.arrives.clock, stop.status, stop.leaves.clock) == ("03:10", :kept_open, "03:30")

@@ -3,7 +3,6 @@ import calls { Seen }
 import test_tabs { css }
 import server/scenarios { TestClient }
 import ../share/hours { between, clock }
-import ../share/plan { Plan, PlannedStop }
 import ./depot { at, hired, offer, set_own_hours, stay_until }
 import ./dock
 import ./main { play }
@@ -11,13 +10,6 @@ import ./run_view { StopView }
 import ./two_trips { TwoTrips }
 
 with scenarios
-
-// Returns the id of a run that only calls at Kingsway, and is planned there for 21:00.
-fn plan_evening_call(trips: TwoTrips, closes: Str) -> Text {
-  (store_id, hours) = (trips.depot.kingsway, between("06:00", closes))
-  stops = [PlannedStop { store_id, driving: 25, unloading: 10, hours }]
-  trips.create(Plan { ..trips.depot.usual_plan(), departs: clock("20:35"), stops })
-}
 
 fn hire_quinn(trips: TwoTrips) -> TestClient {
   hired(trips.depot.admin, "Quinn", :receiver, trips.depot.quay)
@@ -37,7 +29,9 @@ test "shorter hours leave an evening stop on its day, where an offer can save it
     trips = TwoTrips()
     (depot, kim) = (trips.depot, trips.depot.kim)
     set_own_hours(kim, "06:00", "22:00")
-    c = plan_evening_call(trips, "22:00")
+    c = depot.create(
+      depot.one_stop_plan(depot.kingsway, between("06:00", "22:00"), departs: "20:35")
+    )
     set_own_hours(kim, "06:00", "11:15")
     expect last_call(trips, c) == (at("21:00"), 0, 9 * 60 + 45)
     expect depot.shown_run(c).verdict is :at_risk
@@ -67,13 +61,16 @@ test "a stop that gets new hours while another store has made it late stays on i
 test "a stop that waits overnight goes on waiting, until its store is open when it comes" {
   play(() => {
     trips = TwoTrips()
-    c = plan_evening_call(trips, "11:15")
+    depot = trips.depot
+    c = depot.create(
+      depot.one_stop_plan(depot.kingsway, between("06:00", "11:15"), departs: "20:35")
+    )
     expect last_call(trips, c) == (at("21:00"), 9 * 60, 0)
-    set_own_hours(trips.depot.kim, "06:00", "14:00")
+    set_own_hours(depot.kim, "06:00", "14:00")
     expect last_call(trips, c) == (at("21:00"), 9 * 60, 0)
-    set_own_hours(trips.depot.kim, "06:00", "22:00")
+    set_own_hours(depot.kim, "06:00", "22:00")
     expect last_call(trips, c) == (at("21:00"), 0, 0)
-    expect trips.depot.shown_run(c).stops[0].closes.minute == at("22:00")
+    expect depot.shown_run(c).stops[0].closes.minute == at("22:00")
   })
 }
 

@@ -15,9 +15,7 @@ pub fn add_stop(tab: BrowserTab, name: Str, driving: Int, unloading: Int) {
 
 pub fn shown_plan(depot: Depot, tab: BrowserTab) -> Plan {
   address = tab.address()
-  depot.admin.send(
-    Server.planning.saved_plan(address.strip_prefix("/runs/") else panic("it wasn't saved"))
-  )
+  depot.saved_plan(address.strip_prefix("/runs/") else panic("it wasn't saved"))
 }
 
 test "a dispatcher plans a run, and sees its times as they type" with test_tabs {

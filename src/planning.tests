@@ -16,14 +16,14 @@ test "a run is planned once, even if it's sent again after the server is killed"
     kill()
     start([])
     expect same_call.send(Server.planning.create(depot.usual_plan())) == id
-    expect depot.admin.send(Server.planning.saved_plan(id)) == depot.usual_plan()
+    expect depot.saved_plan(id) == depot.usual_plan()
   })
 }
 
 fn refusal_of(depot: Depot, make_edit: fn(edit Plan)) -> Text {
   var plan = depot.usual_plan()
   make_edit(edit plan)
-  _ = depot.admin.send(Server.planning.create(plan)) catch e { return e.message }
+  _ = depot.create(plan) catch e { return e.message }
   "It was accepted."
 }
 

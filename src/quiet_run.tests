@@ -8,7 +8,6 @@ import ./cab
 import ./depot { Depot, expected_times, hired, kims_terms, leaving, offer, todays_runs, wait_until }
 import ./main { play }
 import ./people { id_of }
-import ./planning
 import ./dock
 
 with scenarios, test_tabs
@@ -174,7 +173,7 @@ fn plan_truck(depot: Depot, truck: Str, departs: Str, stops: Int = 3) -> Text {
   driver_id = id_of(depot.admin, "Driver{truck}")
   var plan = Plan { ..depot.usual_plan(), truck, driver_id, departs: clock(departs) }
   plan.stops.truncate(stops)
-  depot.admin.send(Server.planning.create(plan))
+  depot.create(plan)
 }
 
 test "the board has a run with no word after those at risk, and before those that are saved" {

@@ -64,7 +64,7 @@ test "the rest is carried into the next trip, whatever is offered, until the lin
 test "delay is carried through every later trip, and so is a change of plan" {
   play(() => {
     trips = TwoTrips()
-    (b, c) = (trips.b, trips.create(trips.plan_c()))
+    (b, c) = (trips.b, trips.depot.create(trips.plan_c()))
     trips.depot.drive(trips.a, ["10:30"])
     expect (times(trips, b)[0], misses(trips, b)) == ("13:20", [0, 35])
     expect (times(trips, c)[0], misses(trips, c)) == ("15:00", [20])
@@ -105,7 +105,7 @@ test "a follower's first check-in is overdue from its ready time" {
 test "while a run is quiet, so are its later trips" {
   play(() => {
     trips = TwoTrips()
-    c = trips.create(trips.plan_c())
+    c = trips.depot.create(trips.plan_c())
     trips.depot.drive(trips.a, ["09:00", "09:50", "10:45"])
     wait_until("11:35")
     expect todays_runs(trips.depot).map(it => it.verdict) == [:on_track, :on_track, :on_track]

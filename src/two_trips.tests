@@ -5,12 +5,10 @@
 //   The depot                                        12:30
 //   Harbor     20     12:50    06:00–15:00  15       13:05
 //   Elm Park   25     13:30    06:00–13:45  10       13:40
-import calls { ExportCall, Seen }
 import server/scenarios { TestClient }
 import ../share/hours { between, clock }
 import ../share/plan { Link, Plan, PlannedStop }
 import ./depot { Depot, add_store, hired }
-import ./planning
 
 // Eli receives for Elm Park. The runs and stores are given by their ids.
 pub data TwoTrips { depot: Depot, eli: TestClient, harbor: Text, elm: Text, a: Text, b: Text }
@@ -21,7 +19,7 @@ pub fn TwoTrips.new() -> TwoTrips {
   elm = add_store(depot.admin, "Elm Park", "06:00", "13:45")
   (eli, a) = (hired(depot.admin, "Eli", :receiver, elm), depot.plan_run())
   var trips = TwoTrips { depot, eli, harbor, elm, a, b: "" }
-  trips.b = trips.create(trips.plan_b())
+  trips.b = depot.create(trips.plan_b())
   trips
 }
 
@@ -52,5 +50,3 @@ pub fn TwoTrips.plan_c(self) -> Plan {
   plan.stops.truncate(1)
   plan
 }
-
-pub fn TwoTrips.create(self, plan: Plan) -> Text { @depot.admin.send(Server.planning.create(plan)) }

@@ -18,12 +18,6 @@ import ./two_trips { TwoTrips }
 
 with scenarios
 
-// Returns the id of a run that only calls at this store.
-fn plan_call(depot: Depot, store_id: Str, day: Date, opens: Str, closes: Str) -> Text {
-  stops = [PlannedStop { store_id, driving: 25, unloading: 10, hours: between(opens, closes) }]
-  depot.admin.send(Server.planning.create(Plan { ..depot.usual_plan(), day, stops }))
-}
-
 test "longer hours put a late run on track, and it isn't called saved" {
   play(() => {
     trips = TwoTrips()
@@ -63,10 +57,10 @@ test "stops with other hours are kept, cut or given the usual ones, however far 
   play(() => {
     depot = TwoTrips().depot
     ids = [
-      plan_call(depot, depot.kingsway, tuesday, "07:00", "09:00"),
-      plan_call(depot, depot.kingsway, Date { ..monday, day: 8 }, "09:00", "11:00"),
-      plan_call(depot, depot.kingsway, Date { ..monday, month: 9 }, "10:00", "11:00"),
-    ]
+      (between("07:00", "09:00"), tuesday),
+      (between("09:00", "11:00"), Date { ..monday, day: 8 }),
+      (between("10:00", "11:00"), Date { ..monday, month: 9 }),
+    ].map(((hours, day)) => depot.create(depot.one_stop_plan(depot.kingsway, hours, day: day)))
     set_own_hours(depot.kim, "06:00", "10:00")
     expect hours_on(depot, ids) == ["07:00–09:00", "09:00–10:00", "06:00–10:00"]
     set_own_hours(depot.kim, "06:00", "11:15")
@@ -78,11 +72,9 @@ test "the stops at a store that was always open follow its hours past midnight" 
   play(() => {
     depot = TwoTrips().depot
     store_id = add_store(depot.admin, "Night Market", "00:00", "00:00")
-    ids = [
-      plan_call(depot, store_id, tuesday, "00:00", "00:00"),
-      plan_call(depot, store_id, tuesday, "22:00", "04:00"),
-      plan_call(depot, store_id, tuesday, "08:00", "23:30"),
-    ]
+    ids = [between("00:00", "00:00"), between("22:00", "04:00"), between("08:00", "23:30")].map(
+      hours => depot.create(depot.one_stop_plan(store_id, hours, day: tuesday))
+    )
     shorten(depot, store_id, "23:00", "10:00")
     expect hours_on(depot, ids) == ["23:00–10:00", "23:00–04:00", "23:00–10:00"]
   })
@@ -94,7 +86,8 @@ test "a stop that the driver has left for keeps its hours and its offer, while o
   (check_ins, closes) = (each(2, 3, 4), each("10:00", "11:20"))
   play(() => {
     depot = Depot()
-    ids = [depot.plan_run(), plan_call(depot, depot.kingsway, tuesday, "06:00", "11:15")]
+    next_day = depot.one_stop_plan(depot.kingsway, between("06:00", "11:15"), day: tuesday)
+    ids = [depot.plan_run(), depot.create(next_day)]
     stay_until(depot.kim, "11:30")
     for _ in 0..check_ins { depot.dan.send(leaving(shown_departure(depot.dan, ids[0]))) }
     set_own_hours(depot.kim, "06:00", closes)
@@ -128,7 +121,8 @@ test "an answer lapses just when its own stop gets new hours" {
   (by_receiver, declines) = (each(true, false), each(false, true))
   play(() => {
     depot = Depot()
-    (_, _) = (depot.plan_run(), plan_call(depot, depot.kingsway, tuesday, "07:00", "09:00"))
+    _ = depot.plan_run()
+    _ = depot.create(depot.one_stop_plan(depot.kingsway, between("07:00", "09:00"), day: tuesday))
     for delivery in depot.kim.send(Server.dock.my_store()).deliveries {
       seen = Seen.of(delivery.terms)
       depot.kim.send(if declines { Server.offers.decline(seen) } else { offer(seen, "12:00") })
@@ -203,9 +197,9 @@ test "writing a dock's round-the-clock hours with another time changes no stop" 
     depot = Depot()
     id = depot.plan_run()
     set_own_hours(depot.kim, "00:00", "00:00")
-    saved = depot.admin.send(Server.planning.saved_plan(id))
+    saved = depot.saved_plan(id)
     set_own_hours(depot.kim, "06:00", "06:00")
-    expect depot.admin.send(Server.planning.saved_plan(id)) == saved
+    expect depot.saved_plan(id) == saved
     expect hours_on(depot, [id])[2] == "24 hours"
   })
 }
