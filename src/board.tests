@@ -25,16 +25,6 @@ test "check-ins and offers outlast a restart" {
   })
 }
 
-test "a check-in is saved once, even if the server crashes or its disk fails" {
-  play(() => {
-    depot = Depot()
-    (id, same_call) = (depot.plan_run(), depot.dan.with_header("idempotency-key", "leaving"))
-    _ = simulate(() => same_call.post_call(leaving(depot.usual_departure(id, 0))))
-    same_call.send(leaving(depot.usual_departure(id, 0)))
-    expect todays_runs(depot)[0].check_ins == 1
-  })
-}
-
 test "an unfinished run stays on the next day's board until it's called off" {
   play(() => {
     depot = Depot()

@@ -1,14 +1,11 @@
-import calls { ExportCall }
-import tasks
-import test_tabs { css }
-import server/scenarios { anonymous, kill, start, wait }
+// Who may drive a run, and the driver's screen as a whole. src/check_in.tests and src/holdups.tests
+// have the rules for check-ins and for hold-ups.
+import test_tabs { BrowserTab, css }
+import server/scenarios { anonymous, wait }
 import ../share/hours { clock }
-import ./depot {
-  Depot, expected_times, give_job, hired, kims_terms, leaving, offer, shown_departure, wait_until,
-}
+import ./depot { Depot, give_job, hired, leaving, shown_departure }
 import ./jobs { JobChoice }
 import ./main { play }
-import ./offers
 import ./people { id_of }
 
 with scenarios
@@ -35,127 +32,6 @@ test "a driver can't check in once the run or their job has been taken from them
     eve.send(leaving(depot.usual_departure(id, 0)))
     give_job(depot.admin, "Eve", JobChoice { kind: :unassigned })
     expect eve.send(leaving(depot.usual_departure(id, 1))) fails e and e.kind is :not_found
-  })
-}
-
-test "the same check-in from three devices at once counts once" {
-  play(() => {
-    depot = Depot()
-    id = depot.plan_run()
-    replies = simulate(
-      only: [],
-      () => tasks.map_index(3, _ => depot.dan.post_call(leaving(depot.usual_departure(id, 0)))),
-    )
-    expect replies.count(reply => reply.status() == 200) == 1
-    expect depot.dan.send(Server.cab.report_holdup(id, 0, 10)) fails e
-      and e.message.contains("already counted")
-  })
-}
-
-test "a check-in can't be hours early, out of order, or after the end" {
-  play(() => {
-    depot = Depot()
-    id = depot.plan_run()
-    depot.replan(id, plan => { plan.departs = clock("11:00") })
-    expect depot.dan.send(leaving(depot.usual_departure(id, 0), minutes_ago: 1)) fails e
-      and e.message.contains("two hours before")
-    depot.dan.send(leaving(depot.usual_departure(id, 0)))
-    expect depot.dan.send(leaving(depot.usual_departure(id, 1), minutes_ago: 1)) fails e
-      and e.message == "That's earlier than your last check-in."
-    for check_ins in 1..=3 {
-      depot.dan.send(leaving(depot.usual_departure(id, check_ins)))
-    }
-
-    expect depot.dan.send(leaving(depot.usual_departure(id, 4))) fails e
-      and e.message == "That run has finished."
-  })
-}
-
-test "once the driver has set out, only the stops that they haven't left for can change" {
-  play(() => {
-    depot = Depot()
-    id = depot.plan_run()
-    depot.dan.send(leaving(depot.usual_departure(id, 0)))
-    expect depot.replan(id, plan => plan.stops.reverse()) fails e
-      and e.message.contains("has set out")
-    expect depot.replan(id, plan => { plan.departs = clock("09:30") }) fails e
-      and e.message.contains("has set out")
-
-    depot.replan(id, plan => plan.stops.swap(1, 2))
-    expect depot.dan.send(leaving(depot.usual_departure(id, 1))) fails e
-      and e.message.contains("has just changed")
-  })
-}
-
-test "a hold-up at the depot isn't counted again when the plan is moved to allow for it" {
-  (day, departs, expected) =
-    each((1, "09:30", "09:30"), (1, "09:10", "09:30"), (1, "08:45", "09:30"), (2, "09:00", "09:00"))
-  play(() => {
-    depot = Depot()
-    id = depot.plan_run()
-    depot.dan.send(Server.cab.report_holdup(id, 0, 30))
-    depot.replan(id, plan => {
-      plan.day.day = day
-      plan.departs = clock(departs)
-    })
-
-    expect depot.dan.send(Server.cab.my_runs()).runs[0].run.departs.clock == expected
-  })
-}
-
-test "a hold-up at the depot counts from its report, and doesn't creep or end with a restart" {
-  play(() => {
-    depot = Depot()
-    id = depot.plan_run()
-    wait_until("09:40")
-    depot.dan.send(Server.cab.report_holdup(id, 0, 30))
-    for now in ["09:41", "09:55", "10:10"] {
-      wait_until(now)
-      run = depot.shown_run(id)
-      expect expected_times(run) == ["10:10", "10:40", "11:20", "12:00"]
-      expect (run.stops[2].missed_by, run.overdue) == (45, 0)
-      kill()
-      start([])
-    }
-  })
-}
-
-test "a hold-up that's reported before the truck is due out counts from the planned departure" {
-  play(() => {
-    depot = Depot()
-    id = depot.plan_run()
-    depot.replan(id, plan => { plan.departs = clock("10:00") })
-    depot.dan.send(Server.cab.report_holdup(id, 0, 30))
-    expect depot.shown_run(id).departs.clock == "10:30"
-  })
-}
-
-test "a hold-up that's reported late keeps its end when the departure or the driver changes" {
-  play(() => {
-    depot = Depot()
-    (id, _) = (depot.plan_run(), hired(depot.admin, "Eve", :driver))
-    wait_until("09:40")
-    depot.dan.send(Server.cab.report_holdup(id, 0, 30))
-    depot.replan(id, plan => { plan.departs = clock("10:00") })
-    expect depot.shown_run(id).departs.clock == "10:10"
-    depot.replan(id, plan => { plan.driver_id = id_of(depot.admin, "Eve") })
-    expect depot.shown_run(id).departs.clock == "10:10"
-    depot.replan(id, plan => { plan.departs = clock("10:20") })
-    run = depot.shown_run(id)
-    expect (run.departs.clock, run.holdup) == ("10:20", 0)
-  })
-}
-
-test "the limit of twelve hours is on each report, however late the truck already is" {
-  expect Holdup.of(721) is none
-  play(() => {
-    depot = Depot()
-    id = depot.plan_run()
-    for (now, expected) in [("09:40", "21:40"), ("11:00", "23:00")] {
-      wait_until(now)
-      depot.dan.send(Server.cab.report_holdup(id, 0, 720))
-      expect depot.shown_run(id).departs.clock == expected
-    }
   })
 }
 
@@ -193,107 +69,6 @@ test "a driver takes a run from the depot to its last stop" with test_tabs {
   })
 }
 
-test "a driver reports the same hold-up at the depot twice, and then clears it" with test_tabs {
-  play(() => {
-    depot = Depot()
-    _ = depot.plan_run()
-    wait_until("09:40")
-    tab = depot.dan.open_tab("/cab")
-    expect tab.is_visible("The minutes count from when you report them.")
-      and not tab.is_visible("Clear it")
-    tab.type("Held up at the depot?", "30 min from now")
-    tab.click("Report the hold-up")
-    for now in ["09:41", "09:55"] {
-      wait_until(now)
-      expect tab.texts(css(".when")) == ["10:10", "10:40", "11:20", "12:00"]
-      expect tab.is_visible("Expected out at 10:10") and tab.is_visible("Misses by 45 min")
-      expect not tab.screen().contains("overdue")
-    }
-
-    tab.type("Held up at the depot?", "30 min from now")
-    tab.click("Report the hold-up")
-    expect tab.is_visible("Expected out at 10:25") and tab.is_visible("Misses by 60 min")
-
-    tab.click("Clear it")
-    expect tab.is_visible("Expected out at 09:55") and tab.is_visible("Misses by 30 min")
-    expect tab.is_visible("Check-in 55 min overdue") and not tab.is_visible("Clear it")
-  })
-}
-
-test "a driver who isn't yet due out is told that a hold-up counts from the plan" with test_tabs {
-  play(() => {
-    depot = Depot()
-    depot.replan(depot.plan_run(), plan => { plan.departs = clock("10:00") })
-    tab = depot.dan.open_tab("/cab")
-    expect tab.is_visible("The minutes count from your planned departure.")
-    tab.type("Held up at the depot?", "30 min after 10:00")
-    tab.click("Report the hold-up")
-    expect tab.is_visible("Expected out at 10:30")
-
-    // Pressing again with nothing chosen leaves the report alone.
-    tab.click("Report the hold-up")
-    expect tab.is_visible("Expected out at 10:30")
-
-    wait_until("10:05")
-    tab.type("Held up at the depot?", "10 min from now")
-    tab.click("Report the hold-up")
-    expect tab.is_visible("Expected out at 10:15")
-  })
-}
-
-test "a hold-up that the network repeats in the next minute isn't counted from then"
-    with test_tabs {
-  play(() => {
-    depot = Depot()
-    id = depot.plan_run()
-    wait_until("09:40")
-    tab = depot.dan.open_tab("/cab")
-    tab.type("Held up at the depot?", "30 min from now")
-    wait(50s)
-    tab.set_network(:repeat(20s), only: "report_holdup")
-    tab.click("Report the hold-up")
-    wait(45s)
-    expect depot.shown_run(id).departs.clock == "10:10"
-  })
-}
-
-test "a check-in counts once, whatever the network does" with test_tabs {
-  play(() => {
-    depot = Depot()
-    _ = depot.plan_run()
-    tab = depot.dan.open_tab("/cab")
-    tab.click("I'm leaving the depot")
-    tab.set_network(each(:lost_request(1), :lost_reply(1), :repeat(5s)), only: "check_in")
-    tab.click("Check in")
-    wait(45s)
-    expect tab.is_visible("I'm leaving Mill Lane")
-  })
-}
-
-test "a driver is stopped once if the next store withdraws while they're checking in"
-    with test_tabs {
-  play(() => {
-    depot = Depot()
-    id = depot.plan_run()
-    depot.kim.send(offer(kims_terms(depot, id), "11:30"))
-    depot.drive(id, ["09:00", "09:00"])
-    tab = depot.dan.open_tab("/cab")
-    tab.click("I'm leaving Quayside")
-    expect tab.has_text(
-      css(".next"),
-      "Kim has offered until 11:30, and your check-in makes that final.",
-    )
-
-    depot.kim.send(Server.offers.withdraw(kims_terms(depot, id, "11:30")))
-    wait(3s)
-    tab.click("Check in")
-    expect tab.has_text(css("dialog"), "This run has just changed. Look at it again")
-      and tab.is_visible("Next is Kingsway, 25 min away.")
-    tab.click("Check in")
-    expect tab.is_visible("I'm leaving Kingsway")
-  })
-}
-
 test "a driver sees only their own runs, and can't start tomorrow's" with test_tabs {
   play(() => {
     depot = Depot()
@@ -317,5 +92,34 @@ test "the run that's under way comes first, even if another is due out sooner" w
     depot.dan.send(leaving(depot.usual_departure(later, 0)))
     expect depot.dan.open_tab("/cab").texts(css(".progress"))
       == ["Mar 1 · Left for Mill Lane, 10 min ahead", "Mar 1 · Due out at 09:00, on schedule"]
+  })
+}
+
+// Tries each choice in a list, and returns how many minutes each stands for.
+fn minutes_offered(tab: BrowserTab, label: Str, options: Str) -> List<Int> {
+  tab.texts(css(options)).filter_map(choice => {
+    tab.type(label, choice)
+    tab.value(label).to_int()
+  })
+}
+
+test "a driver's lists go as far as the server allows, and a hold-up's never skips an hour"
+    with test_tabs {
+  play(() => {
+    depot = Depot()
+    _ = depot.plan_run()
+    tab = depot.dan.open_tab("/cab")
+    at_depot = minutes_offered(tab, "Held up at the depot?", "option")
+    tab.click("I'm leaving the depot")
+    ago = minutes_offered(tab, "When did you leave?", "dialog option").max() else 0
+    expect MinutesAgo.of(ago) is not none and MinutesAgo.of(ago + 1) is none
+
+    tab.type("When did you leave?", "Just now")
+    tab.click("Check in")
+    for offered in [at_depot, minutes_offered(tab, "Held up on the road?", "option")] {
+      longest = offered.max() else 0
+      expect Holdup.of(longest) is not none and Holdup.of(longest + 1) is none
+      for hours in 1..=longest / 60 { expect offered.has(hours * 60) }
+    }
   })
 }

@@ -1,12 +1,76 @@
-// What stops a check-in, so that the driver can look again. src/two_trips.tests describes run A.
+// A driver's check-ins. src/two_trips.tests describes run A, and src/follower_cab.tests has what's
+// different for a follower.
+import tasks
 import test_tabs { BrowserTab, css }
 import server/scenarios { wait }
 import ../share/hours { between, clock }
-import ./depot { set_own_hours, wait_until }
+import ./cab
+import ./depot { Depot, kims_terms, leaving, offer, set_own_hours, todays_runs, wait_until }
 import ./main { play }
+import ./offers
 import ./two_trips { TwoTrips }
 
 with scenarios, test_tabs
+
+// ## When one is saved
+
+test "a check-in can't be hours early, out of order, or after the end" {
+  play(() => {
+    depot = Depot()
+    id = depot.plan_run()
+    depot.replan(id, plan => { plan.departs = clock("11:00") })
+    expect depot.dan.send(leaving(depot.usual_departure(id, 0), minutes_ago: 1)) fails e
+      and e.message.contains("two hours before")
+    depot.dan.send(leaving(depot.usual_departure(id, 0)))
+    expect depot.dan.send(leaving(depot.usual_departure(id, 1), minutes_ago: 1)) fails e
+      and e.message == "That's earlier than your last check-in."
+    for check_ins in 1..=3 {
+      depot.dan.send(leaving(depot.usual_departure(id, check_ins)))
+    }
+
+    expect depot.dan.send(leaving(depot.usual_departure(id, 4))) fails e
+      and e.message == "That run has finished."
+  })
+}
+
+test "the same check-in from three devices at once counts once" {
+  play(() => {
+    depot = Depot()
+    id = depot.plan_run()
+    replies = simulate(
+      only: [],
+      () => tasks.map_index(3, _ => depot.dan.post_call(leaving(depot.usual_departure(id, 0)))),
+    )
+    expect replies.count(reply => reply.status() == 200) == 1
+    expect depot.dan.send(Server.cab.report_holdup(id, 0, 10)) fails e
+      and e.message.contains("already counted")
+  })
+}
+
+test "a check-in is saved once, even if the server crashes or its disk fails" {
+  play(() => {
+    depot = Depot()
+    (id, same_call) = (depot.plan_run(), depot.dan.with_header("idempotency-key", "leaving"))
+    _ = simulate(() => same_call.post_call(leaving(depot.usual_departure(id, 0))))
+    same_call.send(leaving(depot.usual_departure(id, 0)))
+    expect todays_runs(depot)[0].check_ins == 1
+  })
+}
+
+test "a check-in counts once, whatever the network does" {
+  play(() => {
+    depot = Depot()
+    _ = depot.plan_run()
+    tab = depot.dan.open_tab("/cab")
+    tab.click("I'm leaving the depot")
+    tab.set_network(each(:lost_request(1), :lost_reply(1), :repeat(5s)), only: "check_in")
+    tab.click("Check in")
+    wait(45s)
+    expect tab.is_visible("I'm leaving Mill Lane")
+  })
+}
+
+// ## What stops one, so that the driver can look again
 
 // Dan is about to check in from Quayside, with Kingsway next.
 fn leaving_quayside(trips: TwoTrips) -> BrowserTab {
@@ -46,6 +110,29 @@ test "a check-in is refused once if the next stop has changed, whether or not th
 
     tab.click("Check in")
     expect depot.shown_run(trips.a).check_ins == 3
+  })
+}
+
+test "a driver is stopped once if the next store withdraws while they're checking in" {
+  play(() => {
+    depot = Depot()
+    id = depot.plan_run()
+    depot.kim.send(offer(kims_terms(depot, id), "11:30"))
+    depot.drive(id, ["09:00", "09:00"])
+    tab = depot.dan.open_tab("/cab")
+    tab.click("I'm leaving Quayside")
+    expect tab.has_text(
+      css(".next"),
+      "Kim has offered until 11:30, and your check-in makes that final.",
+    )
+
+    depot.kim.send(Server.offers.withdraw(kims_terms(depot, id, "11:30")))
+    wait(3s)
+    tab.click("Check in")
+    expect tab.has_text(css("dialog"), "This run has just changed. Look at it again")
+      and tab.is_visible("Next is Kingsway, 25 min away.")
+    tab.click("Check in")
+    expect tab.is_visible("I'm leaving Kingsway")
   })
 }
 

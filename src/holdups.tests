@@ -1,16 +1,124 @@
-// What a driver can report from their screen. src/two_trips.tests describes the runs A and B.
-import test_tabs { BrowserTab, css }
+// A driver's reports of hold-ups. src/two_trips.tests describes the runs A and B, and
+// src/follower_cab.tests has what's different for a follower.
+import test_tabs { css }
 import time
-import server/scenarios
+import server/scenarios { kill, start, wait }
 import ../share/hours { between, clock }
 import ../share/plan { Plan }
-import ./cab { Holdup, MinutesAgo }
-import ./depot { Depot, hired, leaving, monday, shown_departure, wait_until }
+import ./cab { Holdup }
+import ./depot { Depot, expected_times, hired, leaving, monday, shown_departure, wait_until }
 import ./main { play }
 import ./people { id_of }
 import ./two_trips { TwoTrips }
 
 with scenarios, test_tabs
+
+// ## What a report counts from
+
+test "a hold-up at the depot counts from its report, and doesn't creep or end with a restart" {
+  play(() => {
+    depot = Depot()
+    id = depot.plan_run()
+    wait_until("09:40")
+    depot.dan.send(Server.cab.report_holdup(id, 0, 30))
+    for now in ["09:41", "09:55", "10:10"] {
+      wait_until(now)
+      run = depot.shown_run(id)
+      expect expected_times(run) == ["10:10", "10:40", "11:20", "12:00"]
+      expect (run.stops[2].missed_by, run.overdue) == (45, 0)
+      kill()
+      start([])
+    }
+  })
+}
+
+test "a hold-up that's reported before the truck is due out counts from the planned departure" {
+  play(() => {
+    depot = Depot()
+    id = depot.plan_run()
+    depot.replan(id, plan => { plan.departs = clock("10:00") })
+    depot.dan.send(Server.cab.report_holdup(id, 0, 30))
+    expect depot.shown_run(id).departs.clock == "10:30"
+  })
+}
+
+test "a driver reports the same hold-up at the depot twice, and then clears it" {
+  play(() => {
+    depot = Depot()
+    _ = depot.plan_run()
+    wait_until("09:40")
+    tab = depot.dan.open_tab("/cab")
+    expect tab.is_visible("The minutes count from when you report them.")
+      and not tab.is_visible("Clear it")
+    tab.type("Held up at the depot?", "30 min from now")
+    tab.click("Report the hold-up")
+    for now in ["09:41", "09:55"] {
+      wait_until(now)
+      expect tab.texts(css(".when")) == ["10:10", "10:40", "11:20", "12:00"]
+      expect tab.is_visible("Expected out at 10:10") and tab.is_visible("Misses by 45 min")
+      expect not tab.screen().contains("overdue")
+    }
+
+    tab.type("Held up at the depot?", "30 min from now")
+    tab.click("Report the hold-up")
+    expect tab.is_visible("Expected out at 10:25") and tab.is_visible("Misses by 60 min")
+
+    tab.click("Clear it")
+    expect tab.is_visible("Expected out at 09:55") and tab.is_visible("Misses by 30 min")
+    expect tab.is_visible("Check-in 55 min overdue") and not tab.is_visible("Clear it")
+  })
+}
+
+test "a driver who isn't yet due out is told that a hold-up counts from the plan" {
+  play(() => {
+    depot = Depot()
+    depot.replan(depot.plan_run(), plan => { plan.departs = clock("10:00") })
+    tab = depot.dan.open_tab("/cab")
+    expect tab.is_visible("The minutes count from your planned departure.")
+    tab.type("Held up at the depot?", "30 min after 10:00")
+    tab.click("Report the hold-up")
+    expect tab.is_visible("Expected out at 10:30")
+
+    // Pressing again with nothing chosen leaves the report alone.
+    tab.click("Report the hold-up")
+    expect tab.is_visible("Expected out at 10:30")
+
+    wait_until("10:05")
+    tab.type("Held up at the depot?", "10 min from now")
+    tab.click("Report the hold-up")
+    expect tab.is_visible("Expected out at 10:15")
+  })
+}
+
+test "a hold-up that the network repeats in the next minute isn't counted from then" {
+  play(() => {
+    depot = Depot()
+    id = depot.plan_run()
+    wait_until("09:40")
+    tab = depot.dan.open_tab("/cab")
+    tab.type("Held up at the depot?", "30 min from now")
+    wait(50s)
+    tab.set_network(:repeat(20s), only: "report_holdup")
+    tab.click("Report the hold-up")
+    wait(45s)
+    expect depot.shown_run(id).departs.clock == "10:10"
+  })
+}
+
+// ## How long it can be
+
+test "the limit of twelve hours is on each report, however late the truck already is" {
+  expect Holdup.of(721) is none
+  play(() => {
+    depot = Depot()
+    id = depot.plan_run()
+    for (now, expected) in [("09:40", "21:40"), ("11:00", "23:00")] {
+      wait_until(now)
+      depot.dan.send(Server.cab.report_holdup(id, 0, 720))
+      expect depot.shown_run(id).departs.clock == expected
+    }
+  })
+}
 
 test "a breakdown of six hours puts a run at risk, and one at the depot can last twelve" {
   play(() => {
@@ -34,31 +142,37 @@ test "a breakdown of six hours puts a run at risk, and one at the depot can last
   })
 }
 
-// Tries each choice in a list, and returns how many minutes each stands for.
-fn minutes_offered(tab: BrowserTab, label: Str, options: Str) -> List<Int> {
-  tab.texts(css(options)).filter_map(choice => {
-    tab.type(label, choice)
-    tab.value(label).to_int()
+// ## When the plan changes
+
+test "a hold-up at the depot isn't counted again when the plan is moved to allow for it" {
+  (day, departs, expected) =
+    each((1, "09:30", "09:30"), (1, "09:10", "09:30"), (1, "08:45", "09:30"), (2, "09:00", "09:00"))
+  play(() => {
+    depot = Depot()
+    id = depot.plan_run()
+    depot.dan.send(Server.cab.report_holdup(id, 0, 30))
+    depot.replan(id, plan => {
+      plan.day.day = day
+      plan.departs = clock(departs)
+    })
+
+    expect depot.dan.send(Server.cab.my_runs()).runs[0].run.departs.clock == expected
   })
 }
 
-test "a driver's lists go as far as the server allows, and a hold-up's never skips an hour" {
+test "a hold-up that's reported late keeps its end when the departure or the driver changes" {
   play(() => {
     depot = Depot()
-    _ = depot.plan_run()
-    tab = depot.dan.open_tab("/cab")
-    at_depot = minutes_offered(tab, "Held up at the depot?", "option")
-    tab.click("I'm leaving the depot")
-    ago = minutes_offered(tab, "When did you leave?", "dialog option").max() else 0
-    expect MinutesAgo.of(ago) is not none and MinutesAgo.of(ago + 1) is none
-
-    tab.type("When did you leave?", "Just now")
-    tab.click("Check in")
-    for offered in [at_depot, minutes_offered(tab, "Held up on the road?", "option")] {
-      longest = offered.max() else 0
-      expect Holdup.of(longest) is not none and Holdup.of(longest + 1) is none
-      for hours in 1..=longest / 60 { expect offered.has(hours * 60) }
-    }
+    (id, _) = (depot.plan_run(), hired(depot.admin, "Eve", :driver))
+    wait_until("09:40")
+    depot.dan.send(Server.cab.report_holdup(id, 0, 30))
+    depot.replan(id, plan => { plan.departs = clock("10:00") })
+    expect depot.shown_run(id).departs.clock == "10:10"
+    depot.replan(id, plan => { plan.driver_id = id_of(depot.admin, "Eve") })
+    expect depot.shown_run(id).departs.clock == "10:10"
+    depot.replan(id, plan => { plan.departs = clock("10:20") })
+    run = depot.shown_run(id)
+    expect (run.departs.clock, run.holdup) == ("10:20", 0)
   })
 }
 

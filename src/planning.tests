@@ -3,7 +3,7 @@ import server/scenarios { kill, start, wait }
 import ../share/hours { between, clock }
 import ../share/plan { PlannedStop }
 import ../share/supermarket { Store }
-import ./depot { Depot, monday, set_own_hours }
+import ./depot { Depot, leaving, monday, set_own_hours }
 import ./main { play }
 
 with scenarios
@@ -56,6 +56,22 @@ test "a run can be up to a year ahead, and can't be moved into the past, but can
       and e.message == "That day has already passed."
     wait(24h)
     depot.replan(id, plan => plan.stops.reverse())
+  })
+}
+
+test "once the driver has set out, only the stops that they haven't left for can change" {
+  play(() => {
+    depot = Depot()
+    id = depot.plan_run()
+    depot.dan.send(leaving(depot.usual_departure(id, 0)))
+    expect depot.replan(id, plan => plan.stops.reverse()) fails e
+      and e.message.contains("has set out")
+    expect depot.replan(id, plan => { plan.departs = clock("09:30") }) fails e
+      and e.message.contains("has set out")
+
+    depot.replan(id, plan => plan.stops.swap(1, 2))
+    expect depot.dan.send(leaving(depot.usual_departure(id, 1))) fails e
+      and e.message.contains("has just changed")
   })
 }
 
