@@ -8,6 +8,7 @@ import ./depot {
 import ./jobs { JobChoice }
 import ./main { play }
 import ./offers
+import ./two_trips { TwoTrips }
 
 with scenarios
 
@@ -124,6 +125,29 @@ test "the board carries a delay through the run, and names the store that could 
     depot.dan.send(leaving(depot.usual_departure(id, 2, next_offer: at("11:30"))))
     expect depot.admin.open_tab("/board")
       .is_visible("Kingsway: Kim has offered until 11:30, and that's now final.")
+  })
+}
+
+test "the board and the driver's screen have a store's phone, and the driver its directions"
+    with test_tabs {
+  play(() => {
+    TwoTrips { depot, a, .. } = TwoTrips()
+    board = depot.admin.open_tab("/stores")
+    board.click("Edit Kingsway")
+    board.type("Dock phone", "0123 456")
+    board.type("Directions for drivers", "Use the back gate")
+    board.click("Save")
+    depot.drive(a, ["09:40", "10:30", "11:05"])
+    board.visit("/board")
+    expect board.texts(css(".rescue li")) == [
+      "Kingsway would need to stay open 15 min longer, until 11:30. No answer yet. Call 0123 456",
+    ]
+    expect board.attribute(css(".rescue .phone"), "href") == "tel:0123456"
+
+    cab = depot.dan.open_tab("/cab")
+    expect cab.texts(css(".figure, .figure ~ .muted"))
+      == ["Kingsway, 11:30", "Use the back gate Call 0123 456"]
+    expect cab.attribute(css(".spotlight .phone"), "href") == "tel:0123456"
   })
 }
 

@@ -2,7 +2,7 @@
 // different for a follower.
 import tasks
 import test_tabs { BrowserTab, css }
-import server/scenarios { wait }
+import server/scenarios { becomes_true, wait }
 import ../share/hours { between, clock }
 import ./cab
 import ./depot { Depot, kims_terms, leaving, offer, set_own_hours, todays_runs, wait_until }
@@ -158,6 +158,20 @@ test "a change to a later stop or to the truck's name doesn't stop a check-in" {
     expect tab.is_visible("Truck 8")
     tab.click("Check in")
     expect depot.shown_run(trips.a).check_ins == 1
+  })
+}
+
+test "a next stop that's changed and then changed back doesn't stop a check-in" {
+  play(() => {
+    trips = TwoTrips()
+    tab = leaving_quayside(trips)
+    for closes in ["10:50", "11:15"] {
+      set_own_hours(trips.depot.kim, "06:00", closes)
+      expect becomes_true(5s, () => tab.is_visible("Kingsway is open 06:00–{closes}."))
+    }
+
+    tab.click("Check in")
+    expect trips.depot.shown_run(trips.a).check_ins == 3
   })
 }
 

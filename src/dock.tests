@@ -2,8 +2,11 @@ import test_tabs { css }
 import server/scenarios { becomes_true, wait }
 import ../share/hours { between }
 import ./cab
-import ./depot { Depot, at, hired, kims_terms, leaving, offer, shown_departure, wait_until }
+import ./depot {
+  Depot, at, hired, kims_terms, leaving, offer, shown_departure, stay_until, wait_until,
+}
 import ./main { play }
+import ./two_trips { TwoTrips }
 
 with scenarios, test_tabs
 
@@ -118,6 +121,22 @@ test "a withdrawal that arrives just after the driver has left is refused, with 
       10s,
       () => tab.is_visible("No trucks are due") and tab.is_visible("Delivered"),
     )
+  })
+}
+
+test "a delivery that's dropped leaves its receiver's screen without a word" {
+  play(() => {
+    TwoTrips { depot, a, .. } = TwoTrips()
+    depot.drive(a, ["09:40"])
+    stay_until(depot.kim, "12:00")
+    tab = depot.kim.open_tab("/dock")
+    depot.replan(a, plan => plan.stops.truncate(2))
+    expect becomes_true(5s, () => tab.is_visible("No trucks are due"))
+    expect tab.count(css("main :is(article, li)")) == 0
+
+    board = depot.admin.open_tab("/board")
+    expect board.texts(css(".verdict")) == ["On track", "On track"]
+    expect board.has_text(css("main"), "Truck due back at 11:35 and ready at 11:55.")
   })
 }
 

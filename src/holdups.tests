@@ -90,6 +90,19 @@ test "a driver who isn't yet due out is told that a hold-up counts from the plan
   })
 }
 
+test "a hold-up that's reported at a dock counts as one on the road" {
+  play(() => {
+    TwoTrips { depot, a, b, .. } = TwoTrips()
+    depot.drive(a, ["09:00", "09:50", "10:45"])
+    wait_until("11:25")
+    tab = depot.dan.open_tab("/cab")
+    tab.type("Held up on the road?", "By 30 min")
+    expect tab.is_visible("Kingsway, 11:40") and tab.is_visible("Misses by 25 min")
+    expect tab.texts(css(".verdict")) == ["At risk", "On track"]
+    expect depot.shown_run(b).departs.clock == "12:40"
+  })
+}
+
 test "a hold-up that the network repeats in the next minute isn't counted from then" {
   play(() => {
     depot = Depot()
@@ -139,6 +152,18 @@ test "a breakdown of six hours puts a run at risk, and one at the depot can last
     yard.click("Report the hold-up")
     expect yard.is_visible("Expected out at 21:00")
     expect depot.shown_run(trips.a).departs.clock == "21:00"
+  })
+}
+
+test "a driver's list shows a hold-up that isn't one of its usual choices" {
+  play(() => {
+    TwoTrips { depot, a, .. } = TwoTrips()
+    depot.drive(a, ["09:00"])
+    depot.dan.send(Server.cab.report_holdup(a, 1, 37))
+    tab = depot.dan.open_tab("/cab")
+    expect tab.value("Held up on the road?") == "37"
+    expect tab.texts(css("option"))[6..9] == ["By 30 min", "By 37 min", "By 40 min"]
+    expect tab.texts(css(".when"))[1..4] == ["10:07", "10:47", "11:27"]
   })
 }
 

@@ -3,7 +3,7 @@ import calls { Seen }
 import test_tabs { css }
 import server/scenarios { TestClient }
 import ../share/hours { between, clock }
-import ./depot { at, hired, offer, set_own_hours, stay_until }
+import ./depot { Depot, add_store, at, hired, offer, set_own_hours, stay_until, tuesday }
 import ./dock
 import ./main { play }
 import ./run_view { StopView }
@@ -20,6 +20,11 @@ fn last_call(trips: TwoTrips, id: Str) -> (Int, Int, Int) {
   StopView { arrives, wait, missed_by, .. } =
     trips.depot.shown_run(id).stops.last() else panic("a run has a stop")
   (arrives.minute, wait, missed_by)
+}
+
+// What a run's page says of the run, and of its last stop.
+fn last_outlook(depot: Depot, id: Str) -> List<Text> {
+  depot.admin.open_tab("/runs/{id}").texts(css(".verdict, tbody tr:last-child td:last-child"))
 }
 
 // ## New hours
@@ -74,7 +79,34 @@ test "a stop that waits overnight goes on waiting, until its store is open when 
   })
 }
 
+test "an evening stop at a store that was always open is left to wait overnight" with test_tabs {
+  play(() => {
+    TwoTrips { depot, a, .. } = TwoTrips()
+    set_own_hours(depot.kim, "00:00", "00:00")
+    all_day = between("00:00", "00:00")
+    c = depot.create(depot.one_stop_plan(depot.kingsway, all_day, departs: "20:35"))
+    set_own_hours(depot.kim, "06:00", "11:15")
+    expect last_outlook(depot, c) == ["On track", "Waits 9 h"]
+    expect last_outlook(depot, a) == ["On track", "5 min to spare"]
+  })
+}
+
 // ## Saving a plan
+
+// 08:00 is ten hours after Monday's opening ends, and ten before Tuesday's begins.
+test "a truck that's planned very early is taken as late for the day before" with test_tabs {
+  play(() => {
+    depot = TwoTrips().depot
+    (shop, hours) =
+      (add_store(depot.admin, "Late Shop", "18:00", "22:00"), between("18:00", "22:00"))
+    outlooks = ["07:39", "07:40"].map(departs => {
+      plan = depot.one_stop_plan(shop, hours, day: tuesday, departs: departs, driving: 20)
+      last_outlook(depot, depot.create(plan))
+    })
+
+    expect outlooks == [["At risk", "Misses by 9 h 59 min"], ["On track", "Waits 10 h"]]
+  })
+}
 
 // Kim has offered until 12:00, and Quayside's new hours bring A to Kingsway at 20:40, which is
 // nearer to Tuesday's opening than to Monday's.

@@ -1,8 +1,9 @@
 import test_tabs { BrowserTab, css }
 import server/scenarios { becomes_true, wait }
 import ./cab
-import ./depot { Depot, kims_terms, offer, tuesday }
+import ./depot { Depot, kims_terms, offer, set_own_hours, tuesday }
 import ./main { play }
+import ./two_trips { TwoTrips }
 
 with scenarios
 
@@ -80,6 +81,30 @@ test "a run can be planned again for the next day" with test_tabs {
     tab.click("Plan again")
     tab.click("Put it on the board")
     expect shown_plan(depot, tab) == Plan { ..depot.usual_plan(), day: tuesday }
+  })
+}
+
+test "planning a run again copies its hours, even if a store has since changed its own"
+    with test_tabs {
+  closes = each("14:00", "10:00")
+  play(() => {
+    TwoTrips { depot, a, .. } = TwoTrips()
+    depot.drive(a, ["09:00", "09:50", "10:45", "11:20"])
+    set_own_hours(depot.kim, "06:00", closes)
+    tab = depot.admin.open_tab("/runs/{a}")
+    tab.click("Plan again")
+    tab.type("Leaves the depot", "09:40")
+    tab.click("Put it on the board")
+    if closes == "10:00" {
+      expect tab.is_visible(
+        "Kingsway receives 06:00–10:00, and only its own receiver can extend that."
+      )
+      expect tab.address() == "/runs/{a}/again"
+    } else {
+      expect shown_plan(depot, tab).day == tuesday
+      expect tab.texts(css("tbody tr:last-child td"))
+        == ["Kingsway", "06:00–11:15", "11:30", "11:30", "on schedule", "11:40", "Misses by 15 min"]
+    }
   })
 }
 
