@@ -130,14 +130,7 @@ pub fn read_own_stop(
 
   // A receiver gets the same outlook for their stop as a dispatcher does.
   claim if result is some(own) and db.saved_run(run_id) is some(saved) {
-    if outlook.of_stops(
-      saved,
-      trips.true_earlier_trip(db, saved, now),
-      db.offers_for(run_id, saved),
-      now,
-    ) returns whole {
-      whole.has(own.foreseen)
-    }
+    trips.true_outlook(db, run_id, saved, now).stops.has(own.foreseen)
   }
 
   claim if result is some(own) and db.saved_run(run_id) is some(saved) {
@@ -154,20 +147,20 @@ pub fn read_own_stop(
   run = try stored.read(private_rows.read_as(stored.owner))
   if not run.schedule.stops.any(stop => stop.store_id == store_id) { return none }
 
-  earlier = trips.earlier_trip(db, run, edit known, now)
-  stops = outlook.of_stops(run, earlier, db.offers_for(run_id, run), now)
+  whole = trips.outlook_of(db, run_id, run, edit known, now)
+  stops = whole.stops
   place = try stops.find_where(it => it.stop.store_id == store_id)
   OwnStop {
     foreseen: stops[place],
     truck: run.schedule.truck,
     driver_id: run.schedule.driver_id,
-    earlier,
+    earlier: whole.earlier,
     has_started: run.has_started(),
     has_driver_left: run.has_left_for(store_id),
     stops_before: stops[..place].count(it => it.status.is_ahead),
     other_misses: stops.count(it => it.status is :will_miss and it.stop.store_id != store_id),
-    overdue: outlook.minutes_overdue(run, earlier, stops, now),
-    is_run_quiet: outlook.is_quiet(run, earlier, stops, now),
+    overdue: whole.overdue,
+    is_run_quiet: whole.is_quiet,
   }
 }
 

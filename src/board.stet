@@ -6,7 +6,6 @@ import ../share/plan { Plan }
 import ./access { Caller }
 import ./depot_time { minute_of }
 import ./links
-import ./outlook { EarlierTrip }
 import ./projection { Minute }
 import ./run { Run }
 import ./run_view { NamedRun, RunView, Time, show_run, time_at }
@@ -38,16 +37,7 @@ export query of_day(staff: Staff, db: State, now: Now, depot: ServerZone, chosen
   }
 
   var runs = ids.map(id => {
-    run = access.whole_run(db, caller, id)
-    show_with_link(
-      db,
-      caller,
-      depot,
-      id,
-      run,
-      trips.earlier_trip(db, run, edit known, minute),
-      minute,
-    )
+    show_with_link(db, caller, depot, id, access.whole_run(db, caller, id), edit known, minute)
   })
 
   mark_later_risks(db, caller, edit runs, edit known, minute)
@@ -61,12 +51,13 @@ fn show_with_link(
   depot: Zone,
   id: Str,
   run: Run,
-  earlier: EarlierTrip?,
+  edit known: Endings,
   now: Minute,
 ) -> RunView {
-  proved require earlier == trips.true_earlier_trip(db, run, now)
+  proved require known.are_true(db, now)
+  claim known.are_true(db, now)
 
-  var shown = show_run(db, depot, id, run, earlier, now)
+  var shown = show_run(db, depot, id, run, edit known, now)
   shown.follows = run.link().map(link => links.named(db, caller, depot, link.run_id))
   shown
 }
@@ -102,10 +93,7 @@ fn is_at_risk(db: State, caller: Caller, id: Str, edit known: Endings, now: Minu
   proved require known.are_true(db, now)
   claim known.are_true(db, now)
 
-  run = access.whole_run(db, caller, id)
-  earlier = trips.earlier_trip(db, run, edit known, now)
-  stops = outlook.of_stops(run, earlier, db.offers_for(id, run), now)
-  outlook.verdict(run, earlier, stops, now) is :at_risk
+  trips.outlook_of(db, id, access.whole_run(db, caller, id), edit known, now).verdict is :at_risk
 }
 
 pub data RunDetail {
@@ -120,8 +108,8 @@ pub data RunDetail {
 export query one_run(staff: Staff, db: State, now: Now, depot: ServerZone, id: Text) -> RunDetail {
   (caller, minute) = (access.dispatcher(staff), minute_of(now))
   saved = access.whole_run(db, caller, id)
-  earlier = trips.earlier_trip_of_one(db, saved, minute)
-  run = show_with_link(db, caller, depot, id, saved, earlier, minute)
+  var known = Endings()
+  run = show_with_link(db, caller, depot, id, saved, edit known, minute)
   follower = db.follower_of(id).map(later_id => links.named(db, caller, depot, later_id))
 
   // A new run can't be for a day that has passed.

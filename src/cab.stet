@@ -64,7 +64,7 @@ export query my_runs(user: User, db: State, now: Now, depot: ServerZone) -> Cab 
   minute = minute_of(now)
   var known = Endings()
   runs = own.map(((id, run)) => CabRun {
-    run: show_run(db, depot, id, run, trips.earlier_trip(db, run, edit known, minute), minute),
+    run: show_run(db, depot, id, run, edit known, minute),
     departure: next_departure(db, id, run),
     is_too_early: is_too_early(run, minute),
   })

@@ -47,27 +47,64 @@ pub spec fn Ending.tells_finish_of(self, run: Run) -> Bool {
   }
 }
 
+// `departs` is when the truck left the depot, or else the soonest that it's expected to. Nobody
+// knows where a quiet run's truck is, so nobody is reassured about it.
+pub type Outlook {
+  pub readonly earlier: EarlierTrip?,
+  pub readonly departs: Minute,
+  pub readonly stops: List<StopOutlook>,
+  pub readonly overdue: Int,
+  pub readonly is_quiet: Bool,
+  pub readonly verdict: Verdict,
+}
+
+const max_minutes_overdue = 15
+
+// `offers` has the time that each stop's store has offered to stay open until, if it has. For a run
+// as it's saved, `trips.outlook_of` finds those, and the earlier trip.
+pub fn of_run(run: Run, earlier: EarlierTrip?, offers: [Minute?], now: Minute) -> Outlook {
+  require offers.size == run.schedule.stops.size
+  claim result.earlier == earlier and is_outlook(result.stops, run, earlier, offers, now)
+  claim result.is_quiet == has_gone_quiet(run, earlier, now)
+
+  // A run is never shown as safe while one of its stops will be missed.
+  claim if not run.has_ended() {
+    (result.verdict is :at_risk) == any stop in result.stops { stop.status is :will_miss }
+  }
+
+  claim if not run.has_ended() and result.verdict is not :at_risk {
+    (result.verdict is :no_word) == result.is_quiet
+  }
+
+  claim if not run.has_ended() and result.verdict is not :at_risk | :no_word {
+    (result.verdict is :saved) == any stop in result.stops { stop.status is :kept_open }
+  }
+
+  claim (result.verdict is :called_off) == run.is_called_off
+  claim (result.verdict is :finished) == (run.has_ended() and not run.is_called_off)
+
+  stops = of_stops(run, earlier, offers, now)
+  overdue = minutes_overdue(run, earlier, stops, now)
+  is_quiet =
+    overdue > max_minutes_overdue or (run.is_yet_to_leave() and earlier?.ending.is_quiet == true)
+  verdict = verdict_on(run, stops, is_quiet)
+  Outlook { earlier, departs: leaves_depot(run, earlier, now), stops, overdue, is_quiet, verdict }
+}
+
+pub fn Outlook.ending(self) -> Ending {
+  last = @stops.last() else panic("a saved run has a stop")
+  Ending { leaves: last.expected.leaves, has_finished: @verdict is :finished, is_quiet: @is_quiet }
+}
+
 // No offer moves an arrival, so this needs none.
 pub fn ending_of(run: Run, earlier: EarlierTrip?, now: Minute) -> Ending {
   claim result.tells_finish_of(run)
   claim result.is_quiet == has_gone_quiet(run, earlier, now)
 
-  stops = of_stops(run, earlier, List.filled(run.schedule.stops.size, none), now)
-  last = stops.last() else panic("a saved run has a stop")
-  Ending {
-    leaves: last.expected.leaves,
-    has_finished: run.has_ended() and not run.is_called_off,
-    is_quiet: is_quiet(run, earlier, stops, now),
-  }
+  of_run(run, earlier, List.filled(run.schedule.stops.size, none), now).ending()
 }
 
-// `offers` has the time that each stop's store has offered to stay open until, if it has.
-pub fn of_stops(
-  run: Run,
-  earlier: EarlierTrip?,
-  offers: [Minute?],
-  now: Minute,
-) -> List<StopOutlook> {
+fn of_stops(run: Run, earlier: EarlierTrip?, offers: [Minute?], now: Minute) -> List<StopOutlook> {
   require offers.size == run.schedule.stops.size
   claim result.size == offers.size
   claim is_outlook(result, run, earlier, offers, now)
@@ -113,8 +150,7 @@ fn timings_ahead(run: Run, earlier: EarlierTrip?, now: Minute) -> List<Timing> {
   project(start, legs, now)
 }
 
-// When the truck left the depot, or else the soonest that it's expected to.
-pub fn leaves_depot(run: Run, earlier: EarlierTrip?, now: Minute) -> Minute {
+fn leaves_depot(run: Run, earlier: EarlierTrip?, now: Minute) -> Minute {
   run.check_ins.first()?.left_at else max(due_out(run, earlier), now)
 }
 
@@ -161,32 +197,16 @@ table prospect(is_missed: Bool, is_after_hours: Bool) -> Status {
   false | false => :in_time
 }
 
-pub fn verdict(run: Run, earlier: EarlierTrip?, stops: [StopOutlook], now: Minute) -> Verdict {
-  // A run is never shown as safe while one of its stops will be missed.
-  claim if not run.has_ended() {
-    (result is :at_risk) == any stop in stops { stop.status is :will_miss }
-  }
-
-  claim if not run.has_ended() and result is not :at_risk {
-    (result is :no_word) == is_quiet(run, earlier, stops, now)
-  }
-
-  claim if not run.has_ended() and result is not :at_risk | :no_word {
-    (result is :saved) == any stop in stops { stop.status is :kept_open }
-  }
-
-  claim (result is :called_off) == run.is_called_off
-  claim (result is :finished) == (run.has_ended() and not run.is_called_off)
-
+fn verdict_on(run: Run, stops: [StopOutlook], is_quiet: Bool) -> Verdict {
   if run.is_called_off { return :called_off }
   if run.has_ended() { return :finished }
   if stops.any(it => it.status is :will_miss) { return :at_risk }
-  if is_quiet(run, earlier, stops, now) { return :no_word }
+  if is_quiet { return :no_word }
   if stops.any(it => it.status is :kept_open) { :saved } else { :on_track }
 }
 
 // How long ago the driver should have checked in. The outlook is less sure the longer that is.
-pub fn minutes_overdue(run: Run, earlier: EarlierTrip?, stops: [StopOutlook], now: Minute) -> Int {
+fn minutes_overdue(run: Run, earlier: EarlierTrip?, stops: [StopOutlook], now: Minute) -> Int {
   next = stops.first_where(it => it.status.is_ahead) else return 0
   due = if run.has_started() {
     next.expected.starts + next.stop.unloading
@@ -195,14 +215,6 @@ pub fn minutes_overdue(run: Run, earlier: EarlierTrip?, stops: [StopOutlook], no
   }
 
   max(0, now - due)
-}
-
-const max_minutes_overdue = 15
-
-// Nobody knows where a quiet run's truck is, so nobody is reassured about it.
-pub fn is_quiet(run: Run, earlier: EarlierTrip?, stops: [StopOutlook], now: Minute) -> Bool {
-  minutes_overdue(run, earlier, stops, now) > max_minutes_overdue
-    or (run.is_yet_to_leave() and earlier?.ending.is_quiet == true)
 }
 
 // ## What an outlook has to say
@@ -302,11 +314,9 @@ pub proof fn silence_reassures_nobody(
   now: Minute,
 ) {
   require offers.size == run.schedule.stops.size
-  claim if of_stops(run, earlier, offers, now) returns shown {
-    is_quiet(run, earlier, shown, now) == has_gone_quiet(run, earlier, now)
-      and if has_gone_quiet(run, earlier, now) {
-        verdict(run, earlier, shown, now) is :at_risk | :no_word
-      }
+  claim if of_run(run, earlier, offers, now) returns shown {
+    shown.is_quiet == has_gone_quiet(run, earlier, now)
+      and if has_gone_quiet(run, earlier, now) { shown.verdict is :at_risk | :no_word }
   }
 }
 
@@ -378,9 +388,9 @@ pub proof fn what_is_asked_is_just_enough(
 // stores have offered.
 pub proof fn a_run_ends_as_shown(run: Run, earlier: EarlierTrip?, offers: [Minute?], now: Minute) {
   require offers.size == run.schedule.stops.size > 0 and not run.is_called_off
-  claim if of_stops(run, earlier, offers, now) returns shown
+  claim if of_run(run, earlier, offers, now) returns shown
       and ending_of(run, earlier, now) returns ending {
-    ending.leaves == shown[offers.size - 1].expected.leaves
+    ending.leaves == shown.stops[offers.size - 1].expected.leaves and ending == shown.ending()
   }
 
   offers_move_no_arrival(run, earlier, offers, List.filled(offers.size, none), now, offers.size - 1)

@@ -28,7 +28,7 @@ fn usual_run(left_at: [Minute]) -> Run {
 }
 
 fn arrivals(run: Run, now: Minute) -> List<Minute> {
-  of_stops(run, none, [none, none, none], now)
+  of_run(run, none, [none, none, none], now).stops
     .filter(it => it.status.is_ahead)
     .map(it => it.expected.arrives)
 }
@@ -51,18 +51,13 @@ test "an offer saves a run only if it lasts until the truck comes" {
     (some(144), 1, Verdict.at_risk),
     (some(145), 0, Verdict.saved),
   )
-  stops = of_stops(usual_run([35]), none, [some(200), none, offer], 35)
-  expect stops.map(it => it.missed_by) == [0, 0, missed_by]
-  expect verdict(usual_run([35]), none, stops, 35) == expected
+  shown = of_run(usual_run([35]), none, [some(200), none, offer], 35)
+  expect shown.stops.map(it => it.missed_by) == [0, 0, missed_by]
+  expect shown.verdict == expected
 }
 
 test "an offer that isn't needed doesn't count as saving the run" {
-  expect verdict(
-    usual_run([25]),
-    none,
-    of_stops(usual_run([25]), none, [none, none, some(150)], 25),
-    25,
-  ) is :on_track
+  expect of_run(usual_run([25]), none, [none, none, some(150)], 25).verdict is :on_track
 }
 
 test "a check-in is overdue from when unloading should have ended" {
@@ -72,7 +67,7 @@ test "a check-in is overdue from when unloading should have ended" {
     (usual_run([0, 50]), 5),
     (usual_run([0, 50, 105]), 0),
   )
-  expect minutes_overdue(run, none, of_stops(run, none, [none, none, none], 110), 110) == overdue
+  expect of_run(run, none, [none, none, none], 110).overdue == overdue
 }
 
 data DrawnStop { driving: u8, unloading: u8, opens: u8, length: u8 }
@@ -101,7 +96,7 @@ test "the minutes missed match a truck that's followed minute by minute" (
     clock += next.unloading
   }
 
-  expect of_stops(run, none, drawn.map(_ => none), delay).map(it => it.missed_by) == missed
+  expect of_run(run, none, drawn.map(_ => none), delay).stops.map(it => it.missed_by) == missed
 }
 
 test "a run is saved if each store offers what's asked, and no offer moves an arrival" (
@@ -110,8 +105,8 @@ test "a run is saved if each store offers what's asked, and no offer moves an ar
   later: u8,
 ) {
   (run, now) = (drawn_run(drawn, delay), Int(delay) + later)
-  asked = of_stops(run, none, drawn.map(_ => none), now)
-  granted = of_stops(run, none, asked.map(it => some(it.closes + it.missed_by)), now)
-  expect verdict(run, none, granted, now) is not :at_risk
-  expect granted.map(it => it.expected) == asked.map(it => it.expected)
+  asked = of_run(run, none, drawn.map(_ => none), now).stops
+  granted = of_run(run, none, asked.map(it => some(it.closes + it.missed_by)), now)
+  expect granted.verdict is not :at_risk
+  expect granted.stops.map(it => it.expected) == asked.map(it => it.expected)
 }

@@ -113,12 +113,10 @@ export query preview(
   })
 
   minute = minute_of(now)
-  earlier = trips.earlier_trip_of_one(db, run, minute)
-  foreseen_stops = outlook.of_stops(run, earlier, offers, minute)
-  is_quiet = outlook.is_quiet(run, earlier, foreseen_stops, minute)
-  shown_stops = foreseen_stops.map(foreseen => {
+  whole = outlook.of_run(run, trips.earlier_trip_of_one(db, run, minute), offers, minute)
+  shown_stops = whole.stops.map(foreseen => {
     has_driver_left = run.has_left_for(foreseen.stop.store_id)
-    shown = show_stop(db, depot, run_id, foreseen, has_driver_left, is_quiet, minute)
+    shown = show_stop(db, depot, run_id, foreseen, has_driver_left, whole.is_quiet, minute)
     if saved.schedule.has_slot_of(foreseen.stop) {
       shown
     } else {
@@ -128,15 +126,15 @@ export query preview(
 
   Preview {
     stops: shown_stops,
-    inherited: earlier.map(trip => Inherited {
+    inherited: whole.earlier.map(trip => Inherited {
       turnaround: show_turnaround(depot, trip),
-      departs: time_at(depot, outlook.leaves_depot(run, earlier, minute)),
+      departs: time_at(depot, whole.departs),
       delay: max(0, trip.ready - schedule.departs),
     }),
     later_trips: if schedule.stops.is_empty() {
       []
     } else {
-      later_trips(db, caller, depot, run_id, outlook.ending_of(run, earlier, minute), minute)
+      later_trips(db, caller, depot, run_id, whole.ending(), minute)
     },
   }
 }
@@ -154,20 +152,19 @@ fn later_trips(
   while next is some(later_id) {
     run = access.whole_run(db, caller, later_id)
     earlier = run.awaited_link().map(link => ending.followed_by(link))
-    stops = outlook.of_stops(run, earlier, db.offers_for(later_id, run), now)
-    departs = outlook.leaves_depot(run, earlier, now)
+    foreseen = outlook.of_run(run, earlier, db.offers_for(later_id, run), now)
     later.push(LaterTrip {
       id: later_id,
       name: links.run_name(run.schedule, depot),
-      departs: time_at(depot, departs),
-      delay: max(0, departs - run.schedule.departs),
-      verdict: outlook.verdict(run, earlier, stops, now),
-      misses: stops
+      departs: time_at(depot, foreseen.departs),
+      delay: max(0, foreseen.departs - run.schedule.departs),
+      verdict: foreseen.verdict,
+      misses: foreseen.stops
         .filter(it => it.status is :will_miss)
         .map(it => Miss { store: db.store_name(it.stop.store_id), minutes: it.missed_by }),
     })
 
-    ending = outlook.ending_of(run, earlier, now)
+    ending = foreseen.ending()
     next = db.follower_of(later_id)
   }
 

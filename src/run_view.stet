@@ -11,7 +11,7 @@ import ./projection { Minute }
 import ./run { Run }
 import ./state { State }
 import ./stores
-import ./trips
+import ./trips { Endings }
 
 pub data Time { minute: Minute, clock: Text }
 
@@ -98,17 +98,20 @@ pub fn show_run(
   depot: Zone,
   id: Str,
   run: Run,
-  earlier: EarlierTrip?,
+  edit known: Endings,
   now: Minute,
 ) -> RunView {
-  proved require earlier == trips.true_earlier_trip(db, run, now)
-  claim if succeeds
-      and outlook.of_stops(run, earlier, db.offers_for(id, run), now) returns foreseen {
-    result.verdict == outlook.verdict(run, earlier, foreseen, now)
-      and result.stops.size == foreseen.size
-      and every i, shown in result.stops { shown.shows(foreseen[i]) }
+  proved require known.are_true(db, now)
+  claim known.are_true(db, now)
+
+  spec whole = trips.true_outlook(db, id, run, now)
+  claim if succeeds {
+    result.verdict == whole.verdict
+      and result.stops.size == whole.stops.size
+      and every i, shown in result.stops { shown.shows(whole.stops[i]) }
   }
 
+  spec earlier = trips.true_earlier_trip(db, run, now)
   spec has_gone_quiet = outlook.has_gone_quiet(run, earlier, now)
   claim if succeeds and has_gone_quiet { result.verdict is :at_risk | :no_word }
   claim if succeeds {
@@ -128,24 +131,24 @@ pub fn show_run(
       == earlier.map(it => (it.due_back, it.ready))
   }
 
-  (schedule, stops) = (run.schedule, outlook.of_stops(run, earlier, db.offers_for(id, run), now))
+  (schedule, foreseen) = (run.schedule, trips.outlook_of(db, id, run, edit known, now))
   has_driver = run.has_ended() or db.is_driver(schedule.driver_id)
-  is_quiet = outlook.is_quiet(run, earlier, stops, now)
   RunView {
     id,
     truck: schedule.truck,
     driver: if has_driver { account.name_of(db, schedule.driver_id) } else { none },
     day: schedule.day,
     planned_departure: time_at(depot, schedule.departs),
-    departs: time_at(depot, outlook.leaves_depot(run, earlier, now)),
-    turnaround: earlier.map(trip => show_turnaround(depot, trip)),
+    departs: time_at(depot, foreseen.departs),
+    turnaround: foreseen.earlier.map(trip => show_turnaround(depot, trip)),
     check_ins: run.check_ins.size,
     holdup: run.holdup,
-    overdue: outlook.minutes_overdue(run, earlier, stops, now),
-    verdict: outlook.verdict(run, earlier, stops, now),
-    stops: stops.map(
-      it => show_stop(db, depot, id, it, run.has_left_for(it.stop.store_id), is_quiet, now)
-    ),
+    overdue: foreseen.overdue,
+    verdict: foreseen.verdict,
+    stops: foreseen.stops.map(it => {
+      has_driver_left = run.has_left_for(it.stop.store_id)
+      show_stop(db, depot, id, it, has_driver_left, foreseen.is_quiet, now)
+    }),
   }
 }
 

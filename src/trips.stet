@@ -1,6 +1,6 @@
 // Carries a truck's delay from each run into the one that follows it.
 import server/private_rows
-import ./outlook { EarlierTrip, Ending }
+import ./outlook { EarlierTrip, Ending, Outlook }
 import ./projection { Minute }
 import ./run { Run }
 import ./state { State }
@@ -20,6 +20,15 @@ pub spec fn Endings.are_true(self, db: State, now: Minute) -> Bool {
       and known.ending.tells_finish_of(run)
       and known.ending == outlook.ending_of(run, true_earlier_trip(db, run, now), now)
   }
+}
+
+// The outlook for the saved run `id`, counting its stores' offers and its earlier trips.
+pub fn outlook_of(db: State, id: Str, run: Run, edit known: Endings, now: Minute) -> Outlook {
+  proved require known.are_true(db, now)
+  claim known.are_true(db, now)
+  claim result == true_outlook(db, id, run, now)
+
+  outlook.of_run(run, earlier_trip(db, run, edit known, now), db.offers_for(id, run), now)
 }
 
 // Returns none unless `run` is a follower that hasn't left. The runs before it may be anyone's, so
@@ -82,6 +91,11 @@ pub spec fn true_earlier_trip(db: State, run: Run, now: Minute) -> EarlierTrip? 
   before = try db.saved_run(link.run_id)
   if before.schedule.departs >= run.schedule.departs { return none }
   outlook.ending_of(before, true_earlier_trip(db, before, now), now).followed_by(link)
+}
+
+// What `outlook_of` has to return, worked out from the saved rows alone.
+pub spec fn true_outlook(db: State, id: Str, run: Run, now: Minute) -> Outlook {
+  outlook.of_run(run, true_earlier_trip(db, run, now), db.offers_for(id, run), now)
 }
 
 // Whatever any store offers on any trip, every follower is ready at the same time.
