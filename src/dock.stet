@@ -10,7 +10,7 @@ import ./depot_time { minute_of }
 import ./offers { Terms }
 import ./outlook { StopOutlook }
 import ./projection { Minute }
-import ./run_view { StopView, Time, show_stop, time_at }
+import ./run_view { StopView, Time, reply_of, show_stop, time_at }
 import ./state { State }
 import ./stores
 import ./trips { Endings }
@@ -58,12 +58,13 @@ fn show_delivery(db: State, depot: Zone, run_id: Str, own: OwnStop, now: Minute)
   }
 
   OwnStop { foreseen, truck, stops_before, other_misses, overdue, .. } = own
+  reply = reply_of(db, depot, run_id, foreseen.stop.store_id)
   Delivery {
     run_id,
     truck,
     driver: account.name_of(db, own.driver_id),
     day: depot_time.local(depot, foreseen.planned.arrives).date,
-    stop: show_stop(db, depot, run_id, foreseen, own.has_driver_left, own.is_run_quiet, now),
+    stop: show_stop(db, depot, foreseen, reply, own.has_driver_left, own.is_run_quiet, now),
     whereabouts: whereabouts(own, now),
     stops_before,
     other_misses,

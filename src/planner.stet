@@ -7,11 +7,13 @@ import ./access { Caller }
 import ./account
 import ./depot_time { minute_of }
 import ./links
-import ./outlook { Ending, Verdict }
+import ./outlook { Ending, Outlook, Verdict }
 import ./planning { max_days_ahead }
 import ./projection { Minute }
 import ./run { Run }
-import ./run_view { NamedRun, StopView, Time, Turnaround, show_stop, show_turnaround, time_at }
+import ./run_view {
+  NamedRun, Reply, StopView, Time, Turnaround, show_stop, show_turnaround, time_at,
+}
 import ./scheduling { revised, schedule_of }
 import ./state { State }
 import ./trips
@@ -93,50 +95,87 @@ export query preview(
   id: Text?,
   sketch: Sketch?,
 ) -> Preview {
-  Sketch { day, departs, stops, follows } = sketch else return Preview {}
-  is_far_off = time.days_between(depot.to_local(now).date, day).abs() > max_days_ahead
-  if is_far_off or stops.size > max_stops or stops.any(it => not db.stores.has(it.store_id)) {
-    return Preview {}
+  plan = sketch?.as_plan(db, depot.to_local(now).date) else return Preview {}
+  (caller, minute) = (access.dispatcher(staff), minute_of(now))
+  proposal = match id {
+    some(saved_id) => changed_run(db, caller, depot, saved_id, plan) else return Preview {}
+    none => new_run(db, depot, plan)
   }
 
-  (caller, run_id) = (access.dispatcher(staff), id else "")
-  plan = Plan { truck: "Any truck", driver_id: "", day, departs, stops, follows }
-  saved = id.map(it => access.whole_run(db, caller, it))
-    else Run { schedule: schedule_of(plan, depot) }
-  schedule = revised(saved, db.offers_for(run_id, saved), plan, depot)
-  if not saved.is_continued_by(schedule) { return Preview {} }
-  links.check(db, caller, depot, run_id, schedule) catch e { return Preview { refusal: e.message } }
+  links.check(db, caller, depot, id else unsaved_id, proposal.run.schedule) catch e {
+    return Preview { refusal: e.message }
+  }
 
-  run = saved.with_schedule(schedule)
-  offers = schedule.stops.map(stop => {
-    if saved.schedule.has_slot_of(stop) { db.offered_until(run_id, stop.store_id) } else { none }
-  })
-
-  minute = minute_of(now)
-  whole = outlook.of_run(run, trips.earlier_trip_of_one(db, run, minute), offers, minute)
-  shown_stops = whole.stops.map(foreseen => {
-    has_driver_left = run.has_left_for(foreseen.stop.store_id)
-    shown = show_stop(db, depot, run_id, foreseen, has_driver_left, whole.is_quiet, minute)
-    if saved.schedule.has_slot_of(foreseen.stop) {
-      shown
-    } else {
-      StopView { ..shown, reply: :unanswered }
-    }
-  })
-
+  foreseen = proposal.outlook(db, minute)
   Preview {
-    stops: shown_stops,
-    inherited: whole.earlier.map(trip => Inherited {
+    stops: proposal.show_stops(db, depot, foreseen, minute),
+    inherited: foreseen.earlier.map(trip => Inherited {
       turnaround: show_turnaround(depot, trip),
-      departs: time_at(depot, whole.departs),
-      delay: max(0, trip.ready - schedule.departs),
+      departs: time_at(depot, foreseen.departs),
+      delay: max(0, trip.ready - proposal.run.schedule.departs),
     }),
-    later_trips: if schedule.stops.is_empty() {
-      []
-    } else {
-      later_trips(db, caller, depot, run_id, whole.ending(), minute)
+    later_trips: match id {
+      some(saved_id) if not plan.stops.is_empty() =>
+        later_trips(db, caller, depot, saved_id, foreseen.ending(), minute)
+      _ => []
     },
   }
+}
+
+// No saved run has this id, so none follows it.
+const unsaved_id = ""
+
+// Returns none if the sketch makes no sense. Every plan names a truck and a driver, but no time
+// depends on them, and no preview shows them.
+fn Sketch.as_plan(self, db: State, today: Date) -> Plan? {
+  Sketch { day, departs, stops, follows } = self
+  is_far_off = time.days_between(today, day).abs() > max_days_ahead
+  if is_far_off or stops.size > max_stops or stops.any(it => not db.stores.has(it.store_id)) {
+    return none
+  }
+
+  Plan { truck: "Not shown", driver_id: "", day, departs, stops, follows }
+}
+
+// A run as it would be if a plan were saved, with the reply that each of its stops would have.
+data Proposal { run: Run, replies: List<Reply> }
+
+fn new_run(db: State, depot: Zone, plan: Plan) -> Proposal {
+  replies = plan.stops.map(stop => run_view.no_reply(db, stop.store_id))
+  Proposal { run: Run { schedule: schedule_of(plan, depot) }, replies }
+}
+
+// Returns none if the plan changes what the driver has already set out to do.
+fn changed_run(db: State, caller: Caller, depot: Zone, id: Str, plan: Plan) -> Proposal? {
+  saved = access.whole_run(db, caller, id)
+  schedule = revised(saved, db.offers_for(id, saved), plan, depot)
+  if not saved.is_continued_by(schedule) { return none }
+
+  replies = schedule.stops.map(stop => {
+    keeps_answer = saved.schedule.has_slot_of(stop)
+    if keeps_answer { run_view.reply_of(db, depot, id, stop.store_id) } else { :unanswered }
+  })
+
+  Proposal { run: saved.with_schedule(schedule), replies }
+}
+
+fn Proposal.outlook(self, db: State, now: Minute) -> Outlook {
+  offers =
+    @replies.map(reply => if reply is :offered(_, until) { some(until.minute) } else { none })
+  outlook.of_run(@run, trips.earlier_trip_of_one(db, @run, now), offers, now)
+}
+
+fn Proposal.show_stops(
+  self,
+  db: State,
+  depot: Zone,
+  foreseen: Outlook,
+  now: Minute,
+) -> List<StopView> {
+  List.filled_by(foreseen.stops.size, i => {
+    has_driver_left = @run.has_left_for(foreseen.stops[i].stop.store_id)
+    show_stop(db, depot, foreseen.stops[i], @replies[i], has_driver_left, foreseen.is_quiet, now)
+  })
 }
 
 // The trips after the run `id`, as they'd be if it ended like this.

@@ -3,6 +3,8 @@ import server/scenarios { becomes_true, wait }
 import ./cab
 import ./depot { Depot, kims_terms, offer, set_own_hours, tuesday }
 import ./main { play }
+import ./offers
+import ./run_view { Reply }
 import ./two_trips { TwoTrips }
 
 with scenarios
@@ -138,6 +140,23 @@ test "the preview counts an offer only if it would outlast the change" with test
     expect tab.is_visible("Kept open until 11:30")
     tab.type("Kingsway closes", "11:00")
     expect tab.is_visible("Misses by 25 min")
+  })
+}
+
+fn previewed_replies(depot: Depot, id: Text?, sketch: Sketch) -> List<Reply> {
+  depot.admin.send(Server.planner.preview(id, sketch)).stops.map(it => copy it.reply)
+}
+
+test "the preview has a store's answer only for a saved stop that keeps its opening" {
+  play(() => {
+    depot = Depot()
+    (id, Plan { day, departs, stops, .. }) = (depot.plan_run(), depot.usual_plan())
+    depot.kim.send(Server.offers.decline(kims_terms(depot, id)))
+    sketch = Sketch { day, departs, stops, follows: none }
+    expect previewed_replies(depot, id, sketch) == [:no_receiver, :no_receiver, :declined("Kim")]
+    expect previewed_replies(depot, id, Sketch { ..sketch, day: tuesday })
+      == [:unanswered, :unanswered, :unanswered]
+    expect previewed_replies(depot, none, sketch) == [:no_receiver, :no_receiver, :unanswered]
   })
 }
 

@@ -146,8 +146,8 @@ pub fn show_run(
     overdue: foreseen.overdue,
     verdict: foreseen.verdict,
     stops: foreseen.stops.map(it => {
-      has_driver_left = run.has_left_for(it.stop.store_id)
-      show_stop(db, depot, id, it, has_driver_left, foreseen.is_quiet, now)
+      reply = reply_of(db, depot, id, it.stop.store_id)
+      show_stop(db, depot, it, reply, run.has_left_for(it.stop.store_id), foreseen.is_quiet, now)
     }),
   }
 }
@@ -155,8 +155,8 @@ pub fn show_run(
 pub fn show_stop(
   db: State,
   depot: Zone,
-  run_id: Str,
   foreseen: StopOutlook,
+  take reply: Reply,
   has_driver_left: Bool,
   is_run_quiet: Bool,
   now: Minute,
@@ -184,18 +184,19 @@ pub fn show_stop(
     status,
     missed_by,
     is_past_saving: offers.is_past_saving(foreseen, now),
-    reply: reply_of(db, depot, run_id, stop.store_id),
+    reply,
     has_driver_left,
     is_run_quiet,
     is_unconfirmed: is_run_quiet and has_driver_left and status is :in_time | :kept_open,
   }
 }
 
-fn reply_of(db: State, depot: Zone, run_id: Str, store_id: Str) -> Reply {
-  answer = db.answers.get((run_id, store_id)) else {
-    return if db.has_receiver(store_id) { :unanswered } else { :no_receiver }
-  }
+pub fn no_reply(db: State, store_id: Str) -> Reply {
+  if db.has_receiver(store_id) { :unanswered } else { :no_receiver }
+}
 
+pub fn reply_of(db: State, depot: Zone, run_id: Str, store_id: Str) -> Reply {
+  answer = db.answers.get((run_id, store_id)) else return no_reply(db, store_id)
   name = account.name_of(db, answer.receiver_id)
   if answer.open_until is some(until) {
     :offered(name, time_at(depot, until))
