@@ -30,7 +30,7 @@ export query of_day(staff: Staff, db: State, now: Now, depot: ServerZone, chosen
     ids += db.runs.all_with_key(it => it.open_day, tomorrow).keys().filter(id => {
       run = access.whole_run(db, caller, id)
       run.has_started()
-        or run.holdup > 0
+        or run.has_standing_report()
         or (trips.earlier_trip(db, run, edit known, minute) is some(trip)
           and trip.ready > run.schedule.departs)
     })

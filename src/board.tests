@@ -56,24 +56,24 @@ test "a truck that has set out early for tomorrow's run is on today's board" wit
   })
 }
 
-type Report = nothing | hold_up | check_in
+type Word = nothing | hold_up | check_in
 
-test "today's board has each unfinished run that's due by today, or that its driver has reported on" {
+test "today's board has each unfinished run that's due by today, or that has word from its driver" {
   departs = clock(each("00:00", "01:59", "02:00", "23:59"))
   now = tuesday.at(departs) + each(-2h, 0h, 50h)
-  report = each(Report.nothing, Report.hold_up, Report.check_in)
+  word = each(Word.nothing, Word.hold_up, Word.check_in)
   play(() => {
     depot = Depot()
     id = depot.create(Plan { ..depot.usual_plan(), day: tuesday, departs })
 
     wait(now - Clock.now())
-    match report {
+    match word {
       :nothing => {}
       :hold_up => depot.dan.send(Server.cab.report_holdup(id, 0, 60))
       :check_in => depot.dan.send(leaving(shown_departure(depot.dan, id)))
     }
 
-    is_listed = time.date(now) >= tuesday or report is not :nothing
+    is_listed = time.date(now) >= tuesday or word is not :nothing
     expect todays_runs(depot).size == if is_listed { 1 } else { 0 }
   })
 }

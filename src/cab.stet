@@ -1,6 +1,7 @@
 // What a driver sees and does.
 import calls { Seen }
 import server/backend { Now, ServerZone, Tx, User }
+import ../share/holdups
 import ../share/plan { PlannedStop }
 import ./access
 import ./depot_time { minute_of }
@@ -176,8 +177,7 @@ export mutation report_holdup(
 
   minute = minute_of(tx.now)
   ready = finished_earlier_trip(db, run, minute)?.ready else minute
-  has_standing_report = run.holdup > 0
-  if not has_standing_report and is_too_early(run, minute) {
+  if not holdups.may_report(run.holdup, is_too_early(run, minute)) {
     fail calls.invalid("That run isn't due out for over two hours.")
   }
 

@@ -143,7 +143,7 @@ fn past_timings(run: Run) -> List<Timing> {
 fn timings_ahead(run: Run, earlier: EarlierTrip?, now: Minute) -> List<Timing> {
   legs = run.schedule.stops[stops_behind(run)..].map(it => it.leg())
   start = match run.check_ins.last() {
-    some(latest) => latest.left_at + run.holdup
+    some(latest) => latest.left_at + run.minutes_lost()
     none => leaves_depot(run, earlier, now)
   }
 
@@ -155,8 +155,9 @@ fn leaves_depot(run: Run, earlier: EarlierTrip?, now: Minute) -> Minute {
 }
 
 fn due_out(run: Run, earlier: EarlierTrip?) -> Minute {
-  on_its_own = run.schedule.departs + run.holdup
-  max(on_its_own, earlier?.ready else on_its_own)
+  proved require not run.has_started()
+
+  max(run.held_until(), earlier?.ready else run.held_until())
 }
 
 // What became of a stop, or none if it's still ahead.

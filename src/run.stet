@@ -2,6 +2,7 @@
 import time { Date }
 import zone { Zone }
 import server/store
+import ../share/holdups
 import ../share/hours { Hours }
 import ../share/plan { DrivingTime, Link, PlannedStop, TruckName }
 import ../share/supermarket { UnloadingTime }
@@ -78,14 +79,32 @@ pub data Run {
   // stop at that position, and the next is the one for leaving it.
   check_ins: List<CheckIn> = [],
 
-  // The minutes that the driver says they've lost since their last check-in. At the depot, it's the
-  // minutes from the planned departure to the time that their report gave.
+  // The driver's report of a hold-up, or 0 if none stands. Read it with `minutes_lost` on the road,
+  // and with `held_until` at the depot, where it's counted from the planned departure.
   holdup: Int = 0,
   is_called_off: Bool = false,
 }
 
 pub fn Stop.leg(self) -> Leg {
   Leg { driving: @driving, opens: @window.opens, unloading: @unloading }
+}
+
+// ## Hold-ups
+
+pub fn Run.has_standing_report(self) -> Bool { holdups.has_standing_report(@holdup) }
+
+// The minutes that the driver says they've lost since their last check-in.
+pub fn Run.minutes_lost(self) -> Int {
+  proved require @has_started()
+
+  @holdup
+}
+
+// When the driver says that they can leave the depot, or else the planned departure.
+pub fn Run.held_until(self) -> Minute {
+  proved require not @has_started()
+
+  @schedule.departs + @holdup
 }
 
 // A report replaces the last, and one of no minutes clears it. At the depot, the minutes count from

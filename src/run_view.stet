@@ -83,7 +83,7 @@ pub data RunView {
   departs: Time,
   turnaround: Turnaround?,
   check_ins: Int,
-  holdup: Int,
+  holdup: Int,  // as it's saved, so it's only the minutes lost once the truck has left
   overdue: Int,
   verdict: Verdict,
   stops: List<StopView>,

@@ -71,7 +71,7 @@ pub RunIndexes is store.Indexes<Text, Private<Run>> {
     run = stored.read_for_index(@day)
     @day.add(run.schedule.day)
     if not run.has_ended() { @open_day.add(run.schedule.day) }
-    if not run.has_ended() and run.holdup > 0 { @held_up_day.add(run.schedule.day) }
+    if not run.has_ended() and run.has_standing_report() { @held_up_day.add(run.schedule.day) }
     if run.link() is some(link) { @follows.add(link.run_id) }
     for stop in run.schedule.stops { @store_id.add(stop.store_id) }
   }

@@ -3,6 +3,7 @@ import calls { Seen }
 import icons { Icon }
 import locale
 import widgets/dialog { Dialog }
+import ../../share/holdups { has_standing_report, may_report }
 import ../../src/cab { CabRun, MinutesAgo }
 import ../../src/run_view { RunView, StopView, Time }
 import ./layout { FormButtons, Shell }
@@ -42,7 +43,7 @@ view RunCard(mine: CabRun, now: Time) {
       <div class="alert" role="status">
         "You can't check in or report a hold-up until the truck's earlier trip has finished."
       </div>
-    } else if (not mine.is_too_early or @run.holdup > 0)
+    } else if may_report(@run.holdup, mine.is_too_early)
         and @run.stops.first_where(it => wording.is_ahead(it)) is some(stop) {
       <div class="spotlight">
         <CurrentStop stop={stop}/>
@@ -80,19 +81,21 @@ view Controls(mine: CabRun, stop: StopView, now: Time) {
   // `calls.deciding_on` would take a change that comes with the answer to a hold-up for the
   // driver's own. This only moves on once they've been told to look again.
   var looked_at = mine.departure
-  var refusals = 0
+  var must_look_again = false
 
+  // A handler keeps the `mine` that it began with, so it takes a task to see the latest.
   task look_again {
-    restart on @refusals
+    run while @must_look_again
 
     @looked_at = mine.departure
+    @must_look_again = false
   }
 
-  fn check_in(report: Report) {
+  fn check_in(typed: CheckInFields) {
     // allow(unchecked-edit): a refresh doesn't change `looked_at`.
     seen = Seen.of(@looked_at)
-    await Server.cab.check_in(seen, report.minutes_ago, not report.is_undelivered) catch e {
-      if e.code == "changed_elsewhere" { @refusals += 1 }
+    await Server.cab.check_in(seen, typed.minutes_ago, not typed.is_undelivered) catch e {
+      if e.code == "changed_elsewhere" { @must_look_again = true }
       fail e
     }
   }
@@ -151,11 +154,11 @@ view DepotHoldupForm(run: RunView, now: Time) {
     </label>
     <small class="muted">
       "The minutes count from {@counted_from.1}."
-      if run.holdup > 0 { " A new report replaces your last." }
+      if has_standing_report(run.holdup) { " A new report replaces your last." }
     </small>
     <div class="row">
       <button>"Report the hold-up"</button>
-      if run.holdup > 0 {
+      if has_standing_report(run.holdup) {
         <button type="button" on.click={await Server.cab.report_holdup(run.id, run.check_ins, 0)}>
           "Clear it"
         </button>
@@ -165,13 +168,14 @@ view DepotHoldupForm(run: RunView, now: Time) {
 }
 
 view RoadHoldupField(run: RunView) {
-  live minutes: Int = Server.cab.report_holdup.pending_for(run.id)?.minutes else run.holdup
+  live minutes_lost = run.holdup
+  live minutes: Int = Server.cab.report_holdup.pending_for(run.id)?.minutes else @minutes_lost
 
   // The server accepts any number of minutes, and not just these.
-  live choices = if run.holdup == 0 or usual_holdups.has(run.holdup) {
+  live choices = if @minutes_lost == 0 or usual_holdups.has(@minutes_lost) {
     copy usual_holdups
   } else {
-    (usual_holdups + [run.holdup]).sorted()
+    (usual_holdups + [@minutes_lost]).sorted()
   }
 
   <label>
@@ -185,9 +189,9 @@ view RoadHoldupField(run: RunView) {
   </label>
 }
 
-data Report { minutes_ago: MinutesAgo, is_undelivered: Bool = false }
+data CheckInFields { minutes_ago: MinutesAgo, is_undelivered: Bool = false }
 
-view CheckInDialog(run: RunView, place: Str, on.send: Report, on.close) {
+view CheckInDialog(run: RunView, place: Str, on.send: CheckInFields, on.close) {
   <Dialog aria-label="Leaving {place}" on.close={on.close()}>
     <form on.submit={await on.send(form)}>
       <h2>"Leaving {place}"</h2>
