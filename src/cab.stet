@@ -1,5 +1,6 @@
 // What a driver sees and does.
 import calls { Seen }
+import json { Json }
 import server/backend { Now, ServerZone, Tx, User }
 import ../share/holdups
 import ../share/plan { PlannedStop }
@@ -7,7 +8,7 @@ import ./access
 import ./depot_time { minute_of }
 import ./outlook { EarlierTrip }
 import ./projection { Minute }
-import ./run { CheckIn, Run, Window }
+import ./run { CheckIn, Run, Opening }
 import ./run_view { RunView, Time, show_run, time_at }
 import ./state { State }
 import ./trips { Endings }
@@ -18,7 +19,10 @@ const max_minutes_early = 120
 pub type MinutesAgo = Int where 0 <= it <= 240, "A check-in can be up to four hours old."
 pub type Holdup = Int where 0 <= it <= 720, "A hold-up can be up to twelve hours."
 
-pub data NextStop { planned: PlannedStop, window: Window, offer: Minute? }
+pub data NextStop { planned: PlannedStop, opening: Opening, offer: Minute? }
+
+// A page that was loaded before this field was renamed still sends its old name.
+pub NextStop is Json { opening as "window" }
 
 // What a driver takes a check-in to mean. If it's out of date, the check-in is refused, so that a
 // second press can't skip a stop, and nobody drives off to a stop that has just changed.
@@ -28,7 +32,7 @@ fn next_departure(db: State, run_id: Str, run: Run) -> Departure {
   check_ins = run.check_ins.size
   next = run.schedule.stops.get(check_ins).map(stop => NextStop {
     planned: stop.as_planned(),
-    window: stop.window,
+    opening: stop.opening,
     offer: db.offered_until(run_id, stop.store_id),
   })
 

@@ -35,6 +35,15 @@ test "a driver can't check in once the run or their job has been taken from them
   })
 }
 
+test "the next stop's opening is sent under the name that pages already know" {
+  play(() => {
+    depot = Depot()
+    id = depot.plan_run()
+    expect depot.dan.post_call(Server.cab.my_runs()).contains(`"window":`)
+    expect leaving(depot.usual_departure(id, 0)).body.contains(`"window":`)
+  })
+}
+
 // ## Through the page
 
 test "a driver takes a run from the depot to its last stop" with test_tabs {

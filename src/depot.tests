@@ -22,7 +22,7 @@ import ./offers { Terms }
 import ./people { id_of }
 import ./planning
 import ./projection { Minute }
-import ./run { Window }
+import ./run { Opening }
 import ./run_view { RunView }
 import ./stores
 
@@ -184,8 +184,8 @@ pub fn Depot.usual_departure(
 ) -> Departure {
   next = @usual_stops().get(check_ins).map(planned => {
     (opens, closes) = (monday.at(planned.hours.opens), monday.at(planned.hours.closes))
-    window = Window { opens: minute_of(opens), closes: minute_of(closes) }
-    NextStop { planned, window, offer: next_offer }
+    opening = Opening { opens: minute_of(opens), closes: minute_of(closes) }
+    NextStop { planned, opening, offer: next_offer }
   })
 
   Departure { run_id, check_ins, next }

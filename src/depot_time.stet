@@ -4,12 +4,12 @@ import time { Date, TimeOfDay }
 import zone { LocalTime, Zone }
 import ../share/hours { Hours }
 import ./projection { Minute }
-import ./run { Window }
+import ./run { Opening }
 
 const ms_a_minute = 60_000
 
 // This lasts for about two thousand years.
-const always_open = Window { opens: 0, closes: 1 << 30 }
+const always_open = Opening { opens: 0, closes: 1 << 30 }
 
 pub fn minute_of(moment: Moment) -> Minute {
   claim result * 60_000 <= moment.ms() < (result + 1) * 60_000
@@ -59,40 +59,40 @@ pub fn next_time(depot: Zone, clock: TimeOfDay, after: Minute) -> Minute {
 
 // A dock opens every day, and this returns the opening that's nearest to a planned arrival. So a
 // truck that's a little late misses today's hours, and isn't taken to be early for tomorrow's.
-pub fn nearest_window(depot: Zone, hours: Hours, arrives: Minute) -> Window {
+pub fn nearest_opening(depot: Zone, hours: Hours, arrives: Minute) -> Opening {
   claim is_opening(depot, hours, result)
 
   if hours.is_all_day() { return always_open }
-  windows_around(depot, hours, arrives).min_by(it => it.distance_from(arrives))
+  openings_around(depot, hours, arrives).min_by(it => it.distance_from(arrives))
     else panic("there are three")
 }
 
 // The opening for a stop that had `was`, and now has new hours. Unless the dock is open when the
 // truck comes, one that overlaps `was` comes first, so that closing sooner doesn't hide a miss.
-pub fn window_replacing(depot: Zone, hours: Hours, arrives: Minute, was: Window) -> Window {
+pub fn opening_replacing(depot: Zone, hours: Hours, arrives: Minute, was: Opening) -> Opening {
   claim is_opening(depot, hours, result)
 
-  nearest = nearest_window(depot, hours, arrives)
+  nearest = nearest_opening(depot, hours, arrives)
   if hours.is_all_day() or nearest.contains(arrives) { return nearest }
 
   // Other stores' new hours may have moved the arrival days away from `was`.
-  windows_around(depot, hours, max(was.opens, min(arrives, was.closes)))
+  openings_around(depot, hours, max(was.opens, min(arrives, was.closes)))
       .filter(it => it.overlaps(was))
       .min_by(it => it.distance_from(arrives))
     else nearest
 }
 
 // The latest comes first, so that it wins a tie.
-fn windows_around(depot: Zone, hours: Hours, minute: Minute) -> List<Window> {
+fn openings_around(depot: Zone, hours: Hours, minute: Minute) -> List<Opening> {
   day = local(depot, minute).date
-  [1, 0, -1].map(days => window_on(depot, days_after(day, days), hours))
+  [1, 0, -1].map(days => opening_on(depot, days_after(day, days), hours))
 }
 
-fn window_on(depot: Zone, day: Date, hours: Hours) -> Window {
+fn opening_on(depot: Zone, day: Date, hours: Hours) -> Opening {
   claim if not hours.is_all_day() { is_opening(depot, hours, result) }
 
   closing_day = if hours.ends_next_day() { days_after(day, 1) } else { day }
-  Window {
+  Opening {
     opens: minute_at(depot, day, hours.opens),
     closes: minute_at(depot, closing_day, hours.closes),
   }
@@ -102,7 +102,7 @@ fn days_after(day: Date, days: Int) -> Date {
   day.plus_days(days) else panic("a run's day is within a year of today")
 }
 
-// ## How a window is tied to its hours
+// ## How an opening is tied to its hours
 
 // In minutes. The limits are those of a Moment.
 spec fn ahead_of_utc(depot: Zone, minute: Int) -> Int {
@@ -117,36 +117,36 @@ spec fn is_reached_at(depot: Zone, day: Int, clock: TimeOfDay, minute: Int) -> B
   minute - 1 + ahead_of_utc(depot, minute - 1) < reading <= minute + ahead_of_utc(depot, minute)
 }
 
-// Whether a window begins as the clocks reach one day's opening time, and ends as they reach the
+// Whether an opening begins as the clocks reach one day's opening time, and ends as they reach the
 // closing time that follows it.
-pub spec fn is_opening(depot: Zone, hours: Hours, window: Window) -> Bool {
+pub spec fn is_opening(depot: Zone, hours: Hours, opening: Opening) -> Bool {
   (from, to) =
     (hours.opens.hour * 60 + hours.opens.minute, hours.closes.hour * 60 + hours.closes.minute)
-  if from == to { return window == always_open }
+  if from == to { return opening == always_open }
   any day: Date {
-    is_reached_at(depot, day.day_number(), hours.opens, window.opens)
+    is_reached_at(depot, day.day_number(), hours.opens, opening.opens)
       and is_reached_at(
         depot,
         day.day_number() + (if from < to { 0 } else { 1 }),
         hours.closes,
-        window.closes,
+        opening.closes,
       )
   }
 }
 
 // A store is never taken to be open while the clocks show a time outside its own hours. That leaves
 // out a night when they go back, since a dock that has opened doesn't shut again for that.
-pub proof fn window_extends_no_hours(
+pub proof fn opening_extends_no_hours(
   depot: Zone,
   own: Hours,
   planned: Hours,
-  window: Window,
+  opening: Opening,
   minute: Minute,
 ) {
-  require own.covers(planned) and is_opening(depot, planned, window)
-  require window.opens <= minute < window.closes
-  require ahead_of_utc(depot, window.opens)
+  require own.covers(planned) and is_opening(depot, planned, opening)
+  require opening.opens <= minute < opening.closes
+  require ahead_of_utc(depot, opening.opens)
     <= ahead_of_utc(depot, minute)
-    <= ahead_of_utc(depot, window.closes - 1)
+    <= ahead_of_utc(depot, opening.closes - 1)
   claim own.is_open_at((minute + ahead_of_utc(depot, minute)).floor_mod(24 * 60))
 }

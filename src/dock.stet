@@ -85,7 +85,7 @@ fn whereabouts(own: OwnStop, now: Minute) -> Whereabouts {
 // The first round time that would be late enough, and two that leave room for more delay.
 fn suggested_offers(depot: Zone, foreseen: StopOutlook, now: Minute) -> List<TimeOfDay> {
   first = max(max(foreseen.expected.arrives, now), foreseen.closes + 1).ceil_div(5) * 5
-  closes = foreseen.stop.window.closes
+  closes = foreseen.stop.opening.closes
   var suggestions = List<TimeOfDay>()
   for until in first..=closes + offers.max_extra_minutes by 15 {
     // In an hour that the clocks repeat, an offer would be taken to mean an hour earlier.

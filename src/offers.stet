@@ -14,7 +14,7 @@ pub const max_extra_minutes = 12 * 60
 // Whether a stop will be missed whatever its store offers.
 pub fn is_past_saving(foreseen: StopOutlook, now: Minute) -> Bool {
   foreseen.status is :will_miss
-    and max(foreseen.expected.arrives, now) > foreseen.stop.window.closes + max_extra_minutes
+    and max(foreseen.expected.arrives, now) > foreseen.stop.opening.closes + max_extra_minutes
 }
 
 // What a receiver goes by when they answer. An offer `is_binding` once the driver has left for
@@ -32,7 +32,7 @@ pub fn terms_of(db: State, run_id: Str, own: OwnStop) -> Terms {
   Terms {
     run_id,
     store_id,
-    closes: own.foreseen.stop.window.closes,
+    closes: own.foreseen.stop.opening.closes,
     offered_until: db.offered_until(run_id, store_id),
     is_binding: own.has_driver_left,
   }

@@ -114,7 +114,7 @@ fn of_stops(run: Run, earlier: EarlierTrip?, offers: [Minute?], now: Minute) -> 
   claim every i, shown in result {
     shown.stop == run.schedule.stops[i]
       and if shown.status.is_ahead {
-        (shown.closes == shown.stop.window.closes or offers[i] == shown.closes)
+        (shown.closes == shown.stop.opening.closes or offers[i] == shown.closes)
           and shown.expected.arrives <= shown.closes + shown.missed_by
           and (shown.status is :will_miss) == (shown.missed_by > 0)
       }
@@ -136,7 +136,7 @@ fn past_timings(run: Run) -> List<Timing> {
   List.filled_by(stops_behind(run), i => {
     (stop, leaves) = (run.schedule.stops[i], run.check_ins[i + 1].left_at)
     arrives = min(run.check_ins[i].left_at + stop.driving, leaves)
-    Timing { arrives, starts: stop.window.opens.clamp(arrives, leaves), leaves }
+    Timing { arrives, starts: stop.opening.opens.clamp(arrives, leaves), leaves }
   })
 }
 
@@ -178,17 +178,17 @@ fn judge(
   // A stop that's ahead is flagged just when the truck would find its dock shut. It's then missed
   // by the minutes from the store's last word to the arrival.
   spec is_shut =
-    expected.arrives > stop.window.closes and (offer is none or expected.arrives > (offer else 0))
+    expected.arrives > stop.opening.closes and (offer is none or expected.arrives > (offer else 0))
   claim if settled is none { (result.status is :will_miss) == is_shut }
   claim if settled is none and is_shut {
-    max(stop.window.closes, offer else stop.window.closes) + result.missed_by == expected.arrives
+    max(stop.opening.closes, offer else stop.opening.closes) + result.missed_by == expected.arrives
   } else {
     result.missed_by == 0
   }
 
-  closes = max(stop.window.closes, offer else stop.window.closes)
+  closes = max(stop.opening.closes, offer else stop.opening.closes)
   missed_by = if settled is none { minutes_missed(expected.arrives, closes) } else { 0 }
-  status = settled else prospect(missed_by > 0, expected.arrives > stop.window.closes)
+  status = settled else prospect(missed_by > 0, expected.arrives > stop.opening.closes)
   StopOutlook { stop, planned, expected, closes, status, missed_by }
 }
 
@@ -272,12 +272,12 @@ spec fn sets_out(
 spec fn is_timed_from(shown: StopOutlook, start: Int, now: Minute) -> Bool {
   (stop, timing) = (shown.stop, shown.expected)
   timing.arrives == start + stop.driving
-    and timing.starts == max(timing.arrives, stop.window.opens)
+    and timing.starts == max(timing.arrives, stop.opening.opens)
     and timing.leaves == max(timing.starts + stop.unloading, now)
 }
 
 spec fn is_judged(shown: StopOutlook, offer: Minute?) -> Bool {
-  (arrives, usual_close) = (shown.expected.arrives, shown.stop.window.closes)
+  (arrives, usual_close) = (shown.expected.arrives, shown.stop.opening.closes)
   shown.closes == max(usual_close, offer else usual_close)
     and shown.missed_by == max(0, arrives - shown.closes)
     and match shown.status {
@@ -299,7 +299,7 @@ pub spec fn has_gone_quiet(run: Run, earlier: EarlierTrip?, now: Minute) -> Bool
   stop = run.schedule.stops.get(max(0, run.check_ins.size - 1)) else return false
   due = match run.check_ins.last() {
     some(latest) =>
-      max(latest.left_at + run.holdup + stop.driving, stop.window.opens) + stop.unloading
+      max(latest.left_at + run.holdup + stop.driving, stop.opening.opens) + stop.unloading
     none => run.schedule.departs + run.holdup
   }
 

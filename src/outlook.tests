@@ -1,11 +1,11 @@
 import time
 import ../share/hours { between }
 import ../share/plan { PlannedStop }
-import ./run { CheckIn, Schedule, Window, stop_with }
+import ./run { CheckIn, Schedule, Opening, stop_with }
 
 fn stop(driving: Int, unloading: Int, opens: Minute, closes: Minute) -> Stop {
   planned = PlannedStop { store_id: "", driving, unloading, hours: between("00:00", "00:00") }
-  stop_with(planned, Window { opens, closes })
+  stop_with(planned, Opening { opens, closes })
 }
 
 fn run_to(stops: List<Stop>, left_at: [Minute]) -> Run {
@@ -90,9 +90,9 @@ test "the minutes missed match a truck that's followed minute by minute" (
   for next in run.schedule.stops {
     clock += next.driving
     var minutes_shut = 0
-    for _ in next.window.closes..clock { minutes_shut += 1 }
+    for _ in next.opening.closes..clock { minutes_shut += 1 }
     missed.push(minutes_shut)
-    while clock < next.window.opens { clock += 1 }
+    while clock < next.opening.opens { clock += 1 }
     clock += next.unloading
   }
 

@@ -152,7 +152,7 @@ fn changed_run(db: State, caller: Caller, depot: Zone, id: Str, plan: Plan) -> P
   if not saved.is_continued_by(schedule) { return none }
 
   replies = schedule.stops.map(stop => {
-    keeps_answer = saved.schedule.has_slot_of(stop)
+    keeps_answer = saved.schedule.has_opening_of(stop)
     if keeps_answer { run_view.reply_of(db, depot, id, stop.store_id) } else { :unanswered }
   })
 

@@ -323,7 +323,7 @@ pub fn offers_are_in_range(before: State, after: State, tx: Tx) -> Bool {
     until = after.offered_until(run_id, store_id) else return true
     run = opened(after.runs.get(run_id)) else return false
     until >= minute_of(tx.now) and run.schedule.stops.any(stop => {
-      stop.store_id == store_id and stop.window.closes < until <= stop.window.closes + 12 * 60
+      stop.store_id == store_id and stop.opening.closes < until <= stop.opening.closes + 12 * 60
     })
   })
 }

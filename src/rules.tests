@@ -9,7 +9,7 @@ import ../share/hours { between }
 import ../share/plan { Link, PlannedStop }
 import ../share/supermarket { Store }
 import ./state { Answer, database, Job }
-import ./run { CheckIn, Schedule, Stop, Window }
+import ./run { CheckIn, Schedule, Stop, Opening }
 
 fn store_until(name: Str, closes: Str) -> Store { Store { name, hours: between("06:00", closes) } }
 
@@ -123,7 +123,7 @@ test "a store that's in use isn't removed" {
 
 // ## Runs
 
-// The window is from minute 360, and ends at 600 unless the stop `closes` at another time.
+// The opening is from minute 360, and ends at 600 unless the stop `closes` at another time.
 fn stop_at(store_id: Str, closes: Str = "10:00") -> Stop {
   planned = PlannedStop { store_id, driving: 30, unloading: 20, hours: between("06:00", closes) }
   Stop(planned, Zone.new_utc(), 480)

@@ -9,44 +9,45 @@ import ../share/supermarket { UnloadingTime }
 import ./depot_time
 import ./projection { Leg, Minute }
 
-pub data Window { opens: Minute, closes: Minute }
+// A stop's hours on one day, as points in time.
+pub data Opening { opens: Minute, closes: Minute }
 
-pub fn Window.contains(self, minute: Minute) -> Bool { @opens <= minute <= @closes }
+pub fn Opening.contains(self, minute: Minute) -> Bool { @opens <= minute <= @closes }
 
-// Windows that only touch don't overlap.
-pub fn Window.overlaps(self, other: Window) -> Bool {
+// Openings that only touch don't overlap.
+pub fn Opening.overlaps(self, other: Opening) -> Bool {
   @opens < other.closes and other.opens < @closes
 }
 
-// This is only positive for a minute that's outside the window.
-pub fn Window.distance_from(self, minute: Minute) -> Int { max(@opens - minute, minute - @closes) }
+// This is only positive for a minute that's outside the opening.
+pub fn Opening.distance_from(self, minute: Minute) -> Int { max(@opens - minute, minute - @closes) }
 
-// `window` is when the stop's `hours` fall on this run. The rules judge the hours and the sums use
-// the window, so other modules can't set either, and get both from `new` or `with_hours`.
+// `opening` is when the stop's `hours` fall on this run. The rules judge the hours and the sums use
+// the opening, so other modules can't set either, and get both from `new` or `with_hours`.
 pub type Stop {
   pub readonly store_id: Text,
   pub readonly driving: DrivingTime,
   pub readonly unloading: UnloadingTime,
   pub readonly hours: Hours,
-  pub readonly window: Window,
+  pub readonly opening: Opening,
 }
 
-pub Stop is store.Row
+pub Stop is store.Row { opening as "window" }
 
 // The truck is planned to leave for this stop at `left`.
 pub fn Stop.new(planned: PlannedStop, depot: Zone, left: Minute) -> Stop {
-  claim depot_time.is_opening(depot, result.hours, result.window)
+  claim depot_time.is_opening(depot, result.hours, result.opening)
 
   PlannedStop { store_id, driving, unloading, hours } = planned
-  window = depot_time.nearest_window(depot, hours, left + driving)
-  Stop { store_id, driving, unloading, hours, window }
+  opening = depot_time.nearest_opening(depot, hours, left + driving)
+  Stop { store_id, driving, unloading, hours, opening }
 }
 
 // The truck is planned to reach this stop at `arrives`.
 pub fn Stop.with_hours(self, hours: Hours, depot: Zone, arrives: Minute) -> Stop {
-  claim depot_time.is_opening(depot, result.hours, result.window)
+  claim depot_time.is_opening(depot, result.hours, result.opening)
 
-  Stop { ..self, hours, window: depot_time.window_replacing(depot, hours, arrives, @window) }
+  Stop { ..self, hours, opening: depot_time.opening_replacing(depot, hours, arrives, @opening) }
 }
 
 pub fn Stop.with_times(self, driving: DrivingTime, unloading: UnloadingTime) -> Stop {
@@ -86,7 +87,7 @@ pub data Run {
 }
 
 pub fn Stop.leg(self) -> Leg {
-  Leg { driving: @driving, opens: @window.opens, unloading: @unloading }
+  Leg { driving: @driving, opens: @opening.opens, unloading: @unloading }
 }
 
 // ## Hold-ups
@@ -186,33 +187,33 @@ pub fn Run.loses_stop(self, stop: Stop, next: Schedule) -> Bool {
   }
 
   spec is_gone = every other in next.stops {
-    other.store_id != stop.store_id or other.hours != stop.hours or other.window != stop.window
+    other.store_id != stop.store_id or other.hours != stop.hours or other.opening != stop.opening
   }
 
   claim result == (is_gone and not is_fixed)
 
-  not @has_left_for(stop.store_id) and not next.has_slot_of(stop)
+  not @has_left_for(stop.store_id) and not next.has_opening_of(stop)
 }
 
-// Whether this schedule calls at the same store as `stop`, with the same hours and window.
-pub fn Schedule.has_slot_of(self, stop: Stop) -> Bool {
+// Whether this schedule calls at the same store as `stop`, with the same hours and opening.
+pub fn Schedule.has_opening_of(self, stop: Stop) -> Bool {
   claim result == any kept in @stops {
-    (kept.store_id, kept.hours, kept.window) == (stop.store_id, stop.hours, stop.window)
+    (kept.store_id, kept.hours, kept.opening) == (stop.store_id, stop.hours, stop.opening)
   }
 
   @stops.any(
-    own => own.store_id == stop.store_id and own.hours == stop.hours and own.window == stop.window
+    own => own.store_id == stop.store_id and own.hours == stop.hours and own.opening == stop.opening
   )
 }
 
 // Whether this schedule already has `stop`, for a run on `day`. A dock that's always open has the
-// same window on every day, so there the window can't tell.
+// same opening on every day, so there the opening can't tell.
 pub fn Schedule.has_planned(self, stop: Stop, day: Date) -> Bool {
   spec is_always_open = (stop.hours.opens.hour, stop.hours.opens.minute)
     == (stop.hours.closes.hour, stop.hours.closes.minute)
-  claim result == (@has_slot_of(stop) and if is_always_open { day == @day })
+  claim result == (@has_opening_of(stop) and if is_always_open { day == @day })
 
-  @has_slot_of(stop) and (day == @day or not stop.hours.is_all_day())
+  @has_opening_of(stop) and (day == @day or not stop.hours.is_all_day())
 }
 
 // Whether a new schedule leaves alone all that the driver has already set out to do.

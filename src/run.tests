@@ -1,5 +1,5 @@
-// Returns a stop with any window at all, which only a test can have.
-pub fn stop_with(planned: PlannedStop, window: Window) -> Stop {
+// Returns a stop with any opening at all, which only a test can have.
+pub fn stop_with(planned: PlannedStop, opening: Opening) -> Stop {
   PlannedStop { store_id, driving, unloading, hours } = planned
-  Stop { store_id, driving, unloading, hours, window }
+  Stop { store_id, driving, unloading, hours, opening }
 }

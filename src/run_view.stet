@@ -48,7 +48,7 @@ pub data StopView {
 pub spec fn StopView.shows(self, foreseen: StopOutlook) -> Bool {
   (stop, expected) = (foreseen.stop, foreseen.expected)
   @store_id == stop.store_id
-    and (@opens.minute, @closes.minute) == (stop.window.opens, stop.window.closes)
+    and (@opens.minute, @closes.minute) == (stop.opening.opens, stop.opening.closes)
     and (@arrives.minute, @leaves.minute) == (expected.arrives, expected.leaves)
     and @wait == expected.starts - expected.arrives
     and (@status, @missed_by) == (foreseen.status, foreseen.missed_by)
@@ -175,8 +175,8 @@ pub fn show_stop(
     directions: store.directions,
     driving: stop.driving,
     hours: stop.hours,
-    opens: time_at(depot, stop.window.opens),
-    closes: time_at(depot, stop.window.closes),
+    opens: time_at(depot, stop.opening.opens),
+    closes: time_at(depot, stop.opening.closes),
     planned: time_at(depot, planned.arrives),
     arrives: time_at(depot, expected.arrives),
     wait: expected.wait(),

@@ -9,7 +9,7 @@ pub fn schedule_of(plan: Plan, depot: Zone) -> Schedule {
   claim result.stops.size == plan.stops.size
   claim every i, made in result.stops {
     made.store_id == plan.stops[i].store_id
-      and depot_time.is_opening(depot, plan.stops[i].hours, made.window)
+      and depot_time.is_opening(depot, plan.stops[i].hours, made.opening)
   }
 
   lay_out(plan, depot, depot_time.minute_at(depot, plan.day, plan.departs), Settled {})
@@ -41,11 +41,12 @@ pub fn revised(run: Run, offers: [Minute?], plan: Plan, depot: Zone) -> Schedule
     }
   }
 
-  // A window is never made up, or moved to another store or to other hours.
+  // An opening is never made up, or moved to another store or to other hours.
   claim result.stops.size == plan.stops.size
   claim every i, made in result.stops {
     (made.store_id, made.hours) == (plan.stops[i].store_id, plan.stops[i].hours)
-      and (run.schedule.has_slot_of(made) or depot_time.is_opening(depot, made.hours, made.window))
+      and (run.schedule.has_opening_of(made)
+        or depot_time.is_opening(depot, made.hours, made.opening))
   }
 
   (saved, shown_plan) = (run.schedule, plan_of(run.schedule, depot))
@@ -71,7 +72,7 @@ pub fn with_new_hours(saved: Schedule, change: NewHours, depot: Zone) -> Schedul
     and result.stops.size == saved.stops.size
   claim every i, made in result.stops { has_followed(made, saved.stops[i], change) }
   claim every i, made in result.stops {
-    made == saved.stops[i] or depot_time.is_opening(depot, made.hours, made.window)
+    made == saved.stops[i] or depot_time.is_opening(depot, made.hours, made.opening)
   }
 
   timings = project(saved.departs, saved.stops.map(it => it.leg()), saved.departs)
@@ -103,7 +104,7 @@ fn lay_out(plan: Plan, depot: Zone, departs: Minute, settled: Settled) -> Schedu
   var stops = List<Stop>(), left = departs
   for position, planned in plan.stops {
     stop = settled.kept_stop(position, planned, left) else Stop(planned, depot, left)
-    left = max(left + stop.driving, stop.window.opens) + stop.unloading
+    left = max(left + stop.driving, stop.opening.opens) + stop.unloading
     stops.push(stop)
   }
 
@@ -121,7 +122,7 @@ fn Settled.kept_stop(self, position: Int, planned: PlannedStop, left: Minute) ->
   was_at =
     try @stops.find_where(it => it.store_id == planned.store_id and it.hours == planned.hours)
   (stop, until) = (@stops[was_at], try @offers[was_at])
-  is_in_time = stop.window.opens <= left + planned.driving <= until
+  is_in_time = stop.opening.opens <= left + planned.driving <= until
   if is_in_time { stop.with_times(planned.driving, planned.unloading) } else { none }
 }
 
@@ -133,11 +134,11 @@ spec fn is_made_from(
   settled: Settled,
 ) -> Bool {
   is_kept = any was in settled.stops {
-    (was.store_id, was.hours, was.window) == (made.store_id, made.hours, made.window)
+    (was.store_id, was.hours, was.opening) == (made.store_id, made.hours, made.opening)
   }
 
   made.as_planned() == planned
-    and (is_kept or depot_time.is_opening(depot, made.hours, made.window))
+    and (is_kept or depot_time.is_opening(depot, made.hours, made.opening))
     and if position < settled.fixed and settled.stops.get(position) is some(was) {
       was.as_planned() != planned or made == was
     }

@@ -3,7 +3,7 @@ import tzdata
 import ../share/hours { Hours, between, clock }
 import ./depot { monday }
 import ./projection { project }
-import ./run { Window }
+import ./run { Opening }
 
 // The truck reaches the second stop at 00:10, and is nearer to Tuesday's hours than to Monday's.
 // Without the wait at the first stop, or the long drive, it would be nearer to Monday's.
@@ -14,7 +14,7 @@ test "a stop's day is chosen by its planned arrival, counting the waits and driv
   ]
   plan = Plan { truck: "Truck", driver_id: "", day: monday, departs: clock("09:00"), stops }
   schedule = schedule_of(plan, Zone.new_utc())
-  expect schedule.stops.map(it => it.window.opens - schedule.departs) == [9 * 60, 21 * 60]
+  expect schedule.stops.map(it => it.opening.opens - schedule.departs) == [9 * 60, 21 * 60]
 }
 
 // `shut` is how long the dock is closed each day, and `extra` is how much longer it has offered.
@@ -44,17 +44,17 @@ test "an offer outlasts any change of order or time that still brings the truck 
 ) {
   (depot, order) = (Zone.new_utc(), List.filled_by(drawn.size, i => i))
   run = Run { schedule: schedule_of(drawn_plan(drawn, order, 0), depot) }
-  offers = order.map(i => some(run.schedule.stops[i].window.closes + drawn[i].extra + 1))
+  offers = order.map(i => some(run.schedule.stops[i].opening.closes + drawn[i].extra + 1))
 
   new_order = order.sorted_by(i => drawn[i].new_place)
   next = revised(run, offers, drawn_plan(drawn, new_order, new_departure), depot)
   for place, timing in project(next.departs, next.stops.map(it => it.leg()), next.departs) {
     (saved, offer) = (run.schedule.stops[new_order[place]], offers[new_order[place]])
-    if offer is some(until) and saved.window.opens <= timing.arrives <= until {
+    if offer is some(until) and saved.opening.opens <= timing.arrives <= until {
       expect not run.loses_stop(saved, next)
     } else {
-      expect next.stops[place].window
-        == depot_time.nearest_window(depot, saved.hours, timing.arrives)
+      expect next.stops[place].opening
+        == depot_time.nearest_opening(depot, saved.hours, timing.arrives)
     }
   }
 }
@@ -74,9 +74,9 @@ fn hourly(opens: Hour, closes: Hour) -> Hours {
 }
 
 // The dock's openings for a week on each side of `day`, with the latest first.
-fn openings_around(depot: Zone, day: Date, hours: Hours) -> List<Window> {
+fn openings_around(depot: Zone, day: Date, hours: Hours) -> List<Opening> {
   days = List.filled_by(16, i => day.plus_days(8 - i) else panic("that's a day"))
-  List.filled_by(15, i => Window {
+  List.filled_by(15, i => Opening {
     opens: depot_time.minute_at(depot, days[i + 1], hours.opens),
     closes: depot_time.minute_at(
       depot,
@@ -87,7 +87,7 @@ fn openings_around(depot: Zone, day: Date, hours: Hours) -> List<Window> {
 }
 
 // What rule 20 of NOTES.md says of a stop with new hours, word for word.
-fn opening_by_the_rule(openings: [Window], arrives: Minute, was: Window) -> Window? {
+fn opening_by_the_rule(openings: [Opening], arrives: Minute, was: Opening) -> Opening? {
   containing = openings.filter(it => it.opens <= arrives <= it.closes)
   overlapping = openings.filter(it => it.opens < was.closes and was.opens < it.closes)
   choices = [containing, overlapping, openings.map(it => it)].first_where(it => not it.is_empty())
@@ -123,13 +123,14 @@ test "new hours give a stop the opening that has its arrival, or else one that o
     arrives =
       project(schedule.departs, schedule.stops.map(it => it.leg()), schedule.departs)[i].arrives
     schedule = with_new_hours(schedule, NewHours { store_id: "{i}", was: was.hours, usual }, depot)
-    window = schedule.stops[i].window
+    opening = schedule.stops[i].opening
     if usual == was.hours {
-      expect window == was.window
+      expect opening == was.opening
     } else if usual.is_all_day() {
-      expect window.opens <= arrives <= window.closes
+      expect opening.opens <= arrives <= opening.closes
     } else {
-      expect window == opening_by_the_rule(openings_around(depot, day, usual), arrives, was.window)
+      expect opening
+        == opening_by_the_rule(openings_around(depot, day, usual), arrives, was.opening)
     }
   }
 }

@@ -43,7 +43,8 @@ pub fn follow_on_run(edit db: State, depot: Zone, id: Str, change: NewHours) {
   schedule = scheduling.with_new_hours(run.schedule, change, depot)
   if schedule == run.schedule { return }
   prove every i, stop in run.schedule.stops {
-    stop.store_id == change.store_id or (schedule.stops[i] == stop and schedule.has_slot_of(stop))
+    stop.store_id == change.store_id
+      or (schedule.stops[i] == stop and schedule.has_opening_of(stop))
   }
 
   remove_lapsed_answers(edit db.answers, id, run, schedule)
