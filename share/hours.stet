@@ -50,7 +50,7 @@ pub fn Hours.is_same_as(self, other: Hours) -> Bool {
 }
 
 // What a stop's hours become when its store's usual hours change from `was` to `usual`.
-pub fn Hours.following(self, was: Hours, usual: Hours) -> Hours {
+pub fn Hours.adjusted(self, was: Hours, usual: Hours) -> Hours {
   // No truck is sent to a dock for a time when it's shut.
   claim usual.covers(result)
 

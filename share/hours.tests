@@ -19,17 +19,17 @@ test "hours can run past midnight, or around the clock" {
 }
 
 // Each of these is written as in "06:00–10:00".
-fn followed(stop: Str, was: Str, usual: Str) -> Text {
+fn adjusted_text(stop: Str, was: Str, usual: Str) -> Text {
   [own, earlier, later] =
     [stop, was, usual].map(it => between(it[..5], it[it.size - 5..])) else panic("there are three")
-  own.following(earlier, later).text()
+  own.adjusted(earlier, later).text()
 }
 
 test "a stop that had just the usual hours takes the new ones, whether longer or shorter" {
   usual = each("06:00–10:00", "05:00–12:00", "22:00–04:00")
-  expect followed("06:00–11:15", "06:00–11:15", usual) == usual
-  expect followed("06:00–06:00", "00:00–00:00", usual) == usual
-  expect followed("06:00–11:15", "06:00–11:15", "00:00–00:00") == "24 hours"
+  expect adjusted_text("06:00–11:15", "06:00–11:15", usual) == usual
+  expect adjusted_text("06:00–06:00", "00:00–00:00", usual) == usual
+  expect adjusted_text("06:00–11:15", "06:00–11:15", "00:00–00:00") == "24 hours"
 }
 
 test "other hours are kept if they fit, and otherwise cut to the one part that does" {
@@ -41,12 +41,12 @@ test "other hours are kept if they fit, and otherwise cut to the one part that d
     ("22:00–04:00", "23:00–10:00", "23:00–04:00"),
     ("10:00–23:30", "23:00–10:00", "23:00–23:30"),
   )
-  expect followed(stop, "00:00–00:00", usual) == expected
+  expect adjusted_text(stop, "00:00–00:00", usual) == expected
 }
 
 test "hours that only touch the new ones, or share no part or two with them, give way to them" {
   stop = each("10:00–11:00", "22:00–23:00", "10:00–23:00", "12:00–13:00", "08:00–23:30")
-  expect followed(stop, "00:00–00:00", "23:00–10:00") == "23:00–10:00"
+  expect adjusted_text(stop, "00:00–00:00", "23:00–10:00") == "23:00–10:00"
 }
 
 // Which eighths of the day a dock is open for.
@@ -64,14 +64,14 @@ fn in_eighths(opens: Int, closes: Int) -> Hours {
   Hours { opens: clock("00:00").plus(3h * opens), closes: clock("00:00").plus(3h * closes) }
 }
 
-test "following agrees with a plain model, for every way that two hours can lie on a clock" {
+test "adjusting agrees with a plain model, for every way that two hours can lie on a clock" {
   for n in 0..8.pow(4) {
     (opens, closes, new_opens, new_closes) = (n % 8, n / 8 % 8, n / 64 % 8, n / 512)
     (own, usual) = (open_eighths(opens, closes), open_eighths(new_opens, new_closes))
     shared = List.filled_by(8, i => own[i] and usual[i])
     parts = List.filled_by(8, i => shared[i] and not shared[(i + 7) % 8]).count(it => it)
     got = in_eighths(opens, closes)
-      .following(between("01:00", "02:00"), in_eighths(new_opens, new_closes))
+      .adjusted(between("01:00", "02:00"), in_eighths(new_opens, new_closes))
     expect open_eighths(got.opens.hour / 3, got.closes.hour / 3)
       == if parts == 1 { shared } else { usual }
   }

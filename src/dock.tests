@@ -154,7 +154,7 @@ test "a time before closing is explained, and what was typed stays" {
   })
 }
 
-test "a receiver changes their usual hours, and planned deliveries follow" {
+test "a receiver changes their usual hours, and planned deliveries are adjusted" {
   play(() => {
     depot = Depot()
     _ = depot.plan_run()

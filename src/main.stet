@@ -26,7 +26,7 @@ claim never uses private_rows.read_as except [
   access.read_own_stop,
   state.State.rules,
   trips.earlier_trip,
-  usual_hours.follow_on_run,
+  usual_hours.adjust_run,
 ]
 
 // So every promotion ends a job.

@@ -120,7 +120,7 @@ fn check_schedule(db: State, schedule: Schedule, saved: Schedule?) {
       fail calls.invalid("{store.name} is on this run twice.")
     }
 
-    // A stop that didn't follow its store's new hours may keep those that it has.
+    // A stop that wasn't adjusted to its store's new hours may keep those that it has.
     if saved?.has_planned(stop, schedule.day) != true {
       stores.check_within_hours(store, stop.hours)
     }

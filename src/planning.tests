@@ -88,7 +88,7 @@ test "a stop that the driver has left for keeps its hours, but can't be given mo
   })
 }
 
-test "a stop that has followed its store's shorter hours can't be given its old ones again" {
+test "a stop that was adjusted to its store's shorter hours can't be given its old ones again" {
   hours = between("06:00", each("11:15", "11:30"))
   play(() => {
     depot = Depot()

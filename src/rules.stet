@@ -92,8 +92,8 @@ pub fn plans_come_from_dispatchers(before: State, after: State, tx: Tx) -> Bool 
 
 // Answers are saved by store, so two stops at one store would share an offer.
 pub fn plans_are_complete(before: State, after: State) -> Bool {
-  // A run that needs another driver still follows new hours, which change nothing that's tested
-  // here.
+  // A run that needs another driver is still adjusted to new hours, which change nothing that's
+  // tested here.
   has_new_hours(before, after) or all_run_changes(before, after, (was, now) => {
     schedule = now?.schedule else return true
     stops = schedule.stops
@@ -104,7 +104,7 @@ pub fn plans_are_complete(before: State, after: State) -> Bool {
   })
 }
 
-// A stop that didn't follow its store's new hours may keep those that it has.
+// A stop that wasn't adjusted to its store's new hours may keep those that it has.
 pub fn stops_fit_their_stores(before: State, after: State) -> Bool {
   all_run_changes(before, after, (was, now) => {
     run = now else return true
@@ -201,13 +201,13 @@ fn has_new_hours(before: State, after: State) -> Bool {
 }
 
 // This also looks at the runs that haven't changed, in case one should have.
-pub fn stops_follow_new_hours(before: State, after: State) -> Bool {
+pub fn stops_are_adjusted(before: State, after: State) -> Bool {
   all_new_hours(before, after, change => before.runs_calling_at(change.store_id).all(id => {
     (some(old_run), some(new_run)) =
       (opened(before.runs.get(id)), opened(after.runs.get(id))) else return false
     if not old_run.can_change_stop_at(change.store_id) { return true }
     all_stop_changes(old_run.schedule, new_run.schedule, (was, now) => {
-      was.store_id != change.store_id or now.hours == was.hours.following(change.was, change.usual)
+      was.store_id != change.store_id or now.hours == was.hours.adjusted(change.was, change.usual)
     })
   }))
 }

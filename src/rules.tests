@@ -253,7 +253,7 @@ test "moving a departure doesn't move the end of a hold-up" {
 
 // ## New hours
 
-// The quay now closes at 09:00, and its stop follows, unless `make_edit` undoes that.
+// The quay now closes at 09:00, and its stop is adjusted, unless `make_edit` undoes that.
 fn new_hours_break(user_id: Str, before: State, make_edit: fn(edit Run)) -> Text? {
   broken_by(user_id, before, db => {
     db.stores.put("quay", store_until("quay", "09:00"))
@@ -264,8 +264,9 @@ fn new_hours_break(user_id: Str, before: State, make_edit: fn(edit Run)) -> Text
   })
 }
 
-test "a store's stops follow its new hours in the same change" {
-  (rule, person) = ("a store's stops follow its new hours in the same change", each("dee", "quinn"))
+test "a store's stops are adjusted in the change that saves its new hours" {
+  (rule, person) =
+    ("a store's stops are adjusted in the change that saves its new hours", each("dee", "quinn"))
   expect new_hours_break(person, with_run(each(0, 1)), _ => {}) is none
   expect new_hours_break(person, with_run(0), run => {
     run.schedule.stops[1] = stop_at("quay", closes: each("10:00", "08:59"))
@@ -274,7 +275,7 @@ test "a store's stops follow its new hours in the same change" {
   expect new_hours_break(person, with_run(0), run => run.schedule.stops.truncate(1)) == rule
 }
 
-test "a stop that the driver has left for doesn't follow, and nor does a run that has ended" {
+test "a stop that the driver has left for isn't adjusted, and nor is a run that has ended" {
   called_off = changed(with_run(0), run => { run.is_called_off = true })
   for before in [with_run(2), with_run(3), copy called_off] {
     expect new_hours_break("quinn", before, run => { run.schedule.stops[1] = stop_at("quay") })

@@ -70,7 +70,7 @@ pub fn revised(run: Run, offers: [Minute?], plan: Plan, depot: Zone) -> Schedule
 pub fn with_new_hours(saved: Schedule, change: NewHours, depot: Zone) -> Schedule {
   claim result == Schedule { ..saved, stops: result.stops }
     and result.stops.size == saved.stops.size
-  claim every i, made in result.stops { has_followed(made, saved.stops[i], change) }
+  claim every i, made in result.stops { is_stop_adjusted(made, saved.stops[i], change) }
   claim every i, made in result.stops {
     made == saved.stops[i] or depot_time.is_opening(depot, made.hours, made.opening)
   }
@@ -79,7 +79,7 @@ pub fn with_new_hours(saved: Schedule, change: NewHours, depot: Zone) -> Schedul
   stops = List.filled_by(saved.stops.size, i => {
     stop = saved.stops[i]
     if stop.store_id != change.store_id { return stop }
-    hours = stop.hours.following(change.was, change.usual)
+    hours = stop.hours.adjusted(change.was, change.usual)
     if hours == stop.hours { return stop }
     stop.with_hours(hours, depot, timings[i].arrives)
   })
@@ -87,8 +87,8 @@ pub fn with_new_hours(saved: Schedule, change: NewHours, depot: Zone) -> Schedul
   Schedule { ..saved, stops }
 }
 
-pub spec fn has_followed(made: Stop, was: Stop, change: NewHours) -> Bool {
-  hours = was.hours.following(change.was, change.usual)
+pub spec fn is_stop_adjusted(made: Stop, was: Stop, change: NewHours) -> Bool {
+  hours = was.hours.adjusted(change.was, change.usual)
   if was.store_id != change.store_id or hours == was.hours { return made == was }
   (made.store_id, made.driving, made.unloading, made.hours)
     == (was.store_id, was.driving, was.unloading, hours)

@@ -163,11 +163,11 @@ pub State is saved_state.Stored {
     )
     proved require kept_stop_hours
 
-    kept_following = tx.keeps_rule(
-      "a store's stops follow its new hours in the same change",
-      rules.stops_follow_new_hours(before, after),
+    kept_adjusted_stops = tx.keeps_rule(
+      "a store's stops are adjusted in the change that saves its new hours",
+      rules.stops_are_adjusted(before, after),
     )
-    proved require kept_following
+    proved require kept_adjusted_stops
 
     kept_other_parts = tx.keeps_rule(
       "a store's new hours change nothing else on a run",

@@ -1,4 +1,4 @@
-// Saves a change to a store, and has its planned stops follow any new hours.
+// Saves a change to a store, and adjusts its planned stops to any new hours.
 import zone { Zone }
 import server/private_rows
 import ../share/supermarket { Store }
@@ -11,30 +11,30 @@ import ./stores
 pub fn save_store(edit db: State, depot: Zone, store_id: Str, store: Store) {
   change = NewHours { store_id, was: stores.find(db, store_id).hours, usual: store.hours }
   db.stores.put(store_id, store)
-  if not change.usual.is_same_as(change.was) { follow_on_every_run(edit db, depot, change) }
+  if not change.usual.is_same_as(change.was) { adjust_every_run(edit db, depot, change) }
 }
 
-fn follow_on_every_run(edit db: State, depot: Zone, change: NewHours) {
+fn adjust_every_run(edit db: State, depot: Zone, change: NewHours) {
   claim has_same_people_and_stores(old db, db)
-  claim every id: Text { has_followed(old db, db, id, change) }
+  claim every id: Text { is_run_adjusted(old db, db, id, change) }
 
   ids = db.runs_calling_at(change.store_id)
   for done, id in ids {
     invariant every other: Text {
       if ids[..done].has(other) {
-        has_followed(old db, db, other, change)
+        is_run_adjusted(old db, db, other, change)
       } else {
         is_untouched(old db, db, other)
       }
     }
 
-    follow_on_run(edit db, depot, id, change)
+    adjust_run(edit db, depot, id, change)
   }
 }
 
 // The caller may be a receiver, and the run anyone's, so this gives out nothing of it.
-pub fn follow_on_run(edit db: State, depot: Zone, id: Str, change: NewHours) {
-  claim has_same_people_and_stores(old db, db) and has_followed(old db, db, id, change)
+pub fn adjust_run(edit db: State, depot: Zone, id: Str, change: NewHours) {
+  claim has_same_people_and_stores(old db, db) and is_run_adjusted(old db, db, id, change)
   claim every other: Text { other == id or is_untouched(old db, db, other) }
 
   stored = db.runs.get(id) else panic("a run is never deleted")
@@ -51,7 +51,7 @@ pub fn follow_on_run(edit db: State, depot: Zone, id: Str, change: NewHours) {
   db.save_run(id, Run { ..run, schedule })
 }
 
-// ## What following has to do
+// ## What adjusting has to do
 
 spec fn has_same_people_and_stores(before: State, after: State) -> Bool {
   identical(after.names, before.names)
@@ -65,14 +65,16 @@ spec fn is_untouched(before: State, after: State, id: Str) -> Bool {
   }
 }
 
-spec fn has_followed(before: State, after: State, id: Str, change: NewHours) -> Bool {
+spec fn is_run_adjusted(before: State, after: State, id: Str, change: NewHours) -> Bool {
   was = before.saved_run(id) else return is_untouched(before, after, id)
   if not was.can_change_stop_at(change.store_id) { return is_untouched(before, after, id) }
   now = after.saved_run(id) else return false
   stops = now.schedule.stops
   now == Run { ..was, schedule: Schedule { ..was.schedule, stops } }
     and stops.size == was.schedule.stops.size
-    and every i, made in stops { scheduling.has_followed(made, was.schedule.stops[i], change) }
+    and every i, made in stops {
+      scheduling.is_stop_adjusted(made, was.schedule.stops[i], change)
+    }
     and every stop in was.schedule.stops {
       if was.loses_stop(stop, now.schedule) { after.answers.row((id, stop.store_id)) is none }
     }

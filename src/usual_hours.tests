@@ -1,4 +1,4 @@
-// Planned stops follow their store's new hours. src/two_trips.tests describes the runs A and B.
+// Adjusting planned stops to their store's new hours. src/two_trips.tests describes runs A and B.
 import calls { Edit, ExportCall, Seen }
 import tasks
 import time { Date }
@@ -68,7 +68,7 @@ test "stops with other hours are kept, cut or given the usual ones, however far 
   })
 }
 
-test "the stops at a store that was always open follow its hours past midnight" {
+test "the stops at a store that was always open are adjusted to hours past midnight" {
   play(() => {
     depot = TwoTrips().depot
     store_id = add_store(depot.admin, "Night Market", "00:00", "00:00")
@@ -80,9 +80,9 @@ test "the stops at a store that was always open follow its hours past midnight" 
   })
 }
 
-// ## What doesn't follow
+// ## What isn't adjusted
 
-test "a stop that the driver has left for keeps its hours and its offer, while others follow" {
+test "a stop that the driver has left for keeps its hours and its offer, while others change" {
   (check_ins, closes) = (each(2, 3, 4), each("10:00", "11:20"))
   play(() => {
     depot = Depot()
@@ -99,7 +99,7 @@ test "a stop that the driver has left for keeps its hours and its offer, while o
   })
 }
 
-test "a run that's called off doesn't follow, and one that needs another driver does" {
+test "a run that's called off isn't adjusted, and one that needs another driver is" {
   by_receiver = each(true, false)
   play(() => {
     depot = Depot()

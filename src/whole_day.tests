@@ -62,7 +62,7 @@ test "it agrees on a run that goes quiet at the depot, and again on the road" wi
   ]))
 }
 
-test "it agrees on stops that follow new hours, until the driver leaves for them" with scenarios {
+test "it agrees on adjusting stops to new hours, until the driver leaves for them" with scenarios {
   play(() => compare([
     :replan(:kingsway, :close_sooner),
     :answer(:kingsway, :offer(20)),
@@ -157,7 +157,7 @@ fn Model.apply(edit self, action: Action) -> Bool {
       is_longer = hours.opens < was.hours.opens or hours.closes > was.hours.closes
       if is_longer and setter is :dispatcher { return false }
       @usual[Int(place)].hours = hours
-      if not is_over and hours != was.hours { @follow(was, hours) }
+      if not is_over and hours != was.hours { @adjust(was, hours) }
     }
     :call_off => @is_called_off = true
     :crash => {}
@@ -166,7 +166,7 @@ fn Model.apply(edit self, action: Action) -> Bool {
   true
 }
 
-fn Model.follow(edit self, was: PlannedStop, usual: Hours) {
+fn Model.adjust(edit self, was: PlannedStop, usual: Hours) {
   position = @stops.find_where(it => it.planned.store_id == was.store_id) else return
   if position < @check_ins.size { return }
   edit stop = @stops[position]

@@ -40,7 +40,7 @@ pub view EditStoreDialog(listed: stores.ListedStore, on.close) {
     >
       <h2>"Edit store"</h2>
       <StoreFields store={edit @draft}/>
-      <DeliveriesFollow/>
+      <NewHoursNotice/>
       <FormButtons submit="Save" on.cancel={on.close()}/>
     </form>
   </dialog.Dialog>
@@ -60,13 +60,13 @@ pub view UsualHoursDialog(store_id: Text, hours: Hours, on.close) {
     >
       <h2>"Usual hours"</h2>
       <HoursFields hours={edit @draft}/>
-      <DeliveriesFollow/>
+      <NewHoursNotice/>
       <FormButtons submit="Save" on.cancel={on.close()}/>
     </form>
   </dialog.Dialog>
 }
 
-view DeliveriesFollow() {
+view NewHoursNotice() {
   <p class="alert">
     "Planned deliveries will follow new hours, unless the driver has already left for the store. If a delivery's hours change, any offer to stay open for it lapses."
   </p>
