@@ -3,6 +3,7 @@
 import calls
 import server/backend { Staff, Tx, User }
 import server/private_rows { Private }
+import ../share/supermarket { Store }
 import ./outlook { EarlierTrip, StopOutlook }
 import ./projection { Minute }
 import ./roles { Role }
@@ -38,6 +39,10 @@ pub fn writer(tx: Tx) -> Caller {
 }
 
 // ## Stores
+
+pub fn find_store(db: State, id: Str) -> Store {
+  db.stores.get(id) else fail calls.not_found("That store has been removed.")
+}
 
 // The id of the store that the caller receives for.
 pub fn own_store(db: State, caller: Caller) -> Text {

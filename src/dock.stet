@@ -12,7 +12,6 @@ import ./outlook { StopOutlook }
 import ./projection { Minute }
 import ./run_view { StopView, Time, reply_of, show_stop, time_at }
 import ./state { State }
-import ./stores
 import ./trips { Endings }
 import ./usual_hours
 
@@ -46,7 +45,7 @@ export query my_store(user: User, db: State, now: Now, depot: ServerZone) -> Doc
   })
 
   deliveries.sort_by(delivery => delivery.stop.arrives.minute)
-  store = stores.find(db, store_id)
+  store = access.find_store(db, store_id)
   Dock { store_id, name: store.name, hours: store.hours, now: time_at(depot, minute), deliveries }
 }
 
@@ -105,7 +104,7 @@ export mutation set_hours(
   change: Edit<Hours>,
 ) -> Hours {
   access.check_own_store(db, access.writer(tx), store_id)
-  var store = stores.find(db, store_id)
+  var store = access.find_store(db, store_id)
   store.hours = change.over(store.hours)
   usual_hours.save_store(edit db, depot, store_id, store)
   store.hours

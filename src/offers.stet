@@ -6,7 +6,8 @@ import ./access { OwnStop }
 import ./depot_time { minute_of }
 import ./outlook { StopOutlook }
 import ./projection { Minute }
-import ./state { Answer, State }
+import ./run { Run, Schedule }
+import ./state { Answer, Answers, State }
 
 // Beyond this, a time is more likely to be a slip for one before closing.
 pub const max_extra_minutes = 12 * 60
@@ -98,5 +99,35 @@ fn check_promise_is_kept(terms: Terms, open_until: Minute?) {
     fail calls.invalid(
       "The driver has already left for your store, so your offer can't be withdrawn or shortened."
     )
+  }
+}
+
+// ## Lapsing
+
+// For a run that's about to be given the schedule `next`.
+pub fn remove_lapsed_answers(edit answers: Answers, run_id: Str, run: Run, next: Schedule) {
+  claim every lost in run.schedule.stops {
+    if run.loses_stop(lost, next) { answers.row((run_id, lost.store_id)) is none }
+  }
+
+  claim only_lapsed_are_gone(old answers, answers, run_id, run, next)
+
+  for stop in run.schedule.stops {
+    if run.loses_stop(stop, next) { answers.remove((run_id, stop.store_id)) }
+  }
+}
+
+spec fn only_lapsed_are_gone(
+  before: Answers,
+  after: Answers,
+  run_id: Str,
+  run: Run,
+  next: Schedule,
+) -> Bool {
+  every key: (Text, Text) {
+    after.row(key) == before.row(key)
+      or (after.row(key) is none and key.0 == run_id and any stop in run.schedule.stops {
+        stop.store_id == key.1 and run.loses_stop(stop, next)
+      })
   }
 }

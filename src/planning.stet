@@ -5,9 +5,10 @@ import server/backend { ServerZone, Staff, Tx }
 import ../share/plan { max_stops, Plan }
 import ./access
 import ./links
+import ./offers
 import ./run { Run, Schedule }
 import ./scheduling { plan_of, revised, schedule_of }
-import ./state { Answers, State }
+import ./state { State }
 import ./stores
 
 pub const max_days_ahead = 366
@@ -65,7 +66,7 @@ export mutation update(
 
   check_schedule(db, schedule, run.schedule)
   links.check(db, access.writer(tx), depot, id, schedule)
-  remove_lapsed_answers(edit db.answers, id, run, schedule)
+  offers.remove_lapsed_answers(edit db.answers, id, run, schedule)
   db.save_run(id, run.with_schedule(schedule))
   plan_of(schedule, depot)
 }
@@ -115,7 +116,7 @@ fn check_schedule(db: State, schedule: Schedule, saved: Schedule?) {
   }
 
   for stop in schedule.stops {
-    store = stores.find(db, stop.store_id)
+    store = access.find_store(db, stop.store_id)
     if schedule.stops.count(other => other.store_id == stop.store_id) > 1 {
       fail calls.invalid("{store.name} is on this run twice.")
     }
@@ -124,32 +125,5 @@ fn check_schedule(db: State, schedule: Schedule, saved: Schedule?) {
     if saved?.has_planned(stop, schedule.day) != true {
       stores.check_within_hours(store, stop.hours)
     }
-  }
-}
-
-pub fn remove_lapsed_answers(edit answers: Answers, run_id: Str, run: Run, next: Schedule) {
-  claim every lost in run.schedule.stops {
-    if run.loses_stop(lost, next) { answers.row((run_id, lost.store_id)) is none }
-  }
-
-  claim only_lapsed_are_gone(old answers, answers, run_id, run, next)
-
-  for stop in run.schedule.stops {
-    if run.loses_stop(stop, next) { answers.remove((run_id, stop.store_id)) }
-  }
-}
-
-spec fn only_lapsed_are_gone(
-  before: Answers,
-  after: Answers,
-  run_id: Str,
-  run: Run,
-  next: Schedule,
-) -> Bool {
-  every key: (Text, Text) {
-    after.row(key) == before.row(key)
-      or (after.row(key) is none and key.0 == run_id and any stop in run.schedule.stops {
-        stop.store_id == key.1 and run.loses_stop(stop, next)
-      })
   }
 }

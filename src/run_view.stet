@@ -3,6 +3,7 @@
 import time { Date }
 import zone { Zone }
 import ../share/hours { Hours, clock_text }
+import ./access
 import ./account
 import ./depot_time
 import ./offers
@@ -10,7 +11,6 @@ import ./outlook { EarlierTrip, Status, StopOutlook, Verdict }
 import ./projection { Minute }
 import ./run { Run }
 import ./state { State }
-import ./stores
 import ./trips { Endings }
 
 pub data Time { minute: Minute, clock: Text }
@@ -167,7 +167,7 @@ pub fn show_stop(
   }
 
   StopOutlook { stop, planned, expected, status, missed_by, .. } = foreseen
-  store = stores.find(db, stop.store_id)
+  store = access.find_store(db, stop.store_id)
   StopView {
     store_id: stop.store_id,
     name: store.name,

@@ -4,6 +4,7 @@ import unicode
 import server/backend { ServerZone, Staff, Tx }
 import ../share/hours { Hours }
 import ../share/supermarket { Store }
+import ./access
 import ./account
 import ./state { State }
 import ./usual_hours
@@ -38,7 +39,7 @@ export mutation update(
   id: Text,
   change: Edit<Store>,
 ) -> Store {
-  saved = find(db, id)
+  saved = access.find_store(db, id)
   store = change.over(saved)
   check_name_is_free(db, id, store.name)
   check_within_hours(saved, store.hours)
@@ -55,10 +56,6 @@ export mutation remove(_: Staff, edit db: State, id: Text, seen: Seen<Store>) {
   }
 
   db.stores.remove(id)
-}
-
-pub fn find(db: State, id: Str) -> Store {
-  db.stores.get(id) else fail calls.not_found("That store has been removed.")
 }
 
 pub fn check_within_hours(store: Store, hours: Hours) {

@@ -2,14 +2,14 @@
 import zone { Zone }
 import server/private_rows
 import ../share/supermarket { Store }
-import ./planning { remove_lapsed_answers }
+import ./access
+import ./offers
 import ./run { NewHours, Run, Schedule }
 import ./scheduling
 import ./state { State }
-import ./stores
 
 pub fn save_store(edit db: State, depot: Zone, store_id: Str, store: Store) {
-  change = NewHours { store_id, was: stores.find(db, store_id).hours, usual: store.hours }
+  change = NewHours { store_id, was: access.find_store(db, store_id).hours, usual: store.hours }
   db.stores.put(store_id, store)
   if not change.usual.is_same_as(change.was) { adjust_every_run(edit db, depot, change) }
 }
@@ -47,7 +47,7 @@ pub fn adjust_run(edit db: State, depot: Zone, id: Str, change: NewHours) {
       or (schedule.stops[i] == stop and schedule.has_opening_of(stop))
   }
 
-  remove_lapsed_answers(edit db.answers, id, run, schedule)
+  offers.remove_lapsed_answers(edit db.answers, id, run, schedule)
   db.save_run(id, Run { ..run, schedule })
 }
 
