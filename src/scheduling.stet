@@ -50,18 +50,20 @@ pub fn revised(run: Run, offers: [Minute?], plan: Plan, depot: Zone) -> Schedule
   }
 
   (saved, shown_plan) = (run.schedule, plan_of(run.schedule, depot))
-  departs = if (plan.day, plan.departs) == (shown_plan.day, shown_plan.departs) {
-    saved.departs
-  } else {
-    depot_time.minute_at(depot, plan.day, plan.departs)
-  }
+  typed = depot_time.minute_at(depot, plan.day, plan.departs)
+
+  // The time that was shown may not convert back, if TZ has changed since. And any time that the
+  // clocks skip is the same moment as their jump.
+  keeps_departure =
+    plan.day == saved.day and (plan.departs == shown_plan.departs or typed == saved.departs)
 
   // After new hours, a stop may not be in its nearest opening. Choosing afresh would then hide a
   // miss and lapse an offer.
-  if (plan.day, departs) == (saved.day, saved.departs) and plan.stops == shown_plan.stops {
+  if keeps_departure and plan.stops == shown_plan.stops {
     return Schedule { ..saved, truck: plan.truck, driver_id: plan.driver_id, follows: plan.follows }
   }
 
+  departs = if keeps_departure { saved.departs } else { typed }
   lay_out(plan, depot, departs, Settled { stops: saved.stops, fixed: run.check_ins.size, offers })
 }
 

@@ -17,6 +17,20 @@ test "a stop's day is chosen by its planned arrival, counting the waits and driv
   expect schedule.stops.map(it => it.opening.opens - schedule.departs) == [9 * 60, 21 * 60]
 }
 
+// The clocks jump from 01:00 to 02:00, so 01:30 is another way to type a departure at 02:00.
+test "a departure that's typed another way for the same moment moves no opening" {
+  depot = tzdata.load("Europe/London") else panic("that's a zone")
+  (day, hours) = (Date { year: 2027, month: 3, day: 28 }, between("06:00", "10:00"))
+  stop = PlannedStop { store_id: "mill", driving: 30, unloading: 10, hours }
+  plan = Plan { truck: "Truck", driver_id: "", day, departs: clock("02:00"), stops: [stop] }
+  var saved = schedule_of(plan, depot)
+  saved.stops[0] = Stop(stop, depot, saved.departs + 24 * 60)
+
+  (departs, is_kept) = each(("02:00", true), ("01:30", true), ("02:01", false))
+  next = revised(Run { schedule: saved }, [none], Plan { ..plan, departs: clock(departs) }, depot)
+  expect (next.stops == saved.stops) == is_kept
+}
+
 // `shut` is how long the dock is closed each day, and `extra` is how much longer it has offered.
 data DrawnStop { driving: u8, closes: u8, shut: u8, extra: u8, new_place: u8 }
 
