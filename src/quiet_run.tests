@@ -108,6 +108,20 @@ test "the stop that a quiet driver has left for isn't confirmed or called in tim
   })
 }
 
+// Mill Lane and Kingsway are both expected just when they were planned.
+test "only a quiet run's table calls a stop on schedule, and only one that's further on" {
+  play(() => {
+    depot = Depot()
+    id = depot.plan_run()
+    depot.drive(id, ["09:00"])
+    wait_until("10:06")
+    expect depot.admin.open_tab("/runs/{id}").texts(css("td:nth-child(5)"))
+      == ["–", "16 min behind", "on schedule"]
+    expect depot.admin.open_tab("/board").texts(css(".progress")) == ["Dan · Left for Mill Lane"]
+    expect depot.kim.open_tab("/dock").is_visible("Planned for 11:10.")
+  })
+}
+
 test "every screen that's left open notices when a run goes quiet" {
   play(() => {
     depot = Depot()

@@ -64,14 +64,12 @@ fn run_outlook(delivery: Delivery) -> Text {
     return "It's too late to save this delivery, since an offer can't be for over twelve hours."
   }
 
-  others = delivery.other_misses.with_noun("other store", "other stores")
+  others = wording.other_stores_text(delivery.other_misses)
   longer = minutes_text(delivery.stop.missed_by)
   match (delivery.stop.status, delivery.other_misses) {
     (:will_miss, 0) => "You could save this run by staying open {longer} longer."
     (:will_miss, _) => "This run needs {longer} more from you, and more time from {others}."
-    (_, 0) if delivery.stop.is_run_quiet => "The truck may come later than expected."
-    (_, _) if delivery.stop.is_run_quiet =>
-      "The truck may come later than expected, and the run needs more time from {others}."
+    _ if delivery.stop.is_run_quiet => wording.quiet_outlook_text(delivery.other_misses)
     (:kept_open, 0) => "Your offer saves this run."
     (:kept_open, _) => "Your offer saves your delivery. The run still needs {others}."
     (_, 0) => "Every stop that's left on this run is in time."

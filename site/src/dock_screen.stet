@@ -61,18 +61,12 @@ view DeliveryCard(delivery: Delivery) {
         if delivery.overdue > 0 {
           <span class="badge">"Check-in {minutes_text(delivery.overdue)} overdue"</span>
         }
-
-        // This is the only verdict that a receiver sees, so it mustn't say that a quiet run is in
-        // time.
-        if @stop.is_run_quiet and not @stop.is_unconfirmed and @stop.status is :in_time {
-          <span class="badge quiet">"No word"</span>
-        } else {
-          <span class="badge {wording.stop_tone(@stop)}">{wording.status_text(@stop)}</span>
-        }
+        (label, tone) = wording.receivers_badge(@stop)
+        <span class="badge {tone}">{label}</span>
       </div>
     </div>
     if @stop.is_run_quiet {
-      <p class="quiet" role="status"><strong>"There's no word from the driver."</strong></p>
+      <p class="quiet" role="status"><strong>{wording.quiet_notice}</strong></p>
     }
     <div class="spotlight" class.urgent={@stop.status is :will_miss}>
       <div class="titled expected">
@@ -80,7 +74,7 @@ view DeliveryCard(delivery: Delivery) {
         <p class="figure">{@stop.arrives.clock}</p>
         <p>
           "Planned for {@stop.planned.clock}"
-          if wording.delay_text(@stop, @stop.is_run_quiet) is some(delay) { ", and {delay}" }
+          if wording.delay_text(@stop, :receivers_card) is some(delay) { ", and {delay}" }
           "."
         </p>
         <p>"You're open {@stop.hours.text()}. Unloading should end at {@stop.leaves.clock}."</p>

@@ -76,10 +76,9 @@ view Station(stop: StopView) {
   </li>
 }
 
-// "Not confirmed" takes the place of the words that would have counted a store's offer.
 pub view UnconfirmedOffer(stop: StopView) {
-  if stop.is_unconfirmed and wording.offered_until(stop) is some(until) {
-    <small class="offer warning">"Offered until {until.clock}"</small>
+  if wording.unconfirmed_offer_text(stop) is some(offer) {
+    <small class="offer warning">{offer}</small>
   }
 }
 
@@ -106,7 +105,7 @@ pub view Rescue(run: RunView) {
           if run.verdict is :saved {
             "Saved by {names(@kept_open)} staying open"
           } else {
-            "{names(@kept_open)} offered to stay open, but there's no word from the driver"
+            "{wording.quiet_rescue_text(names(@kept_open))}"
           }
         </p>
         <ul>

@@ -87,13 +87,12 @@ Row is fields.Fields
 
 fn Row.new(stop: StopView) -> Row {
   is_ahead = wording.is_ahead(stop)
-  is_in_doubt = stop.is_run_quiet and stop.has_driver_left
   Row {
     name: stop.name,
     hours: stop.hours.text(),
     planned: stop.planned.clock,
     expected: if is_ahead { stop.arrives.clock } else { "–" },
-    delay: if is_ahead { wording.delay_text(stop, is_in_doubt) else "–" } else { "–" },
+    delay: if is_ahead { wording.delay_text(stop, :stop_table) else "–" } else { "–" },
     leaves: if is_ahead { stop.leaves.clock } else { wording.time_text(stop) },
     remark: remark_on(stop),
   }
