@@ -5,7 +5,7 @@ import time { Date }
 import ../../src/board { Board }
 import ../../src/run_view { RunView }
 import ./layout { Shell }
-import ./run_parts { LinkedRun, Rescue, Route, RunBadges, TurnaroundTimes }
+import ./run_parts { CardHead, LinkedRun, Rescue, Route, RunBadges, TurnaroundTimes }
 import ./wording
 
 view BoardScreen(day: Date? = none) at "/board" in Shell {
@@ -81,19 +81,17 @@ view Totals(runs: List<RunView>) {
 
 view RunCard(run: RunView, day: Date) {
   <article class="card stack" aria-label={run.truck}>
-    <div class="row">
-      <div class="titled">
-        <h2><a href="/runs/{run.id}">{run.truck}</a></h2>
-        <small class="progress">
-          if run.day != day {
-            "{if run.day < day { "From" } else { "For" }} {locale.date(run.day, :month_and_day)} · "
-          }
-          if run.driver is some(driver) { "{driver} · " }
-          {wording.progress_text(run)}
-        </small>
-      </div>
-      <div class="row end"><RunBadges run={run}/></div>
-    </div>
+    <CardHead>
+      view title() { <a href="/runs/{run.id}">{run.truck}</a> }
+      view progress() {
+        if run.day != day {
+          "{if run.day < day { "From" } else { "For" }} {locale.date(run.day, :month_and_day)} · "
+        }
+        if run.driver is some(driver) { "{driver} · " }
+        {wording.progress_text(run)}
+      }
+      view badges() { <RunBadges run={run}/> }
+    </CardHead>
     if run.follows is not none {
       <div>
         <LinkedRun label="Follows" run={run.follows}/>

@@ -7,7 +7,9 @@ import ../../share/holdups { has_standing_report, may_report }
 import ../../src/cab { CabRun, MinutesAgo }
 import ../../src/run_view { RunView, StopView, Time }
 import ./layout { FormButtons, Shell }
-import ./run_parts { PhoneLink, Rescue, Route, RunBadges, TurnaroundTimes, UnconfirmedOffer }
+import ./run_parts {
+  CardHead, PhoneLink, Rescue, Route, RunBadges, TurnaroundTimes, UnconfirmedOffer,
+}
 import ./wording { minutes_text }
 
 view CabScreen() at "/cab" in Shell {
@@ -29,15 +31,13 @@ view RunCard(mine: CabRun, now: Time) {
   live run = mine.run
 
   <article class="card stack" aria-label={@run.truck}>
-    <div class="row">
-      <div class="titled">
-        <h2>{@run.truck}</h2>
-        <small class="progress">
-          "{locale.date(@run.day, :month_and_day)} · {wording.progress_text(@run)}"
-        </small>
-      </div>
-      <div class="row end"><RunBadges run={@run}/></div>
-    </div>
+    <CardHead>
+      view title() { "{@run.truck}" }
+      view progress() {
+        "{locale.date(@run.day, :month_and_day)} · {wording.progress_text(@run)}"
+      }
+      view badges() { <RunBadges run={@run}/> }
+    </CardHead>
     <TurnaroundTimes turnaround={@run.turnaround} departs={@run.departs}/>
     if @run.turnaround?.is_on_earlier_trip == true {
       <div class="alert" role="status">

@@ -4,8 +4,9 @@ import locale
 import ../../src/dock { Delivery }
 import ./dock_answers { AnswerPanel }
 import ./layout { Shell }
+import ./run_parts { CardHead, OverdueBadge }
 import ./store_forms { UsualHoursDialog }
-import ./wording { minutes_text }
+import ./wording
 
 view DockScreen() at "/dock" in Shell {
   live shown = await Server.dock.my_store()
@@ -50,21 +51,17 @@ view DeliveryCard(delivery: Delivery) {
   live stop = delivery.stop
 
   <article class="card stack" aria-label={delivery.truck}>
-    <div class="row">
-      <div class="titled">
-        <h2>{delivery.truck}</h2>
-        <small class="progress">
-          "{locale.date(delivery.day, :month_and_day)} · {delivery.driver} · {whereabouts(delivery)}"
-        </small>
-      </div>
-      <div class="row end">
-        if delivery.overdue > 0 {
-          <span class="badge">"Check-in {minutes_text(delivery.overdue)} overdue"</span>
-        }
+    <CardHead>
+      view title() { "{delivery.truck}" }
+      view progress() {
+        "{locale.date(delivery.day, :month_and_day)} · {delivery.driver} · {whereabouts(delivery)}"
+      }
+      view badges() {
+        <OverdueBadge minutes={delivery.overdue}/>
         (label, tone) = wording.receivers_badge(@stop)
         <span class="badge {tone}">{label}</span>
-      </div>
-    </div>
+      }
+    </CardHead>
     if @stop.is_run_quiet {
       <p class="quiet" role="status"><strong>{wording.quiet_notice}</strong></p>
     }

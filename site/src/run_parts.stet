@@ -4,12 +4,27 @@ import locale
 import ../../src/run_view { NamedRun, RunView, StopView, Time, Turnaround }
 import ./wording { minutes_text }
 
+// The top of the card for a run or a delivery.
+pub view CardHead(title: view(), progress: view(), badges: view()) {
+  <div class="row">
+    <div class="titled">
+      <h2>title()</h2>
+      <small class="progress">progress()</small>
+    </div>
+    <div class="row end">badges()</div>
+  </div>
+}
+
+pub view OverdueBadge(minutes: Int) {
+  if minutes > 0 {
+    <span class="badge">"Check-in {minutes_text(minutes)} overdue"</span>
+  }
+}
+
 pub view RunBadges(run: RunView) {
   if run.driver is none { <span class="badge danger">"Needs a driver"</span> }
   if run.has_later_trip_at_risk { <span class="badge danger">"A later trip is at risk"</span> }
-  if run.overdue > 0 {
-    <span class="badge">"Check-in {minutes_text(run.overdue)} overdue"</span>
-  }
+  <OverdueBadge minutes={run.overdue}/>
   <span class="badge verdict {wording.verdict_tone(run.verdict)}">
     {wording.verdict_label(run.verdict)}
   </span>
