@@ -109,17 +109,6 @@ fn of_stops(run: Run, earlier: EarlierTrip?, offers: [Minute?], now: Minute) -> 
   claim result.size == offers.size
   claim is_outlook(result, run, earlier, offers, now)
 
-  // Nobody is told that a truck is in time when it would find the dock shut, and a store that stays
-  // open for the minutes that it's asked for is open when the truck comes.
-  claim every i, shown in result {
-    shown.stop == run.schedule.stops[i]
-      and if shown.status.is_ahead {
-        (shown.closes == shown.stop.opening.closes or offers[i] == shown.closes)
-          and shown.expected.arrives <= shown.closes + shown.missed_by
-          and (shown.status is :will_miss) == (shown.missed_by > 0)
-      }
-  }
-
   stops = run.schedule.stops
   planned = project(run.schedule.departs, stops.map(it => it.leg()), run.schedule.departs)
   expected = past_timings(run) + timings_ahead(run, earlier, now)

@@ -4,7 +4,7 @@ import calls
 
 pub type Role = member | dispatcher | admin
 
-// The gap is for roles that you add later, since a saved rank can't change its meaning.
+// Ranks are saved with accounts, so they can't be renumbered.
 pub table Role.rank(self) -> Int {
   :member     => 0
   :dispatcher => 1

@@ -86,8 +86,7 @@ pub const store_options: saved_state.Options = saved_state.Options {
   members: members.Options {
     token_transport: :cookie,
     names: :confirmed_emails,
-    // So that an admin who leaves can be removed by another. Any admin can then demote or disable
-    // the rest, so say that in your README.
+    // Admins can demote or disable each other, so that one who leaves can be removed.
     top_role: Role.admin.rank(),
   },
 }
@@ -355,7 +354,8 @@ pub fn State.current_runs(self, today: Date) -> List<Text> {
     + @runs.all_by(it => it.day).from(first).through(last).keys()
 }
 
-// The ids of the runs after those that have a driver's report standing.
+// The ids of the runs that have a driver's report standing, and are too far ahead to be among
+// `current_runs`.
 pub fn State.later_held_up_runs(self, today: Date) -> List<Text> {
   @runs.all_by(it => it.held_up_day).after(last_current_day(today)).keys()
 }
