@@ -1,98 +1,132 @@
 # Late to the Loading Dock
 
-A supermarket delivery board. It carries a truck's delay through its remaining stops and its later trips, and shows which store could save the run by staying open.
+This is a delivery board for a supermarket's depot. When a truck runs late, it works out which stores will have shut by the time it comes, and shows which of them could save the run by staying open. It's a web app that three kinds of people sign in to:
 
-- **Dispatchers** plan runs and watch the board, where those at risk come first, and then those with no word from the driver. They can have a run follow another as the truck's next trip, or reorder a late run's remaining stops, and see the result on every later trip before they save it.
-- **Drivers** check in from a phone as they leave each stop, and report hold-ups at the depot or on the way.
-- **Receivers** see when their truck is expected, and offer to keep the dock open, or say that they can't. When they or a dispatcher change a store's usual hours, its planned stops follow.
+- **Dispatchers** plan each truck's *run*, which is one trip from the depot to a list of stops. They watch every run on the board, and can change a late one's remaining stops. They can also link a run to the truck's next trip, so that a delay carries into that too.
+- **Drivers** *check in* from a phone as they leave the depot and each stop, and report any hold-up.
+- **Receivers** work at a store's dock. They see when their truck is expected, and can *offer* to stay open later, or say that they can't.
 
-NOTES.md has the rules.
+SPEC.md is the owner's brief, and NOTES.md has the exact rules.
+
+## Try it
+You need Stet, and Node 22.15 or later. Run this in the project's folder:
+
+    TZ=DEPOT$(node -p 'new Date(Date.now() - 9 * 3600e3).toISOString().slice(11, 16)') \
+    DATA=tmp/example ADMIN_EMAIL=admin@example.com ADMIN_PASSWORD=loading-dock-example \
+    stet run
+
+The first line makes up a time zone in which it's now 09:00, so your screens will match the ones below if you finish within an hour. When the terminal says `ready 8080`, open http://127.0.0.1:8080. You'll play each person in turn.
+
+**The dispatcher plans a run.** An admin can do all that a dispatcher can.
+1. Sign in as `admin@example.com`, with the password `loading-dock-example`.
+2. Under Stores, press "Add a store". Add `Quayside`, whose dock opens at 11:00 and closes at 13:00. Then add `Kingsway`, from 06:00 to 11:45.
+3. Under People, press "Invite someone". Invite `Dan` at `dan@example.com`, and then `Kim` at `kim@example.com`. No mail is sent, and the terminal prints a link for each of them instead.
+4. Press "No job yet" beside Dan, and make him a Driver. Make Kim a Receiver, with Kingsway as her store.
+5. Under Board, press "Plan a run". Name the truck `Truck 7`, choose Dan, and have it leave the depot at 10:00. In "Add a stop", type `Quayside` and press Enter, and then do the same for `Kingsway`. Leave each drive and each unloading at 20 minutes.
+6. The form shows Quayside at 10:20 with "Waits 40 min", and Kingsway at 11:40 with "5 min to spare". Press "Put it on the board", and the run is "On track".
+
+**The driver is held up.**
+
+7. Open Dan's link from the terminal. Type the password `loading-dock-example`, press "Set password" and "Sign in with it", and sign in as `dan@example.com`.
+8. Under "Held up at the depot?", choose "60 min after 10:00", and press "Report the hold-up".
+9. Dan sees "Expected out at 11:00". The wait at Quayside absorbs 40 of those minutes, so he'll reach Kingsway at 12:00, which "Misses by 15 min". The run is "At risk", and his screen says "Kingsway could save this run".
+
+**The receiver saves the run.**
+
+10. Open Kim's link, set a password in the same way, and sign in as `kim@example.com`. She sees that the truck is expected at 12:00, and "You could save this run by staying open 15 min longer."
+11. Press "Offer to stay open", leave the time at 12:00, and press "Make the offer". She sees "Your offer saves this run."
+12. Sign out, and sign in as the admin again. The run is "Saved", and the board says "Kingsway: Kim has offered until 12:00, and can still withdraw." Her offer would become final when Dan checked in on leaving Quayside.
+
+Press Ctrl-C to stop the server, and delete tmp/example before you start again. For a real depot, see "Putting it online" below. There people can also create their own accounts, and see nothing until they're given a job.
+
+## Words that the rest of this page uses
+- A store has *usual hours*, and each stop has its own hours within them. When the usual hours change, the stops that are planned there are *adjusted* to fit.
+- A stop's *opening* is its hours on one particular day. Every wait and miss is measured against it.
+- A receiver's *answer* is an offer, or "We can't stay". It *lapses* when a change to its stop removes it.
+- A *follower* is a run that's linked to another as its next trip. It's *ready* once the truck has driven back and been reloaded.
+- A run is *quiet* when its driver's check-in is more than 15 minutes overdue, or when it's waiting for a run that's quiet.
+- A driver has *left* a place once the server has their check-in, which may be after they drove off.
 
 ## Limits
-- A stop has one opening, and a late truck can't use the next. At a store that's open 00:00–23:59, a truck that's planned for 23:50 and comes at 00:20 misses by 21 minutes.
-- An offer becomes final when the check-in is received, and not when the truck drives off. A store can withdraw at 11:00, and the driver then check in as having left at 10:55.
-- Dispatchers are trusted to appoint receivers, and to remove a store that's in no run's latest plan. So a dishonest one could extend a store's hours by appointing a second account of their own, or by dropping the store from its runs, removing it and adding it again. Each offer shows who made it.
-- Delay only carries between runs that a dispatcher has linked. If a driver never makes a run's last check-in, its follower can't leave until its link is removed.
-- The right day for a stop with new hours can't always be known. It takes the opening that contains its planned arrival, or else the nearest that overlaps its old one. If there's neither, it takes the nearest, which can hide a miss: when a store moves from 18:00–22:00 to 06:00–11:15, a truck that's planned for 21:00 waits 9 hours, and is "On track". So does one at a store that used to be always open, since every opening overlaps that.
-- A stop that the driver has already left for doesn't follow its store's new hours, so nobody is warned if that dock now shuts sooner.
-- New hours are saved in one change with every run that follows them, and the server refuses a change of over 64 MiB. With 30 stops a run, 20,000 unfinished runs at one store take about a second, and 40,000 are refused.
+**The app can pick the wrong day's opening.**
+- A late truck can't use the next opening. At a store that's open 00:00–23:59, a truck that's planned for 23:50 and comes at 00:20 misses by 21 minutes.
+- A truck that's planned very early can be taken as late for the day before. At a store that's open 18:00–22:00, one that's planned for 08:00 waits 10 hours, but one for 07:59 misses by 9 h 59 min.
+- New hours can hide a miss. When a store moves from 18:00–22:00 to 06:00–11:15, a truck that's planned for 21:00 waits 9 hours for the morning, and is "On track". So does one at a store that used to be always open.
+
+**Some changes don't reach everyone.**
+- A stop that the driver has already left for isn't adjusted to its store's new hours, so nobody is warned if that dock now shuts sooner.
+- "Plan again" copies hours that a store may since have changed. If the store now closes later, the copy can show a miss that isn't real. If they no longer fit, it's refused until the dispatcher corrects them.
+- A receiver isn't told that a delivery was dropped, and it just leaves their screen. Nor are they told that its run needs a driver.
+- A change to the next stop makes a driver look again before checking in, but not if it has been changed back exactly.
 - The server decides when a run is quiet, so a screen that has lost its connection keeps showing what it last heard.
 
-## Starting it
-You need Stet, and Node 22.15 or later. Some tests also need Chromium.
+**The app only knows what people tell it.**
+- A hold-up that's reported at a dock counts as one on the road. It can invent a miss at the store where the truck is already unloading.
+- An offer becomes final when the check-in is received, and not when the truck drives off. A store can withdraw at 11:00, and the driver then check in as having left at 10:55.
+- Delay only carries between runs that a dispatcher has linked. If a driver never makes a run's last check-in, its follower can't leave until its link is removed.
+- Dispatchers are trusted to appoint receivers, and to remove a store that's in no run's latest plan. So a dishonest one could extend a store's hours by appointing a second account of their own, or by dropping the store from its runs, removing it and adding it again. Each offer shows who made it.
 
-    ADMIN_EMAIL=you@example.com ADMIN_PASSWORD=… stet run --watch
-
-Open http://127.0.0.1:8081 and sign in. Add some stores, invite people and give each a job, and then plan a run. Mail, such as an invitation's link, is printed in the terminal. People can also create their own accounts, and see nothing until they're given a job.
-
-To check a change, run `stet prove --thorough` and `stet test --thorough --scripts`. If it changes a saved type, run `stet accept` too.
+**One change can be too large.** New hours are saved together with every run that they adjust, and the server refuses a change of over 64 MiB. With 30 stops a run, 20,000 unfinished runs at one store take about a second, and 40,000 are refused.
 
 ## What's proved
-The proofs trust Stet's store and libraries, and say nothing of a call that panics.
+Stet's prover checks the following for every possible input. The proofs trust Stet's store and libraries, and say nothing of a call that panics. They're about the server, so nothing on a screen is proved.
 
-Each stop has one *opening*, which is its hours on one day. **Which day that is isn't proved,** and every wait, miss and verdict below is measured against it. So a run can be "On track" while its truck waits overnight, even at a dock that's open when it comes. A stop can move to another day's opening when it gets new hours, or when a dispatcher changes its run's day, departure or stops.
+**Which day's opening a stop gets isn't proved.** The times below are right for the opening that it has, so a run can be "On track" while its truck waits overnight, even at a dock that's open when it comes.
 
-### Saved data
-No call to the server can save a change that breaks one of these rules (src/rules.stet). They cover changes, so rows that an earlier release saved aren't checked again. A driver has "left" once their check-in is received, which may be after they drove off.
-- Only a store's own receiver can answer for it, or extend its usual hours. A stop is only ever given hours within its store's.
-- The change that saves a store's new hours also has each of its stops follow them, unless the driver has left for that stop or its run has ended. It changes nothing else on any run, so every stop that keeps its hours keeps its opening.
-- An answer, which is an offer or "We can't stay", is only given, changed or removed for a store that the truck has yet to leave, on a run that hasn't ended. A new offer ends within twelve hours after closing, and not in the past.
-- Once the driver has left for a store, its offer is never withdrawn or shortened. Before then, an offer lapses if its stop is dropped, given other hours or moved to another day's opening. A dispatcher can cause any of those, but can't remove it in any other way.
-- A save that leaves a run's day, departure and stops alone moves no opening, so it lapses no answer.
-- Only a run's own driver can check in or report a hold-up. Check-ins are in order, aren't in the future, are never changed, and clear any hold-up.
-- Moving a departure doesn't move the end of a hold-up. Moving it to that time or later clears the hold-up.
-- Only a dispatcher can plan a run, change its plan or call it off, apart from a stop that follows its own receiver's new hours. A dispatcher's plan is saved with a driver, and 1 to 30 stops at different stores.
-- A stop that the driver has left for doesn't change, and nor does a run that has ended. No run is deleted.
-- A *follower*, which is a run that's linked to another as its next trip, is planned to leave later than the run before, on that day or the next. That run isn't called off, and has no other follower, leaving out any that are called off. A link doesn't change once the follower has left.
-- A follower's driver can't check in or report a hold-up until the run before has finished, or date their leaving before its last check-in.
-- Only a dispatcher can give out jobs, and never to a dispatcher, an admin or a disabled account. A receiver's store exists.
-- Only a dispatcher can add or remove a store, and one that has a receiver or is on a run isn't removed.
+### The times add up
+- Each expected arrival follows from the truck's departure or latest check-in, any hold-up, and the drives, waits and unloading before it. Waiting absorbs delay, so a late start never grows along the run, and never makes a truck early.
+- A truck isn't expected out of the depot before its planned time or the end of its hold-up, nor a follower before it's ready, however long the chain of trips.
+- A stop is missed exactly when the truck is expected after its opening ends, counting any offer. The store is asked for just the minutes that it takes, and no offer moves any arrival.
+- An unfinished run is "At risk" exactly when a stop will be missed. A quiet run is never "On track" or "Saved", and the stop that its driver has left for is "Not confirmed" unless it will be missed.
+- Dispatchers, drivers and receivers are sent the same times and misses.
 
-The checks that these rules rely on, such as whether a run has ended or a store is in use, are proved too. The only function that can change a role is proved to end the job of anyone it promotes (src/people.stet).
+These claims are in src/projection.stet, src/outlook.stet, src/trips.stet and src/run_view.stet.
 
-### Hours
-- A stop's opening starts as the clocks reach its opening time, and ends as they reach the closing time that follows (src/depot_time.stet). So all through it, the clocks show a time within the stop's hours, except on a night when they go back.
-- A stop that follows new hours ends up within them (share/hours.stet). If it had just the old usual hours, it takes the new ones. Otherwise it keeps its own if they fit, is cut to the part that fits if there's exactly one, and failing that takes the new ones.
+### No call can save a forbidden change
+- Only a dispatcher can give out jobs, add or remove a store, or plan, change or call off a run, apart from a receiver's new hours adjusting their own stops. Only a run's own driver can check in or report a hold-up.
+- Only a store's own receiver can answer for it or extend its usual hours. A stop is only ever given hours within its store's.
+- Once the driver has left for a store, that stop doesn't change, and its offer isn't withdrawn or shortened. Before then, an answer lapses if its stop is dropped or given other hours or another opening, and a dispatcher can't remove it in any other way.
+- Check-ins stay in order and are never changed. No run is deleted, and one that has ended never changes.
+- A store's new hours are saved together with the stops that they adjust, and change nothing else on any run. A save that leaves a run's day, departure and stops alone moves no opening.
+- A run has one follower at most, not counting any that are called off. The follower is planned to leave later, and can't set out until the run before has finished.
 
-### Times
-These are proved of the times, misses and verdicts that the server works out from a saved run and its offers (src/outlook.stet, src/trips.stet). Dispatchers, drivers and receivers are sent the same times and misses. The hours and offers that are shown beside them, and all the words on the screens, are only tested.
-- A truck that hasn't left is expected out at the latest of its planned departure, a hold-up's end, its ready time and now. Once it has left, its next arrival follows from the latest check-in and any hold-up.
-- Each later arrival follows from leaving the stop before. An early truck waits for its stop's opening, and no truck is expected to leave in the past.
-- A late start makes each stop late by that delay, less the waits before it (src/projection.stet). So a delay never grows, and never makes a truck early.
-- A follower that hasn't left is *ready* when the run before leaves its last stop, as checked in or else as expected, plus the drive back and the reloading. This holds along a chain of any length.
-- A hold-up that's reported at the depot ends that many minutes after the planned departure, the report or the ready time, whichever is latest (src/cab.stet).
-- A stop is missed exactly when the truck is expected after its opening ends, counting its store's offer, and by the least extra time that would do. That's so even if the dock will have opened again by then.
-- A run is *quiet* exactly when its check-in is more than 15 minutes overdue, or it's waiting for a run that's quiet. A follower's first check-in isn't due before it's ready.
-- An unfinished run is "At risk" exactly when a stop will be missed. Otherwise it's "No word" if it's quiet, "Saved" if a stop needs its offer, and else "On track".
-- A stop is "Not confirmed" exactly when its run is quiet, the truck is on its way there, and it won't be missed.
-- Making or withdrawing an offer moves no arrival, on its own run or a later trip. A store that stays open for the minutes asked isn't missed, whatever the others answer. Whether it may offer that long is only tested.
+src/state.stet lists these and some smaller rules by name, and src/rules.stet defines them. They cover each change, so rows that an earlier release saved aren't checked again.
 
-### Check-ins and hold-ups
-- A check-in carries the server's description of the next stop, and is only saved if that still holds (src/cab.stet). Any change to that stop's store, hours, opening, minutes or offer changes the description, and a change to the rest of the plan doesn't. That the screen sends the one that the driver looked at, and that a second press then works, are only tested.
-- A driver's report on their own unfinished run, sent since their latest check-in, is accepted exactly when any earlier trip has finished, and either a report stands or the departure is at most two hours away. So they can always clear or replace one when it's their turn. That their screen lists the run and offers this is only tested.
+### Runs stay private
+A whole run is only handed out for a dispatcher or its own driver, and a receiver only gets their own store's stop (src/access.stet). A link passes on only the times of the run before, and whether it has finished or is quiet. No query can open a run in any other way, but the proof doesn't cover the indexes and offers that are saved beside it.
 
-### Who sees a run
-A whole run is only read for a dispatcher or its own driver, and a receiver only gets their own store's stop (src/access.stet). A link passes on only the times of the run before, and whether it has finished or is quiet. A receiver who changes their hours gets nothing back from the runs that follow. No query can open a run in another way.
-
-Two parts are only tested: telling from an account's role whether it's a dispatcher's, and that no query gives away a run's day, stores or offers from the indexes and tables beside it.
+### Hours, check-ins and hold-ups
+- An adjusted stop gets the hours that rule 18 of NOTES.md gives (share/hours.stet). An opening begins and ends as the depot's clocks reach its hours (src/depot_time.stet).
+- A check-in carries a description of the next stop and its offer, and is only saved if that still holds (src/cab.stet).
+- A hold-up at the depot ends when rule 14 says. The server always lets an unfinished run's driver clear or replace their report, unless they're waiting for an earlier trip or have checked in since they looked (src/cab.stet).
 
 ## What's checked at run time
-That a change which promotes someone leaves them with no job is checked as each change is saved. Its proof covers the function that promotes, and not the whole change.
+As each change is saved, the server checks that anyone whom it promotes is left with no job. The one function that promotes is proved to end their job, but the whole change isn't.
 
 ## What's only tested
-- That allowed calls succeed and save what was asked for, and that refusals say why. src/whole_day.tests compares the server with a plain model, on generated check-ins, offers, changes of plan, new hours and crashes, and src/linked_day.tests does the same for three linked runs.
-- That a stop with new hours gets the opening that contains its planned arrival, or else one that overlaps its old one, whenever there is one. src/scheduling.tests tries generated changes of hours, on days when the clocks change too.
-- That each export passes on the right caller, run, time and time zone, and which runs each list has.
-- That a dispatcher who saves a store with the same hours changes no stop.
-- Which day's opening a stop gets in a new plan, or when its run's day, departure or stops are changed, which showing of a repeated time is meant, turning an offer's clock time into a point in time, and printing times.
-- Planned arrivals, the minutes on the overdue badge, the order of the board, its warning about a later trip, the planner's preview, suggested offers, and a receiver's count of the other stores that are needed.
-- The limits on a run's day, on a hold-up and on how early or old a check-in can be, and that being disabled ends a job.
-- That no reply or refusal tells a receiver, a newcomer or another driver which other stores are on a run or the run before it, and that only staff can learn an email address.
-- Races, stale screens, lost replies, crashes and restarts.
-- Everything on the screens, and signing in.
+- Everything on the screens is only tested, and so is signing in. That includes the example above (src/readme.tests), and that a check-in carries what the driver really looked at.
+- Apart from a driver's report, nothing proves that an allowed call succeeds and saves what was asked for, or that a refusal says why. src/whole_day.tests and src/linked_day.tests compare the server with plain models, on generated actions and crashes.
+- Choosing a stop's opening is tested on generated plans and changes of hours, and on days when the clocks change (src/scheduling.tests). Tests also cover reading an offer's time or a time that the clocks repeat, and printing times.
+- Tests check that each query and mutation passes on the right caller, run, time and time zone, which runs each list has, and that an account's role is read rightly.
+- src/access.tests checks that no reply or refusal shows someone another's data. That includes which other stores are on a run or the run before it, and anyone's email address, which only dispatchers and admins may see.
+- The smaller figures are only tested: planned arrivals, the hours and offers shown beside a stop, overdue minutes, suggested offers, whether an offer could last long enough, and a receiver's count of other stores. So are the board's order, its warning about a later trip, and the preview of a plan.
+- Tests cover the limits on a run's day, a hold-up's length and a check-in's time. They also check that being disabled ends a job, and that a dispatcher who saves the same hours changes no stop.
+- Races, stale screens, lost replies, crashes and restarts are tested in simulations.
 
-## Reading the code
-Start with src/projection.stet and src/outlook.stet, which work out the times, and src/trips.stet, which carries them from one run to the next. src/links.stet says which run may follow which, and src/usual_hours.stet has stops follow a store's new hours. src/state.stet has the tables, src/rules.stet their rules, and src/access.stet who may see what. The other files in src/ export what the screens in site/src/ call, and share/ has what both sides use. src/depot.tests describes the run that most scenes use, and src/two_trips.tests its follower.
+## Working on it
+The server is in src/, the page is in site/src/, and share/ has what both use.
+
+| To learn about | Read |
+|-|-|
+| What's saved | src/state.stet for the tables, src/run.stet for a run, and src/rules.stet for their rules |
+| A run's times and verdict | src/projection.stet, then src/outlook.stet, and src/trips.stet for carrying them into the next trip |
+| Hours and openings | share/hours.stet, src/depot_time.stet, src/scheduling.stet, and src/usual_hours.stet for adjusting stops |
+| Who may see and do what | src/access.stet, and src/links.stet for which run may follow which |
+| What the screens call | src/board.stet, planner.stet, planning.stet, stores.stet, people.stet and jobs.stet for dispatchers, cab.stet for drivers, and dock.stet and offers.stet for receivers. src/run_view.stet has what they share |
+| What the screens say | site/src/wording.stet, which also has each screen's words for a quiet run, and site/src/run_parts.stet |
+| The tests | src/depot.tests for the usual run and the shared helpers, and src/two_trips.tests for its follower |
+
+With `stet run --watch` in place of `stet run`, the page is at http://127.0.0.1:8081, and takes each edit while it's open. To check a change, run `stet prove --thorough` and `stet test --thorough --scripts`, for which some tests need Chromium. If it changes a saved type, run `stet accept` too.
 
 The page uses Stet's look, data_table, drafts, sortable, combobox, dialog, menus, toasts, tooltips, avatar and icons. A run's chart is drawn by hand, since there's no part for charts. It leaves out tabs, since each section has its own address, and uses plain selects in place of a combobox where one choice is made from a short list.
 
