@@ -40,7 +40,7 @@ The first line makes up a time zone in which it's now 09:00, so your screens wil
 Press Ctrl-C to stop the server, and delete tmp/example before you start again. For a real depot, see "Putting it online" below. There people can also create their own accounts, and see nothing until they're given a job.
 
 ## Words that the rest of this page uses
-- A store has *usual hours*, and each stop has its own hours within them. When the usual hours change, the stops that are planned there are *adjusted* to fit.
+- A store has *usual hours*, and each stop has its own hours within them. When the usual hours change, the stops that are planned there are *adjusted* to fit. The forms say that they "will follow" the new hours.
 - A stop's *opening* is its hours on one particular day. Every wait and miss is measured against it.
 - A receiver's *answer* is an offer, or "We can't stay". It *lapses* when a change to its stop removes it.
 - A *follower* is a run that's linked to another as its next trip. It's *ready* once the truck has driven back and been reloaded.

@@ -7,7 +7,7 @@ import ../share/supermarket { Store }
 import ./outlook { EarlierTrip, StopOutlook }
 import ./projection { Minute }
 import ./roles { Role }
-import ./run { Run, Stop }
+import ./run { Run }
 import ./state { State }
 import ./trips { Endings }
 

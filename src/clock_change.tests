@@ -1,7 +1,7 @@
 // Runs during which the depot's clocks change. In these two zones, that's the scene's first night.
 import calls { Seen }
 import server/scenarios { kill, start }
-import ../share/hours { Hours, between, clock, clock_text }
+import ../share/hours { between, clock, clock_text }
 import ./board
 import ./depot { Depot, add_store, hired, offer, todays_runs }
 import ./dock

@@ -5,7 +5,7 @@ import calls { Edit, Seen }
 import time { TimeOfDay }
 import server/scenarios { kill, start, wait }
 import ../share/hours { between }
-import ../share/plan { Link, Plan, PlannedStop }
+import ../share/plan { Link, Plan }
 import ./cab
 import ./depot { Depot, at, leaving, monday, shown_departure, todays_runs }
 import ./dock

@@ -1,9 +1,9 @@
-import calls { Edit, Seen }
+import calls { Seen }
 import tasks
 import test_tabs
 import server/scenarios { kill, start }
 import ../share/hours { between, clock }
-import ../share/plan { Link, Plan, PlannedStop }
+import ../share/plan { Plan }
 import ./depot { Depot, add_store, hired, leaving, shown_departure, stay_until, todays_runs }
 import ./main { play }
 import ./planning

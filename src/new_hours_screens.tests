@@ -1,7 +1,7 @@
 // What the screens show when a store's hours change. src/two_trips.tests describes A and B.
 import calls { Edit }
 import test_tabs { css }
-import server/scenarios { becomes_true, wait }
+import server/scenarios { becomes_true }
 import ../share/plan { Plan }
 import ./depot { hours_on, set_own_hours }
 import ./main { play }

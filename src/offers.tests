@@ -1,7 +1,7 @@
-import calls { ExportCall }
+import calls
 import tasks
 import server/scenarios { wait }
-import ../share/hours { between, clock }
+import ../share/hours { between }
 import ./depot { Depot, at, hired, kims_terms, leaving, offer }
 import ./dock
 import ./main { play }

@@ -1,5 +1,5 @@
 import test_tabs { BrowserTab, css }
-import server/scenarios { becomes_true, wait }
+import server/scenarios { wait }
 import ./cab
 import ./depot { Depot, kims_terms, offer, set_own_hours, tuesday }
 import ./main { play }

@@ -9,7 +9,7 @@ import ../share/hours { between }
 import ../share/plan { Link, PlannedStop }
 import ../share/supermarket { Store }
 import ./state { Answer, database, Job }
-import ./run { CheckIn, Schedule, Stop, Opening }
+import ./run { CheckIn, Schedule, Stop }
 
 fn store_until(name: Str, closes: Str) -> Store { Store { name, hours: between("06:00", closes) } }
 

@@ -88,7 +88,7 @@ fn hourly(opens: Hour, closes: Hour) -> Hours {
 }
 
 // The dock's openings for a week on each side of `day`, with the latest first.
-fn openings_around(depot: Zone, day: Date, hours: Hours) -> List<Opening> {
+fn every_opening_near(depot: Zone, day: Date, hours: Hours) -> List<Opening> {
   days = List.filled_by(16, i => day.plus_days(8 - i) else panic("that's a day"))
   List.filled_by(15, i => Opening {
     opens: depot_time.minute_at(depot, days[i + 1], hours.opens),
@@ -144,7 +144,7 @@ test "new hours give a stop the opening that has its arrival, or else one that o
       expect opening.opens <= arrives <= opening.closes
     } else {
       expect opening
-        == opening_by_the_rule(openings_around(depot, day, usual), arrives, was.opening)
+        == opening_by_the_rule(every_opening_near(depot, day, usual), arrives, was.opening)
     }
   }
 }

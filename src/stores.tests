@@ -1,5 +1,5 @@
 import test_tabs { css }
-import server/scenarios { TestClient }
+import server/scenarios
 import ../share/hours { between }
 import ./account { joined, signed_in }
 import ./depot { Depot, add_store, hired }

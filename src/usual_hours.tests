@@ -1,9 +1,9 @@
 // Adjusting planned stops to their store's new hours. src/two_trips.tests describes runs A and B.
-import calls { Edit, ExportCall, Seen }
+import calls { Edit, Seen }
 import tasks
 import time { Date }
-import server/scenarios { TestClient, kill, start }
-import ../share/hours { Hours, between, clock }
+import server/scenarios { kill, start }
+import ../share/hours { between, clock }
 import ../share/plan { Plan, PlannedStop }
 import ./depot {
   Depot, add_store, at, hired, hours_on, leaving, monday, offer, receiving, saved_store,
